@@ -1,0 +1,52 @@
+# Notes
+
+## Open questions
+The brief is silent on these. Each has an answer for now, which the owner may want to change.
+
+- **When does a week start, and what is night?** A week starts on Monday at 6 am, and night is from 6 pm to 6 am. Only a farm's own turn counts as its night hours, and not the water's travel to it.
+- **How long is the time to answer?** Seven days, to the minute.
+- **Does an objection block a change?** No. The officer has to wait for it, and has to give reasons, but may approve in spite of it.
+- **May a farmer apply to change a neighbor's figures?** Yes, since a sale of land changes two farms at once. The neighbor is heard if it hurts them.
+- **What about a farmer who has no account?** Nobody can answer for them, not even the officer, so the whole seven days have to pass. The officer can print the application and hand it to them.
+- **Which Punjab?** The officer chooses India's clock or Pakistan's when setting up the canal.
+
+## Rules that must always hold
+
+### Who may see and do what
+- A visitor can only sign in or join.
+- Someone who has joined sees nothing of the canal until the officer links their account to a farm.
+- A farmer sees every turn, every application, and who agreed or objected. They can apply for a change, withdraw their own application, and answer for their own farms.
+- What a farmer writes with an answer is read only by them and the officers.
+- An officer sees all of that, lists the farms, links accounts to farms, and rules. They can also apply, as for a farmer who came to the office.
+- An officer can't be linked to a farm. A farmer who is later made an officer can't rule while they still have one.
+- An admin is an officer who also gives out roles.
+
+### The week
+- Turns and travel time fill the week exactly, in whole minutes, with no gap and no overlap.
+- Each farm's turn is its share of the week by area, after travel is taken out, to within a minute. No farm is left with no water.
+- Once the first schedule is published, the turns change only by an approved application. That goes for the officer too.
+- A change takes effect only at the start of a week, and never alters a week that has begun.
+- A published schedule is never edited or removed.
+
+### Being heard
+- A change hurts a farm if it would have fewer minutes, more night minutes, or no turn at all. One minute is enough.
+- No change is approved until every farm that it hurts has answered, or the time to answer has passed.
+- Only a farm's own farmer can answer for it, and only while there is time.
+- The time to answer is never shortened, and what is applied for can't be altered under those who are answering.
+- An answer counts only for the old and new turns that it was given on.
+- Only an officer rules, and a closed application stays closed.
+- Nothing is ever erased from an application's history.
+
+## Other rules that a user would notice
+- Minutes that are left over after sharing go to the farms that lost most by rounding, and in a tie to the one nearer the outlet.
+- The first schedule applies from the start of the week in which it's published. The canal's name and clock are fixed from then on.
+- An approved change starts with the first week that begins at least 24 hours after the ruling, so that nobody's turn moves without a day's notice.
+- An application is compared with the latest approved schedule, even if that hasn't started yet.
+- An application can change areas, travel minutes and the order, and can add or remove farms. It can't rename a farm: to pass one to someone else, remove it and add theirs, so that the old farmer is heard.
+- A farmer has one open application at a time. By applying, they agree for any farm of theirs that it hurts.
+- A farmer can change their answer until the time is up or the officer rules. An objection needs a reason.
+- The officer can refuse an application at any time. Every ruling needs reasons, which all the farmers can read.
+- When one application is approved, each other open one is worked out again on top of it, and is heard afresh for seven days. If the two changed the same thing, or don't fit together, the other one is closed as overtaken.
+- If the officer gives a farm to a different account, that farm's answers on open applications are set aside. Its time to answer isn't extended.
+- Farmers are mailed when a change would hurt them, and when it's decided. Everyone is mailed their new turn when one is approved.
+- A canal has up to 200 farms, each with a different name, and of 0.01 to 10,000 acres.
