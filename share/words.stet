@@ -1,0 +1,66 @@
+// How figures and times are written, on the page and in mail. Times are always by the canal's
+// clock, wherever the reader is.
+import time
+import ./farms { minutes_in_week }
+import ./turns { Turn }
+import ./weeks { Zone }
+
+const weekdays: [Str; 7] = ["Mon", "Tue", "Wed", "Thu", "Fri", "Sat", "Sun"]
+
+// As in "8 h 5 min".
+pub fn length(minutes: Int) -> Text {
+  match (minutes / 60, minutes % 60) {
+    (0, rest) => "{rest} min"
+    (hours, 0) => "{hours} h"
+    (hours, rest) => "{hours} h {rest} min"
+  }
+}
+
+// As in "+20 min" or "−1 h".
+pub fn difference(minutes: Int) -> Text {
+  if minutes == 0 { return "No change" }
+  "{if minutes > 0 { "+" } else { "−" }}{length(minutes.abs())}"
+}
+
+// As in "12.5", for an area in hundredths of an acre.
+pub fn acres(area: Int) -> Text {
+  match (area / 100, area % 100) {
+    (whole, 0) => "{whole}"
+    (whole, rest) if rest % 10 == 0 => "{whole}.{rest / 10}"
+    (whole, rest) => "{whole}.{rest.zero_pad(2)}"
+  }
+}
+
+// As in "Mon 8 Mar".
+pub fn day(date: time.Date) -> Text {
+  "{weekdays[date.weekday() - 1]} {date.day} {time.month_names[date.month - 1].first_bytes(3)}"
+}
+
+// As in "Mon 8 Mar 2027".
+pub fn week_start(week: Int) -> Text {
+  monday = weeks.monday_of(week)
+  "{day(monday)} {monday.year}"
+}
+
+// As in "6:05 pm".
+fn clock(since_midnight: Int) -> Text {
+  (hour, minute) = (since_midnight / 60, since_midnight % 60)
+  "{(hour + 11) % 12 + 1}:{minute.zero_pad(2)} {if hour < 12 { "am" } else { "pm" }}"
+}
+
+// As in "Tue 2:30 am", for a minute of any week.
+pub fn weekly_time(minute: Int) -> Text {
+  (date, since_midnight) = weeks.wall_clock(minute)
+  "{weekdays[date.weekday() - 1]} {clock(since_midnight)}"
+}
+
+// As in "Mon 6:20 am to Tue 2:30 am".
+pub fn span(turn: Turn) -> Text { "{weekly_time(turn.start)} to {weekly_time(turn.end)}" }
+
+// As in "Tue 9 Mar, 2:30 am".
+pub fn dated_time(week: Int, minute: Int) -> Text {
+  (date, since_midnight) = weeks.wall_clock(week * minutes_in_week + minute)
+  "{day(date)}, {clock(since_midnight)}"
+}
+
+pub fn instant(zone: Zone, at: Moment) -> Text { dated_time(0, zone.minute_at(at)) }
