@@ -1,5 +1,16 @@
-// What every screen needs to know about the canal.
+// What every screen needs to know about the canal and the person who's signed in.
 import server/backend { User }
+import ./account
+import ./roles { Role }
 import ./state { State }
 
-export query is_published(_user: User, db: State) -> Bool { db.schedules.size() > 0 }
+pub data Overview { canal_name: Text, my_name: Text, is_officer: Bool, is_published: Bool }
+
+export query overview(user: User, db: State) -> Overview {
+  Overview {
+    canal_name: db.canal.name,
+    my_name: account.name_of(db, user.id),
+    is_officer: user.role >= Role.officer.rank(),
+    is_published: db.is_published(),
+  }
+}

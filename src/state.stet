@@ -3,12 +3,19 @@
 import server/members
 import server/saved_state
 import server/store
-import ../share/farms { Farms }
+import ../share/farms { Farm, Farms }
+import ../share/weeks { Zone }
 import ./roles { Role }
 
 // A form shows the message that follows each `where`.
 pub type UserName = Text
   where not it.is_blank() and it.char_count() <= 100, "Enter a name of up to 100 characters."
+
+pub type CanalName = Text
+  where not it.is_blank() and it.char_count() <= 80, "Enter a name of up to 80 characters."
+
+// `draft_farms` is the officer's list, until it's published.
+pub data Canal { name: CanalName = "Our canal", zone: Zone = :india, draft_farms: List<Farm> = [] }
 
 // The farms that share the water from `first_week` on, until a later schedule starts.
 pub data Schedule { first_week: Int, farms: Farms }
@@ -16,10 +23,13 @@ pub data Schedule { first_week: Int, farms: Farms }
 pub type State {
   // By user id. Show these to others, and not email addresses.
   pub names: store.Table<Text, UserName> = store.Table(),
+  pub canal: Canal = Canal {},
   pub schedules: store.Table<Int, Schedule> = store.Table(),  // numbered from 1
 }
 
 pub State is store.Tables
+
+pub fn State.is_published(self) -> Bool { @schedules.size() > 0 }
 
 pub const database = saved_state.Database<State>.new()
 
@@ -37,19 +47,24 @@ pub const store_options: saved_state.Options = saved_state.Options {
 pub State is saved_state.Stored {
   keeps_members = true
   keeps_jobs = true
-  staff_role = Role.staff.rank()  // The lowest rank for an export that takes `Staff`.
+  staff_role = Role.officer.rank()  // The lowest rank for an export that takes `Staff`.
 
   // This runs after every change, whichever mutation, job or sign-up made it. If a rule is broken,
   // nothing is saved. To add a rule, copy one of these, and test it in state.tests.
   fn rules(before: State, after: State, edit tx: saved_state.Tx) {
     // A new table won't compile until it's listed here. Give it a rule, or write `name: _`.
-    State { names, schedules } = after
+    State { names, canal, schedules } = after
 
     only_own_name = names.all_changes(before.names, (member_id, _, _) => member_id == tx.user_id)
     tx.guard_rule(
       "only staff can set someone else's name",
-      only_own_name or tx.role >= Role.staff.rank(),
+      only_own_name or tx.role >= Role.officer.rank(),
     )
+
+    // Another clock would move every turn.
+    is_settled = canal == before.canal or not before.is_published()
+    kept_canal = tx.keeps_rule("the canal's name and clock are fixed once it has turns", is_settled)
+    proved require kept_canal
 
     schedules_are_fixed = schedules.all_old_rows(before.schedules, _ => false)
     tx.guard_rule("a published schedule is never edited or removed", schedules_are_fixed)

@@ -22,10 +22,14 @@ fn is_allowed(user_id: Str, role: Int = 0, make_edit: fn(edit State)) -> Bool {
 test "only staff can set someone else's name" {
   expect is_allowed("ann", current => current.names.put("ann", "Ann"))
   expect not is_allowed("bo", current => current.names.put("ann", "Ann"))
-  expect is_allowed("bo", Role.staff.rank(), current => current.names.put("ann", "Ann"))
+  expect is_allowed("bo", Role.officer.rank(), current => current.names.put("ann", "Ann"))
 }
 
 test "a published schedule is never edited or removed" {
   expect not is_allowed("ann", current => current.schedules.remove(1))
   expect not is_allowed("ann", current => current.schedules.put(1, schedule_from(7)))
+}
+
+test "the canal's name and clock are fixed once it has turns" {
+  expect not is_allowed("ann", current => { current.canal.zone = :pakistan })
 }

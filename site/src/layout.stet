@@ -1,4 +1,8 @@
 // What the screens share.
+import icons { Icon }
+import router
+import widgets/dialog
+import ../../src/canal
 import ./sign_in { SignInAgain }
 
 // Goes around every screen.
@@ -6,14 +10,43 @@ pub view Layout(children: view()) {
   <title>"Canal turns"</title>
   if Server.session_ended { <SignInAgain/> }
 
-  // Put any header in here too. An invisible screen keeps its typing and its scroll position.
-  <div class.signed-out={Server.session_ended}>
-    <main class="flow narrow">children()</main>
-  </div>
+  // An invisible screen keeps its typing and its scroll position.
+  <div class.signed-out={Server.session_ended}>children()</div>
+  <dialog.ConfirmDialog/>
 
   // The last title wins, and the screen's may be private.
   if Server.session_ended { <title>"Sign in again"</title> }
 }
+
+// Goes around the screens that need an account.
+pub view Shell(children: view()) in Layout {
+  live overview = await Server.canal.overview()
+
+  task live { await Server.follow_changes() }
+
+  <div class="shell">
+    <header>
+      <a class="brand" href="/"><Icon name={icons.waves}/>{@overview.canal_name}</a>
+      <nav>
+        <a href="/" aria-current={current("")}><Icon name={icons.calendar_clock}/>"Turns"</a>
+        if @overview.is_officer {
+          <a href="/people" aria-current={current("people")}><Icon name={icons.users}/>"People"</a>
+        }
+      </nav>
+      <div class="row">
+        <a class="who" href="/account"><Icon name={icons.circle_user}/>{@overview.my_name}</a>
+      </div>
+    </header>
+    <main class="flow">children()</main>
+  </div>
+}
+
+fn current(section: Str) -> Literal? {
+  if (router.segments().first() else "") == section { "page" } else { none }
+}
+
+// Goes around the screens that a visitor can use.
+pub view Doorway(children: view()) in Layout { <main class="flow narrow">children()</main> }
 
 // An input and its label. If what's typed is refused, Stet puts the reason after the label, inside
 // the div.

@@ -1,10 +1,12 @@
 // The week's turns.
 import ../../src/canal
-import ./layout { Layout }
+import ./layout { Shell }
 
-view TurnsScreen() at "/" in Layout {
-  live is_published = await Server.canal.is_published()
+view TurnsScreen() at "/" in Shell {
+  live overview = await Server.canal.overview()
 
-  if not @is_published { <h1>"There are no turns yet"</h1> }
-  <button on.click={Server.sign_out("/")}>"Sign out"</button>
+  if not @overview.is_published {
+    <h1>"There are no turns yet"</h1>
+    if @overview.is_officer { <a href="/setup">"List the farms"</a> }
+  }
 }
