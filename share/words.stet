@@ -5,7 +5,7 @@ import ./farms { minutes_in_week }
 import ./turns { Turn }
 import ./weeks { Zone }
 
-const weekdays: [Str; 7] = ["Mon", "Tue", "Wed", "Thu", "Fri", "Sat", "Sun"]
+pub const weekdays: [Str; 7] = ["Mon", "Tue", "Wed", "Thu", "Fri", "Sat", "Sun"]
 
 // As in "8 h 5 min".
 pub fn length(minutes: Int) -> Text {

@@ -3,6 +3,8 @@
 /* The build works out the page's colors from this one. `stet doc PAGE-PARTS.look` has the other settings, and the classes. */
 @palette { color: #0e6f8f; gray: warm }
 
+:root { --font-size: 15px }
+
 .sign-in { width: 100%; max-width: 24rem; margin-inline: auto }
 .signed-out { visibility: hidden }
 .sign-in-again { width: 26rem; border: 0; background: none; box-shadow: none }
@@ -13,3 +15,5 @@ fieldset[name=code] { display: contents }
 
 .who { display: flex; gap: .375rem; align-items: center; color: inherit; text-decoration: none }
 .reading { max-width: 46rem }
+
+@media print { .screen-only { display: none } }

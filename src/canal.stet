@@ -1,7 +1,7 @@
 // What every screen needs to know about the canal and the person who's signed in.
 import server/backend { User }
 import ./account
-import ./roles { Role }
+import ./access
 import ./state { State }
 
 pub data Overview { canal_name: Text, my_name: Text, is_officer: Bool, is_published: Bool }
@@ -10,7 +10,7 @@ export query overview(user: User, db: State) -> Overview {
   Overview {
     canal_name: db.canal.name,
     my_name: account.name_of(db, user.id),
-    is_officer: user.role >= Role.officer.rank(),
+    is_officer: access.is_officer(user),
     is_published: db.is_published(),
   }
 }

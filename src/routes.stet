@@ -6,6 +6,7 @@ import ./account_mail
 import ./canal
 import ./people
 import ./reset
+import ./schedule
 import ./setup
 import ./state { database }
 
@@ -21,6 +22,7 @@ pub fn add(edit router: backend.Router) {
   account.add_routes(edit router)
   canal.add_routes(edit router)
   setup.add_routes(edit router)
+  schedule.add_routes(edit router)
   people.add_routes(edit router)
   reset.add_routes(edit router)
   backend.add_sign_out(edit router, database)

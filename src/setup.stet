@@ -1,9 +1,10 @@
 // The officer's first list of farms. It can be changed freely, until it's published.
-import calls { Edit }
-import server/backend { Staff }
+import calls { Edit, Seen }
+import server/backend { Staff, Tx }
 import ../share/farms { Farm, max_farms }
 import ../share/weeks { Zone }
-import ./state { Canal, State }
+import ./listing
+import ./state { Canal, Schedule, State }
 
 pub type CanalName = state.CanalName
 
@@ -28,4 +29,13 @@ export mutation save(_: Staff, edit db: State, change: Edit<Setup>) -> Setup {
 
   db.canal = Canal { name: setup.name, zone: setup.zone, draft_farms: setup.farms }
   setup
+}
+
+// The first schedule records the turns as they are, so it applies from the week that's under way.
+export mutation publish(_: Staff, edit db: State, edit tx: Tx, seen: Seen<Setup>) {
+  setup = unpublished(db)
+  seen.check_unchanged(setup)
+  farms = listing.accept(edit db, setup.farms, known: [])
+  db.schedules.insert(1, Schedule { first_week: setup.zone.week_at(tx.now), farms })
+  db.canal.draft_farms = []
 }

@@ -1,7 +1,26 @@
-import test_tabs { BrowserTab }
-import server/scenarios
+import test_tabs { BrowserTab, css }
+import server/scenarios { TestClient }
 import ./account { joined, signed_in }
 import ./main { play }
+
+// Amar, Bano and Chet have 5,000, 3,000 and 2,000 minutes, and travel takes the other 80.
+pub const three_farms: List<Farm> = [
+  Farm { id: 1, name: "Amar", acres: 10, travel: 20 },
+  Farm { id: 2, name: "Bano", acres: 6, travel: 0 },
+  Farm { id: 3, name: "Chet", acres: 4, travel: 60 },
+]
+
+fn save_list(officer: TestClient, farms: List<Farm>) -> Setup {
+  setup = Setup { name: "Rampur Minor", zone: :india, farms }
+  officer.send(Server.setup.save(Edit.of(officer.send(Server.setup.draft()), setup)))
+}
+
+// Publishes the first schedule, and returns the officer who did.
+pub fn published(farms: List<Farm> = three_farms) -> TestClient {
+  officer = signed_in("admin")
+  officer.send(Server.setup.publish(Seen.of(save_list(officer, farms))))
+  officer
+}
 
 fn enter_farm(tab: BrowserTab, number: Int, name: Str, acres: Str, travel: Str) {
   tab.click("Add a farm")
@@ -18,14 +37,14 @@ test "the officer lists, reorders and removes farms" with scenarios, test_tabs {
     enter_farm(tab, 1, "Bano", "6", "0")
     enter_farm(tab, 2, "Amar", "10.25", "20")
     enter_farm(tab, 3, "Chet", "0", "60")
-    tab.click("Save")
+    tab.click("Save and see the turns")
     expect tab.is_visible("Enter from 0.01 to 10,000 acres.")
 
     tab.click("Remove farm 3")
     tab.press_in("Move farm 2", "space")
     tab.press("arrowup")
     tab.press("space")
-    tab.click("Save")
+    tab.click("Save and see the turns")
     farms = officer.send(Server.setup.draft()).farms
     expect farms.map(farm => "{farm.name} {farm.acres} {farm.travel}")
       == ["Amar 10.25 20", "Bano 6.00 0"]
@@ -37,5 +56,35 @@ test "a farmer can't read or change the officer's list" with scenarios {
     (saved, farmer) = (signed_in("admin").send(Server.setup.draft()), joined("amar"))
     expect farmer.send(Server.setup.draft()) fails e and e.kind is :forbidden
     expect farmer.send(Server.setup.save(Edit.of(saved, saved))) fails e and e.kind is :forbidden
+  })
+}
+
+test "the officer checks the turns and publishes them, once" with scenarios, test_tabs {
+  play(() => {
+    officer = signed_in("admin")
+    tab = officer.open_tab("/setup/review")
+    expect tab.is_visible("List at least one farm.") and tab.is_disabled("Publish these turns")
+
+    saved = save_list(officer, three_farms)
+    tab.reload()
+    expect tab.count(css("tbody tr")) == 3
+    tab.click("Publish these turns")
+    tab.click("Publish")
+    expect tab.is_visible("Week of Mon 1 Mar 2027")
+
+    expect officer.send(Server.setup.save(Edit.of(saved, saved))) fails e and e.kind is :forbidden
+    expect officer.send(Server.setup.publish(Seen.of(saved))) fails e and e.kind is :forbidden
+  })
+}
+
+test "a list isn't published if it's unusable, or has changed since it was checked" with scenarios {
+  play(() => {
+    officer = signed_in("admin")
+    checked = save_list(officer, three_farms)
+    twice = save_list(officer, three_farms + three_farms)
+    expect officer.send(Server.setup.publish(Seen.of(checked))) fails e
+      and e.message.contains("changed since")
+    expect officer.send(Server.setup.publish(Seen.of(twice))) fails e
+      and e.message == "A farm is listed twice."
   })
 }

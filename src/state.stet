@@ -25,11 +25,22 @@ pub type State {
   pub names: store.Table<Text, UserName> = store.Table(),
   pub canal: Canal = Canal {},
   pub schedules: store.Table<Int, Schedule> = store.Table(),  // numbered from 1
+  pub last_farm_id: Int = 0,
 }
 
 pub State is store.Tables
 
 pub fn State.is_published(self) -> Bool { @schedules.size() > 0 }
+
+// Gives the farms that share the water in this week. There are none before the first schedule.
+pub fn State.farms_in(self, week: Int) -> Farms? {
+  for row in @schedules.all().reversed() {
+    schedule = row.value()
+    if schedule.first_week <= week { return schedule.farms }
+  }
+
+  none
+}
 
 pub const database = saved_state.Database<State>.new()
 
@@ -53,7 +64,7 @@ pub State is saved_state.Stored {
   // nothing is saved. To add a rule, copy one of these, and test it in state.tests.
   fn rules(before: State, after: State, edit tx: saved_state.Tx) {
     // A new table won't compile until it's listed here. Give it a rule, or write `name: _`.
-    State { names, canal, schedules } = after
+    State { names, canal, schedules, last_farm_id: _ } = after
 
     only_own_name = names.all_changes(before.names, (member_id, _, _) => member_id == tx.user_id)
     tx.guard_rule(
@@ -67,6 +78,8 @@ pub State is saved_state.Stored {
     proved require kept_canal
 
     schedules_are_fixed = schedules.all_old_rows(before.schedules, _ => false)
-    tx.guard_rule("a published schedule is never edited or removed", schedules_are_fixed)
+    kept_schedules_are_fixed =
+      tx.keeps_rule("a published schedule is never edited or removed", schedules_are_fixed)
+    proved require kept_schedules_are_fixed
   }
 }

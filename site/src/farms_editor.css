@@ -13,7 +13,7 @@
 .farm-fields input { width: 100%; min-width: 0 }
 .farm-fields input[inputmode] { text-align: end; font-variant-numeric: tabular-nums }
 .altered input { border-color: var(--primary); background: var(--accent); font-weight: 600 }
-.headings { align-items: end; color: var(--muted-foreground); font-size: .8125rem; line-height: 1.2 }
+.headings { padding-inline-end: .5rem; align-items: end; color: var(--muted-foreground); font-size: .8125rem; line-height: 1.2 }
 .headings span + span { text-align: end }
 
 @media (width < 40rem) {

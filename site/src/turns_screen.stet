@@ -1,12 +1,60 @@
 // The week's turns.
+import icons { Icon }
+import time
+import ../../share/turns { turns_of }
+import ../../share/weeks
+import ../../share/words
 import ../../src/canal
+import ../../src/schedule { Week }
 import ./layout { Shell }
+import ./turns_table { TurnsTable }
+import ./week_chart { Lane, WeekChart }
 
-view TurnsScreen() at "/" in Shell {
+view TurnsScreen(week: time.Date? = none) at "/" in Shell {
   live overview = await Server.canal.overview()
+  live shown = await Server.schedule.week(week)
 
-  if not @overview.is_published {
-    <h1>"There are no turns yet"</h1>
-    if @overview.is_officer { <a href="/setup">"List the farms"</a> }
+  <title>"Turns on {@overview.canal_name}"</title>
+  if @shown is some(shown) {
+    <WeekTurns week={shown}/>
+  } else {
+    <div class="empty">
+      <Icon name={icons.waves}/>
+      <h1>"There are no turns yet"</h1>
+      if @overview.is_officer {
+        <p>"List the farms along the canal, and the week is shared among them by their land."</p>
+        <a class="button primary" href="/setup">"List the farms"</a>
+      } else {
+        <p>"They'll be here once the canal officer has listed the farms."</p>
+      }
+    </div>
   }
+}
+
+view WeekTurns(week: Week) {
+  live turns = turns_of(week.farms)
+
+  <header>
+    <hgroup>
+      <h1>"Week of {words.week_start(week.number)}"</h1>
+      <p>"It runs from 6 am that Monday to 6 am on the next."</p>
+    </hgroup>
+    <div class="row screen-only">
+      if week.has_earlier {
+        <a class="button ghost" href="/?week={weeks.monday_of(week.number - 1)}">
+          <Icon name={icons.chevron_left}/>
+          "Earlier"
+        </a>
+      }
+      if week.has_later {
+        <a class="button ghost" href="/?week={weeks.monday_of(week.number + 1)}">
+          "Later"
+          <Icon name={icons.chevron_right}/>
+        </a>
+      }
+      <button on.click={Window.print()}><Icon name={icons.printer}/>"Print"</button>
+    </div>
+  </header>
+  <WeekChart lanes={[Lane { turns: @turns }]}/>
+  <TurnsTable turns={@turns}/>
 }

@@ -1,0 +1,23 @@
+// Takes in a list of farms that a browser has sent.
+import calls
+import ../share/farms { Farm, Farms }
+import ./state { State }
+
+// Refuses a list that can't be used. Each farm that isn't `known` gets an id that no farm has ever
+// had, so that it can't inherit another's farmer or answers.
+pub fn accept(edit db: State, entered: [Farm], known: [Farm]) -> Farms {
+  if farms.problem(entered) is some(problem) { fail calls.invalid(problem) }
+
+  var numbered = List<Farm>()
+  for farm in entered {
+    if known.first_where(it => it.id == farm.id) is some(was) {
+      if farm.name != was.name { fail calls.invalid("{was.name} can't be renamed.") }
+      numbered.push(farm)
+    } else {
+      db.last_farm_id += 1
+      numbered.push(Farm { ..farm, id: db.last_farm_id })
+    }
+  }
+
+  Farms.of(numbered) else panic("new ids don't make a list unusable")
+}

@@ -1,0 +1,50 @@
+import test_tabs { BrowserTab, css }
+import server/scenarios
+import ./main { play }
+import ./setup { published }
+
+// Each row of the screen's table, with " | " between its cells.
+pub fn table_rows(tab: BrowserTab) -> List<Text> {
+  cells = tab.texts(css("tbody td"))
+  cells.chunks(tab.count(css("thead th"))).map(row => row.join(" | "))
+}
+
+// The bars of one day of the chart, counting Monday as 1.
+pub fn bars_on(day: Int) -> Text { ".day:nth-child({day + 1}) .bar" }
+
+test "the table has each farm's turn, and they add up to the week" with scenarios, test_tabs {
+  play(() => {
+    tab = published().open_tab("/")
+    expect table_rows(tab) == [
+      "Amar | 10 | 20 min | Mon 6:20 am | Thu 5:40 pm | 83 h 20 min | 36 h",
+      "Bano | 6 | 0 min | Thu 5:40 pm | Sat 7:40 pm | 50 h | 25 h 40 min",
+      "Chet | 4 | 1 h | Sat 8:40 pm | Mon 6:00 am | 33 h 20 min | 21 h 20 min",
+    ]
+    expect tab.is_visible(
+      "20 acres share 166 h 40 min of water. With 1 h 20 min of travel, that makes 168 h."
+    )
+  })
+}
+
+test "the chart splits a turn among the days that it covers" with scenarios, test_tabs {
+  play(() => {
+    tab = published().open_tab("/")
+    days = List.filled_by(7, i => tab.texts(css(bars_on(i + 1))).join(" "))
+    expect days == ["Amar", "Amar", "Amar", "Amar Bano", "Bano", "Bano Chet", "Chet"]
+
+    // On Saturday, Chet has the last 560 of 1,440 minutes.
+    style = tab.attribute(css(bars_on(6), text: "Chet"), "style") else ""
+    expect style.contains("left: 61.1") and style.contains("width: 38.8")
+  })
+}
+
+test "the weeks go from the first schedule to two weeks ahead" with scenarios, test_tabs {
+  play(() => {
+    tab = published().open_tab("/?week=0001-01-01")
+    expect tab.is_visible("Week of Mon 1 Mar 2027") and not tab.is_visible("Earlier")
+    tab.click("Later")
+    expect tab.is_visible("Week of Mon 8 Mar 2027")
+    tab.visit("/?week=9999-12-31")
+    expect tab.is_visible("Week of Mon 15 Mar 2027") and not tab.is_visible("Later")
+  })
+}
