@@ -4,13 +4,20 @@ import ./account
 import ./access
 import ./state { State }
 
-pub data Overview { canal_name: Text, my_name: Text, is_officer: Bool, is_published: Bool }
+pub data Overview {
+  canal_name: Text,
+  my_name: Text,
+  is_officer: Bool,
+  may_view: Bool,
+  is_published: Bool,
+}
 
 export query overview(user: User, db: State) -> Overview {
   Overview {
     canal_name: db.canal.name,
     my_name: account.name_of(db, user.id),
     is_officer: access.is_officer(user),
+    may_view: access.may_view(db, user),
     is_published: db.is_published(),
   }
 }

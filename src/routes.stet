@@ -4,6 +4,7 @@ import server/http
 import ./account
 import ./account_mail
 import ./canal
+import ./links
 import ./people
 import ./reset
 import ./schedule
@@ -23,6 +24,7 @@ pub fn add(edit router: backend.Router) {
   canal.add_routes(edit router)
   setup.add_routes(edit router)
   schedule.add_routes(edit router)
+  links.add_routes(edit router)
   people.add_routes(edit router)
   reset.add_routes(edit router)
   backend.add_sign_out(edit router, database)

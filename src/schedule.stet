@@ -12,10 +12,10 @@ const weeks_ahead = 2
 pub data Week { number: Int, farms: Farms, has_earlier: Bool, has_later: Bool }
 
 // Gives this week, or else the one that's nearest to `date` of those that can be shown. There's
-// none until the turns are published.
+// none until the turns are published, or for someone who may not see them.
 export query week(user: User, db: State, now: Now, date: time.Date?) -> Week? {
+  if not access.may_view(db, user) { return none }
   first = (try db.schedules.get(1)).first_week
-  access.check_may_view(user)
   this_week = db.canal.zone.week_at(now)
   last = this_week + weeks_ahead
   number = max(first, min(last, date.map(it => weeks.week_of(it)) else this_week))

@@ -4,9 +4,10 @@ import server/backend { Staff, Tx }
 import ../share/farms { Farm, max_farms }
 import ../share/weeks { Zone }
 import ./listing
-import ./state { Canal, Schedule, State }
+import ./rows { Canal, Schedule }
+import ./state { State }
 
-pub type CanalName = state.CanalName
+pub type CanalName = rows.CanalName
 
 pub data Setup { name: CanalName, zone: Zone, farms: List<Farm> }
 

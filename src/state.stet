@@ -3,22 +3,13 @@
 import server/members
 import server/saved_state
 import server/store
-import ../share/farms { Farm, Farms }
-import ../share/weeks { Zone }
+import ../share/farms { Farms }
 import ./roles { Role }
+import ./rows { Canal, Link, LinkIndexes, Schedule }
 
 // A form shows the message that follows each `where`.
 pub type UserName = Text
   where not it.is_blank() and it.char_count() <= 100, "Enter a name of up to 100 characters."
-
-pub type CanalName = Text
-  where not it.is_blank() and it.char_count() <= 80, "Enter a name of up to 80 characters."
-
-// `draft_farms` is the officer's list, until it's published.
-pub data Canal { name: CanalName = "Our canal", zone: Zone = :india, draft_farms: List<Farm> = [] }
-
-// The farms that share the water from `first_week` on, until a later schedule starts.
-pub data Schedule { first_week: Int, farms: Farms }
 
 pub type State {
   // By user id. Show these to others, and not email addresses.
@@ -26,6 +17,7 @@ pub type State {
   pub canal: Canal = Canal {},
   pub schedules: store.Table<Int, Schedule> = store.Table(),  // numbered from 1
   pub last_farm_id: Int = 0,
+  pub links: store.Table<Int, Link, store.InMemory, LinkIndexes> = store.Table(),  // by farm id
 }
 
 pub State is store.Tables
@@ -40,6 +32,12 @@ pub fn State.farms_in(self, week: Int) -> Farms? {
   }
 
   none
+}
+
+pub fn State.farmer_of(self, farm_id: Int) -> Text? { @links.get(farm_id)?.user_id }
+
+pub fn State.farm_ids_of(self, user_id: Str) -> List<Int> {
+  @links.all_with_key(it => it.user, user_id).keys()
 }
 
 pub const database = saved_state.Database<State>.new()
@@ -64,7 +62,7 @@ pub State is saved_state.Stored {
   // nothing is saved. To add a rule, copy one of these, and test it in state.tests.
   fn rules(before: State, after: State, edit tx: saved_state.Tx) {
     // A new table won't compile until it's listed here. Give it a rule, or write `name: _`.
-    State { names, canal, schedules, last_farm_id: _ } = after
+    State { names, canal, schedules, last_farm_id: _, links } = after
 
     only_own_name = names.all_changes(before.names, (member_id, _, _) => member_id == tx.user_id)
     tx.guard_rule(
@@ -81,5 +79,9 @@ pub State is saved_state.Stored {
     kept_schedules_are_fixed =
       tx.keeps_rule("a published schedule is never edited or removed", schedules_are_fixed)
     proved require kept_schedules_are_fixed
+
+    linked_by_officer = links.all_changes(before.links, (_, _, _) => tx.role >= Role.officer.rank())
+    kept_links = tx.keeps_rule("only an officer says whose a farm is", linked_by_officer)
+    proved require kept_links
   }
 }

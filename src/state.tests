@@ -33,3 +33,11 @@ test "a published schedule is never edited or removed" {
 test "the canal's name and clock are fixed once it has turns" {
   expect not is_allowed("ann", current => { current.canal.zone = :pakistan })
 }
+
+test "only an officer says whose a farm is" {
+  expect is_allowed("bo", Role.officer.rank(), current => current.links.put(1, Link {
+    user_id: "ann",
+  }))
+
+  expect not is_allowed("ann", current => current.links.put(1, Link { user_id: "ann" }))
+}

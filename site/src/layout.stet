@@ -31,6 +31,9 @@ pub view Shell(children: view()) in Layout {
       <a class="brand" href="/"><Icon name={icons.waves}/>{@overview.canal_name}</a>
       <nav>
         <a href="/" aria-current={current("")}><Icon name={icons.calendar_clock}/>"Turns"</a>
+        if @overview.is_officer and @overview.is_published {
+          <a href="/farms" aria-current={current("farms")}><Icon name={icons.wheat}/>"Farms"</a>
+        }
         if @overview.is_officer {
           <a href="/people" aria-current={current("people")}><Icon name={icons.users}/>"People"</a>
         }

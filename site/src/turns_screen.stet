@@ -17,6 +17,14 @@ view TurnsScreen(week: time.Date? = none) at "/" in Shell {
   <title>"Turns on {@overview.canal_name}"</title>
   if @shown is some(shown) {
     <WeekTurns week={shown}/>
+  } else if @overview.is_published {
+    <div class="empty">
+      <Icon name={icons.wheat}/>
+      <h1>"Welcome, {@overview.my_name}"</h1>
+      <p>
+        "Tell the canal officer which farm is yours. Its turn will be here once they've linked it to your account."
+      </p>
+    </div>
   } else {
     <div class="empty">
       <Icon name={icons.waves}/>

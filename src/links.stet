@@ -1,0 +1,70 @@
+// The officer links each farm to its farmer's account, which can then see the canal and answer for
+// that farm.
+import calls { Seen }
+import server/backend { Now, Staff, Tx }
+import ../share/farms { Farm }
+import ./account
+import ./roles { Role }
+import ./rows { Link }
+import ./state { database, State }
+
+pub data FarmLink { key farm_id: Int, farm_name: Text, user_id: Text?, farmer: Text }
+pub data Account { key id: Text, name: Text, email: Text, has_farm: Bool }
+
+fn link_of(db: State, farm: Farm) -> FarmLink {
+  user_id = db.farmer_of(farm.id)
+  farmer = account.name_of(db, user_id else "")
+  FarmLink { farm_id: farm.id, farm_name: farm.name, user_id, farmer }
+}
+
+// Gives the farms of the latest schedule, and then any that have been removed but still have a turn
+// this week or a link.
+fn linkable(db: State, now: Moment) -> List<FarmLink> {
+  watered = db.farms_in(db.canal.zone.week_at(now))
+  var found = List<FarmLink>(), listed = Set<Int>()
+  for row in db.schedules.all().reversed() {
+    for farm in row.value().farms {
+      is_wanted = row.key() == db.schedules.size()
+        or db.links.has(farm.id)
+        or (watered is some(farms) and farms.any(it => it.id == farm.id))
+      if not is_wanted or listed.has(farm.id) { continue }
+      listed.add(farm.id)
+      found.push(link_of(db, farm))
+    }
+  }
+
+  found
+}
+
+export query list(_: Staff, db: State, now: Now) -> List<FarmLink> { linkable(db, now) }
+
+// Gives the accounts that can be linked to a farm.
+export query accounts(_: Staff) -> List<Account> {
+  db = database.state()
+  members = database.members().list().items
+  members.filter(it => it.role < Role.officer.rank() and not it.disabled).map(member => Account {
+    id: member.id,
+    name: account.name_of(db, member.id),
+    email: member.name,
+    has_farm: not db.farm_ids_of(member.id).is_empty(),
+  })
+}
+
+// With no `user_id`, the farm is left without an account.
+export mutation set(_: Staff, edit db: State, edit tx: Tx, seen: Seen<FarmLink>, user_id: Text?) {
+  farm_id = seen.value.farm_id
+  current = linkable(db, tx.now).first_where(it => it.farm_id == farm_id)
+    else fail calls.not_found("That farm isn't on the canal.")
+  seen.check_unchanged(current)
+
+  if user_id is some(id) {
+    member = tx.members.get(id) else fail calls.not_found("That account has been deleted.")
+    if member.role >= Role.officer.rank() {
+      fail calls.invalid("An officer rules on changes, so they can't also answer for a farm.")
+    }
+
+    db.links.put(farm_id, Link { user_id: id })
+  } else {
+    db.links.remove(farm_id)
+  }
+}

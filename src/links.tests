@@ -1,0 +1,57 @@
+import test_tabs
+import server/scenarios { TestClient }
+import ./account { joined }
+import ./main { play }
+import ./people { invited }
+import ./schedule { table_rows }
+import ./setup { published }
+
+pub fn link_named(officer: TestClient, farm_name: Str) -> FarmLink {
+  farms = officer.send(Server.links.list())
+  copy (farms.first_where(it => it.farm_name == farm_name) else panic("there's no such farm"))
+}
+
+// Has someone join, and links them to the farm.
+pub fn farmer_of(officer: TestClient, farm_name: Str, name: Str) -> TestClient {
+  farmer = joined(name)
+  id = officer.send(Server.links.accounts()).first_where(it => it.name == name)?.id
+  officer.send(Server.links.set(Seen.of(link_named(officer, farm_name)), id))
+  farmer
+}
+
+test "a farmer sees the turns only while they're linked to a farm" with scenarios, test_tabs {
+  play(() => {
+    (officer, bano) = (published(), joined("bano"))
+    expect bano.open_tab("/").is_visible("Welcome, bano")
+    expect bano.send(Server.schedule.week(none)) is none
+
+    office = officer.open_tab("/farms")
+    expect office.is_visible("Not linked to any farm yet: bano.")
+    office.click("Link Bano")
+    office.type("Account", "ban")
+    office.click("bano (bano@example.com)")
+    office.click("Save")
+    expect table_rows(office)
+      == ["Amar | No account | Link", "Bano | bano | Change", "Chet | No account | Link"]
+    expect bano.send(Server.schedule.week(none)) is not none
+
+    office.click("Link Bano")
+    office.click("Unlink bano")
+    expect bano.send(Server.schedule.week(none)) is none
+  })
+}
+
+test "a farm isn't linked by a farmer, to an officer, or from an old screen" with scenarios {
+  play(() => {
+    officer = published()
+    ((amar, amar_id), (_, clerk_id)) = (invited("amar"), invited("clerk", :officer))
+    seen = Seen.of(link_named(officer, "Amar"))
+    expect amar.send(Server.links.set(seen, amar_id)) fails e and e.kind is :forbidden
+    expect officer.send(Server.links.set(seen, clerk_id)) fails e
+      and e.message.contains("can't also answer for a farm")
+
+    _ = farmer_of(officer, "Amar", "another")
+    expect officer.send(Server.links.set(seen, amar_id)) fails e
+      and e.message.contains("changed since")
+  })
+}
