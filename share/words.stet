@@ -3,7 +3,7 @@
 import time
 import ./farms { minutes_in_week }
 import ./turns { Turn }
-import ./weeks { Zone }
+import ./weeks { Zone, minutes_in_day }
 
 pub const weekdays: [Str; 7] = ["Mon", "Tue", "Wed", "Thu", "Fri", "Sat", "Sun"]
 
@@ -14,6 +14,13 @@ pub fn length(minutes: Int) -> Text {
     (hours, 0) => "{hours} h"
     (hours, rest) => "{hours} h {rest} min"
   }
+}
+
+// As in "2 days 5 h", since the minutes don't matter when there's over a day to go.
+pub fn time_to_go(minutes: Int) -> Text {
+  (days, hours) = (minutes / minutes_in_day, minutes % minutes_in_day / 60)
+  if days == 0 { return length(minutes) }
+  "{days} {if days == 1 { "day" } else { "days" }}{if hours > 0 { " {hours} h" } else { "" }}"
 }
 
 // As in "+20 min" or "−1 h".

@@ -1,6 +1,7 @@
 import ./weeks { moment }
 
 expect [0, 59, 60, 1565].map(length) == ["0 min", "59 min", "1 h", "26 h 5 min"]
+expect [1439, 1440, 3030].map(time_to_go) == ["23 h 59 min", "1 day", "2 days 2 h"]
 expect [0, 1, -61].map(difference) == ["No change", "+1 min", "−1 h 1 min"]
 expect [1200, 1250, 1205, 1].map(acres) == ["12", "12.5", "12.05", "0.01"]
 

@@ -14,6 +14,7 @@
 fieldset[name=code] { display: contents }
 
 .who { display: flex; gap: .375rem; align-items: center; color: inherit; text-decoration: none }
+tr:has(.my-farm) { --row-background: color-mix(in srgb, var(--primary) 8%, var(--background)) }
 .reading { max-width: 46rem }
 
 @media print { .screen-only { display: none } }

@@ -1,7 +1,8 @@
-// The turns of any one week.
+// The turns of any one week, and where the water is now.
 import time
 import server/backend { Now, User }
-import ../share/farms { Farms }
+import ../share/farms { Farms, minutes_in_week }
+import ../share/turns { Turn, turns_of }
 import ../share/weeks
 import ./access
 import ./state { State }
@@ -21,4 +22,27 @@ export query week(user: User, db: State, now: Now, date: time.Date?) -> Week? {
   number = max(first, min(last, date.map(it => weeks.week_of(it)) else this_week))
   farms = db.farms_in(number) else panic("the first schedule had begun")
   Week { number, farms, has_earlier: number > first, has_later: number < last }
+}
+
+pub data DatedTurn { week: Int, turn: Turn }
+
+// `minute` counts from the start of `week`. `flowing` is the turn that the water is at, or is on
+// its way to, and `mine` has the next turn to end for each of the user's farms.
+pub data Today { week: Int, minute: Int, flowing: Turn, mine: List<DatedTurn> }
+
+export query today(user: User, db: State, now: Now) -> Today? {
+  if not access.may_view(db, user) { return none }
+  this_week = db.canal.zone.week_at(now)
+  minute = db.canal.zone.minute_at(now) - this_week * minutes_in_week
+  coming =
+    dated_turns(db, this_week).filter(it => it.turn.end > minute) + dated_turns(db, this_week + 1)
+
+  flowing = (try coming.first()).turn
+  mine = db.farm_ids_of(user.id).filter_map(id => coming.first_where(it => it.turn.farm.id == id))
+  Today { week: this_week, minute, flowing, mine: mine.sorted_by(it => (it.week, it.turn.start)) }
+}
+
+fn dated_turns(db: State, week: Int) -> List<DatedTurn> {
+  farms = db.farms_in(week) else return []
+  turns_of(farms).map(turn => DatedTurn { week, turn })
 }

@@ -1,5 +1,6 @@
 import test_tabs { BrowserTab, css }
-import server/scenarios
+import server/scenarios { wait }
+import ./links { farmer_of }
 import ./main { play }
 import ./setup { published }
 
@@ -46,5 +47,38 @@ test "the weeks go from the first schedule to two weeks ahead" with scenarios, t
     expect tab.is_visible("Week of Mon 8 Mar 2027")
     tab.visit("/?week=9999-12-31")
     expect tab.is_visible("Week of Mon 15 Mar 2027") and not tab.is_visible("Later")
+  })
+}
+
+test "a farmer sees where the water is, and when their next turn comes" with scenarios, test_tabs {
+  play(() => {
+    // It's 2:30 pm on Monday in India.
+    chet = farmer_of(published(), "Chet", "chet")
+    tab = chet.open_tab("/")
+    expect tab.texts(css(".today p")) == [
+      "Sat 6 Mar, 8:40 pm",
+      "Starts in 5 days 6 h, and lasts 33 h 20 min, until Mon 6:00 am.",
+      "With Amar",
+      "Until Thu 5:40 pm.",
+    ]
+    expect tab.texts(css(".bar.mine")) == ["Chet", "Chet"]
+    expect tab.count(css(".day:nth-child(2) .now")) == 1 and tab.count(css(".now")) == 1
+    tab.close()
+
+    wait(5 * 24h + 5h + 30m)
+    expect chet.open_tab("/").texts(css(".today p"))[2..]
+      == ["On its way to Chet", "Due Sat 8:40 pm."]
+    wait(1h)
+    expect chet.open_tab("/").is_visible("The water is yours")
+  })
+}
+
+test "once a farmer's turn is over, their next is in the following week" with scenarios {
+  play(() => {
+    amar = farmer_of(published(), "Amar", "amar")
+    wait(4 * 24h)
+    today = amar.send(Server.schedule.today()) else panic("amar may see it")
+    expect today.flowing.farm.name == "Bano"
+    expect today.mine.map(it => (it.week - today.week, it.turn.start)) == [(1, 20)]
   })
 }

@@ -7,16 +7,23 @@ import ../../share/words
 import ../../src/canal
 import ../../src/schedule { Week }
 import ./layout { Shell }
+import ./today_cards { TodayCards }
 import ./turns_table { TurnsTable }
 import ./week_chart { Lane, WeekChart }
 
 view TurnsScreen(week: time.Date? = none) at "/" in Shell {
   live overview = await Server.canal.overview()
   live shown = await Server.schedule.week(week)
+  live today = await Server.schedule.today()
 
   <title>"Turns on {@overview.canal_name}"</title>
   if @shown is some(shown) {
-    <WeekTurns week={shown}/>
+    if @today is some(today) { <TodayCards today={today}/> }
+    <WeekTurns
+      week={shown}
+      mine={@overview.my_farm_ids}
+      now={if @today?.week == shown.number { @today?.minute } else { none }}
+    />
   } else if @overview.is_published {
     <div class="empty">
       <Icon name={icons.wheat}/>
@@ -39,7 +46,7 @@ view TurnsScreen(week: time.Date? = none) at "/" in Shell {
   }
 }
 
-view WeekTurns(week: Week) {
+view WeekTurns(week: Week, mine: [Int], now: Int?) {
   live turns = turns_of(week.farms)
 
   <header>
@@ -63,6 +70,6 @@ view WeekTurns(week: Week) {
       <button on.click={Window.print()}><Icon name={icons.printer}/>"Print"</button>
     </div>
   </header>
-  <WeekChart lanes={[Lane { turns: @turns }]}/>
-  <TurnsTable turns={@turns}/>
+  <WeekChart lanes={[Lane { turns: @turns }]} mine={mine} now={now}/>
+  <TurnsTable turns={@turns} mine={mine}/>
 }

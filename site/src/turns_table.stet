@@ -32,7 +32,7 @@ fn row_of(turn: Turn) -> Row {
   }
 }
 
-pub view TurnsTable(turns: [Turn]) {
+pub view TurnsTable(turns: [Turn], mine: [Int] = []) {
   var query = data_table.Query { page_size: farms.max_farms }
   live columns = [
     data_table.column("name", "Farm"),
@@ -57,7 +57,7 @@ pub view TurnsTable(turns: [Turn]) {
   <data_table.Table table={@table} label="Turns">
     view cell(row, field) {
       match field {
-        "name" => <strong>{row.name}</strong>
+        "name" => <FarmName name={row.name} is_mine={mine.has(row.id)}/>
         "acres" => "{words.acres(row.acres.units)}"
         "travel" => "{words.length(row.travel)}"
         "start" => "{words.weekly_time(row.start)}"
@@ -70,4 +70,12 @@ pub view TurnsTable(turns: [Turn]) {
   <p class="muted week-sum">
     "{@land} acres share {words.length(@watering)} of water. With {words.length(@travel)} of travel, that makes {words.length(@watering + @travel)}."
   </p>
+}
+
+pub view FarmName(name: Str, is_mine: Bool) {
+  <strong class.my-farm={is_mine}>{name}</strong>
+  if is_mine {
+    " "
+    <span class="badge primary">"Yours"</span>
+  }
 }

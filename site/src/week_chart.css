@@ -39,9 +39,13 @@
 .crop-1 { background: light-dark(#cde5b6, #39522a) }
 .crop-2 { background: light-dark(#f1dccb, #5a4335) }
 .crop-3 { background: light-dark(#bfe0d2, #2a5146) }
+.mine { background: light-dark(#0e6f8f, #1d84a8); color: #fff; font-weight: 600 }
+
+.now { position: absolute; inset-block: 0; z-index: 2; width: 3px; background: var(--destructive) }
 
 figcaption { display: flex; flex-wrap: wrap; gap: .25rem 1rem; justify-content: end; padding-top: .25rem; color: var(--muted-foreground); font-size: .75rem }
 figcaption span { display: flex; gap: .375rem; align-items: center }
 .swatch { width: .875rem; height: .875rem; border-radius: 3px }
 .swatch.night { border: 1px solid var(--border); background: var(--night) }
 .swatch.travel { background: var(--travel) }
+.swatch.present { width: 3px; background: var(--destructive) }

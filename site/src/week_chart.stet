@@ -23,7 +23,8 @@ fn pieces_on(day: Int, turns: [Turn]) -> List<Piece> {
 
 fn percent_of_day(minutes: Int) -> F64 { F64(minutes * 100) / F64(minutes_in_day) }
 
-pub view WeekChart(lanes: [Lane]) {
+// `mine` has the ids of the farms that stand out, and `now` is a minute of the week to mark.
+pub view WeekChart(lanes: [Lane], mine: [Int] = [], now: Int? = none) {
   <figure class="week-chart" class.compared={lanes.size > 1}>
     <div role="img" aria-label="The week's turns, day by day. The table has the same times.">
       <div class="hours">
@@ -39,7 +40,10 @@ pub view WeekChart(lanes: [Lane]) {
             <small>{lane.label}</small>
             <div class="track">
               for piece in pieces_on(day, lane.turns) key piece.turn.farm.id {
-                <Bar piece={piece}/>
+                <Bar piece={piece} is_mine={mine.has(piece.turn.farm.id)}/>
+              }
+              if now is some(minute) and minute / minutes_in_day == day {
+                <span class="now" style.left="{percent_of_day(minute % minutes_in_day)}%"></span>
               }
             </div>
           }
@@ -47,17 +51,20 @@ pub view WeekChart(lanes: [Lane]) {
       }
     </div>
     <figcaption>
+      if not mine.is_empty() { <span><i class="swatch mine"></i>"Yours"</span> }
+      if now is not none { <span><i class="swatch present"></i>"Now"</span> }
       <span><i class="swatch night"></i>"Night"</span>
       <span><i class="swatch travel"></i>"Water on its way"</span>
     </figcaption>
   </figure>
 }
 
-view Bar(piece: Piece) {
+view Bar(piece: Piece, is_mine: Bool) {
   live farm = piece.turn.farm
 
   <span
     class="bar crop-{@farm.id.floor_mod(4)}"
+    class.mine={is_mine}
     style.left="{percent_of_day(piece.from)}%"
     style.width="{percent_of_day(piece.to - piece.from)}%"
     data-tip="{@farm.name}: {words.span(piece.turn)}"
