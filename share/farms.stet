@@ -17,6 +17,8 @@ pub data Farm { key id: Int, name: FarmName, acres: Acres, travel: Travel }
 // The farms along the canal, in the order that water reaches them.
 pub type Farms = List<Farm> where can_share_week(it)
 
+pub fn with_id(farms: [Farm], id: Int) -> read Farm? { farms.first_where(farm => farm.id == id) }
+
 // Areas are compared in hundredths of an acre.
 pub fn area(farm: Farm) -> Int { farm.acres.units }
 pub fn total_area(farms: [Farm]) -> Int { farms.sum(area) }

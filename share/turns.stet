@@ -1,12 +1,18 @@
 // Shares the week among the farms. Times here are minutes since the week began.
 import decimal
 import ./farms { Farm, Farms, area, minutes_in_week, total_travel, watering_minutes }
+import ./weeks
 
 // The farm has the whole flow from `start` up to `end`. For `farm.travel` minutes before that, the
 // water is on its way there.
 pub data Turn { farm: Farm, start: Int, end: Int }
 
 pub fn Turn.minutes(self) -> Int { @end - @start }
+pub fn Turn.night(self) -> Int { weeks.night_between(@start, @end) }
+
+pub fn Turn.is_as_good_as(self, other: Turn) -> Bool {
+  @farm.id == other.farm.id and @minutes() >= other.minutes() and @night() <= other.night()
+}
 
 pub fn turns_of(farms: Farms) -> List<Turn> {
   // Every farm has one turn, in the canal's order.

@@ -10,7 +10,7 @@ pub fn accept(edit db: State, entered: [Farm], known: [Farm]) -> Farms {
 
   var numbered = List<Farm>()
   for farm in entered {
-    if known.first_where(it => it.id == farm.id) is some(was) {
+    if farms.with_id(known, farm.id) is some(was) {
       if farm.name != was.name { fail calls.invalid("{was.name} can't be renamed.") }
       numbered.push(farm)
     } else {

@@ -28,7 +28,7 @@ fn row_of(turn: Turn) -> Row {
     start: turn.start,
     end: turn.end,
     minutes: turn.minutes(),
-    night: weeks.night_between(turn.start, turn.end),
+    night: turn.night(),
   }
 }
 

@@ -1,0 +1,56 @@
+// Says in words how one list of farms differs from another.
+import ./farms { Farm, area, with_id }
+import ./words
+
+// Gives a sentence for each difference, so there are none if the lists are the same.
+pub fn describe(before: [Farm], after: [Farm]) -> List<Text> {
+  var lines = List<Text>()
+  for i, farm in after {
+    if with_id(before, farm.id) is some(was) {
+      lines.extend(altered_figures(was, farm))
+    } else {
+      place = if i == 0 { "the outlet" } else { after[i - 1].name }
+      lines.push(
+        "Add {farm.name}, with {words.acres(area(farm))} acres, {farm.travel} min from {place}"
+      )
+    }
+  }
+
+  for farm in before {
+    if with_id(after, farm.id) is none { lines.push("Remove {farm.name}") }
+  }
+
+  moved = moved_stretch(before, after)
+  if not moved.is_empty() {
+    lines.push("New order: {moved.map(farm => farm.name).join(" → ")}")
+  }
+
+  lines
+}
+
+fn altered_figures(was: Farm, farm: Farm) -> List<Text> {
+  var lines = List<Text>()
+  if farm.acres != was.acres {
+    lines.push("{farm.name}: area from {words.acres(area(was))} to {words.acres(area(farm))} acres")
+  }
+
+  if farm.travel != was.travel {
+    lines.push("{farm.name}: travel from {was.travel} to {farm.travel} min")
+  }
+
+  lines
+}
+
+// Of the farms in both lists, gives those from the first that's out of place to the last.
+fn moved_stretch(before: [Farm], after: [Farm]) -> List<Farm> {
+  old_order = before.filter(farm => with_id(after, farm.id) is not none)
+  new_order = after.filter(farm => with_id(before, farm.id) is not none)
+  var first: Int? = none, last = 0
+  for i, farm in new_order {
+    if old_order.get(i)?.id == farm.id { continue }
+    first = first else i
+    last = i
+  }
+
+  new_order[(first else return [])..last + 1]
+}

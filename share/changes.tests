@@ -1,0 +1,23 @@
+import ./farms { listed }
+
+test "each figure that differs is described" {
+  before = listed([(10, 20), (6, 0), (4, 60)])
+  expect describe(before, before).is_empty()
+  expect describe(before, listed([(8, 20), (8, 5)])) == [
+    "A: area from 10 to 8 acres",
+    "B: area from 6 to 8 acres",
+    "B: travel from 0 to 5 min",
+    "Remove C",
+  ]
+}
+
+test "adding a farm isn't taken for moving the others" {
+  all = listed([(10, 20), (6, 0), (4, 60)])
+  expect describe(all[1..], all) == ["Add A, with 10 acres, 20 min from the outlet"]
+  expect describe([all[0], all[2]], all) == ["Add B, with 6 acres, 0 min from A"]
+}
+
+test "a new order names only the stretch that has changed" {
+  all = listed([(1, 0), (1, 0), (1, 0), (1, 0), (1, 0)])
+  expect describe(all, [all[0], all[2], all[3], all[1], all[4]]) == ["New order: C → D → B"]
+}
