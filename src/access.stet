@@ -1,7 +1,9 @@
 // Who may see and do what. Queries and mutations ask these functions, and don't test the user
 // themselves. An export that's only for officers takes `Staff` instead.
+import calls
 import server/backend { User }
 import ./roles { Role }
+import ./rows { Application }
 import ./state { State }
 
 pub fn is_officer(user: User) -> Bool { user.role >= Role.officer.rank() }
@@ -9,4 +11,35 @@ pub fn is_officer(user: User) -> Bool { user.role >= Role.officer.rank() }
 // Anyone can join, so an account alone isn't enough.
 pub fn may_view(db: State, user: User) -> Bool {
   is_officer(user) or not db.farm_ids_of(user.id).is_empty()
+}
+
+pub fn check_may_view(db: State, user: User) {
+  if not may_view(db, user) {
+    fail calls.forbidden("Ask the canal officer to link you to your farm.")
+  }
+}
+
+pub fn application(db: State, user: User, number: Int) -> Application {
+  check_may_view(db, user)
+  db.applications.get(number) else fail calls.not_found("There's no application {number}.")
+}
+
+// Gives an application that can still be acted on.
+pub fn open_application(db: State, user: User, number: Int) -> Application {
+  found = application(db, user, number)
+  if found.status is not :open {
+    fail calls.invalid("This application has already been {found.status.name}.")
+  }
+
+  found
+}
+
+// Officers have no limit, since they apply for those who come to the office.
+pub fn application_in_the_way(db: State, user: User) -> Int? {
+  if is_officer(user) { return none }
+  db.open_applications().first_where(((_, open)) => open.applicant_id == user.id)?.0
+}
+
+pub fn may_withdraw(user: User, found: Application) -> Bool {
+  found.status is :open and found.applicant_id == user.id
 }

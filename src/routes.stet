@@ -3,6 +3,7 @@ import server/backend
 import server/http
 import ./account
 import ./account_mail
+import ./applications
 import ./canal
 import ./links
 import ./people
@@ -21,6 +22,7 @@ pub fn config() -> http.Config {
 // A file's add_routes serves its queries and mutations.
 pub fn add(edit router: backend.Router) {
   account.add_routes(edit router)
+  applications.add_routes(edit router)
   canal.add_routes(edit router)
   setup.add_routes(edit router)
   schedule.add_routes(edit router)

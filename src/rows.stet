@@ -20,3 +20,33 @@ pub data LinkIndexes { user: store.Index<Text> }
 pub LinkIndexes is store.Indexes<Int, Link> {
   fn add_keys(edit self, _farm_id: Int, link: Link) { @user.add(link.user_id) }
 }
+
+pub const time_to_answer = 7 * 24h
+
+pub type Reason = Text
+  where not it.is_blank() and it.char_count() <= 1_000, "Give a reason, in up to 1,000 characters."
+
+pub type Status = open | approved | refused | withdrawn | overtaken
+
+// What's put to the farmers: that `farms` should replace the schedule with this number.
+pub data Hearing { schedule: Int, farms: Farms, answer_by: Moment }
+
+pub data Application {
+  applicant_id: Text,
+  reason: Reason,
+  hearing: Hearing,
+  status: Status = :open,
+}
+
+pub data ApplicationIndexes { status: store.Index<Text> }
+
+pub ApplicationIndexes is store.Indexes<Int, Application> {
+  fn add_keys(edit self, _number: Int, application: Application) {
+    @status.add(application.status.name)
+  }
+}
+
+pub type Event = applied | withdrew
+
+// One line of an application's history.
+pub data Entry { at: Moment, user_id: Text, event: Event }

@@ -5,7 +5,8 @@ import server/saved_state
 import server/store
 import ../share/farms { Farms }
 import ./roles { Role }
-import ./rows { Canal, Link, LinkIndexes, Schedule }
+import ./rows { Application, ApplicationIndexes, Canal, Entry, Event, Link, LinkIndexes, Schedule }
+import ./rules
 
 // A form shows the message that follows each `where`.
 pub type UserName = Text
@@ -18,6 +19,13 @@ pub type State {
   pub schedules: store.Table<Int, Schedule> = store.Table(),  // numbered from 1
   pub last_farm_id: Int = 0,
   pub links: store.Table<Int, Link, store.InMemory, LinkIndexes> = store.Table(),  // by farm id
+
+  // These are numbered from 1.
+  pub applications: store.Table<Int, Application, store.InMemory, ApplicationIndexes> =
+    store.Table(),
+
+  // By application, and then by position in its history.
+  pub history: store.Table<(Int, Int), Entry> = store.Table(),
 }
 
 pub State is store.Tables
@@ -38,6 +46,22 @@ pub fn State.farmer_of(self, farm_id: Int) -> Text? { @links.get(farm_id)?.user_
 
 pub fn State.farm_ids_of(self, user_id: Str) -> List<Int> {
   @links.all_with_key(it => it.user, user_id).keys()
+}
+
+// Gives the farms of a schedule that's known to exist.
+pub fn State.farms_of(self, schedule: Int) -> Farms {
+  @schedules.get(schedule)?.farms else panic("schedules are never removed")
+}
+
+pub fn State.open_applications(self) -> List<(Int, Application)> {
+  @applications.all_with_key(it => it.status, "open").to_list()
+}
+
+// Adds a line to an application's history, and returns its position.
+pub fn State.record(edit self, tx: saved_state.Tx, number: Int, event: Event) -> ignorable Int {
+  position = @history.count_under(number)
+  @history.insert((number, position), Entry { at: tx.now, user_id: tx.user_id, event })
+  position
 }
 
 pub const database = saved_state.Database<State>.new()
@@ -62,7 +86,7 @@ pub State is saved_state.Stored {
   // nothing is saved. To add a rule, copy one of these, and test it in state.tests.
   fn rules(before: State, after: State, edit tx: saved_state.Tx) {
     // A new table won't compile until it's listed here. Give it a rule, or write `name: _`.
-    State { names, canal, schedules, last_farm_id: _, links } = after
+    State { names, canal, schedules, last_farm_id: _, links, applications: _, history } = after
 
     only_own_name = names.all_changes(before.names, (member_id, _, _) => member_id == tx.user_id)
     tx.guard_rule(
@@ -83,5 +107,17 @@ pub State is saved_state.Stored {
     linked_by_officer = links.all_changes(before.links, (_, _, _) => tx.role >= Role.officer.rank())
     kept_links = tx.keeps_rule("only an officer says whose a farm is", linked_by_officer)
     proved require kept_links
+
+    kept_terms = tx.keeps_rule(
+      "an application isn't altered under those who answer it, or once it's closed",
+      rules.applications_keep_their_terms(before, after, tx),
+    )
+    proved require kept_terms
+
+    kept_history = tx.keeps_rule(
+      "nothing is erased from an application's history",
+      history.all_old_rows(before.history, _ => false),
+    )
+    proved require kept_history
   }
 }

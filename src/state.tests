@@ -1,43 +1,91 @@
 // These tests break each rule in `State.rules` on purpose. The mutations never do, so nothing else
-// would notice if a rule were weakened or removed. The same works for a rule that you add.
+// would notice if a rule were weakened or removed.
+import ../share/farms { farms_with }
+import ./rows { Hearing }
 
-import ../share/farms { Farm }
+const filed = Moment.from_seconds(1_800_000_000)
+const deadline = filed + 168h
 
 fn schedule_from(first_week: Int) -> Schedule {
-  farms = Farms.of([Farm { id: 1, name: "Ann", acres: 1, travel: 0 }]) else panic("that's valid")
-  Schedule { first_week, farms }
+  Schedule { first_week, farms: farms_with([(1, 0), (1, 0)]) }
 }
 
-// Returns whether the rules let `user_id` make this edit, starting from a State with one
-// schedule.
-fn is_allowed(user_id: Str, role: Int = 0, make_edit: fn(edit State)) -> Bool {
-  var before = State {}
-  before.schedules.insert(1, schedule_from(0))
-  var after = copy before, tx = saved_state.fake_tx(user_id, Moment.epoch(), role)
+// This takes a minute from Bo's farm, and nothing from Ann's.
+fn anns_application() -> Application {
+  hearing = Hearing { schedule: 1, farms: farms_with([(1, 0), (1, 1)]), answer_by: deadline }
+  Application { applicant_id: "ann", reason: "Silt", hearing }
+}
+
+// Ann has farm 1 and Bo has farm 2. Application 1 is open, and application 2 was refused.
+fn canal_with_applications() -> State {
+  var state = State {}
+  state.schedules.insert(1, schedule_from(0))
+  state.links.insert(1, Link { user_id: "ann" })
+  state.links.insert(2, Link { user_id: "bo" })
+  state.applications.insert(1, anns_application())
+  state.applications.insert(2, Application { ..anns_application(), status: :refused })
+  state.history.insert((1, 0), Entry { at: filed, user_id: "ann", event: :applied })
+  state
+}
+
+// Returns whether the rules let this user make this edit. The one called "officer" is an officer.
+fn is_allowed(
+  user_id: Str,
+  at: Moment = filed,
+  before: State = canal_with_applications(),
+  make_edit: fn(edit State),
+) -> Bool {
+  role = if user_id == "officer" { Role.officer } else { Role.farmer }
+  var after = copy before, tx = saved_state.fake_tx(user_id, at, role.rank())
   make_edit(edit after)
   saved_state.run_rules(before, after, edit tx)
-  tx.broken_rule is none  // It's an Error, whose text() is the rule's message, or else its name.
+  tx.broken_rule is none
+}
+
+fn State.edit_application(edit self, number: Int, change: fn(edit Application)) {
+  expect @applications.update(number, change)
 }
 
 test "only staff can set someone else's name" {
-  expect is_allowed("ann", current => current.names.put("ann", "Ann"))
-  expect not is_allowed("bo", current => current.names.put("ann", "Ann"))
-  expect is_allowed("bo", Role.officer.rank(), current => current.names.put("ann", "Ann"))
+  expect is_allowed("ann", db => db.names.put("ann", "Ann"))
+  expect not is_allowed("bo", db => db.names.put("ann", "Ann"))
+  expect is_allowed("officer", db => db.names.put("ann", "Ann"))
 }
 
 test "a published schedule is never edited or removed" {
-  expect not is_allowed("ann", current => current.schedules.remove(1))
-  expect not is_allowed("ann", current => current.schedules.put(1, schedule_from(7)))
+  expect not is_allowed("officer", db => db.schedules.remove(1))
+  expect not is_allowed("officer", db => db.schedules.put(1, schedule_from(7)))
 }
 
 test "the canal's name and clock are fixed once it has turns" {
-  expect not is_allowed("ann", current => { current.canal.zone = :pakistan })
+  expect is_allowed("officer", before: State {}, db => { db.canal.zone = :pakistan })
+  expect not is_allowed("officer", db => { db.canal.zone = :pakistan })
 }
 
 test "only an officer says whose a farm is" {
-  expect is_allowed("bo", Role.officer.rank(), current => current.links.put(1, Link {
-    user_id: "ann",
+  expect is_allowed("officer", db => db.links.put(2, Link { user_id: "ann" }))
+  expect not is_allowed("ann", db => db.links.put(2, Link { user_id: "ann" }))
+}
+
+test "an application is in the applicant's name, and gives the full time to answer" {
+  expect is_allowed("ann", db => db.applications.put(3, anns_application()))
+  expect not is_allowed("bo", db => db.applications.put(3, anns_application()))
+  expect not is_allowed("ann", at: filed + 1s, db => db.applications.put(3, anns_application()))
+}
+
+test "an application isn't altered, reopened or removed" {
+  expect not is_allowed("officer", db => db.edit_application(1, it => {
+    it.hearing.answer_by = filed
   }))
 
-  expect not is_allowed("ann", current => current.links.put(1, Link { user_id: "ann" }))
+  expect not is_allowed("ann", db => db.edit_application(1, it => {
+    it.hearing.farms = farms_with([(1, 0)])
+  }))
+
+  expect not is_allowed("ann", db => db.edit_application(2, it => { it.status = :open }))
+  expect not is_allowed("ann", db => db.applications.remove(1))
+}
+
+test "nothing is erased from an application's history" {
+  expect not is_allowed("officer", db => db.history.remove((1, 0)))
 }

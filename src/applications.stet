@@ -1,0 +1,72 @@
+// Applying for a change, and taking an application back.
+import calls { Seen }
+import server/backend { Tx, User }
+import ../share/changes
+import ../share/farms { Farm, Farms }
+import ./access
+import ./listing
+import ./rows { Application, Hearing, time_to_answer }
+import ./state { State }
+
+pub type Reason = rows.Reason
+
+// What an application starts from. `in_the_way` is one that the user has to finish with first.
+pub data Basis { schedule: Int, farms: Farms, in_the_way: Int? }
+
+export query basis(user: User, db: State) -> Basis {
+  schedule = latest_schedule(db, user)
+  Basis {
+    schedule,
+    farms: db.farms_of(schedule),
+    in_the_way: access.application_in_the_way(db, user),
+  }
+}
+
+fn latest_schedule(db: State, user: User) -> Int {
+  access.check_may_view(db, user)
+  if not db.is_published() { fail calls.invalid("There are no turns to change yet.") }
+  db.schedules.size()
+}
+
+// `farms` is the whole list, as the applicant wants it. Returns the application's number.
+export mutation apply(
+  user: User,
+  edit db: State,
+  edit tx: Tx,
+  seen_schedule: Seen<Int>,
+  farms: List<Farm>,
+  reason: Reason,
+) -> Int {
+  schedule = latest_schedule(db, user)
+  seen_schedule.check_unchanged(
+    schedule,
+    "Another change has just been approved. Check yours again.",
+  )
+  if access.application_in_the_way(db, user) is some(open) {
+    fail calls.invalid(
+      "Your application {open} is still open. Withdraw it, or wait for the ruling."
+    )
+  }
+
+  current = db.farms_of(schedule)
+  proposed = listing.accept(edit db, farms, known: current)
+  if changes.describe(current, proposed).is_empty() {
+    fail calls.invalid("You haven't changed anything yet.")
+  }
+
+  number = db.applications.size() + 1
+  hearing = Hearing { schedule, farms: proposed, answer_by: tx.now + time_to_answer }
+  db.applications.insert(number, Application { applicant_id: user.id, reason, hearing })
+  db.record(tx, number, :applied)
+  number
+}
+
+export mutation withdraw(user: User, edit db: State, edit tx: Tx, number: Int) {
+  found = access.open_application(db, user, number)
+  if not access.may_withdraw(user, found) {
+    fail calls.forbidden("Only the person who applied can withdraw an application.")
+  }
+
+  db.applications.put(number, Application { ..found, status: :withdrawn })
+  db.record(tx, number, :withdrew)
+}
