@@ -64,6 +64,12 @@ pub fn weekly_time(minute: Int) -> Text {
 // As in "Mon 6:20 am to Tue 2:30 am".
 pub fn span(turn: Turn) -> Text { "{weekly_time(turn.start)} to {weekly_time(turn.end)}" }
 
+// As in "2 h at night".
+pub fn night_part(turn: Turn) -> Text {
+  if turn.night() == 0 { return "all by day" }
+  if turn.night() == turn.minutes() { "all at night" } else { "{length(turn.night())} at night" }
+}
+
 // As in "Tue 9 Mar, 2:30 am".
 pub fn dated_time(week: Int, minute: Int) -> Text {
   (date, since_midnight) = weeks.wall_clock(week * minutes_in_week + minute)

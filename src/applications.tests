@@ -1,8 +1,10 @@
+import test_tabs { css }
 import server/scenarios { TestClient, kill, start }
 import ../share/farms { Acres }
 import ./account { joined }
 import ./links { farmer_of }
 import ./main { play }
+import ./schedule { bars_on, table_rows }
 import ./setup { published, three_farms }
 
 pub data Village { officer: TestClient, amar: TestClient, bano: TestClient, chet: TestClient }
@@ -76,5 +78,46 @@ test "an application is made once, even if it's sent again after a restart" with
     kill()
     start([])
     expect same_call.send(applying) == 1
+  })
+}
+
+// ## Through the page
+
+test "a farmer sees everyone's old and new turns before applying" with scenarios, test_tabs {
+  play(() => {
+    tab = village().chet.open_tab("/applications/new")
+    tab.type("Acres of Chet", "9")
+    expect tab.texts(css(".changes li")) == ["Chet: area from 4 to 9 acres"]
+    expect tab.has_text(css("aside"), "2 other farms would lose time or gain night hours")
+
+    // The 10,000 minutes are now shared among 25 acres.
+    expect table_rows(tab) == [
+      "Amar | Mon 6:20 am to Thu 5:40 pm 83 h 20 min, 36 h at night"
+        + " | Mon 6:20 am to Thu 1:00 am 66 h 40 min, 31 h at night"
+        + " | −16 h 40 min | −5 h | Would be asked",
+      "Bano | Thu 5:40 pm to Sat 7:40 pm 50 h, 25 h 40 min at night"
+        + " | Thu 1:00 am to Fri 5:00 pm 40 h, 17 h at night"
+        + " | −10 h | −8 h 40 min | Would be asked",
+      "Chet Yours | Sat 8:40 pm to Mon 6:00 am 33 h 20 min, 21 h 20 min at night"
+        + " | Fri 6:00 pm to Mon 6:00 am 60 h, 36 h at night"
+        + " | +26 h 40 min | +14 h 40 min | You'd agree",
+    ]
+
+    // Friday's old lane is drawn above its new one.
+    expect tab.texts(css(bars_on(5))) == ["Bano", "Bano", "Chet"]
+
+    tab.type("Why is it needed?", "I bought five acres.")
+    tab.click("Apply")
+    expect tab.address() == "/applications/1"
+  })
+}
+
+test "the form explains a list that can't be used" with scenarios, test_tabs {
+  play(() => {
+    tab = village().chet.open_tab("/applications/new")
+    tab.type("Travel minutes to Chet", "10070")
+    expect tab.is_visible("Travel time would take up the whole week.")
+    tab.type("Travel minutes to Chet", "1.5")
+    expect tab.is_visible("Each farm needs a name, its acres and whole minutes of travel.")
   })
 }

@@ -5,6 +5,7 @@ import site
 import ./layout { Doorway }
 import ./account_screen
 import ./turns_screen
+import ./apply_screen
 import ./links_screen
 import ./people_screen
 import ./reset_screens

@@ -1,0 +1,109 @@
+// Where someone tries out a change, sees what it would do, and applies for it.
+import calls
+import editing { Draft }
+import router
+import ../../share/changes
+import ../../share/farms { Farm, Farms }
+import ../../share/harm
+import ../../src/applications { Basis }
+import ../../src/canal
+import ./comparison { Comparison, OwnEffect }
+import ./farms_editor { FarmsEditor }
+import ./layout { Shell }
+
+// What has been entered so far comes to one of these.
+type Trial = unchanged | unusable(Text) | usable(Farms)
+
+fn try_out(current: Farms, entered: List<Farm>?) -> Trial {
+  listed =
+    entered else return :unusable("Each farm needs a name, its acres and whole minutes of travel.")
+  if farms.problem(listed) is some(problem) { return :unusable(problem) }
+  if changes.describe(current, listed).is_empty() { return :unchanged }
+  :usable(Farms.of(listed) else panic("a list with no problem can share the week"))
+}
+
+view ApplyScreen() at "/applications/new" in Shell {
+  live basis = await Server.applications.basis()
+  live overview = await Server.canal.overview()
+
+  <title>"Apply for a change"</title>
+  <hgroup>
+    <h1>"Apply for a change"</h1>
+    <p>"Change any figure, or drag a farm to another place. Nothing is sent until you apply."</p>
+  </hgroup>
+  if @basis.in_the_way is some(number) {
+    <p class="alert warning">
+      <span>
+        "You can try out changes here, but can't apply while "
+        <a href="/applications/{number}">"your application {number}"</a>
+        " is open."
+      </span>
+    </p>
+  }
+  <ApplyForm basis={@basis} mine={@overview.my_farm_ids}/>
+}
+
+view ApplyForm(basis: Basis, mine: [Int]) {
+  live current: List<Farm> = basis.farms
+  var draft = Draft.of(@current)
+  live decision = calls.deciding_on(basis.schedule)
+  live trial = try_out(basis.farms, @draft.value())
+
+  <form
+    class="apply"
+    edits={edit @draft}
+    key={1}
+    on.submit={
+      number = await Server.applications.apply(@decision.seen, form)
+      router.push("/applications/{number}")
+    }
+  >
+    <FarmsEditor farms={edit @draft} published={basis.farms}/>
+    <aside class="card stack">
+      <h2>"What would happen"</h2>
+      match @trial {
+        :unchanged => <p class="muted">"Change a figure, and you'll see its effect here."</p>
+        :unusable(problem) => <p class="alert warning">{problem}</p>
+        :usable(proposed) => <Outlook before={basis.farms} after={proposed} mine={mine}/>
+      }
+      <div>
+        <label>
+          "Why is it needed?"
+          <textarea name="reason" rows="3" required></textarea>
+        </label>
+      </div>
+      <button class="primary" disabled={basis.in_the_way is not none}>"Apply"</button>
+    </aside>
+  </form>
+  if @trial is :usable(proposed) {
+    <Comparison before={basis.farms} after={proposed} mine={mine}>
+      view answer(farm_id) {
+        <span class="badge warning">
+          if mine.has(farm_id) { "You'd agree" } else { "Would be asked" }
+        </span>
+      }
+    </Comparison>
+  }
+}
+
+view Outlook(before: Farms, after: Farms, mine: [Int]) {
+  live effects = harm.effects(before, after)
+  live others = @effects.count(it => it.is_hurt and not mine.has(it.farm.id))
+
+  <ul class="changes">
+    for line in changes.describe(before, after) { <li>{line}</li> }
+  </ul>
+  for effect in @effects if mine.has(effect.farm.id) key effect.farm.id {
+    <div class="stack own">
+      <h3>"For {effect.farm.name}"</h3>
+      <OwnEffect effect={effect}/>
+    </div>
+  }
+  <p role="status">
+    if @others == 0 {
+      "Nobody else would lose time or gain night hours, so the officer can rule straight away."
+    } else {
+      "{@others.with_noun("other farm", "other farms")} would lose time or gain night hours, and would have seven days to answer."
+    }
+  </p>
+}

@@ -1,0 +1,101 @@
+// Everyone's old and new turns, side by side.
+import fields
+import icons { Icon }
+import extra/data_table
+import ../../share/farms { Farms, max_farms }
+import ../../share/harm { Effect }
+import ../../share/turns { Turn, turns_of }
+import ../../share/words
+import ./turns_table { FarmName }
+import ./week_chart { Lane, WeekChart }
+
+// `position` is where the farm's Effect is, and the other fields are for sorting.
+data Row { position: Int, name: Text, old_start: Int?, new_start: Int?, time: Int, night: Int }
+
+Row is fields.Fields
+
+fn row_of(position: Int, effect: Effect) -> Row {
+  Row {
+    position,
+    name: effect.farm.name,
+    old_start: effect.before?.start,
+    new_start: effect.after?.start,
+    time: effect.minutes_gained(),
+    night: effect.night_gained(),
+  }
+}
+
+// `answer` draws the last column for a farm that would be hurt, given its id.
+pub view Comparison(before: Farms, after: Farms, mine: [Int], answer: view(Int)) {
+  live effects = harm.effects(before, after)
+  live rows = List.filled_by(@effects.size, i => row_of(i, @effects[i]))
+  var query = data_table.Query { page_size: max_farms }
+  live columns = [
+    data_table.column("name", "Farm"),
+    data_table.column("old_start", "Old turn", cell_class: "turn-cell"),
+    data_table.column("new_start", "New turn", cell_class: "turn-cell"),
+    data_table.column("time", "Time"),
+    data_table.column("night", "At night"),
+    data_table.column("answer", "Answer", has_data: false),
+  ]
+  live table = data_table.table(
+    @rows,
+    row => row.name + "{row.position}",
+    @columns,
+    @query,
+    on.query: @query = value,
+  )
+
+  <section>
+    <h2>"Everyone's old and new turns"</h2>
+    <WeekChart
+      lanes={[
+        Lane { label: "Old", turns: turns_of(before) },
+        Lane { label: "New", turns: turns_of(after) },
+      ]}
+      mine={mine}
+    />
+    <data_table.Table table={@table} label="Old and new turns">
+      view cell(row, field) {
+        effect = @effects.get(row.position) else return
+        match field {
+          "name" => <FarmName name={row.name} is_mine={mine.has(effect.farm.id)}/>
+          "old_start" => <TurnTimes turn={effect.before}/>
+          "new_start" => <TurnTimes turn={effect.after}/>
+          "time" => <Difference minutes={row.time} is_worse={effect.is_hurt and row.time < 0}/>
+          "night" => <Difference minutes={row.night} is_worse={effect.is_hurt and row.night > 0}/>
+          else => if effect.is_hurt {
+            answer(effect.farm.id)
+          } else {
+            <span class="muted">"Not hurt"</span>
+          }
+        }
+      }
+    </data_table.Table>
+  </section>
+}
+
+view TurnTimes(turn: Turn?) {
+  if turn is some(shown) {
+    <span class="turn-times">
+      <span>{words.span(shown)}</span>
+      " "
+      <small>"{words.length(shown.minutes())}, {words.night_part(shown)}"</small>
+    </span>
+  } else {
+    <span class="muted">"No turn"</span>
+  }
+}
+
+view Difference(minutes: Int, is_worse: Bool) {
+  <span class.danger={is_worse} class.muted={minutes == 0}>{words.difference(minutes)}</span>
+}
+
+// What a change would do to one farm, for that farm's own farmer.
+pub view OwnEffect(effect: Effect) {
+  <div class="own-effect">
+    <div><small>"Old turn"</small><TurnTimes turn={effect.before}/></div>
+    <Icon name={icons.arrow_right}/>
+    <div><small>"New turn"</small><TurnTimes turn={effect.after}/></div>
+  </div>
+}
