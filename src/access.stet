@@ -2,8 +2,9 @@
 // themselves. An export that's only for officers takes `Staff` instead.
 import calls
 import server/backend { User }
+import server/private_rows { Private }
 import ./roles { Role }
-import ./rows { Application }
+import ./rows { Application, Remark }
 import ./state { State }
 
 pub fn is_officer(user: User) -> Bool { user.role >= Role.officer.rank() }
@@ -42,4 +43,14 @@ pub fn application_in_the_way(db: State, user: User) -> Int? {
 
 pub fn may_withdraw(user: User, found: Application) -> Bool {
   found.status is :open and found.applicant_id == user.id
+}
+
+pub fn answers_for(db: State, user: User, farm_id: Int) -> Bool { db.farmer_of(farm_id) == user.id }
+
+// Neighbors see that someone objected, but not why.
+pub fn remark(user: User, stored: Private<Remark>) -> Text? {
+  claim if result is not none { stored.owner == user.id or user.role >= Role.officer.rank() }
+
+  if stored.owner != user.id and not is_officer(user) { return none }
+  stored.read(private_rows.read_as(stored.owner))?.text
 }

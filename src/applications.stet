@@ -4,6 +4,7 @@ import server/backend { Tx, User }
 import ../share/changes
 import ../share/farms { Farm, Farms }
 import ./access
+import ./hearings
 import ./listing
 import ./rows { Application, Hearing, time_to_answer }
 import ./state { State }
@@ -58,6 +59,14 @@ export mutation apply(
   hearing = Hearing { schedule, farms: proposed, answer_by: tx.now + time_to_answer }
   db.applications.insert(number, Application { applicant_id: user.id, reason, hearing })
   db.record(tx, number, :applied)
+
+  // The applicant has just seen these turns, and asked for them.
+  for farm in hearings.hurt_farms(db, hearing) {
+    if access.answers_for(db, user, farm.id) {
+      _ = hearings.add_answer(edit db, tx, number, schedule, farm, :agrees)
+    }
+  }
+
   number
 }
 

@@ -4,6 +4,7 @@ import calls { Seen }
 import server/backend { Now, Staff, Tx }
 import ../share/farms { Farm }
 import ./account
+import ./hearings
 import ./roles { Role }
 import ./rows { Link }
 import ./state { database, State }
@@ -57,6 +58,8 @@ export mutation set(_: Staff, edit db: State, edit tx: Tx, seen: Seen<FarmLink>,
     else fail calls.not_found("That farm isn't on the canal.")
   seen.check_unchanged(current)
 
+  if user_id == db.farmer_of(farm_id) { return }
+
   if user_id is some(id) {
     member = tx.members.get(id) else fail calls.not_found("That account has been deleted.")
     if member.role >= Role.officer.rank() {
@@ -67,4 +70,6 @@ export mutation set(_: Staff, edit db: State, edit tx: Tx, seen: Seen<FarmLink>,
   } else {
     db.links.remove(farm_id)
   }
+
+  hearings.set_answers_aside(edit db, tx, farm_id, current.farm_name)
 }

@@ -55,3 +55,14 @@ test "a farm isn't linked by a farmer, to an officer, or from an old screen" wit
       and e.message.contains("changed since")
   })
 }
+
+test "deleting an invitation leaves its farm with no account" with scenarios {
+  play(() => {
+    officer = published()
+    officer.send(Server.people.invite("Amar", "amar@example.com", :farmer))
+    id = copy officer.send(Server.links.accounts())[0].id
+    officer.send(Server.links.set(Seen.of(link_named(officer, "Amar")), id))
+    officer.send(Server.people.withdraw(id))
+    expect link_named(officer, "Amar").user_id is none
+  })
+}

@@ -3,8 +3,10 @@ import server/backend
 import server/http
 import ./account
 import ./account_mail
+import ./answers
 import ./applications
 import ./canal
+import ./cases
 import ./links
 import ./people
 import ./reset
@@ -22,10 +24,12 @@ pub fn config() -> http.Config {
 // A file's add_routes serves its queries and mutations.
 pub fn add(edit router: backend.Router) {
   account.add_routes(edit router)
+  answers.add_routes(edit router)
   applications.add_routes(edit router)
   canal.add_routes(edit router)
   setup.add_routes(edit router)
   schedule.add_routes(edit router)
+  cases.add_routes(edit router)
   links.add_routes(edit router)
   people.add_routes(edit router)
   reset.add_routes(edit router)

@@ -46,7 +46,18 @@ pub ApplicationIndexes is store.Indexes<Int, Application> {
   }
 }
 
-pub type Event = applied | withdrew
+pub type Stance = agrees | objects
+
+pub data Answer { user_id: Text, stance: Stance }
+
+// What a farmer wrote to the officer with an answer.
+pub data Remark { text: Text }
+
+pub type Event =
+  | applied
+  | answered(farm_name: Text, stance: Stance)
+  | set_aside(farm_name: Text)
+  | withdrew
 
 // One line of an application's history.
 pub data Entry { at: Moment, user_id: Text, event: Event }

@@ -23,3 +23,18 @@ pub fn applications_keep_their_terms(before: State, after: State, tx: Tx) -> Boo
 fn starts_afresh(hearing: Hearing, after: State, tx: Tx) -> Bool {
   hearing.schedule == after.schedules.size() and hearing.answer_by >= tx.now + 168h
 }
+
+pub fn answers_are_the_farmers_own(before: State, after: State, tx: Tx) -> Bool {
+  after.answers.all_changes(before.answers, ((number, schedule, farm_id), _, new_row) => {
+    farmer = before.links.get(farm_id)?.user_id
+
+    // An answer is only set aside when its farm changes hands.
+    answer = new_row else return after.links.get(farm_id)?.user_id != farmer
+    application = after.applications.get(number) else return false
+    farmer == tx.user_id
+      and answer.user_id == tx.user_id
+      and application.status is :open
+      and application.hearing.schedule == schedule
+      and tx.now < application.hearing.answer_by
+  })
+}

@@ -1,11 +1,14 @@
 // What the server saves, and the rules that it follows. Rows are held in memory, and each change is
 // synced to a log on disk before the reply is sent.
 import server/members
+import server/private_rows { Private }
 import server/saved_state
 import server/store
 import ../share/farms { Farms }
 import ./roles { Role }
-import ./rows { Application, ApplicationIndexes, Canal, Entry, Event, Link, LinkIndexes, Schedule }
+import ./rows {
+  Answer, Application, ApplicationIndexes, Canal, Entry, Event, Link, LinkIndexes, Remark, Schedule,
+}
 import ./rules
 
 // A form shows the message that follows each `where`.
@@ -24,8 +27,13 @@ pub type State {
   pub applications: store.Table<Int, Application, store.InMemory, ApplicationIndexes> =
     store.Table(),
 
-  // By application, and then by position in its history.
+  // By application, the schedule that it was compared with, and farm id. With the schedule in the
+  // key, an answer can't be counted for turns that its farmer never saw.
+  pub answers: store.Table<(Int, Int, Int), Answer> = store.Table(),
+
+  // Both are by application, and then by position in its history.
   pub history: store.Table<(Int, Int), Entry> = store.Table(),
+  pub remarks: store.Table<(Int, Int), Private<Remark>> = store.Table(),
 }
 
 pub State is store.Tables
@@ -86,7 +94,17 @@ pub State is saved_state.Stored {
   // nothing is saved. To add a rule, copy one of these, and test it in state.tests.
   fn rules(before: State, after: State, edit tx: saved_state.Tx) {
     // A new table won't compile until it's listed here. Give it a rule, or write `name: _`.
-    State { names, canal, schedules, last_farm_id: _, links, applications: _, history } = after
+    State {
+      names,
+      canal,
+      schedules,
+      last_farm_id: _,
+      links,
+      applications: _,
+      answers: _,
+      history,
+      remarks,
+    } = after
 
     only_own_name = names.all_changes(before.names, (member_id, _, _) => member_id == tx.user_id)
     tx.guard_rule(
@@ -114,9 +132,16 @@ pub State is saved_state.Stored {
     )
     proved require kept_terms
 
+    kept_answers = tx.keeps_rule(
+      "only a farm's own farmer answers for it, and only while there's time",
+      rules.answers_are_the_farmers_own(before, after, tx),
+    )
+    proved require kept_answers
+
     kept_history = tx.keeps_rule(
       "nothing is erased from an application's history",
-      history.all_old_rows(before.history, _ => false),
+      history.all_old_rows(before.history, _ => false)
+        and remarks.all_old_rows(before.remarks, _ => false),
     )
     proved require kept_history
   }

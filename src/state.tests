@@ -89,3 +89,26 @@ test "an application isn't altered, reopened or removed" {
 test "nothing is erased from an application's history" {
   expect not is_allowed("officer", db => db.history.remove((1, 0)))
 }
+
+fn State.agree(edit self, user_id: Text, key: (Int, Int, Int) = (1, 1, 2)) {
+  @answers.put(key, Answer { user_id, stance: :agrees })
+}
+
+test "only a farm's own farmer answers for it, and only while there's time" {
+  expect is_allowed("bo", at: deadline - 1s, db => db.agree("bo"))
+  expect not is_allowed("bo", at: deadline, db => db.agree("bo"))
+  expect not is_allowed(each("ann", "officer"), db => db.agree(each("ann", "bo", "officer")))
+
+  // These are for a closed application, and for a schedule that isn't the hearing's.
+  expect not is_allowed("bo", db => db.agree("bo", each((2, 1, 2), (1, 2, 2))))
+}
+
+test "an answer is removed only when its farm changes hands" {
+  var answered = canal_with_applications()
+  answered.agree("bo")
+  expect not is_allowed("officer", before: answered, db => db.answers.remove((1, 1, 2)))
+  expect is_allowed("officer", before: answered, db => {
+    db.answers.remove((1, 1, 2))
+    db.links.remove(2)
+  })
+}

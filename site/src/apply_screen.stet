@@ -45,6 +45,8 @@ view ApplyScreen() at "/applications/new" in Shell {
 
 view ApplyForm(basis: Basis, mine: [Int]) {
   live current: List<Farm> = basis.farms
+
+  // allow(unchecked-edit): applying overwrites nothing, and `decision` catches a newer schedule.
   var draft = Draft.of(@current)
   live decision = calls.deciding_on(basis.schedule)
   live trial = try_out(basis.farms, @draft.value())

@@ -1,0 +1,94 @@
+import server/scenarios { TestClient, wait }
+import ./applications { Village, apply_for, apply_for_area, village }
+import ./cases
+import ./links { farmer_of }
+import ./main { play }
+
+// The question for this farm, as the farmer's screen would now have it.
+pub fn question(farmer: TestClient, number: Int, farm_id: Int) -> Seen<Question> {
+  case = farmer.send(Server.cases.one(number))
+  stance = case.asked.first_where(it => it.farm_id == farm_id)?.stance
+  Seen.of(Question { number, schedule: case.schedule, farm_id, stance })
+}
+
+pub fn answer(
+  farmer: TestClient,
+  number: Int,
+  farm_id: Int,
+  stance: Stance,
+  remark: RemarkText = "",
+) {
+  farmer.send(Server.answers.give(question(farmer, number, farm_id), stance, remark))
+}
+
+pub fn stances(viewer: TestClient, number: Int) -> List<Stance?> {
+  viewer.send(Server.cases.one(number)).asked.map(it => it.stance)
+}
+
+test "those who are hurt answer for their own farms, and may change their minds" with scenarios {
+  play(() => {
+    Village { officer, amar, bano, chet } = village()
+    number = apply_for_area(chet, 2, 9)
+    expect stances(officer, number) == [none, none, some(:agrees)]
+    for other in [bano, copy officer] {
+      expect answer(other, number, 1, :agrees) fails e and e.kind is :forbidden
+    }
+
+    late = Server.answers.give(question(amar, number, 1), :agrees, "")
+    expect answer(amar, number, 1, :objects, " ") fails e and e.message.contains("why you object")
+    answer(amar, number, 1, :objects, "My wheat needs it.")
+    expect amar.send(late) fails e and e.message.contains("changed since")
+    expect stances(officer, number) == [some(:objects), none, some(:agrees)]
+    answer(amar, number, 1, :agrees)
+    expect stances(officer, number) == [some(:agrees), none, some(:agrees)]
+  })
+}
+
+test "a farm that isn't hurt isn't asked" with scenarios {
+  play(() => {
+    Village { amar, chet, .. } = village()
+
+    // Amar's turn is the same, since the travel only moves from before Chet to before Bano.
+    number = apply_for(chet, farms => { (farms[1].travel, farms[2].travel) = (60, 0) })
+    expect answer(amar, number, 1, :objects, "I just do.") fails e
+      and e.message.contains("doesn't hurt")
+  })
+}
+
+test "answers are taken for seven days" with scenarios {
+  play(() => {
+    Village { amar, bano, chet, .. } = village()
+    number = apply_for_area(chet, 2, 9)
+    wait(168h - 1m)
+    answer(amar, number, 1, :agrees)
+    wait(1m)
+    expect answer(bano, number, 2, :agrees) fails e
+      and e.message.starts_with("The time to answer ended on Mon 8 Mar, 2:3")
+  })
+}
+
+test "only its writer and the officer can read a remark" with scenarios {
+  play(() => {
+    Village { officer, amar, chet, .. } = village()
+    number = apply_for_area(chet, 2, 9)
+    answer(amar, number, 1, :objects, "He never bought it.")
+    read = [amar, officer, chet].map(it => it.send(Server.cases.one(number)).history[2].remark)
+    expect read == [some("He never bought it."), some("He never bought it."), none]
+  })
+}
+
+test "an answer is set aside when its farm is given to another account" with scenarios {
+  play(() => {
+    Village { officer, amar, chet, .. } = village()
+    number = apply_for_area(chet, 2, 9)
+    answer(amar, number, 1, :agrees)
+    heir = farmer_of(officer, "Amar", "heir")
+    expect stances(officer, number)[0] is none
+    expect amar.send(Server.cases.one(number)) fails e and e.kind is :forbidden
+
+    answer(heir, number, 1, :objects, "That wasn't me.")
+    events = officer.send(Server.cases.one(number)).history.map(line => line.event)
+    expect events[2..]
+      == [:answered("Amar", :agrees), :set_aside("Amar"), :answered("Amar", :objects)]
+  })
+}

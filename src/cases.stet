@@ -1,0 +1,68 @@
+// An application as it's shown, with who has answered and all that has happened to it.
+import server/backend { Now, User }
+import ../share/farms { Farms }
+import ../share/weeks { Zone }
+import ./access
+import ./account
+import ./hearings
+import ./rows { Application, Event, Stance, Status }
+import ./state { State }
+
+// A farm that the change would hurt.
+pub data Asked { key farm_id: Int, stance: Stance?, has_account: Bool, is_mine: Bool }
+
+pub data HistoryLine { key position: Int, at: Moment, who: Text, event: Event, remark: Text? }
+
+pub data Case {
+  number: Int,
+  applicant: Text,
+  reason: Text,
+  status: Status,
+  zone: Zone,
+  schedule: Int,
+  before: Farms,
+  after: Farms,
+  answer_by: Moment,
+  is_time_up: Bool,
+  asked: List<Asked>,
+  history: List<HistoryLine>,
+  may_withdraw: Bool,
+}
+
+export query one(user: User, db: State, now: Now, number: Int) -> Case {
+  found = access.application(db, user, number)
+  Case {
+    number,
+    applicant: account.name_of(db, found.applicant_id),
+    reason: found.reason,
+    status: found.status,
+    zone: db.canal.zone,
+    schedule: found.hearing.schedule,
+    before: db.farms_of(found.hearing.schedule),
+    after: found.hearing.farms,
+    answer_by: found.hearing.answer_by,
+    is_time_up: now >= found.hearing.answer_by,
+    asked: asked(db, user, number, found),
+    history: history(db, user, number),
+    may_withdraw: access.may_withdraw(user, found),
+  }
+}
+
+fn asked(db: State, user: User, number: Int, found: Application) -> List<Asked> {
+  hearings.hurt_farms(db, found.hearing).map(farm => Asked {
+    farm_id: farm.id,
+    stance: hearings.stance_of(db, number, found.hearing, farm.id),
+    has_account: db.links.has(farm.id),
+    is_mine: access.answers_for(db, user, farm.id),
+  })
+}
+
+fn history(db: State, user: User, number: Int) -> List<HistoryLine> {
+  db.history.all().under(number).to_list().map(((key, entry)) => HistoryLine {
+    position: key.1,
+    at: entry.at,
+    who: account.name_of(db, entry.user_id),
+    event: entry.event,
+    remark: if db.remarks.get(key) is some(stored) { access.remark(user, stored) } else { none },
+  })
+}
