@@ -2,6 +2,7 @@
 // clock, wherever the reader is.
 import time
 import ./farms { minutes_in_week }
+import ./harm { Effect }
 import ./turns { Turn }
 import ./weeks { Zone, minutes_in_day }
 
@@ -68,6 +69,16 @@ pub fn span(turn: Turn) -> Text { "{weekly_time(turn.start)} to {weekly_time(tur
 pub fn night_part(turn: Turn) -> Text {
   if turn.night() == 0 { return "all by day" }
   if turn.night() == turn.minutes() { "all at night" } else { "{length(turn.night())} at night" }
+}
+
+// Says how a change hurts a farm, if it does.
+pub fn how_hurt(effect: Effect) -> Text? {
+  if not effect.is_hurt { return none }
+  if effect.after is none { return "It is taken off the canal, and has no turn." }
+  (lost, night) = (-effect.minutes_gained(), effect.night_gained())
+  if night <= 0 { return "It loses {length(lost)} a week." }
+  if lost <= 0 { return "It has {length(night)} more at night." }
+  "It loses {length(lost)} a week, and has {length(night)} more at night."
 }
 
 // As in "Tue 9 Mar, 2:30 am".

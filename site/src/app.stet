@@ -6,6 +6,7 @@ import ./layout { Doorway }
 import ./account_screen
 import ./turns_screen
 import ./apply_screen
+import ./case_screen
 import ./links_screen
 import ./people_screen
 import ./reset_screens

@@ -1,0 +1,76 @@
+// One application: what it asks for, what it does to everyone, and who has answered.
+import icons { Icon }
+import widgets/dialog
+import ../../share/changes
+import ../../share/harm
+import ../../share/words
+import ../../src/applications
+import ../../src/canal
+import ../../src/cases { Case }
+import ./answer_form { OwnFarm }
+import ./badges { AnswerBadge, StatusBadge, Tally }
+import ./comparison { Comparison }
+import ./history { History }
+import ./layout { Shell }
+
+view CaseScreen(number: Int) at "/applications/{number}" in Shell {
+  live case = await Server.cases.one(number)
+  live overview = await Server.canal.overview()
+  live mine = @overview.my_farm_ids
+  live own_effects = harm.effects(@case.before, @case.after).filter(it => @mine.has(it.farm.id))
+  live can_still_answer = @case.status is :open and not @case.is_time_up
+
+  <title>"Application {number}"</title>
+  <Heading case={@case}/>
+  <div class="columns">
+    <div class="card stack">
+      <h2>"What's asked for"</h2>
+      <ul class="changes">
+        for line in changes.describe(@case.before, @case.after) { <li>{line}</li> }
+      </ul>
+      <p class="written">"“{@case.reason}”"</p>
+    </div>
+    <div class="card stack">
+      <h2>"Answers"</h2>
+      <Tally asked={@case.asked}/>
+      if @case.status is :open and not @case.asked.is_empty() {
+        verb = if @case.is_time_up { "ended" } else { "ends" }
+        <p class="deadline">
+          "The time to answer {verb} on {words.instant(@case.zone, @case.answer_by)}."
+        </p>
+      }
+    </div>
+  </div>
+  for effect in @own_effects key effect.farm.id { <OwnFarm case={@case} effect={effect}/> }
+  <Comparison before={@case.before} after={@case.after} mine={@mine}>
+    view answer(farm_id) {
+      asked = @case.asked.first_where(it => it.farm_id == farm_id) else return
+      <AnswerBadge asked={asked} can_still_answer={@can_still_answer}/>
+    }
+  </Comparison>
+  <History case={@case}/>
+}
+
+view Heading(case: Case) {
+  action withdraw() {
+    skip if running
+
+    detail = "The answers so far won't count if you apply again."
+    if await dialog.confirm("Withdraw this application?", detail, accept: "Withdraw it") {
+      await Server.applications.withdraw(case.number)
+    }
+  }
+
+  <header>
+    <hgroup>
+      <h1>"Application {case.number} " <StatusBadge status={case.status}/></h1>
+      <p>"From {case.applicant}"</p>
+    </hgroup>
+    <div class="row screen-only">
+      if case.may_withdraw {
+        <button class="ghost" on.click={withdraw()}>"Withdraw"</button>
+      }
+      <button on.click={Window.print()}><Icon name={icons.printer}/>"Print"</button>
+    </div>
+  </header>
+}

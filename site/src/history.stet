@@ -1,0 +1,39 @@
+// All that has happened to an application, oldest first.
+import icons { Icon }
+import ../../share/words
+import ../../src/cases { Case, HistoryLine }
+
+fn sentence(line: HistoryLine) -> Text {
+  match line.event {
+    :applied => "{line.who} applied."
+    :answered(farm, :agrees) => "{line.who} agreed{on_behalf(line.who, farm)}."
+    :answered(farm, :objects) => "{line.who} objected{on_behalf(line.who, farm)}."
+    :set_aside(farm) => "{line.who} changed who answers for {farm}, so its answer was set aside."
+    :withdrew => "{line.who} withdrew the application."
+  }
+}
+
+// Most farms go by their farmer's name, which needn't be said twice.
+fn on_behalf(who: Str, farm: Str) -> Text {
+  if who == farm { "" } else { " for {farm}" }
+}
+
+pub view History(case: Case) {
+  <section>
+    <h2>"History"</h2>
+    <ol class="history">
+      for line in case.history {
+        <li>
+          <p>{sentence(line)}</p>
+          <small>{words.instant(case.zone, line.at)}</small>
+          if line.remark is some(remark) {
+            <blockquote class="screen-only">
+              <Icon name={icons.lock} aria-label="Only for its writer and the officer"/>
+              <span class="written">{remark}</span>
+            </blockquote>
+          }
+        </li>
+      }
+    </ol>
+  </section>
+}

@@ -1,0 +1,85 @@
+import calls { Seen }
+import test_tabs { BrowserTab, css }
+import server/scenarios { becomes_true, wait }
+import ./answers { answer, stances }
+import ./applications { Village, apply_for_area, village }
+import ./links { link_named }
+import ./main { play }
+
+pub fn answer_column(tab: BrowserTab) -> List<Text> { tab.texts(css("tbody td:last-child")) }
+
+test "a farmer reads what they'd lose, objects, and then agrees" with scenarios, test_tabs {
+  play(() => {
+    Village { amar, chet, .. } = village()
+    _ = apply_for_area(chet, 2, 9)
+    (tab, applicants) = (amar.open_tab("/applications/1"), chet.open_tab("/applications/1"))
+    expect tab.is_visible("It loses 16 h 40 min a week.") and not tab.is_visible("Withdraw")
+    expect tab.texts(css(".own-effect .turn-times > span"))
+      == ["Mon 6:20 am to Thu 5:40 pm", "Mon 6:20 am to Thu 1:00 am"]
+    expect tab.is_visible("The time to answer ends on Mon 8 Mar, 2:30 pm.")
+
+    tab.click("I object")
+    expect tab.is_visible("Tell the officer why you object.")
+    tab.type("What should the officer know?", "My wheat needs it.")
+    tab.click("I object")
+    expect tab.is_visible("My wheat needs it.")
+    expect becomes_true(3s, () => answer_column(applicants) == ["Objects", "Waiting", "Agrees"])
+    expect applicants.is_visible("3 farms asked: 1 agreed, 1 objected, 1 not answered")
+    expect not applicants.is_visible("My wheat needs it.")
+
+    tab.click("Change my answer")
+    tab.click("I agree")
+    expect tab.is_visible("3 farms asked: 2 agreed, 0 objected, 1 not answered")
+    expect tab.texts(css(".history p")) == [
+      "chet applied.",
+      "chet agreed for Chet.",
+      "amar objected for Amar.",
+      "amar agreed for Amar.",
+    ]
+  })
+}
+
+test "an answer whose reply is lost is recorded once" with scenarios, test_tabs {
+  play(() => {
+    Village { amar, chet, .. } = village()
+    _ = apply_for_area(chet, 2, 9)
+    tab = amar.open_tab("/applications/1")
+    tab.set_network(:lost_reply(1))
+    tab.click("I agree")
+    expect becomes_true(30s, () => tab.is_visible("Change my answer"))
+    expect amar.send(Server.cases.one(1)).history.size == 3
+  })
+}
+
+test "silence shows as no answer once the time is up" with scenarios, test_tabs {
+  play(() => {
+    Village { officer, amar, chet, .. } = village()
+    officer.send(Server.links.set(Seen.of(link_named(officer, "Bano")), none))
+    _ = apply_for_area(chet, 2, 9)
+    early = amar.open_tab("/applications/1")
+    expect answer_column(early) == ["Waiting", "No account", "Agrees"]
+    early.close()
+
+    wait(168h)
+    late = amar.open_tab("/applications/1")
+    expect answer_column(late) == ["No answer", "No answer", "Agrees"]
+      and not late.is_visible("I agree")
+  })
+}
+
+test "an answer that arrives after the application is withdrawn is refused"
+    with scenarios, test_tabs {
+  play(() => {
+    Village { amar, chet, .. } = village()
+    _ = apply_for_area(chet, 2, 9)
+    (slow, applicants) = (amar.open_tab("/applications/1"), chet.open_tab("/applications/1"))
+    slow.set_network(:late_request(5s))
+    slow.click("I agree")
+    applicants.click("Withdraw")
+    applicants.click("Withdraw it")
+    expect applicants.is_visible("Withdrawn")
+    expect becomes_true(20s, () => slow.has_text(css("body"), "has already been withdrawn."))
+    wait(10s)
+    expect stances(amar, 1)[0] is none
+  })
+}
