@@ -45,6 +45,20 @@ pub fn may_withdraw(user: User, found: Application) -> Bool {
   found.status is :open and found.applicant_id == user.id
 }
 
+// Every change touches every farm, so an officer who has one can't be impartial.
+pub fn may_rule(db: State, user: User) -> Bool {
+  is_officer(user) and db.links.count_by(it => it.user, user.id) == 0
+}
+
+pub fn application_to_rule_on(db: State, user: User, number: Int) -> Application {
+  if not is_officer(user) { fail calls.forbidden("Only a canal officer can rule.") }
+  if not may_rule(db, user) {
+    fail calls.forbidden("You have a farm on this canal, so another officer has to rule.")
+  }
+
+  open_application(db, user, number)
+}
+
 pub fn answers_for(db: State, user: User, farm_id: Int) -> Bool { db.farmer_of(farm_id) == user.id }
 
 // Neighbors see that someone objected, but not why.

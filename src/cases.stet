@@ -6,6 +6,7 @@ import ./access
 import ./account
 import ./hearings
 import ./rows { Application, Event, Stance, Status }
+import ./rulings { Docket }
 import ./state { State }
 
 // A farm that the change would hurt.
@@ -27,6 +28,8 @@ pub data Case {
   asked: List<Asked>,
   history: List<HistoryLine>,
   may_withdraw: Bool,
+  first_week: Int?,  // once it's approved
+  docket: Docket?,   // for someone who may rule on it
 }
 
 export query one(user: User, db: State, now: Now, number: Int) -> Case {
@@ -45,7 +48,18 @@ export query one(user: User, db: State, now: Now, number: Int) -> Case {
     asked: asked(db, user, number, found),
     history: history(db, user, number),
     may_withdraw: access.may_withdraw(user, found),
+    first_week: first_week(db, found),
+    docket: if found.status is :open and access.may_rule(db, user) {
+      rulings.docket(db, number, now)
+    } else {
+      none
+    },
   }
+}
+
+fn first_week(db: State, found: Application) -> Int? {
+  if found.status is not :approved { return none }
+  db.schedules.get(found.hearing.schedule + 1)?.first_week
 }
 
 fn asked(db: State, user: User, number: Int, found: Application) -> List<Asked> {

@@ -37,3 +37,9 @@ pub fn set_answers_aside(edit db: State, tx: Tx, farm_id: Int, farm_name: Str) {
     db.record(tx, number, :set_aside(farm_name))
   }
 }
+
+// Gives the ids of the farms that an approval still has to wait for.
+pub fn awaited(db: State, number: Int, hearing: Hearing, now: Moment) -> List<Int> {
+  hurt = harm.hurt_farms(db.farms_of(hearing.schedule), hearing.farms)
+  hurt.filter(id => now < hearing.answer_by and not db.answers.has((number, hearing.schedule, id)))
+}

@@ -10,6 +10,7 @@ import ./cases
 import ./links
 import ./people
 import ./reset
+import ./rulings
 import ./schedule
 import ./setup
 import ./state { database }
@@ -28,6 +29,7 @@ pub fn add(edit router: backend.Router) {
   applications.add_routes(edit router)
   canal.add_routes(edit router)
   setup.add_routes(edit router)
+  rulings.add_routes(edit router)
   schedule.add_routes(edit router)
   cases.add_routes(edit router)
   links.add_routes(edit router)

@@ -9,8 +9,9 @@ pub type CanalName = Text
 // `draft_farms` is the officer's list, until it's published.
 pub data Canal { name: CanalName = "Our canal", zone: Zone = :india, draft_farms: List<Farm> = [] }
 
-// The farms that share the water from `first_week` on, until a later schedule starts.
-pub data Schedule { first_week: Int, farms: Farms }
+// The farms that share the water from `first_week` on, until a later schedule starts. Each one but
+// the first comes from an application.
+pub data Schedule { first_week: Int, farms: Farms, application: Int? = none }
 
 // Says whose account speaks for a farm.
 pub data Link { user_id: Text }
@@ -58,6 +59,8 @@ pub type Event =
   | answered(farm_name: Text, stance: Stance)
   | set_aside(farm_name: Text)
   | withdrew
+  | approved(reasons: Text)
+  | refused(reasons: Text)
 
 // One line of an application's history.
 pub data Entry { at: Moment, user_id: Text, event: Event }

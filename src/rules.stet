@@ -1,6 +1,8 @@
 // The longer tests of `State.rules`. Each compares the State before a change with the State after
 // it. They don't share the mutations' own checks, so that one slip can't change both.
 import server/saved_state { Tx }
+import ../share/harm
+import ./roles { Role }
 import ./rows { Application, Hearing }
 import ./state { State }
 
@@ -36,5 +38,48 @@ pub fn answers_are_the_farmers_own(before: State, after: State, tx: Tx) -> Bool 
       and application.status is :open
       and application.hearing.schedule == schedule
       and tx.now < application.hearing.answer_by
+  })
+}
+
+pub fn closed_by_the_right_person(before: State, after: State, tx: Tx) -> Bool {
+  is_officer = tx.role >= Role.officer.rank()
+  has_farm = before.links.count_by(it => it.user, tx.user_id) > 0
+  after.applications.all_new_values(
+    before.applications,
+    application => (application.status, application.applicant_id),
+    ((status, applicant_id)) => match status {
+      :open => true
+      :withdrawn => applicant_id == tx.user_id
+      :approved | :refused | :overtaken => is_officer and not has_farm
+    },
+  )
+}
+
+pub fn approvals_were_heard(before: State, after: State, tx: Tx) -> Bool {
+  after.applications.all_changes(before.applications, (number, old_row, new_row) => {
+    if new_row?.status != :approved { return true }
+    hearing = old_row?.hearing else return false
+
+    // The farmers have to have been asked about the schedule that's being replaced.
+    if hearing.schedule != before.schedules.size() { return false }
+    replaced = before.schedules.get(hearing.schedule) else return false
+    hurt = harm.hurt_farms(replaced.farms, hearing.farms)
+    tx.now >= hearing.answer_by
+      or hurt.all(id => before.answers.has((number, hearing.schedule, id)))
+  })
+}
+
+pub fn schedules_follow_approvals(before: State, after: State, tx: Tx) -> Bool {
+  after.schedules.all_changes(before.schedules, (number, _, new_row) => {
+    schedule = new_row else return false
+    if number != before.schedules.size() + 1 { return false }
+    if number == 1 { return tx.role >= Role.officer.rank() }
+
+    source = schedule.application else return false
+    heard = before.applications.get(source) else return false
+    heard.status is :open
+      and after.applications.get(source)?.status == :approved
+      and schedule.farms == heard.hearing.farms
+      and schedule.first_week > before.canal.zone.week_at(tx.now)
   })
 }

@@ -138,6 +138,24 @@ pub State is saved_state.Stored {
     )
     proved require kept_answers
 
+    kept_closing = tx.keeps_rule(
+      "only an officer with no farm rules, and only the applicant withdraws",
+      rules.closed_by_the_right_person(before, after, tx),
+    )
+    proved require kept_closing
+
+    kept_hearing = tx.keeps_rule(
+      "nothing is approved until everyone it hurts has answered, or their time has passed",
+      rules.approvals_were_heard(before, after, tx),
+    )
+    proved require kept_hearing
+
+    kept_schedules = tx.keeps_rule(
+      "the turns change only as approved, and only from the start of a coming week",
+      rules.schedules_follow_approvals(before, after, tx),
+    )
+    proved require kept_schedules
+
     kept_history = tx.keeps_rule(
       "nothing is erased from an application's history",
       history.all_old_rows(before.history, _ => false)

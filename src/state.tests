@@ -1,7 +1,7 @@
 // These tests break each rule in `State.rules` on purpose. The mutations never do, so nothing else
 // would notice if a rule were weakened or removed.
 import ../share/farms { farms_with }
-import ./rows { Hearing }
+import ./rows { Hearing, Status }
 
 const filed = Moment.from_seconds(1_800_000_000)
 const deadline = filed + 168h
@@ -110,5 +110,56 @@ test "an answer is removed only when its farm changes hands" {
   expect is_allowed("officer", before: answered, db => {
     db.answers.remove((1, 1, 2))
     db.links.remove(2)
+  })
+}
+
+// Does all that approving Ann's application should.
+fn State.approve(edit self) {
+  @edit_application(1, it => { it.status = :approved })
+  first_week = @canal.zone.week_at(deadline) + 1
+  @schedules.put(@schedules.size() + 1, Schedule {
+    first_week,
+    farms: anns_application().hearing.farms,
+    application: 1,
+  })
+}
+
+test "nothing is approved until everyone it hurts has answered, or their time has passed" {
+  expect not is_allowed("officer", at: deadline - 1s, db => db.approve())
+  expect is_allowed("officer", at: deadline, db => db.approve())
+
+  var answered = canal_with_applications()
+  answered.agree("ann", (1, 1, 1))
+  expect not is_allowed("officer", before: answered, db => db.approve())
+  answered.agree("bo")
+  expect is_allowed("officer", before: answered, db => db.approve())
+
+  // Bo agreed to replace the first schedule, and not this one.
+  answered.schedules.insert(2, schedule_from(1))
+  expect not is_allowed("officer", before: answered, db => db.approve())
+}
+
+test "only an officer with no farm rules, and only the applicant withdraws" {
+  expect not is_allowed("ann", at: deadline, db => db.approve())
+  expect not is_allowed("bo", db => db.edit_application(1, it => {
+    it.status = each(Status.refused, :withdrawn)
+  }))
+
+  var interested = canal_with_applications()
+  interested.links.put(1, Link { user_id: "officer" })
+  expect not is_allowed("officer", at: deadline, before: interested, db => db.approve())
+}
+
+test "the turns change only as approved, and only from the start of a coming week" {
+  expect not is_allowed("ann", before: State {}, db => db.schedules.put(1, schedule_from(0)))
+  expect not is_allowed("officer", db => db.schedules.put(2, schedule_from(9_000)))
+  expect not is_allowed("officer", at: deadline, db => {
+    db.approve()
+    _ = db.schedules.update(2, it => { it.first_week -= 1 })
+  })
+
+  expect not is_allowed("officer", at: deadline, db => {
+    db.approve()
+    _ = db.schedules.update(2, it => { it.farms = farms_with([(9, 0), (1, 0)]) })
   })
 }

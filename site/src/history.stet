@@ -10,6 +10,8 @@ fn sentence(line: HistoryLine) -> Text {
     :answered(farm, :objects) => "{line.who} objected{on_behalf(line.who, farm)}."
     :set_aside(farm) => "{line.who} changed who answers for {farm}, so its answer was set aside."
     :withdrew => "{line.who} withdrew the application."
+    :approved(_) => "{line.who} approved it."
+    :refused(_) => "{line.who} refused it."
   }
 }
 

@@ -1,0 +1,72 @@
+// The officer approves or refuses an application.
+import calls { Seen }
+import server/backend { Tx, User }
+import ../share/words
+import ./access
+import ./hearings
+import ./rows { Application, Reason, Schedule }
+import ./state { State }
+
+// What a ruling rests on. Every answer lengthens the history, so one that comes in while the
+// officer is writing stops the ruling until they've seen it. `first_week` is when the change would
+// start.
+pub data Docket { number: Int, history_length: Int, first_week: Int }
+
+pub fn docket(db: State, number: Int, now: Moment) -> Docket {
+  Docket {
+    number,
+    history_length: db.history.count_under(number),
+    first_week: db.canal.zone.week_after_notice(now),
+  }
+}
+
+export mutation approve(
+  user: User,
+  edit db: State,
+  edit tx: Tx,
+  seen: Seen<Docket>,
+  reasons: Reason,
+) {
+  number = seen.value.number
+  found = access.application_to_rule_on(db, user, number)
+  current = docket(db, number, tx.now)
+  seen.check_unchanged(current)
+  check_heard(db, number, found, tx.now)
+
+  schedule = Schedule {
+    first_week: current.first_week,
+    farms: found.hearing.farms,
+    application: number,
+  }
+
+  db.schedules.insert(db.schedules.size() + 1, schedule)
+  db.applications.put(number, Application { ..found, status: :approved })
+  db.record(tx, number, :approved(reasons))
+}
+
+fn check_heard(db: State, number: Int, found: Application, now: Moment) {
+  if found.hearing.schedule != db.schedules.size() {
+    fail calls.invalid("The turns have changed since this application was worked out.")
+  }
+
+  awaited = hearings.awaited(db, number, found.hearing, now)
+  if awaited.is_empty() { return }
+  farms = if awaited.size == 1 { "One farm has" } else { "{awaited.size} farms have" }
+  ends = words.instant(db.canal.zone, found.hearing.answer_by)
+  fail calls.invalid("{farms} yet to answer. Their time ends on {ends}.")
+}
+
+// A refusal hurts nobody's turn, so it needn't wait for the answers.
+export mutation refuse(
+  user: User,
+  edit db: State,
+  edit tx: Tx,
+  seen: Seen<Docket>,
+  reasons: Reason,
+) {
+  number = seen.value.number
+  found = access.application_to_rule_on(db, user, number)
+  seen.check_unchanged(docket(db, number, tx.now))
+  db.applications.put(number, Application { ..found, status: :refused })
+  db.record(tx, number, :refused(reasons))
+}
