@@ -61,6 +61,8 @@ pub type Event =
   | withdrew
   | approved(reasons: Text)
   | refused(reasons: Text)
+  | heard_again(after: Int)  // These two name the application that was approved.
+  | overtaken(by: Int)
 
 // One line of an application's history.
 pub data Entry { at: Moment, user_id: Text, event: Event }

@@ -14,10 +14,12 @@ pub fn applications_keep_their_terms(before: State, after: State, tx: Tx) -> Boo
         and current.applicant_id == tx.user_id
         and starts_afresh(current.hearing, after, tx)
 
+    is_heard_again =
+      current.hearing.schedule > was.hearing.schedule and starts_afresh(current.hearing, after, tx)
     was.status is :open
       and current.applicant_id == was.applicant_id
       and current.reason == was.reason
-      and current.hearing == was.hearing
+      and (current.hearing == was.hearing or is_heard_again)
   })
 }
 

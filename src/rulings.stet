@@ -4,6 +4,7 @@ import server/backend { Tx, User }
 import ../share/words
 import ./access
 import ./hearings
+import ./rehearing
 import ./rows { Application, Reason, Schedule }
 import ./state { State }
 
@@ -42,12 +43,11 @@ export mutation approve(
   db.schedules.insert(db.schedules.size() + 1, schedule)
   db.applications.put(number, Application { ..found, status: :approved })
   db.record(tx, number, :approved(reasons))
+  rehearing.update_others(edit db, tx, approved: number)
 }
 
 fn check_heard(db: State, number: Int, found: Application, now: Moment) {
-  if found.hearing.schedule != db.schedules.size() {
-    fail calls.invalid("The turns have changed since this application was worked out.")
-  }
+  if found.hearing.schedule != db.schedules.size() { panic("each approval updates the others") }
 
   awaited = hearings.awaited(db, number, found.hearing, now)
   if awaited.is_empty() { return }

@@ -1,6 +1,8 @@
+import tasks
 import time
 import server/scenarios { TestClient, kill, start, wait }
-import ./answers { answer }
+import ../share/farms { Farm }
+import ./answers { answer, question, stances }
 import ./applications { Village, apply_for, apply_for_area, village }
 import ./links { link_named }
 import ./main { play }
@@ -100,4 +102,90 @@ test "a farmer can't rule, even after being made an officer" with scenarios {
     expect chet.send(Server.rulings.approve(seen, "Yes.")) fails e
       and e.message.contains("another officer has to rule")
   })
+}
+
+test "an approval has the other open applications heard again, on top of it" with scenarios {
+  play(() => {
+    Village { officer, amar, bano, chet } = village()
+    (first, second) = (apply_for_area(chet, 2, 9), apply_for_area(bano, 1, 7))
+    answer(chet, second, 3, :agrees)
+    old_screen = Server.answers.give(question(amar, second, 1), :agrees, "")
+    wait(168h)
+    old_docket = seen_docket(officer, second)
+    approve_now(officer, first)
+
+    case = amar.send(Server.cases.one(second))
+    expect case.before.map(it => it.acres) == [10, 6, 9]
+      and case.after.map(it => it.acres) == [10, 7, 9]
+    expect stances(amar, second).all(it => it is none) and not case.is_time_up
+    expect amar.send(old_screen) fails e and e.message.contains("changed since")
+    expect officer.send(Server.rulings.approve(old_docket, "Yes.")) fails e
+      and e.message.contains("changed since")
+    expect approve_now(officer, second) fails e and e.message.contains("yet to answer")
+
+    wait(168h)
+    approve_now(officer, second)
+    expect acres_now(amar) == ["10", "6", "9"]
+    wait(168h)
+    expect acres_now(amar) == ["10", "7", "9"]
+  })
+}
+
+test "an application that clashes with an approved one is overtaken" with scenarios {
+  play(() => {
+    Village { officer, bano, chet, .. } = village()
+    (first, second) = (apply_for_area(chet, 2, 9), apply_for_area(bano, 2, 3))
+    wait(168h)
+    approve_now(officer, first)
+    expect bano.send(Server.cases.one(second)).status is :overtaken
+    expect apply_for_area(bano, 2, 3) == 3
+  })
+}
+
+test "a new farm doesn't inherit the farmer of one that was removed" with scenarios {
+  play(() => {
+    Village { officer, chet, .. } = village()
+    removal = apply_for(officer, farms => farms.truncate(2))
+    wait(168h)
+    approve_now(officer, removal)
+    addition =
+      apply_for(chet, farms => farms.push(Farm { id: 3, name: "Dev", acres: 4, travel: 60 }))
+    wait(168h)
+    approve_now(officer, addition)
+    expect link_named(officer, "Dev").user_id is none
+  })
+}
+
+test "of two approvals at once, one stands and the other application is heard again"
+    with scenarios {
+  simulate(only: [], () => play(() => {
+    Village { officer, bano, chet, .. } = village()
+    numbers = [apply_for_area(chet, 2, 9), apply_for_area(bano, 1, 7)]
+    wait(168h)
+    approvals = numbers.map(number => Server.rulings.approve(seen_docket(officer, number), "Yes."))
+    replies = tasks.map_index(2, i => officer.post_call(approvals[i]))
+    expect replies.count(reply => reply.status() == 200) == 1
+
+    outcomes = numbers.map(number => officer.send(Server.cases.one(number)))
+    expect outcomes.count(it => it.status is :approved) == 1
+    expect outcomes.count(it => it.status is :open and it.schedule == 2 and not it.is_time_up) == 1
+  }))
+}
+
+test "an objection that races an approval is either refused or stops it" with scenarios {
+  simulate(only: [], () => play(() => {
+    Village { officer, amar, bano, chet } = village()
+    number = apply_for_area(chet, 2, 9)
+    answer(amar, number, 1, :agrees)
+    answer(bano, number, 2, :agrees)
+    racing = [
+      officer.new_call(Server.rulings.approve(seen_docket(officer, number), "All agree.")),
+      bano.new_call(Server.answers.give(question(bano, number, 2), :objects, "Wait!")),
+    ]
+
+    succeeded = tasks.map_index(2, i => racing[i].send().status() == 200)
+    expect succeeded[0] != succeeded[1]
+    expect (officer.send(Server.cases.one(number)).status is :approved) == succeeded[0]
+    expect (stances(officer, number)[1] == :objects) == succeeded[1]
+  }))
 }

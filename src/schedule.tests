@@ -61,7 +61,7 @@ test "a farmer sees where the water is, and when their next turn comes" with sce
       "With Amar",
       "Until Thu 5:40 pm.",
     ]
-    expect tab.texts(css(".bar.mine")) == ["Chet", "Chet"]
+    expect tab.count(css(".bar.mine")) == 2 and tab.count(css("{bars_on(7)}.mine")) == 1
     expect tab.count(css(".day:nth-child(2) .now")) == 1 and tab.count(css(".now")) == 1
     tab.close()
 

@@ -163,3 +163,19 @@ test "the turns change only as approved, and only from the start of a coming wee
     _ = db.schedules.update(2, it => { it.farms = farms_with([(9, 0), (1, 0)]) })
   })
 }
+
+test "an application is heard again only against a newer schedule, with the full time" {
+  var newer = canal_with_applications()
+  newer.schedules.insert(2, schedule_from(1))
+  again = Hearing { ..anns_application().hearing, schedule: 2 }
+  expect is_allowed("officer", before: newer, db => db.edit_application(1, it => {
+    it.hearing = again
+  }))
+
+  expect not is_allowed(
+    "officer",
+    at: filed + 1s,
+    before: newer,
+    db => db.edit_application(1, it => { it.hearing = again }),
+  )
+}

@@ -12,6 +12,8 @@ fn sentence(line: HistoryLine) -> Text {
     :withdrew => "{line.who} withdrew the application."
     :approved(_) => "{line.who} approved it."
     :refused(_) => "{line.who} refused it."
+    :heard_again(other) => "Application {other} was approved, so this one was worked out again. Earlier answers no longer count."
+    :overtaken(other) => "Application {other} was approved, and this one doesn't fit with it."
   }
 }
 
