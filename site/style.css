@@ -17,7 +17,7 @@ fieldset[name=code] { display: contents }
 tr:has(.my-farm) { --row-background: color-mix(in srgb, var(--primary) 8%, var(--background)) }
 .changes { display: grid; gap: .25rem; margin: 0; padding-inline-start: 1.25rem; font-weight: 500; list-style: disc }
 .written { overflow-wrap: anywhere; white-space: pre-line }
-.own-farm { border-inline-start: 4px solid var(--primary) }
+.call-to-act { border-inline-start: 4px solid var(--primary) }
 .verdict { font-size: 1.25rem; font-weight: 600 }
 h1 .badge { vertical-align: middle }
 .reading { max-width: 46rem }

@@ -5,8 +5,10 @@ import ../share/words
 import ./access
 import ./hearings
 import ./rehearing
-import ./rows { Application, Reason, Schedule }
+import ./rows { Application, Schedule }
 import ./state { State }
+
+pub type Reason = rows.Reason
 
 // What a ruling rests on. Every answer lengthens the history, so one that comes in while the
 // officer is writing stops the ruling until they've seen it. `first_week` is when the change would

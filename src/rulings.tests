@@ -1,13 +1,14 @@
 import tasks
+import test_tabs { css }
 import time
-import server/scenarios { TestClient, kill, start, wait }
+import server/scenarios { TestClient, becomes_true, kill, start, wait }
 import ../share/farms { Farm }
 import ./answers { answer, question, stances }
 import ./applications { Village, apply_for, apply_for_area, village }
 import ./links { link_named }
 import ./main { play }
 import ./cases
-import ./schedule
+import ./schedule { table_rows }
 import ./people
 
 pub fn seen_docket(officer: TestClient, number: Int) -> Seen<Docket> {
@@ -188,4 +189,77 @@ test "an objection that races an approval is either refused or stops it" with sc
     expect (officer.send(Server.cases.one(number)).status is :approved) == succeeded[0]
     expect (stances(officer, number)[1] == :objects) == succeeded[1]
   }))
+}
+
+// ## Through the page
+
+test "the officer waits, reads an objection, and approves" with scenarios, test_tabs {
+  play(() => {
+    Village { officer, amar, bano, chet } = village()
+    number = apply_for_area(chet, 2, 9)
+    answer(bano, number, 2, :agrees)
+    tab = officer.open_tab("/applications/1")
+    expect tab.is_disabled("Approve")
+    expect tab.is_visible("You can approve this once 1 more farm has answered, or the time is up.")
+
+    answer(amar, number, 1, :objects, "My wheat needs it.")
+    expect becomes_true(5s, () => tab.is_enabled("Approve"))
+    expect tab.has_text(css("form"), "My wheat needs it.")
+    wait(1s)
+    tab.click("Approve")
+    expect tab.is_visible("Give a reason, in up to 1,000 characters.")
+
+    // The first press after a new answer is stopped, in case the officer hadn't noticed it.
+    tab.type("Your reasons, for all the farmers to read", "The deed is in order.")
+    tab.click("Approve")
+    expect tab.is_visible(
+      "The new turns start at 6 am on Mon 8 Mar 2027. This overrules 1 objection."
+    )
+    tab.click("Yes, approve")
+    expect tab.has_text(css("body"), "changed since")
+    tab.click("Approve")
+    tab.click("Yes, approve")
+    expect tab.is_visible("Approved") and not tab.is_visible("Refuse")
+
+    farmers = amar.open_tab("/applications/1")
+    expect farmers.is_visible("The deed is in order.")
+    farmers.click("6 am on Mon 8 Mar 2027")
+    expect table_rows(farmers)[0]
+      == "Amar Yours | 10 | 20 min | Mon 6:20 am | Thu 1:00 am | 66 h 40 min | 31 h"
+  })
+}
+
+test "the officer refuses, and a farmer has no form to rule with" with scenarios, test_tabs {
+  play(() => {
+    Village { officer, chet, .. } = village()
+    _ = apply_for_area(chet, 2, 9)
+    (tab, applicants) = (officer.open_tab("/applications/1"), chet.open_tab("/applications/1"))
+    expect not applicants.is_visible("Refuse")
+    tab.type("Your reasons, for all the farmers to read", "There's no deed.")
+    tab.click("Refuse")
+    tab.click("Yes, refuse")
+    expect becomes_true(5s, () => applicants.is_visible("Refused by Admin."))
+    expect applicants.is_visible("There's no deed.")
+  })
+}
+
+test "a form that was open during an approval doesn't undo it" with scenarios, test_tabs {
+  play(() => {
+    Village { officer, amar, bano, chet } = village()
+    tab = bano.open_tab("/applications/new")
+    tab.type("Acres of Bano", "7")
+    tab.type("Why is it needed?", "A new survey.")
+
+    first =
+      apply_for(chet, farms => farms.insert(1, Farm { id: -1, name: "Dev", acres: 5, travel: 0 }))
+    answer(amar, first, 1, :agrees)
+    answer(bano, first, 2, :agrees)
+    approve_now(officer, first)
+    wait(3s)
+    tab.click("Apply")
+    expect tab.address() == "/applications/new" and tab.is_visible("Dev")
+    tab.click("Apply")
+    expect tab.address() == "/applications/2"
+    expect tab.texts(css(".changes li")) == ["Bano: area from 6 to 7 acres"]
+  })
 }

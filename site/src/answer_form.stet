@@ -11,7 +11,7 @@ pub view OwnFarm(case: Case, effect: Effect) {
   live asked = case.asked.first_where(it => it.farm_id == effect.farm.id)
   live can_answer = case.status is :open and not case.is_time_up
 
-  <div class="card stack own-farm screen-only">
+  <div class="card stack call-to-act screen-only">
     <div class="row">
       <h2>"For your farm, {effect.farm.name}"</h2>
       if @asked is some(asked) {

@@ -12,6 +12,7 @@ import ./badges { AnswerBadge, StatusBadge, Tally }
 import ./comparison { Comparison }
 import ./history { History }
 import ./layout { Shell }
+import ./ruling { Outcome, RulingForm }
 
 view CaseScreen(number: Int) at "/applications/{number}" in Shell {
   live case = await Server.cases.one(number)
@@ -22,6 +23,7 @@ view CaseScreen(number: Int) at "/applications/{number}" in Shell {
 
   <title>"Application {number}"</title>
   <Heading case={@case}/>
+  <Outcome case={@case}/>
   <div class="columns">
     <div class="card stack">
       <h2>"What's asked for"</h2>
@@ -42,6 +44,7 @@ view CaseScreen(number: Int) at "/applications/{number}" in Shell {
     </div>
   </div>
   for effect in @own_effects key effect.farm.id { <OwnFarm case={@case} effect={effect}/> }
+  if @case.docket is some(docket) { <RulingForm case={@case} docket={docket}/> }
   <Comparison before={@case.before} after={@case.after} mine={@mine}>
     view answer(farm_id) {
       asked = @case.asked.first_where(it => it.farm_id == farm_id) else return

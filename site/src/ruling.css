@@ -1,0 +1,2 @@
+.outcome { display: grid; gap: .25rem }
+blockquote { margin: 0; color: inherit }

@@ -1,0 +1,107 @@
+// The officer's form for ruling, and the ruling as everyone then reads it.
+import calls
+import widgets/dialog
+import ../../share/weeks
+import ../../share/words
+import ../../src/cases { Case }
+import ../../src/rulings { Docket }
+
+type Verdict = approve | refuse
+
+pub view RulingForm(case: Case, docket: Docket) {
+  live decision = calls.deciding_on(docket)
+  live silent = case.asked.count(it => it.stance is none)
+  live objections = case.asked.count(it => it.stance == :objects)
+  live must_wait = @silent > 0 and not case.is_time_up
+  live start = "6 am on {words.week_start(docket.first_week)}"
+
+  action rule(verdict: Verdict, reasons: rulings.Reason) {
+    skip if running
+
+    match verdict {
+      :approve => {
+        detail = "The new turns start at {@start}.{objections_note(@objections)}"
+        if await dialog.confirm("Approve this change?", detail, accept: "Yes, approve") {
+          await Server.rulings.approve(@decision.seen, reasons)
+        }
+      }
+      :refuse => {
+        detail = "The turns stay as they are."
+        if await dialog.confirm(
+          "Refuse this change?",
+          detail,
+          accept: "Yes, refuse",
+          is_destructive: true,
+        ) {
+          await Server.rulings.refuse(@decision.seen, reasons)
+        }
+      }
+    }
+  }
+
+  <form class="card call-to-act screen-only" on.submit={rule(form)}>
+    <h2>"Your ruling"</h2>
+    <p role="status">
+      if @must_wait {
+        "You can approve this once {@silent.with_noun("more farm has", "more farms have")} answered, or the time is up."
+      } else {
+        "If you approve, the new turns start at {@start}."
+      }
+    </p>
+    for line in case.history {
+      remark = line.remark else continue
+      <blockquote>
+        <small class="muted">"{line.who}, {words.instant(case.zone, line.at)}"</small>
+        <p class="written">{remark}</p>
+      </blockquote>
+    }
+    <div>
+      <label>
+        "Your reasons, for all the farmers to read" <textarea name="reasons" rows="2"></textarea>
+      </label>
+    </div>
+    <div class="row">
+      <button class="primary" name="verdict" value="approve" disabled={@must_wait}>
+        "Approve"
+      </button>
+      <button class="danger" name="verdict" value="refuse">"Refuse"</button>
+    </div>
+  </form>
+}
+
+fn objections_note(count: Int) -> Text {
+  if count == 0 {
+    ""
+  } else {
+    " This overrules {count.with_noun("objection", "objections")}."
+  }
+}
+
+// How a closed application ended, which is the last line of its history.
+pub view Outcome(case: Case) {
+  last = case.history.last() else return
+
+  match last.event {
+    :approved(reasons) => <div class="alert success outcome">
+      if case.first_week is some(week) {
+        <strong>
+          "Approved by {last.who}. The new turns apply from "
+          <a href="/?week={weeks.monday_of(week)}">"6 am on {words.week_start(week)}"</a>
+          "."
+        </strong>
+      }
+      <p class="written">{reasons}</p>
+    </div>
+    :refused(reasons) => <div class="alert danger outcome">
+      <strong>"Refused by {last.who}."</strong>
+      <p class="written">{reasons}</p>
+    </div>
+    :overtaken(other) => <div class="alert outcome">
+      <p>
+        <a href="/applications/{other}">"Application {other}"</a>
+        " was approved first, and this one doesn't fit with it. If it's still needed, apply again."
+      </p>
+    </div>
+    else => {}
+  }
+}
