@@ -8,6 +8,7 @@ pub data Overview {
   canal_name: Text,
   my_name: Text,
   is_officer: Bool,
+  may_view: Bool,
   my_farm_ids: List<Int>,
   is_published: Bool,
 }
@@ -17,6 +18,7 @@ export query overview(user: User, db: State) -> Overview {
     canal_name: db.canal.name,
     my_name: account.name_of(db, user.id),
     is_officer: access.is_officer(user),
+    may_view: access.may_view(db, user),
     my_farm_ids: db.farm_ids_of(user.id),
     is_published: db.is_published(),
   }

@@ -62,7 +62,7 @@ fn first_week(db: State, found: Application) -> Int? {
   db.schedules.get(found.hearing.schedule + 1)?.first_week
 }
 
-fn asked(db: State, user: User, number: Int, found: Application) -> List<Asked> {
+pub fn asked(db: State, user: User, number: Int, found: Application) -> List<Asked> {
   hearings.hurt_farms(db, found.hearing).map(farm => Asked {
     farm_id: farm.id,
     stance: hearings.stance_of(db, number, found.hearing, farm.id),

@@ -9,6 +9,7 @@ import ./canal
 import ./cases
 import ./links
 import ./people
+import ./register
 import ./reset
 import ./rulings
 import ./schedule
@@ -29,6 +30,7 @@ pub fn add(edit router: backend.Router) {
   applications.add_routes(edit router)
   canal.add_routes(edit router)
   setup.add_routes(edit router)
+  register.add_routes(edit router)
   rulings.add_routes(edit router)
   schedule.add_routes(edit router)
   cases.add_routes(edit router)

@@ -28,7 +28,13 @@ pub data DatedTurn { week: Int, turn: Turn }
 
 // `minute` counts from the start of `week`. `flowing` is the turn that the water is at, or is on
 // its way to, and `mine` has the next turn to end for each of the user's farms.
-pub data Today { week: Int, minute: Int, flowing: Turn, mine: List<DatedTurn> }
+pub data Today {
+  week: Int,
+  minute: Int,
+  flowing: Turn,
+  mine: List<DatedTurn>,
+  new_turns_from: Int?,
+}
 
 export query today(user: User, db: State, now: Now) -> Today? {
   if not access.may_view(db, user) { return none }
@@ -39,7 +45,25 @@ export query today(user: User, db: State, now: Now) -> Today? {
 
   flowing = (try coming.first()).turn
   mine = db.farm_ids_of(user.id).filter_map(id => coming.first_where(it => it.turn.farm.id == id))
-  Today { week: this_week, minute, flowing, mine: mine.sorted_by(it => (it.week, it.turn.start)) }
+  Today {
+    week: this_week,
+    minute,
+    flowing,
+    mine: mine.sorted_by(it => (it.week, it.turn.start)),
+    new_turns_from: next_change(db, this_week),
+  }
+}
+
+// Gives the first coming week in which an approved change starts.
+fn next_change(db: State, this_week: Int) -> Int? {
+  var soonest: Int? = none
+  for row in db.schedules.all().reversed() {
+    first_week = row.value().first_week
+    if first_week <= this_week { break }
+    soonest = first_week
+  }
+
+  soonest
 }
 
 fn dated_turns(db: State, week: Int) -> List<DatedTurn> {

@@ -9,6 +9,7 @@ import ./apply_screen
 import ./case_screen
 import ./links_screen
 import ./people_screen
+import ./register_screen
 import ./reset_screens
 import ./setup_screen
 import ./sign_in { SignInForm }

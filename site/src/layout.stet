@@ -4,6 +4,7 @@ import router
 import widgets/dialog
 import widgets/tooltips
 import ../../src/canal
+import ../../src/register
 import ./sign_in { SignInAgain }
 
 // Goes around every screen.
@@ -23,6 +24,8 @@ pub view Layout(children: view()) {
 // Goes around the screens that need an account.
 pub view Shell(children: view()) in Layout {
   live overview = await Server.canal.overview()
+  live open = await Server.register.open()
+  live to_do = @open.count(it => it.needs_me)
 
   task live { await Server.follow_changes() }
 
@@ -31,6 +34,13 @@ pub view Shell(children: view()) in Layout {
       <a class="brand" href="/"><Icon name={icons.waves}/>{@overview.canal_name}</a>
       <nav>
         <a href="/" aria-current={current("")}><Icon name={icons.calendar_clock}/>"Turns"</a>
+        if @overview.may_view and @overview.is_published {
+          <a href="/applications" aria-current={current("applications")}>
+            <Icon name={icons.scroll_text}/>
+            "Applications"
+            if @to_do > 0 { <span class="badge warning to-do">"{@to_do}"</span> }
+          </a>
+        }
         if @overview.is_officer and @overview.is_published {
           <a href="/farms" aria-current={current("farms")}><Icon name={icons.wheat}/>"Farms"</a>
         }

@@ -5,8 +5,10 @@ import ../../share/turns { turns_of }
 import ../../share/weeks
 import ../../share/words
 import ../../src/canal
+import ../../src/register
 import ../../src/schedule { Week }
 import ./layout { Shell }
+import ./reminders { Reminders }
 import ./today_cards { TodayCards }
 import ./turns_table { TurnsTable }
 import ./week_chart { Lane, WeekChart }
@@ -15,9 +17,11 @@ view TurnsScreen(week: time.Date? = none) at "/" in Shell {
   live overview = await Server.canal.overview()
   live shown = await Server.schedule.week(week)
   live today = await Server.schedule.today()
+  live open = await Server.register.open()
 
   <title>"Turns on {@overview.canal_name}"</title>
   if @shown is some(shown) {
+    <Reminders open={@open} new_turns_from={@today?.new_turns_from}/>
     if @today is some(today) { <TodayCards today={today}/> }
     <WeekTurns
       week={shown}

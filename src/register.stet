@@ -1,0 +1,73 @@
+// The lists of applications: those that are open, with who has to act next, and those that are
+// closed.
+import time
+import server/backend { Now, User }
+import ../share/changes
+import ../share/weeks
+import ./access
+import ./account
+import ./cases { Asked }
+import ./hearings
+import ./rows { Application, Status }
+import ./state { State }
+
+pub type Stage = awaiting_answers(minutes_left: Int) | awaiting_ruling
+
+pub data OpenCase {
+  key number: Int,
+  applicant: Text,
+  changes: List<Text>,
+  asked: List<Asked>,
+  stage: Stage,
+  needs_me: Bool,
+}
+
+pub data ClosedCase {
+  key number: Int,
+  applicant: Text,
+  changes: List<Text>,
+  status: Status,
+  closed_on: time.Date,
+}
+
+// Every screen's menu counts these, so someone who may not see them gets none, and isn't refused.
+export query open(user: User, db: State, now: Now) -> List<OpenCase> {
+  if not access.may_view(db, user) { return [] }
+  db.open_applications().map(((number, found)) => {
+    awaited = hearings.awaited(db, number, found.hearing, now)
+    OpenCase {
+      number,
+      applicant: account.name_of(db, found.applicant_id),
+      changes: changes_in(db, found),
+      asked: cases.asked(db, user, number, found),
+      stage: if awaited.is_empty() {
+        :awaiting_ruling
+      } else {
+        :awaiting_answers((found.hearing.answer_by - now) / 1m)
+      },
+      needs_me: awaited.any(id => access.answers_for(db, user, id))
+        or (awaited.is_empty() and access.may_rule(db, user)),
+    }
+  })
+}
+
+// Gives the newest first.
+export query closed(user: User, db: State) -> List<ClosedCase> {
+  access.check_may_view(db, user)
+  finished = db.applications.all().reversed().to_list().filter(((_, it)) => it.status is not :open)
+  finished.map(((number, found)) => {
+    last =
+      db.history.get((number, db.history.count_under(number) - 1)) else panic("closing is recorded")
+    ClosedCase {
+      number,
+      applicant: account.name_of(db, found.applicant_id),
+      changes: changes_in(db, found),
+      status: found.status,
+      closed_on: weeks.wall_clock(db.canal.zone.minute_at(last.at)).0,
+    }
+  })
+}
+
+fn changes_in(db: State, found: Application) -> List<Text> {
+  changes.describe(db.farms_of(found.hearing.schedule), found.hearing.farms)
+}

@@ -1,0 +1,72 @@
+import test_tabs { css }
+import server/scenarios { TestClient, wait }
+import ./account { joined }
+import ./answers { answer }
+import ./applications { Village, apply_for, apply_for_area, village }
+import ./main { play }
+import ./rulings { approve_now }
+import ./schedule { table_rows }
+
+fn to_do(person: TestClient) -> List<Int> {
+  person.send(Server.register.open()).filter(it => it.needs_me).map(it => it.number)
+}
+
+test "an application needs those who haven't answered, and then the officer" with scenarios {
+  play(() => {
+    Village { officer, amar, bano, chet } = village()
+    number = apply_for_area(chet, 2, 9)
+    answer(amar, number, 1, :agrees)
+    everyone = [officer, amar, bano, chet]
+    expect everyone.map(it => to_do(it).size) == [0, 0, 1, 0]
+    wait(168h)
+    expect everyone.map(it => to_do(it).size) == [1, 0, 0, 0]
+  })
+}
+
+test "someone with no farm is shown no applications" with scenarios {
+  play(() => {
+    _ = apply_for_area(village().chet, 2, 9)
+    stranger = joined("stranger")
+    expect stranger.send(Server.register.open()).is_empty()
+    expect stranger.send(Server.register.closed()) fails e and e.kind is :forbidden
+    expect stranger.send(Server.schedule.today()) is none
+  })
+}
+
+test "the first screen says what needs an answer, and when new turns start"
+    with scenarios, test_tabs {
+  play(() => {
+    Village { officer, amar, bano, chet } = village()
+    number = apply_for_area(chet, 2, 9)
+    wait(25h + 30m)
+    tab = amar.open_tab("/")
+    expect tab.texts(css(".to-do")) == ["1"]
+    expect tab.texts(css(".reminder span")) == [
+      "chet has applied for a change that would hurt your turn. You have 5 days 22 h to answer.",
+    ]
+    tab.click("See it and answer")
+    tab.click("I agree")
+    answer(bano, number, 2, :agrees)
+    approve_now(officer, number)
+
+    tab.visit("/")
+    expect tab.count(css(".to-do")) == 0
+    expect tab.texts(css(".reminder span")) == ["New turns start at 6 am on Mon 8 Mar 2027."]
+  })
+}
+
+test "the list has the open applications, and then the closed ones" with scenarios, test_tabs {
+  play(() => {
+    Village { amar, bano, chet, .. } = village()
+    expect amar.open_tab("/applications").is_visible("No application is open.")
+    bano.send(Server.applications.withdraw(apply_for_area(bano, 1, 7)))
+    second = apply_for(chet, farms => { (farms[2].acres, farms[2].travel) = (9, 50) })
+    answer(amar, second, 1, :objects, "No.")
+
+    tab = amar.open_tab("/applications")
+    expect tab.texts(css(".open-cases h2")) == ["Chet: area from 4 to 9 acres, and 1 more"]
+    expect tab.is_visible("3 farms asked: 1 agreed, 1 objected, 1 not answered")
+    expect table_rows(tab)
+      == ["1. Bano: area from 6 to 7 acres | bano | Withdrawn | Mon 1 Mar 2027"]
+  })
+}
