@@ -17,9 +17,24 @@ fieldset[name=code] { display: contents }
 tr:has(.my-farm) { --row-background: color-mix(in srgb, var(--primary) 8%, var(--background)) }
 .changes { display: grid; gap: .25rem; margin: 0; padding-inline-start: 1.25rem; font-weight: 500; list-style: disc }
 .written { overflow-wrap: anywhere; white-space: pre-line }
-.call-to-act { border-inline-start: 4px solid var(--primary) }
+.call-to-act { max-width: none; border-inline-start: 4px solid var(--primary) }
 .verdict { font-size: 1.25rem; font-weight: 600 }
 h1 .badge { vertical-align: middle }
 .reading { max-width: 46rem }
 
-@media print { .screen-only { display: none } }
+nav .to-do { border-radius: 1rem; background: #c81e2b; color: #fff }
+
+/* On a phone, each farm's figures sit side by side, so that a long canal isn't endless. */
+@media screen and (width < 40rem) {
+  .compact-cards tbody tr { display: grid; grid-template-columns: repeat(3, 1fr); gap: .375rem .5rem }
+  .compact-cards tbody tr::before, .compact-cards tbody tr::after { display: none }
+  .compact-cards tbody td { display: flex; flex-direction: column; gap: 0; align-items: start; margin: 0; padding: 0; font-size: .875rem }
+  .compact-cards tbody td::before { position: static; float: none; flex: none; width: auto; margin: 0; font-size: .75rem }
+  .compact-cards tbody td:first-child { flex-direction: row; gap: .375rem; grid-column: 1 / -1; font-size: 1rem }
+  .compact-cards tbody td:is(:nth-child(2), :nth-child(3), :nth-child(7)) { order: 1 }
+}
+
+@media print {
+  :root { --font-size: 11px }
+  .screen-only, .who { display: none !important }
+}

@@ -238,7 +238,7 @@ test "the officer refuses, and a farmer has no form to rule with" with scenarios
     tab.type("Your reasons, for all the farmers to read", "There's no deed.")
     tab.click("Refuse")
     tab.click("Yes, refuse")
-    expect becomes_true(5s, () => applicants.is_visible("Refused by Admin."))
+    expect becomes_true(5s, () => applicants.is_visible("Refused by Canal officer."))
     expect applicants.is_visible("There's no deed.")
   })
 }
@@ -256,6 +256,7 @@ test "a form that was open during an approval doesn't undo it" with scenarios, t
     answer(bano, first, 2, :agrees)
     approve_now(officer, first)
     wait(3s)
+    expect tab.has_text(css("main"), "a change that's approved but hasn't started")
     tab.click("Apply")
     expect tab.address() == "/applications/new" and tab.is_visible("Dev")
     tab.click("Apply")

@@ -7,7 +7,7 @@ import ../../share/farms { Farm, Farms }
 import ../../share/harm
 import ../../src/applications { Basis }
 import ../../src/canal
-import ./comparison { Comparison, OwnEffect }
+import ./comparison { Comparison, NotYetInForce, OwnEffect }
 import ./farms_editor { FarmsEditor }
 import ./layout { Shell }
 
@@ -40,6 +40,7 @@ view ApplyScreen() at "/applications/new" in Shell {
       </span>
     </p>
   }
+  <NotYetInForce/>
   <ApplyForm basis={@basis} mine={@overview.my_farm_ids}/>
 }
 

@@ -9,7 +9,7 @@ import ../../src/canal
 import ../../src/cases { Case }
 import ./answer_form { OwnFarm }
 import ./badges { AnswerBadge, StatusBadge, Tally }
-import ./comparison { Comparison }
+import ./comparison { Comparison, NotYetInForce }
 import ./history { History }
 import ./layout { Shell }
 import ./ruling { Outcome, RulingForm }
@@ -43,6 +43,7 @@ view CaseScreen(number: Int) at "/applications/{number}" in Shell {
       }
     </div>
   </div>
+  if @case.status is :open { <NotYetInForce/> }
   for effect in @own_effects key effect.farm.id { <OwnFarm case={@case} effect={effect}/> }
   if @case.docket is some(docket) { <RulingForm case={@case} docket={docket}/> }
   <Comparison before={@case.before} after={@case.after} mine={@mine}>

@@ -1,4 +1,4 @@
-.turn-times { display: inline-grid; text-align: start }
+.turn-times { display: inline-grid }
 small { color: var(--muted-foreground) }
 
 .own-effect { display: flex; flex-wrap: wrap; gap: .5rem 1.25rem; align-items: center }

@@ -6,11 +6,12 @@ import ../../share/farms { Farms, max_farms }
 import ../../share/harm { Effect }
 import ../../share/turns { Turn, turns_of }
 import ../../share/words
+import ../../src/schedule
 import ./turns_table { FarmName }
 import ./week_chart { Lane, WeekChart }
 
 // `position` is where the farm's Effect is, and the other fields are for sorting.
-data Row { position: Int, name: Text, old_start: Int?, new_start: Int?, time: Int, night: Int }
+data Row { position: Int, name: Text, time: Int, night: Int }
 
 Row is fields.Fields
 
@@ -18,8 +19,6 @@ fn row_of(position: Int, effect: Effect) -> Row {
   Row {
     position,
     name: effect.farm.name,
-    old_start: effect.before?.start,
-    new_start: effect.after?.start,
     time: effect.minutes_gained(),
     night: effect.night_gained(),
   }
@@ -32,19 +31,14 @@ pub view Comparison(before: Farms, after: Farms, mine: [Int], answer: view(Int))
   var query = data_table.Query { page_size: max_farms }
   live columns = [
     data_table.column("name", "Farm"),
-    data_table.column("old_start", "Old turn", cell_class: "turn-cell"),
-    data_table.column("new_start", "New turn", cell_class: "turn-cell"),
+    data_table.column("before", "Old turn", has_data: false),
+    data_table.column("after", "New turn", has_data: false),
     data_table.column("time", "Time"),
     data_table.column("night", "At night"),
     data_table.column("answer", "Answer", has_data: false),
   ]
-  live table = data_table.table(
-    @rows,
-    row => row.name + "{row.position}",
-    @columns,
-    @query,
-    on.query: @query = value,
-  )
+  live table =
+    data_table.table(@rows, row => "{row.position}", @columns, @query, on.query: @query = value)
 
   <section>
     <h2>"Everyone's old and new turns"</h2>
@@ -60,8 +54,8 @@ pub view Comparison(before: Farms, after: Farms, mine: [Int], answer: view(Int))
         effect = @effects.get(row.position) else return
         match field {
           "name" => <FarmName name={row.name} is_mine={mine.has(effect.farm.id)}/>
-          "old_start" => <TurnTimes turn={effect.before}/>
-          "new_start" => <TurnTimes turn={effect.after}/>
+          "before" => <TurnTimes turn={effect.before}/>
+          "after" => <TurnTimes turn={effect.after}/>
           "time" => <Difference minutes={row.time} is_worse={effect.is_hurt and row.time < 0}/>
           "night" => <Difference minutes={row.night} is_worse={effect.is_hurt and row.night > 0}/>
           else => if effect.is_hurt {
@@ -98,4 +92,15 @@ pub view OwnEffect(effect: Effect) {
     <Icon name={icons.arrow_right}/>
     <div><small>"New turn"</small><TurnTimes turn={effect.after}/></div>
   </div>
+}
+
+// An application is compared with the latest approved turns, which may not be this week's.
+pub view NotYetInForce() {
+  live today = Server.schedule.today()
+
+  if @today is some(some(today)) and today.new_turns_from is not none {
+    <p class="muted">
+      "The old turns here include a change that's approved but hasn't started, so they may differ from this week's."
+    </p>
+  }
 }

@@ -12,8 +12,8 @@
 
 .farm-fields input { width: 100%; min-width: 0 }
 .farm-fields input[inputmode] { text-align: end; font-variant-numeric: tabular-nums }
-.altered input { border-color: var(--primary); background: var(--accent); font-weight: 600 }
-.headings { padding-inline-end: .5rem; align-items: end; color: var(--muted-foreground); font-size: .8125rem; line-height: 1.2 }
+.altered input { border-color: var(--primary); background: color-mix(in srgb, var(--primary) 12%, var(--background)); font-weight: 600 }
+.headings { padding-inline-end: .875rem; align-items: end; color: var(--muted-foreground); font-size: .8125rem; line-height: 1.2 }
 .headings span + span { text-align: end }
 
 @media (width < 40rem) {

@@ -3,7 +3,7 @@ import icons { Icon }
 import ../../share/words
 import ../../src/cases { Case, HistoryLine }
 
-fn sentence(line: HistoryLine) -> Text {
+pub fn sentence(line: HistoryLine) -> Text {
   match line.event {
     :applied => "{line.who} applied."
     :answered(farm, :agrees) => "{line.who} agreed{on_behalf(line.who, farm)}."

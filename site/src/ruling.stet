@@ -5,6 +5,7 @@ import ../../share/weeks
 import ../../share/words
 import ../../src/cases { Case }
 import ../../src/rulings { Docket }
+import ./history
 
 type Verdict = approve | refuse
 
@@ -51,7 +52,7 @@ pub view RulingForm(case: Case, docket: Docket) {
     for line in case.history {
       remark = line.remark else continue
       <blockquote>
-        <small class="muted">"{line.who}, {words.instant(case.zone, line.at)}"</small>
+        <small class="muted">"{history.sentence(line)} {words.instant(case.zone, line.at)}"</small>
         <p class="written">{remark}</p>
       </blockquote>
     }

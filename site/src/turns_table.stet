@@ -54,7 +54,7 @@ pub view TurnsTable(turns: [Turn], mine: [Int] = []) {
   live travel = turns.sum(turn => turn.farm.travel)
   live land = words.acres(turns.sum(turn => farms.area(turn.farm)))
 
-  <data_table.Table table={@table} label="Turns">
+  <data_table.Table table={@table} label="Turns" class="compact-cards">
     view cell(row, field) {
       match field {
         "name" => <FarmName name={row.name} is_mine={mine.has(row.id)}/>
