@@ -41,6 +41,19 @@ pub fn application_in_the_way(db: State, user: User) -> Int? {
   db.open_applications().first_where(((_, open)) => open.applicant_id == user.id)?.0
 }
 
+// Each application mails the neighbors, so a farmer can't keep making and withdrawing them.
+pub fn has_applied_too_often(db: State, user: User, now: Moment) -> Bool {
+  if is_officer(user) { return false }
+  var count = 0
+  for row in db.applications.all().reversed() {
+    applied = db.history.get((row.key(), 0)) else panic("applying is recorded")
+    if applied.at <= now - 24h { break }
+    if applied.user_id == user.id { count += 1 }
+  }
+
+  count >= 3
+}
+
 pub fn may_withdraw(user: User, found: Application) -> Bool {
   found.status is :open and found.applicant_id == user.id
 }

@@ -6,6 +6,7 @@ import ../share/farms { Farm, Farms }
 import ./access
 import ./hearings
 import ./listing
+import ./notices
 import ./rows { Application, Hearing, time_to_answer }
 import ./state { State }
 
@@ -43,11 +44,7 @@ export mutation apply(
     schedule,
     "Another change has just been approved. Check yours again.",
   )
-  if access.application_in_the_way(db, user) is some(open) {
-    fail calls.invalid(
-      "Your application {open} is still open. Withdraw it, or wait for the ruling."
-    )
-  }
+  check_may_apply(db, user, tx.now)
 
   current = db.farms_of(schedule)
   proposed = listing.accept(edit db, farms, known: current)
@@ -57,17 +54,33 @@ export mutation apply(
 
   number = db.applications.size() + 1
   hearing = Hearing { schedule, farms: proposed, answer_by: tx.now + time_to_answer }
-  db.applications.insert(number, Application { applicant_id: user.id, reason, hearing })
+  application = Application { applicant_id: user.id, reason, hearing }
+  db.applications.insert(number, application)
   db.record(tx, number, :applied)
+  agree_for_own_farms(edit db, tx, user, number, hearing)
+  notices.ask(db, edit tx, number, application)
+  number
+}
 
-  // The applicant has just seen these turns, and asked for them.
-  for farm in hearings.hurt_farms(db, hearing) {
-    if access.answers_for(db, user, farm.id) {
-      _ = hearings.add_answer(edit db, tx, number, schedule, farm, :agrees)
-    }
+fn check_may_apply(db: State, user: User, now: Moment) {
+  if access.application_in_the_way(db, user) is some(open) {
+    fail calls.invalid(
+      "Your application {open} is still open. Withdraw it, or wait for the ruling."
+    )
   }
 
-  number
+  if access.has_applied_too_often(db, user, now) {
+    fail calls.invalid("You've applied three times in a day. Try again tomorrow.")
+  }
+}
+
+// The applicant has just seen these turns, and asked for them.
+fn agree_for_own_farms(edit db: State, tx: Tx, user: User, number: Int, hearing: Hearing) {
+  for farm in hearings.hurt_farms(db, hearing) {
+    if access.answers_for(db, user, farm.id) {
+      _ = hearings.add_answer(edit db, tx, number, hearing.schedule, farm, :agrees)
+    }
+  }
 }
 
 export mutation withdraw(user: User, edit db: State, edit tx: Tx, number: Int) {
@@ -78,4 +91,5 @@ export mutation withdraw(user: User, edit db: State, edit tx: Tx, number: Int) {
 
   db.applications.put(number, Application { ..found, status: :withdrawn })
   db.record(tx, number, :withdrew)
+  notices.tell_dropped(db, edit tx, number, found, "They have now withdrawn it.")
 }

@@ -1,5 +1,5 @@
 import test_tabs { css }
-import server/scenarios { TestClient, kill, start }
+import server/scenarios { TestClient, kill, start, wait }
 import ../share/farms { Acres }
 import ./account { joined }
 import ./links { farmer_of }
@@ -59,6 +59,20 @@ test "a farmer has one open application, which only they can withdraw" with scen
     expect chet.send(Server.applications.withdraw(number)) fails e
       and e.message == "This application has already been withdrawn."
     expect apply_for_area(chet, 2, 8) == 2
+  })
+}
+
+test "a farmer can apply three times in a day" with scenarios {
+  play(() => {
+    Village { bano, chet, .. } = village()
+    for _ in 0..3 {
+      chet.send(Server.applications.withdraw(apply_for_area(chet, 2, 9)))
+    }
+
+    expect apply_for_area(chet, 2, 9) fails e and e.message.contains("three times in a day")
+    expect apply_for_area(bano, 1, 7) == 4
+    wait(24h)
+    expect apply_for_area(chet, 2, 9) == 5
   })
 }
 

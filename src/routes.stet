@@ -8,6 +8,7 @@ import ./applications
 import ./canal
 import ./cases
 import ./links
+import ./outbox
 import ./people
 import ./register
 import ./reset
@@ -40,6 +41,7 @@ pub fn add(edit router: backend.Router) {
   backend.add_sign_out(edit router, database)
   router.background(() => account_mail.send_codes(database))
   router.background(() => account_mail.send_links(database))
+  router.background(() => outbox.send_all())
 }
 
 // Says who sent each request.
