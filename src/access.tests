@@ -1,28 +1,38 @@
+import calls { Seen }
 import server/access_test { Customer }
+import server/request_search
 import server/scenarios { anonymous }
 import server/two_worlds
+import ../share/farms { Farm, FarmName }
 import ./account { joined, signed_in }
+import ./answers { answer, question }
+import ./applications { Village, apply_for, apply_for_area, village }
+import ./links { farmer_of }
 import ./main { play }
 import ./people { invited }
+import ./rulings { approve_now, seen_docket }
+import ./setup { published }
 
-// This fails if a user can see or change what's another's, or use what's only for staff. It finds
-// each export by itself, so keep it when you replace the example. If the app is meant to share
-// something, list that here.
-test "each route keeps users apart" with scenarios {
+// The farmers share one canal, so this tests the roles: it finds each export by itself, and fails
+// if one lets in a visitor, someone with no farm, or a role that's too low. That a farmer acts only
+// for themselves is one of `State.rules`.
+test "each route refuses those that it isn't for" with scenarios {
   set_time_limit(5m)
-  access_test.run(play, set_up_users, [
-    :shared("/_calls/account/join"),
-    :shared("/_calls/reset/*"),
-  ])
+  access_test.run(play_on_canal, set_up_users, [:shared("/*")])
 }
 
-// The test above lets a `:shared` route send anything. This one plays a scene twice, changing only
-// a secret, and fails if any route then sends an outsider something different. Copy it for each
-// thing that your app hides, such as a private title or a bid.
-test "only staff can tell what a member's email address is" with scenarios {
+test "no request breaks a rule or panics" (seed: request_search.Seed) with scenarios {
+  request_search.run(play_on_canal, seed, set_up_users)
+}
+
+// The first test lets a route send a farmer anything. These play a scene twice, changing only a
+// secret, and fail if any route then sends an outsider something different.
+test "only officers can tell what a farmer's email address is" with scenarios {
   set_time_limit(5m)
   two_worlds.run(play, worlds => {
-    (admin, (bo, _)) = (signed_in("admin"), invited("bo"))
+    admin = published()
+    bo = farmer_of(admin, "Bano", "bo")
+    answer(bo, apply_for_area(bo, 1, 5), 2, :agrees)
     _ = worlds.secretly_either(
       owner: admin,
       outsiders: [bo, anonymous()],
@@ -32,24 +42,75 @@ test "only staff can tell what a member's email address is" with scenarios {
   })
 }
 
-// List what a lower role may use after `except`, so that a route that's added later is refused too.
+test "neighbors can't tell why a farmer objected" with scenarios {
+  set_time_limit(5m)
+  two_worlds.run(play, worlds => {
+    Village { amar, bano, chet, .. } = village()
+    number = apply_for_area(chet, 2, 9)
+    answer(bano, number, 2, :agrees)
+    asked = question(amar, number, 1)
+    _ = worlds.secretly_either(
+      owner: amar,
+      outsiders: [bano, chet, anonymous()],
+      () => amar.post_call(Server.answers.give(asked, :objects, "My wheat needs it.")),
+      () => amar.post_call(
+        Server.answers.give(asked, :objects, "Chet never bought that land at all.")
+      ),
+    )
+  })
+}
+
+// Each lists what a role may use after `except`, so that a route that's added later is refused too.
 const only_for_admins = """
   /_calls/people/* except /_calls/people/list /_calls/people/invite /_calls/people/withdraw
   /_calls/people/set_disabled
   """
 
-// This is called for each of two users, on one server. If the test can't make an export work, it
-// prints a line to add here, and a release waits for that.
+const only_for_those_with_farms = """
+  /_calls/* except /_calls/account/* /_calls/reset/* /_calls/session /_calls/sign_out
+  /_calls/canal/overview /_calls/schedule/* /_calls/register/open
+  """
+
+fn play_on_canal(scene: fn()) {
+  play(() => {
+    _ = published([
+      Farm { id: 1, name: "North", acres: 10, travel: 20 },
+      Farm { id: 2, name: "South", acres: 6, travel: 0 },
+    ])
+    scene()
+  })
+}
+
+// This is called for each of two users, on one server. Each gets a farm, and there's an application
+// that's approved, one that's refused and one that's open.
 fn set_up_users(name: Str) -> Customer {
-  (user, signed_out, admin) = (joined(name), joined("old-{name}"), signed_in("admin"))
+  (signed_out, stranger, admin) = (joined("old-{name}"), joined("new-{name}"), signed_in("admin"))
   expect signed_out.post("/_calls/sign_out", "").status() == 204
   ((clerk, _), (leaver, leaver_id)) =
     (invited("clerk-{name}", :officer), invited("left-{name}", :officer))
+
+  admin.send(Server.people.set_disabled(leaver_id, true))
+
+  (position, farm) = if name == access_test.names[0] { (0, "North") } else { (1, "South") }
+  user = farmer_of(admin, farm, name)
+
+  // Doubling every area moves no turn, so it can be approved at once.
+  approve_now(admin, apply_for(user, farms => {
+    for edit it in farms { it.acres = it.acres * 2 }
+  }))
+
+  admin.send(Server.rulings.refuse(seen_docket(admin, apply_for_area(clerk, position, 1)), "No."))
+  number = apply_for_area(user, position, 2)
+  answer(user, number, position + 1, :agrees, "Signed, {name}")
   Customer {
     people: [user],
     staff: [copy admin, copy clerk],  // They may see every user's data.
-    staff_only: ["/_calls/people/*", "/_calls/setup/*", "/_calls/links/*"],
-    refused: [(signed_out, "/_calls/canal/overview"), (clerk, only_for_admins)],
-    leavers: [(leaver, admin.new_call(Server.people.set_disabled(leaver_id, true)))],
+    staff_only: ["/_calls/people/*", "/_calls/setup/*", "/_calls/links/*", "/_calls/rulings/*"],
+    refused: [
+      (signed_out, "/_calls/canal/overview"),
+      (leaver, only_for_those_with_farms),
+      (stranger, only_for_those_with_farms),
+      (clerk, only_for_admins),
+    ],
   }
 }

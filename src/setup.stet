@@ -13,7 +13,7 @@ pub data Setup { name: CanalName, zone: Zone, farms: List<Farm> }
 
 fn unpublished(db: State) -> Setup {
   if db.is_published() {
-    fail calls.forbidden("The turns have been published, so they now change only by application.")
+    fail calls.invalid("The turns have been published, so they now change only by application.")
   }
 
   Setup { name: db.canal.name, zone: db.canal.zone, farms: db.canal.draft_farms }

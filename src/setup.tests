@@ -72,8 +72,10 @@ test "the officer checks the turns and publishes them, once" with scenarios, tes
     tab.click("Publish")
     expect tab.is_visible("Week of Mon 1 Mar 2027")
 
-    expect officer.send(Server.setup.save(Edit.of(saved, saved))) fails e and e.kind is :forbidden
-    expect officer.send(Server.setup.publish(Seen.of(saved))) fails e and e.kind is :forbidden
+    expect officer.send(Server.setup.save(Edit.of(saved, saved))) fails e
+      and e.message.contains("only by application")
+    expect officer.send(Server.setup.publish(Seen.of(saved))) fails e
+      and e.message.contains("only by application")
   })
 }
 
