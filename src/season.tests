@@ -1,0 +1,119 @@
+// Plays random seasons on a real server, and checks the brief's rules against a model that knows
+// nothing of the server's bookkeeping.
+import server/scenarios { TestClient, wait }
+import ../share/farms { Acres, Farms }
+import ../share/turns { turns_of }
+import ./account { signed_in }
+import ./answers { answer }
+import ./applications { apply_for, village }
+import ./main { play }
+import ./rulings { approve_now }
+import ./schedule
+import ./cases
+
+type Who = Int where 0 <= it < 3
+type Figure = Int where 1 <= it <= 12
+type Days = Int where 1 <= it <= 8
+
+// A step that names an application means the latest one from that farmer.
+type Step =
+  | ask_area(Who, Figure)
+  | ask_travel(Who, Figure)
+  | ask_swap(Who)
+  | answer_on(applicant: Who, farmer: Who)
+  | approve(Who)
+  | pass(Days)
+
+// What the model remembers of a farmer's latest application.
+data Hearing { number: Int, days_open: Int = 0, answered: Set<Int> }
+
+// Gives a farm's minutes and night minutes, by going through the week on the clock.
+fn count_minutes(farms: Farms, farm_id: Int) -> (Int, Int) {
+  turn = turns_of(farms).first_where(it => it.farm.id == farm_id) else panic("no farm is removed")
+  var minutes = 0, night = 0
+  for minute in turn.start..turn.end {
+    hour = (6 + minute / 60) % 24
+    minutes += 1
+    if hour >= 18 or hour < 6 { night += 1 }
+  }
+
+  (minutes, night)
+}
+
+fn has_been_heard(hearing: Hearing, before: Farms, after: Farms) -> Bool {
+  hearing.days_open >= 7 or before.all(farm => {
+    (was, would_be) = (count_minutes(before, farm.id), count_minutes(after, farm.id))
+    hearing.answered.has(farm.id) or (would_be.0 >= was.0 and would_be.1 <= was.1)
+  })
+}
+
+type Season { officer: TestClient, farmers: List<TestClient>, hearings: Map<Int, Hearing> = Map() }
+
+fn Season.ask(edit self, who: Int, change: fn(edit List<farms.Farm>)) {
+  number = apply_for(@farmers[who], change) catch e {
+    expect e.kind is :invalid
+    return
+  }
+
+  @hearings[who] = Hearing { number, answered: Set.of([who + 1]) }
+}
+
+fn Season.answer_on(edit self, applicant: Int, farmer: Int) {
+  if edit @hearings.get(applicant) is some(hearing) {
+    answer(@farmers[farmer], hearing.number, farmer + 1, :objects, "No.") catch e {
+      expect e.kind is :invalid
+      return
+    }
+
+    hearing.answered.add(farmer + 1)
+  }
+}
+
+fn Season.approve(edit self, applicant: Int) {
+  hearing = copy (@hearings.get(applicant) else return)
+  case = @officer.send(Server.cases.one(hearing.number))
+  if case.status is not :open { return }
+
+  latest = @officer.send(Server.applications.basis()).farms
+  this_week = @officer.send(Server.schedule.week(none))
+  is_approved = not (approve_now(@officer, hearing.number) fails _)
+  expect is_approved == has_been_heard(hearing, latest, case.after)
+  expect @officer.send(Server.schedule.week(none)) == this_week
+  if not is_approved { return }
+
+  expect @officer.send(Server.applications.basis()).farms == case.after
+  for _, edit other in @hearings { other = Hearing { number: other.number, answered: Set() } }
+}
+
+fn Season.take_step(edit self, step: Step) {
+  match step {
+    :ask_area(who, acres) => @ask(who, list => { list[who].acres = Acres.units(acres * 100) })
+    :ask_travel(who, minutes) => @ask(who, list => { list[who].travel = minutes })
+    :ask_swap(who) => @ask(who, list => list.swap(who, (who + 1) % 3))
+    :answer_on(applicant, farmer) => @answer_on(applicant, farmer)
+    :approve(applicant) => @approve(applicant)
+    :pass(days) => @pass(days)
+  }
+}
+
+// Everyone signs in again, since a session doesn't last a season.
+fn Season.pass(edit self, days: Int) {
+  wait(24h * days, jumps: 1)
+  for _, edit hearing in @hearings { hearing.days_open += days }
+  @officer = signed_in("admin")
+  @farmers = ["amar", "bano", "chet"].map(name => signed_in(name))
+}
+
+test "a change is approved just when all it hurts have been heard" (steps: [Step; 24])
+    with scenarios {
+  set_time_limit(5m)
+  play(() => {
+    people = village()
+    var season = Season {
+      officer: people.officer,
+      farmers: [people.amar, people.bano, people.chet],
+    }
+
+    for step in steps { season.take_step(step) }
+  })
+}
