@@ -25,6 +25,7 @@ pub data Case {
   after: Farms,
   answer_by: Moment,
   is_time_up: Bool,
+  takes_answers: Bool,
   asked: List<Asked>,
   history: List<HistoryLine>,
   may_withdraw: Bool,
@@ -45,6 +46,7 @@ export query one(user: User, db: State, now: Now, number: Int) -> Case {
     after: found.hearing.farms,
     answer_by: found.hearing.answer_by,
     is_time_up: now >= found.hearing.answer_by,
+    takes_answers: found.status is :open and now < found.hearing.answer_by,
     asked: asked(db, user, number, found),
     history: history(db, user, number),
     may_withdraw: access.may_withdraw(user, found),

@@ -4,25 +4,24 @@ import ../../share/harm { Effect }
 import ../../share/words
 import ../../src/answers { Question }
 import ../../src/cases { Asked, Case }
-import ./badges { AnswerBadge }
+import ./badges { AnswerBadge, standing_of }
 import ./comparison { OwnEffect }
 
 pub view OwnFarm(case: Case, effect: Effect) {
   live asked = case.asked.first_where(it => it.farm_id == effect.farm.id)
-  live can_answer = case.status is :open and not case.is_time_up
 
   <div class="card stack call-to-act screen-only">
     <div class="row">
       <h2>"For your farm, {effect.farm.name}"</h2>
       if @asked is some(asked) {
-        <AnswerBadge asked={asked} can_still_answer={@can_answer}/>
+        <AnswerBadge standing={standing_of(asked, case)}/>
       }
     </div>
     <p class="verdict">
       {words.how_hurt(effect) else "It loses no time, and gains no night hours."}
     </p>
     <OwnEffect effect={effect}/>
-    if @can_answer and @asked is some(asked) {
+    if case.takes_answers and @asked is some(asked) {
       <AnswerForm case={case} asked={asked}/>
     }
   </div>

@@ -7,6 +7,7 @@ import ../../share/farms { Farm, Farms }
 import ../../share/harm
 import ../../src/applications { Basis }
 import ../../src/canal
+import ./badges { Standing }
 import ./comparison { Comparison, NotYetInForce, OwnEffect }
 import ./farms_editor { FarmsEditor }
 import ./layout { Shell }
@@ -79,13 +80,11 @@ view ApplyForm(basis: Basis, mine: [Int]) {
     </aside>
   </form>
   if @trial is :usable(proposed) {
-    <Comparison before={basis.farms} after={proposed} mine={mine}>
-      view answer(farm_id) {
-        <span class="badge warning">
-          if mine.has(farm_id) { "You'd agree" } else { "Would be asked" }
-        </span>
-      }
-    </Comparison>
+    standings = Map.of(
+      harm.hurt_farms(basis.farms, proposed),
+      id => (id, if mine.has(id) { Standing.would_agree } else { Standing.would_be_asked }),
+    )
+    <Comparison before={basis.farms} after={proposed} mine={mine} standings={standings}/>
   }
 }
 

@@ -1,5 +1,5 @@
 // The small labels that say how an application or an answer stands.
-import ../../src/cases { Asked }
+import ../../src/cases { Asked, Case }
 import ../../src/rows { Status }
 
 pub view StatusBadge(status: Status) {
@@ -12,14 +12,30 @@ pub view StatusBadge(status: Status) {
   }
 }
 
-pub view AnswerBadge(asked: Asked, can_still_answer: Bool) {
+// Where a farm that would be hurt stands. The last two are for a change that's only being tried
+// out.
+pub table Standing | label: Str       | tone: Literal {
+  agrees           | "Agrees"         | "success"
+  objects          | "Objects"        | "danger"
+  waiting          | "Waiting"        | "warning"
+  no_account       | "No account"     | "warning"
+  no_answer        | "No answer"      | "muted"
+  would_be_asked   | "Would be asked" | "warning"
+  would_agree      | "You'd agree"    | "success"
+}
+
+pub fn standing_of(asked: Asked, case: Case) -> Standing {
   match asked.stance {
-    some(:agrees) => <span class="badge success">"Agrees"</span>
-    some(:objects) => <span class="badge danger">"Objects"</span>
-    none if not can_still_answer => <span class="badge">"No answer"</span>
-    none if asked.has_account => <span class="badge warning">"Waiting"</span>
-    none => <span class="badge warning">"No account"</span>
+    some(:agrees) => :agrees
+    some(:objects) => :objects
+    none if not case.takes_answers => :no_answer
+    none if asked.has_account => :waiting
+    none => :no_account
   }
+}
+
+pub view AnswerBadge(standing: Standing) {
+  <span class="badge {standing.tone}">{standing.label}</span>
 }
 
 // A bar with a notch for each farm that's asked, and the same counts in words.

@@ -8,7 +8,7 @@ import ../../src/applications
 import ../../src/canal
 import ../../src/cases { Case }
 import ./answer_form { OwnFarm }
-import ./badges { AnswerBadge, StatusBadge, Tally }
+import ./badges { StatusBadge, Tally, standing_of }
 import ./comparison { Comparison, NotYetInForce }
 import ./history { History }
 import ./layout { Shell }
@@ -19,7 +19,7 @@ view CaseScreen(number: Int) at "/applications/{number}" in Shell {
   live overview = await Server.canal.overview()
   live mine = @overview.my_farm_ids
   live own_effects = harm.effects(@case.before, @case.after).filter(it => @mine.has(it.farm.id))
-  live can_still_answer = @case.status is :open and not @case.is_time_up
+  live standings = Map.of(@case.asked, asked => (asked.farm_id, standing_of(asked, @case)))
 
   <title>"Application {number}"</title>
   <Heading case={@case}/>
@@ -46,12 +46,7 @@ view CaseScreen(number: Int) at "/applications/{number}" in Shell {
   if @case.status is :open { <NotYetInForce/> }
   for effect in @own_effects key effect.farm.id { <OwnFarm case={@case} effect={effect}/> }
   if @case.docket is some(docket) { <RulingForm case={@case} docket={docket}/> }
-  <Comparison before={@case.before} after={@case.after} mine={@mine}>
-    view answer(farm_id) {
-      asked = @case.asked.first_where(it => it.farm_id == farm_id) else return
-      <AnswerBadge asked={asked} can_still_answer={@can_still_answer}/>
-    }
-  </Comparison>
+  <Comparison before={@case.before} after={@case.after} mine={@mine} standings={@standings}/>
   <History case={@case}/>
 }
 

@@ -7,6 +7,7 @@ import ../../share/harm { Effect }
 import ../../share/turns { Turn, turns_of }
 import ../../share/words
 import ../../src/schedule
+import ./badges { AnswerBadge, Standing }
 import ./turns_table { FarmName }
 import ./week_chart { Lane, WeekChart }
 
@@ -24,8 +25,8 @@ fn row_of(position: Int, effect: Effect) -> Row {
   }
 }
 
-// `answer` draws the last column for a farm that would be hurt, given its id.
-pub view Comparison(before: Farms, after: Farms, mine: [Int], answer: view(Int)) {
+// `standings` has the farms that would be hurt, by id.
+pub view Comparison(before: Farms, after: Farms, mine: [Int], standings: Map<Int, Standing>) {
   live effects = harm.effects(before, after)
   live rows = List.filled_by(@effects.size, i => row_of(i, @effects[i]))
   var query = data_table.Query { page_size: max_farms }
@@ -58,8 +59,8 @@ pub view Comparison(before: Farms, after: Farms, mine: [Int], answer: view(Int))
           "after" => <TurnTimes turn={effect.after}/>
           "time" => <Difference minutes={row.time} is_worse={effect.is_hurt and row.time < 0}/>
           "night" => <Difference minutes={row.night} is_worse={effect.is_hurt and row.night > 0}/>
-          else => if effect.is_hurt {
-            answer(effect.farm.id)
+          else => if standings.get(effect.farm.id) is some(standing) {
+            <AnswerBadge standing={standing}/>
           } else {
             <span class="muted">"Not hurt"</span>
           }

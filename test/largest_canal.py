@@ -1,0 +1,74 @@
+#!/usr/bin/env python3
+"""Runs the built server with the most farms that a canal may have, and many applications."""
+import json
+import os
+import subprocess
+import time
+import urllib.request
+import uuid
+
+URL = os.environ["URL"]
+EMAIL, PASSWORD = "officer@example.com", "a-long-password"
+browser = urllib.request.build_opener(
+    urllib.request.ProxyHandler({}), urllib.request.HTTPCookieProcessor()
+)
+slowest = {}
+
+
+def call(export, **arguments):
+    headers = {"Content-Type": "application/json", "Idempotency-Key": str(uuid.uuid4()), "Origin": URL}
+    request = urllib.request.Request(f"{URL}/_calls/{export}", json.dumps(arguments).encode(), headers)
+    started = time.monotonic()
+    with browser.open(request, timeout=20) as reply:
+        result = json.loads(reply.read() or "null")
+    slowest[export] = max(slowest.get(export, 0), time.monotonic() - started)
+    return result
+
+
+def wait_until_serving():
+    for _ in range(200):
+        try:
+            return browser.open(f"{URL}/healthz", timeout=1).close()
+        except OSError:
+            time.sleep(0.1)
+    raise SystemExit("The server didn't start.")
+
+
+def publish():
+    farms = [{"id": -i, "name": f"{i:03} " + "ਸ" * 56, "acres": 20 + i, "travel": i % 9} for i in range(1, 201)]
+    setup = {"name": "Long Minor", "zone": "pakistan", "farms": farms}
+    saved = call("setup/save", change={"was": call("setup/draft"), "now": setup})
+    call("setup/publish", seen=saved)
+    return call("applications/basis")["farms"]
+
+
+def apply(farms):
+    return call("applications/apply", seen_schedule=1, farms=farms, reason="A new survey.")
+
+
+def main():
+    wait_until_serving()
+    call("account/sign_in", email=EMAIL, password=PASSWORD)
+    farms = publish()
+    for changed in range(30):
+        apply([{**farm, "travel": 500} if i == changed else farm for i, farm in enumerate(farms)])
+
+    # Doubling every area moves no turn, so it's approved at once, and the rest are heard again.
+    doubling = apply([{**farm, "acres": farm["acres"] * 2} for farm in farms])
+    call("rulings/approve", seen=call("cases/one", number=doubling)["docket"], reasons="It hurts nobody.")
+
+    still_open = call("register/open")
+    assert len(still_open) == 30 and all(len(case["asked"]) > 150 for case in still_open)
+    assert call("cases/one", number=1)["schedule"] == 2
+    assert len(call("register/closed")) == 1 and len(call("links/list")) == 200
+    for export, seconds in slowest.items():
+        print(f"{export}: {seconds * 1000:.0f} ms")
+
+
+settings = {**os.environ, "ADMIN_EMAIL": EMAIL, "ADMIN_PASSWORD": PASSWORD}
+server = subprocess.Popen([os.environ["PROGRAM"]], env=settings, stderr=subprocess.DEVNULL)
+try:
+    main()
+finally:
+    server.terminate()
+    server.wait()
