@@ -126,12 +126,17 @@ test "a farmer sees everyone's old and new turns before applying" with scenarios
   })
 }
 
-test "the form explains a list that can't be used" with scenarios, test_tabs {
+test "the form explains a list that can't be used, and can start over" with scenarios, test_tabs {
   play(() => {
     tab = village().chet.open_tab("/applications/new")
     tab.type("Travel minutes to Chet", "10070")
     expect tab.is_visible("Travel time would take up the whole week.")
     tab.type("Travel minutes to Chet", "1.5")
     expect tab.is_visible("Each farm needs a name, its acres and whole minutes of travel.")
+
+    tab.click("Remove Amar")
+    tab.click("Start over")
+    expect tab.value("Travel minutes to Chet") == "60" and tab.value("Acres of Amar") == "10.00"
+    expect tab.is_visible("Change a figure, and you'll see its effect here.")
   })
 }

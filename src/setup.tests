@@ -1,5 +1,5 @@
 import test_tabs { BrowserTab, css }
-import server/scenarios { TestClient }
+import server/scenarios { TestClient, wait }
 import ./account { joined, signed_in }
 import ./main { play }
 
@@ -48,6 +48,16 @@ test "the officer lists, reorders and removes farms" with scenarios, test_tabs {
     farms = officer.send(Server.setup.draft()).farms
     expect farms.map(farm => "{farm.name} {farm.acres} {farm.travel}")
       == ["Amar 10.25 20", "Bano 6.00 0"]
+  })
+}
+
+test "a half-entered list is still there after a reload" with scenarios, test_tabs {
+  play(() => {
+    tab = signed_in("admin").open_tab("/setup")
+    enter_farm(tab, 1, "Bano", "6", "0")
+    wait(5s)
+    tab.reload()
+    expect tab.value("Name of farm 1") == "Bano"
   })
 }
 

@@ -76,7 +76,12 @@ view ApplyForm(basis: Basis, mine: [Int]) {
           <textarea name="reason" rows="3" required></textarea>
         </label>
       </div>
-      <button class="primary" disabled={basis.in_the_way is not none}>"Apply"</button>
+      <div class="row">
+        <button class="primary" disabled={basis.in_the_way is not none}>"Apply"</button>
+        if @trial is not :unchanged {
+          <button type="button" class="ghost" on.click={@draft.set(@current)}>"Start over"</button>
+        }
+      </div>
     </aside>
   </form>
   if @trial is :usable(proposed) {

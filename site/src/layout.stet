@@ -1,4 +1,5 @@
 // What the screens share.
+import drafts
 import icons { Icon }
 import router
 import widgets/dialog
@@ -52,7 +53,10 @@ pub view Shell(children: view()) in Layout {
         <a class="who" href="/account"><Icon name={icons.circle_user}/>{@overview.my_name}</a>
       </div>
     </header>
-    <main class="flow">children()</main>
+    <main class="flow">
+      children()
+      <drafts.UnsavedDrafts/>
+    </main>
   </div>
 }
 

@@ -1,5 +1,6 @@
 // Where the officer lists the farms for the first time.
 import calls
+import drafts
 import editing { Draft }
 import router
 import widgets/dialog
@@ -20,7 +21,7 @@ view SetupScreen() at "/setup" in Shell {
   <hgroup>
     <h1>"List the farms"</h1>
     <p>
-      "Travel is the minutes that water takes to reach a farm from the one before, or from the outlet. Nobody else sees this list until you publish it."
+      "Travel is the minutes that water takes to reach a farm from the one before, or from the outlet. Farmers don't see this list until you publish it."
     </p>
   </hgroup>
   <form
@@ -44,6 +45,7 @@ view SetupScreen() at "/setup" in Shell {
       </label>
     </div>
     <FarmsEditor farms={edit @draft.farms}/>
+    <drafts.Autosave name="setup"/>
     <footer><button class="primary">"Save and see the turns"</button></footer>
   </form>
 }
