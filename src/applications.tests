@@ -117,6 +117,10 @@ test "a farmer sees everyone's old and new turns before applying" with scenarios
         + " | +26 h 40 min | +14 h 40 min | You'd agree",
     ]
 
+    expect tab.texts(css("td .danger")) == ["−16 h 40 min", "−10 h", "+14 h 40 min"]
+    expect tab.texts(css("aside .turn-times > span"))
+      == ["Sat 8:40 pm to Mon 6:00 am", "Fri 6:00 pm to Mon 6:00 am"]
+
     // Friday's old lane is drawn above its new one.
     expect tab.texts(css(bars_on(5))) == ["Bano", "Bano", "Chet"]
 

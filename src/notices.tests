@@ -52,6 +52,24 @@ test "an approval is mailed to all, with word of what it does to other applicati
   })
 }
 
+test "an approval's mail gives the new turn, and when it starts" with scenarios {
+  play(() => {
+    Village { officer, chet, .. } = village()
+    number = apply_for_area(chet, 2, 9)
+    wait(168h)
+    since = checkpoint()
+    approve_now(officer, number)
+    expect letters(since) == [1, 1, 1]
+    expect last_letter(since, "amar")[3..8] == [
+      "The canal officer has approved it: The deed is in order.",
+      "",
+      "From 6 am on Mon 15 Mar 2027, for your farm, Amar:",
+      "Old turn: Mon 6:20 am to Thu 5:40 pm (83 h 20 min, 36 h at night)",
+      "New turn: Mon 6:20 am to Thu 1:00 am (66 h 40 min, 31 h at night)",
+    ]
+  })
+}
+
 test "a refusal is mailed to the applicant and those who were asked" with scenarios {
   play(() => {
     Village { officer, chet, .. } = village()

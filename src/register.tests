@@ -66,6 +66,9 @@ test "the list has the open applications, and then the closed ones" with scenari
     tab = amar.open_tab("/applications")
     expect tab.texts(css(".open-cases h2")) == ["Chet: area from 4 to 9 acres, and 1 more"]
     expect tab.is_visible("3 farms asked: 1 agreed, 1 objected, 1 not answered")
+    expect tab.texts(css(".open-cases .badge")) == ["Answers due in 6 days 23 h"]
+    expect [".notches i", ".notches .agrees", ".notches .objects"].map(it => tab.count(css(it)))
+      == [3, 1, 1]
     expect table_rows(tab)
       == ["1. Bano: area from 6 to 7 acres | bano | Withdrawn | Mon 1 Mar 2027"]
   })

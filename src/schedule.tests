@@ -63,13 +63,17 @@ test "a farmer sees where the water is, and when their next turn comes" with sce
     ]
     expect tab.count(css(".bar.mine")) == 2 and tab.count(css("{bars_on(7)}.mine")) == 1
     expect tab.count(css(".day:nth-child(2) .now")) == 1 and tab.count(css(".now")) == 1
+
+    // It's 510 minutes since dawn.
+    expect (tab.attribute(css(".now"), "style") else "").contains("left: 35.4")
     tab.close()
 
     wait(5 * 24h + 5h + 30m)
     expect chet.open_tab("/").texts(css(".today p"))[2..]
       == ["On its way to Chet", "Due Sat 8:40 pm."]
     wait(1h)
-    expect chet.open_tab("/").is_visible("The water is yours")
+    expect chet.open_tab("/").texts(css(".today p"))[..2]
+      == ["The water is yours", "33 h left, until Mon 6:00 am."]
   })
 }
 
