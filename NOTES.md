@@ -14,7 +14,7 @@ The brief is silent on these. Each has an answer for now, which the owner may wa
 
 ### Who may see and do what
 - A visitor can only sign in or join.
-- Someone who has joined sees nothing of the canal until the officer links their account to a farm.
+- Someone who has joined sees nothing of the canal but its name until the officer links their account to a farm.
 - A farmer sees every turn, every application, and who agreed or objected. They can apply for a change, withdraw their own application, and answer for their own farms.
 - What a farmer writes with an answer is read only by them and the officers.
 - An officer sees all of that, lists the farms, links accounts to farms, and rules. They can also apply, as for a farmer who came to the office.
@@ -48,5 +48,6 @@ The brief is silent on these. Each has an answer for now, which the owner may wa
 - The officer can refuse an application at any time. Every ruling needs reasons, which all the farmers can read.
 - When one application is approved, each other open one is worked out again on top of it, and is heard afresh for seven days. If the two changed the same thing, or don't fit together, the other one is closed as overtaken.
 - If the officer gives a farm to a different account, that farm's answers on open applications are set aside. Its time to answer isn't extended.
+- A farmer whose farm is removed keeps their access until the officer unlinks them.
 - Farmers are mailed when a change would hurt them, and when it's refused, withdrawn or overtaken. Everyone is mailed their new turn when one is approved.
 - A canal has up to 200 farms, each with a different name, and of 0.01 to 10,000 acres.
