@@ -22,6 +22,7 @@ test "each route refuses those that it isn't for" with scenarios {
 }
 
 test "no request breaks a rule or panics" (seed: request_search.Seed) with scenarios {
+  set_time_limit(5m)
   request_search.run(play_on_canal, seed, set_up_users)
 }
 

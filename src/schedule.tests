@@ -61,11 +61,6 @@ test "a farmer sees where the water is, and when their next turn comes" with sce
       "With Amar",
       "Until Thu 5:40 pm.",
     ]
-    expect tab.count(css(".bar.mine")) == 2 and tab.count(css("{bars_on(7)}.mine")) == 1
-    expect tab.count(css(".day:nth-child(2) .now")) == 1 and tab.count(css(".now")) == 1
-
-    // It's 510 minutes since dawn.
-    expect (tab.attribute(css(".now"), "style") else "").contains("left: 35.4")
     tab.close()
 
     wait(5 * 24h + 5h + 30m)
@@ -74,6 +69,17 @@ test "a farmer sees where the water is, and when their next turn comes" with sce
     wait(1h)
     expect chet.open_tab("/").texts(css(".today p"))[..2]
       == ["The water is yours", "33 h left, until Mon 6:00 am."]
+  })
+}
+
+test "the chart marks a farmer's own turn, and the present minute" with scenarios, test_tabs {
+  play(() => {
+    tab = farmer_of(published(), "Chet", "chet").open_tab("/")
+    expect tab.count(css(".bar.mine")) == 2 and tab.count(css("{bars_on(7)}.mine")) == 1
+    expect tab.count(css(".day:nth-child(2) .now")) == 1 and tab.count(css(".now")) == 1
+
+    // It's 510 minutes since dawn.
+    expect (tab.attribute(css(".now"), "style") else "").contains("left: 35.4")
   })
 }
 
