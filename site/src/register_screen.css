@@ -3,3 +3,4 @@
 a.card { --gap: .625rem; align-content: start; color: inherit; text-decoration: none }
 a.card:hover { border-color: var(--primary) }
 a.card h2 { font-size: 1.0625rem; overflow-wrap: anywhere }
+.row { justify-content: space-between }

@@ -40,10 +40,10 @@ view OpenCard(case: OpenCase) {
     <div class="row">
       <small class="muted">"Application {case.number}, from {case.applicant}"</small>
       match case.stage {
-        :awaiting_ruling => <span class="badge end" class.warning={case.needs_me}>
+        :awaiting_ruling => <span class="badge" class.warning={case.needs_me}>
           if case.needs_me { "Ready for your ruling" } else { "With the officer" }
         </span>
-        :awaiting_answers(minutes) => <span class="badge end" class.warning={case.needs_me}>
+        :awaiting_answers(minutes) => <span class="badge" class.warning={case.needs_me}>
           "{if case.needs_me { "Answer within" } else { "Answers due in" }} {words.time_to_go(minutes)}"
         </span>
       }
