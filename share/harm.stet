@@ -5,20 +5,28 @@ import ./weeks { night_between }
 
 // Gives the ids of the farms that have to be heard before `before` can become `after`.
 pub fn hurt_farms(before: Farms, after: Farms) -> List<Int> {
+  claim is_who_is_hurt(result, turns_of(before), turns_of(after))
+
   hurt_between(turns_of(before), turns_of(after))
 }
 
 fn hurt_between(old_turns: [Turn], new_turns: [Turn]) -> List<Int> {
-  // A farm that isn't asked keeps all its minutes, and gets no more of the night.
-  claim every was in old_turns { result.has(was.farm.id) or is_no_worse_off(was, new_turns) }
-
-  // Nobody else can hold up a change.
-  claim every id in result {
-    any was in old_turns { was.farm.id == id and not is_no_worse_off(was, new_turns) }
-  }
+  claim is_who_is_hurt(result, old_turns, new_turns)
 
   hurt = old_turns.filter(turn => not new_turns.any(it => it.is_as_good_as(turn)))
   hurt.map(turn => turn.farm.id)
+}
+
+spec fn is_who_is_hurt(ids: [Int], old_turns: [Turn], new_turns: [Turn]) -> Bool {
+  // A farm that isn't asked keeps all its minutes, and gets no more of the night.
+  misses_nobody = every was in old_turns { ids.has(was.farm.id) or is_no_worse_off(was, new_turns) }
+
+  // Nobody else can hold up a change.
+  adds_nobody = every id in ids {
+    any was in old_turns { was.farm.id == id and not is_no_worse_off(was, new_turns) }
+  }
+
+  misses_nobody and adds_nobody
 }
 
 spec fn is_no_worse_off(was: Turn, new_turns: [Turn]) -> Bool {
