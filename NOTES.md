@@ -40,7 +40,7 @@ The brief is silent on these. Each has an answer for now, which the owner may wa
 ## Other rules that a user would notice
 - Minutes that are left over after sharing go to the farms that lost most by rounding, and in a tie to the one nearer the outlet.
 - The first schedule applies from the start of the week in which it's published. The canal's name and clock are fixed from then on.
-- An approved change starts with the first week that begins at least 24 hours after the ruling, so that nobody's turn moves without a day's notice.
+- An approved change starts with the first week that begins more than 24 hours after the ruling, so that nobody's turn moves without a day's notice.
 - An application is compared with the latest approved schedule, even if that hasn't started yet.
 - An application can change areas, travel minutes and the order, and can add or remove farms. It can't rename a farm: to pass one to someone else, remove it and add theirs, so that the old farmer is heard.
 - A farmer has one open application at a time, and can make three in 24 hours. By applying, they agree for any farm of theirs that it hurts.

@@ -20,17 +20,34 @@ const first_monday = 4
 // Week 0 starts this many minutes into 1970, in UTC.
 fn Zone.origin(self) -> Int { first_monday * minutes_in_day + dawn - @minutes_ahead_of_utc }
 
-// The minutes since week 0 began.
-pub fn Zone.minute_at(self, at: Moment) -> Int { at.seconds().floor_div(60) - @origin() }
+// When a week begins, in seconds since 1970. The claims go by this, so it uses none of the code's
+// constants: week 0 began at 6 am on 5 January, which was 00:30 UTC in India and 01:00 in Pakistan.
+pub spec fn Zone.start_of(self, week: Int) -> Int {
+  past_midnight = match self {
+    :india => 30 * 60
+    :pakistan => 60 * 60
+  }
 
-pub fn Zone.week_at(self, at: Moment) -> Int { @minute_at(at).floor_div(minutes_in_week) }
+  (4 + 7 * week) * 24 * 60 * 60 + past_midnight
+}
+
+// The minutes since week 0 began.
+pub fn Zone.minute_at(self, at: Moment) -> Int {
+  claim result * 60 <= at.seconds() - @start_of(0) < (result + 1) * 60
+
+  at.seconds().floor_div(60) - @origin()
+}
+
+pub fn Zone.week_at(self, at: Moment) -> Int {
+  claim @start_of(result) <= at.seconds() < @start_of(result + 1)
+
+  @minute_at(at).floor_div(minutes_in_week)
+}
 
 // The week in which a change starts if it's approved at this time.
 pub fn Zone.week_after_notice(self, at: Moment) -> Int {
-  spec notice = result * minutes_in_week - @minute_at(at)
-
   // It's the first week that's more than a day away, so never one that has begun.
-  claim minutes_in_day < notice <= minutes_in_day + minutes_in_week
+  claim @start_of(result - 1) <= at.seconds() + 24 * 60 * 60 < @start_of(result)
   claim result > @week_at(at)
 
   (@minute_at(at) + minutes_in_day).floor_div(minutes_in_week) + 1
@@ -39,7 +56,11 @@ pub fn Zone.week_after_notice(self, at: Moment) -> Int {
 pub fn monday_of(week: Int) -> time.Date { time.Date.from_day_number(first_monday + week * 7) }
 
 // The week that begins on this date's Monday.
-pub fn week_of(date: time.Date) -> Int { (date.day_number() - first_monday).floor_div(7) }
+pub fn week_of(date: time.Date) -> Int {
+  claim 4 + 7 * result == date.day_number() - (date.weekday() - 1)
+
+  (date.day_number() - first_monday).floor_div(7)
+}
 
 // What the calendar and the clock show at a minute since week 0 began.
 pub fn wall_clock(minute: Int) -> (time.Date, Int) {

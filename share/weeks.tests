@@ -13,6 +13,12 @@ test "a change that's approved in a week's last day waits for another week" {
   expect "{monday_of(in_time)} {monday_of(too_late)}" == "2027-03-08 2027-03-15"
 }
 
+test "the clock that's shown is the canal's" (seconds: u32, zone: Zone) {
+  local = Moment.from_seconds(seconds) + if zone is :india { 5h + 30m } else { 5h }
+  expect wall_clock(zone.minute_at(Moment.from_seconds(seconds)))
+    == (time.date(local), local.seconds() / 60 % minutes_in_day)
+}
+
 test "every date of a week leads to its Monday" (day: u16) {
   date = time.Date.from_day_number(day)
   expect monday_of(week_of(date)) == date.monday()
