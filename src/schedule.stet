@@ -15,6 +15,15 @@ pub data Week { number: Int, farms: Farms, has_earlier: Bool, has_later: Bool }
 // Gives this week, or else the one that's nearest to `date` of those that can be shown. There's
 // none until the turns are published, or for someone who may not see them.
 export query week(user: User, db: State, now: Now, date: time.Date?) -> Week? {
+  claim if succeeds and result is some(shown) { db.farms_in(shown.number) == shown.farms }
+
+  // It's the week that was asked for, if that can be shown.
+  spec under_way = db.canal.zone.week_at(now)
+  spec asked = if date is some(day) { weeks.week_of(day) } else { under_way }
+  claim if access.may_view(db, user) and db.schedules.row(1) is some(oldest) {
+    if oldest.first_week <= asked <= under_way + 2 { succeeds and result?.number == asked }
+  }
+
   if not access.may_view(db, user) { return none }
   first = (try db.schedules.get(1)).first_week
   this_week = db.canal.zone.week_at(now)
@@ -37,6 +46,16 @@ pub data Today {
 }
 
 export query today(user: User, db: State, now: Now) -> Today? {
+  claim if succeeds and result is some(shown) {
+    shown.week == db.canal.zone.week_at(now)
+      and shown.minute == (now.seconds() - db.canal.zone.start_of(shown.week)) / 60
+  }
+
+  // Each of the user's turns is a turn of the week that it's shown for.
+  claim if succeeds and result is some(shown) {
+    every dated in shown.mine { is_real(db, dated) }
+  }
+
   if not access.may_view(db, user) { return none }
   this_week = db.canal.zone.week_at(now)
   minute = db.canal.zone.minute_at(now) - this_week * minutes_in_week
@@ -67,6 +86,12 @@ fn next_change(db: State, this_week: Int) -> Int? {
 }
 
 fn dated_turns(db: State, week: Int) -> List<DatedTurn> {
+  claim every dated in result { is_real(db, dated) }
+
   farms = db.farms_in(week) else return []
   turns_of(farms).map(turn => DatedTurn { week, turn })
+}
+
+spec fn is_real(db: State, dated: DatedTurn) -> Bool {
+  db.farms_in(dated.week) is some(farms) and turns_of(farms).has(dated.turn)
 }

@@ -42,12 +42,31 @@ pub fn State.is_published(self) -> Bool { @schedules.size() > 0 }
 
 // Gives the farms that share the water in this week. There are none before the first schedule.
 pub fn State.farms_in(self, week: Int) -> Farms? {
+  claim if @schedule_in(week) is some(number) {
+    result == @schedules.row(number)?.farms
+  } else {
+    result is none
+  }
+
+  @farms_of(try @schedule_in(week))
+}
+
+// A week belongs to the latest schedule that has begun by then.
+pub fn State.schedule_in(self, week: Int) -> Int? {
+  claim if result is some(found) { @has_begun(found, week) }
+  claim every number: Int {
+    if @has_begun(number, week) { result is some(found) and number <= found }
+  }
+
   for row in @schedules.all().reversed() {
-    schedule = row.value()
-    if schedule.first_week <= week { return schedule.farms }
+    if row.value().first_week <= week { return row.key() }
   }
 
   none
+}
+
+spec fn State.has_begun(self, number: Int, week: Int) -> Bool {
+  @schedules.row(number) is some(schedule) and schedule.first_week <= week
 }
 
 pub fn State.farmer_of(self, farm_id: Int) -> Text? { @links.get(farm_id)?.user_id }

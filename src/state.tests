@@ -46,6 +46,13 @@ fn State.edit_application(edit self, number: Int, change: fn(edit Application)) 
   expect @applications.update(number, change)
 }
 
+test "a week has the latest schedule that has begun, even if two begin together" {
+  var state = State {}
+  for i, first_week in [10, 12, 12, 13] { state.schedules.insert(i + 1, schedule_from(first_week)) }
+  expect [9, 10, 11, 12, 13, 99].map(week => state.schedule_in(week))
+    == [none, some(1), some(1), some(3), some(4), some(4)]
+}
+
 test "only staff can set someone else's name" {
   expect is_allowed("ann", db => db.names.put("ann", "Ann"))
   expect not is_allowed("bo", db => db.names.put("ann", "Ann"))
