@@ -1,7 +1,9 @@
 // The longer tests of `State.rules`. Each compares the State before a change with the State after
 // it. They don't share the mutations' own checks, so that one slip can't change both.
 import server/saved_state { Tx }
+import ../share/farms { minutes_in_week }
 import ../share/harm
+import ../share/weeks { minutes_in_day }
 import ./roles { Role }
 import ./rows { Application, Hearing }
 import ./state { State }
@@ -23,9 +25,9 @@ pub fn applications_keep_their_terms(before: State, after: State, tx: Tx) -> Boo
   })
 }
 
-// A hearing is about the latest schedule, and gives the farmers seven full days.
+// A hearing is about the latest schedule, and gives the farmers seven days.
 fn starts_afresh(hearing: Hearing, after: State, tx: Tx) -> Bool {
-  hearing.schedule == after.schedules.size() and hearing.answer_by >= tx.now + 168h
+  hearing.schedule == after.schedules.size() and hearing.answer_by == tx.now + 168h
 }
 
 pub fn answers_are_the_farmers_own(before: State, after: State, tx: Tx) -> Bool {
@@ -75,13 +77,42 @@ pub fn schedules_follow_approvals(before: State, after: State, tx: Tx) -> Bool {
   after.schedules.all_changes(before.schedules, (number, _, new_row) => {
     schedule = new_row else return false
     if number != before.schedules.size() + 1 { return false }
-    if number == 1 { return tx.role >= Role.officer.rank() }
+    minutes_to_start = schedule.first_week * minutes_in_week - after.canal.zone.minute_at(tx.now)
+    if number == 1 {
+      return tx.role >= Role.officer.rank() and -minutes_in_week < minutes_to_start <= 0
+    }
 
     source = schedule.application else return false
     heard = before.applications.get(source) else return false
     heard.status is :open
       and after.applications.get(source)?.status == :approved
       and schedule.farms == heard.hearing.farms
-      and schedule.first_week > before.canal.zone.week_at(tx.now)
+      and minutes_in_day < minutes_to_start <= minutes_in_day + minutes_in_week
   })
+}
+
+pub fn approvals_take_effect(before: State, after: State) -> Bool {
+  next = before.schedules.size() + 1
+  after.applications.all_changes(before.applications, (number, _, new_row) => {
+    new_row?.status != :approved
+      or (not before.schedules.has(next) and after.schedules.get(next)?.application == number)
+  })
+}
+
+pub spec fn only_adds_later_schedules(before: State, after: State, now: Moment) -> Bool {
+  every number: Int {
+    after.schedules.row(number) == before.schedules.row(number)
+      or (before.schedules.row(number) is none
+        and after.schedules.row(number) is some(added)
+        and after.canal.zone.start_of(added.first_week) > now.seconds() + 24 * 60 * 60)
+  }
+}
+
+// Such a change leaves alone every week that has begun, or begins within a day.
+pub proof fn begun_weeks_are_never_altered(before: State, after: State, now: Moment, week: Int) {
+  require only_adds_later_schedules(before, after, now)
+  require after.canal.zone.start_of(week) <= now.seconds() + 24 * 60 * 60
+  claim after.farms_in(week) == before.farms_in(week)
+
+  prove after.schedule_in(week) == before.schedule_in(week)
 }

@@ -48,7 +48,7 @@ pub fn State.farms_in(self, week: Int) -> Farms? {
     result is none
   }
 
-  @farms_of(try @schedule_in(week))
+  @schedules.get(try @schedule_in(week))?.farms
 }
 
 // A week belongs to the latest schedule that has begun by then.
@@ -170,10 +170,23 @@ pub State is saved_state.Stored {
     proved require kept_hearing
 
     kept_schedules = tx.keeps_rule(
-      "the turns change only as approved, and only from the start of a coming week",
+      "the turns change only as approved, and from the first week that's over a day away",
       rules.schedules_follow_approvals(before, after, tx),
     )
     proved require kept_schedules
+
+    kept_approvals = tx.keeps_rule(
+      "an approval adds the next schedule",
+      rules.approvals_take_effect(before, after),
+    )
+    proved require kept_approvals
+
+    // It follows that a week which has begun is never altered, as rules.stet shows.
+    if not tx.skips_proof {
+      proved require if before.is_published() {
+        rules.only_adds_later_schedules(before, after, tx.now)
+      }
+    }
 
     kept_history = tx.keeps_rule(
       "nothing is erased from an application's history",

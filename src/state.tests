@@ -1,6 +1,7 @@
 // These tests break each rule in `State.rules` on purpose. The mutations never do, so nothing else
 // would notice if a rule were weakened or removed.
 import ../share/farms { farms_with }
+import ../share/weeks { moment }
 import ./rows { Hearing, Status }
 
 const filed = Moment.from_seconds(1_800_000_000)
@@ -74,10 +75,12 @@ test "only an officer says whose a farm is" {
   expect not is_allowed("ann", db => db.links.put(2, Link { user_id: "ann" }))
 }
 
-test "an application is in the applicant's name, and gives the full time to answer" {
+test "an application is in the applicant's name, and gives seven days to answer" {
   expect is_allowed("ann", db => db.applications.put(3, anns_application()))
   expect not is_allowed("bo", db => db.applications.put(3, anns_application()))
-  expect not is_allowed("ann", at: filed + 1s, db => db.applications.put(3, anns_application()))
+  for at in [filed + 1s, filed - 1s] {
+    expect not is_allowed("ann", at: at, db => db.applications.put(3, anns_application()))
+  }
 }
 
 test "an application isn't altered, reopened or removed" {
@@ -120,12 +123,11 @@ test "an answer is removed only when its farm changes hands" {
   })
 }
 
-// Does all that approving Ann's application should.
-fn State.approve(edit self) {
+// Does all that approving Ann's application should, at that time.
+fn State.approve(edit self, at: Moment = deadline) {
   @edit_application(1, it => { it.status = :approved })
-  first_week = @canal.zone.week_at(deadline) + 1
   @schedules.put(@schedules.size() + 1, Schedule {
-    first_week,
+    first_week: @canal.zone.week_after_notice(at),
     farms: anns_application().hearing.farms,
     application: 1,
   })
@@ -137,13 +139,13 @@ test "nothing is approved until everyone it hurts has answered, or their time ha
 
   var answered = canal_with_applications()
   answered.agree("ann", (1, 1, 1))
-  expect not is_allowed("officer", before: answered, db => db.approve())
+  expect not is_allowed("officer", before: answered, db => db.approve(filed))
   answered.agree("bo")
-  expect is_allowed("officer", before: answered, db => db.approve())
+  expect is_allowed("officer", before: answered, db => db.approve(filed))
 
   // Bo agreed to replace the first schedule, and not this one.
   answered.schedules.insert(2, schedule_from(1))
-  expect not is_allowed("officer", before: answered, db => db.approve())
+  expect not is_allowed("officer", before: answered, db => db.approve(filed))
 }
 
 test "only an officer with no farm rules, and only the applicant withdraws" {
@@ -157,8 +159,40 @@ test "only an officer with no farm rules, and only the applicant withdraws" {
   expect not is_allowed("officer", at: deadline, before: interested, db => db.approve())
 }
 
+test "the first schedule is an officer's, and applies from the week that's under way" {
+  week = State {}.canal.zone.week_at(filed)
+  expect is_allowed("officer", before: State {}, db => db.publish(week))
+  expect not is_allowed("ann", before: State {}, db => db.publish(week))
+  expect not is_allowed("officer", before: State {}, db => db.publish(each(week - 1, week + 1)))
+}
+
+fn State.publish(edit self, week: Int) { @schedules.put(1, schedule_from(week)) }
+
+test "a change starts with the first week that's more than a day away" {
+  sunday_at_dawn = moment("2027-03-07T06:00:00+05:30")
+  expect is_allowed("officer", at: sunday_at_dawn - 1s, db => db.approve(sunday_at_dawn - 1s))
+  expect is_allowed("officer", at: sunday_at_dawn, db => db.approve(sunday_at_dawn))
+
+  // These are a week too soon, and a week too late.
+  expect not is_allowed("officer", at: sunday_at_dawn, db => db.approve(sunday_at_dawn - 1s))
+  expect not is_allowed("officer", at: sunday_at_dawn - 1s, db => db.approve(sunday_at_dawn))
+}
+
+test "an approval adds the next schedule" {
+  expect not is_allowed("officer", at: deadline, db => db.edit_application(1, it => {
+    it.status = :approved
+  }))
+
+  // Two approvals can't share one schedule.
+  var two_open = canal_with_applications()
+  two_open.applications.put(2, anns_application())
+  expect not is_allowed("officer", at: deadline, before: two_open, db => {
+    db.approve()
+    db.edit_application(2, it => { it.status = :approved })
+  })
+}
+
 test "the turns change only as approved, and only from the start of a coming week" {
-  expect not is_allowed("ann", before: State {}, db => db.schedules.put(1, schedule_from(0)))
   expect not is_allowed("officer", db => db.schedules.put(2, schedule_from(9_000)))
   expect not is_allowed("officer", at: deadline, db => {
     db.approve()
