@@ -1,9 +1,12 @@
 // Carries an application over to a schedule that was approved while it was open.
 import ../share/farms { Farm, Farms, with_id }
+import ./carried
 
 // `wanted` and `latest` were both made from `base`. Gives `latest` with the same changes that
 // `wanted` has, or none if the two clash or the result can't be used.
 pub fn carry_over(base: [Farm], wanted: [Farm], latest: [Farm]) -> Farms? {
+  claim if result is some(found) { carried.is_same_change(base, wanted, latest, found) }
+
   is_relisted = ids(wanted) != ids(base)
   if is_relisted and ids(latest) != ids(base) { return none }
   if base.any(was => clash(was, with_id(wanted, was.id), with_id(latest, was.id))) { return none }

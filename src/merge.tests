@@ -55,3 +55,19 @@ test "a carried application still asks for just what it did" (ours: [Step; 2], t
   merged = carry_over(base, wanted, latest) else return
   expect changes.describe(latest, merged).sorted() == changes.describe(base, wanted).sorted()
 }
+
+test "an application is overtaken just when the two changes touch the same thing" (
+  ours: Step,
+  theirs: Step,
+) {
+  (base, wanted, latest) = (after_steps([], 0), after_steps([ours], 20), after_steps([theirs], 30))
+  are_apart = match (ours, theirs) {
+    (:area(one), :area(other)) | (:travel(one), :travel(other)) => one != other
+    (:area(one) | :travel(one), :remove(other)) | (:remove(one), :area(other) | :travel(other)) =>
+      one != other
+    (:area(_) | :travel(_), _) | (_, :area(_) | :travel(_)) => true
+    else => wanted == base or latest == base
+  }
+
+  expect (carry_over(base, wanted, latest) is not none) == are_apart
+}

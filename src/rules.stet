@@ -4,6 +4,7 @@ import server/saved_state { Tx }
 import ../share/farms { minutes_in_week }
 import ../share/harm
 import ../share/weeks { minutes_in_day }
+import ./carried
 import ./roles { Role }
 import ./rows { Application, Hearing }
 import ./state { State }
@@ -16,13 +17,22 @@ pub fn applications_keep_their_terms(before: State, after: State, tx: Tx) -> Boo
         and current.applicant_id == tx.user_id
         and starts_afresh(current.hearing, after, tx)
 
-    is_heard_again =
-      current.hearing.schedule > was.hearing.schedule and starts_afresh(current.hearing, after, tx)
+    is_heard_again = current.status is :open
+      and current.hearing.schedule > was.hearing.schedule
+      and starts_afresh(current.hearing, after, tx)
+      and asks_the_same(was.hearing, current.hearing, after)
     was.status is :open
       and current.applicant_id == was.applicant_id
       and current.reason == was.reason
       and (current.hearing == was.hearing or is_heard_again)
+      and (current.status is not :overtaken or after.schedules.size() > was.hearing.schedule)
   })
+}
+
+fn asks_the_same(earlier: Hearing, later: Hearing, after: State) -> Bool {
+  base = after.schedules.get(earlier.schedule) else return false
+  latest = after.schedules.get(later.schedule) else return false
+  carried.is_same_change(base.farms, earlier.farms, latest.farms, later.farms)
 }
 
 // A hearing is about the latest schedule, and gives the farmers seven days.

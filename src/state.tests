@@ -220,3 +220,46 @@ test "an application is heard again only against a newer schedule, with the full
     db => db.edit_application(1, it => { it.hearing = again }),
   )
 }
+
+test "an application that's heard again asks for just what it did" {
+  // Ann asked for a minute's travel to Bo's farm, and since then her own has gone to two acres.
+  var newer = canal_with_applications()
+  newer.schedules.insert(2, Schedule { first_week: 1, farms: farms_with([(2, 0), (1, 0)]) })
+  expect is_allowed("officer", before: newer, db => db.hear_again([(2, 0), (1, 1)]))
+
+  // These undo the approved change, drop Ann's, enlarge it, slip in another, and remove a farm.
+  altered: List<List<(Int, Int)>> = [
+    [(1, 0), (1, 1)],
+    [(2, 0), (1, 0)],
+    [(2, 0), (1, 2)],
+    [(2, 0), (3, 1)],
+    [(2, 0)],
+  ]
+  for figures in altered {
+    expect not is_allowed("officer", before: newer, db => db.hear_again(figures))
+  }
+
+  // What's refused has to be what was heard.
+  expect not is_allowed("officer", before: newer, db => {
+    db.hear_again([(2, 0), (1, 1)])
+    db.edit_application(1, it => { it.status = :refused })
+  })
+}
+
+fn State.hear_again(edit self, figures: [(Int, Int)]) {
+  @edit_application(1, it => {
+    it.hearing = Hearing { schedule: 2, farms: farms_with(figures), answer_by: deadline }
+  })
+}
+
+test "only a newer schedule overtakes an application" {
+  var state = canal_with_applications()
+  expect not is_allowed("officer", before: state, db => db.edit_application(1, it => {
+    it.status = :overtaken
+  }))
+
+  state.schedules.insert(2, schedule_from(1))
+  expect is_allowed("officer", before: state, db => db.edit_application(1, it => {
+    it.status = :overtaken
+  }))
+}
