@@ -4,6 +4,13 @@ import ../share/farms { Farm, with_id }
 
 // Whether `carried` is to `latest` just what `wanted` was to `base`.
 pub fn is_same_change(base: [Farm], wanted: [Farm], latest: [Farm], carried: [Farm]) -> Bool {
+  // So no farm appears from nowhere.
+  claim if result {
+    every farm in carried {
+      wanted.any(it => it.id == farm.id) or latest.any(it => it.id == farm.id)
+    }
+  }
+
   is_kept(order(base), order(wanted), order(latest), order(carried))
     and wanted.all(farm => is_kept_for(farm.id, base, wanted, latest, carried))
     and latest.all(farm => is_kept_for(farm.id, base, wanted, latest, carried))

@@ -4,6 +4,7 @@ import calls { Seen }
 import server/backend { Now, Staff, Tx }
 import ../share/farms { Farm }
 import ./account
+import ./farm_ids
 import ./hearings
 import ./roles { Role }
 import ./rows { Link }
@@ -21,10 +22,16 @@ fn link_of(db: State, farm: Farm) -> FarmLink {
 // Gives the farms of the latest schedule, and then any that have been removed but still have a turn
 // this week or a link.
 fn linkable(db: State, now: Moment) -> List<FarmLink> {
+  claim are_counted(db, result)
+
   watered = db.farms_in(db.canal.zone.week_at(now))
   var found = List<FarmLink>(), listed = Set<Int>()
   for row in db.schedules.all().reversed() {
+    invariant are_counted(db, found)
+
     for farm in row.value().farms {
+      invariant are_counted(db, found)
+
       is_wanted = row.key() == db.schedules.size()
         or db.links.has(farm.id)
         or (watered is some(farms) and farms.any(it => it.id == farm.id))
@@ -35,6 +42,10 @@ fn linkable(db: State, now: Moment) -> List<FarmLink> {
   }
 
   found
+}
+
+spec fn are_counted(db: State, links: [FarmLink]) -> Bool {
+  if farm_ids.are_all_counted(db) { links.all(it => it.farm_id <= db.last_farm_id) }
 }
 
 export query list(_: Staff, db: State, now: Now) -> List<FarmLink> { linkable(db, now) }

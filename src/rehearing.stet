@@ -50,5 +50,7 @@ spec fn is_update(
     and schedules.row(was.hearing.schedule) is some(base)
     and schedules.row(updated.hearing.schedule) is some(latest)
     and carried.is_same_change(base.farms, was.hearing.farms, latest.farms, updated.hearing.farms)
-  was.status is :open and was.hearing.schedule < schedules.size() and (is_overtaken or is_heard_again)
+  was.status is :open
+    and was.hearing.schedule < schedules.size()
+    and (is_overtaken or is_heard_again)
 }

@@ -5,6 +5,7 @@ import server/private_rows { Private }
 import server/saved_state
 import server/store
 import ../share/farms { Farms }
+import ./farm_ids
 import ./roles { Role }
 import ./rows {
   Answer, Application, ApplicationIndexes, Canal, Entry, Event, Link, LinkIndexes, Remark, Schedule,
@@ -188,11 +189,29 @@ pub State is saved_state.Stored {
       }
     }
 
+    kept_ids = tx.keeps_rule(
+      "a new farm gets an id that no farm has had",
+      farm_ids.new_farms_get_new_ids(before, after),
+    )
+    proved require kept_ids
+
+    if not tx.skips_proof {
+      proved require if farm_ids.are_all_counted(before) { farm_ids.are_all_counted(after) }
+    }
+
     kept_history = tx.keeps_rule(
       "nothing is erased from an application's history",
       history.all_old_rows(before.history, _ => false)
         and remarks.all_old_rows(before.remarks, _ => false),
     )
     proved require kept_history
+  }
+
+  // These are also tested on all the rows when a new release starts.
+  fn invariants(before: State, after: State, edit checks: saved_state.Checks) {
+    checks.guard_rule(
+      "no farm's id is above the last that was given",
+      farm_ids.are_counted(before, after),
+    )
   }
 }

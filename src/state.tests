@@ -1,6 +1,6 @@
 // These tests break each rule in `State.rules` on purpose. The mutations never do, so nothing else
 // would notice if a rule were weakened or removed.
-import ../share/farms { farms_with }
+import ../share/farms { Farm, FarmName, farms_with }
 import ../share/weeks { moment }
 import ./rows { Hearing, Status }
 
@@ -19,7 +19,7 @@ fn anns_application() -> Application {
 
 // Ann has farm 1 and Bo has farm 2. Application 1 is open, and application 2 was refused.
 fn canal_with_applications() -> State {
-  var state = State {}
+  var state = State { last_farm_id: 2 }
   state.schedules.insert(1, schedule_from(0))
   state.links.insert(1, Link { user_id: "ann" })
   state.links.insert(2, Link { user_id: "bo" })
@@ -166,7 +166,10 @@ test "the first schedule is an officer's, and applies from the week that's under
   expect not is_allowed("officer", before: State {}, db => db.publish(each(week - 1, week + 1)))
 }
 
-fn State.publish(edit self, week: Int) { @schedules.put(1, schedule_from(week)) }
+fn State.publish(edit self, week: Int) {
+  @schedules.put(1, schedule_from(week))
+  @last_farm_id = 2
+}
 
 test "a change starts with the first week that's more than a day away" {
   sunday_at_dawn = moment("2027-03-07T06:00:00+05:30")
@@ -262,4 +265,35 @@ test "only a newer schedule overtakes an application" {
   expect is_allowed("officer", before: state, db => db.edit_application(1, it => {
     it.status = :overtaken
   }))
+}
+
+// Ann applies for a list whose second farm has this id and name.
+fn State.apply_with(edit self, id: Int, name: FarmName) {
+  var application = anns_application()
+  listed = [application.hearing.farms[0], Farm { id, name, acres: 1, travel: 0 }]
+  application.hearing.farms = Farms.of(listed) else panic("those farms can share a week")
+  @applications.put(3, application)
+}
+
+test "a new farm gets an id that no farm has had" {
+  // Farm 3 has been removed, or was in an application that was refused.
+  state = State { ..canal_with_applications(), last_farm_id: 3 }
+  expect is_allowed("ann", before: state, db => {
+    db.apply_with(4, "Dev")
+    db.last_farm_id = 4
+  })
+
+  expect not is_allowed("ann", before: state, db => db.apply_with(each(2, 3), "Dev"))
+  expect not is_allowed("ann", before: state, db => { db.last_farm_id = 2 })
+  week = state.canal.zone.week_at(filed)
+  expect not is_allowed("officer", before: State { last_farm_id: 1 }, db => db.publish(week))
+}
+
+test "no id is used before it has been given" {
+  expect not is_allowed("ann", db => db.apply_with(3, "Dev"))
+  expect not is_allowed("officer", db => db.links.put(3, Link { user_id: "bo" }))
+  expect not is_allowed("officer", before: State {}, db => {
+    db.publish(db.canal.zone.week_at(filed))
+    db.last_farm_id = 1
+  })
 }
