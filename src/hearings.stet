@@ -28,13 +28,32 @@ pub fn add_answer(
   db.record(tx, number, :answered(farm.name, stance))
 }
 
-// For a farm that's changing hands, since the wrong person may have been answering for it.
+// For a farm that's changing hands. A closed application keeps its answers, as a record.
 pub fn set_answers_aside(edit db: State, tx: Tx, farm_id: Int, farm_name: Str) {
-  for (number, application) in db.open_applications() {
+  claim has_no_open_answers(db, farm_id)
+  claim every key: (Int, Int, Int) {
+    db.answers.row(key) == (old db).answers.row(key)
+      or (key.2 == farm_id and db.answers.row(key) is none)
+  }
+
+  open = db.open_applications()
+  for done, (number, application) in open {
+    invariant every i in 0..done {
+      db.answers.row((open[i].0, open[i].1.hearing.schedule, farm_id)) is none
+    }
+
     key = (number, application.hearing.schedule, farm_id)
     if not db.answers.has(key) { continue }
     db.answers.remove(key)
     db.record(tx, number, :set_aside(farm_name))
+  }
+}
+
+pub spec fn has_no_open_answers(db: State, farm_id: Int) -> Bool {
+  every number: Int {
+    if db.applications.row(number) is some(found) and found.status is :open {
+      db.answers.row((number, found.hearing.schedule, farm_id)) is none
+    }
   }
 }
 

@@ -76,11 +76,26 @@ export mutation set(_: Staff, edit db: State, edit tx: Tx, seen: Seen<FarmLink>,
     if member.role >= Role.officer.rank() {
       fail calls.invalid("An officer rules on changes, so they can't also answer for a farm.")
     }
-
-    db.links.put(farm_id, Link { user_id: id })
-  } else {
-    db.links.remove(farm_id)
   }
 
-  hearings.set_answers_aside(edit db, tx, farm_id, current.farm_name)
+  unlink(edit db, tx, current)
+  if user_id is some(id) { db.links.put(farm_id, Link { user_id: id }) }
+}
+
+// For an account that's being deleted.
+pub fn unlink_all(edit db: State, tx: Tx, user_id: Str) {
+  spec original = db.links
+  for link in linkable(db, tx.now) {
+    invariant every id: Int {
+      db.links.row(id) == original.row(id) or hearings.has_no_open_answers(db, id)
+    }
+
+    if link.user_id == user_id { unlink(edit db, tx, link) }
+  }
+}
+
+// The wrong person may have been answering for the farm, so its answers go too.
+fn unlink(edit db: State, tx: Tx, link: FarmLink) {
+  db.links.remove(link.farm_id)
+  hearings.set_answers_aside(edit db, tx, link.farm_id, link.farm_name)
 }

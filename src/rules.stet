@@ -55,6 +55,21 @@ pub fn answers_are_the_farmers_own(before: State, after: State, tx: Tx) -> Bool 
   })
 }
 
+pub fn answers_go_when_a_farm_changes_hands(before: State, after: State) -> Bool {
+  after.links.all_changes(before.links, (farm_id, _, _) => {
+    after.open_applications()
+      .all(((number, open)) => not after.answers.has((number, open.hearing.schedule, farm_id)))
+  })
+}
+
+pub fn only_farmers_are_linked(before: State, after: State, tx: Tx) -> Bool {
+  after.links.all_new_values(
+    before.links,
+    link => link.user_id,
+    id => tx.members.get(id) is some(member) and member.role < Role.officer.rank(),
+  )
+}
+
 pub fn closed_by_the_right_person(before: State, after: State, tx: Tx) -> Bool {
   is_officer = tx.role >= Role.officer.rank()
   has_farm = before.links.count_by(it => it.user, tx.user_id) > 0

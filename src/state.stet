@@ -82,6 +82,14 @@ pub fn State.farms_of(self, schedule: Int) -> Farms {
 }
 
 pub fn State.open_applications(self) -> List<(Int, Application)> {
+  claim every (number, found) in result {
+    @applications.row(number) is some(it) and identical(it, found) and found.status is :open
+  }
+
+  claim every number: Int {
+    if @applications.row(number)?.status == :open { result.any(it => it.0 == number) }
+  }
+
   @applications.all_with_key(it => it.status, "open").to_list()
 }
 
@@ -145,6 +153,18 @@ pub State is saved_state.Stored {
     linked_by_officer = links.all_changes(before.links, (_, _, _) => tx.role >= Role.officer.rank())
     kept_links = tx.keeps_rule("only an officer says whose a farm is", linked_by_officer)
     proved require kept_links
+
+    kept_farmers = tx.keeps_rule(
+      "a farm is linked only to an account that exists, and isn't an officer's",
+      rules.only_farmers_are_linked(before, after, tx),
+    )
+    proved require kept_farmers
+
+    kept_handovers = tx.keeps_rule(
+      "a farm's answers on open applications go when it changes hands",
+      rules.answers_go_when_a_farm_changes_hands(before, after),
+    )
+    proved require kept_handovers
 
     kept_terms = tx.keeps_rule(
       "an application isn't altered under those who answer it, or once it's closed",

@@ -36,12 +36,36 @@ fn is_allowed(
   before: State = canal_with_applications(),
   make_edit: fn(edit State),
 ) -> Bool {
-  role = if user_id == "officer" { Role.officer } else { Role.farmer }
-  var after = copy before, tx = saved_state.fake_tx(user_id, at, role.rank())
+  var after = copy before
   make_edit(edit after)
+  keeps_rules(before, after, tx_of(user_id, at))
+}
+
+fn tx_of(user_id: Str, at: Moment) -> saved_state.Tx {
+  role = if user_id == "officer" { Role.officer } else { Role.farmer }
+  saved_state.fake_tx(user_id, at, role.rank())
+}
+
+fn keeps_rules(before: State, after: State, take tx: saved_state.Tx) -> Bool {
   saved_state.run_rules(before, after, edit tx)
   tx.broken_rule is none
 }
+
+// Like `is_allowed`, for an edit that's given the id of a new account with this role.
+fn is_allowed_with_account(
+  user_id: Str,
+  role: Role = :farmer,
+  before: State = canal_with_applications(),
+  make_edit: fn(edit State, Text),
+) -> Bool {
+  var after = copy before, tx = tx_of(user_id, filed)
+  id = members.add_account(edit tx, "cy@example.com", members.no_password(), database).id
+  members.set_role(edit tx, id, role.rank(), members.allowed_by_app(), database)
+  make_edit(edit after, id)
+  keeps_rules(before, after, tx)
+}
+
+fn State.link(edit self, farm_id: Int, user_id: Text) { @links.put(farm_id, Link { user_id }) }
 
 fn State.edit_application(edit self, number: Int, change: fn(edit Application)) {
   expect @applications.update(number, change)
@@ -71,8 +95,17 @@ test "the canal's name and clock are fixed once it has turns" {
 }
 
 test "only an officer says whose a farm is" {
-  expect is_allowed("officer", db => db.links.put(2, Link { user_id: "ann" }))
-  expect not is_allowed("ann", db => db.links.put(2, Link { user_id: "ann" }))
+  expect is_allowed_with_account("officer", (db, id) => db.link(2, id))
+  expect not is_allowed_with_account("ann", (db, id) => db.link(2, id))
+}
+
+test "a farm isn't linked to an officer, or to an account that doesn't exist" {
+  expect not is_allowed_with_account(
+    "officer",
+    role: each(Role.officer, :admin),
+    (db, id) => db.link(2, id),
+  )
+  expect not is_allowed("officer", db => db.link(2, "nobody"))
 }
 
 test "an application is in the applicant's name, and gives seven days to answer" {
@@ -121,6 +154,16 @@ test "an answer is removed only when its farm changes hands" {
     db.answers.remove((1, 1, 2))
     db.links.remove(2)
   })
+}
+
+test "a farm's answers on open applications go when it changes hands" {
+  var answered = canal_with_applications()
+  answered.agree("bo", (2, 1, 2))
+  expect is_allowed_with_account("officer", before: answered, (db, id) => db.link(2, id))
+
+  answered.agree("bo")
+  expect not is_allowed_with_account("officer", before: answered, (db, id) => db.link(2, id))
+  expect not is_allowed("officer", before: answered, db => db.links.remove(2))
 }
 
 // Does all that approving Ann's application should, at that time.
@@ -291,7 +334,7 @@ test "a new farm gets an id that no farm has had" {
 
 test "no id is used before it has been given" {
   expect not is_allowed("ann", db => db.apply_with(3, "Dev"))
-  expect not is_allowed("officer", db => db.links.put(3, Link { user_id: "bo" }))
+  expect not is_allowed_with_account("officer", (db, id) => db.link(3, id))
   expect not is_allowed("officer", before: State {}, db => {
     db.publish(db.canal.zone.week_at(filed))
     db.last_farm_id = 1
