@@ -6,6 +6,7 @@ import ../share/farms { Farm }
 import ./account
 import ./farm_ids
 import ./hearings
+import ./notices
 import ./roles { Role }
 import ./rows { Link }
 import ./state { database, State }
@@ -79,7 +80,8 @@ export mutation set(_: Staff, edit db: State, edit tx: Tx, seen: Seen<FarmLink>,
   }
 
   unlink(edit db, tx, current)
-  if user_id is some(id) { db.links.put(farm_id, Link { user_id: id }) }
+  db.links.put(farm_id, Link { user_id: user_id else return })
+  notices.catch_up(db, edit tx, farm_id)
 }
 
 // For an account that's being deleted.

@@ -13,21 +13,41 @@ import ./state { State }
 
 // Asks for an answer from each farm that the application would hurt, unless it has given one.
 pub fn ask(db: State, edit tx: Tx, number: Int, found: Application) {
-  awaited = hearings.awaited(db, number, found.hearing, tx.now)
-  deadline = words.instant(db.canal.zone, found.hearing.answer_by)
-  for effect in effects_of(db, found) {
-    if not awaited.has(effect.farm.id) { continue }
-    user_id = db.farmer_of(effect.farm.id) else continue
-    text = """
-      {what_is_asked(db, found)}
+  for effect in effects_of(db, found) { ask_farm(db, edit tx, number, found, effect) }
+}
 
-      This would hurt your farm, {effect.farm.name}. {words.how_hurt(effect) else ""}
-      {old_and_new(effect)}
-
-      You can agree or object until {deadline}.
-      """
-    outbox.add(edit tx, Letter { user_id, number, subject: "your answer is needed", text })
+// For a farm whose farmer couldn't be reached when the open applications were sent out.
+pub fn catch_up(db: State, edit tx: Tx, farm_id: Int) {
+  for (number, found) in db.open_applications() {
+    effect = effects_of(db, found).first_where(it => it.farm.id == farm_id) else continue
+    ask_farm(db, edit tx, number, found, effect)
   }
+}
+
+fn ask_farm(db: State, edit tx: Tx, number: Int, found: Application, effect: Effect) {
+  harm_done = words.how_hurt(effect) else return
+  user_id = db.farmer_of(effect.farm.id) else return
+  if hearings.stance_of(db, number, found.hearing, effect.farm.id) is not none { return }
+
+  deadline = words.instant(db.canal.zone, found.hearing.answer_by)
+  (subject, what_to_do) = if tx.now < found.hearing.answer_by {
+    ("your answer is needed", "You can agree or object until {deadline}.")
+  } else {
+    (
+      "it would hurt your farm",
+      "The time to answer ended on {deadline}. Speak to the canal officer.",
+    )
+  }
+
+  text = """
+    {what_is_asked(db, found)}
+
+    This would hurt your farm, {effect.farm.name}. {harm_done}
+    {old_and_new(effect)}
+
+    {what_to_do}
+    """
+  outbox.add(edit tx, Letter { user_id, number, subject, text })
 }
 
 // Every farmer is told, since even a turn that isn't hurt may have moved.

@@ -1,7 +1,11 @@
-import server/scenarios { Checkpoint, checkpoint, last_as_reply, wait }
+import calls { Seen }
+import server/scenarios { Checkpoint, TestClient, checkpoint, last_as_reply, wait }
 import ../share/farms { Farm }
+import ./answers { answer }
 import ./applications { Village, apply_for, apply_for_area, village }
+import ./links { link_named }
 import ./main { play }
+import ./people
 import ./rulings { approve_now, seen_docket }
 
 // How many letters Amar, Bano and Chet have each been sent.
@@ -33,6 +37,84 @@ test "those who have to answer are mailed what they'd lose" with scenarios {
       "",
       "https://app.example/applications/1",
     ]
+  })
+}
+
+// Unlinks a farm, and returns the id of the account that had it.
+fn unlink(officer: TestClient, farm_name: Str) -> Text? {
+  link = link_named(officer, farm_name)
+  officer.send(Server.links.set(Seen.of(link), none))
+  link.user_id
+}
+
+fn link(officer: TestClient, farm_name: Str, user_id: Text?) {
+  officer.send(Server.links.set(Seen.of(link_named(officer, farm_name)), user_id))
+}
+
+test "a farmer who's linked to a hurt farm while it's being heard is asked" with scenarios {
+  play(() => {
+    Village { officer, chet, .. } = village()
+    (amar_id, bano_id) = (unlink(officer, "Amar"), unlink(officer, "Bano"))
+
+    // The first hurts only Bano, the second hurts both, and the third is closed.
+    _ = apply_for(chet, farms => { (farms[1].travel, farms[2].travel) = (60, 0) })
+    _ = apply_for_area(officer, 2, 9)
+    officer.send(Server.applications.withdraw(apply_for_area(officer, 2, 8)))
+    wait(24h)
+
+    since = checkpoint()
+    link(officer, "Amar", amar_id)
+    link(officer, "Bano", bano_id)
+    expect letters(since) == [1, 2, 0]
+    expect last_letter(since, "amar")[3..] == [
+      "This would hurt your farm, Amar. It loses 16 h 40 min a week.",
+      "Old turn: Mon 6:20 am to Thu 5:40 pm (83 h 20 min, 36 h at night)",
+      "New turn: Mon 6:20 am to Thu 1:00 am (66 h 40 min, 31 h at night)",
+      "",
+      "You can agree or object until Mon 8 Mar, 2:30 pm.",
+      "",
+      "https://app.example/applications/2",
+    ]
+  })
+}
+
+test "a farm's new farmer is asked even though the last one had answered" with scenarios {
+  play(() => {
+    Village { officer, amar, chet, .. } = village()
+    answer(amar, apply_for_area(chet, 2, 9), 1, :agrees)
+    wait(1m)
+    since = checkpoint()
+    link(officer, "Amar", link_named(officer, "Bano").user_id)
+    expect letters(since) == [0, 1, 0]
+    expect last_letter(since, "bano")[3].starts_with("This would hurt your farm, Amar.")
+  })
+}
+
+test "a farmer who's linked too late to answer is still told" with scenarios {
+  play(() => {
+    Village { officer, chet, .. } = village()
+    amar_id = unlink(officer, "Amar")
+    _ = apply_for_area(chet, 2, 9)
+    wait(168h)
+    since = checkpoint()
+    link(officer, "Amar", amar_id)
+    expect letters(since) == [1, 0, 0]
+    expect last_letter(since, "amar")[7]
+      == "The time to answer ended on Mon 8 Mar, 2:30 pm. Speak to the canal officer."
+  })
+}
+
+test "a farmer who was disabled when the mail went out is asked once they're enabled"
+    with scenarios {
+  play(() => {
+    Village { officer, chet, .. } = village()
+    (amar_id, since) = (link_named(officer, "Amar").user_id else "", checkpoint())
+    officer.send(Server.people.set_disabled(amar_id, true))
+    _ = apply_for_area(chet, 2, 9)
+    expect letters(since) == [0, 1, 0]
+
+    for _ in 0..2 { officer.send(Server.people.set_disabled(amar_id, false)) }
+    expect letters(since) == [1, 1, 0]
   })
 }
 
