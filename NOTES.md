@@ -8,6 +8,7 @@ The brief is silent on these. Each has an answer for now, which the owner may wa
 - **Does an objection block a change?** No. The officer has to wait for it, and has to give reasons, but may approve in spite of it.
 - **May a farmer apply to change a neighbor's figures?** Yes, since a sale of land changes two farms at once. The neighbor is heard if it hurts them.
 - **What about a farmer who has no account?** Nobody can answer for them, not even the officer, so the whole seven days have to pass. The officer can print the application and hand it to them.
+- **May an officer rule on an application in their own name?** Yes, if they have never had a farm here, since they apply for those who come to the office, and a canal may have only one officer. A former farmer needs a second officer for that.
 - **Which Punjab?** The officer chooses India's clock or Pakistan's when setting up the canal.
 
 ## Rules that must always hold
@@ -18,7 +19,8 @@ The brief is silent on these. Each has an answer for now, which the owner may wa
 - A farmer sees every turn, every application, and who agreed or objected. They can apply for a change, withdraw their own application, and answer for their own farms.
 - What a farmer writes with an answer is read only by them and the officers.
 - An officer sees all of that, lists the farms, links accounts to farms, and rules. They can also apply, as for a farmer who came to the office.
-- An officer can't be linked to a farm. A farmer who is later made an officer can't rule while they still have one.
+- An officer can't be linked to a farm. A farmer who is later made an officer can't rule while they still have one, and only another officer can unlink it.
+- Someone who has had a farm never rules on their own application, or on one that was made before they gave the farm up.
 - An admin is an officer who also gives out roles.
 
 ### The week

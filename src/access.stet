@@ -10,9 +10,9 @@ import ./state { State }
 pub fn is_officer(user: User) -> Bool { user.role >= Role.officer.rank() }
 
 // Anyone can join, so an account alone isn't enough.
-pub fn may_view(db: State, user: User) -> Bool {
-  is_officer(user) or not db.farm_ids_of(user.id).is_empty()
-}
+pub fn may_view(db: State, user: User) -> Bool { is_officer(user) or has_farm(db, user) }
+
+fn has_farm(db: State, user: User) -> Bool { db.links.count_by(it => it.user, user.id) > 0 }
 
 pub fn check_may_view(db: State, user: User) {
   if not may_view(db, user) {
@@ -58,18 +58,38 @@ pub fn may_withdraw(user: User, found: Application) -> Bool {
   found.status is :open and found.applicant_id == user.id
 }
 
-// Every change touches every farm, so an officer who has one can't be impartial.
-pub fn may_rule(db: State, user: User) -> Bool {
-  is_officer(user) and db.links.count_by(it => it.user, user.id) == 0
+pub fn may_rule(db: State, user: User, number: Int, found: Application) -> Bool {
+  is_officer(user) and stake_in(db, user, number, found) is none
+}
+
+// Says why an officer can't be impartial. Every change touches every farm, and giving a farm up
+// doesn't clear them of what was applied for while they had it.
+fn stake_in(db: State, user: User, number: Int, found: Application) -> Str? {
+  if has_farm(db, user) { return "You have a farm on this canal" }
+  applications_then = try db.former_farmers.get(user.id)
+  if found.applicant_id == user.id {
+    return "You applied for this, and have had a farm on this canal"
+  }
+
+  if number <= applications_then { return "You have had a farm since this was applied for" }
+  none
 }
 
 pub fn application_to_rule_on(db: State, user: User, number: Int) -> Application {
   if not is_officer(user) { fail calls.forbidden("Only a canal officer can rule.") }
-  if not may_rule(db, user) {
-    fail calls.forbidden("You have a farm on this canal, so another officer has to rule.")
+  found = open_application(db, user, number)
+  if stake_in(db, user, number, found) is some(stake) {
+    fail calls.forbidden("{stake}, so another officer has to rule.")
   }
 
-  open_application(db, user, number)
+  found
+}
+
+// Otherwise an officer could put their farm aside for as long as it takes to rule.
+pub fn check_may_unlink(db: State, officer_id: Str, farm_id: Int) {
+  if db.farmer_of(farm_id) == officer_id {
+    fail calls.forbidden("This is your own farm, so another officer has to change who has it.")
+  }
 }
 
 pub fn answers_for(db: State, user: User, farm_id: Int) -> Bool { db.farmer_of(farm_id) == user.id }

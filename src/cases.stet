@@ -51,7 +51,7 @@ export query one(user: User, db: State, now: Now, number: Int) -> Case {
     history: history(db, user, number),
     may_withdraw: access.may_withdraw(user, found),
     first_week: first_week(db, found),
-    docket: if found.status is :open and access.may_rule(db, user) {
+    docket: if found.status is :open and access.may_rule(db, user, number, found) {
       rulings.docket(db, number, now)
     } else {
       none

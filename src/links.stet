@@ -3,6 +3,7 @@
 import calls { Seen }
 import server/backend { Now, Staff, Tx }
 import ../share/farms { Farm }
+import ./access
 import ./account
 import ./farm_ids
 import ./hearings
@@ -98,6 +99,11 @@ pub fn unlink_all(edit db: State, tx: Tx, user_id: Str) {
 
 // The wrong person may have been answering for the farm, so its answers go too.
 fn unlink(edit db: State, tx: Tx, link: FarmLink) {
+  access.check_may_unlink(db, tx.user_id, link.farm_id)
+  if db.farmer_of(link.farm_id) is some(farmer) {
+    db.former_farmers.put(farmer, db.applications.size())
+  }
+
   db.links.remove(link.farm_id)
   hearings.set_answers_aside(edit db, tx, link.farm_id, link.farm_name)
 }

@@ -11,11 +11,15 @@ pub fn link_named(officer: TestClient, farm_name: Str) -> FarmLink {
   copy (farms.first_where(it => it.farm_name == farm_name) else panic("there's no such farm"))
 }
 
+pub fn link(officer: TestClient, farm_name: Str, user_id: Text?) {
+  officer.send(Server.links.set(Seen.of(link_named(officer, farm_name)), user_id))
+}
+
 // Has someone join, and links them to the farm.
 pub fn farmer_of(officer: TestClient, farm_name: Str, name: Str) -> TestClient {
   farmer = joined(name)
   id = officer.send(Server.links.accounts()).first_where(it => it.name == name)?.id
-  officer.send(Server.links.set(Seen.of(link_named(officer, farm_name)), id))
+  link(officer, farm_name, id)
   farmer
 }
 

@@ -1,9 +1,8 @@
-import calls { Seen }
 import server/scenarios { Checkpoint, TestClient, checkpoint, last_as_reply, wait }
 import ../share/farms { Farm }
 import ./answers { answer }
 import ./applications { Village, apply_for, apply_for_area, village }
-import ./links { link_named }
+import ./links { link, link_named }
 import ./main { play }
 import ./people
 import ./rulings { approve_now, seen_docket }
@@ -42,13 +41,9 @@ test "those who have to answer are mailed what they'd lose" with scenarios {
 
 // Unlinks a farm, and returns the id of the account that had it.
 fn unlink(officer: TestClient, farm_name: Str) -> Text? {
-  link = link_named(officer, farm_name)
-  officer.send(Server.links.set(Seen.of(link), none))
-  link.user_id
-}
-
-fn link(officer: TestClient, farm_name: Str, user_id: Text?) {
-  officer.send(Server.links.set(Seen.of(link_named(officer, farm_name)), user_id))
+  user_id = link_named(officer, farm_name).user_id
+  link(officer, farm_name, none)
+  user_id
 }
 
 test "a farmer who's linked to a hurt farm while it's being heard is asked" with scenarios {

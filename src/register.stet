@@ -46,7 +46,7 @@ export query open(user: User, db: State, now: Now) -> List<OpenCase> {
         :awaiting_answers((found.hearing.answer_by - now) / 1m)
       },
       needs_me: awaited.any(id => access.answers_for(db, user, id))
-        or (awaited.is_empty() and access.may_rule(db, user)),
+        or (awaited.is_empty() and access.may_rule(db, user, number, found)),
     }
   })
 }

@@ -10,11 +10,13 @@ import ./rows { Application, Hearing }
 import ./state { State }
 
 pub fn applications_keep_their_terms(before: State, after: State, tx: Tx) -> Bool {
-  after.applications.all_changes(before.applications, (_, old_row, new_row) => {
+  after.applications.all_changes(before.applications, (number, old_row, new_row) => {
     current = new_row else return false
     was = old_row
       else return current.status is :open
+        and number == before.applications.size() + 1
         and current.applicant_id == tx.user_id
+        and (tx.role >= Role.officer.rank() or has_farm(before, tx))
         and starts_afresh(current.hearing, after, tx)
 
     is_heard_again = current.status is :open
@@ -70,19 +72,31 @@ pub fn only_farmers_are_linked(before: State, after: State, tx: Tx) -> Bool {
   )
 }
 
-pub fn closed_by_the_right_person(before: State, after: State, tx: Tx) -> Bool {
-  is_officer = tx.role >= Role.officer.rank()
-  has_farm = before.links.count_by(it => it.user, tx.user_id) > 0
-  after.applications.all_new_values(
-    before.applications,
-    application => (application.status, application.applicant_id),
-    ((status, applicant_id)) => match status {
-      :open => true
-      :withdrawn => applicant_id == tx.user_id
-      :approved | :refused | :overtaken => is_officer and not has_farm
-    },
-  )
+pub fn former_farmers_are_remembered(before: State, after: State) -> Bool {
+  so_far = after.applications.size()
+  after.former_farmers.all_changes(before.former_farmers, (_, _, count) => count == so_far)
+    and after.links.all_old_rows(
+      before.links,
+      link => after.former_farmers.get(link.user_id) == so_far,
+    )
 }
+
+pub fn closed_by_the_right_person(before: State, after: State, tx: Tx) -> Bool {
+  is_officer_with_no_farm = tx.role >= Role.officer.rank() and not has_farm(before, tx)
+  after.applications.all_changes(before.applications, (number, _, new_row) => {
+    application = new_row else return false
+    is_own = application.applicant_id == tx.user_id
+    had_stake = before.former_farmers.get(tx.user_id) is some(count) and (is_own or number <= count)
+    match application.status {
+      :open => true
+      :withdrawn => is_own
+      :approved | :refused => is_officer_with_no_farm and not had_stake
+      :overtaken => is_officer_with_no_farm
+    }
+  })
+}
+
+fn has_farm(state: State, tx: Tx) -> Bool { state.links.count_by(it => it.user, tx.user_id) > 0 }
 
 pub fn approvals_were_heard(before: State, after: State, tx: Tx) -> Bool {
   after.applications.all_changes(before.applications, (number, old_row, new_row) => {

@@ -5,11 +5,12 @@ import server/scenarios { TestClient, becomes_true, kill, start, wait }
 import ../share/farms { Farm }
 import ./answers { answer, question, stances }
 import ./applications { Village, apply_for, apply_for_area, village }
-import ./links { link_named }
+import ./links { link, link_named }
 import ./main { play }
 import ./cases
 import ./schedule { table_rows }
 import ./people
+import ./register
 
 pub fn seen_docket(officer: TestClient, number: Int) -> Seen<Docket> {
   Seen.of(officer.send(Server.cases.one(number)).docket else panic("they can't rule on it"))
@@ -98,10 +99,59 @@ test "a farmer can't rule, even after being made an officer" with scenarios {
     seen = seen_docket(officer, number)
     expect chet.send(Server.rulings.refuse(seen, "No.")) fails e and e.kind is :forbidden
 
-    officer.send(Server.people.set_role(link_named(officer, "Chet").user_id else "", :officer))
+    promote(officer, "Chet")
     expect chet.send(Server.cases.one(number)).docket is none
     expect chet.send(Server.rulings.approve(seen, "Yes.")) fails e
       and e.message.contains("another officer has to rule")
+  })
+}
+
+// Makes a farm's farmer an officer.
+fn promote(admin: TestClient, farm_name: Str) {
+  admin.send(Server.people.set_role(link_named(admin, farm_name).user_id else "", :officer))
+}
+
+test "a farmer who's made an officer can't unlink their farm to approve their own application"
+    with scenarios {
+  play(() => {
+    Village { officer, amar, bano, chet } = village()
+    number = apply_for_area(chet, 2, 9)
+    answer(amar, number, 1, :objects, "My wheat needs it.")
+    answer(bano, number, 2, :agrees)
+    promote(officer, "Chet")
+    for heir in [none, link_named(officer, "Bano").user_id] {
+      expect link(chet, "Chet", heir) fails e and e.message.starts_with("This is your own farm")
+    }
+
+    // Nor does it help if another officer unlinks it, or if they then apply afresh.
+    link(officer, "Chet", none)
+    expect chet.send(Server.rulings.approve(seen_docket(officer, number), "Yes.")) fails e
+      and e.message.starts_with("You applied for this")
+    chet.send(Server.applications.withdraw(number))
+    again = apply_for_area(chet, 2, 9)
+    wait(168h)
+    expect chet.send(Server.cases.one(again)).docket is none
+    expect chet.send(Server.rulings.approve(seen_docket(officer, again), "Yes.")) fails e
+      and e.message.starts_with("You applied for this")
+    approve_now(officer, again)
+  })
+}
+
+test "a former farmer rules only on what was applied for after they gave up their farm"
+    with scenarios {
+  play(() => {
+    Village { officer, amar, bano, chet } = village()
+    earlier = apply_for_area(chet, 2, 9)
+    answer(amar, earlier, 1, :objects, "My wheat needs it.")
+    promote(officer, "Amar")
+    link(officer, "Amar", none)
+    later = apply_for_area(bano, 1, 7)
+    wait(168h)
+
+    expect amar.send(Server.rulings.refuse(seen_docket(officer, earlier), "No.")) fails e
+      and e.message.starts_with("You have had a farm since")
+    expect amar.send(Server.register.open()).map(it => it.needs_me) == [false, true]
+    approve_now(amar, later)
   })
 }
 

@@ -24,6 +24,10 @@ pub type State {
   pub last_farm_id: Int = 0,
   pub links: store.Table<Int, Link, store.InMemory, LinkIndexes> = store.Table(),  // by farm id
 
+  // By user id, for everyone who has ever given up a farm: how many applications there were when
+  // they last did.
+  pub former_farmers: store.Table<Text, Int> = store.Table(),
+
   // These are numbered from 1.
   pub applications: store.Table<Int, Application, store.InMemory, ApplicationIndexes> =
     store.Table(),
@@ -128,6 +132,7 @@ pub State is saved_state.Stored {
       schedules,
       last_farm_id: _,
       links,
+      former_farmers: _,
       applications: _,
       answers: _,
       history,
@@ -150,9 +155,19 @@ pub State is saved_state.Stored {
       tx.keeps_rule("a published schedule is never edited or removed", schedules_are_fixed)
     proved require kept_schedules_are_fixed
 
-    linked_by_officer = links.all_changes(before.links, (_, _, _) => tx.role >= Role.officer.rank())
-    kept_links = tx.keeps_rule("only an officer says whose a farm is", linked_by_officer)
+    linked_by_officer = links.all_changes(before.links, (_, old_link, _) => {
+      tx.role >= Role.officer.rank() and old_link?.user_id != tx.user_id
+    })
+
+    kept_links =
+      tx.keeps_rule("only an officer says whose a farm is, and not of their own", linked_by_officer)
     proved require kept_links
+
+    kept_former_farmers = tx.keeps_rule(
+      "whoever gives up a farm is remembered",
+      rules.former_farmers_are_remembered(before, after),
+    )
+    proved require kept_former_farmers
 
     kept_farmers = tx.keeps_rule(
       "a farm is linked only to an account that exists, and isn't an officer's",
@@ -179,7 +194,7 @@ pub State is saved_state.Stored {
     proved require kept_answers
 
     kept_closing = tx.keeps_rule(
-      "only an officer with no farm rules, and only the applicant withdraws",
+      "only an officer with no stake rules, and only the applicant withdraws",
       rules.closed_by_the_right_person(before, after, tx),
     )
     proved require kept_closing

@@ -65,7 +65,15 @@ fn is_allowed_with_account(
   keeps_rules(before, after, tx)
 }
 
-fn State.link(edit self, farm_id: Int, user_id: Text) { @links.put(farm_id, Link { user_id }) }
+fn State.unlink(edit self, farm_id: Int) {
+  @former_farmers.put(@farmer_of(farm_id) else return, @applications.size())
+  @links.remove(farm_id)
+}
+
+fn State.link(edit self, farm_id: Int, user_id: Text) {
+  @unlink(farm_id)
+  @links.put(farm_id, Link { user_id })
+}
 
 fn State.edit_application(edit self, number: Int, change: fn(edit Application)) {
   expect @applications.update(number, change)
@@ -99,6 +107,24 @@ test "only an officer says whose a farm is" {
   expect not is_allowed_with_account("ann", (db, id) => db.link(2, id))
 }
 
+test "an officer can't unlink their own farm" {
+  var state = canal_with_applications()
+  state.link(1, "officer")
+  expect is_allowed("officer", before: state, db => db.unlink(2))
+  expect not is_allowed("officer", before: state, db => db.unlink(1))
+  expect not is_allowed_with_account("officer", before: state, (db, id) => db.link(1, id))
+}
+
+test "whoever gives up a farm is remembered" {
+  expect not is_allowed("officer", db => db.links.remove(2))
+  expect not is_allowed_with_account("officer", (db, id) => db.links.put(2, Link { user_id: id }))
+
+  var state = canal_with_applications()
+  state.unlink(2)
+  expect not is_allowed("officer", before: state, db => db.former_farmers.remove("bo"))
+  expect not is_allowed("officer", before: state, db => db.former_farmers.put("bo", 0))
+}
+
 test "a farm isn't linked to an officer, or to an account that doesn't exist" {
   expect not is_allowed_with_account(
     "officer",
@@ -113,6 +139,14 @@ test "an application is in the applicant's name, and gives seven days to answer"
   expect not is_allowed("bo", db => db.applications.put(3, anns_application()))
   for at in [filed + 1s, filed - 1s] {
     expect not is_allowed("ann", at: at, db => db.applications.put(3, anns_application()))
+  }
+}
+
+test "an application takes the next number, and is a farmer's or an officer's" {
+  expect not is_allowed("ann", db => db.applications.put(each(0, 4), anns_application()))
+  for (applicant_id, may_apply) in [("officer", true), ("stranger", false)] {
+    application = Application { ..anns_application(), applicant_id }
+    expect is_allowed(applicant_id, db => db.applications.put(3, application)) == may_apply
   }
 }
 
@@ -152,7 +186,7 @@ test "an answer is removed only when its farm changes hands" {
   expect not is_allowed("officer", before: answered, db => db.answers.remove((1, 1, 2)))
   expect is_allowed("officer", before: answered, db => {
     db.answers.remove((1, 1, 2))
-    db.links.remove(2)
+    db.unlink(2)
   })
 }
 
@@ -163,7 +197,7 @@ test "a farm's answers on open applications go when it changes hands" {
 
   answered.agree("bo")
   expect not is_allowed_with_account("officer", before: answered, (db, id) => db.link(2, id))
-  expect not is_allowed("officer", before: answered, db => db.links.remove(2))
+  expect not is_allowed("officer", before: answered, db => db.unlink(2))
 }
 
 // Does all that approving Ann's application should, at that time.
@@ -200,6 +234,23 @@ test "only an officer with no farm rules, and only the applicant withdraws" {
   var interested = canal_with_applications()
   interested.links.put(1, Link { user_id: "officer" })
   expect not is_allowed("officer", at: deadline, before: interested, db => db.approve())
+}
+
+test "a former farmer doesn't rule on their own application, or on one from their time" {
+  var state = canal_with_applications()
+  state.former_farmers.put("officer", 0)
+  expect is_allowed("officer", at: deadline, before: state, db => db.approve())
+
+  if each(true, false) {
+    state.former_farmers.put("officer", 1)
+  } else {
+    state.edit_application(1, it => { it.applicant_id = "officer" })
+  }
+
+  expect not is_allowed("officer", at: deadline, before: state, db => db.approve())
+  expect not is_allowed("officer", before: state, db => db.edit_application(1, it => {
+    it.status = :refused
+  }))
 }
 
 test "the first schedule is an officer's, and applies from the week that's under way" {
