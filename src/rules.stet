@@ -6,7 +6,7 @@ import ../share/harm
 import ../share/weeks { minutes_in_day }
 import ./carried
 import ./roles { Role }
-import ./rows { Application, Hearing }
+import ./rows { Application, Event, Hearing }
 import ./state { State }
 
 pub fn applications_keep_their_terms(before: State, after: State, tx: Tx) -> Bool {
@@ -136,6 +136,48 @@ pub fn approvals_take_effect(before: State, after: State) -> Bool {
     new_row?.status != :approved
       or (not before.schedules.has(next) and after.schedules.get(next)?.application == number)
   })
+}
+
+pub fn history_is_signed(before: State, after: State, tx: Tx) -> Bool {
+  after.history.all_new_values(
+    before.history,
+    it => (it.user_id, it.at),
+    ((user_id, at)) => user_id == tx.user_id and at == tx.now,
+  ) and after.remarks.all_new_values(before.remarks, it => it.owner, owner => owner == tx.user_id)
+}
+
+// The history is the farmers' record, and a new line in it also stops a ruling that hasn't seen it.
+pub fn everything_is_recorded(before: State, after: State) -> Bool {
+  for_applications = after.applications.all_changes(
+    before.applications,
+    (number, old_row, new_row) => {
+      status = new_row?.status else return false
+      new_events(before, after, number).any(event => match event {
+        :applied => old_row is none
+        :heard_again(_) => old_row is not none and status is :open
+        :withdrew => status is :withdrawn
+        :approved(_) => status is :approved
+        :refused(_) => status is :refused
+        :overtaken(_) => status is :overtaken
+        :answered(_, _) | :set_aside(_) => false
+      })
+    },
+  )
+
+  for_answers = after.answers.all_changes(before.answers, ((number, _, _), _, answer) => {
+    new_events(before, after, number).any(event => match event {
+      :answered(_, stance) => answer?.stance == stance
+      :set_aside(_) => answer is none
+      else => false
+    })
+  })
+
+  for_applications and for_answers
+}
+
+fn new_events(before: State, after: State, number: Int) -> List<Event> {
+  first = before.history.count_under(number)
+  after.history.all().under(number).from((number, first)).map(row => row.value().event)
 }
 
 pub spec fn only_adds_later_schedules(before: State, after: State, now: Moment) -> Bool {

@@ -240,6 +240,22 @@ pub State is saved_state.Stored {
         and remarks.all_old_rows(before.remarks, _ => false),
     )
     proved require kept_history
+
+    kept_signatures = tx.keeps_rule(
+      "each line of history has the name and the time of whoever caused it",
+      rules.history_is_signed(before, after, tx),
+    )
+    proved require kept_signatures
+
+    // These two are checked at each change, and aren't proved.
+    tx.guard_rule(
+      "each change to an application or an answer is told in its history",
+      rules.everything_is_recorded(before, after),
+    )
+
+    roles_by_admin = tx.members.new_roles()
+      .all(it => it.role < Role.officer.rank() or tx.role >= Role.admin.rank())
+    tx.guard_rule("only an admin makes someone an officer", roles_by_admin)
   }
 
   // These are also tested on all the rows when a new release starts.

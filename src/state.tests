@@ -42,11 +42,30 @@ fn is_allowed(
 }
 
 fn tx_of(user_id: Str, at: Moment) -> saved_state.Tx {
-  role = if user_id == "officer" { Role.officer } else { Role.farmer }
+  role = match user_id {
+    "officer" => Role.officer
+    "admin" => Role.admin
+    else => Role.farmer
+  }
+
   saved_state.fake_tx(user_id, at, role.rank())
 }
 
-fn keeps_rules(before: State, after: State, take tx: saved_state.Tx) -> Bool {
+// This adds every kind of line to each history, so that no edit is refused just for lacking one.
+fn keeps_rules(before: State, take after: State, take tx: saved_state.Tx) -> Bool {
+  for number in 0..=4 {
+    for event in every_event { after.record(tx, number, event) }
+  }
+
+  passes_as_it_is(before, after, tx)
+}
+
+const every_event: List<Event> = [
+  :applied, :answered("B", :agrees), :answered("B", :objects), :set_aside("B"), :withdrew,
+  :approved("Yes."), :refused("No."), :heard_again(2), :overtaken(2),
+]
+
+fn passes_as_it_is(before: State, after: State, take tx: saved_state.Tx) -> Bool {
   saved_state.run_rules(before, after, edit tx)
   tx.broken_rule is none
 }
@@ -59,10 +78,14 @@ fn is_allowed_with_account(
   make_edit: fn(edit State, Text),
 ) -> Bool {
   var after = copy before, tx = tx_of(user_id, filed)
+  make_edit(edit after, add_account(edit tx, role))
+  keeps_rules(before, after, tx)
+}
+
+fn add_account(edit tx: saved_state.Tx, role: Role) -> Text {
   id = members.add_account(edit tx, "cy@example.com", members.no_password(), database).id
   members.set_role(edit tx, id, role.rank(), members.allowed_by_app(), database)
-  make_edit(edit after, id)
-  keeps_rules(before, after, tx)
+  id
 }
 
 fn State.unlink(edit self, farm_id: Int) {
@@ -126,8 +149,9 @@ test "whoever gives up a farm is remembered" {
 }
 
 test "a farm isn't linked to an officer, or to an account that doesn't exist" {
+  expect is_allowed_with_account("admin", (db, id) => db.link(2, id))
   expect not is_allowed_with_account(
-    "officer",
+    "admin",
     role: each(Role.officer, :admin),
     (db, id) => db.link(2, id),
   )
@@ -164,7 +188,58 @@ test "an application isn't altered, reopened or removed" {
 }
 
 test "nothing is erased from an application's history" {
-  expect not is_allowed("officer", db => db.history.remove((1, 0)))
+  var before = canal_with_applications()
+  before.remarks.insert((1, 0), Private("ann", Remark { text: "Silt" }))
+  var after = copy before
+  if each(true, false) { after.history.remove((1, 0)) } else { after.remarks.remove((1, 0)) }
+  expect not passes_as_it_is(before, after, tx_of("officer", filed))
+}
+
+test "a line of history and a remark are in the name of whoever caused them" {
+  line = Entry { at: filed, user_id: "bo", event: :withdrew }
+  expect is_allowed("bo", db => db.history.insert((1, 1), line))
+  expect not is_allowed("ann", db => db.history.insert((1, 1), line))
+  expect not is_allowed("bo", at: deadline, db => db.history.insert((1, 1), line))
+  expect is_allowed("bo", db => db.remarks.insert((1, 1), Private("bo", Remark { text: "No." })))
+  expect not is_allowed("bo", db => db.remarks.insert((1, 1), Private("ann", Remark {
+    text: "No.",
+  })))
+}
+
+// Gives the kinds of line with which an edit to application 1 would be allowed.
+fn lines_that_tell_of(
+  user_id: Str,
+  before: State = canal_with_applications(),
+  make_edit: fn(edit State),
+) -> List<Event> {
+  every_event.filter(event => {
+    var after = copy before
+    make_edit(edit after)
+    after.record(tx_of(user_id, filed), 1, event)
+    passes_as_it_is(before, after, tx_of(user_id, filed))
+  })
+}
+
+test "each change to an application or an answer is told in its history" {
+  expect lines_that_tell_of("bo", db => db.agree("bo")) == [:answered("B", :agrees)]
+  expect lines_that_tell_of("ann", db => db.edit_application(1, it => { it.status = :withdrawn }))
+    == [:withdrew]
+
+  var answered = canal_with_applications()
+  answered.agree("bo")
+  expect lines_that_tell_of("officer", before: answered, db => db.approve(filed))
+    == [:approved("Yes.")]
+  expect lines_that_tell_of("officer", before: answered, db => {
+    db.unlink(2)
+    db.answers.remove((1, 1, 2))
+  }) == [:set_aside("B")]
+}
+
+test "only an admin makes someone an officer" {
+  (giver, given) = (each(Role.officer, :admin), each(Role.farmer, :officer, :admin))
+  var tx = saved_state.fake_tx("giver", filed, giver.rank())
+  _ = add_account(edit tx, given)
+  expect passes_as_it_is(State {}, State {}, tx) == (giver is :admin or given is :farmer)
 }
 
 fn State.agree(edit self, user_id: Text, key: (Int, Int, Int) = (1, 1, 2)) {
