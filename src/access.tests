@@ -61,6 +61,23 @@ test "neighbors can't tell why a farmer objected" with scenarios {
   })
 }
 
+test "someone with no farm can't tell that a change was applied for or approved" with scenarios {
+  set_time_limit(5m)
+  two_worlds.run(play, worlds => {
+    (admin, stranger) = (published(), joined("stranger"))
+    _ = worlds.secretly(owner: admin, outsiders: [stranger, anonymous()], () => {
+      approve_now(admin, apply_for(admin, double_every_area))
+      farms = admin.send(Server.applications.basis()).farms
+      admin.post_call(Server.applications.apply(Seen.of(2), farms[1..], "Amar has sold up."))
+    })
+  })
+}
+
+// This moves no turn, so it can be approved at once.
+fn double_every_area(edit farms: List<Farm>) {
+  for edit it in farms { it.acres = it.acres * 2 }
+}
+
 // Each lists what a role may use after `except`, so that a route that's added later is refused too.
 const only_for_admins = """
   /_calls/people/* except /_calls/people/list /_calls/people/invite /_calls/people/withdraw
@@ -95,11 +112,7 @@ fn set_up_users(name: Str) -> Customer {
   (position, farm) = if name == access_test.names[0] { (0, "North") } else { (1, "South") }
   user = farmer_of(admin, farm, name)
 
-  // Doubling every area moves no turn, so it can be approved at once.
-  approve_now(admin, apply_for(user, farms => {
-    for edit it in farms { it.acres = it.acres * 2 }
-  }))
-
+  approve_now(admin, apply_for(user, double_every_area))
   admin.send(Server.rulings.refuse(seen_docket(admin, apply_for_area(clerk, position, 1)), "No."))
   number = apply_for_area(user, position, 2)
   answer(user, number, position + 1, :agrees, "Signed, {name}")

@@ -20,6 +20,6 @@ export query overview(user: User, db: State) -> Overview {
     is_officer: access.is_officer(user),
     may_view: access.may_view(db, user),
     my_farm_ids: db.farm_ids_of(user.id),
-    is_published: db.is_published(),
+    is_published: access.may_view(db, user) and db.is_published(),
   }
 }

@@ -1,10 +1,13 @@
 import test_tabs
 import server/scenarios
-import ./account { joined }
+import ./account { joined, signed_in }
 import ./main { play }
 
 test "a new server has no turns" with scenarios, test_tabs {
   play(() => {
-    expect joined("ann").open_tab("/").is_visible("There are no turns yet")
+    expect signed_in("admin").open_tab("/").is_visible("There are no turns yet")
+
+    // Someone with no farm isn't told even that.
+    expect joined("ann").open_tab("/").is_visible("Welcome, ann")
   })
 }

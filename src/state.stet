@@ -77,6 +77,9 @@ spec fn State.has_begun(self, number: Int, week: Int) -> Bool {
 pub fn State.farmer_of(self, farm_id: Int) -> Text? { @links.get(farm_id)?.user_id }
 
 pub fn State.farm_ids_of(self, user_id: Str) -> List<Int> {
+  claim result.is_empty() == (@links.count_by(it => it.user, user_id) == 0)
+  claim every id: Int { result.has(id) == (@links.row(id)?.user_id == user_id) }
+
   @links.all_with_key(it => it.user, user_id).keys()
 }
 

@@ -28,7 +28,7 @@ view TurnsScreen(week: time.Date? = none) at "/" in Shell {
       mine={@overview.my_farm_ids}
       now={if @today?.week == shown.number { @today?.minute } else { none }}
     />
-  } else if @overview.is_published {
+  } else if not @overview.may_view {
     <div class="empty">
       <Icon name={icons.wheat}/>
       <h1>"Welcome, {@overview.my_name}"</h1>
@@ -40,12 +40,8 @@ view TurnsScreen(week: time.Date? = none) at "/" in Shell {
     <div class="empty">
       <Icon name={icons.waves}/>
       <h1>"There are no turns yet"</h1>
-      if @overview.is_officer {
-        <p>"List the farms along the canal, and the week is shared among them by their land."</p>
-        <a class="button primary" href="/setup">"List the farms"</a>
-      } else {
-        <p>"They'll be here once the canal officer has listed the farms."</p>
-      }
+      <p>"List the farms along the canal, and the week is shared among them by their land."</p>
+      <a class="button primary" href="/setup">"List the farms"</a>
     </div>
   }
 }

@@ -1,0 +1,94 @@
+// Proves that no query gives away what its caller may not see. Nothing calls this code.
+import calls { CallError }
+import error
+import time
+import server/backend { Now, User }
+import server/private_rows { Private }
+import ./applications { Basis }
+import ./canal { Overview }
+import ./cases { Case }
+import ./register { ClosedCase, OpenCase }
+import ./roles { Role }
+import ./rows { Remark }
+import ./schedule { Today, Week }
+import ./state { State }
+
+// Every query that reads the State and isn't only for officers. Add a case for each new one.
+pub type Query =
+  | overview
+  | basis
+  | case(number: Int)
+  | open_cases
+  | closed_cases
+  | week(date: time.Date?)
+  | today
+
+type Reply =
+  | overview(Overview)
+  | basis(Basis)
+  | case(Case)
+  | open_cases(List<OpenCase>)
+  | closed_cases(List<ClosedCase>)
+  | week(Week?)
+  | today(Today?)
+  | refused(CallError)
+  | failed(error.Error)
+
+fn reply_to(db: State, user: User, now: Now, asked: Query) -> Reply {
+  match asked {
+    :overview => Reply.overview(canal.overview(user, db))
+    :basis => :basis(applications.basis(user, db))
+    :case(number) => :case(cases.one(user, db, now, number))
+    :open_cases => :open_cases(register.open(user, db, now))
+    :closed_cases => :closed_cases(register.closed(user, db))
+    :week(date) => :week(schedule.week(user, db, now, date))
+    :today => :today(schedule.today(user, db, now))
+  } catch refusal {
+    match refusal {
+      CallError(it) => :refused(it)
+      error.Error(it) => :failed(it)
+    }
+  }
+}
+
+// Writing, changing or erasing someone else's remark makes no difference to a farmer's replies.
+pub fn a_remark_changes_no_neighbors_reply(
+  edit db: State,
+  user: User,
+  now: Now,
+  asked: Query,
+  key: (Int, Int),
+  other: Private<Remark>?,
+) -> ProofOnly<Bool> fails nothing {
+  claim result
+
+  is_own = db.remarks.get(key)?.owner == user.id or other?.owner == user.id
+  if is_own or user.role >= Role.officer.rank() { return proof_only(true) }
+
+  before = reply_to(db, user, now, asked)
+  if other is some(remark) { db.remarks.put(key, remark) } else { db.remarks.remove(key) }
+  after = reply_to(db, user, now, asked)
+  proof_only(identical(before, after))
+}
+
+// Someone with no farm gets the same replies from any two canals that have the same name.
+pub fn a_stranger_learns_only_the_name(
+  one: State,
+  other: State,
+  user: User,
+  now: Now,
+  asked: Query,
+) -> ProofOnly<Bool> fails nothing {
+  claim result
+
+  are_alike =
+    one.canal.name == other.canal.name and one.names.get(user.id) == other.names.get(user.id)
+  is_stranger =
+    user.role < Role.officer.rank() and has_no_farm(one, user) and has_no_farm(other, user)
+  if not (are_alike and is_stranger) { return proof_only(true) }
+
+  replies = (reply_to(one, user, now, asked), reply_to(other, user, now, asked))
+  proof_only(identical(replies.0, replies.1))
+}
+
+fn has_no_farm(db: State, user: User) -> Bool { db.farm_ids_of(user.id).is_empty() }
