@@ -1,7 +1,8 @@
+import tasks
 import server/scenarios { TestClient, wait }
 import ./applications { Village, apply_for, apply_for_area, village }
 import ./cases
-import ./links { farmer_of }
+import ./links { farmer_of, link_named }
 import ./main { play }
 
 // The question for this farm, as the farmer's screen would now have it.
@@ -91,4 +92,25 @@ test "an answer is set aside when its farm is given to another account" with sce
     expect events[2..]
       == [:answered("Amar", :agrees), :set_aside("Amar"), :answered("Amar", :objects)]
   })
+}
+
+test "an answer that races its farm's changing hands never counts" with scenarios {
+  simulate(only: [], () => play(() => {
+    Village { officer, amar, chet, .. } = village()
+    number = apply_for_area(chet, 2, 9)
+    heir = link_named(officer, "Bano").user_id
+    racing = [
+      amar.new_call(Server.answers.give(question(amar, number, 1), :agrees, "")),
+      officer.new_call(Server.links.set(Seen.of(link_named(officer, "Amar")), heir)),
+    ]
+
+    statuses = tasks.map_index(2, i => racing[i].send().status())
+    events = officer.send(Server.cases.one(number)).history.map(line => line.event)
+    expect stances(officer, number)[0] is none
+    if statuses[0] == 200 {
+      expect statuses[1] == 200 and events[2..] == [:answered("Amar", :agrees), :set_aside("Amar")]
+    } else {
+      expect statuses == [403, 200] and events.size == 2
+    }
+  }))
 }

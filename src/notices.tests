@@ -1,4 +1,4 @@
-import server/scenarios { Checkpoint, TestClient, checkpoint, last_as_reply, wait }
+import server/scenarios { Checkpoint, TestClient, checkpoint, kill, last_as_reply, start, wait }
 import ../share/farms { Farm }
 import ./answers { answer }
 import ./applications { Village, apply_for, apply_for_area, village }
@@ -8,7 +8,7 @@ import ./people
 import ./rulings { approve_now, seen_docket }
 
 // How many letters Amar, Bano and Chet have each been sent.
-fn letters(since: Checkpoint) -> List<Int> {
+pub fn letters(since: Checkpoint) -> List<Int> {
   wait(30s)
   ["amar", "bano", "chet"].map(name => since.outgoing_calls("MAIL {name}@example.com").size)
 }
@@ -36,6 +36,19 @@ test "those who have to answer are mailed what they'd lose" with scenarios {
       "",
       "https://app.example/applications/1",
     ]
+  })
+}
+
+test "a crash just after an application doesn't lose its mail" with scenarios {
+  play(() => {
+    (chet, since) = (village().chet, checkpoint())
+    _ = apply_for_area(chet, 2, 9)
+    kill()
+    expect ["amar", "bano"].any(name => since.outgoing_calls("MAIL {name}@example.com").is_empty())
+
+    // A letter that the relay was taking at the crash is sent again, so one may come twice.
+    start([])
+    expect letters(since) is [1 | 2, 1 | 2, 0]
   })
 }
 

@@ -1,12 +1,14 @@
 // Plays random seasons on a real server, and checks the brief's rules against a model that knows
 // nothing of the server's bookkeeping.
-import server/scenarios { TestClient, wait }
+import server/scenarios { TestClient, checkpoint, wait }
 import ../share/farms { Acres, Farms }
 import ../share/turns { turns_of }
 import ./account { signed_in }
 import ./answers { answer }
 import ./applications { apply_for, village }
+import ./links { link, link_named }
 import ./main { play }
+import ./notices { letters }
 import ./rulings { approve_now }
 import ./schedule
 import ./cases
@@ -22,6 +24,7 @@ type Step =
   | ask_swap(Who)
   | answer_on(applicant: Who, farmer: Who)
   | approve(Who)
+  | hand_over(Who)
   | pass(Days)
 
 // What the model remembers of a farmer's latest application.
@@ -40,14 +43,24 @@ fn count_minutes(farms: Farms, farm_id: Int) -> (Int, Int) {
   (minutes, night)
 }
 
-fn has_been_heard(hearing: Hearing, before: Farms, after: Farms) -> Bool {
-  hearing.days_open >= 7 or before.all(farm => {
-    (was, would_be) = (count_minutes(before, farm.id), count_minutes(after, farm.id))
-    hearing.answered.has(farm.id) or (would_be.0 >= was.0 and would_be.1 <= was.1)
-  })
+fn is_hurt(farm_id: Int, before: Farms, after: Farms) -> Bool {
+  (was, would_be) = (count_minutes(before, farm_id), count_minutes(after, farm_id))
+  would_be.0 < was.0 or would_be.1 > was.1
 }
 
-type Season { officer: TestClient, farmers: List<TestClient>, hearings: Map<Int, Hearing> = Map() }
+fn has_been_heard(hearing: Hearing, before: Farms, after: Farms) -> Bool {
+  hearing.days_open >= 7
+    or before.all(farm => hearing.answered.has(farm.id) or not is_hurt(farm.id, before, after))
+}
+
+// Day 0 is a Monday afternoon. `calendar` has each list of farms, with the day on which it starts.
+type Season {
+  officer: TestClient,
+  farmers: List<TestClient>,
+  calendar: List<(Int, Farms)>,
+  day: Int = 0,
+  hearings: Map<Int, Hearing> = Map(),
+}
 
 fn Season.ask(edit self, who: Int, change: fn(edit List<farms.Farm>)) {
   number = apply_for(@farmers[who], change) catch e {
@@ -82,7 +95,29 @@ fn Season.approve(edit self, applicant: Int) {
   if not is_approved { return }
 
   expect @officer.send(Server.applications.basis()).farms == case.after
+  var first_day = @day + 2
+  while first_day % 7 != 0 { first_day += 1 }
+  @calendar.push((first_day, case.after))
   for _, edit other in @hearings { other = Hearing { number: other.number, answered: Set() } }
+}
+
+// Takes a farm from its farmer and gives it back, which makes them a newcomer to it.
+fn Season.hand_over(edit self, who: Int) {
+  farm_name = ["Amar", "Bano", "Chet"][who]
+  user_id = link_named(@officer, farm_name).user_id
+  link(@officer, farm_name, none)
+  wait(30s)
+  since = checkpoint()
+  link(@officer, farm_name, user_id)
+
+  var expected: List<Int> = [0, 0, 0]
+  for _, edit hearing in @hearings {
+    hearing.answered.swap_remove(who + 1)
+    case = @officer.send(Server.cases.one(hearing.number))
+    if case.status is :open and is_hurt(who + 1, case.before, case.after) { expected[who] += 1 }
+  }
+
+  expect letters(since) == expected
 }
 
 fn Season.take_step(edit self, step: Step) {
@@ -92,6 +127,7 @@ fn Season.take_step(edit self, step: Step) {
     :ask_swap(who) => @ask(who, list => list.swap(who, (who + 1) % 3))
     :answer_on(applicant, farmer) => @answer_on(applicant, farmer)
     :approve(applicant) => @approve(applicant)
+    :hand_over(who) => @hand_over(who)
     :pass(days) => @pass(days)
   }
 }
@@ -102,6 +138,10 @@ fn Season.pass(edit self, days: Int) {
   for _, edit hearing in @hearings { hearing.days_open += days }
   @officer = signed_in("admin")
   @farmers = ["amar", "bano", "chet"].map(name => signed_in(name))
+
+  @day += days
+  in_force = @calendar.last_where(it => it.0 <= @day)?.1
+  expect @officer.send(Server.schedule.week(none))?.farms == in_force
 }
 
 test "a change is approved just when all it hurts have been heard" (steps: [Step; 24])
@@ -112,6 +152,7 @@ test "a change is approved just when all it hurts have been heard" (steps: [Step
     var season = Season {
       officer: people.officer,
       farmers: [people.amar, people.bano, people.chet],
+      calendar: [(0, people.officer.send(Server.applications.basis()).farms)],
     }
 
     for step in steps { season.take_step(step) }
