@@ -174,7 +174,21 @@ test "an application takes the next number, and is a farmer's or an officer's" {
   }
 }
 
+test "an application starts open, and is about the latest schedule" {
+  var application = anns_application(), newer = canal_with_applications()
+  newer.schedules.insert(2, schedule_from(1))
+  expect not is_allowed("ann", before: newer, db => db.applications.put(3, application))
+  application.status = :withdrawn
+  expect not is_allowed("ann", db => db.applications.put(3, application))
+}
+
 test "an application isn't altered, reopened or removed" {
+  expect not is_allowed("ann", db => db.edit_application(1, it => { it.reason = "Weeds" }))
+  expect not is_allowed("bo", db => db.edit_application(1, it => { it.applicant_id = "bo" }))
+  expect not is_allowed("officer", at: filed + 1h, db => db.edit_application(1, it => {
+    it.hearing.answer_by = deadline + 1h
+  }))
+
   expect not is_allowed("officer", db => db.edit_application(1, it => {
     it.hearing.answer_by = filed
   }))
@@ -251,6 +265,8 @@ test "only a farm's own farmer answers for it, and only while there's time" {
   expect not is_allowed("bo", at: deadline, db => db.agree("bo"))
   expect not is_allowed(each("ann", "officer"), db => db.agree(each("ann", "bo", "officer")))
 
+  expect not is_allowed("bo", db => db.agree("ann"))
+
   // These are for a closed application, and for a schedule that isn't the hearing's.
   expect not is_allowed("bo", db => db.agree("bo", each((2, 1, 2), (1, 2, 2))))
 }
@@ -306,6 +322,8 @@ test "only an officer with no farm rules, and only the applicant withdraws" {
     it.status = each(Status.refused, :withdrawn)
   }))
 
+  expect not is_allowed("stranger", at: deadline, db => db.approve())
+
   var interested = canal_with_applications()
   interested.links.put(1, Link { user_id: "officer" })
   expect not is_allowed("officer", at: deadline, before: interested, db => db.approve())
@@ -350,10 +368,30 @@ test "a change starts with the first week that's more than a day away" {
   expect not is_allowed("officer", at: sunday_at_dawn - 1s, db => db.approve(sunday_at_dawn))
 }
 
-test "an approval adds the next schedule" {
+test "an approval and the next schedule come together, one for one" {
   expect not is_allowed("officer", at: deadline, db => db.edit_application(1, it => {
     it.status = :approved
   }))
+
+  expect not is_allowed("officer", at: deadline, db => {
+    db.approve()
+    db.applications.put(1, anns_application())
+  })
+
+  // Application 2 is approved already, so it can't add another.
+  var approved = canal_with_applications()
+  approved.edit_application(2, it => { it.status = :approved })
+  expect not is_allowed("officer", at: deadline, before: approved, db => {
+    db.approve()
+    db.applications.put(1, anns_application())
+    _ = db.schedules.update(2, it => { it.application = 2 })
+  })
+
+  // Nor can one approval add two.
+  expect not is_allowed("officer", at: deadline, db => {
+    db.approve()
+    db.approve()
+  })
 
   // Two approvals can't share one schedule.
   var two_open = canal_with_applications()
@@ -434,6 +472,10 @@ test "only a newer schedule overtakes an application" {
   expect is_allowed("officer", before: state, db => db.edit_application(1, it => {
     it.status = :overtaken
   }))
+
+  expect not is_allowed("bo", before: state, db => db.edit_application(1, it => {
+    it.status = :overtaken
+  }))
 }
 
 // Ann applies for a list whose second farm has this id and name.
@@ -453,6 +495,7 @@ test "a new farm gets an id that no farm has had" {
   })
 
   expect not is_allowed("ann", before: state, db => db.apply_with(each(2, 3), "Dev"))
+  expect not is_allowed("ann", before: state, db => db.apply_with(3, "B"))
   expect not is_allowed("ann", before: state, db => { db.last_farm_id = 2 })
   week = state.canal.zone.week_at(filed)
   expect not is_allowed("officer", before: State { last_farm_id: 1 }, db => db.publish(week))
