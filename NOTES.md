@@ -29,6 +29,7 @@ The brief is silent on these. Each has an answer for now, which the owner may wa
 - Once the first schedule is published, the turns change only by an approved application. That goes for the officer too.
 - A change takes effect only at the start of a week, and never alters a week that has begun.
 - A published schedule is never edited or removed.
+- A new farm never inherits another's farmer or answers.
 
 ### Being heard
 - A change hurts a farm if it would have fewer minutes, more night minutes, or no turn at all. One minute is enough.

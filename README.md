@@ -17,30 +17,50 @@ For every list of farms that can be saved:
 - Each turn is at least a minute long, and less than a minute from the farm's exact share by area.
 - The farms that a change hurts are exactly those left with fewer minutes, more minutes from 6 pm to 6 am, or no turn.
 
-For everything that the server can save:
-- No application is approved until each farm that it hurts has answered, or its seven days have passed. It has to have been heard against the very schedule that it replaces.
-- After the first, a schedule is added only by approving an application, has exactly the farms that were heard, and starts in a later week than the ruling. Working out which week it is, and which schedule to show for it, is only tested.
-- A schedule, a closed application and a line of history are never changed. An open application's figures and deadline change only when it's heard afresh against a newer schedule, for seven full days.
-- An answer is saved only from the account that's linked to its farm, and only in time. Only an officer links accounts, only an officer with no farm rules, and only the applicant withdraws.
-- Only one function can open what a farmer wrote with an answer, and it does so only for that farmer or an officer. That no reply then shows it to a neighbor is only tested.
+For the calendar:
+- A week runs from 6 am on Monday by the canal's clock, and the server knows which one it is. The week that's asked for gets the farms of the latest schedule that has begun by then.
+- Each turn that a farmer is told is coming is a real turn of the week that it's given for. Choosing which is next, and saying where the water is now, are only tested.
 
-Those proofs rely on Stet's store working as documented.
+For every change that the server can save:
+- No application is approved until each farm that it hurts has answered, or its seven days have passed. It has to have been heard against the very schedule that it replaces.
+- The first schedule applies from the week in which it's published. After that, each approval adds one schedule, and nothing else adds any. It has exactly the farms that were heard, and starts with the first week that's more than 24 hours away. So a week that has begun is never altered.
+- A schedule, a closed application and a line of history are never changed. Each line is in the name of whoever caused it.
+- An open application's figures and deadline change only when it's heard afresh against a newer schedule, for seven days. It then asks for the same changes as before, from the same old figures, and for no others.
+- An answer is saved only from the account that's linked to its farm, and only in time. When a farm changes hands, its answers on open applications go, and nothing else removes an answer.
+- A new farm gets an id that no farm or link has had, and a farm that keeps its id keeps its name.
+- Only an officer links or unlinks a farm, and never their own. No farm is linked to someone who is an officer at the time.
+- Only a farmer or an officer applies, and only the applicant withdraws. Only an officer with no farm rules. One who has had a farm never approves or refuses their own application, or one that was made before they gave the farm up.
+
+For the queries that a farmer can call, which src/privacy.stet lists by hand:
+- No reply or refusal depends on what a neighbor wrote with an answer. In the whole server, only one function can open that, and only for its writer or an officer.
+- Someone with no farm learns nothing of the canal but its name.
+
+Those proofs rely on Stet's store and sign-in working as documented. They're about the changes that this release saves, and not about rows that an earlier one did. In particular, a farm that was given up under the first release isn't remembered.
+
+## What's checked as it runs
+
+A change that breaks one of these isn't saved:
+- Each application, answer, withdrawal and ruling adds a line of the right kind to the history.
+- Only an admin makes someone an officer, and only an officer sets someone else's name.
+
+A new release also refuses to start if a saved farm has an id that hasn't been given out.
 
 ## What's only tested
 
-- That an application can be approved once it has been heard, and that what's saved is what was asked for. Random seasons are played against a plain model.
-- Carrying an application over when another is approved, and setting an answer aside when its farm changes hands.
-- Who can see the canal, the mail, and all that the pages show.
+- That valid requests are accepted, such as an approval once an application has been heard, and that what's saved is what was asked for. Random seasons are played against a plain model.
+- That every other open application is heard again after an approval, and is overtaken only if the two clash.
+- That no mutation's reply gives away a remark or the canal, that email addresses stay hidden, and which roles may call each route.
+- Who is mailed and what it says, the limits on applying, and all that the pages show, including dates and times.
 - Old screens, lost replies, two people acting at once, restarts, and a canal of 200 farms.
 
 ## What it takes on trust
 
-The officer decides whose account speaks for a farm, and can disable a farmer's account, so a dishonest officer could link a friend or silence someone. Each answer stays in the application's history under the name of whoever gave it. Any admin can demote or disable another. The app is in English only.
+The officer decides whose account speaks for a farm, and can disable a farmer's account, so a dishonest officer could link a friend or silence someone. The app knows of an officer's land only if it has been linked to the account that they rule from, so it can't tell if they farm under a second account or a relative's. An officer who has never had a farm may rule on an application in their own name, since they apply for those who come to the office. Any admin can demote or disable another. Deadlines and weeks go by the server's clock. The app is in English only.
 
 ## Finding your way
 
 - share/ is the arithmetic, which the page and the server both use. Start at turns.stet and harm.stet.
-- src/ is the server. state.stet and rules.stet have the data and its rules, and access.stet says who may do what.
+- src/ is the server. state.stet has the data and lists its rules, whose longer tests are in rules.stet, farm_ids.stet and carried.stet. access.stet says who may do what, and privacy.stet proves what stays hidden.
 - site/src/ is the page. Its tests are in src/, since they run it against the server.
 
 The page uses Stet's look, data table, sortable list, dialogs, combobox, tooltips and icons. The list of farms is edited in a sortable list and not the data table's grid, since its rows have to be dragged into order. There are no toasts, since the result of each action shows where it was taken. Stet has no chart, so the week is drawn by hand.
