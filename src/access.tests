@@ -5,12 +5,12 @@ import server/scenarios { anonymous }
 import server/two_worlds
 import ../share/farms { Farm, FarmName }
 import ./account { joined, signed_in }
-import ./answers { answer, question }
+import ./answers { Question, answer, question }
 import ./applications { Village, apply_for, apply_for_area, village }
 import ./links { farmer_of }
 import ./main { play }
 import ./people { invited }
-import ./rulings { approve_now, seen_docket }
+import ./rulings { Docket, approve_now, seen_docket }
 import ./setup { published }
 
 // The farmers share one canal, so this tests the roles: it finds each export by itself, and fails
@@ -70,6 +70,12 @@ test "someone with no farm can't tell that a change was applied for or approved"
       farms = admin.send(Server.applications.basis()).farms
       admin.post_call(Server.applications.apply(Seen.of(2), farms[1..], "Amar has sold up."))
     })
+
+    // Nor does a refusal say whether there's an application 2.
+    asked = Question { number: 2, schedule: 2, farm_id: 1, stance: none }
+    docket = Docket { number: 2, history_length: 1, first_week: 0 }
+    _ = stranger.post_call(Server.answers.give(Seen.of(asked), :agrees, ""))
+    _ = stranger.post_call(Server.rulings.refuse(Seen.of(docket), "No."))
   })
 }
 
