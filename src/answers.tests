@@ -4,6 +4,7 @@ import ./applications { Village, apply_for, apply_for_area, village }
 import ./cases
 import ./links { farmer_of, link_named }
 import ./main { play }
+import ./rulings { seen_docket }
 
 // The question for this farm, as the farmer's screen would now have it.
 pub fn question(farmer: TestClient, number: Int, farm_id: Int) -> Seen<Question> {
@@ -42,6 +43,21 @@ test "those who are hurt answer for their own farms, and may change their minds"
     expect stances(officer, number) == [some(:objects), none, some(:agrees)]
     answer(amar, number, 1, :agrees)
     expect stances(officer, number) == [some(:agrees), none, some(:agrees)]
+  })
+}
+
+test "a farmer can't bury an application, or hold off its ruling, by answering without end"
+    with scenarios {
+  play(() => {
+    Village { officer, amar, bano, chet } = village()
+    number = apply_for_area(chet, 2, 9)
+    answer(bano, number, 2, :agrees)
+    for _ in 0..10 { answer(amar, number, 1, :objects, "No.") }
+
+    approval = Server.rulings.approve(seen_docket(officer, number), "Overruled.")
+    expect answer(amar, number, 1, :objects, "No.") fails e
+      and e.message.starts_with("Amar has been answered for 10 times")
+    officer.send(approval)
   })
 }
 
