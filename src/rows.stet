@@ -24,6 +24,9 @@ pub LinkIndexes is store.Indexes<Int, Link> {
 
 pub const time_to_answer = 7 * 24h
 
+// How often a farm's farmer may answer in one hearing. Each answer stays in the history for good.
+pub const max_answers = 10
+
 pub type Reason = Text
   where not it.is_blank() and it.char_count() <= 1_000, "Give a reason, in up to 1,000 characters."
 

@@ -6,7 +6,7 @@ import ../share/harm
 import ../share/weeks { minutes_in_day }
 import ./carried
 import ./roles { Role }
-import ./rows { Application, Event, Hearing }
+import ./rows { Application, Event, Hearing, max_answers }
 import ./state { State }
 
 pub fn applications_keep_their_terms(before: State, after: State, tx: Tx) -> Bool {
@@ -144,6 +144,14 @@ pub fn history_is_signed(before: State, after: State, tx: Tx) -> Bool {
     it => (it.user_id, it.at),
     ((user_id, at)) => user_id == tx.user_id and at == tx.now,
   ) and after.remarks.all_new_values(before.remarks, it => it.owner, owner => owner == tx.user_id)
+}
+
+// A history is read whole, and is never erased.
+pub fn answers_are_few(before: State, after: State) -> Bool {
+  after.history.all_changes(before.history, ((number, _), _, entry) => {
+    some(:answered(farm_name, _)) = entry?.event else return true
+    after.times_answered(number, farm_name) <= max_answers
+  })
 }
 
 // The history is the farmers' record, and a new line in it also stops a ruling that hasn't seen it.

@@ -107,6 +107,21 @@ pub fn State.record(edit self, tx: saved_state.Tx, number: Int, event: Event) ->
   position
 }
 
+// Counts a farm's answers since the hearing began, or since the farm last changed hands.
+pub fn State.times_answered(self, number: Int, farm_name: Str) -> Int {
+  var count = 0
+  for row in @history.all().under(number).reversed() {
+    match row.value().event {
+      :answered(name, _) if name == farm_name => count += 1
+      :set_aside(name) if name == farm_name => break
+      :heard_again(_) => break
+      else => {}
+    }
+  }
+
+  count
+}
+
 pub const database = saved_state.Database<State>.new()
 
 // Users sign in with an email address that they've shown is theirs. Their session is in a cookie.
@@ -250,7 +265,12 @@ pub State is saved_state.Stored {
     )
     proved require kept_signatures
 
-    // These two are checked at each change, and aren't proved.
+    // These are checked at each change, and aren't proved.
+    tx.guard_rule(
+      "no farm's answers can swamp an application's history",
+      rules.answers_are_few(before, after),
+    )
+
     tx.guard_rule(
       "each change to an application or an answer is told in its history",
       rules.everything_is_recorded(before, after),

@@ -249,6 +249,24 @@ test "each change to an application or an answer is told in its history" {
   }) == [:set_aside("B")]
 }
 
+// Whether Bo may answer again, after that many answers and then this line.
+fn may_answer_again(times: Int, then: Event) -> Bool {
+  var before = canal_with_applications()
+  tx = tx_of("bo", filed)
+  for _ in 0..times { before.record(tx, 1, :answered("B", :objects)) }
+  before.record(tx, 1, then)
+
+  var after = copy before
+  after.record(tx, 1, :answered("B", :agrees))
+  passes_as_it_is(before, after, tx)
+}
+
+test "a farm is answered for ten times at most, in each hearing and by each farmer" {
+  about_another = each(Event.answered("A", :agrees), :set_aside("A"))
+  expect may_answer_again(9, about_another) and not may_answer_again(10, about_another)
+  expect may_answer_again(10, :set_aside("B")) and may_answer_again(10, :heard_again(2))
+}
+
 test "only an admin makes someone an officer" {
   (giver, given) = (each(Role.officer, :admin), each(Role.farmer, :officer, :admin))
   var tx = saved_state.fake_tx("giver", filed, giver.rank())
