@@ -47,7 +47,7 @@ The brief is silent on these. Each has an answer for now, which the owner may wa
 - An application is compared with the latest approved schedule, even if that hasn't started yet.
 - An application can change areas, travel minutes and the order, and can add or remove farms. It can't rename a farm: to pass one to someone else, remove it and add theirs, so that the old farmer is heard.
 - A farmer has one open application at a time, and can make three in 24 hours. By applying, they agree for any farm of theirs that it hurts.
-- A farmer can change their answer until the time is up or the officer rules. An objection needs a reason.
+- A farmer can change their answer until the time is up or the officer rules, but can give only ten answers for a farm in one hearing. An objection needs a reason.
 - The officer can refuse an application at any time. Every ruling needs reasons, which all the farmers can read.
 - When one application is approved, each other open one is worked out again on top of it, and is heard afresh for seven days. If the two changed the same thing, or don't fit together, the other one is closed as overtaken.
 - If the officer gives a farm to a different account, that farm's answers on open applications are set aside. Its time to answer isn't extended.

@@ -41,6 +41,7 @@ Those proofs rely on Stet's store and sign-in working as documented. They're abo
 
 A change that breaks one of these isn't saved:
 - Each application, answer, withdrawal and ruling adds a line of the right kind to the history.
+- A farm is answered for at most ten times in a hearing, unless it changes hands.
 - Only an admin makes someone an officer, and only an officer sets someone else's name.
 
 A new release also refuses to start if a saved farm has an id that hasn't been given out.

@@ -6,7 +6,7 @@ import ../share/farms
 import ../share/words
 import ./access
 import ./hearings
-import ./rows { Remark, Stance }
+import ./rows { Remark, Stance, max_answers }
 import ./state { State }
 
 pub type RemarkText = Text where it.char_count() <= 1_000, "Keep it to 1,000 characters."
@@ -39,6 +39,12 @@ export mutation give(
   hurt = hearings.hurt_farms(db, hearing)
   farm = farms.with_id(hurt, farm_id)
     else fail calls.invalid("This change doesn't hurt your farm, so it needs no answer from you.")
+  if db.times_answered(number, farm.name) >= max_answers {
+    fail calls.invalid(
+      "{farm.name} has been answered for {max_answers} times, so the last answer stands. Speak to the canal officer."
+    )
+  }
+
   if stance is :objects and remark.is_blank() {
     fail calls.invalid("Tell the officer why you object.", field: "remark")
   }

@@ -4,7 +4,7 @@ import ./applications { Village, apply_for, apply_for_area, village }
 import ./cases
 import ./links { farmer_of, link_named }
 import ./main { play }
-import ./rulings { seen_docket }
+import ./rulings { approve_now, seen_docket }
 
 // The question for this farm, as the farmer's screen would now have it.
 pub fn question(farmer: TestClient, number: Int, farm_id: Int) -> Seen<Question> {
@@ -58,6 +58,22 @@ test "a farmer can't bury an application, or hold off its ruling, by answering w
     expect answer(amar, number, 1, :objects, "No.") fails e
       and e.message.starts_with("Amar has been answered for 10 times")
     officer.send(approval)
+  })
+}
+
+test "a farm that has used up its answers has more with a new farmer, and when it's heard again"
+    with scenarios {
+  play(() => {
+    Village { officer, amar, bano, chet } = village()
+    earlier = apply_for_area(bano, 1, 7)
+    wait(168h)
+    number = apply_for_area(chet, 2, 9)
+    for _ in 0..10 { answer(amar, number, 1, :agrees) }
+    heir = farmer_of(officer, "Amar", "heir")
+    for _ in 0..10 { answer(heir, number, 1, :agrees) }
+    approve_now(officer, earlier)
+    answer(heir, number, 1, :objects, "That's too much.")
+    expect stances(officer, number)[0] == :objects
   })
 }
 
