@@ -1,5 +1,6 @@
 #!/usr/bin/env python3
-"""Runs the built server with the most farms that a canal may have, and many applications."""
+"""Runs the built server with the most farms that a canal may have, each with a farmer and an
+open application that changes every farm."""
 import json
 import os
 import subprocess
@@ -42,6 +43,13 @@ def publish():
     return call("applications/basis")["farms"]
 
 
+def link_farmers():
+    for i in range(200):
+        call("people/invite", name="ਸ" * 100, email=f"farmer{i}@example.com", role="farmer")
+    for link, account in zip(call("links/list"), call("links/accounts"), strict=True):
+        call("links/set", seen=link, user_id=account["id"])
+
+
 def apply(farms):
     return call("applications/apply", seen_schedule=1, farms=farms, reason="A new survey.")
 
@@ -50,22 +58,23 @@ def main():
     wait_until_serving()
     call("account/sign_in", email=EMAIL, password=PASSWORD)
     farms = publish()
-    for changed in range(30):
-        apply([{**farm, "travel": 500} if i == changed else farm for i, farm in enumerate(farms)])
+    link_farmers()
+    for _ in range(200):
+        apply([{**farm, "travel": farm["travel"] + 3} for farm in farms])
 
     # Doubling every area moves no turn, so it's approved at once, and the rest are heard again.
     doubling = apply([{**farm, "acres": farm["acres"] * 2} for farm in farms])
     call("rulings/approve", seen=call("cases/one", number=doubling)["docket"], reasons="It hurts nobody.")
 
     still_open = call("register/open")
-    assert len(still_open) == 30 and all(len(case["asked"]) > 150 for case in still_open)
+    assert len(still_open) == 200 and all(len(case["asked"]) > 150 for case in still_open)
     assert call("cases/one", number=1)["schedule"] == 2
     assert len(call("register/closed")) == 1 and len(call("links/list")) == 200
     for export, seconds in slowest.items():
         print(f"{export}: {seconds * 1000:.0f} ms")
 
 
-settings = {**os.environ, "ADMIN_EMAIL": EMAIL, "ADMIN_PASSWORD": PASSWORD}
+settings = {**os.environ, "ADMIN_EMAIL": EMAIL, "ADMIN_PASSWORD": PASSWORD, "SMTP": "log"}
 server = subprocess.Popen([os.environ["PROGRAM"]], env=settings, stderr=subprocess.DEVNULL)
 try:
     main()
