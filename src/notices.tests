@@ -1,5 +1,7 @@
-import server/scenarios { Checkpoint, TestClient, checkpoint, kill, last_as_reply, start, wait }
-import ../share/farms { Farm }
+import server/scenarios {
+  Checkpoint, TestClient, checkpoint, kill, last_as_reply, set_peer, start, stored_rows, wait,
+}
+import ../share/farms { Farm, FarmName }
 import ./answers { answer }
 import ./applications { Village, apply_for, apply_for_area, village }
 import ./links { link, link_named }
@@ -181,5 +183,38 @@ test "an applicant can't stop the mail by putting odd characters in a name" with
     odd = Farm { id: -1, name: "ਦੇਵ\u{0}\r.\r\n.\r\n\u{7f}", acres: 20, travel: 0 }
     _ = apply_for(chet, farms => farms.push(odd))
     expect letters(since) == [1, 1, 0]
+  })
+}
+
+type Extent = Int where 1 <= it <= 30
+
+// Applies to add that many farms, each with a long name.
+fn apply_to_add(applicant: TestClient, count: Int) -> Int {
+  apply_for(applicant, farms => {
+    for i in 1..=count {
+      name = FarmName.of("{i} {"ਸ".repeat(50)}") else panic("that's a name")
+      farms.push(Farm { id: -i, name, acres: 1, travel: 0 })
+    }
+  })
+}
+
+// One approval can queue a letter for every farm and every open application, all in one change.
+test "a waiting letter of any kind takes little room, however much is applied for" (added: Extent)
+    with scenarios {
+  play(() => {
+    Village { officer, amar, bano, chet } = village()
+    approved = apply_for_area(chet, 2, 9)
+    wait(168h)
+    set_peer("smtp", :down)
+
+    amar.send(Server.applications.withdraw(apply_to_add(amar, added)))
+    refused = apply_to_add(amar, added)
+    officer.send(Server.rulings.refuse(seen_docket(officer, refused), "No. ".repeat(250)))
+    _ = (apply_to_add(bano, added), apply_for_area(amar, 2, 3))
+    link(officer, "Amar", unlink(officer, "Amar"))
+    approve_now(officer, approved)
+
+    waiting = stored_rows("kit_jobs")
+    expect waiting.size >= 20 and waiting.all(job => job.value.size < 500)
   })
 }
