@@ -61,7 +61,7 @@ The officer decides whose account speaks for a farm, and can disable a farmer's 
 ## Finding your way
 
 - share/ is the arithmetic, which the page and the server both use. Start at turns.stet and harm.stet.
-- src/ is the server. state.stet has the data and lists its rules, whose longer tests are in rules.stet, farm_ids.stet and carried.stet. access.stet says who may do what, and privacy.stet proves what stays hidden.
+- src/ is the server. state.stet has the data and lists its rules, whose longer tests are in rules.stet, farm_ids.stet and carried.stet. access.stet says who may do what, and privacy.stet proves what stays hidden. notices.stet says who is mailed, and letters.stet what they read.
 - site/src/ is the page. Its tests are in src/, since they run it against the server.
 
 The page uses Stet's look, data table, sortable list, dialogs, combobox, tooltips and icons. The list of farms is edited in a sortable list and not the data table's grid, since its rows have to be dragged into order. There are no toasts, since the result of each action shows where it was taken. Stet has no chart, so the week is drawn by hand.

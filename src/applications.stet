@@ -54,11 +54,10 @@ export mutation apply(
 
   number = db.applications.size() + 1
   hearing = Hearing { schedule, farms: proposed, answer_by: tx.now + time_to_answer }
-  application = Application { applicant_id: user.id, reason, hearing }
-  db.applications.insert(number, application)
+  db.applications.insert(number, Application { applicant_id: user.id, reason, hearing })
   db.record(tx, number, :applied)
   agree_for_own_farms(edit db, tx, user, number, hearing)
-  notices.ask(db, edit tx, number, application)
+  notices.ask(db, edit tx, number, hearing)
   number
 }
 
@@ -91,5 +90,5 @@ export mutation withdraw(user: User, edit db: State, edit tx: Tx, number: Int) {
 
   db.applications.put(number, Application { ..found, status: :withdrawn })
   db.record(tx, number, :withdrew)
-  notices.tell_dropped(db, edit tx, number, found, "They have now withdrawn it.")
+  notices.tell_dropped(db, edit tx, number, found)
 }

@@ -1,7 +1,7 @@
 // Who is asked about an application, and what they've answered. Callers check who may do what.
 import server/backend { Tx }
 import ../share/farms { Farm }
-import ../share/harm
+import ../share/harm { Effect }
 import ./rows { Answer, Hearing, Stance }
 import ./state { State }
 
@@ -9,6 +9,10 @@ pub fn hurt_farms(db: State, hearing: Hearing) -> List<Farm> {
   before = db.farms_of(hearing.schedule)
   hurt = harm.hurt_farms(before, hearing.farms)
   before.filter(farm => hurt.has(farm.id))
+}
+
+pub fn effects(db: State, hearing: Hearing) -> List<Effect> {
+  harm.effects(db.farms_of(hearing.schedule), hearing.farms)
 }
 
 pub fn stance_of(db: State, number: Int, hearing: Hearing, farm_id: Int) -> Stance? {

@@ -5,14 +5,31 @@ import smtp
 import server/backend { Tx }
 import server/jobs
 import server/mail
+import ./letters
 import ./mail_settings { Mailer }
 import ./state { database }
+
+// What someone is to be told about application `number`. It holds only ids, since one approval can
+// queue a notice for every farm and every open application.
+pub data Notice { user_id: Text, number: Int, topic: Topic }
+pub type Topic = asked(schedule: Int, farm_id: Int) | approved(farm_id: Int) | dropped
+
+pub Notice is Json { is_saved = true }
+pub Topic is Json
+
+data Notices {}
+
+Notices is jobs.Queue {
+  name = "notices"
+  Value = Notice
+}
 
 // `number` is the application's. The subject begins with it, and the text ends with a link to it.
 pub data Letter { user_id: Text, number: Int, subject: Text, text: Text }
 
 pub Letter is Json { is_saved = true }
 
+// Nothing is added to this. It has what an earlier release left unsent.
 data Letters {}
 
 Letters is jobs.Queue {
@@ -20,16 +37,27 @@ Letters is jobs.Queue {
   Value = Letter
 }
 
-pub fn add(edit tx: Tx, letter: Letter) { Letters {}.add(edit tx, letter.user_id, letter) }
+pub fn add(edit tx: Tx, notice: Notice) { Notices {}.add(edit tx, notice.user_id, notice) }
 
-// Runs until the server stops. account_mail.stet logs what's wrong with the settings.
-pub fn send_all() {
+// These two run until the server stops. account_mail.stet logs what's wrong with the settings.
+pub fn send_notices() {
   (mailer, site_url) = (mail_settings.mailer(), mail_settings.site_url()) catch _ { return }
-  Letters {}.run_calls(database, :one_peer, job => send(mailer, site_url, job))
+  Notices {}.run_calls(database, :one_peer, job => {
+    letter = letters.for_notice(database.state(), job.value, Clock.now()) else return
+    send(mailer, site_url, letter, job.idempotency_key)
+  })
 }
 
-fn send(mailer: Mailer, site_url: Href, job: jobs.Job<Letter>) {
-  letter = job.value
+pub fn send_old_letters() {
+  (mailer, site_url) = (mail_settings.mailer(), mail_settings.site_url()) catch _ { return }
+  Letters {}.run_calls(
+    database,
+    :one_peer,
+    job => send(mailer, site_url, job.value, job.idempotency_key),
+  )
+}
+
+fn send(mailer: Mailer, site_url: Href, letter: Letter, key: Str) {
   member = database.members().get(letter.user_id) else return
   if member.disabled { return }
 
@@ -43,5 +71,5 @@ fn send(mailer: Mailer, site_url: Href, job: jobs.Job<Letter>) {
     text: "{letter.text}\n\n{link}\n",
   }
 
-  jobs.require_sent(mail.try_send_smtp(mailer.relay, job.idempotency_key, message))
+  jobs.require_sent(mail.try_send_smtp(mailer.relay, key, message))
 }

@@ -56,8 +56,7 @@ export query closed(user: User, db: State) -> List<ClosedCase> {
   access.check_may_view(db, user)
   finished = db.applications.all().reversed().to_list().filter(((_, it)) => it.status is not :open)
   finished.map(((number, found)) => {
-    last =
-      db.history.get((number, db.history.count_under(number) - 1)) else panic("closing is recorded")
+    last = db.last_entry(number)
     ClosedCase {
       number,
       applicant: account.name_of(db, found.applicant_id),

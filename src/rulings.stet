@@ -46,18 +46,17 @@ export mutation approve(
   db.schedules.insert(db.schedules.size() + 1, schedule)
   db.applications.put(number, Application { ..found, status: :approved })
   db.record(tx, number, :approved(reasons))
-  notices.tell_approved(db, edit tx, number, found, current.first_week, reasons)
+  notices.tell_approved(db, edit tx, number, found.hearing)
 
   others = db.open_applications()
   rehearing.update_others(edit db, tx, approved: number)
-  for (other, _) in others { tell_of_rehearing(db, edit tx, other, approved: number) }
+  for (other, _) in others { tell_of_rehearing(db, edit tx, other) }
 }
 
-fn tell_of_rehearing(db: State, edit tx: Tx, number: Int, approved: Int) {
+fn tell_of_rehearing(db: State, edit tx: Tx, number: Int) {
   updated = db.applications.get(number) else panic("applications are never removed")
-  if updated.status is :open { return notices.ask(db, edit tx, number, updated) }
-  why = "It has been closed, since it doesn't fit with application {approved}, which was approved."
-  notices.tell_dropped(db, edit tx, number, updated, why)
+  if updated.status is :open { return notices.ask(db, edit tx, number, updated.hearing) }
+  notices.tell_dropped(db, edit tx, number, updated)
 }
 
 fn check_heard(db: State, number: Int, found: Application, now: Moment) {
@@ -83,5 +82,5 @@ export mutation refuse(
   seen.check_unchanged(docket(db, number, tx.now))
   db.applications.put(number, Application { ..found, status: :refused })
   db.record(tx, number, :refused(reasons))
-  notices.tell_dropped(db, edit tx, number, found, "The canal officer has refused it: {reasons}")
+  notices.tell_dropped(db, edit tx, number, found)
 }

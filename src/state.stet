@@ -107,6 +107,10 @@ pub fn State.record(edit self, tx: saved_state.Tx, number: Int, event: Event) ->
   position
 }
 
+pub fn State.last_entry(self, number: Int) -> Entry {
+  @history.get((number, @history.count_under(number) - 1)) else panic("applying is recorded")
+}
+
 // Counts a farm's answers since the hearing began, or since the farm last changed hands.
 pub fn State.times_answered(self, number: Int, farm_name: Str) -> Int {
   var count = 0

@@ -1,0 +1,90 @@
+// Writes the letter for a notice, just before it's sent.
+import ../share/changes
+import ../share/harm { Effect }
+import ../share/turns { Turn }
+import ../share/words
+import ./account
+import ./hearings
+import ./outbox { Letter, Notice }
+import ./rows { Application, Event, Hearing }
+import ./state { State }
+
+// There's none if the notice no longer needs sending.
+pub fn for_notice(db: State, notice: Notice, now: Moment) -> Letter? {
+  Notice { user_id, number, topic } = notice
+  found = db.applications.get(number) else panic("applications are never removed")
+  (subject, news) = match topic {
+    // If it has been heard again since, that sent its own notices.
+    :asked(schedule, _) if schedule != found.hearing.schedule => return none
+    :asked(_, farm_id) => asking(db, found.hearing, farm_id, now)
+    :approved(farm_id) => ("approved", approval(db, number, found.hearing, farm_id))
+    :dropped => ("not going ahead", outcome(db.last_entry(number).event))
+  }
+
+  Letter { user_id, number, subject, text: "{what_is_asked(db, found)}\n\n{news}" }
+}
+
+// Gives the subject and the news.
+fn asking(db: State, hearing: Hearing, farm_id: Int, now: Moment) -> (Text, Text) {
+  effect = effect_on(db, hearing, farm_id)
+  harm_done = words.how_hurt(effect) else panic("only a farm that's hurt is asked")
+  deadline = words.instant(db.canal.zone, hearing.answer_by)
+  (subject, what_to_do) = if now < hearing.answer_by {
+    ("your answer is needed", "You can agree or object until {deadline}.")
+  } else {
+    (
+      "it would hurt your farm",
+      "The time to answer ended on {deadline}. Speak to the canal officer.",
+    )
+  }
+
+  news = """
+    This would hurt your farm, {effect.farm.name}. {harm_done}
+    {old_and_new(effect)}
+
+    {what_to_do}
+    """
+  (subject, news)
+}
+
+fn approval(db: State, number: Int, hearing: Hearing, farm_id: Int) -> Text {
+  effect = effect_on(db, hearing, farm_id)
+  added = db.schedules.get(hearing.schedule + 1) else panic("an approval adds the next schedule")
+  """
+    {outcome(db.last_entry(number).event)}
+
+    From 6 am on {words.week_start(added.first_week)}, for your farm, {effect.farm.name}:
+    {old_and_new(effect)}
+    """
+}
+
+fn outcome(closing: Event) -> Text {
+  match closing {
+    :approved(reasons) => "The canal officer has approved it: {reasons}"
+    :refused(reasons) => "The canal officer has refused it: {reasons}"
+    :withdrew => "They have now withdrawn it."
+    :overtaken(other) =>
+      "It has been closed, since it doesn't fit with application {other}, which was approved."
+    else => panic("a closed application's history ends with its closing")
+  }
+}
+
+fn effect_on(db: State, hearing: Hearing, farm_id: Int) -> Effect {
+  hearings.effects(db, hearing).first_where(it => it.farm.id == farm_id)
+    else panic("a notice is about a farm in its hearing")
+}
+
+fn what_is_asked(db: State, found: Application) -> Text {
+  lines = changes.describe(db.farms_of(found.hearing.schedule), found.hearing.farms)
+  applicant = account.name_of(db, found.applicant_id)
+  "{applicant} applied for this change on {db.canal.name}:\n- {lines.join("\n- ")}"
+}
+
+fn old_and_new(effect: Effect) -> Text {
+  "Old turn: {in_full(effect.before)}\nNew turn: {in_full(effect.after)}"
+}
+
+fn in_full(turn: Turn?) -> Text {
+  shown = turn else return "none"
+  "{words.span(shown)} ({words.length(shown.minutes())}, {words.night_part(shown)})"
+}
