@@ -218,3 +218,39 @@ test "a waiting letter of any kind takes little room, however much is applied fo
     expect waiting.size >= 20 and waiting.all(job => job.value.size < 500)
   })
 }
+
+test "a letter that's held up doesn't go to someone who has been unlinked meanwhile"
+    with scenarios {
+  play(() => {
+    (Village { officer, chet, .. }, since) = (village(), checkpoint())
+    set_peer("smtp", :down)
+    _ = apply_for_area(chet, 2, 9)
+    _ = unlink(officer, "Amar")
+    set_peer("smtp", :ok)
+    expect letters(since) == [0, 1, 0]
+  })
+}
+
+test "a letter that's held up doesn't ask for an answer that can no longer be given"
+    with scenarios {
+  play(() => {
+    (chet, since) = (village().chet, checkpoint())
+    set_peer("smtp", :down)
+    chet.send(Server.applications.withdraw(apply_for_area(chet, 2, 9)))
+    set_peer("smtp", :ok)
+    expect letters(since) == [1, 1, 0]
+    expect last_letter(since, "amar").has("They have now withdrawn it.")
+  })
+}
+
+test "an applicant who has been unlinked isn't sent the ruling" with scenarios {
+  play(() => {
+    Village { officer, chet, .. } = village()
+    number = apply_for_area(chet, 2, 9)
+    _ = unlink(officer, "Chet")
+    wait(1m)
+    since = checkpoint()
+    officer.send(Server.rulings.refuse(seen_docket(officer, number), "That wasn't Chet."))
+    expect letters(since) == [1, 1, 0]
+  })
+}
