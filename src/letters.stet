@@ -6,11 +6,30 @@ import ../share/words
 import ./account
 import ./hearings
 import ./outbox { Letter, Notice }
+import ./roles { Role }
 import ./rows { Application, Event, Hearing }
 import ./state { State }
 
-// There's none if the notice no longer needs sending.
-pub fn for_notice(db: State, notice: Notice, now: Moment) -> Letter? {
+// A notice may have waited for days, so there's none if it no longer applies. `role` is its
+// reader's.
+pub fn for_notice(db: State, notice: Notice, role: Int, now: Moment) -> Letter? {
+  // Mail tells nothing of the canal to someone who may not see it.
+  claim if result is some(letter) {
+    letter.user_id == notice.user_id and is_insider(db, notice.user_id, role)
+  }
+
+  // A letter about a farm goes just to whoever has it now, and asks just for an answer that's owed.
+  claim match notice.topic {
+    :asked(schedule, farm_id) => (result is not none)
+      == (db.links.row(farm_id)?.user_id == notice.user_id
+        and db.applications.row(notice.number) is some(it)
+        and it.status is :open
+        and it.hearing.schedule == schedule
+        and db.answers.row((notice.number, schedule, farm_id)) is none)
+    :approved(farm_id) => (result is not none) == (db.links.row(farm_id)?.user_id == notice.user_id)
+    :dropped => (result is not none) == is_insider(db, notice.user_id, role)
+  }
+
   Notice { user_id, number, topic } = notice
   found = db.applications.get(number) else panic("applications are never removed")
   (subject, news) = match topic {
@@ -22,6 +41,10 @@ pub fn for_notice(db: State, notice: Notice, now: Moment) -> Letter? {
   }
 
   Letter { user_id, number, subject, text: "{what_is_asked(db, found)}\n\n{news}" }
+}
+
+spec fn is_insider(db: State, user_id: Str, role: Int) -> Bool {
+  role >= Role.officer.rank() or not db.farm_ids_of(user_id).is_empty()
 }
 
 // Gives the subject and the news.

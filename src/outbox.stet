@@ -43,7 +43,8 @@ pub fn add(edit tx: Tx, notice: Notice) { Notices {}.add(edit tx, notice.user_id
 pub fn send_notices() {
   (mailer, site_url) = (mail_settings.mailer(), mail_settings.site_url()) catch _ { return }
   Notices {}.run_calls(database, :one_peer, job => {
-    letter = letters.for_notice(database.state(), job.value, Clock.now()) else return
+    role = database.members().get(job.value.user_id)?.role else return
+    letter = letters.for_notice(database.state(), job.value, role, Clock.now()) else return
     send(mailer, site_url, letter, job.idempotency_key)
   })
 }
