@@ -35,6 +35,9 @@ For the queries that a farmer can call, which src/privacy.stet lists by hand:
 - No reply or refusal depends on what a neighbor wrote with an answer. In the whole server, only one function can open that, and only for its writer or an officer.
 - Someone with no farm learns nothing of the canal but its name.
 
+For each notice that's waiting to be mailed:
+- A letter is written only for someone who may see the canal at that moment. One about a farm is written just if they still have it, and one that asks for an answer just if the same hearing is open and the farm hasn't answered. Which notices are queued, and their words, are only tested.
+
 Those proofs rely on Stet's store and sign-in working as documented. They're about the changes that this release saves, and not about rows that an earlier one did. In particular, a farm that was given up under the first release isn't remembered.
 
 ## What's checked as it runs

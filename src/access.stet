@@ -9,10 +9,14 @@ import ./state { State }
 
 pub fn is_officer(user: User) -> Bool { user.role >= Role.officer.rank() }
 
-// Anyone can join, so an account alone isn't enough.
-pub fn may_view(db: State, user: User) -> Bool { is_officer(user) or has_farm(db, user) }
+pub fn may_view(db: State, user: User) -> Bool { may_view_as(db, user.id, user.role) }
 
-fn has_farm(db: State, user: User) -> Bool { db.links.count_by(it => it.user, user.id) > 0 }
+// Anyone can join, so an account alone isn't enough.
+pub fn may_view_as(db: State, user_id: Str, role: Int) -> Bool {
+  role >= Role.officer.rank() or has_farm(db, user_id)
+}
+
+fn has_farm(db: State, user_id: Str) -> Bool { db.links.count_by(it => it.user, user_id) > 0 }
 
 pub fn check_may_view(db: State, user: User) {
   if not may_view(db, user) {
@@ -65,7 +69,7 @@ pub fn may_rule(db: State, user: User, number: Int, found: Application) -> Bool 
 // Says why an officer can't be impartial. Every change touches every farm, and giving a farm up
 // doesn't clear them of what was applied for while they had it.
 fn stake_in(db: State, user: User, number: Int, found: Application) -> Str? {
-  if has_farm(db, user) { return "You have a farm on this canal" }
+  if has_farm(db, user.id) { return "You have a farm on this canal" }
   applications_then = try db.former_farmers.get(user.id)
   if found.applicant_id == user.id {
     return "You applied for this, and have had a farm on this canal"

@@ -3,6 +3,7 @@ import ../share/changes
 import ../share/harm { Effect }
 import ../share/turns { Turn }
 import ../share/words
+import ./access
 import ./account
 import ./hearings
 import ./outbox { Letter, Notice }
@@ -32,9 +33,19 @@ pub fn for_notice(db: State, notice: Notice, role: Int, now: Moment) -> Letter? 
 
   Notice { user_id, number, topic } = notice
   found = db.applications.get(number) else panic("applications are never removed")
+  still_applies = match topic {
+    // If it has been closed or heard again since, that sent its own notices.
+    :asked(schedule, farm_id) => db.farmer_of(farm_id) == user_id
+      and found.status is :open
+      and found.hearing.schedule == schedule
+      and hearings.stance_of(db, number, found.hearing, farm_id) is none
+    :approved(farm_id) => db.farmer_of(farm_id) == user_id
+    :dropped => true
+  }
+
+  if not (still_applies and access.may_view_as(db, user_id, role)) { return none }
+
   (subject, news) = match topic {
-    // If it has been heard again since, that sent its own notices.
-    :asked(schedule, _) if schedule != found.hearing.schedule => return none
     :asked(_, farm_id) => asking(db, found.hearing, farm_id, now)
     :approved(farm_id) => ("approved", approval(db, number, found.hearing, farm_id))
     :dropped => ("not going ahead", outcome(db.last_entry(number).event))
