@@ -254,3 +254,15 @@ test "an applicant who has been unlinked isn't sent the ruling" with scenarios {
     expect letters(since) == [1, 1, 0]
   })
 }
+
+test "a farmer is still asked in time after four days without mail" with scenarios {
+  play(() => {
+    (chet, since) = (village().chet, checkpoint())
+    set_peer("smtp", :down)
+    _ = apply_for_area(chet, 2, 9)
+    wait(4 * 24h)
+    set_peer("smtp", :ok)
+    wait(1h)
+    expect letters(since) == [1, 1, 0]
+  })
+}
