@@ -1,5 +1,6 @@
 import server/scenarios {
-  Checkpoint, TestClient, checkpoint, kill, last_as_reply, set_peer, start, stored_rows, wait,
+  Checkpoint, PeerResponse, TestClient, checkpoint, kill, last_as_reply, set_peer, start,
+  stored_rows, wait,
 }
 import ../share/farms { Farm, FarmName }
 import ./answers { answer }
@@ -264,5 +265,30 @@ test "a farmer is still asked in time after four days without mail" with scenari
     set_peer("smtp", :ok)
     wait(1h)
     expect letters(since) == [1, 1, 0]
+  })
+}
+
+type Days = Int where 1 <= it <= 13
+
+test "every letter arrives once mail works again, whatever was wrong for up to two weeks" (
+  days: Days,
+) with scenarios {
+  set_time_limit(2m)
+  play(() => {
+    Village { officer, amar, chet, .. } = village()
+    (approved, _) = (apply_for_area(chet, 2, 9), apply_for_area(amar, 2, 3))
+    _ = apply_for_area(officer, 1, 7)
+    wait(168h)
+
+    // A relay says 552 when a mailbox is full.
+    set_peer("smtp", each(PeerResponse.down, :status(451), :status(552)))
+    approve_now(officer, approved)
+    wait(24h * days)
+    since = checkpoint()
+    set_peer("smtp", :ok)
+    wait(1h)
+
+    // Each is told of the approval and of the application that it overtook, and is asked again.
+    expect letters(since) == [3, 3, 3]
   })
 }
