@@ -54,5 +54,6 @@ The brief is silent on these. Each has an answer for now, which the owner may wa
 - A farmer whose farm is removed keeps their access until the officer unlinks them.
 - Farmers are mailed when a change would hurt them, and when it's refused, withdrawn or overtaken. Everyone is mailed their new turn when one is approved.
 - A farmer who is linked to a hurt farm while the application is open, or whose disabled account is enabled again, is mailed then, unless the farm has an answer. If its time is already up, the mail says so.
+- A letter that can't be sent, even to a full mailbox, is tried again for two weeks. The time to answer runs meanwhile.
 - A letter that's held up isn't sent to someone who has lost the farm, or their access, meanwhile. Nor does it ask for an answer that has been given, or about a hearing that's over.
 - A canal has up to 200 farms, each with a different name, and of 0.01 to 10,000 acres.

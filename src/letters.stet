@@ -84,12 +84,16 @@ fn asking(db: State, hearing: Hearing, farm_id: Int, now: Moment) -> (Text, Text
 fn approval(db: State, number: Int, hearing: Hearing, farm_id: Int) -> Text {
   effect = effect_on(db, hearing, farm_id)
   added = db.schedules.get(hearing.schedule + 1) else panic("an approval adds the next schedule")
-  """
+  news = """
     {outcome(db.last_entry(number).event)}
 
     From 6 am on {words.week_start(added.first_week)}, for your farm, {effect.farm.name}:
     {old_and_new(effect)}
     """
+
+  // Letters that were held up arrive in any order.
+  if db.schedules.size() == hearing.schedule + 1 { return news }
+  "{news}\n\nAnother change has been approved since, so check your turn in the app."
 }
 
 fn outcome(closing: Event) -> Text {

@@ -2,7 +2,7 @@ import server/scenarios {
   Checkpoint, PeerResponse, TestClient, checkpoint, kill, last_as_reply, set_peer, start,
   stored_rows, wait,
 }
-import ../share/farms { Farm, FarmName }
+import ../share/farms { Acres, Farm, FarmName }
 import ./answers { answer }
 import ./applications { Village, apply_for, apply_for_area, village }
 import ./links { link, link_named }
@@ -290,5 +290,37 @@ test "every letter arrives once mail works again, whatever was wrong for up to t
 
     // Each is told of the approval and of the application that it overtook, and is asked again.
     expect letters(since) == [3, 3, 3]
+  })
+}
+
+test "a letter that's refused for two weeks is given up" with scenarios {
+  play(() => {
+    (chet, since) = (village().chet, checkpoint())
+    set_peer("smtp", :status(550))
+    _ = apply_for_area(chet, 2, 9)
+    wait(15 * 24h)
+    set_peer("smtp", :ok)
+    later = checkpoint()
+    wait(1h)
+    expect letters(later) == [0, 0, 0] and since.was_logged("550")
+  })
+}
+
+test "an approval's letter that's held up says if its turn has been replaced since" with scenarios {
+  play(() => {
+    Village { officer, chet, .. } = village()
+    set_peer("smtp", :down)
+    for acres in [Acres.units(900), Acres.units(800)] {
+      number = apply_for_area(chet, 2, acres)
+      wait(168h)
+      approve_now(officer, number)
+    }
+
+    since = checkpoint()
+    set_peer("smtp", :ok)
+    wait(1h)
+    sent = since.outgoing_calls("MAIL amar@example.com")
+    warned = sent.filter(it => it.contains("Another change has been approved since"))
+    expect sent.size == 2 and warned.size == 1 and warned[0].contains("from 4 to 9 acres")
   })
 }

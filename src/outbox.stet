@@ -1,4 +1,4 @@
-// The queue of mail about applications. A letter that can't be sent is tried again for three days.
+// The queue of mail about applications.
 import error
 import json { Json }
 import smtp
@@ -7,6 +7,7 @@ import server/jobs
 import server/mail
 import ./letters
 import ./mail_settings { Mailer }
+import ./rows { time_to_answer }
 import ./state { database }
 
 // What someone is to be told about application `number`. It holds only ids, since one approval can
@@ -42,11 +43,7 @@ pub fn add(edit tx: Tx, notice: Notice) { Notices {}.add(edit tx, notice.user_id
 // These two run until the server stops. account_mail.stet logs what's wrong with the settings.
 pub fn send_notices() {
   (mailer, site_url) = (mail_settings.mailer(), mail_settings.site_url()) catch _ { return }
-  Notices {}.run_calls(database, :one_peer, job => {
-    role = database.members().get(job.value.user_id)?.role else return
-    letter = letters.for_notice(database.state(), job.value, role, Clock.now()) else return
-    send(mailer, site_url, letter, job.idempotency_key)
-  })
+  Notices {}.run_calls(database, :one_peer, job => send_notice(mailer, site_url, job), options: retries)
 }
 
 pub fn send_old_letters() {
@@ -56,6 +53,20 @@ pub fn send_old_letters() {
     :one_peer,
     job => send(mailer, site_url, job.value, job.idempotency_key),
   )
+}
+
+// Silence lets a change through, so a letter is tried for well over the time to answer. The queue's
+// own time limit won't do, since that gives up at once on a full mailbox.
+const time_to_keep_trying = 2 * time_to_answer
+const retries = jobs.Options { waits: [1s, 5s, 20s, 1m, 5m, 30m], give_up: :not_ever }
+
+fn send_notice(mailer: Mailer, site_url: Href, job: jobs.Job<Notice>) {
+  role = database.members().get(job.value.user_id)?.role else return
+  letter = letters.for_notice(database.state(), job.value, role, Clock.now()) else return
+  send(mailer, site_url, letter, job.idempotency_key) catch e {
+    if Clock.now() - job.added_at > time_to_keep_trying { fail jobs.give_up(e) }
+    fail e
+  }
 }
 
 fn send(mailer: Mailer, site_url: Href, letter: Letter, key: Str) {
