@@ -1,6 +1,6 @@
 import test_tabs { css }
 import server/scenarios { TestClient, kill, start, wait }
-import ../share/farms { Acres }
+import ../share/farms { Acres, FarmName }
 import ./account { joined }
 import ./links { farmer_of }
 import ./main { play }
@@ -30,6 +30,16 @@ pub fn apply_for(applicant: TestClient, change: fn(edit List<Farm>)) -> Int {
 
 pub fn apply_for_area(applicant: TestClient, position: Int, acres: Acres) -> Int {
   apply_for(applicant, wanted => { wanted[position].acres = acres })
+}
+
+// Applies to add that many farms, each with a long name.
+pub fn apply_to_add(applicant: TestClient, count: Int) -> Int {
+  apply_for(applicant, farms => {
+    for i in 1..=count {
+      name = FarmName.of("{i} {"ਸ".repeat(50)}") else panic("that's a name")
+      farms.push(Farm { id: -i, name, acres: 1, travel: 0 })
+    }
+  })
 }
 
 test "an application has to change something, and leave a week that works" with scenarios {

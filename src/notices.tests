@@ -2,9 +2,9 @@ import server/scenarios {
   Checkpoint, PeerResponse, TestClient, checkpoint, kill, last_as_reply, set_peer, start,
   stored_rows, wait,
 }
-import ../share/farms { Acres, Farm, FarmName }
+import ../share/farms { Acres, Farm }
 import ./answers { answer }
-import ./applications { Village, apply_for, apply_for_area, village }
+import ./applications { Village, apply_for, apply_for_area, apply_to_add, village }
 import ./links { link, link_named }
 import ./main { play }
 import ./people
@@ -188,16 +188,6 @@ test "an applicant can't stop the mail by putting odd characters in a name" with
 }
 
 type Extent = Int where 1 <= it <= 30
-
-// Applies to add that many farms, each with a long name.
-fn apply_to_add(applicant: TestClient, count: Int) -> Int {
-  apply_for(applicant, farms => {
-    for i in 1..=count {
-      name = FarmName.of("{i} {"ਸ".repeat(50)}") else panic("that's a name")
-      farms.push(Farm { id: -i, name, acres: 1, travel: 0 })
-    }
-  })
-}
 
 // One approval can queue a letter for every farm and every open application, all in one change.
 test "a waiting letter of any kind takes little room, however much is applied for" (added: Extent)

@@ -2,7 +2,7 @@ import test_tabs { css }
 import server/scenarios { TestClient, wait }
 import ./account { joined }
 import ./answers { answer }
-import ./applications { Village, apply_for, apply_for_area, village }
+import ./applications { Village, apply_for, apply_for_area, apply_to_add, village }
 import ./main { play }
 import ./rulings { approve_now }
 import ./schedule { table_rows }
@@ -30,6 +30,18 @@ test "someone with no farm is shown no applications" with scenarios {
     expect stranger.send(Server.register.open()).is_empty()
     expect stranger.send(Server.register.closed()) fails e and e.kind is :forbidden
     expect stranger.send(Server.schedule.today()) is none
+  })
+}
+
+test "a farmer can't swell everyone's list by making and withdrawing huge applications"
+    with scenarios {
+  play(() => {
+    Village { amar, chet, .. } = village()
+    for _ in 0..3 {
+      chet.send(Server.applications.withdraw(apply_to_add(chet, 197)))
+    }
+
+    expect amar.post_call(Server.register.closed()).body.size < 2_000
   })
 }
 
