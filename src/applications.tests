@@ -32,14 +32,18 @@ pub fn apply_for_area(applicant: TestClient, position: Int, acres: Acres) -> Int
   apply_for(applicant, wanted => { wanted[position].acres = acres })
 }
 
-// Applies to add that many farms, each with a long name.
-pub fn apply_to_add(applicant: TestClient, count: Int) -> Int {
-  apply_for(applicant, farms => {
-    for i in 1..=count {
-      name = FarmName.of("{i} {"ਸ".repeat(50)}") else panic("that's a name")
-      farms.push(Farm { id: -i, name, acres: 1, travel: 0 })
-    }
+// That many farms that aren't on the canal yet, with names that are nearly as long as can be.
+pub fn long_named(count: Int) -> List<Farm> {
+  List.filled_by(count, i => Farm {
+    id: -1 - i,
+    name: FarmName.of("{i} {"ਸ".repeat(50)}") else panic("that's a name"),
+    acres: 1,
+    travel: 0,
   })
+}
+
+pub fn apply_to_add(applicant: TestClient, count: Int) -> Int {
+  apply_for(applicant, farms => farms.extend(long_named(count)))
 }
 
 test "an application has to change something, and leave a week that works" with scenarios {

@@ -2,10 +2,11 @@ import test_tabs { css }
 import server/scenarios { TestClient, wait }
 import ./account { joined }
 import ./answers { answer }
-import ./applications { Village, apply_for, apply_for_area, apply_to_add, village }
+import ./applications { Village, apply_for, apply_for_area, apply_to_add, long_named, village }
 import ./main { play }
 import ./rulings { approve_now }
 import ./schedule { table_rows }
+import ./setup { published }
 
 fn to_do(person: TestClient) -> List<Int> {
   person.send(Server.register.open()).filter(it => it.needs_me).map(it => it.number)
@@ -42,6 +43,29 @@ test "a farmer can't swell everyone's list by making and withdrawing huge applic
     }
 
     expect amar.post_call(Server.register.closed()).body.size < 2_000
+  })
+}
+
+type Sweep = add | remove | reorder | survey
+type Extent = Int where 2 <= it <= 30
+
+test "a row of either list is small, however much its application changes" (extent: Extent)
+    with scenarios {
+  play(() => {
+    officer = published(long_named(31))
+    sweep = each(Sweep.add, :remove, :reorder, :survey)
+    number = apply_for(officer, farms => match sweep {
+      :add => farms.extend(long_named(31 + extent)[31..])
+      :remove => farms.remove_range(0, extent)
+      :reorder => farms[..extent].reverse()
+      :survey => for edit farm in farms[..extent] { (farm.acres, farm.travel) = (2, 1) }
+    })
+
+    // An open one also has a mark for each farm that's asked.
+    asked = officer.send(Server.register.open())[0].asked.size
+    expect officer.post_call(Server.register.open()).body.size < 600 + 70 * asked
+    officer.send(Server.applications.withdraw(number))
+    expect officer.post_call(Server.register.closed()).body.size < 600
   })
 }
 
