@@ -28,6 +28,14 @@ pub fn describe(before: [Farm], after: [Farm]) -> List<Text> {
   lines
 }
 
+// The first difference and a count of the rest, for a list that has every application.
+pub fn headline(before: [Farm], after: [Farm]) -> Text {
+  lines = describe(before, after)
+  first = lines.first() else return ""
+  start = if first.size > 300 { "{first.first_bytes(300)}…" } else { Text(first) }
+  if lines.size > 1 { "{start}, and {lines.size - 1} more" } else { start }
+}
+
 fn altered_figures(was: Farm, farm: Farm) -> List<Text> {
   var lines = List<Text>()
   if farm.acres != was.acres {

@@ -21,3 +21,13 @@ test "a new order names only the stretch that has changed" {
   all = listed([(1, 0), (1, 0), (1, 0), (1, 0), (1, 0)])
   expect describe(all, [all[0], all[2], all[3], all[1], all[4]]) == ["New order: C → D → B"]
 }
+
+test "a headline has the first difference, cut short if it's long, and counts the rest" {
+  before = listed([(10, 20), (6, 0)])
+  expect headline(before, listed([(8, 20), (6, 0)])) == "A: area from 10 to 8 acres"
+  expect headline(before, listed([(8, 20), (7, 5)])) == "A: area from 10 to 8 acres, and 2 more"
+
+  many = listed(List.filled(60, (1, 0)))
+  long = headline(many, many.reversed())
+  expect long.starts_with("New order: ") and long.ends_with("…") and long.size <= 303
+}

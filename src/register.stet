@@ -16,7 +16,7 @@ pub type Stage = awaiting_answers(minutes_left: Int) | awaiting_ruling
 pub data OpenCase {
   key number: Int,
   applicant: Text,
-  changes: List<Text>,
+  headline: Text,
   asked: List<Asked>,
   stage: Stage,
   needs_me: Bool,
@@ -25,7 +25,7 @@ pub data OpenCase {
 pub data ClosedCase {
   key number: Int,
   applicant: Text,
-  changes: List<Text>,
+  headline: Text,
   status: Status,
   closed_on: time.Date,
 }
@@ -38,7 +38,7 @@ export query open(user: User, db: State, now: Now) -> List<OpenCase> {
     OpenCase {
       number,
       applicant: account.name_of(db, found.applicant_id),
-      changes: changes_in(db, found),
+      headline: headline(db, found),
       asked: cases.asked(db, user, number, found),
       stage: if awaited.is_empty() {
         :awaiting_ruling
@@ -54,19 +54,22 @@ export query open(user: User, db: State, now: Now) -> List<OpenCase> {
 // Gives the newest first.
 export query closed(user: User, db: State) -> List<ClosedCase> {
   access.check_may_view(db, user)
-  finished = db.applications.all().reversed().to_list().filter(((_, it)) => it.status is not :open)
-  finished.map(((number, found)) => {
-    last = db.last_entry(number)
-    ClosedCase {
+  var finished = List<ClosedCase>()
+  for row in db.applications.all().reversed() {
+    (number, found) = (row.key(), row.value())
+    if found.status is :open { continue }
+    finished.push(ClosedCase {
       number,
       applicant: account.name_of(db, found.applicant_id),
-      changes: changes_in(db, found),
+      headline: headline(db, found),
       status: found.status,
-      closed_on: weeks.wall_clock(db.canal.zone.minute_at(last.at)).0,
-    }
-  })
+      closed_on: weeks.wall_clock(db.canal.zone.minute_at(db.last_entry(number).at)).0,
+    })
+  }
+
+  finished
 }
 
-fn changes_in(db: State, found: Application) -> List<Text> {
-  changes.describe(db.farms_of(found.hearing.schedule), found.hearing.farms)
+fn headline(db: State, found: Application) -> Text {
+  changes.headline(db.farms_of(found.hearing.schedule), found.hearing.farms)
 }

@@ -30,11 +30,6 @@ view RegisterScreen() at "/applications" in Shell {
   if not @closed.is_empty() { <ClosedTable closed={@closed}/> }
 }
 
-fn headline(changes: [Text]) -> Text {
-  first = changes.first() else ""
-  if changes.size > 1 { "{first}, and {changes.size - 1} more" } else { first }
-}
-
 view OpenCard(case: OpenCase) {
   <a class="card stack" href="/applications/{case.number}" aria-label="Application {case.number}">
     <div class="row">
@@ -48,7 +43,7 @@ view OpenCard(case: OpenCase) {
         </span>
       }
     </div>
-    <h2>{headline(case.changes)}</h2>
+    <h2>{case.headline}</h2>
     <Tally asked={case.asked}/>
   </a>
 }
@@ -60,7 +55,7 @@ Row is fields.Fields
 view ClosedTable(closed: [ClosedCase]) {
   live rows = closed.map(it => Row {
     number: it.number,
-    change: headline(it.changes),
+    change: it.headline,
     applicant: it.applicant,
     status: it.status,
     closed_on: it.closed_on,
