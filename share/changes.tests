@@ -1,4 +1,4 @@
-import ./farms { listed }
+import ./farms { FarmName, listed }
 
 test "each figure that differs is described" {
   before = listed([(10, 20), (6, 0), (4, 60)])
@@ -30,4 +30,16 @@ test "a headline has the first difference, cut short if it's long, and counts th
   many = listed(List.filled(60, (1, 0)))
   long = headline(many, many.reversed())
   expect long.starts_with("New order: ") and long.ends_with("…") and long.size <= 303
+}
+
+const urdu_names: List<FarmName> = ["احمد", "بشیر", "چوہدری", "داؤد", "فاطمہ", "نذیر"]
+
+fn named_in_urdu() -> List<Farm> {
+  List.filled_by(6, i => Farm { id: i, name: urdu_names[i], acres: 1, travel: 0 })
+}
+
+test "a new order reads the right way round when the names are in Urdu" {
+  before = named_in_urdu()[..3]
+  expect describe(before, before.reversed())
+    == ["New order: {before[2].name}, then {before[1].name}, then {before[0].name}"]
 }
