@@ -43,3 +43,41 @@ test "a new order reads the right way round when the names are in Urdu" {
   expect describe(before, before.reversed())
     == ["New order: {before[2].name}, then {before[1].name}, then {before[0].name}"]
 }
+
+// A right-to-left run takes in any spaces, signs and digits that lie between two of its letters,
+// and digits that follow it, and shows them in reverse. Only a Latin letter ends it.
+fn keeps_its_order(line: Str) -> Bool {
+  var in_run = false, has_gap = false
+  for char in line.chars {
+    is_urdu = char is '\u{600}'..='\u{6ff}'
+    if in_run and (char.is_digit() or (is_urdu and has_gap)) { return false }
+    if char is 'a'..='z' | 'A'..='Z' { in_run = false }
+    if is_urdu { in_run = true }
+    has_gap = not is_urdu
+  }
+
+  true
+}
+
+type Place = Int where 0 <= it < 6
+
+// Each pick is a farm, and whether its figures are changed.
+fn picked(picks: [(Place, Bool)]) -> List<Farm> {
+  var farms = List<Farm>()
+  for (place, is_changed) in picks {
+    farm = named_in_urdu()[place]
+    if with_id(farms, farm.id) is not none { continue }
+    farms.push(if is_changed { Farm { ..farm, acres: 2, travel: 5 } } else { farm })
+  }
+
+  farms
+}
+
+test "any change to farms with Urdu names is shown in the order that it's written" (
+  old_picks: [(Place, Bool); 6],
+  new_picks: [(Place, Bool); 6],
+) {
+  (before, after) = (picked(old_picks), picked(new_picks))
+  expect describe(before, after).all(line => keeps_its_order(line))
+  expect keeps_its_order(headline(before, after))
+}
