@@ -22,7 +22,8 @@ pub fn describe(before: [Farm], after: [Farm]) -> List<Text> {
 
   moved = moved_stretch(before, after)
   if not moved.is_empty() {
-    lines.push("New order: {moved.map(farm => farm.name).join(" → ")}")
+    // With only a sign between them, names in Urdu would be shown in reverse.
+    lines.push("New order: {moved.map(farm => farm.name).join(", then ")}")
   }
 
   lines

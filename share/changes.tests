@@ -19,7 +19,7 @@ test "adding a farm isn't taken for moving the others" {
 
 test "a new order names only the stretch that has changed" {
   all = listed([(1, 0), (1, 0), (1, 0), (1, 0), (1, 0)])
-  expect describe(all, [all[0], all[2], all[3], all[1], all[4]]) == ["New order: C → D → B"]
+  expect describe(all, [all[0], all[2], all[3], all[1], all[4]]) == ["New order: C, then D, then B"]
 }
 
 test "a headline has the first difference, cut short if it's long, and counts the rest" {
