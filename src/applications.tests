@@ -158,3 +158,16 @@ test "the form explains a list that can't be used, and can start over" with scen
     expect tab.is_visible("Change a figure, and you'll see its effect here.")
   })
 }
+
+test "an application that's half entered is still there after a reload" with scenarios, test_tabs {
+  play(() => {
+    tab = village().chet.open_tab("/applications/new")
+    tab.type("Acres of Chet", "9")
+    tab.click("Remove Amar")
+    tab.type("Why is it needed?", "I bought Amar's land.")
+    wait(5s)
+    tab.reload()
+    expect tab.texts(css(".changes li")) == ["Chet: area from 4 to 9 acres", "Remove Amar"]
+    expect tab.value("Why is it needed?") == "I bought Amar's land."
+  })
+}
