@@ -46,6 +46,7 @@ The brief is silent on these. Each has an answer for now, which the owner may wa
 - An approved change starts with the first week that begins more than 24 hours after the ruling, so that nobody's turn moves without a day's notice.
 - An application is compared with the latest approved schedule, even if that hasn't started yet.
 - An application can change areas, travel minutes and the order, and can add or remove farms. It can't rename a farm: to pass one to someone else, remove it and add theirs, so that the old farmer is heard.
+- A half-entered application is kept on the device. If another change is approved before it's opened again, its text is only quoted, to be entered afresh.
 - A farmer has one open application at a time, and can make three in 24 hours. By applying, they agree for any farm of theirs that it hurts.
 - A farmer can change their answer until the time is up or the officer rules, but can give only ten answers for a farm in one hearing. An objection needs a reason.
 - The officer can refuse an application at any time. Every ruling needs reasons, which all the farmers can read.

@@ -169,5 +169,11 @@ test "an application that's half entered is still there after a reload" with sce
     tab.reload()
     expect tab.texts(css(".changes li")) == ["Chet: area from 4 to 9 acres", "Remove Amar"]
     expect tab.value("Why is it needed?") == "I bought Amar's land."
+
+    // It isn't kept once it has been sent.
+    tab.click("Apply")
+    expect tab.address() == "/applications/1" and tab.is_visible("“I bought Amar's land.”")
+    tab.visit("/applications/new")
+    expect tab.count(css(".changes li")) == 0 and tab.value("Why is it needed?") == ""
   })
 }

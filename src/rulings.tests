@@ -314,3 +314,29 @@ test "a form that was open during an approval doesn't undo it" with scenarios, t
     expect tab.texts(css(".changes li")) == ["Bano: area from 6 to 7 acres"]
   })
 }
+
+test "a draft that was kept from before an approval doesn't undo it" with scenarios, test_tabs {
+  play(() => {
+    Village { officer, bano, chet, .. } = village()
+    first = apply_for(chet, farms => {
+      farms[0].acres = 5
+      farms.insert(1, Farm { id: -1, name: "Dev", acres: 5, travel: 0 })
+    })
+
+    wait(168h)
+
+    tab = bano.open_tab("/applications/new")
+    tab.click("Remove Chet")
+    tab.type("Why is it needed?", "Chet has left.")
+    wait(5s)
+    was_open = each(true, false)
+    if not was_open { tab.visit("/") }
+    approve_now(officer, first)
+    wait(5s)
+    if was_open { tab.reload() } else { tab.visit("/applications/new") }
+    wait(5s)
+
+    // It's only quoted.
+    expect tab.count(css(".changes li")) == 0 and tab.has_text(css("main"), "Chet has left.")
+  })
+}

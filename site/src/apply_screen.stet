@@ -1,16 +1,20 @@
 // Where someone tries out a change, sees what it would do, and applies for it.
 import calls
+import drafts
 import editing { Draft }
 import router
 import ../../share/changes
 import ../../share/farms { Farm, Farms }
 import ../../share/harm
-import ../../src/applications { Basis }
+import ../../src/applications { Basis, Reason }
 import ../../src/canal
 import ./badges { Standing }
 import ./comparison { Comparison, NotYetInForce, OwnEffect }
 import ./farms_editor { FarmsEditor }
 import ./layout { Shell }
+
+// All that the form holds, so that it's kept through a reload.
+data Entered { farms: List<Farm>, reason: Reason? = none }
 
 // What has been entered so far comes to one of these.
 type Trial = unchanged | unusable(Text) | usable(Farms)
@@ -46,23 +50,33 @@ view ApplyScreen() at "/applications/new" in Shell {
 }
 
 view ApplyForm(basis: Basis, mine: [Int]) {
-  live current: List<Farm> = basis.farms
+  live current = Entered { farms: basis.farms }
 
   // allow(unchecked-edit): applying overwrites nothing, and `decision` catches a newer schedule.
   var draft = Draft.of(@current)
   live decision = calls.deciding_on(basis.schedule)
-  live trial = try_out(basis.farms, @draft.value())
+  live trial = try_out(basis.farms, @draft.farms.value())
+
+  // Put back on a newer schedule, a list would ask to remove any farm that has been added. This
+  // doesn't follow `basis`, since a new name would clear a form that's open.
+  var draft_name = "change to schedule {basis.schedule}"
+
+  fn apply(entered: Entered) -> Int {
+    reason = entered.reason else fail calls.invalid("Say why it's needed.")
+    await Server.applications.apply(@decision.seen, entered.farms, reason)
+  }
 
   <form
     class="apply"
     edits={edit @draft}
     key={1}
     on.submit={
-      number = await Server.applications.apply(@decision.seen, form)
+      number = await apply(form)
+      form.reset()
       router.push("/applications/{number}")
     }
   >
-    <FarmsEditor farms={edit @draft} published={basis.farms}/>
+    <FarmsEditor farms={edit @draft.farms} published={basis.farms}/>
     <aside class="card stack">
       <h2>"What would happen"</h2>
       match @trial {
@@ -73,15 +87,16 @@ view ApplyForm(basis: Basis, mine: [Int]) {
       <div>
         <label>
           "Why is it needed?"
-          <textarea name="reason" rows="3" required></textarea>
+          <textarea value={edit @draft.reason} rows="3" required></textarea>
         </label>
       </div>
       <div class="row">
         <button class="primary" disabled={basis.in_the_way is not none}>"Apply"</button>
         if @trial is not :unchanged {
-          <button type="button" class="ghost" on.click={@draft.set(@current)}>"Start over"</button>
+          <button type="button" class="ghost" on.click={@draft.farms.set(basis.farms)}>"Start over"</button>
         }
       </div>
+      <drafts.Autosave name={@draft_name}/>
     </aside>
   </form>
   if @trial is :usable(proposed) {
