@@ -37,7 +37,11 @@ pub fn set_answers_aside(edit db: State, tx: Tx, farm_id: Int, farm_name: Str) {
   claim has_no_open_answers(db, farm_id)
   claim every key: (Int, Int, Int) {
     db.answers.row(key) == (old db).answers.row(key)
-      or (key.2 == farm_id and db.answers.row(key) is none)
+      or (key.2 == farm_id
+        and db.answers.row(key) is none
+        and db.applications.row(key.0) is some(found)
+        and found.status is :open
+        and found.hearing.schedule == key.1)
   }
 
   open = db.open_applications()

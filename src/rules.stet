@@ -46,14 +46,13 @@ pub fn answers_are_the_farmers_own(before: State, after: State, tx: Tx) -> Bool 
   after.answers.all_changes(before.answers, ((number, schedule, farm_id), _, new_row) => {
     farmer = before.links.get(farm_id)?.user_id
 
+    // Once a hearing is over, its answers are a record.
+    application = after.applications.get(number) else return false
+    if application.status is not :open or application.hearing.schedule != schedule { return false }
+
     // An answer is only set aside when its farm changes hands.
     answer = new_row else return after.links.get(farm_id)?.user_id != farmer
-    application = after.applications.get(number) else return false
-    farmer == tx.user_id
-      and answer.user_id == tx.user_id
-      and application.status is :open
-      and application.hearing.schedule == schedule
-      and tx.now < application.hearing.answer_by
+    farmer == tx.user_id and answer.user_id == tx.user_id and tx.now < application.hearing.answer_by
   })
 }
 

@@ -299,6 +299,17 @@ test "an answer is removed only when its farm changes hands" {
   })
 }
 
+test "a closed application, or an earlier hearing, keeps its answers when a farm changes hands" {
+  key = each((2, 1, 2), (1, 0, 2))
+  var answered = canal_with_applications()
+  answered.agree("bo", key)
+  expect is_allowed("officer", before: answered, db => db.unlink(2))
+  expect not is_allowed("officer", before: answered, db => {
+    db.answers.remove(key)
+    db.unlink(2)
+  })
+}
+
 test "a farm's answers on open applications go when it changes hands" {
   var answered = canal_with_applications()
   answered.agree("bo", (2, 1, 2))
