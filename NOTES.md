@@ -3,6 +3,10 @@
 ## Open questions
 The brief is silent on these. Each has an answer for now, which the owner may want to change.
 
+- **Should one officer be able to get round a hearing?** For now they can. They can link every hurt farm to a second account of their own, agree from it, approve at once and link the farms back. The real farmers get no mail, even of the approval, and the only trace is another name in the history. The alternative is to mail whoever loses a farm, and not to let a newly linked account's answer end the wait.
+- **Does the time to answer run while a farmer can't answer?** Yes, as when their account is disabled, they're linked late, or the server or the mail is down. So an officer can disable a farmer for seven days and approve on their silence, while the application shows them as "Waiting". The alternative is to give each farm seven days from when it was reached.
+- **May an officer who has a farm manage their neighbors?** Yes, though they can't rule. Even on their own application, they can read the objections, disable an objector, or unlink and relink a farm, which sets its objection aside. After the deadline it can't be given again, and is left only in the history. The alternative is that they have only a farmer's powers until they give the farm up.
+- **When a farm is removed or moved, what happens to its travel minutes?** No other farm's figure changes, so the applicant has to correct the next farm's. If they don't, its turn starts before the water can get there. The alternative is to add a removed farm's minutes to the next.
 - **When does a week start, and what is night?** A week starts on Monday at 6 am, and night is from 6 pm to 6 am. Only a farm's own turn counts as its night hours, and not the water's travel to it.
 - **How long is the time to answer?** Seven days, to the minute.
 - **Does an objection block a change?** No. The officer has to wait for it, and has to give reasons, but may approve in spite of it.

@@ -12,7 +12,7 @@ Open http://127.0.0.1:8081 and sign in with those. List the farms and publish th
 
 ## What's proved
 
-For every list of farms that can be saved:
+For every list of farms that can be published or applied for:
 - Each farm has one turn, in the canal's order, and turns and travel fill the week exactly, in whole minutes, with no gap or overlap.
 - Each turn is at least a minute long, and less than a minute from the farm's exact share by area.
 - The farms that a change hurts are exactly those left with fewer minutes, more minutes from 6 pm to 6 am, or no turn.
@@ -36,7 +36,7 @@ For the queries that a farmer can call, which src/privacy.stet lists by hand:
 - Someone with no farm learns nothing of the canal but its name.
 
 For each notice that's waiting to be mailed:
-- A letter is written only for someone who may see the canal at that moment. One about a farm is written just if they still have it, and one that asks for an answer just if the same hearing is open and the farm hasn't answered. Which notices are queued, and their words, are only tested.
+- A letter is written only for someone who may see the canal at that moment. One about a farm is written just if they still have it, and one that asks for an answer just if the same hearing is open and the farm hasn't answered. Which notices are queued, looking up the reader's role, and the words are only tested.
 
 Those proofs rely on Stet's store and sign-in working as documented. They're about the changes that this release saves, and not about rows that an earlier one did. In particular, a farm that was given up under the first release isn't remembered.
 
@@ -54,12 +54,12 @@ A new release also refuses to start if a saved farm has an id that hasn't been g
 - That valid requests are accepted, such as an approval once an application has been heard, and that what's saved is what was asked for. Random seasons are played against a plain model.
 - That every other open application is heard again after an approval, and is overtaken only if the two clash.
 - That no mutation's reply gives away a remark or the canal, that email addresses stay hidden, and which roles may call each route.
-- Who is mailed and what it says, the limits on applying, and all that the pages show, including dates and times.
-- Old screens, lost replies, two people acting at once, restarts, and a canal of 200 farms.
+- Who is mailed and what it says, that mail outlasts an outage, the limits on applying, and all that the pages show, including dates and times.
+- Old screens, lost replies, two people acting at once, restarts, and a canal of 200 farms and farmers with 200 open applications.
 
 ## What it takes on trust
 
-The officer decides whose account speaks for a farm, and can disable a farmer's account, so a dishonest officer could link a friend or silence someone. The app knows of an officer's land only if it has been linked to the account that they rule from, so it can't tell if they farm under a second account or a relative's. An officer who has never had a farm may rule on an application in their own name, since they apply for those who come to the office. Any admin can demote or disable another. Deadlines and weeks go by the server's clock. The app is in English only.
+The officer decides whose account speaks for a farm, and can disable a farmer's account, so a dishonest officer could link a friend or silence someone, as the first questions in NOTES.md describe. The proofs count an answer from whichever account is linked, and seven days whether or not the farmer could answer in them. The app knows of an officer's land only if it has been linked to the account that they rule from, so it can't tell if they farm under a second account or a relative's. An officer who has never had a farm may rule on an application in their own name, since they apply for those who come to the office. Any admin can demote or disable another. Deadlines and weeks go by the server's clock. The app is in English only.
 
 ## Finding your way
 
