@@ -43,7 +43,12 @@ pub fn add(edit tx: Tx, notice: Notice) { Notices {}.add(edit tx, notice.user_id
 // These two run until the server stops. account_mail.stet logs what's wrong with the settings.
 pub fn send_notices() {
   (mailer, site_url) = (mail_settings.mailer(), mail_settings.site_url()) catch _ { return }
-  Notices {}.run_calls(database, :one_peer, job => send_notice(mailer, site_url, job), options: retries)
+  Notices {}.run_calls(
+    database,
+    :one_peer,
+    job => send_notice(mailer, site_url, job),
+    options: retries,
+  )
 }
 
 pub fn send_old_letters() {

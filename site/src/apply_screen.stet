@@ -93,7 +93,9 @@ view ApplyForm(basis: Basis, mine: [Int]) {
       <div class="row">
         <button class="primary" disabled={basis.in_the_way is not none}>"Apply"</button>
         if @trial is not :unchanged {
-          <button type="button" class="ghost" on.click={@draft.farms.set(basis.farms)}>"Start over"</button>
+          <button type="button" class="ghost" on.click={@draft.farms.set(basis.farms)}>
+            "Start over"
+          </button>
         }
       </div>
       <drafts.Autosave name={@draft_name}/>
