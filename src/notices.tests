@@ -16,7 +16,7 @@ pub fn letters(since: Checkpoint) -> List<Int> {
   ["amar", "bano", "chet"].map(name => since.outgoing_calls("MAIL {name}@example.com").size)
 }
 
-fn last_letter(since: Checkpoint, name: Str) -> List<Text> {
+pub fn last_letter(since: Checkpoint, name: Str) -> List<Text> {
   last_as_reply(since.outgoing_calls("MAIL {name}@example.com")).body
     .lines()
     .map(line => Text(line))
