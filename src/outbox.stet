@@ -5,6 +5,7 @@ import smtp
 import server/backend { Tx }
 import server/jobs
 import server/mail
+import ../share/weeks { Zone }
 import ./letters
 import ./mail_settings { Mailer }
 import ./rows { time_to_answer }
@@ -25,6 +26,19 @@ Notices is jobs.Queue {
   Value = Notice
 }
 
+// That a farm was taken from someone. It has their address, since deleting an invitation removes
+// the account, and it has all else that they're told, since they may no longer see the canal.
+pub data Loss { email: Text, farm_name: Text, officer: Text, zone: Zone, at: Moment }
+
+pub Loss is Json { is_saved = true }
+
+data Losses {}
+
+Losses is jobs.Queue {
+  name = "losses"
+  Value = Loss
+}
+
 // `number` is the application's. The subject begins with it, and the text ends with a link to it.
 pub data Letter { user_id: Text, number: Int, subject: Text, text: Text }
 
@@ -39,6 +53,10 @@ Letters is jobs.Queue {
 }
 
 pub fn add(edit tx: Tx, notice: Notice) { Notices {}.add(edit tx, notice.user_id, notice) }
+
+pub fn add_loss(edit tx: Tx, user_id: Str, loss: Loss) { Losses {}.add(edit tx, user_id, loss) }
+
+pub fn has_loss_for(tx: Tx, user_id: Str) -> Bool { Losses {}.count_for(tx, user_id) > 0 }
 
 // These two run until the server stops. account_mail.stet logs what's wrong with the settings.
 pub fn send_notices() {

@@ -5,6 +5,7 @@ import ../share/farms { minutes_in_week }
 import ../share/harm
 import ../share/weeks { minutes_in_day }
 import ./carried
+import ./outbox
 import ./roles { Role }
 import ./rows { Application, Event, Hearing, max_answers }
 import ./state { State }
@@ -80,6 +81,24 @@ pub fn former_farmers_are_remembered(before: State, after: State) -> Bool {
     )
 }
 
+// The time is never put back, and nothing else sets it, so a first link holds nothing up.
+pub fn takings_are_remembered(before: State, after: State, tx: Tx) -> Bool {
+  are_noted = after.links.all_changes(before.links, (farm_id, old_link, _) => {
+    old_link is none or (after.taken_at.get(farm_id) is some(at) and at >= tx.now)
+  })
+
+  are_real = after.taken_at.all_changes(before.taken_at, (farm_id, earlier, latest) => {
+    farmer = before.farmer_of(farm_id) else return false
+    after.farmer_of(farm_id) != farmer and latest == max(earlier else tx.now, tx.now)
+  })
+
+  are_noted and are_real
+}
+
+pub fn losers_are_mailed(before: State, after: State, tx: Tx) -> Bool {
+  after.links.all_old_rows(before.links, link => outbox.has_loss_for(tx, link.user_id))
+}
+
 pub fn closed_by_the_right_person(before: State, after: State, tx: Tx) -> Bool {
   is_officer_with_no_farm = tx.role >= Role.officer.rank() and not has_farm(before, tx)
   after.applications.all_changes(before.applications, (number, _, new_row) => {
@@ -108,6 +127,18 @@ pub fn approvals_were_heard(before: State, after: State, tx: Tx) -> Bool {
     hurt = harm.hurt_farms(replaced.farms, hearing.farms)
     tx.now >= hearing.answer_by
       or hurt.all(id => before.answers.has((number, hearing.schedule, id)))
+  })
+}
+
+pub fn approvals_wait_after_a_taking(before: State, after: State, tx: Tx) -> Bool {
+  after.applications.all_changes(before.applications, (_, old_row, new_row) => {
+    if new_row?.status != :approved { return true }
+    hearing = old_row?.hearing else return false
+    replaced = before.schedules.get(hearing.schedule) else return false
+    harm.hurt_farms(replaced.farms, hearing.farms).all(id => {
+      taken = after.taken_at.get(id) else return true
+      tx.now >= taken + 168h
+    })
   })
 }
 

@@ -28,6 +28,9 @@ pub type State {
   // they last did.
   pub former_farmers: store.Table<Text, Int> = store.Table(),
 
+  // By farm id: when it was last taken from an account.
+  pub taken_at: store.Table<Int, Moment> = store.Table(),
+
   // These are numbered from 1.
   pub applications: store.Table<Int, Application, store.InMemory, ApplicationIndexes> =
     store.Table(),
@@ -155,6 +158,7 @@ pub State is saved_state.Stored {
       last_farm_id: _,
       links,
       former_farmers: _,
+      taken_at: _,
       applications: _,
       answers: _,
       history,
@@ -191,6 +195,12 @@ pub State is saved_state.Stored {
     )
     proved require kept_former_farmers
 
+    kept_takings = tx.keeps_rule(
+      "it's remembered when each farm was last taken from an account",
+      rules.takings_are_remembered(before, after, tx),
+    )
+    proved require kept_takings
+
     kept_farmers = tx.keeps_rule(
       "a farm is linked only to an account that exists, and isn't an officer's",
       rules.only_farmers_are_linked(before, after, tx),
@@ -226,6 +236,12 @@ pub State is saved_state.Stored {
       rules.approvals_were_heard(before, after, tx),
     )
     proved require kept_hearing
+
+    kept_wait = tx.keeps_rule(
+      "nothing is approved within seven days of a hurt farm's being taken from anyone",
+      rules.approvals_wait_after_a_taking(before, after, tx),
+    )
+    proved require kept_wait
 
     kept_schedules = tx.keeps_rule(
       "the turns change only as approved, and from the first week that's over a day away",
@@ -279,6 +295,8 @@ pub State is saved_state.Stored {
       "each change to an application or an answer is told in its history",
       rules.everything_is_recorded(before, after),
     )
+
+    tx.guard_rule("whoever loses a farm is mailed", rules.losers_are_mailed(before, after, tx))
 
     roles_by_admin = tx.members.new_roles()
       .all(it => it.role < Role.officer.rank() or tx.role >= Role.admin.rank())

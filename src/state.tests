@@ -2,6 +2,7 @@
 // would notice if a rule were weakened or removed.
 import ../share/farms { Farm, FarmName, farms_with }
 import ../share/weeks { moment }
+import ./outbox { Loss }
 import ./rows { Hearing, Status }
 
 const filed = Moment.from_seconds(1_800_000_000)
@@ -51,13 +52,20 @@ fn tx_of(user_id: Str, at: Moment) -> saved_state.Tx {
   saved_state.fake_tx(user_id, at, role.rank())
 }
 
-// This adds every kind of line to each history, so that no edit is refused just for lacking one.
+// This adds every kind of line to each history, and a letter to each farmer, so that no edit is
+// refused just for lacking one.
 fn keeps_rules(before: State, take after: State, take tx: saved_state.Tx) -> Bool {
   for number in 0..=4 {
     for event in every_event { after.record(tx, number, event) }
   }
 
-  passes_as_it_is(before, after, tx)
+  passes_as_it_is(before, after, with_letters(before, tx))
+}
+
+fn with_letters(state: State, take tx: saved_state.Tx) -> saved_state.Tx {
+  loss = Loss { email: "", farm_name: "", officer: "", zone: :india, at: filed }
+  for link in state.links.all().values() { outbox.add_loss(edit tx, link.user_id, loss) }
+  tx
 }
 
 const every_event: List<Event> = [
@@ -90,6 +98,7 @@ fn add_account(edit tx: saved_state.Tx, role: Role) -> Text {
 
 fn State.unlink(edit self, farm_id: Int) {
   @former_farmers.put(@farmer_of(farm_id) else return, @applications.size())
+  @taken_at.put(farm_id, filed)
   @links.remove(farm_id)
 }
 
@@ -139,13 +148,48 @@ test "an officer can't unlink their own farm" {
 }
 
 test "whoever gives up a farm is remembered" {
-  expect not is_allowed("officer", db => db.links.remove(2))
-  expect not is_allowed_with_account("officer", (db, id) => db.links.put(2, Link { user_id: id }))
+  expect not is_allowed("officer", db => {
+    db.unlink(2)
+    db.former_farmers.remove("bo")
+  })
+
+  expect not is_allowed_with_account("officer", (db, id) => {
+    db.link(2, id)
+    db.former_farmers.remove("bo")
+  })
 
   var state = canal_with_applications()
   state.unlink(2)
   expect not is_allowed("officer", before: state, db => db.former_farmers.remove("bo"))
   expect not is_allowed("officer", before: state, db => db.former_farmers.put("bo", 0))
+}
+
+test "it's remembered when a farm was taken from an account, and a first link takes nothing" {
+  expect not is_allowed("officer", at: each(filed - 1s, filed + 1s), db => db.unlink(2))
+  expect not is_allowed_with_account("officer", (db, id) => {
+    db.link(2, id)
+    db.taken_at.remove(2)
+  })
+
+  var unlinked = canal_with_applications()
+  unlinked.unlink(2)
+  expect not is_allowed("officer", before: unlinked, db => db.taken_at.remove(2))
+  expect not is_allowed("officer", before: unlinked, db => db.taken_at.put(2, filed - 1s))
+
+  unlinked.taken_at.remove(2)
+  expect is_allowed_with_account("officer", before: unlinked, (db, id) => db.link(2, id))
+  expect not is_allowed_with_account("officer", before: unlinked, (db, id) => {
+    db.link(2, id)
+    db.taken_at.put(2, filed)
+  })
+}
+
+test "whoever loses a farm is mailed" {
+  before = canal_with_applications()
+  var after = copy before
+  after.unlink(2)
+  expect passes_as_it_is(before, after, with_letters(before, tx_of("officer", filed)))
+  expect not passes_as_it_is(before, after, with_letters(after, tx_of("officer", filed)))
 }
 
 test "a farm isn't linked to an officer, or to an account that doesn't exist" {
@@ -230,7 +274,7 @@ fn lines_that_tell_of(
     var after = copy before
     make_edit(edit after)
     after.record(tx_of(user_id, filed), 1, event)
-    passes_as_it_is(before, after, tx_of(user_id, filed))
+    passes_as_it_is(before, after, with_letters(before, tx_of(user_id, filed)))
   })
 }
 
@@ -343,6 +387,17 @@ test "nothing is approved until everyone it hurts has answered, or their time ha
   // Bo agreed to replace the first schedule, and not this one.
   answered.schedules.insert(2, schedule_from(1))
   expect not is_allowed("officer", before: answered, db => db.approve(filed))
+}
+
+test "nothing is approved within seven days of a hurt farm's being taken, whatever was answered" {
+  var state = canal_with_applications()
+  state.agree("bo")
+  state.taken_at.put(1, filed)
+  expect is_allowed("officer", before: state, db => db.approve(filed))
+
+  state.taken_at.put(2, filed)
+  expect not is_allowed("officer", at: deadline - 1s, before: state, db => db.approve())
+  expect is_allowed("officer", at: deadline, before: state, db => db.approve())
 }
 
 test "only an officer with no farm rules, and only the applicant withdraws" {
