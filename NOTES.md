@@ -3,7 +3,6 @@
 ## Open questions
 The brief is silent on these. Each has an answer for now, which the owner may want to change.
 
-- **Should one officer be able to get round a hearing?** For now they can. They can link every hurt farm to a second account of their own, agree from it, approve at once and link the farms back. The real farmers get no mail, even of the approval, and the only trace is another name in the history. The alternative is to mail whoever loses a farm, and not to let a newly linked account's answer end the wait.
 - **Does the time to answer run while a farmer can't answer?** Yes, as when their account is disabled, they're linked late, or the server or the mail is down. So an officer can disable a farmer for seven days and approve on their silence, while the application shows them as "Waiting". The alternative is to give each farm seven days from when it was reached.
 - **May an officer who has a farm manage their neighbors?** Yes, though they can't rule. Even on their own application, they can read the objections, disable an objector, or unlink and relink a farm, which sets its objection aside. After the deadline it can't be given again, and is left only in the history. The alternative is that they have only a farmer's powers until they give the farm up.
 - **When a farm is removed or moved, what happens to its travel minutes?** No other farm's figure changes, so the applicant has to correct the next farm's. If they don't, its turn starts before the water can get there. The alternative is to add a removed farm's minutes to the next.
@@ -38,6 +37,8 @@ The brief is silent on these. Each has an answer for now, which the owner may wa
 ### Being heard
 - A change hurts a farm if it would have fewer minutes, more night minutes, or no turn at all. One minute is enough.
 - No change is approved until every farm that it hurts has answered, or the time to answer has passed.
+- No change is approved within seven days of a farm that it hurts being taken from an account, whatever is answered for it and whenever it was applied for. That goes for correcting a mistaken link, and for deleting an invitation. A farm's first link starts no such wait.
+- Whoever has a farm taken from their account is mailed its name, the officer's and the time, and nothing else of the canal. That letter goes even if their account is disabled or deleted, or they've been given the farm back.
 - Only a farm's own farmer can answer for it, and only while there is time.
 - The time to answer is never shortened, and what is applied for can't be altered under those who are answering.
 - An answer counts only for the old and new turns that it was given on.
@@ -60,5 +61,5 @@ The brief is silent on these. Each has an answer for now, which the owner may wa
 - Farmers are mailed when a change would hurt them, and when it's refused, withdrawn or overtaken. Everyone is mailed their new turn when one is approved.
 - A farmer who is linked to a hurt farm while the application is open, or whose disabled account is enabled again, is mailed then, unless the farm has an answer. If its time is already up, the mail says so.
 - A letter that can't be sent, even to a full mailbox, is tried again for two weeks. The time to answer runs meanwhile.
-- A letter that's held up isn't sent to someone who has lost the farm, or their access, meanwhile. Nor does it ask for an answer that has been given, or about a hearing that's over.
+- A letter about an application that's held up isn't sent to someone who has lost the farm, or their access, meanwhile. Nor does it ask for an answer that has been given, or about a hearing that's over.
 - A canal has up to 200 farms, each with a different name, and of 0.01 to 10,000 acres.

@@ -71,6 +71,7 @@ test "a farm that has used up its answers has more with a new farmer, and when i
     for _ in 0..10 { answer(amar, number, 1, :agrees) }
     heir = farmer_of(officer, "Amar", "heir")
     for _ in 0..10 { answer(heir, number, 1, :agrees) }
+    wait(168h)
     approve_now(officer, earlier)
     answer(heir, number, 1, :objects, "That's too much.")
     expect stances(officer, number)[0] == :objects

@@ -2,13 +2,16 @@
 import server/backend { Tx }
 import ../share/farms { Farm }
 import ../share/harm { Effect }
-import ./rows { Answer, Hearing, Stance }
+import ./rows { Answer, Hearing, Stance, hold_after_taking }
 import ./state { State }
 
+pub fn hurt_ids(db: State, hearing: Hearing) -> List<Int> {
+  harm.hurt_farms(db.farms_of(hearing.schedule), hearing.farms)
+}
+
 pub fn hurt_farms(db: State, hearing: Hearing) -> List<Farm> {
-  before = db.farms_of(hearing.schedule)
-  hurt = harm.hurt_farms(before, hearing.farms)
-  before.filter(farm => hurt.has(farm.id))
+  hurt = hurt_ids(db, hearing)
+  db.farms_of(hearing.schedule).filter(farm => hurt.has(farm.id))
 }
 
 pub fn effects(db: State, hearing: Hearing) -> List<Effect> {
@@ -67,6 +70,13 @@ pub spec fn has_no_open_answers(db: State, farm_id: Int) -> Bool {
 
 // Gives the ids of the farms that an approval still has to wait for.
 pub fn awaited(db: State, number: Int, hearing: Hearing, now: Moment) -> List<Int> {
-  hurt = harm.hurt_farms(db.farms_of(hearing.schedule), hearing.farms)
-  hurt.filter(id => now < hearing.answer_by and not db.answers.has((number, hearing.schedule, id)))
+  hurt_ids(db, hearing)
+    .filter(id => now < hearing.answer_by and not db.answers.has((number, hearing.schedule, id)))
+}
+
+// If a farm has lately been taken from an account, gives when a change that hurts it can next be
+// approved. That leaves its last farmer time to protest, whoever is answering for it now.
+pub fn held_until(db: State, farm_id: Int, now: Moment) -> Moment? {
+  until = (try db.taken_at.get(farm_id)) + hold_after_taking
+  if now < until { until } else { none }
 }

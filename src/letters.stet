@@ -6,7 +6,7 @@ import ../share/words
 import ./access
 import ./account
 import ./hearings
-import ./outbox { Letter, Notice }
+import ./outbox { Letter, Loss, Notice }
 import ./roles { Role }
 import ./rows { Application, Event, Hearing }
 import ./state { State }
@@ -56,6 +56,16 @@ pub fn for_notice(db: State, notice: Notice, role: Int, now: Moment) -> Letter? 
 
 spec fn is_insider(db: State, user_id: Str, role: Int) -> Bool {
   role >= Role.officer.rank() or not db.farm_ids_of(user_id).is_empty()
+}
+
+// This isn't given the State, so it can tell nothing else of the canal.
+pub fn for_loss(loss: Loss) -> Text {
+  when = words.instant(loss.zone, loss.at)
+  """
+    {loss.officer} unlinked the farm {loss.farm_name} from your account on {when}.
+
+    You can no longer answer for it. If that's a mistake, speak to a canal officer at once.
+    """
 }
 
 // Gives the subject and the news.

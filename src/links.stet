@@ -80,17 +80,31 @@ export mutation set(_: Staff, edit db: State, edit tx: Tx, seen: Seen<FarmLink>,
     }
   }
 
+  notices.tell_taken(db, edit tx, farm_id, current.farm_name)
   unlink(edit db, tx, current)
   db.links.put(farm_id, Link { user_id: user_id else return })
   notices.catch_up(db, edit tx, farm_id)
 }
 
+// For an account that's about to be deleted, while it still has an address.
+pub fn tell_all_taken(db: State, edit tx: Tx, user_id: Str) {
+  for link in linkable(db, tx.now) {
+    if link.user_id == user_id {
+      notices.tell_taken(db, edit tx, link.farm_id, link.farm_name)
+    }
+  }
+}
+
 // For an account that's being deleted.
 pub fn unlink_all(edit db: State, tx: Tx, user_id: Str) {
-  spec original = db.links
+  spec (original, taken_at) = (db.links, db.taken_at)
   for link in linkable(db, tx.now) {
     invariant every id: Int {
       db.links.row(id) == original.row(id) or hearings.has_no_open_answers(db, id)
+    }
+
+    invariant every id: Int {
+      db.links.row(id) is none or db.taken_at.row(id) == taken_at.row(id)
     }
 
     if link.user_id == user_id { unlink(edit db, tx, link) }
@@ -102,6 +116,7 @@ fn unlink(edit db: State, tx: Tx, link: FarmLink) {
   access.check_may_unlink(db, tx.user_id, link.farm_id)
   if db.farmer_of(link.farm_id) is some(farmer) {
     db.former_farmers.put(farmer, db.applications.size())
+    db.taken_at.put(link.farm_id, max(db.taken_at.get(link.farm_id) else tx.now, tx.now))
   }
 
   db.links.remove(link.farm_id)

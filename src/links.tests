@@ -1,7 +1,8 @@
 import test_tabs
-import server/scenarios { TestClient }
+import server/scenarios { TestClient, checkpoint, wait }
 import ./account { joined }
 import ./main { play }
+import ./notices { last_letter, letters }
 import ./people { invited }
 import ./schedule { table_rows }
 import ./setup { published }
@@ -60,13 +61,18 @@ test "a farm isn't linked by a farmer, to an officer, or from an old screen" wit
   })
 }
 
-test "deleting an invitation leaves its farm with no account" with scenarios {
+test "deleting an invitation leaves its farm with no account, and tells whoever was invited"
+    with scenarios {
   play(() => {
     officer = published()
     officer.send(Server.people.invite("Amar", "amar@example.com", :farmer))
     id = copy officer.send(Server.links.accounts())[0].id
     officer.send(Server.links.set(Seen.of(link_named(officer, "Amar")), id))
+    wait(1m)
+    since = checkpoint()
     officer.send(Server.people.withdraw(id))
     expect link_named(officer, "Amar").user_id is none
+    expect letters(since) == [1, 0, 0]
+    expect last_letter(since, "amar")[0].starts_with("Canal officer unlinked the farm Amar from")
   })
 }

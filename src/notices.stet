@@ -1,8 +1,9 @@
 // Decides who is mailed what they shouldn't have to open the app to find out. Each notice is queued
 // in the change that it's about, so a crash can't lose it. letters.stet has the words.
 import server/backend { Tx }
+import ./account
 import ./hearings
-import ./outbox { Notice }
+import ./outbox { Loss, Notice }
 import ./rows { Application, Hearing }
 import ./state { State }
 
@@ -43,4 +44,18 @@ pub fn tell_dropped(db: State, edit tx: Tx, number: Int, found: Application) {
       outbox.add(edit tx, Notice { user_id, number, topic: :dropped })
     }
   }
+}
+
+// For a farm that's about to be taken from its account, if it has one.
+pub fn tell_taken(db: State, edit tx: Tx, farm_id: Int, farm_name: Text) {
+  user_id = db.farmer_of(farm_id) else return
+  email = tx.members.get(user_id)?.name else panic("a farm is unlinked before its account goes")
+  officer = account.name_of(db, tx.user_id)
+  outbox.add_loss(edit tx, user_id, Loss {
+    email,
+    farm_name,
+    officer,
+    zone: db.canal.zone,
+    at: tx.now,
+  })
 }

@@ -96,7 +96,8 @@ test "a farm's new farmer is asked even though the last one had answered" with s
     wait(1m)
     since = checkpoint()
     link(officer, "Amar", link_named(officer, "Bano").user_id)
-    expect letters(since) == [0, 1, 0]
+    expect letters(since) == [1, 1, 0]
+    expect last_letter(since, "amar")[0].contains("unlinked the farm Amar")
     expect last_letter(since, "bano")[3].starts_with("This would hurt your farm, Amar.")
   })
 }
@@ -202,8 +203,8 @@ test "a waiting letter of any kind takes little room, however much is applied fo
     refused = apply_to_add(amar, added)
     officer.send(Server.rulings.refuse(seen_docket(officer, refused), "No. ".repeat(250)))
     _ = (apply_to_add(bano, added), apply_for_area(amar, 2, 3))
-    link(officer, "Amar", unlink(officer, "Amar"))
     approve_now(officer, approved)
+    link(officer, "Amar", unlink(officer, "Amar"))
 
     waiting = stored_rows("kit_jobs")
     expect waiting.size >= 20 and waiting.all(job => job.value.size < 500)
@@ -218,7 +219,8 @@ test "a letter that's held up doesn't go to someone who has been unlinked meanwh
     _ = apply_for_area(chet, 2, 9)
     _ = unlink(officer, "Amar")
     set_peer("smtp", :ok)
-    expect letters(since) == [0, 1, 0]
+    expect letters(since) == [1, 1, 0]
+    expect last_letter(since, "amar")[0].contains("unlinked the farm Amar")
   })
 }
 
@@ -243,6 +245,27 @@ test "an applicant who has been unlinked isn't sent the ruling" with scenarios {
     since = checkpoint()
     officer.send(Server.rulings.refuse(seen_docket(officer, number), "That wasn't Chet."))
     expect letters(since) == [1, 1, 0]
+  })
+}
+
+test "a farmer is told that their farm was taken, whatever is done before the letter can go"
+    with scenarios {
+  play(() => {
+    officer = village().officer
+    set_peer("smtp", :down)
+    bano_id = link_named(officer, "Bano").user_id else ""
+    is_disabled = each(true, false)
+    if is_disabled { officer.send(Server.people.set_disabled(bano_id, true)) }
+    link(officer, "Bano", each(none, link_named(officer, "Chet").user_id))
+    if not is_disabled { link(officer, "Bano", bano_id) }
+
+    wait(13 * 24h)
+    since = checkpoint()
+    set_peer("smtp", :ok)
+    wait(1h)
+    expect letters(since)[1] == 1
+    expect last_letter(since, "bano")[0]
+      == "Canal officer unlinked the farm Bano from your account on Mon 1 Mar, 2:30 pm."
   })
 }
 

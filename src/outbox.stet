@@ -1,4 +1,4 @@
-// The queue of mail about applications.
+// The queues of mail about applications and farms.
 import error
 import json { Json }
 import smtp
@@ -58,7 +58,7 @@ pub fn add_loss(edit tx: Tx, user_id: Str, loss: Loss) { Losses {}.add(edit tx, 
 
 pub fn has_loss_for(tx: Tx, user_id: Str) -> Bool { Losses {}.count_for(tx, user_id) > 0 }
 
-// These two run until the server stops. account_mail.stet logs what's wrong with the settings.
+// These three run until the server stops. account_mail.stet logs what's wrong with the settings.
 pub fn send_notices() {
   (mailer, site_url) = (mail_settings.mailer(), mail_settings.site_url()) catch _ { return }
   Notices {}.run_calls(
@@ -67,6 +67,11 @@ pub fn send_notices() {
     job => send_notice(mailer, site_url, job),
     options: retries,
   )
+}
+
+pub fn send_losses() {
+  mailer = mail_settings.mailer() catch _ { return }
+  Losses {}.run_calls(database, :one_peer, job => send_loss(mailer, job), options: retries)
 }
 
 pub fn send_old_letters() {
@@ -83,27 +88,42 @@ pub fn send_old_letters() {
 const time_to_keep_trying = 2 * time_to_answer
 const retries = jobs.Options { waits: [1s, 5s, 20s, 1m, 5m, 30m], give_up: :not_ever }
 
+fn keep_trying(since: Moment, attempt: fn() fails error.Error) {
+  attempt() catch e {
+    if Clock.now() - since > time_to_keep_trying { fail jobs.give_up(e) }
+    fail e
+  }
+}
+
 fn send_notice(mailer: Mailer, site_url: Href, job: jobs.Job<Notice>) {
   role = database.members().get(job.value.user_id)?.role else return
   letter = letters.for_notice(database.state(), job.value, role, Clock.now()) else return
-  send(mailer, site_url, letter, job.idempotency_key) catch e {
-    if Clock.now() - job.added_at > time_to_keep_trying { fail jobs.give_up(e) }
-    fail e
-  }
+  keep_trying(job.added_at, () => send(mailer, site_url, letter, job.idempotency_key))
+}
+
+// This goes even if their account is disabled or gone, or they've been given the farm back.
+fn send_loss(mailer: Mailer, job: jobs.Job<Loss>) {
+  (subject, text) = ("Canal turns: a farm was taken from your account", letters.for_loss(job.value))
+  keep_trying(job.added_at, () => post(mailer, job.value.email, subject, text, job.idempotency_key))
 }
 
 fn send(mailer: Mailer, site_url: Href, letter: Letter, key: Str) {
   member = database.members().get(letter.user_id) else return
   if member.disabled { return }
 
-  address =
-    smtp.Address.parse_international(member.name) else fail jobs.give_up(error.other("bad address"))
   link: Href = "{site_url}/applications/{letter.number}"
+  subject = "Canal turns, application {letter.number}: {letter.subject}"
+  post(mailer, member.name, subject, "{letter.text}\n\n{link}", key)
+}
+
+fn post(mailer: Mailer, email: Str, subject: Text, text: Str, key: Str) {
+  address =
+    smtp.Address.parse_international(email) else fail jobs.give_up(error.other("bad address"))
   message = smtp.Mail {
     sender: smtp.Mailbox { name: "", address: mailer.sender },
     to: [smtp.Mailbox { name: "", address }],
-    subject: "Canal turns, application {letter.number}: {letter.subject}",
-    text: "{letter.text}\n\n{link}\n",
+    subject,
+    text: "{text}\n",
   }
 
   jobs.require_sent(mail.try_send_smtp(mailer.relay, key, message))

@@ -62,6 +62,14 @@ fn tell_of_rehearing(db: State, edit tx: Tx, number: Int) {
 fn check_heard(db: State, number: Int, found: Application, now: Moment) {
   if found.hearing.schedule != db.schedules.size() { panic("each approval updates the others") }
 
+  holds = hearings.hurt_ids(db, found.hearing).filter_map(id => hearings.held_until(db, id, now))
+  if holds.max() is some(until) {
+    ends = words.instant(db.canal.zone, until)
+    fail calls.invalid(
+      "A farm that this hurts was taken from an account, so it waits until {ends}."
+    )
+  }
+
   awaited = hearings.awaited(db, number, found.hearing, now)
   if awaited.is_empty() { return }
   farms = if awaited.size == 1 { "One farm has" } else { "{awaited.size} farms have" }

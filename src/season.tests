@@ -48,11 +48,6 @@ fn is_hurt(farm_id: Int, before: Farms, after: Farms) -> Bool {
   would_be.0 < was.0 or would_be.1 > was.1
 }
 
-fn has_been_heard(hearing: Hearing, before: Farms, after: Farms) -> Bool {
-  hearing.days_open >= 7
-    or before.all(farm => hearing.answered.has(farm.id) or not is_hurt(farm.id, before, after))
-}
-
 // Day 0 is a Monday afternoon. `calendar` has each list of farms, with the day on which it starts.
 type Season {
   officer: TestClient,
@@ -60,6 +55,12 @@ type Season {
   calendar: List<(Int, Farms)>,
   day: Int = 0,
   hearings: Map<Int, Hearing> = Map(),
+  taken_on: Map<Int, Int> = Map(),  // by farm id
+}
+
+fn Season.has_been_heard(self, hearing: Hearing, farm_id: Int) -> Bool {
+  if @taken_on.get(farm_id) is some(day) and @day < day + 7 { return false }
+  hearing.answered.has(farm_id) or hearing.days_open >= 7
 }
 
 fn Season.ask(edit self, who: Int, change: fn(edit List<farms.Farm>)) {
@@ -90,7 +91,8 @@ fn Season.approve(edit self, applicant: Int) {
   latest = @officer.send(Server.applications.basis()).farms
   this_week = @officer.send(Server.schedule.week(none))
   is_approved = not (approve_now(@officer, hearing.number) fails _)
-  expect is_approved == has_been_heard(hearing, latest, case.after)
+  hurt = latest.filter(farm => is_hurt(farm.id, latest, case.after))
+  expect is_approved == hurt.all(farm => @has_been_heard(hearing, farm.id))
   expect @officer.send(Server.schedule.week(none)) == this_week
   if not is_approved { return }
 
@@ -105,12 +107,15 @@ fn Season.approve(edit self, applicant: Int) {
 fn Season.hand_over(edit self, who: Int) {
   farm_name = ["Amar", "Bano", "Chet"][who]
   user_id = link_named(@officer, farm_name).user_id
-  link(@officer, farm_name, none)
   wait(30s)
   since = checkpoint()
+  link(@officer, farm_name, none)
   link(@officer, farm_name, user_id)
+  @taken_on[who + 1] = @day
 
+  // They're told that it was taken, and asked again about each application that would hurt it.
   var expected: List<Int> = [0, 0, 0]
+  expected[who] = 1
   for _, edit hearing in @hearings {
     hearing.answered.swap_remove(who + 1)
     case = @officer.send(Server.cases.one(hearing.number))
