@@ -1,12 +1,15 @@
 // How long each farm has to answer, and what else an approval waits for.
+import test_tabs
 import server/scenarios { TestClient, checkpoint, wait }
 import ../share/weeks { moment }
 import ./account { signed_in }
 import ./answers { answer }
 import ./applications { apply_for_area }
-import ./links { farmer_of }
+import ./cases { answer_column }
+import ./links { farmer_of, link_named }
 import ./main { play }
 import ./notices { last_letter, letters }
+import ./people
 import ./rulings { approve_now }
 import ./setup { published }
 
@@ -79,5 +82,69 @@ test "a farmer is told who took their farm and when, and nothing of the applicat
       "",
       "You can no longer answer for it. If that's a mistake, speak to a canal officer at once.",
     ]
+  })
+}
+
+test "a farmer who's linked late has seven days, and nobody else's time moves" with scenarios {
+  play(() => {
+    equal_canal(linked: ["Amar", "Bano"])
+    number = amar_applies()
+    answer(signed_in("bano"), number, 2, :agrees)
+    wait_for_noon(9)
+    since = checkpoint()
+    chet = farmer_of(officer(), "Chet", "chet")
+    wait(30s)
+    expect last_letter(since, "chet").has("You can agree or object until Fri 26 Mar, 12:00 pm.")
+    expect approve_now(officer(), number) fails e
+      and e.message == "One farm has yet to answer. Their time ends on Fri 26 Mar, 12:00 pm."
+    expect answer(signed_in("bano"), number, 2, :objects, "I've thought again.") fails e
+      and e.message.starts_with("The time to answer ended on Wed 17 Mar, 12:00 pm.")
+
+    wait_for_noon(10)
+    answer(chet, number, 3, :objects, "My wheat needs it.")
+    approve_now(officer(), number)
+  })
+}
+
+fn set_disabled(farm_name: Str, is_disabled: Bool) {
+  user_id = link_named(officer(), farm_name).user_id else panic("it has no account")
+  officer().send(Server.people.set_disabled(user_id, is_disabled))
+}
+
+test "a disabled farmer's silence never counts, and they have seven days once they're enabled"
+    with scenarios, test_tabs {
+  play(() => {
+    equal_canal()
+    number = amar_applies()
+    wait_for_noon(1)
+    set_disabled("Bano", true)
+    answer(signed_in("chet"), number, 3, :agrees)
+
+    wait_for_noon(20)
+    expect approve_now(officer(), number) fails e and e.kind is :invalid
+    tab = officer().open_tab("/applications/1")
+    expect answer_column(tab) == ["Agrees", "Account disabled", "Agrees"]
+    tab.close()
+    since = checkpoint()
+    set_disabled("Bano", false)
+    expect letters(since) == [0, 1, 0]
+    expect last_letter(since, "bano").has("You can agree or object until Tue 6 Apr, 12:00 pm.")
+
+    if each(true, false) { return expect_refused_until_noon(27, number) }
+    wait_for_noon(27, late: -1m)
+    answer(signed_in("bano"), number, 2, :agrees)
+    approve_now(officer(), number)
+  })
+}
+
+test "an answer that was given before its account was disabled stands" with scenarios {
+  play(() => {
+    equal_canal()
+    number = amar_applies()
+    answer(signed_in("bano"), number, 2, :objects, "My wheat needs it.")
+    wait_for_noon(1)
+    set_disabled("Bano", true)
+    answer(signed_in("chet"), number, 3, :agrees)
+    approve_now(officer(), number)
   })
 }
