@@ -53,7 +53,45 @@ pub fn answers_are_the_farmers_own(before: State, after: State, tx: Tx) -> Bool 
 
     // An answer is only set aside when its farm changes hands.
     answer = new_row else return after.links.get(farm_id)?.user_id != farmer
-    farmer == tx.user_id and answer.user_id == tx.user_id and tx.now < application.hearing.answer_by
+    farmer == tx.user_id
+      and answer.user_id == tx.user_id
+      and not has_had_seven_days(after, application.hearing, farm_id, tx)
+  })
+}
+
+fn has_had_seven_days(state: State, hearing: Hearing, farm_id: Int, tx: Tx) -> Bool {
+  if state.restarted_at.get(farm_id) is some(at) and tx.now < at + 168h { return false }
+  tx.now >= hearing.answer_by
+}
+
+fn is_shut_out(state: State, farm_id: Int) -> Bool {
+  state.links.get(farm_id) is some(link) and state.disabled.has(link.user_id)
+}
+
+pub fn time_restarts_when_due(before: State, after: State, tx: Tx) -> Bool {
+  after.links.all_changes(before.links, (farm_id, _, _) => has_restarted(after, farm_id, tx))
+    and after.disabled.all_changes(before.disabled, (user_id, _, still_disabled) => {
+      still_disabled is not none
+        or after.farm_ids_of(user_id).all(farm_id => has_restarted(after, farm_id, tx))
+    })
+}
+
+fn has_restarted(state: State, farm_id: Int, tx: Tx) -> Bool {
+  state.restarted_at.get(farm_id) is some(at) and at >= tx.now
+}
+
+pub fn time_moves_only_when_due(before: State, after: State, tx: Tx) -> Bool {
+  after.restarted_at.all_changes(before.restarted_at, (farm_id, earlier, latest) => {
+    is_due = after.farmer_of(farm_id) != before.farmer_of(farm_id)
+      or (is_shut_out(before, farm_id) and not is_shut_out(after, farm_id))
+    is_due and latest == max(earlier else tx.now, tx.now)
+  })
+}
+
+// A rule isn't told which accounts have changed, so this looks at every farmer's.
+pub fn disabled_farmers_are_listed(after: State, tx: Tx) -> Bool {
+  after.links.all().values().all(link => {
+    after.disabled.has(link.user_id) == (tx.members.get(link.user_id)?.disabled == true)
   })
 }
 
@@ -124,9 +162,10 @@ pub fn approvals_were_heard(before: State, after: State, tx: Tx) -> Bool {
     // The farmers have to have been asked about the schedule that's being replaced.
     if hearing.schedule != before.schedules.size() { return false }
     replaced = before.schedules.get(hearing.schedule) else return false
-    hurt = harm.hurt_farms(replaced.farms, hearing.farms)
-    tx.now >= hearing.answer_by
-      or hurt.all(id => before.answers.has((number, hearing.schedule, id)))
+    harm.hurt_farms(replaced.farms, hearing.farms).all(id => {
+      before.answers.has((number, hearing.schedule, id))
+        or (has_had_seven_days(after, hearing, id, tx) and not is_shut_out(after, id))
+    })
   })
 }
 

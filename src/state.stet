@@ -31,6 +31,13 @@ pub type State {
   // By farm id: when it was last taken from an account.
   pub taken_at: store.Table<Int, Moment> = store.Table(),
 
+  // By farm id: when it was last linked or unlinked, or its account was enabled again. Its time to
+  // answer runs from then, in any hearing that began earlier.
+  pub restarted_at: store.Table<Int, Moment> = store.Table(),
+
+  // The ids of the accounts that are disabled, since a query that takes the State can't read those.
+  pub disabled: store.Table<Text, ()> = store.Table(),
+
   // These are numbered from 1.
   pub applications: store.Table<Int, Application, store.InMemory, ApplicationIndexes> =
     store.Table(),
@@ -159,6 +166,8 @@ pub State is saved_state.Stored {
       links,
       former_farmers: _,
       taken_at: _,
+      restarted_at: _,
+      disabled: _,
       applications: _,
       answers: _,
       history,
@@ -201,6 +210,18 @@ pub State is saved_state.Stored {
     )
     proved require kept_takings
 
+    kept_restarts = tx.keeps_rule(
+      "a farm's time to answer starts again when it's linked, unlinked or enabled",
+      rules.time_restarts_when_due(before, after, tx),
+    )
+    proved require kept_restarts
+
+    kept_times = tx.keeps_rule(
+      "a farm's time to answer is never shortened, and nothing else moves it",
+      rules.time_moves_only_when_due(before, after, tx),
+    )
+    proved require kept_times
+
     kept_farmers = tx.keeps_rule(
       "a farm is linked only to an account that exists, and isn't an officer's",
       rules.only_farmers_are_linked(before, after, tx),
@@ -232,7 +253,7 @@ pub State is saved_state.Stored {
     proved require kept_closing
 
     kept_hearing = tx.keeps_rule(
-      "nothing is approved until everyone it hurts has answered, or their time has passed",
+      "nothing is approved until everyone it hurts has answered, or had their own seven days",
       rules.approvals_were_heard(before, after, tx),
     )
     proved require kept_hearing
@@ -297,6 +318,11 @@ pub State is saved_state.Stored {
     )
 
     tx.guard_rule("whoever loses a farm is mailed", rules.losers_are_mailed(before, after, tx))
+
+    tx.guard_rule(
+      "a farmer is listed as disabled just when their account is",
+      rules.disabled_farmers_are_listed(after, tx),
+    )
 
     roles_by_admin = tx.members.new_roles()
       .all(it => it.role < Role.officer.rank() or tx.role >= Role.admin.rank())

@@ -99,11 +99,13 @@ fn add_account(edit tx: saved_state.Tx, role: Role) -> Text {
 fn State.unlink(edit self, farm_id: Int) {
   @former_farmers.put(@farmer_of(farm_id) else return, @applications.size())
   @taken_at.put(farm_id, filed)
+  @restarted_at.put(farm_id, filed)
   @links.remove(farm_id)
 }
 
 fn State.link(edit self, farm_id: Int, user_id: Text) {
   @unlink(farm_id)
+  @restarted_at.put(farm_id, filed)
   @links.put(farm_id, Link { user_id })
 }
 
@@ -165,7 +167,11 @@ test "whoever gives up a farm is remembered" {
 }
 
 test "it's remembered when a farm was taken from an account, and a first link takes nothing" {
-  expect not is_allowed("officer", at: each(filed - 1s, filed + 1s), db => db.unlink(2))
+  expect not is_allowed("officer", db => {
+    db.unlink(2)
+    db.taken_at.put(2, each(filed - 1s, filed + 1s))
+  })
+
   expect not is_allowed_with_account("officer", (db, id) => {
     db.link(2, id)
     db.taken_at.remove(2)
@@ -398,6 +404,84 @@ test "nothing is approved within seven days of a hurt farm's being taken, whatev
   state.taken_at.put(2, filed)
   expect not is_allowed("officer", at: deadline - 1s, before: state, db => db.approve())
   expect is_allowed("officer", at: deadline, before: state, db => db.approve())
+}
+
+test "a farm whose time has started again can answer, and is waited for, for seven days from then" {
+  var state = canal_with_applications()
+  state.restarted_at.put(1, filed + 48h)
+  expect is_allowed("officer", at: deadline, before: state, db => db.approve())
+  expect not is_allowed("bo", at: deadline, before: state, db => db.agree("bo"))
+
+  // An earlier start takes nothing from the hearing's own seven days.
+  started = each(filed - 24h, filed + 24h)
+  state.restarted_at.put(2, started)
+  end = max(deadline, started + 168h)
+  for at in [end - 1s, end] {
+    expect is_allowed("bo", at: at, before: state, db => db.agree("bo")) == (at < end)
+    expect is_allowed("officer", at: at, before: state, db => db.approve(at)) == (at == end)
+  }
+}
+
+test "a farm's time starts again when it's linked or unlinked, and is never shortened" {
+  expect not is_allowed("officer", db => {
+    db.unlink(2)
+    db.restarted_at.remove(2)
+  })
+
+  expect not is_allowed("officer", db => {
+    db.unlink(2)
+    db.restarted_at.put(each(1, 2), filed + 1s)
+  })
+
+  expect not is_allowed("officer", db => db.restarted_at.put(2, filed))
+
+  var state = canal_with_applications()
+  state.links.remove(2)
+  expect not is_allowed_with_account("officer", before: state, (db, id) => {
+    db.links.put(2, Link { user_id: id })
+  })
+
+  // Since then, the server's clock has been put back.
+  state.restarted_at.put(2, filed + 1h)
+  expect not is_allowed("officer", before: state, db => db.restarted_at.remove(2))
+  expect not is_allowed_with_account("officer", before: state, (db, id) => db.link(2, id))
+}
+
+// Whether an officer may make this edit at the deadline, when farm 2's account has been disabled.
+fn is_allowed_after_disabling(
+  is_enabled_again: Bool = false,
+  has_answered: Bool = false,
+  make_edit: fn(edit State, Text),
+) -> Bool {
+  var before = canal_with_applications(), tx = tx_of("officer", deadline)
+  user_id = add_account(edit tx, :farmer)
+  if not is_enabled_again {
+    members.disable(edit tx, user_id, members.allowed_by_app(), database)
+  }
+
+  before.links.put(2, Link { user_id })
+  before.disabled.put(user_id, ())
+  if has_answered { before.agree(user_id) }
+
+  var after = copy before
+  make_edit(edit after, user_id)
+  keeps_rules(before, after, tx)
+}
+
+test "the silence of a disabled farmer doesn't count, though their answer does" {
+  expect not is_allowed_after_disabling((db, _) => db.approve())
+  expect is_allowed_after_disabling(has_answered: true, (db, _) => db.approve())
+}
+
+test "a farmer is listed as disabled just when their account is, and then has their time again" {
+  (is_enabled, is_unlisted, is_restarted) =
+    (each(true, false), each(true, false), each(true, false))
+  is_kept = is_allowed_after_disabling(is_enabled_again: is_enabled, (db, user_id) => {
+    if is_unlisted { db.disabled.remove(user_id) }
+    if is_restarted { db.restarted_at.put(2, deadline) }
+  })
+
+  expect is_kept == (is_enabled == is_unlisted and is_unlisted == is_restarted)
 }
 
 test "only an officer with no farm rules, and only the applicant withdraws" {
