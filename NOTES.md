@@ -3,7 +3,6 @@
 ## Open questions
 The brief is silent on these. Each has an answer for now, which the owner may want to change.
 
-- **Does the time to answer run while a farmer can't answer?** Yes, as when their account is disabled, they're linked late, or the server or the mail is down. So an officer can disable a farmer for seven days and approve on their silence, while the application shows them as "Waiting". The alternative is to give each farm seven days from when it was reached.
 - **May an officer who has a farm manage their neighbors?** Yes, though they can't rule. Even on their own application, they can read the objections, disable an objector, or unlink and relink a farm, which sets its objection aside. After the deadline it can't be given again, and is left only in the history. The alternative is that they have only a farmer's powers until they give the farm up.
 - **When a farm is removed or moved, what happens to its travel minutes?** No other farm's figure changes, so the applicant has to correct the next farm's. If they don't, its turn starts before the water can get there. The alternative is to add a removed farm's minutes to the next.
 - **When does a week start, and what is night?** A week starts on Monday at 6 am, and night is from 6 pm to 6 am. Only a farm's own turn counts as its night hours, and not the water's travel to it.
@@ -36,11 +35,13 @@ The brief is silent on these. Each has an answer for now, which the owner may wa
 
 ### Being heard
 - A change hurts a farm if it would have fewer minutes, more night minutes, or no turn at all. One minute is enough.
-- No change is approved until every farm that it hurts has answered, or the time to answer has passed.
+- No change is approved until every farm that it hurts has answered, or has had its own seven days.
+- A farm's seven days run from the latest of these, even if its time had run out: the hearing's start, its last being linked or unlinked, and its account's last being enabled again. No other farm's time moves. Links from before this rule move no deadline, and an outage adds no time.
+- A farm's time doesn't count as passed while its account is disabled, however long that is. An answer that was given earlier stands.
 - No change is approved within seven days of a farm that it hurts being taken from an account, whatever is answered for it and whenever it was applied for. That goes for correcting a mistaken link, and for deleting an invitation. A farm's first link starts no such wait.
 - Whoever has a farm taken from their account is mailed its name, the officer's and the time, and nothing else of the canal. That letter goes even if their account is disabled or deleted, or they've been given the farm back.
-- Only a farm's own farmer can answer for it, and only while there is time.
-- The time to answer is never shortened, and what is applied for can't be altered under those who are answering.
+- Only a farm's own farmer can answer for it, and only within that farm's time.
+- A farm's time to answer is never shortened, and what is applied for can't be altered under those who are answering.
 - An answer counts only for the old and new turns that it was given on.
 - Only an officer rules, and a closed application stays closed.
 - Nothing is ever erased from an application's history.
@@ -53,13 +54,13 @@ The brief is silent on these. Each has an answer for now, which the owner may wa
 - An application can change areas, travel minutes and the order, and can add or remove farms. It can't rename a farm: to pass one to someone else, remove it and add theirs, so that the old farmer is heard.
 - A half-entered application is kept on the device. If another change is approved before it's opened again, its text is only quoted, to be entered afresh.
 - A farmer has one open application at a time, and can make three in 24 hours. By applying, they agree for any farm of theirs that it hurts.
-- A farmer can change their answer until the time is up or the officer rules, but can give only ten answers for a farm in one hearing. An objection needs a reason.
+- A farmer can change their answer until their farm's time is up or the officer rules, but can give only ten answers for a farm in one hearing. An objection needs a reason.
 - The officer can refuse an application at any time. Every ruling needs reasons, which all the farmers can read.
 - When one application is approved, each other open one is worked out again on top of it, and is heard afresh for seven days. If the two changed the same thing, or don't fit together, the other one is closed as overtaken.
-- If the officer gives a farm to a different account, that farm's answers on open applications are set aside. Its time to answer isn't extended.
+- If the officer unlinks a farm, or gives it to a different account, its answers on open applications are set aside.
 - A farmer whose farm is removed keeps their access until the officer unlinks them.
 - Farmers are mailed when a change would hurt them, and when it's refused, withdrawn or overtaken. Everyone is mailed their new turn when one is approved.
-- A farmer who is linked to a hurt farm while the application is open, or whose disabled account is enabled again, is mailed then, unless the farm has an answer. If its time is already up, the mail says so.
+- A farmer who is linked to a hurt farm while the application is open, or whose disabled account is enabled again, is mailed then, unless the farm has an answer. A letter gives the farm's own deadline, or says that it has passed.
 - A letter that can't be sent, even to a full mailbox, is tried again for two weeks. The time to answer runs meanwhile.
 - A letter about an application that's held up isn't sent to someone who has lost the farm, or their access, meanwhile. Nor does it ask for an answer that has been given, or about a hearing that's over.
 - A canal has up to 200 farms, each with a different name, and of 0.01 to 10,000 acres.

@@ -29,8 +29,9 @@ export mutation give(
     fail calls.forbidden("You can only answer for your own farm.")
   }
 
-  if tx.now >= hearing.answer_by {
-    ended = words.instant(db.canal.zone, hearing.answer_by)
+  answer_by = hearings.answer_by(db, hearing, farm_id)
+  if tx.now >= answer_by {
+    ended = words.instant(db.canal.zone, answer_by)
     fail calls.invalid("The time to answer ended on {ended}. Speak to the canal officer.")
   }
 

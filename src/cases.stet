@@ -10,7 +10,14 @@ import ./rulings { Docket }
 import ./state { State }
 
 // A farm that the change would hurt.
-pub data Asked { key farm_id: Int, stance: Stance?, has_account: Bool, is_mine: Bool }
+pub data Asked {
+  key farm_id: Int,
+  stance: Stance?,
+  has_account: Bool,
+  is_mine: Bool,
+  has_time: Bool,
+  is_shut_out: Bool,  // It has yet to answer, and its account is disabled.
+}
 
 pub data HistoryLine { key position: Int, at: Moment, who: Text, event: Event, remark: Text? }
 
@@ -25,7 +32,6 @@ pub data Case {
   after: Farms,
   answer_by: Moment,
   is_time_up: Bool,
-  takes_answers: Bool,
   asked: List<Asked>,
   history: List<HistoryLine>,
   may_withdraw: Bool,
@@ -46,8 +52,7 @@ export query one(user: User, db: State, now: Now, number: Int) -> Case {
     after: found.hearing.farms,
     answer_by: found.hearing.answer_by,
     is_time_up: now >= found.hearing.answer_by,
-    takes_answers: found.status is :open and now < found.hearing.answer_by,
-    asked: asked(db, user, number, found),
+    asked: asked(db, user, number, found, now),
     history: history(db, user, number),
     may_withdraw: access.may_withdraw(user, found),
     first_week: first_week(db, found),
@@ -64,12 +69,18 @@ fn first_week(db: State, found: Application) -> Int? {
   db.schedules.get(found.hearing.schedule + 1)?.first_week
 }
 
-pub fn asked(db: State, user: User, number: Int, found: Application) -> List<Asked> {
-  hearings.hurt_farms(db, found.hearing).map(farm => Asked {
-    farm_id: farm.id,
-    stance: hearings.stance_of(db, number, found.hearing, farm.id),
-    has_account: db.links.has(farm.id),
-    is_mine: access.answers_for(db, user, farm.id),
+fn asked(db: State, user: User, number: Int, found: Application, now: Moment) -> List<Asked> {
+  (hearing, is_open) = (found.hearing, found.status is :open)
+  hearings.hurt_ids(db, hearing).map(farm_id => {
+    stance = hearings.stance_of(db, number, hearing, farm_id)
+    Asked {
+      farm_id,
+      stance,
+      has_account: db.links.has(farm_id),
+      is_mine: access.answers_for(db, user, farm_id),
+      has_time: is_open and not hearings.is_time_up(db, hearing, farm_id, now),
+      is_shut_out: is_open and stance is none and hearings.is_disabled(db, farm_id),
+    }
   })
 }
 

@@ -2,7 +2,7 @@
 import server/backend { Tx }
 import ../share/farms { Farm }
 import ../share/harm { Effect }
-import ./rows { Answer, Hearing, Stance, hold_after_taking }
+import ./rows { Answer, Hearing, Stance, hold_after_taking, time_to_answer }
 import ./state { State }
 
 pub fn hurt_ids(db: State, hearing: Hearing) -> List<Int> {
@@ -68,10 +68,31 @@ pub spec fn has_no_open_answers(db: State, farm_id: Int) -> Bool {
   }
 }
 
-// Gives the ids of the farms that an approval still has to wait for.
+// Gives a farm seven days from now, in every open hearing. A clock that's been put back takes none
+// of its time away.
+pub fn restart_time(edit db: State, farm_id: Int, now: Moment) {
+  db.restarted_at.put(farm_id, max(db.restarted_at.get(farm_id) else now, now))
+}
+
+// Gives a farm's own deadline.
+pub fn answer_by(db: State, hearing: Hearing, farm_id: Int) -> Moment {
+  restarted = db.restarted_at.get(farm_id) else return hearing.answer_by
+  max(hearing.answer_by, restarted + time_to_answer)
+}
+
+pub fn is_disabled(db: State, farm_id: Int) -> Bool {
+  db.farmer_of(farm_id) is some(user_id) and db.disabled.has(user_id)
+}
+
+pub fn is_time_up(db: State, hearing: Hearing, farm_id: Int, now: Moment) -> Bool {
+  now >= answer_by(db, hearing, farm_id) and not is_disabled(db, farm_id)
+}
+
+// Gives the ids of the farms whose answers an approval still has to wait for.
 pub fn awaited(db: State, number: Int, hearing: Hearing, now: Moment) -> List<Int> {
-  hurt_ids(db, hearing)
-    .filter(id => now < hearing.answer_by and not db.answers.has((number, hearing.schedule, id)))
+  hurt_ids(db, hearing).filter(id => {
+    not db.answers.has((number, hearing.schedule, id)) and not is_time_up(db, hearing, id, now)
+  })
 }
 
 // If a farm has lately been taken from an account, gives when a change that hurts it can next be

@@ -72,8 +72,9 @@ pub fn for_loss(loss: Loss) -> Text {
 fn asking(db: State, hearing: Hearing, farm_id: Int, now: Moment) -> (Text, Text) {
   effect = effect_on(db, hearing, farm_id)
   harm_done = words.how_hurt(effect) else panic("only a farm that's hurt is asked")
-  deadline = words.instant(db.canal.zone, hearing.answer_by)
-  (subject, what_to_do) = if now < hearing.answer_by {
+  answer_by = hearings.answer_by(db, hearing, farm_id)
+  deadline = words.instant(db.canal.zone, answer_by)
+  (subject, what_to_do) = if now < answer_by {
     ("your answer is needed", "You can agree or object until {deadline}.")
   } else {
     (

@@ -97,21 +97,29 @@ pub fn tell_all_taken(db: State, edit tx: Tx, user_id: Str) {
 
 // For an account that's being deleted.
 pub fn unlink_all(edit db: State, tx: Tx, user_id: Str) {
-  spec (original, taken_at) = (db.links, db.taken_at)
+  spec (original, taken_at, restarted_at) = (db.links, db.taken_at, db.restarted_at)
   for link in linkable(db, tx.now) {
     invariant every id: Int {
       db.links.row(id) == original.row(id) or hearings.has_no_open_answers(db, id)
     }
 
+    // Each farm is as it was, or has been unlinked once.
     invariant every id: Int {
-      db.links.row(id) is none or db.taken_at.row(id) == taken_at.row(id)
+      if db.links.row(id) == original.row(id) {
+        db.taken_at.row(id) == taken_at.row(id) and db.restarted_at.row(id) == restarted_at.row(id)
+      } else {
+        db.links.row(id) is none
+          and db.taken_at.row(id) == max(taken_at.row(id) else tx.now, tx.now)
+          and db.restarted_at.row(id) == max(restarted_at.row(id) else tx.now, tx.now)
+      }
     }
 
-    if link.user_id == user_id { unlink(edit db, tx, link) }
+    if db.farmer_of(link.farm_id) == user_id { unlink(edit db, tx, link) }
   }
 }
 
-// The wrong person may have been answering for the farm, so its answers go too.
+// The wrong person may have been answering for the farm, so its answers go too, and its time to
+// answer starts again. Linking a farm begins with this.
 fn unlink(edit db: State, tx: Tx, link: FarmLink) {
   access.check_may_unlink(db, tx.user_id, link.farm_id)
   if db.farmer_of(link.farm_id) is some(farmer) {
@@ -120,5 +128,6 @@ fn unlink(edit db: State, tx: Tx, link: FarmLink) {
   }
 
   db.links.remove(link.farm_id)
+  hearings.restart_time(edit db, link.farm_id, tx.now)
   hearings.set_answers_aside(edit db, tx, link.farm_id, link.farm_name)
 }

@@ -82,7 +82,7 @@ test "a farmer who's linked to a hurt farm while it's being heard is asked" with
       "Old turn: Mon 6:20 am to Thu 5:40 pm (83 h 20 min, 36 h at night)",
       "New turn: Mon 6:20 am to Thu 1:00 am (66 h 40 min, 31 h at night)",
       "",
-      "You can agree or object until Mon 8 Mar, 2:30 pm.",
+      "You can agree or object until Tue 9 Mar, 2:30 pm.",
       "",
       "https://app.example/applications/2",
     ]
@@ -102,16 +102,22 @@ test "a farm's new farmer is asked even though the last one had answered" with s
   })
 }
 
-test "a farmer who's linked too late to answer is still told" with scenarios {
+test "a letter that's held up gives its farm's own deadline, or says that it has passed"
+    with scenarios {
   play(() => {
     Village { officer, chet, .. } = village()
     amar_id = unlink(officer, "Amar")
+    wait(1s)
+    set_peer("smtp", :down)
     _ = apply_for_area(chet, 2, 9)
     wait(168h)
-    since = checkpoint()
     link(officer, "Amar", amar_id)
-    expect letters(since) == [1, 0, 0]
-    expect last_letter(since, "amar")[7]
+    since = checkpoint()
+    set_peer("smtp", :ok)
+    wait(1h)
+    expect letters(since) == [1, 1, 0]
+    expect last_letter(since, "amar")[7] == "You can agree or object until Mon 15 Mar, 2:30 pm."
+    expect last_letter(since, "bano")[7]
       == "The time to answer ended on Mon 8 Mar, 2:30 pm. Speak to the canal officer."
   })
 }

@@ -7,9 +7,11 @@
 import server/backend { After, Staff, Tx }
 import server/members
 import server/password_reset
+import server/rules
 import ./account
 import ./account { UserName }
 import ./account_mail
+import ./hearings
 import ./links
 import ./notices
 import ./roles
@@ -26,6 +28,21 @@ pub fn add_first_admin() {
     Role.admin.rank(),
     (draft, admin) => { draft.state.names.insert(admin.id, "Canal officer") },
   )
+}
+
+// Earlier releases kept no list of disabled accounts. The rules refuse every change until it's
+// right, so this comes first at a start.
+pub fn list_disabled_accounts() {
+  database.change(rules.no_caller(), (db, tx) => add_disabled(edit db, tx))
+}
+
+pub fn add_disabled(edit db: State, tx: Tx) {
+  spec listed = db.disabled
+  for member in tx.members.list().items {
+    invariant every id: Text { listed.row(id) is none or db.disabled.row(id) is not none }
+
+    if member.disabled and not db.disabled.has(member.id) { db.disabled.put(member.id, ()) }
+  }
 }
 
 pub data Person {
@@ -93,11 +110,24 @@ export mutation set_disabled(
 ) {
   if is_disabled {
     members.disable(edit tx, id, members.as_staff(staff), database)
+    db.disabled.put(id, ())
   } else {
-    missed_mail = tx.members.get(id)?.disabled == true
     members.enable(edit tx, id, members.as_staff(staff), database)
-    if missed_mail {
-      for farm_id in db.farm_ids_of(id) { notices.catch_up(db, edit tx, farm_id) }
-    }
+    if db.disabled.has(id) { welcome_back(edit db, edit tx, id) }
   }
+}
+
+// They couldn't answer, and weren't mailed.
+fn welcome_back(edit db: State, edit tx: Tx, id: Str) {
+  db.disabled.remove(id)
+  farm_ids = db.farm_ids_of(id)
+  for done, farm_id in farm_ids {
+    invariant every i in 0..done {
+      db.restarted_at.row(farm_ids[i]) is some(at) and at >= tx.now
+    }
+
+    hearings.restart_time(edit db, farm_id, tx.now)
+  }
+
+  for farm_id in farm_ids { notices.catch_up(db, edit tx, farm_id) }
 }

@@ -6,9 +6,8 @@ import ../share/changes
 import ../share/weeks
 import ./access
 import ./account
-import ./cases { Asked }
 import ./hearings
-import ./rows { Application, Status }
+import ./rows { Application, Stance, Status }
 import ./state { State }
 
 pub type Stage = awaiting_answers(minutes_left: Int) | awaiting_ruling
@@ -17,7 +16,7 @@ pub data OpenCase {
   key number: Int,
   applicant: Text,
   headline: Text,
-  asked: List<Asked>,
+  asked: List<Stance?>,  // for each farm that it would hurt
   stage: Stage,
   needs_me: Bool,
 }
@@ -39,7 +38,8 @@ export query open(user: User, db: State, now: Now) -> List<OpenCase> {
       number,
       applicant: account.name_of(db, found.applicant_id),
       headline: headline(db, found),
-      asked: cases.asked(db, user, number, found),
+      asked: hearings.hurt_ids(db, found.hearing)
+        .map(id => hearings.stance_of(db, number, found.hearing, id)),
       stage: if awaited.is_empty() {
         :awaiting_ruling
       } else {

@@ -35,7 +35,8 @@ pub type Reason = Text
 
 pub type Status = open | approved | refused | withdrawn | overtaken
 
-// What's put to the farmers: that `farms` should replace the schedule with this number.
+// What's put to the farmers: that `farms` should replace the schedule with this number. A farm's
+// own deadline may be later than `answer_by`.
 pub data Hearing { schedule: Int, farms: Farms, answer_by: Moment }
 
 pub data Application {

@@ -55,13 +55,13 @@ pub fn answers_are_the_farmers_own(before: State, after: State, tx: Tx) -> Bool 
     answer = new_row else return after.links.get(farm_id)?.user_id != farmer
     farmer == tx.user_id
       and answer.user_id == tx.user_id
-      and not has_had_seven_days(after, application.hearing, farm_id, tx)
+      and not has_had_seven_days(before, application.hearing, farm_id, tx.now)
   })
 }
 
-fn has_had_seven_days(state: State, hearing: Hearing, farm_id: Int, tx: Tx) -> Bool {
-  if state.restarted_at.get(farm_id) is some(at) and tx.now < at + 168h { return false }
-  tx.now >= hearing.answer_by
+fn has_had_seven_days(state: State, hearing: Hearing, farm_id: Int, now: Moment) -> Bool {
+  if state.restarted_at.get(farm_id) is some(at) and now < at + 168h { return false }
+  now >= hearing.answer_by
 }
 
 fn is_shut_out(state: State, farm_id: Int) -> Bool {
@@ -69,15 +69,15 @@ fn is_shut_out(state: State, farm_id: Int) -> Bool {
 }
 
 pub fn time_restarts_when_due(before: State, after: State, tx: Tx) -> Bool {
-  after.links.all_changes(before.links, (farm_id, _, _) => has_restarted(after, farm_id, tx))
+  after.links.all_changes(before.links, (farm_id, _, _) => has_restarted(after, farm_id, tx.now))
     and after.disabled.all_changes(before.disabled, (user_id, _, still_disabled) => {
       still_disabled is not none
-        or after.farm_ids_of(user_id).all(farm_id => has_restarted(after, farm_id, tx))
+        or after.farm_ids_of(user_id).all(farm_id => has_restarted(after, farm_id, tx.now))
     })
 }
 
-fn has_restarted(state: State, farm_id: Int, tx: Tx) -> Bool {
-  state.restarted_at.get(farm_id) is some(at) and at >= tx.now
+fn has_restarted(state: State, farm_id: Int, now: Moment) -> Bool {
+  state.restarted_at.get(farm_id) is some(at) and at >= now
 }
 
 pub fn time_moves_only_when_due(before: State, after: State, tx: Tx) -> Bool {
@@ -164,7 +164,7 @@ pub fn approvals_were_heard(before: State, after: State, tx: Tx) -> Bool {
     replaced = before.schedules.get(hearing.schedule) else return false
     harm.hurt_farms(replaced.farms, hearing.farms).all(id => {
       before.answers.has((number, hearing.schedule, id))
-        or (has_had_seven_days(after, hearing, id, tx) and not is_shut_out(after, id))
+        or (has_had_seven_days(after, hearing, id, tx.now) and not is_shut_out(after, id))
     })
   })
 }

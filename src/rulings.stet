@@ -73,7 +73,13 @@ fn check_heard(db: State, number: Int, found: Application, now: Moment) {
   awaited = hearings.awaited(db, number, found.hearing, now)
   if awaited.is_empty() { return }
   farms = if awaited.size == 1 { "One farm has" } else { "{awaited.size} farms have" }
-  ends = words.instant(db.canal.zone, found.hearing.answer_by)
+  if awaited.any(id => hearings.is_disabled(db, id)) {
+    fail calls.invalid("{farms} yet to answer, and no time runs out while an account is disabled.")
+  }
+
+  latest =
+    awaited.map(id => hearings.answer_by(db, found.hearing, id)).max() else panic("one is awaited")
+  ends = words.instant(db.canal.zone, latest)
   fail calls.invalid("{farms} yet to answer. Their time ends on {ends}.")
 }
 

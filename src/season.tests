@@ -9,9 +9,12 @@ import ./applications { apply_for, village }
 import ./links { link, link_named }
 import ./main { play }
 import ./notices { letters }
+import ./people
 import ./rulings { approve_now }
 import ./schedule
 import ./cases
+
+const farm_names: [Str; 3] = ["Amar", "Bano", "Chet"]
 
 type Who = Int where 0 <= it < 3
 type Figure = Int where 1 <= it <= 12
@@ -25,6 +28,7 @@ type Step =
   | answer_on(applicant: Who, farmer: Who)
   | approve(Who)
   | hand_over(Who)
+  | switch_account(Who)
   | pass(Days)
 
 // What the model remembers of a farmer's latest application.
@@ -55,15 +59,29 @@ type Season {
   calendar: List<(Int, Farms)>,
   day: Int = 0,
   hearings: Map<Int, Hearing> = Map(),
-  taken_on: Map<Int, Int> = Map(),  // by farm id
+
+  // These go by farm id.
+  taken_on: Map<Int, Int> = Map(),
+  enabled_on: Map<Int, Int> = Map(),
+  disabled: Set<Int> = Set(),
+}
+
+fn Season.is_recent(self, day: Int?) -> Bool { day is some(then) and @day < then + 7 }
+
+fn Season.has_time(self, hearing: Hearing, farm_id: Int) -> Bool {
+  hearing.days_open < 7
+    or @is_recent(@taken_on.get(farm_id))
+    or @is_recent(@enabled_on.get(farm_id))
+    or @disabled.has(farm_id)
 }
 
 fn Season.has_been_heard(self, hearing: Hearing, farm_id: Int) -> Bool {
-  if @taken_on.get(farm_id) is some(day) and @day < day + 7 { return false }
-  hearing.answered.has(farm_id) or hearing.days_open >= 7
+  if @is_recent(@taken_on.get(farm_id)) { return false }
+  hearing.answered.has(farm_id) or not @has_time(hearing, farm_id)
 }
 
 fn Season.ask(edit self, who: Int, change: fn(edit List<farms.Farm>)) {
+  if @disabled.has(who + 1) { return }
   number = apply_for(@farmers[who], change) catch e {
     expect e.kind is :invalid
     return
@@ -73,14 +91,20 @@ fn Season.ask(edit self, who: Int, change: fn(edit List<farms.Farm>)) {
 }
 
 fn Season.answer_on(edit self, applicant: Int, farmer: Int) {
-  if edit @hearings.get(applicant) is some(hearing) {
-    answer(@farmers[farmer], hearing.number, farmer + 1, :objects, "No.") catch e {
-      expect e.kind is :invalid
-      return
-    }
-
-    hearing.answered.add(farmer + 1)
+  var hearing = copy (@hearings.get(applicant) else return)
+  farm_id = farmer + 1
+  if @disabled.has(farm_id) { return }
+  case = @officer.send(Server.cases.one(hearing.number))
+  is_asked = case.status is :open and is_hurt(farm_id, case.before, case.after)
+  may_answer = is_asked and @has_time(hearing, farm_id)
+  answer(@farmers[farmer], hearing.number, farm_id, :objects, "No.") catch e {
+    expect e.kind is :invalid and (not may_answer or e.message.contains("10 times"))
+    return
   }
+
+  expect may_answer
+  hearing.answered.add(farm_id)
+  @hearings[applicant] = hearing
 }
 
 fn Season.approve(edit self, applicant: Int) {
@@ -105,7 +129,7 @@ fn Season.approve(edit self, applicant: Int) {
 
 // Takes a farm from its farmer and gives it back, which makes them a newcomer to it.
 fn Season.hand_over(edit self, who: Int) {
-  farm_name = ["Amar", "Bano", "Chet"][who]
+  farm_name = farm_names[who]
   user_id = link_named(@officer, farm_name).user_id
   wait(30s)
   since = checkpoint()
@@ -119,10 +143,29 @@ fn Season.hand_over(edit self, who: Int) {
   for _, edit hearing in @hearings {
     hearing.answered.swap_remove(who + 1)
     case = @officer.send(Server.cases.one(hearing.number))
-    if case.status is :open and is_hurt(who + 1, case.before, case.after) { expected[who] += 1 }
+    is_asked = case.status is :open and is_hurt(who + 1, case.before, case.after)
+    if is_asked and not @disabled.has(who + 1) { expected[who] += 1 }
   }
 
   expect letters(since) == expected
+}
+
+// Disables a farmer's account, or enables it again.
+fn Season.switch_account(edit self, who: Int) {
+  user_id = link_named(@officer, farm_names[who]).user_id else panic("every farm has a farmer")
+  was_disabled = @disabled.has(who + 1)
+  @officer.send(Server.people.set_disabled(user_id, not was_disabled))
+  if not was_disabled { return @disabled.add(who + 1) }
+  @disabled.swap_remove(who + 1)
+  @enabled_on[who + 1] = @day
+  @sign_in()
+}
+
+fn Season.sign_in(edit self) {
+  @officer = signed_in("admin")
+  for who, name in farm_names {
+    if not @disabled.has(who + 1) { @farmers[who] = signed_in(name.lower_ascii()) }
+  }
 }
 
 fn Season.take_step(edit self, step: Step) {
@@ -133,6 +176,7 @@ fn Season.take_step(edit self, step: Step) {
     :answer_on(applicant, farmer) => @answer_on(applicant, farmer)
     :approve(applicant) => @approve(applicant)
     :hand_over(who) => @hand_over(who)
+    :switch_account(who) => @switch_account(who)
     :pass(days) => @pass(days)
   }
 }
@@ -141,8 +185,7 @@ fn Season.take_step(edit self, step: Step) {
 fn Season.pass(edit self, days: Int) {
   wait(24h * days, jumps: 1)
   for _, edit hearing in @hearings { hearing.days_open += days }
-  @officer = signed_in("admin")
-  @farmers = ["amar", "bano", "chet"].map(name => signed_in(name))
+  @sign_in()
 
   @day += days
   in_force = @calendar.last_where(it => it.0 <= @day)?.1

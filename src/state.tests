@@ -3,6 +3,7 @@
 import ../share/farms { Farm, FarmName, farms_with }
 import ../share/weeks { moment }
 import ./outbox { Loss }
+import ./people
 import ./rows { Hearing, Status }
 
 const filed = Moment.from_seconds(1_800_000_000)
@@ -482,6 +483,18 @@ test "a farmer is listed as disabled just when their account is, and then has th
   })
 
   expect is_kept == (is_enabled == is_unlisted and is_unlisted == is_restarted)
+}
+
+test "a start lists the accounts that an earlier release disabled, and moves no deadline" {
+  var before = canal_with_applications(), tx = tx_of("", filed)
+  user_id = add_account(edit tx, :farmer)
+  members.disable(edit tx, user_id, members.allowed_by_app(), database)
+  before.links.put(2, Link { user_id })
+
+  var after = copy before
+  people.add_disabled(edit after, tx)
+  expect after.disabled.has(user_id) and after.restarted_at.size() == 0
+  expect passes_as_it_is(before, after, tx)
 }
 
 test "only an officer with no farm rules, and only the applicant withdraws" {

@@ -14,14 +14,14 @@ pub view OwnFarm(case: Case, effect: Effect) {
     <div class="row">
       <h2>"For your farm, {effect.farm.name}"</h2>
       if @asked is some(asked) {
-        <AnswerBadge standing={standing_of(asked, case)}/>
+        <AnswerBadge standing={standing_of(asked)}/>
       }
     </div>
     <p class="verdict">
       {words.how_hurt(effect) else "It loses no time, and gains no night hours."}
     </p>
     <OwnEffect effect={effect}/>
-    if case.takes_answers and @asked is some(asked) {
+    if @asked is some(asked) and asked.has_time {
       <AnswerForm case={case} asked={asked}/>
     }
   </div>

@@ -1,6 +1,6 @@
 // The small labels that say how an application or an answer stands.
-import ../../src/cases { Asked, Case }
-import ../../src/rows { Status }
+import ../../src/cases { Asked }
+import ../../src/rows { Stance, Status }
 
 pub view StatusBadge(status: Status) {
   match status {
@@ -14,21 +14,23 @@ pub view StatusBadge(status: Status) {
 
 // Where a farm that would be hurt stands. The last two are for a change that's only being tried
 // out.
-pub table Standing | label: Str       | tone: Literal {
-  agrees           | "Agrees"         | "success"
-  objects          | "Objects"        | "danger"
-  waiting          | "Waiting"        | "warning"
-  no_account       | "No account"     | "warning"
-  no_answer        | "No answer"      | "muted"
-  would_be_asked   | "Would be asked" | "warning"
-  would_agree      | "You'd agree"    | "success"
+pub table Standing | label: Str         | tone: Literal {
+  agrees           | "Agrees"           | "success"
+  objects          | "Objects"          | "danger"
+  waiting          | "Waiting"          | "warning"
+  no_account       | "No account"       | "warning"
+  disabled         | "Account disabled" | "warning"
+  no_answer        | "No answer"        | "muted"
+  would_be_asked   | "Would be asked"   | "warning"
+  would_agree      | "You'd agree"      | "success"
 }
 
-pub fn standing_of(asked: Asked, case: Case) -> Standing {
+pub fn standing_of(asked: Asked) -> Standing {
   match asked.stance {
     some(:agrees) => :agrees
     some(:objects) => :objects
-    none if not case.takes_answers => :no_answer
+    none if asked.is_shut_out => :disabled
+    none if not asked.has_time => :no_answer
     none if asked.has_account => :waiting
     none => :no_account
   }
@@ -39,9 +41,9 @@ pub view AnswerBadge(standing: Standing) {
 }
 
 // A bar with a notch for each farm that's asked, and the same counts in words.
-pub view Tally(asked: [Asked]) {
-  live agree = asked.count(it => it.stance == :agrees)
-  live object = asked.count(it => it.stance == :objects)
+pub view Tally(asked: [Stance?]) {
+  live agree = asked.count(it => it == :agrees)
+  live object = asked.count(it => it == :objects)
   live silent = asked.size - @agree - @object
 
   <div class="tally">

@@ -19,7 +19,7 @@ view CaseScreen(number: Int) at "/applications/{number}" in Shell {
   live overview = await Server.canal.overview()
   live mine = @overview.my_farm_ids
   live own_effects = harm.effects(@case.before, @case.after).filter(it => @mine.has(it.farm.id))
-  live standings = Map.of(@case.asked, asked => (asked.farm_id, standing_of(asked, @case)))
+  live standings = Map.of(@case.asked, asked => (asked.farm_id, standing_of(asked)))
 
   <title>"Application {number}"</title>
   <Heading case={@case}/>
@@ -34,7 +34,7 @@ view CaseScreen(number: Int) at "/applications/{number}" in Shell {
     </div>
     <div class="card stack">
       <h2>"Answers"</h2>
-      <Tally asked={@case.asked}/>
+      <Tally asked={@case.asked.map(it => it.stance)}/>
       if @case.status is :open and not @case.asked.is_empty() {
         verb = if @case.is_time_up { "ended" } else { "ends" }
         <p class="deadline">

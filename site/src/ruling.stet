@@ -11,9 +11,9 @@ type Verdict = approve | refuse
 
 pub view RulingForm(case: Case, docket: Docket) {
   live decision = calls.deciding_on(docket)
-  live silent = case.asked.count(it => it.stance is none)
+  live silent = case.asked.count(it => it.stance is none and it.has_time)
   live objections = case.asked.count(it => it.stance == :objects)
-  live must_wait = @silent > 0 and not case.is_time_up
+  live must_wait = @silent > 0
   live start = "6 am on {words.week_start(docket.first_week)}"
 
   action rule(verdict: Verdict, reasons: rulings.Reason) {
