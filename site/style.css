@@ -15,7 +15,7 @@ fieldset[name=code] { display: contents }
 
 .who { display: flex; gap: .375rem; align-items: center; color: inherit; text-decoration: none }
 tr:has(.my-farm) { --row-background: color-mix(in srgb, var(--primary) 8%, var(--background)) }
-.changes { display: grid; gap: .25rem; margin: 0; padding-inline-start: 1.25rem; font-weight: 500; list-style: disc }
+.changes, .waits { display: grid; gap: .25rem; margin: 0; padding-inline-start: 1.25rem; font-weight: 500; list-style: disc }
 .written { overflow-wrap: anywhere; white-space: pre-line }
 .call-to-act { max-width: none; border-inline-start: 4px solid var(--primary) }
 .verdict { font-size: 1.25rem; font-weight: 600 }

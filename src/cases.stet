@@ -15,8 +15,10 @@ pub data Asked {
   stance: Stance?,
   has_account: Bool,
   is_mine: Bool,
+  answer_by: Moment,
   has_time: Bool,
-  is_shut_out: Bool,  // It has yet to answer, and its account is disabled.
+  is_shut_out: Bool,    // It has yet to answer, and its account is disabled.
+  held_until: Moment?,  // if it has lately been taken from an account
 }
 
 pub data HistoryLine { key position: Int, at: Moment, who: Text, event: Event, remark: Text? }
@@ -30,7 +32,7 @@ pub data Case {
   schedule: Int,
   before: Farms,
   after: Farms,
-  answer_by: Moment,
+  answer_by: Moment,  // These two are the hearing's, and a farm may have longer.
   is_time_up: Bool,
   asked: List<Asked>,
   history: List<HistoryLine>,
@@ -78,8 +80,10 @@ fn asked(db: State, user: User, number: Int, found: Application, now: Moment) ->
       stance,
       has_account: db.links.has(farm_id),
       is_mine: access.answers_for(db, user, farm_id),
+      answer_by: hearings.answer_by(db, hearing, farm_id),
       has_time: is_open and not hearings.is_time_up(db, hearing, farm_id, now),
       is_shut_out: is_open and stance is none and hearings.is_disabled(db, farm_id),
+      held_until: if is_open { hearings.held_until(db, farm_id, now) } else { none },
     }
   })
 }

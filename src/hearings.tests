@@ -1,16 +1,17 @@
 // How long each farm has to answer, and what else an approval waits for.
-import test_tabs
+import test_tabs { css }
 import server/scenarios { TestClient, checkpoint, wait }
 import ../share/weeks { moment }
 import ./account { signed_in }
 import ./answers { answer }
 import ./applications { apply_for_area }
 import ./cases { answer_column }
-import ./links { farmer_of, link_named }
+import ./links { farmer_of, link, link_named }
 import ./main { play }
 import ./notices { last_letter, letters }
 import ./people
-import ./rulings { approve_now }
+import ./register
+import ./rulings { approve_now, seen_docket }
 import ./setup { published }
 
 // Each has 3,350 minutes. If Amar's grows to 9 acres, both of the others lose time.
@@ -146,5 +147,101 @@ test "an answer that was given before its account was disabled stands" with scen
     set_disabled("Bano", true)
     answer(signed_in("chet"), number, 3, :agrees)
     approve_now(officer(), number)
+  })
+}
+
+test "refusing and withdrawing never wait" with scenarios {
+  play(() => {
+    equal_canal()
+    number = amar_applies()
+    set_disabled("Bano", true)
+    link(officer(), "Chet", none)
+    if each(true, false) {
+      officer().send(Server.rulings.refuse(seen_docket(officer(), number), "There's no deed."))
+    } else {
+      signed_in("amar").send(Server.applications.withdraw(number))
+    }
+
+    asked = officer().send(Server.cases.one(number)).asked
+    expect asked.all(it => not it.has_time and not it.is_shut_out and it.held_until is none)
+  })
+}
+
+// ## Through the page
+
+// Gives the deadlines and the waits that application 1 shows, and then its badge in the list.
+fn shown_to(reader: TestClient) -> List<Text> {
+  tab = reader.open_tab("/applications/1")
+  var lines = tab.texts(css(".deadline, .waits li"))
+  tab.visit("/applications")
+  lines.append(tab.texts(css(".open-cases .badge")))
+  tab.close()
+  lines
+}
+
+fn can_press_approve() -> Bool {
+  tab = officer().open_tab("/applications/1")
+  is_enabled = tab.is_enabled("Approve")
+  expect tab.is_enabled("Refuse")
+  tab.close()
+  is_enabled
+}
+
+test "an application shows a farm's own deadline, and how long its being taken holds things up"
+    with scenarios, test_tabs {
+  play(() => {
+    equal_canal()
+    number = amar_applies()
+    wait_for_noon(1)
+    friend = farmer_of(officer(), "Bano", "friend")
+    wait_for_noon(2, late: 30m)
+    deadlines: List<Text> = [
+      "The usual time to answer ends on Wed 17 Mar, 12:00 pm.",
+      "For Bano, the time to answer ends on Thu 18 Mar, 12:00 pm.",
+    ]
+    hold = "Until Thu 18 Mar, 12:00 pm, seven days after Bano was taken from an account"
+    silent = "For 2 farms to answer, or for their time to end"
+    expect shown_to(officer()) == deadlines + [silent, hold, "Answers due in 5 days 23 h"]
+    expect shown_to(signed_in("chet")) == deadlines + [silent, hold, "Answer within 4 days 23 h"]
+
+    answer(friend, number, 2, :agrees)
+    answer(signed_in("chet"), number, 3, :agrees)
+    expect shown_to(officer()) == deadlines + [hold, "On hold for 5 days 23 h"]
+    expect not can_press_approve() and not officer().send(Server.register.open())[0].needs_me
+
+    wait_for_noon(8, late: 30s)
+    expect shown_to(officer()) == [
+      "The usual time to answer ended on Wed 17 Mar, 12:00 pm.",
+      "For Bano, the time to answer ended on Thu 18 Mar, 12:00 pm.",
+      "Ready for your ruling",
+    ]
+    expect can_press_approve()
+  })
+}
+
+test "an application shows that it waits for a disabled account, and then takes its answer"
+    with scenarios, test_tabs {
+  play(() => {
+    equal_canal()
+    _ = amar_applies()
+
+    // Bano's time has run out by then.
+    wait_for_noon(8)
+    expect can_press_approve()
+    set_disabled("Bano", true)
+    expect not can_press_approve()
+    expect shown_to(signed_in("chet")) == [
+      "The usual time to answer ended on Wed 17 Mar, 12:00 pm.",
+      "For Bano, whose account is disabled. It has seven days to answer once that's enabled",
+      "Waiting for a disabled account",
+    ]
+
+    set_disabled("Bano", false)
+    expect not signed_in("chet").open_tab("/applications/1").is_visible("I agree")
+    tab = signed_in("bano").open_tab("/applications/1")
+    expect tab.is_visible("For Bano, the time to answer ends on Thu 25 Mar, 12:00 pm.")
+    expect answer_column(tab) == ["Agrees", "Waiting", "No answer"]
+    tab.click("I agree")
+    expect can_press_approve()
   })
 }

@@ -7,10 +7,14 @@ import ../share/weeks
 import ./access
 import ./account
 import ./hearings
-import ./rows { Application, Stance, Status }
+import ./rows { Application, Hearing, Stance, Status }
 import ./state { State }
 
-pub type Stage = awaiting_answers(minutes_left: Int) | awaiting_ruling
+pub type Stage =
+  | awaiting_answers(minutes_left: Int)
+  | awaiting_disabled_account
+  | held(minutes_left: Int)
+  | awaiting_ruling
 
 pub data OpenCase {
   key number: Int,
@@ -33,22 +37,37 @@ pub data ClosedCase {
 export query open(user: User, db: State, now: Now) -> List<OpenCase> {
   if not access.may_view(db, user) { return [] }
   db.open_applications().map(((number, found)) => {
+    hurt = hearings.hurt_ids(db, found.hearing)
     awaited = hearings.awaited(db, number, found.hearing, now)
+    mine = awaited.filter(id => access.answers_for(db, user, id))
+
+    // Someone who has to answer is told their own nearest deadline, and not a neighbor's.
+    stage = if mine.map(id => hearings.answer_by(db, found.hearing, id)).min() is some(due) {
+      Stage.awaiting_answers((due - now) / 1m)
+    } else {
+      stage_of(db, found.hearing, hurt, awaited, now)
+    }
+
     OpenCase {
       number,
       applicant: account.name_of(db, found.applicant_id),
       headline: headline(db, found),
-      asked: hearings.hurt_ids(db, found.hearing)
-        .map(id => hearings.stance_of(db, number, found.hearing, id)),
-      stage: if awaited.is_empty() {
-        :awaiting_ruling
-      } else {
-        :awaiting_answers((found.hearing.answer_by - now) / 1m)
-      },
-      needs_me: awaited.any(id => access.answers_for(db, user, id))
-        or (awaited.is_empty() and access.may_rule(db, user, number, found)),
+      asked: hurt.map(id => hearings.stance_of(db, number, found.hearing, id)),
+      needs_me: not mine.is_empty()
+        or (stage is :awaiting_ruling and access.may_rule(db, user, number, found)),
+      stage,
     }
   })
+}
+
+fn stage_of(db: State, hearing: Hearing, hurt: [Int], awaited: [Int], now: Moment) -> Stage {
+  if awaited.any(id => hearings.is_disabled(db, id)) { return :awaiting_disabled_account }
+  if awaited.map(id => hearings.answer_by(db, hearing, id)).max() is some(due) {
+    return :awaiting_answers((due - now) / 1m)
+  }
+
+  until = hurt.filter_map(id => hearings.held_until(db, id, now)).max() else return :awaiting_ruling
+  :held((until - now) / 1m)
 }
 
 // Gives the newest first.

@@ -125,7 +125,7 @@ view Outlook(before: Farms, after: Farms, mine: [Int]) {
   }
   <p role="status">
     if @others == 0 {
-      "Nobody else would lose time or gain night hours, so the officer can rule straight away."
+      "Nobody else would lose time or gain night hours, so nobody else has to answer."
     } else {
       "{@others.with_noun("other farm", "other farms")} would lose time or gain night hours, and would have seven days to answer."
     }

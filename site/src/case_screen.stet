@@ -3,7 +3,6 @@ import icons { Icon }
 import widgets/dialog
 import ../../share/changes
 import ../../share/harm
-import ../../share/words
 import ../../src/applications
 import ../../src/canal
 import ../../src/cases { Case }
@@ -13,6 +12,7 @@ import ./comparison { Comparison, NotYetInForce }
 import ./history { History }
 import ./layout { Shell }
 import ./ruling { Outcome, RulingForm }
+import ./waits { Deadlines, Waits }
 
 view CaseScreen(number: Int) at "/applications/{number}" in Shell {
   live case = await Server.cases.one(number)
@@ -35,11 +35,9 @@ view CaseScreen(number: Int) at "/applications/{number}" in Shell {
     <div class="card stack">
       <h2>"Answers"</h2>
       <Tally asked={@case.asked.map(it => it.stance)}/>
-      if @case.status is :open and not @case.asked.is_empty() {
-        verb = if @case.is_time_up { "ended" } else { "ends" }
-        <p class="deadline">
-          "The time to answer {verb} on {words.instant(@case.zone, @case.answer_by)}."
-        </p>
+      if @case.status is :open {
+        <Deadlines case={@case}/>
+        <Waits case={@case}/>
       }
     </div>
   </div>

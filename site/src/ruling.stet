@@ -6,14 +6,15 @@ import ../../share/words
 import ../../src/cases { Case }
 import ../../src/rulings { Docket }
 import ./history
+import ./waits
 
 type Verdict = approve | refuse
 
 pub view RulingForm(case: Case, docket: Docket) {
   live decision = calls.deciding_on(docket)
-  live silent = case.asked.count(it => it.stance is none and it.has_time)
+  live silent = waits.count_silent(case)
   live objections = case.asked.count(it => it.stance == :objects)
-  live must_wait = @silent > 0
+  live must_wait = @silent > 0 or waits.is_held_up(case)
   live start = "6 am on {words.week_start(docket.first_week)}"
 
   action rule(verdict: Verdict, reasons: rulings.Reason) {
@@ -43,7 +44,9 @@ pub view RulingForm(case: Case, docket: Docket) {
   <form class="card call-to-act screen-only" on.submit={rule(form)}>
     <h2>"Your ruling"</h2>
     <p role="status">
-      if @must_wait {
+      if waits.is_held_up(case) {
+        "You can't approve this yet. What it waits for is listed under Answers."
+      } else if @must_wait {
         "You can approve this once {@silent.with_noun("more farm has", "more farms have")} answered, or the time is up."
       } else {
         "If you approve, the new turns start at {@start}."

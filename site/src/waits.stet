@@ -1,0 +1,60 @@
+// When each farm's time to answer ends, and what an approval still waits for.
+import ../../share/farms
+import ../../share/words
+import ../../src/cases { Asked, Case }
+
+// These are the farms that can answer, and haven't yet.
+pub fn count_silent(case: Case) -> Int {
+  case.asked.count(it => it.stance is none and it.has_time and not it.is_shut_out)
+}
+
+// Whether an approval waits for more than those farms.
+pub fn is_held_up(case: Case) -> Bool {
+  case.asked.any(it => it.is_shut_out or it.held_until is not none)
+}
+
+fn name_of(case: Case, asked: Asked) -> Text {
+  Text(farms.with_id(case.before, asked.farm_id)?.name else panic("only an old turn can be hurt"))
+}
+
+// A farm that's shut out has no deadline until its account is enabled.
+pub view Deadlines(case: Case) {
+  live timed = case.asked.filter(it => not it.is_shut_out)
+  live usual = @timed.count(it => it.answer_by == case.answer_by)
+
+  if @usual > 0 {
+    start = if @usual == case.asked.size { "The time" } else { "The usual time" }
+    verb = if case.is_time_up { "ended" } else { "ends" }
+    <p class="deadline">"{start} to answer {verb} on {words.instant(case.zone, case.answer_by)}."</p>
+  }
+  for asked in @timed if asked.answer_by != case.answer_by {
+    verb = if asked.has_time { "ends" } else { "ended" }
+    <p class="deadline">
+      "For {name_of(case, asked)}, the time to answer {verb} on {words.instant(case.zone, asked.answer_by)}."
+    </p>
+  }
+}
+
+pub view Waits(case: Case) {
+  live silent = count_silent(case)
+
+  if @silent == 0 and not is_held_up(case) { return }
+  <h3>"An approval still waits"</h3>
+  <ul class="waits">
+    if @silent > 0 {
+      <li>"For {@silent.with_noun("farm", "farms")} to answer, or for their time to end"</li>
+    }
+    for asked in case.asked {
+      if asked.is_shut_out {
+        <li>
+          "For {name_of(case, asked)}, whose account is disabled. It has seven days to answer once that's enabled"
+        </li>
+      }
+      if asked.held_until is some(until) {
+        <li>
+          "Until {words.instant(case.zone, until)}, seven days after {name_of(case, asked)} was taken from an account"
+        </li>
+      }
+    }
+  </ul>
+}
