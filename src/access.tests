@@ -1,17 +1,20 @@
 import calls { Seen }
+import test_tabs { css }
 import server/access_test { Customer }
 import server/request_search
-import server/scenarios { anonymous }
+import server/scenarios { TestClient, anonymous }
 import server/two_worlds
 import ../share/farms { Farm, FarmName }
 import ./account { joined, signed_in }
 import ./answers { Question, answer, question }
 import ./applications { Village, apply_for, apply_for_area, village }
-import ./links { farmer_of }
+import ./hearings { equal_canal }
+import ./links { farmer_of, link, link_named }
 import ./main { play }
 import ./people { invited }
 import ./rulings { Docket, approve_now, seen_docket }
 import ./setup { published }
+import ./cases
 
 // The farmers share one canal, so this tests the roles: it finds each export by itself, and fails
 // if one lets in a visitor, someone with no farm, or a role that's too low. That a farmer acts only
@@ -76,6 +79,69 @@ test "someone with no farm can't tell that a change was applied for or approved"
     docket = Docket { number: 2, history_length: 1, first_week: 0 }
     _ = stranger.post_call(Server.answers.give(Seen.of(asked), :agrees, ""))
     _ = stranger.post_call(Server.rulings.refuse(Seen.of(docket), "No."))
+  })
+}
+
+fn remarks_read_by(reader: TestClient, number: Int) -> List<Text> {
+  reader.send(Server.cases.one(number)).history.filter_map(line => line.remark)
+}
+
+test "an admin who has a farm is only a farmer, and never reads an objection from that time"
+    with scenarios {
+  play(() => {
+    equal_canal()
+    (officer, amar) = (signed_in("admin"), signed_in("amar"))
+    number = apply_for_area(amar, 0, 9)
+    answer(amar, number, 1, :agrees, "It's my own.")
+    answer(signed_in("bano"), number, 2, :objects, "My wheat needs it.")
+    (amars, banos) = (link_named(officer, "Amar"), link_named(officer, "Bano"))
+    chet_id = link_named(officer, "Chet").user_id else ""
+    officer.send(Server.people.set_role(amars.user_id else "", :admin))
+
+    expect remarks_read_by(amar, number) == ["It's my own."]
+    refusals = [
+      amar.post_call(Server.people.list()),
+      amar.post_call(Server.links.list()),
+      amar.post_call(Server.links.accounts()),
+      amar.post_call(Server.links.set(Seen.of(banos), each(none, some(chet_id)))),
+      amar.post_call(Server.people.invite("Dev", "dev@example.com", :farmer)),
+      amar.post_call(Server.people.withdraw(chet_id)),
+      amar.post_call(Server.people.set_disabled(chet_id, true)),
+      amar.post_call(Server.people.set_role(chet_id, :officer)),
+    ]
+    expect refusals.map(reply => reply.status()) == List.filled(8, 403)
+    expect apply_for_area(amar, 0, 8) fails e and e.message.starts_with("Your application 1 is")
+
+    link(officer, "Amar", none)
+    expect amar.send(Server.people.list()).size == 4
+    link(amar, "Amar", chet_id)
+    expect remarks_read_by(amar, number) == ["It's my own."]
+    expect amar.send(Server.rulings.refuse(seen_docket(officer, number), "No.")) fails e
+      and e.kind is :forbidden
+
+    // He has no stake in what's applied for from now on.
+    later = apply_for_area(signed_in("chet"), 2, 9)
+    answer(signed_in("bano"), later, 2, :objects, "Not again.")
+    expect remarks_read_by(amar, later) == ["Not again."]
+  })
+}
+
+test "an officer who has a farm has a farmer's screen, which says why" with scenarios, test_tabs {
+  play(() => {
+    Village { officer, amar, .. } = village()
+    why = "While you have a farm, you have only a farmer's powers."
+    expect not amar.open_tab("/").has_text(css("main"), why)
+    officer.send(Server.people.set_role(link_named(officer, "Amar").user_id else "", :officer))
+
+    tab = amar.open_tab("/")
+    expect tab.has_text(css("main"), why) and tab.texts(css("nav a")) == ["Turns", "Applications"]
+    tab.visit(each("/people", "/farms"))
+    expect tab.has_text(css("h1"), why)
+
+    link(officer, "Amar", none)
+    tab.visit("/")
+    expect not tab.has_text(css("main"), why)
+    expect tab.texts(css("nav a")) == ["Turns", "Applications", "Farms", "People"]
   })
 }
 
