@@ -161,11 +161,19 @@ const only_for_those_with_farms = """
   /_calls/canal/overview /_calls/schedule/* /_calls/register/open
   """
 
+const only_for_officers = """
+  /_calls/* except /_calls/account/* /_calls/reset/* /_calls/session /_calls/sign_out
+  /_calls/canal/overview /_calls/schedule/* /_calls/register/* /_calls/cases/one
+  /_calls/applications/* /_calls/answers/give
+  """
+
 fn play_on_canal(scene: fn()) {
   play(() => {
     _ = published([
       Farm { id: 1, name: "North", acres: 10, travel: 20 },
       Farm { id: 2, name: "South", acres: 6, travel: 0 },
+      Farm { id: 3, name: "Far North", acres: 2, travel: 5 },
+      Farm { id: 4, name: "Far South", acres: 2, travel: 5 },
     ])
     scene()
   })
@@ -183,6 +191,8 @@ fn set_up_users(name: Str) -> Customer {
 
   (position, farm) = if name == access_test.names[0] { (0, "North") } else { (1, "South") }
   user = farmer_of(admin, farm, name)
+  promoted = farmer_of(admin, "Far {farm}", "far-{name}")
+  admin.send(Server.people.set_role(link_named(admin, "Far {farm}").user_id else "", :admin))
 
   approve_now(admin, apply_for(user, double_every_area))
   admin.send(Server.rulings.refuse(seen_docket(admin, apply_for_area(clerk, position, 1)), "No."))
@@ -196,6 +206,7 @@ fn set_up_users(name: Str) -> Customer {
       (signed_out, "/_calls/canal/overview"),
       (leaver, only_for_those_with_farms),
       (stranger, only_for_those_with_farms),
+      (promoted, only_for_officers),
       (clerk, only_for_admins),
     ],
   }

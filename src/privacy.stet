@@ -51,7 +51,8 @@ fn reply_to(db: State, user: User, now: Now, asked: Query) -> Reply {
   }
 }
 
-// Writing, changing or erasing someone else's remark makes no difference to a farmer's replies.
+// Writing, changing or erasing someone else's remark makes no difference to the replies of a farmer,
+// or of an officer who is barred from ruling on that application.
 pub fn a_remark_changes_no_neighbors_reply(
   edit db: State,
   user: User,
@@ -63,12 +64,32 @@ pub fn a_remark_changes_no_neighbors_reply(
   claim result
 
   is_own = db.remarks.get(key)?.owner == user.id or other?.owner == user.id
-  if is_own or user.role >= Role.officer.rank() { return proof_only(true) }
+  if is_own or is_impartial_officer(db, user, key.0) { return proof_only(true) }
 
   before = reply_to(db, user, now, asked)
   if other is some(remark) { db.remarks.put(key, remark) } else { db.remarks.remove(key) }
   after = reply_to(db, user, now, asked)
   proof_only(identical(before, after))
+}
+
+fn is_impartial_officer(db: State, user: User, number: Int) -> Bool {
+  is_applicant = db.applications.get(number)?.applicant_id == user.id
+  had_stake = db.former_farmers.get(user.id) is some(count) and (is_applicant or number <= count)
+  user.role >= Role.officer.rank() and has_no_farm(db, user) and not had_stake
+}
+
+// Whatever their role, someone who has a farm gets the same replies.
+pub fn a_role_shows_a_farmer_nothing_more(
+  db: State,
+  user: User,
+  promoted: User,
+  now: Now,
+  asked: Query,
+) -> ProofOnly<Bool> fails nothing {
+  claim result
+
+  if promoted.id != user.id or has_no_farm(db, user) { return proof_only(true) }
+  proof_only(identical(reply_to(db, user, now, asked), reply_to(db, promoted, now, asked)))
 }
 
 // Someone with no farm gets the same replies from any two canals that have the same name.

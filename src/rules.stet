@@ -138,7 +138,7 @@ pub fn losers_are_mailed(before: State, after: State, tx: Tx) -> Bool {
 }
 
 pub fn closed_by_the_right_person(before: State, after: State, tx: Tx) -> Bool {
-  is_officer_with_no_farm = tx.role >= Role.officer.rank() and not has_farm(before, tx)
+  by_officer = is_officer_with_no_farm(before, tx)
   after.applications.all_changes(before.applications, (number, _, new_row) => {
     application = new_row else return false
     is_own = application.applicant_id == tx.user_id
@@ -146,10 +146,14 @@ pub fn closed_by_the_right_person(before: State, after: State, tx: Tx) -> Bool {
     match application.status {
       :open => true
       :withdrawn => is_own
-      :approved | :refused => is_officer_with_no_farm and not had_stake
-      :overtaken => is_officer_with_no_farm
+      :approved | :refused => by_officer and not had_stake
+      :overtaken => by_officer
     }
   })
+}
+
+pub fn is_officer_with_no_farm(state: State, tx: Tx) -> Bool {
+  tx.role >= Role.officer.rank() and not has_farm(state, tx)
 }
 
 fn has_farm(state: State, tx: Tx) -> Bool { state.links.count_by(it => it.user, tx.user_id) > 0 }
@@ -187,7 +191,7 @@ pub fn schedules_follow_approvals(before: State, after: State, tx: Tx) -> Bool {
     if number != before.schedules.size() + 1 { return false }
     minutes_to_start = schedule.first_week * minutes_in_week - after.canal.zone.minute_at(tx.now)
     if number == 1 {
-      return tx.role >= Role.officer.rank() and -minutes_in_week < minutes_to_start <= 0
+      return is_officer_with_no_farm(before, tx) and -minutes_in_week < minutes_to_start <= 0
     }
 
     source = schedule.application else return false

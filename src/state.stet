@@ -174,10 +174,12 @@ pub State is saved_state.Stored {
       remarks,
     } = after
 
+    by_officer = rules.is_officer_with_no_farm(before, tx)
+
     only_own_name = names.all_changes(before.names, (member_id, _, _) => member_id == tx.user_id)
     tx.guard_rule(
-      "only staff can set someone else's name",
-      only_own_name or tx.role >= Role.officer.rank(),
+      "only an officer with no farm sets someone else's name",
+      only_own_name or by_officer,
     )
 
     // Another clock would move every turn.
@@ -190,12 +192,9 @@ pub State is saved_state.Stored {
       tx.keeps_rule("a published schedule is never edited or removed", schedules_are_fixed)
     proved require kept_schedules_are_fixed
 
-    linked_by_officer = links.all_changes(before.links, (_, old_link, _) => {
-      tx.role >= Role.officer.rank() and old_link?.user_id != tx.user_id
-    })
-
+    linked_by_officer = links.all_changes(before.links, (_, _, _) => by_officer)
     kept_links =
-      tx.keeps_rule("only an officer says whose a farm is, and not of their own", linked_by_officer)
+      tx.keeps_rule("only an officer with no farm says whose a farm is", linked_by_officer)
     proved require kept_links
 
     kept_former_farmers = tx.keeps_rule(
@@ -325,8 +324,8 @@ pub State is saved_state.Stored {
     )
 
     roles_by_admin = tx.members.new_roles()
-      .all(it => it.role < Role.officer.rank() or tx.role >= Role.admin.rank())
-    tx.guard_rule("only an admin makes someone an officer", roles_by_admin)
+      .all(it => it.role < Role.officer.rank() or (by_officer and tx.role >= Role.admin.rank()))
+    tx.guard_rule("only an admin with no farm makes someone an officer", roles_by_admin)
   }
 
   // These are also tested on all the rows when a new release starts.

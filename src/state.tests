@@ -142,12 +142,16 @@ test "only an officer says whose a farm is" {
   expect not is_allowed_with_account("ann", (db, id) => db.link(2, id))
 }
 
-test "an officer can't unlink their own farm" {
+test "an officer who has a farm can't link or unlink any, or name or promote anyone" {
   var state = canal_with_applications()
-  state.link(1, "officer")
-  expect is_allowed("officer", before: state, db => db.unlink(2))
-  expect not is_allowed("officer", before: state, db => db.unlink(1))
-  expect not is_allowed_with_account("officer", before: state, (db, id) => db.link(1, id))
+  state.link(1, "admin")
+  farm_id = each(1, 2)
+  expect is_allowed("officer", before: state, db => db.unlink(farm_id))
+  expect not is_allowed("admin", before: state, db => db.unlink(farm_id))
+  expect not is_allowed_with_account("admin", before: state, (db, id) => db.link(farm_id, id))
+  expect not is_allowed("admin", before: state, db => db.names.put("bo", "Bo"))
+  expect is_allowed_with_account("admin", role: :officer, (_, _) => {})
+  expect not is_allowed_with_account("admin", role: :officer, before: state, (_, _) => {})
 }
 
 test "whoever gives up a farm is remembered" {
