@@ -3,7 +3,6 @@
 ## Open questions
 The brief is silent on these. Each has an answer for now, which the owner may want to change.
 
-- **May an officer who has a farm manage their neighbors?** Yes, though they can't rule. Even on their own application, they can read the objections, disable an objector, or unlink and relink a farm, which sets its objection aside. After the deadline it can't be given again, and is left only in the history. The alternative is that they have only a farmer's powers until they give the farm up.
 - **When a farm is removed or moved, what happens to its travel minutes?** No other farm's figure changes, so the applicant has to correct the next farm's. If they don't, its turn starts before the water can get there. The alternative is to add a removed farm's minutes to the next.
 - **When does a week start, and what is night?** A week starts on Monday at 6 am, and night is from 6 pm to 6 am. Only a farm's own turn counts as its night hours, and not the water's travel to it.
 - **How long is the time to answer?** Seven days, to the minute.
@@ -19,9 +18,9 @@ The brief is silent on these. Each has an answer for now, which the owner may wa
 - A visitor can only sign in or join.
 - Someone who has joined sees nothing of the canal but its name until the officer links their account to a farm.
 - A farmer sees every turn, every application, and who agreed or objected. They can apply for a change, withdraw their own application, and answer for their own farms.
-- What a farmer writes with an answer is read only by them and the officers.
+- What a farmer writes with an answer is read only by them, and by the officers who aren't barred from ruling on that application.
 - An officer sees all of that, lists the farms, links accounts to farms, and rules. They can also apply, as for a farmer who came to the office.
-- An officer can't be linked to a farm. A farmer who is later made an officer can't rule while they still have one, and only another officer can unlink it.
+- An officer can't be linked to a farm. A farmer who is later made an officer or an admin has only a farmer's powers and limits, and sees only what a farmer sees, until another officer unlinks their last farm. Their screen says why.
 - Someone who has had a farm never rules on their own application, or on one that was made before they gave the farm up.
 - An admin is an officer who also gives out roles.
 

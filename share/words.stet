@@ -8,6 +8,9 @@ import ./weeks { Zone, minutes_in_day }
 
 pub const weekdays: [Str; 7] = ["Mon", "Tue", "Wed", "Thu", "Fri", "Sat", "Sun"]
 
+// Why someone who has an officer's role can't use it.
+pub const only_a_farmer = "While you have a farm, you have only a farmer's powers. You can act as an officer once another officer has unlinked it."
+
 // As in "8 h 5 min".
 pub fn length(minutes: Int) -> Text {
   match (minutes / 60, minutes % 60) {

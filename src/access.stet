@@ -1,13 +1,48 @@
 // Who may see and do what. Queries and mutations ask these functions, and don't test the user
-// themselves. An export that's only for officers takes `Staff` instead.
+// themselves. An export that's only for officers takes `Staff`, which goes by the role alone, so it
+// calls `check_is_officer` too.
 import calls
-import server/backend { User }
+import server/backend { Staff, Tx, User }
+import server/members { Member, Members }
 import server/private_rows { Private }
+import ../share/words
 import ./roles { Role }
 import ./rows { Application, Remark }
 import ./state { State }
 
-pub fn is_officer(user: User) -> Bool { user.role >= Role.officer.rank() }
+// Whoever has a farm is only a farmer, whatever their role.
+pub fn is_officer(db: State, user: User) -> Bool {
+  user.role >= Role.officer.rank() and not has_farm(db, user.id)
+}
+
+pub fn is_admin(db: State, user: User) -> Bool {
+  user.role >= Role.admin.rank() and is_officer(db, user)
+}
+
+pub fn is_officer_with_farm(db: State, user: User) -> Bool {
+  user.role >= Role.officer.rank() and has_farm(db, user.id)
+}
+
+// In a change, pass `tx.user_id`, which is who the rules are about.
+pub fn check_is_officer(db: State, staff_id: Str) {
+  if has_farm(db, staff_id) { fail calls.forbidden(words.only_a_farmer) }
+}
+
+// Gives what it takes to invite someone, or to change their account.
+pub fn over_accounts(db: State, tx: Tx, staff: Staff) -> members.Permission {
+  claim if succeeds { db.farm_ids_of(tx.user_id).is_empty() }
+
+  check_is_officer(db, tx.user_id)
+  members.as_staff(staff)
+}
+
+// Gives everyone's account, with their email address.
+pub fn accounts(db: State, staff: Staff, everyone: Members) -> List<Member> {
+  claim if succeeds { db.farm_ids_of(staff.id).is_empty() }
+
+  check_is_officer(db, staff.id)
+  everyone.list().items
+}
 
 pub fn may_view(db: State, user: User) -> Bool { may_view_as(db, user.id, user.role) }
 
@@ -41,13 +76,13 @@ pub fn open_application(db: State, user: User, number: Int) -> Application {
 
 // Officers have no limit, since they apply for those who come to the office.
 pub fn application_in_the_way(db: State, user: User) -> Int? {
-  if is_officer(user) { return none }
+  if is_officer(db, user) { return none }
   db.open_applications().first_where(((_, open)) => open.applicant_id == user.id)?.0
 }
 
 // Each application mails the neighbors, so a farmer can't keep making and withdrawing them.
 pub fn has_applied_too_often(db: State, user: User, now: Moment) -> Bool {
-  if is_officer(user) { return false }
+  if is_officer(db, user) { return false }
   var count = 0
   for row in db.applications.all().reversed() {
     applied = db.history.get((row.key(), 0)) else panic("applying is recorded")
@@ -63,7 +98,7 @@ pub fn may_withdraw(user: User, found: Application) -> Bool {
 }
 
 pub fn may_rule(db: State, user: User, number: Int, found: Application) -> Bool {
-  is_officer(user) and stake_in(db, user, number, found) is none
+  is_officer(db, user) and stake_in(db, user, number, found) is none
 }
 
 // Says why an officer can't be impartial. Every change touches every farm, and giving a farm up
@@ -80,7 +115,7 @@ fn stake_in(db: State, user: User, number: Int, found: Application) -> Str? {
 }
 
 pub fn application_to_rule_on(db: State, user: User, number: Int) -> Application {
-  if not is_officer(user) { fail calls.forbidden("Only a canal officer can rule.") }
+  if user.role < Role.officer.rank() { fail calls.forbidden("Only a canal officer can rule.") }
   found = open_application(db, user, number)
   if stake_in(db, user, number, found) is some(stake) {
     fail calls.forbidden("{stake}, so another officer has to rule.")
@@ -89,19 +124,18 @@ pub fn application_to_rule_on(db: State, user: User, number: Int) -> Application
   found
 }
 
-// Otherwise an officer could put their farm aside for as long as it takes to rule.
-pub fn check_may_unlink(db: State, officer_id: Str, farm_id: Int) {
-  if db.farmer_of(farm_id) == officer_id {
-    fail calls.forbidden("This is your own farm, so another officer has to change who has it.")
-  }
-}
-
 pub fn answers_for(db: State, user: User, farm_id: Int) -> Bool { db.farmer_of(farm_id) == user.id }
 
-// Neighbors see that someone objected, but not why.
-pub fn remark(user: User, stored: Private<Remark>) -> Text? {
-  claim if result is not none { stored.owner == user.id or user.role >= Role.officer.rank() }
+// Neighbors see that someone objected, but not why. Nor does an officer who has a stake in it.
+pub fn remark(
+  db: State,
+  user: User,
+  number: Int,
+  found: Application,
+  stored: Private<Remark>,
+) -> Text? {
+  claim if result is not none { stored.owner == user.id or may_rule(db, user, number, found) }
 
-  if stored.owner != user.id and not is_officer(user) { return none }
+  if stored.owner != user.id and not may_rule(db, user, number, found) { return none }
   stored.read(private_rows.read_as(stored.owner))?.text
 }

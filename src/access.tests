@@ -2,7 +2,7 @@ import calls { Seen }
 import test_tabs { css }
 import server/access_test { Customer }
 import server/request_search
-import server/scenarios { TestClient, anonymous }
+import server/scenarios { TestClient, anonymous, wait }
 import server/two_worlds
 import ../share/farms { Farm, FarmName }
 import ./account { joined, signed_in }
@@ -15,6 +15,8 @@ import ./people { invited }
 import ./rulings { Docket, approve_now, seen_docket }
 import ./setup { published }
 import ./cases
+import ./register
+import ./schedule
 
 // The farmers share one canal, so this tests the roles: it finds each export by itself, and fails
 // if one lets in a visitor, someone with no farm, or a role that's too low. That a farmer acts only
@@ -124,6 +126,27 @@ test "an admin who has a farm is only a farmer, and never reads an objection fro
     answer(signed_in("bano"), later, 2, :objects, "Not again.")
     expect remarks_read_by(amar, later) == ["Not again."]
   })
+}
+
+test "a role adds nothing to a farmer's lists, even when a ruling is due" with scenarios {
+  play(() => {
+    Village { officer, amar, bano, chet } = village()
+    bano.send(Server.applications.withdraw(apply_for_area(bano, 1, 7)))
+    _ = apply_for_area(chet, 2, 9)
+    wait(168h + 20s)
+    before = lists_of(amar)
+    role = each(Role.officer, :admin)
+    officer.send(Server.people.set_role(link_named(officer, "Amar").user_id else "", role))
+    expect lists_of(amar) == before and not amar.send(Server.account.is_admin())
+  })
+}
+
+fn lists_of(reader: TestClient) -> List<Text> {
+  [
+    reader.post_call(Server.register.open()).body,
+    reader.post_call(Server.register.closed()).body,
+    reader.post_call(Server.schedule.today()).body,
+  ]
 }
 
 test "an officer who has a farm has a farmer's screen, which says why" with scenarios, test_tabs {

@@ -2,8 +2,10 @@ import test_tabs { css }
 import server/scenarios { TestClient, kill, start, wait }
 import ../share/farms { Acres, FarmName }
 import ./account { joined }
-import ./links { farmer_of }
+import ./links { farmer_of, link_named }
 import ./main { play }
+import ./people
+import ./roles { Role }
 import ./schedule { bars_on, table_rows }
 import ./setup { published, three_farms }
 
@@ -76,9 +78,11 @@ test "a farmer has one open application, which only they can withdraw" with scen
   })
 }
 
-test "a farmer can apply three times in a day" with scenarios {
+test "a farmer can apply three times in a day, whatever their role" with scenarios {
   play(() => {
-    Village { bano, chet, .. } = village()
+    Village { officer, bano, chet, .. } = village()
+    role = each(Role.farmer, :officer)
+    officer.send(Server.people.set_role(link_named(officer, "Chet").user_id else "", role))
     for _ in 0..3 {
       chet.send(Server.applications.withdraw(apply_for_area(chet, 2, 9)))
     }

@@ -55,7 +55,7 @@ export query one(user: User, db: State, now: Now, number: Int) -> Case {
     answer_by: found.hearing.answer_by,
     is_time_up: now >= found.hearing.answer_by,
     asked: asked(db, user, number, found, now),
-    history: history(db, user, number),
+    history: history(db, user, number, found),
     may_withdraw: access.may_withdraw(user, found),
     first_week: first_week(db, found),
     docket: if found.status is :open and access.may_rule(db, user, number, found) {
@@ -88,12 +88,16 @@ fn asked(db: State, user: User, number: Int, found: Application, now: Moment) ->
   })
 }
 
-fn history(db: State, user: User, number: Int) -> List<HistoryLine> {
+pub fn history(db: State, user: User, number: Int, found: Application) -> List<HistoryLine> {
   db.history.all().under(number).to_list().map(((key, entry)) => HistoryLine {
     position: key.1,
     at: entry.at,
     who: account.name_of(db, entry.user_id),
     event: entry.event,
-    remark: if db.remarks.get(key) is some(stored) { access.remark(user, stored) } else { none },
+    remark: if db.remarks.get(key) is some(stored) {
+      access.remark(db, user, number, found, stored)
+    } else {
+      none
+    },
   })
 }

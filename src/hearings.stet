@@ -1,8 +1,9 @@
 // Who is asked about an application, and what they've answered. Callers check who may do what.
 import server/backend { Tx }
+import server/store
 import ../share/farms { Farm }
 import ../share/harm { Effect }
-import ./rows { Answer, Hearing, Stance, hold_after_taking, time_to_answer }
+import ./rows { Answer, Entry, Hearing, Stance, hold_after_taking, time_to_answer }
 import ./state { State }
 
 pub fn hurt_ids(db: State, hearing: Hearing) -> List<Int> {
@@ -38,6 +39,7 @@ pub fn add_answer(
 // For a farm that's changing hands. A closed application keeps its answers, as a record.
 pub fn set_answers_aside(edit db: State, tx: Tx, farm_id: Int, farm_name: Str) {
   claim has_no_open_answers(db, farm_id)
+  claim only_adds_lines((old db).history, db.history, tx.user_id, tx.now)
   claim every key: (Int, Int, Int) {
     db.answers.row(key) == (old db).answers.row(key)
       or (key.2 == farm_id
@@ -57,6 +59,21 @@ pub fn set_answers_aside(edit db: State, tx: Tx, farm_id: Int, farm_name: Str) {
     if not db.answers.has(key) { continue }
     db.answers.remove(key)
     db.record(tx, number, :set_aside(farm_name))
+  }
+}
+
+pub spec fn only_adds_lines(
+  before: store.Table<(Int, Int), Entry>,
+  after: store.Table<(Int, Int), Entry>,
+  user_id: Str,
+  now: Moment,
+) -> Bool {
+  every key: (Int, Int) {
+    after.row(key) == before.row(key)
+      or (before.row(key) is none
+        and after.row(key) is some(line)
+        and line.user_id == user_id
+        and line.at == now)
   }
 }
 

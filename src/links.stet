@@ -50,12 +50,15 @@ spec fn are_counted(db: State, links: [FarmLink]) -> Bool {
   if farm_ids.are_all_counted(db) { links.all(it => it.farm_id <= db.last_farm_id) }
 }
 
-export query list(_: Staff, db: State, now: Now) -> List<FarmLink> { linkable(db, now) }
+export query list(staff: Staff, db: State, now: Now) -> List<FarmLink> {
+  access.check_is_officer(db, staff.id)
+  linkable(db, now)
+}
 
 // Gives the accounts that can be linked to a farm.
-export query accounts(_: Staff) -> List<Account> {
+export query accounts(staff: Staff) -> List<Account> {
   db = database.state()
-  members = database.members().list().items
+  members = access.accounts(db, staff, database.members())
   members.filter(it => it.role < Role.officer.rank() and not it.disabled).map(member => Account {
     id: member.id,
     name: account.name_of(db, member.id),
@@ -66,6 +69,7 @@ export query accounts(_: Staff) -> List<Account> {
 
 // With no `user_id`, the farm is left without an account.
 export mutation set(_: Staff, edit db: State, edit tx: Tx, seen: Seen<FarmLink>, user_id: Text?) {
+  access.check_is_officer(db, tx.user_id)
   farm_id = seen.value.farm_id
   current = linkable(db, tx.now).first_where(it => it.farm_id == farm_id)
     else fail calls.not_found("That farm isn't on the canal.")
@@ -97,8 +101,12 @@ pub fn tell_all_taken(db: State, edit tx: Tx, user_id: Str) {
 
 // For an account that's being deleted.
 pub fn unlink_all(edit db: State, tx: Tx, user_id: Str) {
-  spec (original, taken_at, restarted_at) = (db.links, db.taken_at, db.restarted_at)
+  claim hearings.only_adds_lines((old db).history, db.history, tx.user_id, tx.now)
+
+  spec (original, history) = (db.links, db.history)
+  spec (taken_at, restarted_at) = (db.taken_at, db.restarted_at)
   for link in linkable(db, tx.now) {
+    invariant hearings.only_adds_lines(history, db.history, tx.user_id, tx.now)
     invariant every id: Int {
       db.links.row(id) == original.row(id) or hearings.has_no_open_answers(db, id)
     }
@@ -121,7 +129,6 @@ pub fn unlink_all(edit db: State, tx: Tx, user_id: Str) {
 // The wrong person may have been answering for the farm, so its answers go too, and its time to
 // answer starts again. Linking a farm begins with this.
 fn unlink(edit db: State, tx: Tx, link: FarmLink) {
-  access.check_may_unlink(db, tx.user_id, link.farm_id)
   if db.farmer_of(link.farm_id) is some(farmer) {
     db.former_farmers.put(farmer, db.applications.size())
     db.taken_at.put(link.farm_id, max(db.taken_at.get(link.farm_id) else tx.now, tx.now))

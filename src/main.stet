@@ -10,6 +10,7 @@ import server/compression
 import server/config
 import server/earlier_pages
 import server/http
+import server/members
 import server/private_rows
 import server/saved_state
 import ./access
@@ -20,6 +21,10 @@ import ./state { database }
 
 // Only access.remark can look inside what a farmer wrote with an answer.
 claim never uses private_rows.read_as except [access.remark]
+
+// These two refuse an officer who has a farm, and no route can get at the accounts without them.
+claim never uses members.as_staff except [access.over_accounts]
+claim never uses members.Members.list except [access.accounts, people.list_disabled_accounts]
 
 fn main() {
   system.private_file_modes()  // so that this machine's other users can't read what it saves

@@ -8,6 +8,7 @@ import server/backend { After, Staff, Tx }
 import server/members
 import server/password_reset
 import server/rules
+import ./access
 import ./account
 import ./account { UserName }
 import ./account_mail
@@ -56,9 +57,10 @@ pub data Person {
 }
 
 export query list(staff: Staff) -> List<Person> {
-  database.members().list().items.map(member => Person {
+  db = database.state()
+  access.accounts(db, staff, database.members()).map(member => Person {
     id: member.id,
-    name: account.name_of(database.state(), member.id),
+    name: account.name_of(db, member.id),
     email: member.name,
     role: roles.with_rank(member.role),
     is_invited: member.invited,
@@ -80,24 +82,27 @@ data Invitation { name: UserName, email: Text, role: Role }
 
 Invitation is backend.Change {
   fn save(self, staff: Staff, edit db: State, edit tx: Tx) {
+    permission = access.over_accounts(db, tx, staff)
     if @role is not :farmer { roles.check_at_least(staff.role, :admin) }
-    member = password_reset.invite(edit tx, @email, members.as_staff(staff), database)
-    members.set_role(edit tx, member.id, @role.rank(), members.as_staff(staff), database)
+    member = password_reset.invite(edit tx, @email, permission, database)
+    members.set_role(edit tx, member.id, @role.rank(), permission, database)
     db.names.put(member.id, @name)
   }
 }
 
 // Removes someone who hasn't accepted, which ends their link and frees their address.
 export mutation withdraw(staff: Staff, edit db: State, edit tx: Tx, id: Text) {
+  permission = access.over_accounts(db, tx, staff)
   links.tell_all_taken(db, edit tx, id)
-  members.withdraw_invitation(edit tx, id, members.as_staff(staff), database)
+  members.withdraw_invitation(edit tx, id, permission, database)
   db.names.remove(id)
   links.unlink_all(edit db, tx, id)
 }
 
-export mutation set_role(staff: Staff, edit _db: State, edit tx: Tx, id: Text, role: Role) {
+export mutation set_role(staff: Staff, edit db: State, edit tx: Tx, id: Text, role: Role) {
+  permission = access.over_accounts(db, tx, staff)
   roles.check_at_least(staff.role, :admin)
-  members.set_role(edit tx, id, role.rank(), members.as_staff(staff), database)
+  members.set_role(edit tx, id, role.rank(), permission, database)
 }
 
 // For someone who has left. They're signed out and can't sign in, and their rows stay.
@@ -108,11 +113,12 @@ export mutation set_disabled(
   id: Text,
   is_disabled: Bool,
 ) {
+  permission = access.over_accounts(db, tx, staff)
   if is_disabled {
-    members.disable(edit tx, id, members.as_staff(staff), database)
+    members.disable(edit tx, id, permission, database)
     db.disabled.put(id, ())
   } else {
-    members.enable(edit tx, id, members.as_staff(staff), database)
+    members.enable(edit tx, id, permission, database)
     if db.disabled.has(id) { welcome_back(edit db, edit tx, id) }
   }
 }

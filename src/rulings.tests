@@ -120,7 +120,8 @@ test "a farmer who's made an officer can't unlink their farm to approve their ow
     answer(bano, number, 2, :agrees)
     promote(officer, "Chet")
     for heir in [none, link_named(officer, "Bano").user_id] {
-      expect link(chet, "Chet", heir) fails e and e.message.starts_with("This is your own farm")
+      unlinking = Server.links.set(Seen.of(link_named(officer, "Chet")), heir)
+      expect chet.send(unlinking) fails e and e.message.starts_with("While you have a farm")
     }
 
     // Nor does it help if another officer unlinks it, or if they then apply afresh.

@@ -4,6 +4,7 @@ import icons { Icon }
 import router
 import widgets/dialog
 import widgets/tooltips
+import ../../share/words
 import ../../src/canal
 import ../../src/register
 import ./sign_in { SignInAgain }
@@ -54,6 +55,7 @@ pub view Shell(children: view()) in Layout {
       </div>
     </header>
     <main class="flow">
+      if @overview.is_officer_with_farm { <p class="alert screen-only">{words.only_a_farmer}</p> }
       children()
       <drafts.UnsavedDrafts/>
     </main>

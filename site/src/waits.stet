@@ -25,7 +25,9 @@ pub view Deadlines(case: Case) {
   if @usual > 0 {
     start = if @usual == case.asked.size { "The time" } else { "The usual time" }
     verb = if case.is_time_up { "ended" } else { "ends" }
-    <p class="deadline">"{start} to answer {verb} on {words.instant(case.zone, case.answer_by)}."</p>
+    <p class="deadline">
+      "{start} to answer {verb} on {words.instant(case.zone, case.answer_by)}."
+    </p>
   }
   for asked in @timed if asked.answer_by != case.answer_by {
     verb = if asked.has_time { "ends" } else { "ended" }
