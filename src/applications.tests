@@ -1,7 +1,8 @@
 import test_tabs { css }
 import server/scenarios { TestClient, kill, start, wait }
 import ../share/farms { Acres, FarmName }
-import ./account { joined }
+import ./account { joined, signed_in }
+import ./hearings { equal_canal }
 import ./links { farmer_of, link_named }
 import ./main { play }
 import ./people
@@ -179,5 +180,51 @@ test "an application that's half entered is still there after a reload" with sce
     expect tab.address() == "/applications/1" and tab.is_visible("“I bought Amar's land.”")
     tab.visit("/applications/new")
     expect tab.count(css(".changes li")) == 0 and tab.value("Why is it needed?") == ""
+  })
+}
+
+test "removing a farm adds its travel minutes to the next, and the applicant can alter that"
+    with scenarios, test_tabs {
+  play(() => {
+    equal_canal()
+    tab = signed_in("amar").open_tab("/applications/new")
+    tab.click("Remove Chet")
+    expect tab.texts(css(".changes li")) == ["Remove Chet"]
+    tab.click("Start over")
+
+    tab.click("Remove Bano")
+    expect tab.value("Travel minutes to Chet") == "20"
+    expect tab.texts(css(".changes li")) == ["Chet: travel from 10 to 20 min", "Remove Bano"]
+
+    // Each has 5,025 minutes.
+    expect tab.texts(css("tbody td:nth-child(3)")) == [
+      "Mon 6:10 am to Thu 5:55 pm 83 h 45 min, 36 h at night",
+      "Thu 6:15 pm to Mon 6:00 am 83 h 45 min, 47 h 45 min at night",
+      "No turn",
+    ]
+
+    tab.type("Travel minutes to Chet", "15")
+    expect tab.count(css(".to-check")) == 0
+    tab.type("Why is it needed?", "Bano has left.")
+    tab.click("Apply")
+    expect tab.address() == "/applications/1"
+    expect tab.texts(css(".changes li")) == ["Chet: travel from 10 to 15 min", "Remove Bano"]
+  })
+}
+
+test "after a move, the form asks for the travel minutes that may be wrong to be checked"
+    with scenarios, test_tabs {
+  play(() => {
+    equal_canal()
+    tab = signed_in("amar").open_tab("/applications/new")
+    tab.press_in("Move Chet", "space")
+    tab.press("arrowup")
+    tab.press("space")
+    expect tab.texts(css(".changes li")) == ["New order: Chet, then Bano"]
+    expect tab.texts(css(".to-check li")) == ["Chet now follows Amar", "Bano now follows Chet"]
+    expect tab.has_text(css(".to-check"), "Check the travel minutes")
+    tab.type("Why is it needed?", "The channel has been dug afresh.")
+    tab.click("Apply")
+    expect tab.address() == "/applications/1"
   })
 }
