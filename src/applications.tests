@@ -1,6 +1,6 @@
 import test_tabs { css }
 import server/scenarios { TestClient, kill, start, wait }
-import ../share/farms { Acres, FarmName }
+import ../share/farms { Acres, FarmName, listed }
 import ./account { joined, signed_in }
 import ./hearings { equal_canal }
 import ./links { farmer_of, link_named }
@@ -226,5 +226,28 @@ test "after a move, the form asks for the travel minutes that may be wrong to be
     tab.type("Why is it needed?", "The channel has been dug afresh.")
     tab.click("Apply")
     expect tab.address() == "/applications/1"
+  })
+}
+
+type Place = Int where 0 <= it < 5
+type Minutes = Int where 0 <= it <= 90
+
+test "whichever farms are removed, water takes as long to get from the outlet to each that's left" (
+  travels: [Minutes; 5],
+  removals: [Place; 4],
+) with scenarios, test_tabs {
+  play(() => {
+    canal = listed(travels.map(minutes => (1, minutes)))
+    tab = published(canal).open_tab("/applications/new")
+    var left = copy canal
+    for place in removals {
+      tab.click("Remove {left.remove(place % left.size).name}")
+      var from_outlet = 0
+      for farm in left {
+        from_outlet += tab.value("Travel minutes to {farm.name}").to_int()
+          else panic("it's a number")
+        expect from_outlet == canal[..farm.id].sum(it => it.travel)
+      }
+    }
   })
 }
