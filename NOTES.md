@@ -3,7 +3,6 @@
 ## Open questions
 The brief is silent on these. Each has an answer for now, which the owner may want to change.
 
-- **When a farm is removed or moved, what happens to its travel minutes?** No other farm's figure changes, so the applicant has to correct the next farm's. If they don't, its turn starts before the water can get there. The alternative is to add a removed farm's minutes to the next.
 - **When does a week start, and what is night?** A week starts on Monday at 6 am, and night is from 6 pm to 6 am. Only a farm's own turn counts as its night hours, and not the water's travel to it.
 - **How long is the time to answer?** Seven days, to the minute.
 - **Does an objection block a change?** No. The officer has to wait for it, and has to give reasons, but may approve in spite of it.
@@ -51,6 +50,8 @@ The brief is silent on these. Each has an answer for now, which the owner may wa
 - An approved change starts with the first week that begins more than 24 hours after the ruling, so that nobody's turn moves without a day's notice.
 - An application is compared with the latest approved schedule, even if that hasn't started yet.
 - An application can change areas, travel minutes and the order, and can add or remove farms. It can't rename a farm: to pass one to someone else, remove it and add theirs, so that the old farmer is heard.
+- Removing a farm on the application form adds its travel minutes to the next farm's, which is listed as a change and can be altered. Removing the last farm adds nothing, and nor does a removal from the officer's first list.
+- After an addition or a move, the form names each existing farm that now follows a different farm, or the outlet, and asks the applicant to check its minutes. It does so too if a removed farm's minutes weren't passed on, as when they were blank. That doesn't stop anyone applying.
 - A half-entered application is kept on the device. If another change is approved before it's opened again, its text is only quoted, to be entered afresh.
 - A farmer has one open application at a time, and can make three in 24 hours. By applying, they agree for any farm of theirs that it hurts.
 - A farmer can change their answer until their farm's time is up or the officer rules, but can give only ten answers for a farm in one hearing. An objection needs a reason.

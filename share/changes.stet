@@ -1,5 +1,5 @@
 // Says in words how one list of farms differs from another.
-import ./farms { Farm, area, with_id }
+import ./farms { Farm, area, total_travel, with_id }
 import ./words
 
 // Gives a sentence for each difference, so there are none if the lists are the same.
@@ -35,6 +35,31 @@ pub fn headline(before: [Farm], after: [Farm]) -> Text {
   first = lines.first() else return ""
   start = if first.size > 300 { "{first.first_bytes(300)}…" } else { Text(first) }
   if lines.size > 1 { "{start}, and {lines.size - 1} more" } else { start }
+}
+
+// Gives a sentence for each old farm whose travel minutes the applicant should check, since it now
+// follows another farm, or the outlet.
+pub fn to_check(before: [Farm], after: [Farm]) -> List<Text> {
+  only_removes = after.all(farm => with_id(before, farm.id) is not none)
+    and moved_stretch(before, after).is_empty()
+  var lines = List<Text>()
+  for i, farm in after {
+    was_at = before.find_where(it => it.id == farm.id) else continue
+    previous = after.get(i - 1)
+    if previous?.id == before.get(was_at - 1)?.id { continue }
+
+    // A removal passes its minutes on, unless the farm was moved away first.
+    if only_removes {
+      first_removed = (before.find_where(it => it.id == previous?.id) else -1) + 1
+      has_lost_minutes =
+        farm.travel == before[was_at].travel and total_travel(before[first_removed..was_at]) > 0
+      if not has_lost_minutes { continue }
+    }
+
+    lines.push("{farm.name} now follows {previous?.name else "the outlet"}")
+  }
+
+  lines
 }
 
 fn altered_figures(was: Farm, farm: Farm) -> List<Text> {

@@ -22,6 +22,25 @@ test "a new order names only the stretch that has changed" {
   expect describe(all, [all[0], all[2], all[3], all[1], all[4]]) == ["New order: C, then D, then B"]
 }
 
+test "after an addition or a move, each old farm that follows a different one is to be checked" {
+  all = listed([(1, 10), (1, 10), (1, 10), (1, 10)])
+  (a, b, c, d) = (all[0], all[1], all[2], all[3])
+  expect to_check(all, all).is_empty() and to_check([a, b], all).is_empty()
+  expect to_check([a, c, d], all) == ["C now follows B"]
+  expect to_check([b, c], all) == ["B now follows A"]
+  expect to_check(all, [b, a, c, d])
+    == ["B now follows the outlet", "A now follows B", "C now follows A"]
+}
+
+test "after a removal, a farm is to be checked only if the minutes before it have gone missing" {
+  all = listed([(1, 10), (1, 0), (1, 10), (1, 10)])
+  (a, b, c, d) = (all[0], all[1], all[2], all[3])
+  expect to_check(all, [a, b, Farm { ..d, travel: 20 }]).is_empty()
+  expect to_check(all, [a, c, d]).is_empty() and to_check(all, [a]).is_empty()
+  expect to_check(all, [a, b, d]) == ["D now follows B"]
+  expect to_check(all, [c, d]) == ["C now follows the outlet"]
+}
+
 test "a headline has the first difference, cut short if it's long, and counts the rest" {
   before = listed([(10, 20), (6, 0)])
   expect headline(before, listed([(8, 20), (6, 0)])) == "A: area from 10 to 8 acres"
@@ -79,5 +98,6 @@ test "any change to farms with Urdu names is shown in the order that it's writte
 ) {
   (before, after) = (picked(old_picks), picked(new_picks))
   expect describe(before, after).all(line => keeps_its_order(line))
+  expect to_check(before, after).all(line => keeps_its_order(line))
   expect keeps_its_order(headline(before, after))
 }

@@ -8,7 +8,7 @@ import ./main { play }
 import ./people
 import ./roles { Role }
 import ./schedule { bars_on, table_rows }
-import ./setup { published, three_farms }
+import ./setup { enter_farm, published, three_farms }
 
 pub data Village { officer: TestClient, amar: TestClient, bano: TestClient, chet: TestClient }
 
@@ -172,7 +172,8 @@ test "an application that's half entered is still there after a reload" with sce
     tab.type("Why is it needed?", "I bought Amar's land.")
     wait(5s)
     tab.reload()
-    expect tab.texts(css(".changes li")) == ["Chet: area from 4 to 9 acres", "Remove Amar"]
+    expect tab.texts(css(".changes li"))
+      == ["Bano: travel from 0 to 20 min", "Chet: area from 4 to 9 acres", "Remove Amar"]
     expect tab.value("Why is it needed?") == "I bought Amar's land."
 
     // It isn't kept once it has been sent.
@@ -226,6 +227,31 @@ test "after a move, the form asks for the travel minutes that may be wrong to be
     tab.type("Why is it needed?", "The channel has been dug afresh.")
     tab.click("Apply")
     expect tab.address() == "/applications/1"
+  })
+}
+
+test "a removal doesn't hide travel minutes that are blank or too many" with scenarios, test_tabs {
+  play(() => {
+    equal_canal()
+    tab = signed_in("amar").open_tab("/applications/new")
+    tab.type("Travel minutes to Bano", "")
+    tab.click("Remove Bano")
+    expect tab.texts(css(".to-check li")) == ["Chet now follows Amar"]
+
+    tab.type("Travel minutes to Amar", "10075")
+    tab.click("Remove Amar")
+    expect tab.value("Travel minutes to Chet") == "10085"
+    expect tab.is_visible("Each farm needs a name, its acres and whole minutes of travel.")
+  })
+}
+
+test "a removal from the officer's first list changes no other figure" with scenarios, test_tabs {
+  play(() => {
+    tab = signed_in("admin").open_tab("/setup")
+    enter_farm(tab, 1, "Amar", "6", "10")
+    enter_farm(tab, 2, "Bano", "6", "15")
+    tab.click("Remove farm 1")
+    expect tab.value("Travel minutes to farm 1") == "15"
   })
 }
 

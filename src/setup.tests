@@ -22,7 +22,7 @@ pub fn published(farms: List<Farm> = three_farms) -> TestClient {
   officer
 }
 
-fn enter_farm(tab: BrowserTab, number: Int, name: Str, acres: Str, travel: Str) {
+pub fn enter_farm(tab: BrowserTab, number: Int, name: Str, acres: Str, travel: Str) {
   tab.click("Add a farm")
   tab.type("Name of farm {number}", name)
   tab.type("Acres of farm {number}", acres)

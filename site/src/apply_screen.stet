@@ -113,10 +113,19 @@ view ApplyForm(basis: Basis, mine: [Int]) {
 view Outlook(before: Farms, after: Farms, mine: [Int]) {
   live effects = harm.effects(before, after)
   live others = @effects.count(it => it.is_hurt and not mine.has(it.farm.id))
+  live to_check = changes.to_check(before, after)
 
   <ul class="changes">
     for line in changes.describe(before, after) { <li>{line}</li> }
   </ul>
+  if not @to_check.is_empty() {
+    <div class="alert warning to-check">
+      <strong>"Check the travel minutes of these farms"</strong>
+      <ul>
+        for line in @to_check { <li>{line}</li> }
+      </ul>
+    </div>
+  }
   for effect in @effects if mine.has(effect.farm.id) key effect.farm.id {
     <div class="stack own">
       <h3>"For {effect.farm.name}"</h3>

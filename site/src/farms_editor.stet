@@ -7,7 +7,8 @@ import ../../share/farms { Farm }
 // Where a farm is in the draft, and what to call it while its name may still be blank.
 data Line { id: Int, position: Int, label: Text }
 
-// The farms in `published` keep their names.
+// The farms in `published` keep their names. Once there are any, a removal also keeps the time that
+// water takes to reach the farms beyond it.
 pub view FarmsEditor(edit farms: Draft<List<Farm>>, published: [Farm] = []) {
   live lines = List.filled_by(@farms.size, i => Line {
     id: @farms[i].id.value() else 0,
@@ -23,6 +24,17 @@ pub view FarmsEditor(edit farms: Draft<List<Farm>>, published: [Farm] = []) {
   fn move(from: Int, to: Int) {
     farm = @farms.remove(from)
     @farms.insert(to, farm)
+  }
+
+  fn remove(id: Int) {
+    position = @farms.find_where(farm => farm.id.value() == id) else return
+    removed = @farms.remove(position)
+    if published.is_empty() or position == @farms.size { return }
+    (some(passed), some(own)) =
+      (removed.travel.value(), @farms[position].travel.value()) else return
+
+    // The sum may be too large, which the field then says.
+    editing.enter(edit @farms[position].travel, "{passed + own}")
   }
 
   <div class="farms-editor">
@@ -46,7 +58,7 @@ pub view FarmsEditor(edit farms: Draft<List<Farm>>, published: [Farm] = []) {
           farm={edit @farms[line.position]}
           label={line.label}
           saved={published.first_where(farm => farm.id == line.id)}
-          on.remove={@farms.retain(farm => farm.id.value() != line.id)}
+          on.remove={remove(line.id)}
         />
       }
     </Sortable>
