@@ -1,4 +1,6 @@
 // How long each farm has to answer, and what else an approval waits for.
+import calls { Seen }
+import tasks
 import test_tabs { css }
 import server/scenarios { TestClient, checkpoint, wait }
 import ../share/weeks { moment }
@@ -165,6 +167,29 @@ test "refusing and withdrawing never wait" with scenarios {
     asked = officer().send(Server.cases.one(number)).asked
     expect asked.all(it => not it.has_time and not it.is_shut_out and it.held_until is none)
   })
+}
+
+test "an approval that races a farmer's being shut out comes first or is refused" with scenarios {
+  simulate(only: [], () => play(() => {
+    equal_canal()
+    number = amar_applies()
+    wait_for_noon(8)
+    (admin, banos) = (officer(), link_named(officer(), "Bano"))
+    shutting_out = if each(true, false) {
+      admin.new_call(Server.people.set_disabled(banos.user_id else "", true))
+    } else {
+      admin.new_call(Server.links.set(Seen.of(banos), none))
+    }
+
+    racing = [
+      admin.new_call(Server.rulings.approve(seen_docket(admin, number), "Yes.")),
+      shutting_out,
+    ]
+    statuses = tasks.map_index(2, i => racing[i].send().status())
+    case = admin.send(Server.cases.one(number))
+    expect statuses == [if case.status is :approved { 200 } else { 400 }, 200]
+    expect case.asked[1].has_time == (case.status is :open)
+  }))
 }
 
 // ## Through the page

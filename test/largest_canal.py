@@ -54,6 +54,21 @@ def apply(farms):
     return call("applications/apply", seen_schedule=1, farms=farms, reason="A new survey.")
 
 
+def shut_out_farmers():
+    """Hands 20 farms over, deletes 20 farmers, and disables and enables 20 more."""
+    links = call("links/list")
+    for link in links[:20]:
+        call("links/set", seen=link, user_id=links[-1]["user_id"])
+    for link in links[20:40]:
+        call("people/withdraw", id=link["user_id"])
+    for link in links[40:60]:
+        call("people/set_disabled", id=link["user_id"], is_disabled=True)
+    asked = call("cases/one", number=1)["asked"]
+    assert any(it["is_shut_out"] for it in asked) and any(it.get("held_until") for it in asked)
+    for link in links[40:60]:
+        call("people/set_disabled", id=link["user_id"], is_disabled=False)
+
+
 def main():
     wait_until_serving()
     call("account/sign_in", email=EMAIL, password=PASSWORD)
@@ -66,6 +81,7 @@ def main():
     doubling = apply([{**farm, "acres": farm["acres"] * 2} for farm in farms])
     call("rulings/approve", seen=call("cases/one", number=doubling)["docket"], reasons="It hurts nobody.")
 
+    shut_out_farmers()
     still_open = call("register/open")
     assert len(still_open) == 200 and all(len(case["asked"]) > 150 for case in still_open)
     assert call("cases/one", number=1)["schedule"] == 2
