@@ -1,29 +1,23 @@
 # Notes
 
 ## Open questions
-The brief is silent on these. Each has an answer for now, which the owner may want to change.
-
-- **When does a week start, and what is night?** A week starts on Monday at 6 am, and night is from 6 pm to 6 am. Only a farm's own turn counts as its night hours, and not the water's travel to it.
-- **How long is the time to answer?** Seven days, to the minute.
-- **Does an objection block a change?** No. The officer has to wait for it, and has to give reasons, but may approve in spite of it.
-- **May a farmer apply to change a neighbor's figures?** Yes, since a sale of land changes two farms at once. The neighbor is heard if it hurts them.
-- **What about a farmer who has no account?** Nobody can answer for them, not even the officer, so the whole seven days have to pass. The officer can print the application and hand it to them.
-- **May an officer rule on an application in their own name?** Yes, if they have never had a farm here, since they apply for those who come to the office, and a canal may have only one officer. A former farmer needs a second officer for that.
-- **Which Punjab?** The officer chooses India's clock or Pakistan's when setting up the canal.
+- **May a former farmer who is now an officer unlink a neighbor who objects to their application?** Yes, once their own farm is unlinked, since they may then link farms. That sets the objection aside, but the neighbor is mailed, the application waits seven days, and another officer has to rule. The alternative is to bar them from changing any farm that such an application hurts.
 
 ## Rules that must always hold
 
 ### Who may see and do what
 - A visitor can only sign in or join.
 - Someone who has joined sees nothing of the canal but its name until the officer links their account to a farm.
-- A farmer sees every turn, every application, and who agreed or objected. They can apply for a change, withdraw their own application, and answer for their own farms.
+- A farmer sees every turn, every application, and who agreed or objected. They can apply for a change, even to a neighbor's figures, withdraw their own application, and answer for their own farms.
 - What a farmer writes with an answer is read only by them, and by the officers who aren't barred from ruling on that application.
 - An officer sees all of that, lists the farms, links accounts to farms, and rules. They can also apply, as for a farmer who came to the office.
 - An officer can't be linked to a farm. A farmer who is later made an officer or an admin has only a farmer's powers and limits, and sees only what a farmer sees, until another officer unlinks their last farm. Their screen says why.
 - Someone who has had a farm never rules on their own application, or on one that was made before they gave the farm up.
+- An officer who has never had a farm here may rule on an application in their own name.
 - An admin is an officer who also gives out roles.
 
 ### The week
+- A week starts on Monday at 6 am, by India's clock or Pakistan's, as the officer chooses when setting up the canal.
 - Turns and travel time fill the week exactly, in whole minutes, with no gap and no overlap.
 - Each farm's turn is its share of the week by area, after travel is taken out, to within a minute. No farm is left with no water.
 - Once the first schedule is published, the turns change only by an approved application. That goes for the officer too.
@@ -33,12 +27,16 @@ The brief is silent on these. Each has an answer for now, which the owner may wa
 
 ### Being heard
 - A change hurts a farm if it would have fewer minutes, more night minutes, or no turn at all. One minute is enough.
-- No change is approved until every farm that it hurts has answered, or has had its own seven days.
+- Night is from 6 pm to 6 am. Only a farm's own turn counts as its night hours, and not the water's travel to it.
+- No change is approved until every farm that it hurts has answered, or has had its own seven days, to the minute.
 - A farm's seven days run from the latest of these, even if its time had run out: the hearing's start, its last being linked or unlinked, and its account's last being enabled again. No other farm's time moves. Links from before this rule move no deadline, and an outage adds no time.
 - A farm's time doesn't count as passed while its account is disabled, however long that is. An answer that was given earlier stands.
 - No change is approved within seven days of a farm that it hurts being taken from an account, whatever is answered for it and whenever it was applied for. That goes for correcting a mistaken link, and for deleting an invitation. A farm's first link starts no such wait.
 - Whoever has a farm taken from their account is mailed its name, the officer's and the time, and nothing else of the canal. That letter goes even if their account is disabled or deleted, or they've been given the farm back.
 - Only a farm's own farmer can answer for it, and only within that farm's time.
+- Nobody can answer for a farm that has no account, not even the officer, so it waits out its seven days. The officer can print the application for its farmer.
+- An objection doesn't block a change. The officer has to give reasons, but may approve in spite of it.
+- Refusing and withdrawing never have to wait.
 - A farm's time to answer is never shortened, and what is applied for can't be altered under those who are answering.
 - An answer counts only for the old and new turns that it was given on.
 - Only an officer rules, and a closed application stays closed.
@@ -55,9 +53,10 @@ The brief is silent on these. Each has an answer for now, which the owner may wa
 - A half-entered application is kept on the device. If another change is approved before it's opened again, its text is only quoted, to be entered afresh.
 - A farmer has one open application at a time, and can make three in 24 hours. By applying, they agree for any farm of theirs that it hurts.
 - A farmer can change their answer until their farm's time is up or the officer rules, but can give only ten answers for a farm in one hearing. An objection needs a reason.
-- The officer can refuse an application at any time. Every ruling needs reasons, which all the farmers can read.
+- Every ruling needs reasons, which all the farmers can read.
 - When one application is approved, each other open one is worked out again on top of it, and is heard afresh for seven days. If the two changed the same thing, or don't fit together, the other one is closed as overtaken.
 - If the officer unlinks a farm, or gives it to a different account, its answers on open applications are set aside.
+- Everyone who can see an open application sees each hurt farm's own deadline, and whether it waits for a disabled account or a farm that was taken from one.
 - A farmer whose farm is removed keeps their access until the officer unlinks them.
 - Farmers are mailed when a change would hurt them, and when it's refused, withdrawn or overtaken. Everyone is mailed their new turn when one is approved.
 - A farmer who is linked to a hurt farm while the application is open, or whose disabled account is enabled again, is mailed then, unless the farm has an answer. A letter gives the farm's own deadline, or says that it has passed.

@@ -22,30 +22,38 @@ For the calendar:
 - Each turn that a farmer is told is coming is a real turn of the week that it's given for. Choosing which is next, and saying where the water is now, are only tested.
 
 For every change that the server can save:
-- No application is approved until each farm that it hurts has answered, or its seven days have passed. It has to have been heard against the very schedule that it replaces.
+- No application is approved until each farm that it hurts has answered, or has had its own seven days and isn't listed as disabled. It has to have been heard against the very schedule that it replaces.
+- Nor is one approved within seven days of such a farm's being taken from an account, whatever was answered.
+- A farm's seven days start again when it's linked or unlinked, or its account comes off the list of disabled ones. Within a hearing nothing else moves them, and nothing shortens them. That the list agrees with the accounts is checked as it runs.
 - The first schedule applies from the week in which it's published. After that, each approval adds one schedule, and nothing else adds any. It has exactly the farms that were heard, and starts with the first week that's more than 24 hours away. So a week that has begun is never altered.
 - A schedule, a closed application and a line of history are never changed. Each line is in the name of whoever caused it.
-- An open application's figures and deadline change only when it's heard afresh against a newer schedule, for seven days. It then asks for the same changes as before, from the same old figures, and for no others.
-- An answer is saved only from the account that's linked to its farm, and only in time. When a farm changes hands, its answers on open applications go, and nothing else removes an answer.
+- An open application's figures and usual deadline change only when it's heard afresh against a newer schedule, for seven days. It then asks for the same changes as before, from the same old figures, and for no others.
+- An answer is saved only from the account that's linked to its farm, and only within that farm's time. When a farm changes hands, its answers on open applications go, and nothing else removes an answer.
 - A new farm gets an id that no farm or link has had, and a farm that keeps its id keeps its name.
-- Only an officer links or unlinks a farm, and never their own. No farm is linked to someone who is an officer at the time.
+- Only an officer who has no farm links or unlinks one. No farm is linked to someone who is an officer at the time.
 - Only a farmer or an officer applies, and only the applicant withdraws. Only an officer with no farm rules. One who has had a farm never approves or refuses their own application, or one that was made before they gave the farm up.
 
 For the queries that a farmer can call, which src/privacy.stet lists by hand:
-- No reply or refusal depends on what a neighbor wrote with an answer. In the whole server, only one function can open that, and only for its writer or an officer.
+- No reply or refusal depends on what a neighbor wrote with an answer. That holds for an officer too, if they have a farm or are barred from ruling on that application. In the whole server, only one function can open a remark.
+- Someone who has a farm gets the same replies whatever their role, but for the notice that says why. For the two lists of applications, and where the water is now, that's only tested.
 - Someone with no farm learns nothing of the canal but its name.
 
-For each notice that's waiting to be mailed:
+For the accounts:
+- The permission to invite, disable, enable or delete someone, or to change a role, is never given to an officer who has a farm. Nor is the list of people and their addresses.
+
+For each notice about an application that's waiting to be mailed:
 - A letter is written only for someone who may see the canal at that moment. One about a farm is written just if they still have it, and one that asks for an answer just if the same hearing is open and the farm hasn't answered. Which notices are queued, looking up the reader's role, and the words are only tested.
 
-Those proofs rely on Stet's store and sign-in working as documented. They're about the changes that this release saves, and not about rows that an earlier one did. In particular, a farm that was given up under the first release isn't remembered.
+Those proofs rely on Stet's store and sign-in working as documented. They're about the changes that this release saves, and not about rows that an earlier one did. In particular, a farm that was given up under the first release isn't remembered, and one that an earlier release linked, unlinked or enabled moves no deadline and holds nothing up.
 
 ## What's checked as it runs
 
 A change that breaks one of these isn't saved:
 - Each application, answer, withdrawal and ruling adds a line of the right kind to the history.
 - A farm is answered for at most ten times in a hearing, unless it changes hands.
-- Only an admin makes someone an officer, and only an officer sets someone else's name.
+- Only an admin with no farm makes someone an officer, and only an officer with no farm sets someone else's name.
+- Whoever loses a farm has a letter waiting about a lost farm.
+- A farmer is listed as disabled just when their account is.
 
 A new release also refuses to start if a saved farm has an id that hasn't been given out.
 
@@ -53,13 +61,14 @@ A new release also refuses to start if a saved farm has an id that hasn't been g
 
 - That valid requests are accepted, such as an approval once an application has been heard, and that what's saved is what was asked for. Random seasons are played against a plain model.
 - That every other open application is heard again after an approval, and is overtaken only if the two clash.
-- That no mutation's reply gives away a remark or the canal, that email addresses stay hidden, and which roles may call each route.
+- That no mutation's reply gives away a remark or the canal, that email addresses stay hidden, and which roles may call each route, including an officer who has a farm.
 - Who is mailed and what it says, that mail outlasts an outage, the limits on applying, and all that the pages show, including dates and times.
+- That removing a farm on the form passes its travel minutes on, and which farms the form asks to be checked. The server takes whatever minutes are applied for.
 - Old screens, lost replies, two people acting at once, restarts, and a canal of 200 farms and farmers with 200 open applications.
 
 ## What it takes on trust
 
-The officer decides whose account speaks for a farm, and can disable a farmer's account, so a dishonest officer could link a friend or silence someone, as the first questions in NOTES.md describe. The proofs count an answer from whichever account is linked, and seven days whether or not the farmer could answer in them. The app knows of an officer's land only if it has been linked to the account that they rule from, so it can't tell if they farm under a second account or a relative's. An officer who has never had a farm may rule on an application in their own name, since they apply for those who come to the office. Any admin can demote or disable another. Deadlines and weeks go by the server's clock. The app is in English only.
+The officer decides whose account speaks for a farm. So a dishonest one can still give a farm to a friend, but its farmer is mailed and has seven days to protest outside the app. A farm's first link has no such wait, so the friend could answer at once for a farm that has never had an account. An outage of the mail or the server adds no time to any deadline or wait. The app knows of an officer's land only if it has been linked to the account that they rule from, so it can't tell if they farm under a second account or a relative's. An officer who has never had a farm may rule on an application in their own name, since they apply for those who come to the office. Any admin can demote or disable another. Deadlines and weeks go by the server's clock. The app is in English only.
 
 ## Finding your way
 
@@ -78,3 +87,5 @@ For a hosting service, run `stet release --verify --target x86_64-linux-gnu` and
 - DATA is the folder that it saves in, which has to be on a disk that lasts. After the first start, set DATA_THERE=1, so that it won't start empty if that disk is missing. Back it up with `out/backup --from FOLDER --to NEW_FOLDER`, and never with cp.
 - ADMIN_EMAIL and ADMIN_PASSWORD add an admin, who is the first canal officer. Use an address that's yours, since its mail can reset the password. If no admin can sign in, a new address adds another.
 - SMTP is the mail relay's HOST:PORT, and SMTP_LOGIN is user:password@HOST if it needs a login. MAIL_FROM is the sender's address, and SITE_URL is where a mail's links lead.
+
+Back up before you upgrade. Once a farm has been linked or unlinked, or an account is disabled, a release from before farms had their own deadlines won't start on the data unless it's told to drop those records (`stet doc STORE-MIGRATIONS.back`).
