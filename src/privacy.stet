@@ -4,6 +4,7 @@ import error
 import time
 import server/backend { Now, User }
 import server/private_rows { Private }
+import ./account
 import ./applications { Basis }
 import ./canal { Overview }
 import ./cases { Case }
@@ -16,6 +17,7 @@ import ./state { State }
 // Every query that reads the State and isn't only for officers. Add a case for each new one.
 pub type Query =
   | overview
+  | is_admin
   | basis
   | case(number: Int)
   | open_cases
@@ -25,6 +27,7 @@ pub type Query =
 
 type Reply =
   | overview(Overview)
+  | is_admin(Bool)
   | basis(Basis)
   | case(Case)
   | open_cases(List<OpenCase>)
@@ -37,6 +40,7 @@ type Reply =
 fn reply_to(db: State, user: User, now: Now, asked: Query) -> Reply {
   match asked {
     :overview => Reply.overview(canal.overview(user, db))
+    :is_admin => :is_admin(account.is_admin(user, db))
     :basis => :basis(applications.basis(user, db))
     :case(number) => :case(cases.one(user, db, now, number))
     :open_cases => :open_cases(register.open(user, db, now))
