@@ -1,7 +1,7 @@
 # Notes
 
 ## Open questions
-- **May a former farmer who is now an officer unlink a neighbor who objects to their application?** Yes, once their own farm is unlinked, since they may then link farms. That sets the objection aside, but the neighbor is mailed, the application waits seven days, and another officer has to rule. The alternative is to bar them from changing any farm that such an application hurts.
+- **May a notice run over one sheet?** Yes, if what's asked is too long for one, as when a hundred farms are surveyed afresh. Each notice starts a new page, and nothing is left out of what the farmer signs. The alternative is to cut the list of changes short.
 
 ## Rules that must always hold
 
@@ -10,9 +10,11 @@
 - Someone who has joined sees nothing of the canal but its name until the officer links their account to a farm.
 - A farmer sees every turn, every application, and who agreed or objected. They can apply for a change, even to a neighbor's figures, withdraw their own application, and answer for their own farms.
 - What a farmer writes with an answer is read only by them, and by the officers who aren't barred from ruling on that application.
+- What's written with a paper answer is read only by those who may rule on the application at the time of reading. Having recorded it, or being linked to the farm later, gives no right to it.
 - An officer sees all of that, lists the farms, links accounts to farms, and rules. They can also apply, as for a farmer who came to the office.
 - An officer can't be linked to a farm. A farmer who is later made an officer or an admin has only a farmer's powers and limits, and sees only what a farmer sees, until another officer unlinks their last farm. Their screen says why.
 - Someone who has had a farm never rules on their own application, or on one that was made before they gave the farm up.
+- Such an officer may still link and unlink farms, even one that objects to their application. That sets the objection aside, but its farmer is mailed, the application waits seven days, and another officer has to rule.
 - An officer who has never had a farm here may rule on an application in their own name.
 - An admin is an officer who also gives out roles.
 
@@ -29,18 +31,27 @@
 - A change hurts a farm if it would have fewer minutes, more night minutes, or no turn at all. One minute is enough.
 - Night is from 6 pm to 6 am. Only a farm's own turn counts as its night hours, and not the water's travel to it.
 - No change is approved until every farm that it hurts has answered, or has had its own seven days, to the minute.
-- A farm's seven days run from the latest of these, even if its time had run out: the hearing's start, its last being linked or unlinked, and its account's last being enabled again. No other farm's time moves. Links from before this rule move no deadline, and an outage adds no time.
+- A farm's seven days run from the latest of these, even if its time had run out: the hearing's start, its last being linked or unlinked, its account's last being enabled again, and its being served. No other farm's time moves. Links from before this rule move no deadline, and an outage adds no time.
 - A farm's time doesn't count as passed while its account is disabled, however long that is. An answer that was given earlier stands.
 - No change is approved within seven days of a farm that it hurts being taken from an account, whatever is answered for it and whenever it was applied for. That goes for correcting a mistaken link, and for deleting an invitation. A farm's first link starts no such wait.
 - Whoever has a farm taken from their account is mailed its name, the officer's and the time, and nothing else of the canal. That letter goes even if their account is disabled or deleted, or they've been given the farm back.
-- Only a farm's own farmer can answer for it, and only within that farm's time.
-- Nobody can answer for a farm that has no account, not even the officer, so it waits out its seven days. The officer can print the application for its farmer.
+- Only its own farmer answers for a farm that has an account, even a disabled one. Every answer comes within its farm's time.
 - An objection doesn't block a change. The officer has to give reasons, but may approve in spite of it.
-- Refusing and withdrawing never have to wait.
+- Refusing and withdrawing never have to wait, and need no service.
 - A farm's time to answer is never shortened, and what is applied for can't be altered under those who are answering.
 - An answer counts only for the old and new turns that it was given on.
 - Only an officer rules, and a closed application stays closed.
 - Nothing is ever erased from an application's history.
+
+### Being heard on paper
+- No change is approved until each hurt farm with no account has been served for that very hearing, and has answered or had seven days since. Until it's served it has no deadline. That goes for applications that were open before this rule.
+- Only an officer who may rule on an open application records a service or a paper answer, and only for a hurt farm with no account.
+- A farm is served once in a hearing, as of the moment that's recorded. If any of several farms is refused, none is saved.
+- A paper answer is recorded only for a farm that has been served.
+- No officer approves early on an answer that they recorded themselves. Whoever recorded a farm's latest answer waits out its seven days, and the others needn't.
+- Linking a farm sets aside its service and its paper answer in every open hearing. A farm that's unlinked, or heard afresh, has to be served anew.
+- Nothing is recorded from a screen that shows an earlier hearing.
+- Every farmer can read each service and paper answer in the history, with its names and the officer who recorded it.
 
 ## Other rules that a user would notice
 - Minutes that are left over after sharing go to the farms that lost most by rounding, and in a tie to the one nearer the outlet.
@@ -52,11 +63,16 @@
 - After an addition or a move, the form names each existing farm that now follows a different farm, or the outlet, and asks the applicant to check its minutes. It does so too if a removed farm's minutes weren't passed on, as when they were blank. That doesn't stop anyone applying.
 - A half-entered application is kept on the device. If another change is approved before it's opened again, its text is only quoted, to be entered afresh.
 - A farmer has one open application at a time, and can make three in 24 hours. By applying, they agree for any farm of theirs that it hurts.
-- A farmer can change their answer until their farm's time is up or the officer rules, but can give only ten answers for a farm in one hearing. An objection needs a reason.
+- A farmer can change their answer until their farm's time is up or the officer rules, but can give only ten answers for a farm in one hearing. An objection needs a reason. All that goes for paper answers too.
 - Every ruling needs reasons, which all the farmers can read.
 - When one application is approved, each other open one is worked out again on top of it, and is heard afresh for seven days. If the two changed the same thing, or don't fit together, the other one is closed as overtaken.
 - If the officer unlinks a farm, or gives it to a different account, its answers on open applications are set aside.
-- Everyone who can see an open application sees each hurt farm's own deadline, and whether it waits for a disabled account or a farm that was taken from one.
+- Everyone who can see an open application sees each hurt farm's own deadline, and whether it waits for a farm to be served, a disabled account or a farm that was taken from one. An officer who has to wait on an answer that they recorded is told so.
+- A service is by hand or posted at the farm, and names who served it and a witness. A paper answer names who signed and a witness. Each name is required, and has up to 100 characters. A service can't be corrected or taken back.
+- The list of applications shows officers how many farms each has yet to serve. For those who may rule on it, that counts among their things to do.
+- Any officer with no farm can print, even one who may not rule on the application, and printing records nothing. While it's open, that's a notice for each hurt farm with no account, served or not. Once it's approved, it's the new turn of each farm with no account, including one that it adds or removes, with a warning if another change has been approved since.
+- On a closed application, a farm that was never served shows "No answer".
+- Each row of the week's chart runs from 6 am to 6 am. A band above it marks the night, and names the day that begins at midnight. A farm has one color by day and by night.
 - A farmer whose farm is removed keeps their access until the officer unlinks them.
 - Farmers are mailed when a change would hurt them, and when it's refused, withdrawn or overtaken. Everyone is mailed their new turn when one is approved.
 - A farmer who is linked to a hurt farm while the application is open, or whose disabled account is enabled again, is mailed then, unless the farm has an answer. A letter gives the farm's own deadline, or says that it has passed.
