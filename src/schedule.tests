@@ -39,6 +39,17 @@ test "the chart splits a turn among the days that it covers" with scenarios, tes
   })
 }
 
+test "each row of the chart names the day that begins at its midnight" with scenarios, test_tabs {
+  play(() => {
+    tab = published().open_tab("/")
+    expect tab.texts(css(".day b")) == ["Mon", "Tue", "Wed", "Thu", "Fri", "Sat", "Sun"]
+    expect tab.texts(css(".day .next-day")) == ["Tue", "Wed", "Thu", "Fri", "Sat", "Sun", "Mon"]
+
+    // The night is marked beside the turns, and not over them.
+    expect tab.count(css(".day > .night-band")) == 7
+  })
+}
+
 test "the weeks go from the first schedule to two weeks ahead" with scenarios, test_tabs {
   play(() => {
     tab = published().open_tab("/?week=0001-01-01")

@@ -2,7 +2,7 @@
   --day-width: 2.75rem;
   --lane-width: 0rem;
   --lane-height: 2.125rem;
-  --night: light-dark(#2438a82e, #00000070);
+  --night: light-dark(#2438a82e, #7d8fe840);
   --travel: repeating-linear-gradient(135deg, #3b9cc4 0 2px, transparent 2px 4px);
 
   margin-inline: 0;
@@ -22,16 +22,17 @@
 
 .hours span { display: flex; gap: .25rem; align-items: center; padding: 0 0 .25rem .25rem; border-inline-start: 1px solid var(--border) }
 
-.day { display: grid; grid-template-columns: var(--day-width) var(--lane-width) 1fr; row-gap: 1px; align-items: center; margin-block-end: .25rem }
-.compared .day { margin-block-end: .625rem }
-.day b { font-size: .8125rem; font-weight: 600 }
+.day { display: grid; grid-template-columns: var(--day-width) var(--lane-width) 1fr; row-gap: 1px; align-items: center; margin-block-end: .625rem }
+.day b { grid-column: 1; font-size: .8125rem; font-weight: 600 }
 .day small { grid-column: 2; color: var(--muted-foreground); font-size: .6875rem }
 
+.night-band { grid-column: 3; margin-inline-start: 50%; border-radius: 4px 4px 0 0; background: var(--night) }
+.next-day { display: block; margin-inline-start: 50%; padding-inline-start: .25rem; border-inline-start: 2px solid; font-size: .6875rem; font-weight: 600; line-height: .875rem }
+
 .track { position: relative; height: var(--lane-height); overflow: hidden; border-radius: 4px; background: var(--travel) }
-.track::after { content: ""; position: absolute; inset: 0 0 0 50%; background: var(--night); pointer-events: none }
 
 .bar { position: absolute; inset-block: 0; display: flex; align-items: center; container-type: inline-size; box-shadow: inset -1px 0 var(--background); color: var(--foreground) }
-.bar span { z-index: 1; overflow: hidden; padding-inline: .375rem; font-size: .75rem; text-overflow: ellipsis; white-space: nowrap }
+.bar span { overflow: hidden; padding-inline: .375rem; font-size: .75rem; text-overflow: ellipsis; white-space: nowrap }
 @container (width < 2.75rem) { .bar span { display: none } }
 
 /* Wheat, paddy, cotton and cane tell neighbors apart. */

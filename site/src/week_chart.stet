@@ -1,4 +1,5 @@
-// Draws a week as seven rows, each from 6 am to 6 am, so that the right half of each is night.
+// Draws a week as seven rows, each from 6 am to 6 am, so that the right half of each is night. A
+// band above the row marks that, since a tint or a line across a turn would make it look like two.
 import icons { Icon }
 import ../../share/turns { Turn }
 import ../../share/weeks { minutes_in_day }
@@ -35,6 +36,7 @@ pub view WeekChart(lanes: [Lane], mine: [Int] = [], now: Int? = none) {
       </div>
       for day in 0..7 {
         <div class="day">
+          <div class="night-band"><span class="next-day">{words.weekdays[(day + 1) % 7]}</span></div>
           <b>{words.weekdays[day]}</b>
           for i, lane in lanes key i {
             <small>{lane.label}</small>
@@ -53,7 +55,7 @@ pub view WeekChart(lanes: [Lane], mine: [Int] = [], now: Int? = none) {
     <figcaption>
       if not mine.is_empty() { <span><i class="swatch mine"></i>"Yours"</span> }
       if now is not none { <span><i class="swatch present"></i>"Now"</span> }
-      <span><i class="swatch night"></i>"Night"</span>
+      <span><i class="swatch night"></i>"Night. The next day begins at midnight"</span>
       <span><i class="swatch travel"></i>"Water on its way"</span>
     </figcaption>
   </figure>
