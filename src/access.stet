@@ -115,10 +115,19 @@ fn stake_in(db: State, user: User, number: Int, found: Application) -> Str? {
 }
 
 pub fn application_to_rule_on(db: State, user: User, number: Int) -> Application {
-  if user.role < Role.officer.rank() { fail calls.forbidden("Only a canal officer can rule.") }
+  impartial_application(db, user, number, "rule")
+}
+
+// Only someone who may rule on an application records what's done on paper.
+pub fn application_to_record_on(db: State, user: User, number: Int) -> Application {
+  impartial_application(db, user, number, "record this")
+}
+
+fn impartial_application(db: State, user: User, number: Int, deed: Str) -> Application {
+  if user.role < Role.officer.rank() { fail calls.forbidden("Only a canal officer can {deed}.") }
   found = open_application(db, user, number)
   if stake_in(db, user, number, found) is some(stake) {
-    fail calls.forbidden("{stake}, so another officer has to rule.")
+    fail calls.forbidden("{stake}, so another officer has to {deed}.")
   }
 
   found

@@ -224,7 +224,10 @@ fn set_up_users(name: Str) -> Customer {
   Customer {
     people: [user],
     staff: [copy admin, copy clerk],  // They may see every user's data.
-    staff_only: ["/_calls/people/*", "/_calls/setup/*", "/_calls/links/*", "/_calls/rulings/*"],
+    staff_only: [
+      "/_calls/people/*", "/_calls/setup/*", "/_calls/links/*", "/_calls/rulings/*",
+      "/_calls/paper/*",
+    ],
     refused: [
       (signed_out, "/_calls/canal/overview"),
       (leaver, only_for_those_with_farms),

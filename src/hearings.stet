@@ -36,14 +36,16 @@ pub fn add_answer(
   db.record(tx, number, :answered(farm.name, stance))
 }
 
-// For a farm that's changing hands. A closed application keeps its answers, as a record.
-pub fn set_answers_aside(edit db: State, tx: Tx, farm_id: Int, farm_name: Str) {
-  claim has_no_open_answers(db, farm_id)
+// Sets aside the answers and services of a farm that's changing hands. A closed application keeps
+// them, as a record.
+pub fn set_aside(edit db: State, tx: Tx, farm_id: Int, farm_name: Str) {
+  claim is_unheard(db, farm_id)
   claim only_adds_lines((old db).history, db.history, tx.user_id, tx.now)
   claim every key: (Int, Int, Int) {
-    db.answers.row(key) == (old db).answers.row(key)
+    (db.answers.row(key) == (old db).answers.row(key)
+      and db.served_at.row(key) == (old db).served_at.row(key))
       or (key.2 == farm_id
-        and db.answers.row(key) is none
+        and has_nothing_at(db, key)
         and db.applications.row(key.0) is some(found)
         and found.status is :open
         and found.hearing.schedule == key.1)
@@ -52,14 +54,24 @@ pub fn set_answers_aside(edit db: State, tx: Tx, farm_id: Int, farm_name: Str) {
   open = db.open_applications()
   for done, (number, application) in open {
     invariant every i in 0..done {
-      db.answers.row((open[i].0, open[i].1.hearing.schedule, farm_id)) is none
+      has_nothing_at(db, (open[i].0, open[i].1.hearing.schedule, farm_id))
     }
 
     key = (number, application.hearing.schedule, farm_id)
-    if not db.answers.has(key) { continue }
-    db.answers.remove(key)
-    db.record(tx, number, :set_aside(farm_name))
+    if db.served_at.has(key) {
+      db.served_at.remove(key)
+      db.record(tx, number, :service_set_aside(farm_name))
+    }
+
+    if db.answers.has(key) {
+      db.answers.remove(key)
+      db.record(tx, number, :set_aside(farm_name))
+    }
   }
+}
+
+spec fn has_nothing_at(db: State, key: (Int, Int, Int)) -> Bool {
+  db.answers.row(key) is none and db.served_at.row(key) is none
 }
 
 pub spec fn only_adds_lines(
@@ -77,10 +89,10 @@ pub spec fn only_adds_lines(
   }
 }
 
-pub spec fn has_no_open_answers(db: State, farm_id: Int) -> Bool {
+pub spec fn is_unheard(db: State, farm_id: Int) -> Bool {
   every number: Int {
     if db.applications.row(number) is some(found) and found.status is :open {
-      db.answers.row((number, found.hearing.schedule, farm_id)) is none
+      has_nothing_at(db, (number, found.hearing.schedule, farm_id))
     }
   }
 }

@@ -36,8 +36,8 @@ pub fn wait_for_noon(day: Int, late: Duration = 0s) {
   wait(moment("2027-03-10T12:00:00+05:30") + 24h * day + late - Clock.now())
 }
 
-fn officer() -> TestClient { signed_in("admin") }
-fn amar_applies() -> Int { apply_for_area(signed_in("amar"), 0, 9) }
+pub fn officer() -> TestClient { signed_in("admin") }
+pub fn amar_applies() -> Int { apply_for_area(signed_in("amar"), 0, 9) }
 
 fn expect_refused_until_noon(day: Int, number: Int) {
   wait_for_noon(day, late: -1m)
@@ -109,7 +109,7 @@ test "a farmer who's linked late has seven days, and nobody else's time moves" w
   })
 }
 
-fn set_disabled(farm_name: Str, is_disabled: Bool) {
+pub fn set_disabled(farm_name: Str, is_disabled: Bool) {
   user_id = link_named(officer(), farm_name).user_id else panic("it has no account")
   officer().send(Server.people.set_disabled(user_id, is_disabled))
 }

@@ -108,7 +108,7 @@ pub fn unlink_all(edit db: State, tx: Tx, user_id: Str) {
   for link in linkable(db, tx.now) {
     invariant hearings.only_adds_lines(history, db.history, tx.user_id, tx.now)
     invariant every id: Int {
-      db.links.row(id) == original.row(id) or hearings.has_no_open_answers(db, id)
+      db.links.row(id) == original.row(id) or hearings.is_unheard(db, id)
     }
 
     // Each farm is as it was, or has been unlinked once.
@@ -126,8 +126,8 @@ pub fn unlink_all(edit db: State, tx: Tx, user_id: Str) {
   }
 }
 
-// The wrong person may have been answering for the farm, so its answers go too, and its time to
-// answer starts again. Linking a farm begins with this.
+// The wrong person may have been answering for the farm, so its answers and services go too, and
+// its time to answer starts again. Linking a farm begins with this.
 fn unlink(edit db: State, tx: Tx, link: FarmLink) {
   if db.farmer_of(link.farm_id) is some(farmer) {
     db.former_farmers.put(farmer, db.applications.size())
@@ -136,5 +136,5 @@ fn unlink(edit db: State, tx: Tx, link: FarmLink) {
 
   db.links.remove(link.farm_id)
   hearings.restart_time(edit db, link.farm_id, tx.now)
-  hearings.set_answers_aside(edit db, tx, link.farm_id, link.farm_name)
+  hearings.set_aside(edit db, tx, link.farm_id, link.farm_name)
 }

@@ -9,6 +9,7 @@ import ./canal
 import ./cases
 import ./links
 import ./outbox
+import ./paper
 import ./people
 import ./register
 import ./reset
@@ -36,6 +37,7 @@ pub fn add(edit router: backend.Router) {
   schedule.add_routes(edit router)
   cases.add_routes(edit router)
   links.add_routes(edit router)
+  paper.add_routes(edit router)
   people.add_routes(edit router)
   reset.add_routes(edit router)
   backend.add_sign_out(edit router, database)

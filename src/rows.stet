@@ -61,6 +61,18 @@ pub data Answer { user_id: Text, stance: Stance }
 // What a farmer wrote to the officer with an answer.
 pub data Remark { text: Text }
 
+// Someone who served a notice, signed an answer or witnessed either.
+pub type NameOnPaper = Text
+  where not it.is_blank() and it.char_count() <= 100, "Enter a name of up to 100 characters."
+
+pub table Delivery | label: Str {
+  by_hand          | "by hand"
+  posted           | "posted at the farm"
+}
+
+// How a notice reached a farm that has no account.
+pub data Service { delivery: Delivery, served_by: NameOnPaper, witness: NameOnPaper }
+
 pub type Event =
   | applied
   | answered(farm_name: Text, stance: Stance)
@@ -70,6 +82,8 @@ pub type Event =
   | refused(reasons: Text)
   | heard_again(after: Int)  // These two name the application that was approved.
   | overtaken(by: Int)
+  | served(farm_name: Text, service: Service)
+  | service_set_aside(farm_name: Text)
 
 // One line of an application's history.
 pub data Entry { at: Moment, user_id: Text, event: Event }

@@ -59,6 +59,22 @@ pub fn answers_are_the_farmers_own(before: State, after: State, tx: Tx) -> Bool 
   })
 }
 
+pub fn services_are_in_order(before: State, after: State, tx: Tx) -> Bool {
+  after.served_at.all_changes(before.served_at, ((number, schedule, farm_id), earlier, latest) => {
+    application = after.applications.get(number) else return false
+    if application.status is not :open or application.hearing.schedule != schedule { return false }
+
+    // A service is only set aside when its farm changes hands.
+    at = latest else return after.farmer_of(farm_id) != before.farmer_of(farm_id)
+    replaced = after.schedules.get(schedule) else return false
+    earlier is none
+      and at == tx.now
+      and not after.links.has(farm_id)
+      and is_impartial_officer(before, tx, number, application)
+      and harm.hurt_farms(replaced.farms, application.hearing.farms).has(farm_id)
+  })
+}
+
 fn has_had_seven_days(state: State, hearing: Hearing, farm_id: Int, now: Moment) -> Bool {
   if state.restarted_at.get(farm_id) is some(at) and now < at + 168h { return false }
   now >= hearing.answer_by
@@ -97,8 +113,10 @@ pub fn disabled_farmers_are_listed(after: State, tx: Tx) -> Bool {
 
 pub fn answers_go_when_a_farm_changes_hands(before: State, after: State) -> Bool {
   after.links.all_changes(before.links, (farm_id, _, _) => {
-    after.open_applications()
-      .all(((number, open)) => not after.answers.has((number, open.hearing.schedule, farm_id)))
+    after.open_applications().all(((number, open)) => {
+      key = (number, open.hearing.schedule, farm_id)
+      not after.answers.has(key) and not after.served_at.has(key)
+    })
   })
 }
 
@@ -138,18 +156,21 @@ pub fn losers_are_mailed(before: State, after: State, tx: Tx) -> Bool {
 }
 
 pub fn closed_by_the_right_person(before: State, after: State, tx: Tx) -> Bool {
-  by_officer = is_officer_with_no_farm(before, tx)
   after.applications.all_changes(before.applications, (number, _, new_row) => {
     application = new_row else return false
-    is_own = application.applicant_id == tx.user_id
-    had_stake = before.former_farmers.get(tx.user_id) is some(count) and (is_own or number <= count)
     match application.status {
       :open => true
-      :withdrawn => is_own
-      :approved | :refused => by_officer and not had_stake
-      :overtaken => by_officer
+      :withdrawn => application.applicant_id == tx.user_id
+      :approved | :refused => is_impartial_officer(before, tx, number, application)
+      :overtaken => is_officer_with_no_farm(before, tx)
     }
   })
+}
+
+fn is_impartial_officer(state: State, tx: Tx, number: Int, application: Application) -> Bool {
+  is_own = application.applicant_id == tx.user_id
+  had_stake = state.former_farmers.get(tx.user_id) is some(count) and (is_own or number <= count)
+  is_officer_with_no_farm(state, tx) and not had_stake
 }
 
 pub fn is_officer_with_no_farm(state: State, tx: Tx) -> Bool {
@@ -240,7 +261,7 @@ pub fn everything_is_recorded(before: State, after: State) -> Bool {
         :approved(_) => status is :approved
         :refused(_) => status is :refused
         :overtaken(_) => status is :overtaken
-        :answered(_, _) | :set_aside(_) => false
+        :answered(_, _) | :set_aside(_) | :served(_, _) | :service_set_aside(_) => false
       })
     },
   )
@@ -253,7 +274,15 @@ pub fn everything_is_recorded(before: State, after: State) -> Bool {
     })
   })
 
-  for_applications and for_answers
+  for_services = after.served_at.all_changes(before.served_at, ((number, _, _), _, served) => {
+    new_events(before, after, number).any(event => match event {
+      :served(_, _) => served is not none
+      :service_set_aside(_) => served is none
+      else => false
+    })
+  })
+
+  for_applications and for_answers and for_services
 }
 
 fn new_events(before: State, after: State, number: Int) -> List<Event> {

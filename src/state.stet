@@ -46,6 +46,10 @@ pub type State {
   // key, an answer can't be counted for turns that its farmer never saw.
   pub answers: store.Table<(Int, Int, Int), Answer> = store.Table(),
 
+  // When each farm with no account was served with a notice. The key is as for an answer, so a
+  // service counts for one hearing alone.
+  pub served_at: store.Table<(Int, Int, Int), Moment> = store.Table(),
+
   // Both are by application, and then by position in its history.
   pub history: store.Table<(Int, Int), Entry> = store.Table(),
   pub remarks: store.Table<(Int, Int), Private<Remark>> = store.Table(),
@@ -170,6 +174,7 @@ pub State is saved_state.Stored {
       disabled: _,
       applications: _,
       answers: _,
+      served_at: _,
       history,
       remarks,
     } = after
@@ -228,7 +233,7 @@ pub State is saved_state.Stored {
     proved require kept_farmers
 
     kept_handovers = tx.keeps_rule(
-      "a farm's answers on open applications go when it changes hands",
+      "a farm's answers and services on open applications go when it changes hands",
       rules.answers_go_when_a_farm_changes_hands(before, after),
     )
     proved require kept_handovers
@@ -244,6 +249,12 @@ pub State is saved_state.Stored {
       rules.answers_are_the_farmers_own(before, after, tx),
     )
     proved require kept_answers
+
+    kept_services = tx.keeps_rule(
+      "a hurt farm with no account is served once in a hearing, by an officer who may rule",
+      rules.services_are_in_order(before, after, tx),
+    )
+    proved require kept_services
 
     kept_closing = tx.keeps_rule(
       "only an officer with no stake rules, and only the applicant withdraws",
@@ -312,7 +323,7 @@ pub State is saved_state.Stored {
     )
 
     tx.guard_rule(
-      "each change to an application or an answer is told in its history",
+      "each change to an application, an answer or a service is told in its history",
       rules.everything_is_recorded(before, after),
     )
 

@@ -4,7 +4,7 @@ import ../share/farms { Farm, FarmName, farms_with }
 import ../share/weeks { moment }
 import ./outbox { Loss }
 import ./people
-import ./rows { Hearing, Status }
+import ./rows { Hearing, Service, Status }
 
 const filed = Moment.from_seconds(1_800_000_000)
 const deadline = filed + 168h
@@ -72,7 +72,10 @@ fn with_letters(state: State, take tx: saved_state.Tx) -> saved_state.Tx {
 const every_event: List<Event> = [
   :applied, :answered("B", :agrees), :answered("B", :objects), :set_aside("B"), :withdrew,
   :approved("Yes."), :refused("No."), :heard_again(2), :overtaken(2),
+  :served("B", by_hand), :service_set_aside("B"),
 ]
+
+const by_hand = Service { delivery: :by_hand, served_by: "Dev", witness: "Eshar" }
 
 fn passes_as_it_is(before: State, after: State, take tx: saved_state.Tx) -> Bool {
   saved_state.run_rules(before, after, edit tx)
@@ -373,6 +376,52 @@ test "a farm's answers on open applications go when it changes hands" {
   answered.agree("bo")
   expect not is_allowed_with_account("officer", before: answered, (db, id) => db.link(2, id))
   expect not is_allowed("officer", before: answered, db => db.unlink(2))
+}
+
+// Farm 2, which application 1 hurts, has never had an account.
+fn canal_without_bo(served_at: Moment? = none) -> State {
+  var state = canal_with_applications()
+  state.links.remove(2)
+  if served_at is some(at) { state.served_at.put((1, 1, 2), at) }
+  state
+}
+
+test "a hurt farm with no account is served once in an open hearing, as of that moment" {
+  var state = canal_without_bo()
+  serve = (1, 1, 2)
+  expect is_allowed("officer", before: state, db => db.served_at.put(serve, filed))
+  expect lines_that_tell_of("officer", before: state, db => db.served_at.put(serve, filed))
+    == [:served("B", by_hand)]
+  expect not is_allowed("officer", db => db.served_at.put(serve, filed))
+  expect not is_allowed("officer", before: state, db => db.served_at.put(serve, filed - 1s))
+
+  // These are for a farm that isn't hurt, a closed application, and another hearing.
+  state.links.remove(1)
+  for key in [(1, 1, 1), (2, 1, 2), (1, 2, 2)] {
+    expect not is_allowed("officer", before: state, db => db.served_at.put(key, filed))
+  }
+
+  state.served_at.put(serve, filed - 1s)
+  expect not is_allowed("officer", before: state, db => db.served_at.put(serve, filed))
+}
+
+test "only an officer who may rule on an application serves a farm" {
+  var state = canal_without_bo()
+  state.links.put(1, Link { user_id: "admin" })
+  state.former_farmers.put("officer", 1)
+  expect not is_allowed(each("ann", "admin", "officer"), before: state, db => {
+    db.served_at.put((1, 1, 2), filed)
+  })
+}
+
+test "a service is set aside just when its farm is linked" {
+  (is_linked, is_set_aside) = (each(true, false), each(true, false))
+  is_kept = is_allowed_with_account("officer", before: canal_without_bo(filed), (db, id) => {
+    if is_linked { db.link(2, id) }
+    if is_set_aside { db.served_at.remove((1, 1, 2)) }
+  })
+
+  expect is_kept == (is_linked == is_set_aside)
 }
 
 // Does all that approving Ann's application should, at that time.

@@ -9,6 +9,8 @@ pub fn sentence(line: HistoryLine) -> Text {
     :answered(farm, :agrees) => "{line.who} agreed{on_behalf(line.who, farm)}."
     :answered(farm, :objects) => "{line.who} objected{on_behalf(line.who, farm)}."
     :set_aside(farm) => "{line.who} changed who answers for {farm}, so its answer was set aside."
+    :served(farm, service) => "{line.who} recorded that {farm} was served by {service.served_by} ({service.delivery.label}), witnessed by {service.witness}."
+    :service_set_aside(farm) => "{line.who} linked {farm} to an account, so its service was set aside."
     :withdrew => "{line.who} withdrew the application."
     :approved(_) => "{line.who} approved it."
     :refused(_) => "{line.who} refused it."
