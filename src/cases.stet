@@ -15,8 +15,9 @@ pub data Asked {
   stance: Stance?,
   has_account: Bool,
   is_mine: Bool,
-  answer_by: Moment,
+  answer_by: Moment?,
   has_time: Bool,
+  needs_service: Bool,  // It has no account and hasn't been served, so it has no deadline.
   is_shut_out: Bool,    // It has yet to answer, and its account is disabled.
   held_until: Moment?,  // if it has lately been taken from an account
 }
@@ -80,8 +81,9 @@ fn asked(db: State, user: User, number: Int, found: Application, now: Moment) ->
       stance,
       has_account: db.links.has(farm_id),
       is_mine: access.answers_for(db, user, farm_id),
-      answer_by: hearings.answer_by(db, hearing, farm_id),
-      has_time: is_open and not hearings.is_time_up(db, hearing, farm_id, now),
+      answer_by: hearings.answer_by(db, number, hearing, farm_id),
+      has_time: is_open and not hearings.is_time_up(db, number, hearing, farm_id, now),
+      needs_service: is_open and hearings.needs_service(db, number, hearing, farm_id),
       is_shut_out: is_open and stance is none and hearings.is_disabled(db, farm_id),
       held_until: if is_open { hearings.held_until(db, farm_id, now) } else { none },
     }

@@ -5,6 +5,7 @@ import ./answers { answer, stances }
 import ./applications { Village, apply_for_area, village }
 import ./links { link_named }
 import ./main { play }
+import ./paper { serve_as }
 
 pub fn answer_column(tab: BrowserTab) -> List<Text> { tab.texts(css("tbody td:last-child")) }
 
@@ -57,8 +58,9 @@ test "silence shows as no answer once the time is up" with scenarios, test_tabs 
     officer.send(Server.links.set(Seen.of(link_named(officer, "Bano")), none))
     _ = apply_for_area(chet, 2, 9)
     early = amar.open_tab("/applications/1")
-    expect answer_column(early) == ["Waiting", "No account", "Agrees"]
+    expect answer_column(early) == ["Waiting", "Not served", "Agrees"]
     early.close()
+    serve_as("admin", [2])
 
     wait(168h)
     late = amar.open_tab("/applications/1")

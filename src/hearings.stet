@@ -43,7 +43,7 @@ pub fn set_aside(edit db: State, tx: Tx, farm_id: Int, farm_name: Str) {
   claim only_adds_lines((old db).history, db.history, tx.user_id, tx.now)
   claim every key: (Int, Int, Int) {
     (db.answers.row(key) == (old db).answers.row(key)
-      and db.served_at.row(key) == (old db).served_at.row(key))
+        and db.served_at.row(key) == (old db).served_at.row(key))
       or (key.2 == farm_id
         and has_nothing_at(db, key)
         and db.applications.row(key.0) is some(found)
@@ -103,25 +103,44 @@ pub fn restart_time(edit db: State, farm_id: Int, now: Moment) {
   db.restarted_at.put(farm_id, max(db.restarted_at.get(farm_id) else now, now))
 }
 
-// Gives a farm's own deadline.
-pub fn answer_by(db: State, hearing: Hearing, farm_id: Int) -> Moment {
-  restarted = db.restarted_at.get(farm_id) else return hearing.answer_by
-  max(hearing.answer_by, restarted + time_to_answer)
+// Gives a farm's own deadline. One with no account has none until it's served.
+pub fn answer_by(db: State, number: Int, hearing: Hearing, farm_id: Int) -> Moment? {
+  restarted = db.restarted_at.get(farm_id)
+  usual = if restarted is some(at) {
+    max(hearing.answer_by, at + time_to_answer)
+  } else {
+    hearing.answer_by
+  }
+
+  if db.links.has(farm_id) { return usual }
+  max(usual, (try db.served_at.get((number, hearing.schedule, farm_id))) + time_to_answer)
 }
 
 pub fn is_disabled(db: State, farm_id: Int) -> Bool {
   db.farmer_of(farm_id) is some(user_id) and db.disabled.has(user_id)
 }
 
-pub fn is_time_up(db: State, hearing: Hearing, farm_id: Int, now: Moment) -> Bool {
-  now >= answer_by(db, hearing, farm_id) and not is_disabled(db, farm_id)
+pub fn needs_service(db: State, number: Int, hearing: Hearing, farm_id: Int) -> Bool {
+  not db.links.has(farm_id) and not db.served_at.has((number, hearing.schedule, farm_id))
+}
+
+pub fn is_time_up(db: State, number: Int, hearing: Hearing, farm_id: Int, now: Moment) -> Bool {
+  answer_by(db, number, hearing, farm_id) is some(due)
+    and now >= due
+    and not is_disabled(db, farm_id)
 }
 
 // Gives the ids of the farms whose answers an approval still has to wait for.
 pub fn awaited(db: State, number: Int, hearing: Hearing, now: Moment) -> List<Int> {
   hurt_ids(db, hearing).filter(id => {
-    not db.answers.has((number, hearing.schedule, id)) and not is_time_up(db, hearing, id, now)
+    not db.answers.has((number, hearing.schedule, id))
+      and not is_time_up(db, number, hearing, id, now)
   })
+}
+
+// Gives the deadlines of those of these farms that have one.
+pub fn deadlines(db: State, number: Int, hearing: Hearing, farm_ids: [Int]) -> List<Moment> {
+  farm_ids.filter_map(id => answer_by(db, number, hearing, id))
 }
 
 // If a farm has lately been taken from an account, gives when a change that hurts it can next be

@@ -195,7 +195,7 @@ test "an approval that races a farmer's being shut out comes first or is refused
 // ## Through the page
 
 // Gives the deadlines and the waits that application 1 shows, and then its badge in the list.
-fn shown_to(reader: TestClient) -> List<Text> {
+pub fn shown_to(reader: TestClient) -> List<Text> {
   tab = reader.open_tab("/applications/1")
   var lines = tab.texts(css(".deadline, .waits li"))
   tab.visit("/applications")
@@ -204,8 +204,8 @@ fn shown_to(reader: TestClient) -> List<Text> {
   lines
 }
 
-fn can_press_approve() -> Bool {
-  tab = officer().open_tab("/applications/1")
+pub fn can_press_approve(name: Str = "admin") -> Bool {
+  tab = signed_in(name).open_tab("/applications/1")
   is_enabled = tab.is_enabled("Approve")
   expect tab.is_enabled("Refuse")
   tab.close()

@@ -46,7 +46,7 @@ pub fn for_notice(db: State, notice: Notice, role: Int, now: Moment) -> Letter? 
   if not (still_applies and access.may_view_as(db, user_id, role)) { return none }
 
   (subject, news) = match topic {
-    :asked(_, farm_id) => asking(db, found.hearing, farm_id, now)
+    :asked(_, farm_id) => asking(db, number, found.hearing, farm_id, now)
     :approved(farm_id) => ("approved", approval(db, number, found.hearing, farm_id))
     :dropped => ("not going ahead", outcome(db.last_entry(number).event))
   }
@@ -69,10 +69,10 @@ pub fn for_loss(loss: Loss) -> Text {
 }
 
 // Gives the subject and the news.
-fn asking(db: State, hearing: Hearing, farm_id: Int, now: Moment) -> (Text, Text) {
+fn asking(db: State, number: Int, hearing: Hearing, farm_id: Int, now: Moment) -> (Text, Text) {
   effect = effect_on(db, hearing, farm_id)
   harm_done = words.how_hurt(effect) else panic("only a farm that's hurt is asked")
-  answer_by = hearings.answer_by(db, hearing, farm_id)
+  answer_by = hearings.answer_by(db, number, hearing, farm_id) else panic("it has an account")
   deadline = words.instant(db.canal.zone, answer_by)
   (subject, what_to_do) = if now < answer_by {
     ("your answer is needed", "You can agree or object until {deadline}.")

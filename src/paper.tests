@@ -3,14 +3,17 @@ import test_tabs { css }
 import server/scenarios { TestClient }
 import ./account { signed_in }
 import ./answers { answer }
-import ./applications { apply_for }
-import ./cases
-import ./hearings { amar_applies, equal_canal, officer, set_disabled, wait_for_noon }
+import ./applications { apply_for, apply_for_area }
+import ./cases { answer_column }
+import ./hearings {
+  amar_applies, can_press_approve, shown_to, equal_canal, officer, set_disabled, wait_for_noon,
+}
 import ./links { farmer_of, link, link_named }
 import ./main { play }
 import ./people { invited }
+import ./register
 import ./rows { Event }
-import ./rulings { seen_docket }
+import ./rulings { approve_now, seen_docket }
 
 // Chet's farm has never had an account, and "a" and "b" are officers. At noon on day 0, Amar makes
 // application 1, and Bano agrees.
@@ -115,4 +118,96 @@ test "of two officers who record a service at once, one is refused" with scenari
     expect tasks.map_index(2, i => racing[i].send().status()).sorted() == [200, 400]
     expect later_events() == [:served("Chet", by_hand)]
   }))
+}
+
+// ## What an approval waits for
+
+fn is_refused_to(name: Str) -> Bool {
+  approve_now(signed_in(name), 1) fails e and e.kind is :invalid
+}
+
+// How Amar, Bano and Chet stand, as Amar sees it.
+fn standings(number: Int = 1) -> List<Text> {
+  tab = signed_in("amar").open_tab("/applications/{number}")
+  column = answer_column(tab)
+  tab.close()
+  column
+}
+
+test "a farm that hasn't been served has no deadline, and holds up an approval for good"
+    with scenarios, test_tabs {
+  play(() => {
+    chet_is_hurt()
+    wait_for_noon(20)
+    expect standings() == ["Agrees", "Agrees", "Not served"]
+    expect officer().send(Server.cases.one(1)).asked[2].answer_by is none
+    expect approve_now(signed_in("a"), 1) fails e and e.message == "One farm has yet to be served."
+    expect not can_press_approve("a")
+
+    lines: List<Text> = [
+      "The usual time to answer ended on Wed 17 Mar, 12:00 pm.",
+      "For 1 farm with no account to be served with a notice",
+    ]
+    expect shown_to(signed_in("a")) == lines + ["1 farm to serve"]
+    expect shown_to(signed_in("bano")) == lines + ["Waiting for notices to be served"]
+    expect signed_in("a").open_tab("/").texts(css(".reminder span"))
+      == ["Application 1, from amar, has notices to be served."]
+    expect signed_in("bano").send(Server.register.open()).map(it => (it.to_serve, it.needs_me))
+      == [(none, false)]
+  })
+}
+
+test "a farm has seven days from being served" with scenarios, test_tabs {
+  play(() => {
+    chet_is_hurt()
+    wait_for_noon(3)
+    serve_as("a", [3])
+    expect standings() == ["Agrees", "Agrees", "Served"]
+    wait_for_noon(10, late: -1m)
+    expect is_refused_to("a") and is_refused_to("b")
+    wait_for_noon(10, late: 30s)
+    expect standings() == ["Agrees", "Agrees", "No answer"]
+    approve_now(signed_in(each("a", "b")), 1)
+  })
+}
+
+test "farms that are served together are shown one deadline" with scenarios, test_tabs {
+  play(() => {
+    equal_canal(linked: ["Amar"])
+    _ = amar_applies()
+    expect shown_to(officer()).last() == "2 farms to serve"
+    wait_for_noon(1)
+    serve_as("admin", [2, 3])
+    expect shown_to(officer()) == [
+      "The usual time to answer ends on Wed 17 Mar, 12:00 pm.",
+      "For Bano and Chet, the time to answer ends on Thu 18 Mar, 12:00 pm.",
+      "For 2 farms to answer, or for their time to end",
+      "Answers due in 6 days 23 h",
+    ]
+  })
+}
+
+test "a service counts for one hearing of one application" with scenarios, test_tabs {
+  play(() => {
+    chet_is_hurt()
+    banos = apply_for_area(signed_in("bano"), 1, 7)
+    wait_for_noon(1)
+    serve_as("a", [3])
+    expect standings()[2] == "Served" and standings(banos)[2] == "Not served"
+    wait_for_noon(2)
+    serve_as("a", [3], banos)
+    wait_for_noon(7)
+    old_service = Server.paper.serve(seen_round(banos), [3], by_hand)
+
+    wait_for_noon(8, late: 30s)
+    approve_now(signed_in("a"), 1)
+    expect standings(banos)[2] == "Not served"
+    expect signed_in("a").send(old_service) fails e and e.message == heard_afresh
+
+    wait_for_noon(9)
+    serve_as("a", [3], banos)
+    expect officer()
+      .open_tab("/applications/2")
+      .is_visible("For Chet, the time to answer ends on Fri 26 Mar, 12:00 pm.")
+  })
 }

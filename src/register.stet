@@ -11,6 +11,7 @@ import ./rows { Application, Hearing, Stance, Status }
 import ./state { State }
 
 pub type Stage =
+  | awaiting_service
   | awaiting_answers(minutes_left: Int)
   | awaiting_disabled_account
   | held(minutes_left: Int)
@@ -22,6 +23,7 @@ pub data OpenCase {
   headline: Text,
   asked: List<Stance?>,  // for each farm that it would hurt
   stage: Stage,
+  to_serve: Int?,  // how many farms, for an officer
   needs_me: Bool,
 }
 
@@ -40,12 +42,15 @@ export query open(user: User, db: State, now: Now) -> List<OpenCase> {
     hurt = hearings.hurt_ids(db, found.hearing)
     awaited = hearings.awaited(db, number, found.hearing, now)
     mine = awaited.filter(id => access.answers_for(db, user, id))
+    to_serve = hurt.count(id => hearings.needs_service(db, number, found.hearing, id))
 
     // Someone who has to answer is told their own nearest deadline, and not a neighbor's.
-    stage = if mine.map(id => hearings.answer_by(db, found.hearing, id)).min() is some(due) {
+    stage = if hearings.deadlines(db, number, found.hearing, mine).min() is some(due) {
       Stage.awaiting_answers((due - now) / 1m)
+    } else if to_serve > 0 {
+      :awaiting_service
     } else {
-      stage_of(db, found.hearing, hurt, awaited, now)
+      stage_of(db, number, found.hearing, hurt, awaited, now)
     }
 
     OpenCase {
@@ -54,15 +59,24 @@ export query open(user: User, db: State, now: Now) -> List<OpenCase> {
       headline: headline(db, found),
       asked: hurt.map(id => hearings.stance_of(db, number, found.hearing, id)),
       needs_me: not mine.is_empty()
-        or (stage is :awaiting_ruling and access.may_rule(db, user, number, found)),
+        or (stage is :awaiting_service | :awaiting_ruling
+          and access.may_rule(db, user, number, found)),
       stage,
+      to_serve: if access.is_officer(db, user) { to_serve } else { none },
     }
   })
 }
 
-fn stage_of(db: State, hearing: Hearing, hurt: [Int], awaited: [Int], now: Moment) -> Stage {
+fn stage_of(
+  db: State,
+  number: Int,
+  hearing: Hearing,
+  hurt: [Int],
+  awaited: [Int],
+  now: Moment,
+) -> Stage {
   if awaited.any(id => hearings.is_disabled(db, id)) { return :awaiting_disabled_account }
-  if awaited.map(id => hearings.answer_by(db, hearing, id)).max() is some(due) {
+  if hearings.deadlines(db, number, hearing, awaited).max() is some(due) {
     return :awaiting_answers((due - now) / 1m)
   }
 

@@ -194,6 +194,19 @@ pub fn approvals_were_heard(before: State, after: State, tx: Tx) -> Bool {
   })
 }
 
+pub fn approvals_follow_service(before: State, after: State, tx: Tx) -> Bool {
+  after.applications.all_changes(before.applications, (number, old_row, new_row) => {
+    if new_row?.status != :approved { return true }
+    hearing = old_row?.hearing else return false
+    replaced = before.schedules.get(hearing.schedule) else return false
+    harm.hurt_farms(replaced.farms, hearing.farms).all(id => {
+      if after.links.has(id) { return true }
+      served = before.served_at.get((number, hearing.schedule, id)) else return false
+      before.answers.has((number, hearing.schedule, id)) or tx.now >= served + 168h
+    })
+  })
+}
+
 pub fn approvals_wait_after_a_taking(before: State, after: State, tx: Tx) -> Bool {
   after.applications.all_changes(before.applications, (_, old_row, new_row) => {
     if new_row?.status != :approved { return true }

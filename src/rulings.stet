@@ -62,7 +62,13 @@ fn tell_of_rehearing(db: State, edit tx: Tx, number: Int) {
 fn check_heard(db: State, number: Int, found: Application, now: Moment) {
   if found.hearing.schedule != db.schedules.size() { panic("each approval updates the others") }
 
-  holds = hearings.hurt_ids(db, found.hearing).filter_map(id => hearings.held_until(db, id, now))
+  hurt = hearings.hurt_ids(db, found.hearing)
+  unserved = hurt.filter(id => hearings.needs_service(db, number, found.hearing, id))
+  if not unserved.is_empty() {
+    fail calls.invalid("{farms_have(unserved.size)} yet to be served.")
+  }
+
+  holds = hurt.filter_map(id => hearings.held_until(db, id, now))
   if holds.max() is some(until) {
     ends = words.instant(db.canal.zone, until)
     fail calls.invalid(
@@ -72,15 +78,18 @@ fn check_heard(db: State, number: Int, found: Application, now: Moment) {
 
   awaited = hearings.awaited(db, number, found.hearing, now)
   if awaited.is_empty() { return }
-  farms = if awaited.size == 1 { "One farm has" } else { "{awaited.size} farms have" }
+  farms = farms_have(awaited.size)
   if awaited.any(id => hearings.is_disabled(db, id)) {
     fail calls.invalid("{farms} yet to answer, and no time runs out while an account is disabled.")
   }
 
-  latest =
-    awaited.map(id => hearings.answer_by(db, found.hearing, id)).max() else panic("one is awaited")
+  latest = hearings.deadlines(db, number, found.hearing, awaited).max() else panic("one is awaited")
   ends = words.instant(db.canal.zone, latest)
   fail calls.invalid("{farms} yet to answer. Their time ends on {ends}.")
+}
+
+fn farms_have(count: Int) -> Text {
+  if count == 1 { "One farm has" } else { "{count} farms have" }
 }
 
 // A refusal hurts nobody's turn, so it needn't wait for the answers.

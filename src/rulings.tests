@@ -9,6 +9,7 @@ import ./links { link, link_named }
 import ./main { play }
 import ./cases
 import ./schedule { table_rows }
+import ./paper { serve_as }
 import ./people
 import ./register
 
@@ -130,6 +131,7 @@ test "a farmer who's made an officer can't unlink their farm to approve their ow
       and e.message.starts_with("You applied for this")
     chet.send(Server.applications.withdraw(number))
     again = apply_for_area(chet, 2, 9)
+    serve_as("admin", [3], again)
     wait(168h)
     expect chet.send(Server.cases.one(again)).docket is none
     expect chet.send(Server.rulings.approve(seen_docket(officer, again), "Yes.")) fails e
@@ -147,6 +149,8 @@ test "a former farmer rules only on what was applied for after they gave up thei
     promote(officer, "Amar")
     link(officer, "Amar", none)
     later = apply_for_area(bano, 1, 7)
+    serve_as("admin", [1], earlier)
+    serve_as("admin", [1], later)
     wait(168h)
 
     expect amar.send(Server.rulings.refuse(seen_docket(officer, earlier), "No.")) fails e

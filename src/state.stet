@@ -268,6 +268,12 @@ pub State is saved_state.Stored {
     )
     proved require kept_hearing
 
+    kept_notice = tx.keeps_rule(
+      "nothing is approved until each hurt farm with no account has been served, and heard since",
+      rules.approvals_follow_service(before, after, tx),
+    )
+    proved require kept_notice
+
     kept_wait = tx.keeps_rule(
       "nothing is approved within seven days of a hurt farm's being taken from anyone",
       rules.approvals_wait_after_a_taking(before, after, tx),

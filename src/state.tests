@@ -449,6 +449,20 @@ test "nothing is approved until everyone it hurts has answered, or their time ha
   expect not is_allowed("officer", before: answered, db => db.approve(filed))
 }
 
+test "nothing is approved until a hurt farm with no account has had seven days since its service" {
+  var unserved = canal_without_bo()
+  unserved.served_at.put(each((2, 1, 2), (1, 0, 2), (1, 1, 1)), filed)
+  late = deadline + 1_000h
+  expect not is_allowed("officer", at: late, before: unserved, db => db.approve(late))
+  unserved.agree("bo")
+  expect not is_allowed("officer", at: late, before: unserved, db => db.approve(late))
+
+  (served, end) = (canal_without_bo(filed + 24h), deadline + 24h)
+  for at in [end - 1s, end] {
+    expect is_allowed("officer", at: at, before: served, db => db.approve(at)) == (at == end)
+  }
+}
+
 test "nothing is approved within seven days of a hurt farm's being taken, whatever was answered" {
   var state = canal_with_applications()
   state.agree("bo")

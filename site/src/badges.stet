@@ -18,7 +18,8 @@ pub table Standing | label: Str         | tone: Literal {
   agrees           | "Agrees"           | "success"
   objects          | "Objects"          | "danger"
   waiting          | "Waiting"          | "warning"
-  no_account       | "No account"       | "warning"
+  not_served       | "Not served"       | "warning"
+  served           | "Served"           | "warning"
   disabled         | "Account disabled" | "warning"
   no_answer        | "No answer"        | "muted"
   would_be_asked   | "Would be asked"   | "warning"
@@ -29,10 +30,11 @@ pub fn standing_of(asked: Asked) -> Standing {
   match asked.stance {
     some(:agrees) => :agrees
     some(:objects) => :objects
+    none if asked.needs_service => :not_served
     none if asked.is_shut_out => :disabled
     none if not asked.has_time => :no_answer
     none if asked.has_account => :waiting
-    none => :no_account
+    none => :served
   }
 }
 

@@ -14,6 +14,10 @@ pub view Reminders(open: [OpenCase], new_turns_from: Int?) {
           </span>
           <a class="button small" href="/applications/{case.number}">"See it and answer"</a>
         }
+        :awaiting_service => {
+          <span>"Application {case.number}, from {case.applicant}, has notices to be served."</span>
+          <a class="button small" href="/applications/{case.number}">"See which farms"</a>
+        }
         :awaiting_ruling => {
           <span>"Application {case.number}, from {case.applicant}, is ready for your ruling."</span>
           <a class="button small" href="/applications/{case.number}">"See it and rule"</a>

@@ -1,20 +1,28 @@
 // When each farm's time to answer ends, and what an approval still waits for.
+import locale
 import ../../share/farms
 import ../../share/words
 import ../../src/cases { Asked, Case }
 
 // These are the farms that can answer, and haven't yet.
 pub fn count_silent(case: Case) -> Int {
-  case.asked.count(it => it.stance is none and it.has_time and not it.is_shut_out)
+  case.asked.count(it => it.stance is none and it.has_time and not it.is_shut_out and not it.needs_service)
 }
 
 // Whether an approval waits for more than those farms.
 pub fn is_held_up(case: Case) -> Bool {
-  case.asked.any(it => it.is_shut_out or it.held_until is not none)
+  case.asked.any(it => it.needs_service or it.is_shut_out or it.held_until is not none)
 }
 
 fn name_of(case: Case, asked: Asked) -> Text {
   Text(farms.with_id(case.before, asked.farm_id)?.name else panic("only an old turn can be hurt"))
+}
+
+// Farms that were served together have one deadline, which is said once.
+fn by_deadline(timed: [Asked]) -> Map<Moment, List<Asked>> {
+  var groups = Map<Moment, List<Asked>>()
+  for asked in timed { groups.get_or_insert(asked.answer_by else continue, []).push(asked) }
+  groups
 }
 
 // A farm that's shut out has no deadline until its account is enabled.
@@ -29,20 +37,25 @@ pub view Deadlines(case: Case) {
       "{start} to answer {verb} on {words.instant(case.zone, case.answer_by)}."
     </p>
   }
-  for asked in @timed if asked.answer_by != case.answer_by {
-    verb = if asked.has_time { "ends" } else { "ended" }
+  for due, group in by_deadline(@timed) if due != case.answer_by {
+    names = locale.list(group.map(it => name_of(case, it)))
+    verb = if group.any(it => it.has_time) { "ends" } else { "ended" }
     <p class="deadline">
-      "For {name_of(case, asked)}, the time to answer {verb} on {words.instant(case.zone, asked.answer_by)}."
+      "For {names}, the time to answer {verb} on {words.instant(case.zone, due)}."
     </p>
   }
 }
 
 pub view Waits(case: Case) {
   live silent = count_silent(case)
+  live unserved = case.asked.count(it => it.needs_service)
 
   if @silent == 0 and not is_held_up(case) { return }
   <h3>"An approval still waits"</h3>
   <ul class="waits">
+    if @unserved > 0 {
+      <li>"For {@unserved.with_noun("farm", "farms")} with no account to be served with a notice"</li>
+    }
     if @silent > 0 {
       <li>"For {@silent.with_noun("farm", "farms")} to answer, or for their time to end"</li>
     }
