@@ -7,7 +7,7 @@ import server/members { Member, Members }
 import server/private_rows { Private }
 import ../share/words
 import ./roles { Role }
-import ./rows { Application, Remark }
+import ./rows { Application, Event, Remark }
 import ./state { State }
 
 // Whoever has a farm is only a farmer, whatever their role.
@@ -136,15 +136,18 @@ fn impartial_application(db: State, user: User, number: Int, deed: Str) -> Appli
 pub fn answers_for(db: State, user: User, farm_id: Int) -> Bool { db.farmer_of(farm_id) == user.id }
 
 // Neighbors see that someone objected, but not why. Nor does an officer who has a stake in it.
+// `event` is the answer that the remark came with. One on paper isn't its recorder's own.
 pub fn remark(
   db: State,
   user: User,
   number: Int,
   found: Application,
+  event: Event,
   stored: Private<Remark>,
 ) -> Text? {
-  claim if result is not none { stored.owner == user.id or may_rule(db, user, number, found) }
+  claim if result is not none { (stored.owner == user.id and event is :answered(_, _)) or may_rule(db, user, number, found) }
 
-  if stored.owner != user.id and not may_rule(db, user, number, found) { return none }
+  is_writer = stored.owner == user.id and event is :answered(_, _)
+  if not is_writer and not may_rule(db, user, number, found) { return none }
   stored.read(private_rows.read_as(stored.owner))?.text
 }

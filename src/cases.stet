@@ -97,7 +97,7 @@ pub fn history(db: State, user: User, number: Int, found: Application) -> List<H
     who: account.name_of(db, entry.user_id),
     event: entry.event,
     remark: if db.remarks.get(key) is some(stored) {
-      access.remark(db, user, number, found, stored)
+      access.remark(db, user, number, found, entry.event, stored)
     } else {
       none
     },

@@ -112,8 +112,9 @@ pub fn answer_by(db: State, number: Int, hearing: Hearing, farm_id: Int) -> Mome
     hearing.answer_by
   }
 
-  if db.links.has(farm_id) { return usual }
-  max(usual, (try db.served_at.get((number, hearing.schedule, farm_id))) + time_to_answer)
+  served = db.served_at.get((number, hearing.schedule, farm_id))
+  if served is some(at) { return max(usual, at + time_to_answer) }
+  if db.links.has(farm_id) { usual } else { none }
 }
 
 pub fn is_disabled(db: State, farm_id: Int) -> Bool {
@@ -141,6 +142,14 @@ pub fn awaited(db: State, number: Int, hearing: Hearing, now: Moment) -> List<In
 // Gives the deadlines of those of these farms that have one.
 pub fn deadlines(db: State, number: Int, hearing: Hearing, farm_ids: [Int]) -> List<Moment> {
   farm_ids.filter_map(id => answer_by(db, number, hearing, id))
+}
+
+// If this officer recorded a farm's latest answer, and its time isn't up, gives when it will be. They
+// can't approve until then, so that nobody is hurried on one officer's word.
+pub fn recorder_waits_until(db: State, number: Int, hearing: Hearing, farm_id: Int, officer_id: Str, now: Moment) -> Moment? {
+  if db.answers.get((number, hearing.schedule, farm_id))?.user_id != officer_id { return none }
+  until = try answer_by(db, number, hearing, farm_id)
+  if now < until { until } else { none }
 }
 
 // If a farm has lately been taken from an account, gives when a change that hurts it can next be

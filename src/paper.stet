@@ -1,10 +1,13 @@
 // The office hears on paper the farms that have no account.
 import calls { Seen }
 import server/backend { Tx, User }
+import server/private_rows { Private }
 import ../share/farms { Farm }
+import ../share/words
 import ./access
+import ./answers { Question, RemarkText }
 import ./hearings
-import ./rows { Service }
+import ./rows { Answer, Remark, Service, Signing, Stance, max_answers }
 import ./state { State }
 
 // One hearing of an application, as the officer's screen has it.
@@ -31,6 +34,50 @@ export mutation serve(
     if db.served_at.has(key) { fail calls.invalid("{farm.name} has already been served.") }
     db.served_at.insert(key, tx.now)
     db.record(tx, number, :served(farm.name, service))
+  }
+}
+
+// Records what a farm that has been served answered on paper.
+export mutation record_answer(
+  user: User,
+  edit db: State,
+  edit tx: Tx,
+  seen: Seen<Question>,
+  stance: Stance,
+  remark: RemarkText,
+  signing: Signing,
+) {
+  Question { number, schedule, farm_id, .. } = seen.value
+  hearing = access.application_to_record_on(db, user, number).hearing
+  if schedule != hearing.schedule { fail calls.invalid(heard_afresh) }
+  farm = farm_with_no_account(db, hearings.hurt_farms(db, hearing), farm_id)
+  answer_by = hearings.answer_by(db, number, hearing, farm_id)
+    else fail calls.invalid("{farm.name} hasn't been served.")
+  if tx.now >= answer_by {
+    fail calls.invalid("The time to answer ended on {words.instant(db.canal.zone, answer_by)}.")
+  }
+
+  so_far = hearings.stance_of(db, number, hearing, farm_id)
+  seen.check_unchanged(Question { number, schedule, farm_id, stance: so_far })
+  if db.times_answered(number, farm.name) >= max_answers {
+    fail calls.invalid(
+      "{farm.name} has been answered for {max_answers} times, so the last answer stands."
+    )
+  }
+
+  if stance is :objects and remark.is_blank() {
+    fail calls.invalid("Give the reason why they object.", field: "remark")
+  }
+
+  db.answers.put((number, schedule, farm_id), Answer {
+    user_id: tx.user_id,
+    stance,
+    is_on_paper: true,
+  })
+
+  position = db.record(tx, number, :answered_on_paper(farm.name, stance, signing))
+  if not remark.is_blank() {
+    db.remarks.insert((number, position), Private(user.id, Remark { text: remark }))
   }
 }
 

@@ -1,8 +1,8 @@
 import tasks
 import test_tabs { css }
-import server/scenarios { TestClient }
+import server/scenarios { checkpoint, wait }
 import ./account { signed_in }
-import ./answers { answer }
+import ./answers { answer, question }
 import ./applications { apply_for, apply_for_area }
 import ./cases { answer_column }
 import ./hearings {
@@ -10,6 +10,7 @@ import ./hearings {
 }
 import ./links { farmer_of, link, link_named }
 import ./main { play }
+import ./notices { last_letter }
 import ./people { invited }
 import ./register
 import ./rows { Event }
@@ -32,6 +33,19 @@ fn seen_round(number: Int) -> Seen<Round> {
 // Has the person with this name record the service.
 pub fn serve_as(name: Str, farm_ids: List<Int>, number: Int = 1) {
   signed_in(name).send(Server.paper.serve(seen_round(number), farm_ids, by_hand))
+}
+
+const signed = Signing { signed_by: "Chet Singh", witness: "Fateh" }
+
+pub fn record_as(
+  name: Str,
+  farm_id: Int,
+  stance: Stance,
+  remark: RemarkText = "",
+  number: Int = 1,
+) {
+  asked = question(officer(), number, farm_id)
+  signed_in(name).send(Server.paper.record_answer(asked, stance, remark, signed))
 }
 
 // What has happened to application 1 since Bano agreed.
@@ -60,6 +74,7 @@ test "farms are served together or not at all, and never one that has an account
       expect serve_as("a", farm_ids) fails e and e.kind is :invalid
     }
 
+    expect record_as("a", 2, :agrees) fails e and e.message.starts_with("Bano has an account")
     expect later_events().is_empty()
     link(officer(), "Bano", none)
     serve_as("a", [2, 3])
@@ -68,14 +83,20 @@ test "farms are served together or not at all, and never one that has an account
   })
 }
 
-test "only an officer who may rule on an application records a service" with scenarios {
+fn may_record_nothing(name: Str) -> Bool {
+  (serve_as(name, [3]) fails e and e.kind is :forbidden)
+    and (record_as(name, 3, :agrees) fails refusal and refusal.kind is :forbidden)
+}
+
+test "only an officer who may rule on an application records anything" with scenarios {
   play(() => {
     chet_is_hurt()
-    expect serve_as("bano", [3]) fails e and e.kind is :forbidden
+    if each(true, false) { serve_as("a", [3]) }
+    expect may_record_nothing("bano")
     officer().send(Server.people.set_role(link_named(officer(), "Amar").user_id else "", :officer))
-    expect serve_as("amar", [3]) fails e and e.kind is :forbidden
+    expect may_record_nothing("amar")
     link(officer(), "Amar", none)
-    expect serve_as("amar", [3]) fails e and e.kind is :forbidden
+    expect may_record_nothing("amar")
   })
 }
 
@@ -94,6 +115,7 @@ test "a farm that isn't hurt isn't served, and nor is one on a closed applicatio
     }
 
     expect serve_as("a", [3]) fails e and e.message.starts_with("This application has already been")
+    expect record_as("a", 3, :agrees) fails e and e.message.starts_with("This application has")
   })
 }
 
@@ -143,6 +165,7 @@ test "a farm that hasn't been served has no deadline, and holds up an approval f
     expect officer().send(Server.cases.one(1)).asked[2].answer_by is none
     expect approve_now(signed_in("a"), 1) fails e and e.message == "One farm has yet to be served."
     expect not can_press_approve("a")
+    expect record_as("a", 3, :agrees) fails e and e.message == "Chet hasn't been served."
 
     lines: List<Text> = [
       "The usual time to answer ended on Wed 17 Mar, 12:00 pm.",
@@ -198,6 +221,7 @@ test "a service counts for one hearing of one application" with scenarios, test_
     serve_as("a", [3], banos)
     wait_for_noon(7)
     old_service = Server.paper.serve(seen_round(banos), [3], by_hand)
+    old_answer = Server.paper.record_answer(question(officer(), banos, 3), :agrees, "", signed)
 
     wait_for_noon(8, late: 30s)
     approve_now(signed_in("a"), 1)
@@ -206,8 +230,152 @@ test "a service counts for one hearing of one application" with scenarios, test_
 
     wait_for_noon(9)
     serve_as("a", [3], banos)
+    expect signed_in("a").send(old_answer) fails e and e.message == heard_afresh
     expect officer()
       .open_tab("/applications/2")
       .is_visible("For Chet, the time to answer ends on Fri 26 Mar, 12:00 pm.")
   })
+}
+
+// ## Answering on paper
+
+fn remarks_read_by(name: Str) -> List<Text> {
+  signed_in(name).send(Server.cases.one(1)).history.filter_map(line => line.remark)
+}
+
+fn expect_refused_until_noon(day: Int, name: Str) {
+  wait_for_noon(day, late: -1m)
+  expect is_refused_to(name)
+  wait_for_noon(day, late: 30s)
+  approve_now(signed_in(name), 1)
+}
+
+// Chet is served on day 1, and A records his objection on day 2.
+pub fn chet_objects() {
+  chet_is_hurt()
+  wait_for_noon(1)
+  serve_as("a", [3])
+  wait_for_noon(2)
+  record_as("a", 3, :objects, "My wheat needs it.")
+}
+
+test "a paper answer is taken for seven days from the service" with scenarios {
+  play(() => {
+    chet_is_hurt()
+    wait_for_noon(3)
+    serve_as("a", [3])
+    wait_for_noon(10, late: -1m)
+    record_as("a", 3, :agrees)
+    wait_for_noon(10, late: 30s)
+    expect record_as("a", 3, :objects, "No.") fails e
+      and e.message == "The time to answer ended on Sat 20 Mar, 12:00 pm."
+  })
+}
+
+test "a paper answer needs a reason to object, and can be changed until there have been ten"
+    with scenarios {
+  play(() => {
+    chet_is_hurt()
+    serve_as("a", [3])
+    late = Server.paper.record_answer(question(officer(), 1, 3), :agrees, "", signed)
+    expect record_as("a", 3, :objects, " ") fails e and e.message.contains("why they object")
+    record_as("a", 3, :objects, "No.")
+    expect officer().send(late) fails e and e.message.contains("changed since")
+    for _ in 0..9 { record_as("b", 3, :agrees) }
+    expect record_as("a", 3, :agrees) fails e and e.message.contains("answered for 10 times")
+
+    // They don't use up the answers of a farmer who's linked later.
+    answer(farmer_of(officer(), "Chet", "chet"), 1, 3, :agrees)
+  })
+}
+
+test "a paper answer ends the wait, but not for the officer who recorded the latest"
+    with scenarios {
+  play(() => {
+    chet_objects()
+    expect approve_now(signed_in("a"), 1) fails e
+      and e.message
+        == "You recorded a paper answer yourself, so you can't approve this until Thu 18 Mar, 12:00 pm."
+    (recorder, other) = each(("a", "b"), ("b", "a"))
+    if recorder == "b" {
+      wait_for_noon(3)
+      record_as("b", 3, :agrees)
+    }
+
+    if each(true, false) { return approve_now(signed_in(other), 1) }
+    expect_refused_until_noon(8, recorder)
+  })
+}
+
+test "a farm that's unlinked has to be served, and the wait after its being taken still applies"
+    with scenarios, test_tabs {
+  play(() => {
+    chet_is_hurt()
+    serve_as("a", [3])
+    wait_for_noon(2)
+    link(officer(), "Bano", none)
+    expect standings() == ["Agrees", "Not served", "Served"]
+    wait_for_noon(4)
+    serve_as("a", [2])
+    wait_for_noon(5)
+    record_as("a", 2, :agrees)
+    (day, name) = each((9, "b"), (11, "a"))
+    expect_refused_until_noon(day, name)
+  })
+}
+
+test "a paper answer's remark is only for those who may rule when they read it" with scenarios {
+  play(() => {
+    chet_objects()
+    expect remarks_read_by(each("a", "b")) == ["My wheat needs it."]
+    expect remarks_read_by("bano").is_empty()
+
+    id = officer().send(Server.people.list()).first_where(it => it.name == "a")?.id
+    officer().send(Server.people.set_role(id else "", :farmer))
+    link(officer(), "Bano", id)
+    expect signed_in("a").send(Server.cases.one(1)).asked[2].stance == :objects
+    expect remarks_read_by("a").is_empty()
+  })
+}
+
+test "a farmer who's linked after answering on paper is asked afresh, and can't read that remark"
+    with scenarios, test_tabs {
+  play(() => {
+    chet_objects()
+    wait_for_noon(3)
+    since = checkpoint()
+    _ = farmer_of(officer(), "Chet", "chet")
+    wait(30s)
+    expect standings()[2] == "Waiting"
+    expect last_letter(since, "chet").has("You can agree or object until Sat 20 Mar, 12:00 pm.")
+    expect later_events() == [
+      :served("Chet", by_hand),
+      :answered_on_paper("Chet", :objects, signed),
+      :service_set_aside("Chet"),
+      :set_aside("Chet"),
+    ]
+    expect remarks_read_by("chet").is_empty()
+    expect record_as("b", 3, :agrees) fails e and e.message.starts_with("Chet has an account")
+
+    wait_for_noon(4)
+    link(officer(), "Chet", none)
+    expect standings()[2] == "Not served"
+  })
+}
+
+test "a paper answer that races its farm's being linked never counts" with scenarios {
+  simulate(only: [], () => play(() => {
+    chet_is_hurt()
+    serve_as("a", [3])
+    banos_id = link_named(officer(), "Bano").user_id
+    racing = [
+      signed_in("a")
+        .new_call(Server.paper.record_answer(question(officer(), 1, 3), :agrees, "", signed)),
+      officer().new_call(Server.links.set(Seen.of(link_named(officer(), "Chet")), banos_id)),
+    ]
+
+    statuses = tasks.map_index(2, i => racing[i].send().status())
+    expect statuses == [if later_events().has(:set_aside("Chet")) { 200 } else { 400 }, 200]
+    expect officer().send(Server.cases.one(1)).asked[2].stance is none and is_refused_to("b")
+  }))
 }

@@ -56,7 +56,8 @@ fn reply_to(db: State, user: User, now: Now, asked: Query) -> Reply {
 }
 
 // Writing, changing or erasing someone else's remark makes no difference to the replies of a
-// farmer, or of an officer who is barred from ruling on that application.
+// farmer, or of an officer who is barred from ruling on that application. What came on paper is
+// someone else's, even to whoever recorded it.
 pub fn a_remark_changes_no_neighbors_reply(
   edit db: State,
   user: User,
@@ -67,7 +68,8 @@ pub fn a_remark_changes_no_neighbors_reply(
 ) -> ProofOnly<Bool> fails nothing {
   claim result
 
-  is_own = db.remarks.get(key)?.owner == user.id or other?.owner == user.id
+  is_on_paper = db.history.get(key)?.event is some(:answered_on_paper(_, _, _))
+  is_own = not is_on_paper and (db.remarks.get(key)?.owner == user.id or other?.owner == user.id)
   if is_own or is_impartial_officer(db, user, key.0) { return proof_only(true) }
 
   spec original = db

@@ -56,7 +56,8 @@ pub ApplicationIndexes is store.Indexes<Int, Application> {
 
 pub type Stance = agrees | objects
 
-pub data Answer { user_id: Text, stance: Stance }
+// `user_id` is the farmer, or the officer who recorded an answer that's on paper.
+pub data Answer { user_id: Text, stance: Stance, is_on_paper: Bool = false }
 
 // What a farmer wrote to the officer with an answer.
 pub data Remark { text: Text }
@@ -73,6 +74,9 @@ pub table Delivery | label: Str {
 // How a notice reached a farm that has no account.
 pub data Service { delivery: Delivery, served_by: NameOnPaper, witness: NameOnPaper }
 
+// Who put their name to an answer on paper.
+pub data Signing { signed_by: NameOnPaper, witness: NameOnPaper }
+
 pub type Event =
   | applied
   | answered(farm_name: Text, stance: Stance)
@@ -84,6 +88,7 @@ pub type Event =
   | overtaken(by: Int)
   | served(farm_name: Text, service: Service)
   | service_set_aside(farm_name: Text)
+  | answered_on_paper(farm_name: Text, stance: Stance, signing: Signing)
 
 // One line of an application's history.
 pub data Entry { at: Moment, user_id: Text, event: Event }

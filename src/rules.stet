@@ -53,9 +53,17 @@ pub fn answers_are_the_farmers_own(before: State, after: State, tx: Tx) -> Bool 
 
     // An answer is only set aside when its farm changes hands.
     answer = new_row else return after.links.get(farm_id)?.user_id != farmer
-    farmer == tx.user_id
+    may_answer = if answer.is_on_paper {
+      farmer is none
+        and before.served_at.has((number, schedule, farm_id))
+        and is_impartial_officer(before, tx, number, application)
+    } else {
+      farmer == tx.user_id
+    }
+
+    may_answer
       and answer.user_id == tx.user_id
-      and not has_had_seven_days(before, application.hearing, farm_id, tx.now)
+      and not has_had_seven_days(before, number, application.hearing, farm_id, tx.now)
   })
 }
 
@@ -75,7 +83,9 @@ pub fn services_are_in_order(before: State, after: State, tx: Tx) -> Bool {
   })
 }
 
-fn has_had_seven_days(state: State, hearing: Hearing, farm_id: Int, now: Moment) -> Bool {
+fn has_had_seven_days(state: State, number: Int, hearing: Hearing, farm_id: Int, now: Moment) -> Bool {
+  served = state.served_at.get((number, hearing.schedule, farm_id))
+  if served is some(at) and now < at + 168h { return false }
   if state.restarted_at.get(farm_id) is some(at) and now < at + 168h { return false }
   now >= hearing.answer_by
 }
@@ -189,7 +199,7 @@ pub fn approvals_were_heard(before: State, after: State, tx: Tx) -> Bool {
     replaced = before.schedules.get(hearing.schedule) else return false
     harm.hurt_farms(replaced.farms, hearing.farms).all(id => {
       before.answers.has((number, hearing.schedule, id))
-        or (has_had_seven_days(after, hearing, id, tx.now) and not is_shut_out(after, id))
+        or (has_had_seven_days(after, number, hearing, id, tx.now) and not is_shut_out(after, id))
     })
   })
 }
@@ -203,6 +213,18 @@ pub fn approvals_follow_service(before: State, after: State, tx: Tx) -> Bool {
       if after.links.has(id) { return true }
       served = before.served_at.get((number, hearing.schedule, id)) else return false
       before.answers.has((number, hearing.schedule, id)) or tx.now >= served + 168h
+    })
+  })
+}
+
+pub fn recorders_wait(before: State, after: State, tx: Tx) -> Bool {
+  after.applications.all_changes(before.applications, (number, old_row, new_row) => {
+    if new_row?.status != :approved { return true }
+    hearing = old_row?.hearing else return false
+    replaced = before.schedules.get(hearing.schedule) else return false
+    harm.hurt_farms(replaced.farms, hearing.farms).all(id => {
+      before.answers.get((number, hearing.schedule, id))?.user_id != tx.user_id
+        or has_had_seven_days(before, number, hearing, id, tx.now)
     })
   })
 }
@@ -256,7 +278,7 @@ pub fn history_is_signed(before: State, after: State, tx: Tx) -> Bool {
 // A history is read whole, and is never erased.
 pub fn answers_are_few(before: State, after: State) -> Bool {
   after.history.all_changes(before.history, ((number, _), _, entry) => {
-    some(:answered(farm_name, _)) = entry?.event else return true
+    some(:answered(farm_name, _) | :answered_on_paper(farm_name, _, _)) = entry?.event else return true
     after.times_answered(number, farm_name) <= max_answers
   })
 }
@@ -274,14 +296,16 @@ pub fn everything_is_recorded(before: State, after: State) -> Bool {
         :approved(_) => status is :approved
         :refused(_) => status is :refused
         :overtaken(_) => status is :overtaken
-        :answered(_, _) | :set_aside(_) | :served(_, _) | :service_set_aside(_) => false
+        :answered(_, _) | :answered_on_paper(_, _, _) | :set_aside(_) => false
+        :served(_, _) | :service_set_aside(_) => false
       })
     },
   )
 
   for_answers = after.answers.all_changes(before.answers, ((number, _, _), _, answer) => {
     new_events(before, after, number).any(event => match event {
-      :answered(_, stance) => answer?.stance == stance
+      :answered(_, stance) => answer?.stance == stance and answer?.is_on_paper == false
+      :answered_on_paper(_, stance, _) => answer?.stance == stance and answer?.is_on_paper == true
       :set_aside(_) => answer is none
       else => false
     })

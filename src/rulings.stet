@@ -6,7 +6,7 @@ import ./access
 import ./hearings
 import ./notices
 import ./rehearing
-import ./rows { Application, Schedule }
+import ./rows { Application, Hearing, Schedule }
 import ./state { State }
 
 pub type Reason = rows.Reason
@@ -36,6 +36,7 @@ export mutation approve(
   current = docket(db, number, tx.now)
   seen.check_unchanged(current)
   check_heard(db, number, found, tx.now)
+  check_recorder_has_waited(db, number, found.hearing, tx)
 
   schedule = Schedule {
     first_week: current.first_week,
@@ -86,6 +87,13 @@ fn check_heard(db: State, number: Int, found: Application, now: Moment) {
   latest = hearings.deadlines(db, number, found.hearing, awaited).max() else panic("one is awaited")
   ends = words.instant(db.canal.zone, latest)
   fail calls.invalid("{farms} yet to answer. Their time ends on {ends}.")
+}
+
+fn check_recorder_has_waited(db: State, number: Int, hearing: Hearing, tx: Tx) {
+  waits = hearings.hurt_ids(db, hearing)
+    .filter_map(id => hearings.recorder_waits_until(db, number, hearing, id, tx.user_id, tx.now))
+  ends = words.instant(db.canal.zone, waits.max() else return)
+  fail calls.invalid("You recorded a paper answer yourself, so you can't approve this until {ends}.")
 }
 
 fn farms_have(count: Int) -> Text {

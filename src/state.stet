@@ -130,7 +130,7 @@ pub fn State.times_answered(self, number: Int, farm_name: Str) -> Int {
   var count = 0
   for row in @history.all().under(number).reversed() {
     match row.value().event {
-      :answered(name, _) if name == farm_name => count += 1
+      :answered(name, _) | :answered_on_paper(name, _, _) if name == farm_name => count += 1
       :set_aside(name) if name == farm_name => break
       :heard_again(_) => break
       else => {}
@@ -245,7 +245,7 @@ pub State is saved_state.Stored {
     proved require kept_terms
 
     kept_answers = tx.keeps_rule(
-      "only a farm's own farmer answers for it, and only while there's time",
+      "only a farm's own farmer answers for it, or the office if it was served, and only in time",
       rules.answers_are_the_farmers_own(before, after, tx),
     )
     proved require kept_answers
@@ -273,6 +273,12 @@ pub State is saved_state.Stored {
       rules.approvals_follow_service(before, after, tx),
     )
     proved require kept_notice
+
+    kept_second_look = tx.keeps_rule(
+      "no officer approves early on an answer that they recorded themselves",
+      rules.recorders_wait(before, after, tx),
+    )
+    proved require kept_second_look
 
     kept_wait = tx.keeps_rule(
       "nothing is approved within seven days of a hurt farm's being taken from anyone",

@@ -4,7 +4,7 @@ import ../share/farms { Farm, FarmName, farms_with }
 import ../share/weeks { moment }
 import ./outbox { Loss }
 import ./people
-import ./rows { Hearing, Service, Status }
+import ./rows { Hearing, Service, Signing, Status }
 
 const filed = Moment.from_seconds(1_800_000_000)
 const deadline = filed + 168h
@@ -72,8 +72,11 @@ fn with_letters(state: State, take tx: saved_state.Tx) -> saved_state.Tx {
 const every_event: List<Event> = [
   :applied, :answered("B", :agrees), :answered("B", :objects), :set_aside("B"), :withdrew,
   :approved("Yes."), :refused("No."), :heard_again(2), :overtaken(2),
-  :served("B", by_hand), :service_set_aside("B"),
+  :served("B", by_hand), :service_set_aside("B"), agreed_on_paper,
 ]
+
+const agreed_on_paper =
+  Event.answered_on_paper("B", :agrees, Signing { signed_by: "Bo", witness: "Eshar" })
 
 const by_hand = Service { delivery: :by_hand, served_by: "Dev", witness: "Eshar" }
 
@@ -323,6 +326,7 @@ test "a farm is answered for ten times at most, in each hearing and by each farm
   about_another = each(Event.answered("A", :agrees), :set_aside("A"))
   expect may_answer_again(9, about_another) and not may_answer_again(10, about_another)
   expect may_answer_again(10, :set_aside("B")) and may_answer_again(10, :heard_again(2))
+  expect may_answer_again(8, agreed_on_paper) and not may_answer_again(9, agreed_on_paper)
 }
 
 test "only an admin makes someone an officer" {
@@ -422,6 +426,43 @@ test "a service is set aside just when its farm is linked" {
   })
 
   expect is_kept == (is_linked == is_set_aside)
+}
+
+fn State.agree_on_paper(edit self, user_id: Text) {
+  @answers.put((1, 1, 2), Answer { user_id, stance: :agrees, is_on_paper: true })
+}
+
+test "a paper answer is for a served farm with no account, in its time, by an officer who may rule" {
+  var state = canal_without_bo(filed + 24h)
+  end = deadline + 24h
+  for at in [end - 1s, end] {
+    expect is_allowed("officer", at: at, before: state, db => db.agree_on_paper("officer"))
+      == (at < end)
+  }
+
+  expect lines_that_tell_of("officer", before: state, db => db.agree_on_paper("officer"))
+    == [agreed_on_paper]
+  expect not is_allowed("officer", before: canal_without_bo(), db => db.agree_on_paper("officer"))
+  expect not is_allowed("officer", before: state, db => db.agree_on_paper("admin"))
+  expect not is_allowed("officer", before: state, db => db.agree("officer"))
+  expect not is_allowed("ann", before: state, db => db.agree_on_paper("ann"))
+  if each(true, false) {
+    state.former_farmers.put("officer", 1)
+  } else {
+    state.links.put(2, Link { user_id: "bo" })
+  }
+
+  expect not is_allowed("officer", before: state, db => db.agree_on_paper("officer"))
+}
+
+test "no officer approves early on an answer that they recorded themselves" {
+  var state = canal_without_bo(filed + 24h)
+  state.agree_on_paper("officer")
+  end = deadline + 24h
+  for at in [end - 1s, end] {
+    expect is_allowed("admin", at: at, before: state, db => db.approve(at))
+    expect is_allowed("officer", at: at, before: state, db => db.approve(at)) == (at == end)
+  }
 }
 
 // Does all that approving Ann's application should, at that time.

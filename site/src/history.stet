@@ -8,6 +8,7 @@ pub fn sentence(line: HistoryLine) -> Text {
     :applied => "{line.who} applied."
     :answered(farm, :agrees) => "{line.who} agreed{on_behalf(line.who, farm)}."
     :answered(farm, :objects) => "{line.who} objected{on_behalf(line.who, farm)}."
+    :answered_on_paper(farm, stance, signing) => "{line.who} recorded that {farm} {stance.name} on paper, signed by {signing.signed_by}, witnessed by {signing.witness}."
     :set_aside(farm) => "{line.who} changed who answers for {farm}, so its answer was set aside."
     :served(farm, service) => "{line.who} recorded that {farm} was served by {service.served_by} ({service.delivery.label}), witnessed by {service.witness}."
     :service_set_aside(farm) => "{line.who} linked {farm} to an account, so its service was set aside."
@@ -34,7 +35,7 @@ pub view History(case: Case) {
           <small>{words.instant(case.zone, line.at)}</small>
           if line.remark is some(remark) {
             <blockquote class="screen-only">
-              <Icon name={icons.lock} aria-label="Only for its writer and the officer"/>
+              <Icon name={icons.lock} aria-label={if line.event is :answered(_, _) { "Only for its writer and the officer" } else { "Only for the officers who may rule" }}/>
               <span class="written">{remark}</span>
             </blockquote>
           }
