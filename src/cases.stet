@@ -13,6 +13,7 @@ import ./state { State }
 pub data Asked {
   key farm_id: Int,
   stance: Stance?,
+  is_on_paper: Bool,
   has_account: Bool,
   is_mine: Bool,
   answer_by: Moment?,
@@ -20,6 +21,7 @@ pub data Asked {
   needs_service: Bool,  // It has no account and hasn't been served, so it has no deadline.
   is_shut_out: Bool,    // It has yet to answer, and its account is disabled.
   held_until: Moment?,  // if it has lately been taken from an account
+  my_wait_until: Moment?,  // if the reader may rule, and recorded its answer
 }
 
 pub data HistoryLine { key position: Int, at: Moment, who: Text, event: Event, remark: Text? }
@@ -74,11 +76,13 @@ fn first_week(db: State, found: Application) -> Int? {
 
 fn asked(db: State, user: User, number: Int, found: Application, now: Moment) -> List<Asked> {
   (hearing, is_open) = (found.hearing, found.status is :open)
+  may_rule = is_open and access.may_rule(db, user, number, found)
   hearings.hurt_ids(db, hearing).map(farm_id => {
     stance = hearings.stance_of(db, number, hearing, farm_id)
     Asked {
       farm_id,
       stance,
+      is_on_paper: db.answers.get((number, hearing.schedule, farm_id))?.is_on_paper == true,
       has_account: db.links.has(farm_id),
       is_mine: access.answers_for(db, user, farm_id),
       answer_by: hearings.answer_by(db, number, hearing, farm_id),
@@ -86,6 +90,7 @@ fn asked(db: State, user: User, number: Int, found: Application, now: Moment) ->
       needs_service: is_open and hearings.needs_service(db, number, hearing, farm_id),
       is_shut_out: is_open and stance is none and hearings.is_disabled(db, farm_id),
       held_until: if is_open { hearings.held_until(db, farm_id, now) } else { none },
+      my_wait_until: if may_rule { hearings.recorder_waits_until(db, number, hearing, farm_id, user.id, now) } else { none },
     }
   })
 }

@@ -144,9 +144,16 @@ pub fn deadlines(db: State, number: Int, hearing: Hearing, farm_ids: [Int]) -> L
   farm_ids.filter_map(id => answer_by(db, number, hearing, id))
 }
 
-// If this officer recorded a farm's latest answer, and its time isn't up, gives when it will be. They
-// can't approve until then, so that nobody is hurried on one officer's word.
-pub fn recorder_waits_until(db: State, number: Int, hearing: Hearing, farm_id: Int, officer_id: Str, now: Moment) -> Moment? {
+// If this officer recorded a farm's latest answer, and its time isn't up, gives when it will be.
+// They can't approve until then, so that nobody is hurried on one officer's word.
+pub fn recorder_waits_until(
+  db: State,
+  number: Int,
+  hearing: Hearing,
+  farm_id: Int,
+  officer_id: Str,
+  now: Moment,
+) -> Moment? {
   if db.answers.get((number, hearing.schedule, farm_id))?.user_id != officer_id { return none }
   until = try answer_by(db, number, hearing, farm_id)
   if now < until { until } else { none }

@@ -307,6 +307,37 @@ test "a paper answer ends the wait, but not for the officer who recorded the lat
   })
 }
 
+test "a paper answer is marked, and the officer who recorded it is told why they wait"
+    with scenarios, test_tabs {
+  play(() => {
+    chet_objects()
+    tab = signed_in("bano").open_tab("/applications/1")
+    expect answer_column(tab) == ["Agrees", "Agrees", "Objects on paper"]
+    expect tab.texts(css(".history p")).last()
+      == "a recorded that Chet objects on paper, signed by Chet Singh, witnessed by Fateh."
+    expect not tab.screen().contains("My wheat")
+    tab.close()
+    office = signed_in("b").open_tab("/applications/1")
+    expect office.is_visible("My wheat needs it.")
+    office.close()
+
+    wait(30m)
+    expect shown_to(signed_in("a"))[2..] == [
+      "For you, until Thu 18 Mar, 12:00 pm, since you recorded the paper answer for Chet. Another officer needn't wait for that",
+      "On hold for 5 days 23 h",
+    ]
+    expect shown_to(signed_in("b"))[2..] == ["Ready for your ruling"]
+    expect shown_to(signed_in("bano"))[2..] == ["With the officer"]
+    expect not can_press_approve("a") and can_press_approve("b")
+
+    record_as("b", 3, :agrees)
+    expect standings()[2] == "Agrees on paper"
+    expect can_press_approve("a") and not can_press_approve("b")
+    wait_for_noon(8, late: 30s)
+    expect can_press_approve("b")
+  })
+}
+
 test "a farm that's unlinked has to be served, and the wait after its being taken still applies"
     with scenarios, test_tabs {
   play(() => {

@@ -43,6 +43,7 @@ export query open(user: User, db: State, now: Now) -> List<OpenCase> {
     awaited = hearings.awaited(db, number, found.hearing, now)
     mine = awaited.filter(id => access.answers_for(db, user, id))
     to_serve = hurt.count(id => hearings.needs_service(db, number, found.hearing, id))
+    may_rule = access.may_rule(db, user, number, found)
 
     // Someone who has to answer is told their own nearest deadline, and not a neighbor's.
     stage = if hearings.deadlines(db, number, found.hearing, mine).min() is some(due) {
@@ -50,7 +51,7 @@ export query open(user: User, db: State, now: Now) -> List<OpenCase> {
     } else if to_serve > 0 {
       :awaiting_service
     } else {
-      stage_of(db, number, found.hearing, hurt, awaited, now)
+      stage_of(db, number, found.hearing, hurt, awaited, if may_rule { user.id } else { none }, now)
     }
 
     OpenCase {
@@ -58,21 +59,21 @@ export query open(user: User, db: State, now: Now) -> List<OpenCase> {
       applicant: account.name_of(db, found.applicant_id),
       headline: headline(db, found),
       asked: hurt.map(id => hearings.stance_of(db, number, found.hearing, id)),
-      needs_me: not mine.is_empty()
-        or (stage is :awaiting_service | :awaiting_ruling
-          and access.may_rule(db, user, number, found)),
+      needs_me: not mine.is_empty() or (stage is :awaiting_service | :awaiting_ruling and may_rule),
       stage,
       to_serve: if access.is_officer(db, user) { to_serve } else { none },
     }
   })
 }
 
+// `ruler_id` is the reader's, if they may rule on it.
 fn stage_of(
   db: State,
   number: Int,
   hearing: Hearing,
   hurt: [Int],
   awaited: [Int],
+  ruler_id: Text?,
   now: Moment,
 ) -> Stage {
   if awaited.any(id => hearings.is_disabled(db, id)) { return :awaiting_disabled_account }
@@ -80,7 +81,12 @@ fn stage_of(
     return :awaiting_answers((due - now) / 1m)
   }
 
-  until = hurt.filter_map(id => hearings.held_until(db, id, now)).max() else return :awaiting_ruling
+  var holds = hurt.filter_map(id => hearings.held_until(db, id, now))
+  if ruler_id is some(me) {
+    holds += hurt.filter_map(id => hearings.recorder_waits_until(db, number, hearing, id, me, now))
+  }
+
+  until = holds.max() else return :awaiting_ruling
   :held((until - now) / 1m)
 }
 

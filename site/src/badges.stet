@@ -17,6 +17,8 @@ pub view StatusBadge(status: Status) {
 pub table Standing | label: Str         | tone: Literal {
   agrees           | "Agrees"           | "success"
   objects          | "Objects"          | "danger"
+  agrees_on_paper | "Agrees on paper" | "success"
+  objects_on_paper | "Objects on paper" | "danger"
   waiting          | "Waiting"          | "warning"
   not_served       | "Not served"       | "warning"
   served           | "Served"           | "warning"
@@ -28,6 +30,8 @@ pub table Standing | label: Str         | tone: Literal {
 
 pub fn standing_of(asked: Asked) -> Standing {
   match asked.stance {
+    some(:agrees) if asked.is_on_paper => :agrees_on_paper
+    some(:objects) if asked.is_on_paper => :objects_on_paper
     some(:agrees) => :agrees
     some(:objects) => :objects
     none if asked.needs_service => :not_served

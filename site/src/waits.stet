@@ -11,7 +11,7 @@ pub fn count_silent(case: Case) -> Int {
 
 // Whether an approval waits for more than those farms.
 pub fn is_held_up(case: Case) -> Bool {
-  case.asked.any(it => it.needs_service or it.is_shut_out or it.held_until is not none)
+  case.asked.any(it => it.needs_service or it.is_shut_out or it.held_until is not none or it.my_wait_until is not none)
 }
 
 fn name_of(case: Case, asked: Asked) -> Text {
@@ -49,6 +49,7 @@ pub view Deadlines(case: Case) {
 pub view Waits(case: Case) {
   live silent = count_silent(case)
   live unserved = case.asked.count(it => it.needs_service)
+  live recorded = case.asked.filter(it => it.my_wait_until is not none)
 
   if @silent == 0 and not is_held_up(case) { return }
   <h3>"An approval still waits"</h3>
@@ -58,6 +59,10 @@ pub view Waits(case: Case) {
     }
     if @silent > 0 {
       <li>"For {@silent.with_noun("farm", "farms")} to answer, or for their time to end"</li>
+    }
+    if @recorded.filter_map(it => it.my_wait_until).max() is some(until) {
+      names = locale.list(@recorded.map(it => name_of(case, it)))
+      <li>"For you, until {words.instant(case.zone, until)}, since you recorded the paper answer for {names}. Another officer needn't wait for that"</li>
     }
     for asked in case.asked {
       if asked.is_shut_out {
