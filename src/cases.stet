@@ -35,6 +35,7 @@ pub data Case {
   schedule: Int,
   before: Farms,
   after: Farms,
+  began: Moment,
   answer_by: Moment,  // These two are the hearing's, and a farm may have longer.
   is_time_up: Bool,
   asked: List<Asked>,
@@ -55,6 +56,7 @@ export query one(user: User, db: State, now: Now, number: Int) -> Case {
     schedule: found.hearing.schedule,
     before: db.farms_of(found.hearing.schedule),
     after: found.hearing.farms,
+    began: found.hearing.began(),
     answer_by: found.hearing.answer_by,
     is_time_up: now >= found.hearing.answer_by,
     asked: asked(db, user, number, found, now),

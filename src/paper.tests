@@ -1,6 +1,6 @@
 import tasks
-import test_tabs { css }
-import server/scenarios { checkpoint, wait }
+import test_tabs { BrowserTab, css }
+import server/scenarios { becomes_true, checkpoint, wait }
 import ./account { signed_in }
 import ./answers { answer, question }
 import ./applications { apply_for, apply_for_area }
@@ -315,7 +315,7 @@ test "a paper answer is marked, and the officer who recorded it is told why they
     expect answer_column(tab) == ["Agrees", "Agrees", "Objects on paper"]
     expect tab.texts(css(".history p")).last()
       == "a recorded that Chet objects on paper, signed by Chet Singh, witnessed by Fateh."
-    expect not tab.screen().contains("My wheat")
+    expect not tab.is_visible("My wheat needs it.")
     tab.close()
     office = signed_in("b").open_tab("/applications/1")
     expect office.is_visible("My wheat needs it.")
@@ -409,4 +409,107 @@ test "a paper answer that races its farm's being linked never counts" with scena
     expect statuses == [if later_events().has(:set_aside("Chet")) { 200 } else { 400 }, 200]
     expect officer().send(Server.cases.one(1)).asked[2].stance is none and is_refused_to("b")
   }))
+}
+
+// ## Through the office's forms
+
+fn on_paper(tab: BrowserTab) -> List<Text> { tab.texts(css(".paperwork tbody .badge")) }
+
+fn enter_service(tab: BrowserTab) {
+  tab.click("Posted at the farm")
+  tab.type("Served by", "Dev")
+  tab.type("Witness", "Eshar")
+}
+
+test "an officer ticks the farms that were served, and records them together"
+    with scenarios, test_tabs {
+  play(() => {
+    equal_canal(linked: ["Amar"])
+    _ = amar_applies()
+    tab = officer().open_tab("/applications/1")
+    expect on_paper(tab) == ["Not served", "Not served"]
+    tab.click(css(".paperwork thead input"))
+    tab.click("Record service for 2 farms")
+    expect tab.is_visible("For Bano and Chet.")
+    expect tab.has_text(css("dialog"), "the hearing that began on Wed 10 Mar, 12:00 pm.")
+
+    enter_service(tab)
+    tab.type(each("Served by", "Witness"), each(Text(" "), "ਸ".repeat(101)))
+    tab.click("Save")
+    expect tab.is_visible("Enter a name of up to 100 characters.")
+    enter_service(tab)
+    tab.set_network(:lost_reply(1))
+    tab.click("Save")
+    expect becomes_true(30s, () => on_paper(tab) == ["Served", "Served"])
+    expect tab.count(css("dialog")) == 0
+    expect tab.texts(css(".history p"))[2..] == ["Bano", "Chet"].map(farm => {
+      "Canal officer recorded that {farm} was served by Dev (posted at the farm), witnessed by Eshar."
+    })
+  })
+}
+
+test "an officer records an objection, once it has a reason and a witness"
+    with scenarios, test_tabs {
+  play(() => {
+    chet_is_hurt()
+    serve_as("a", [3])
+    tab = signed_in("a").open_tab("/applications/1")
+    tab.click("Record answer for Chet")
+    tab.click("They object")
+    tab.type("Signed by", "ਸ".repeat(100))
+    tab.click("Save")
+    expect tab.is_visible("Enter a name of up to 100 characters.")
+    tab.type("Witness", "Fateh")
+    tab.click("Save")
+    expect tab.is_visible("Give the reason why they object.")
+    tab.type("Their reason", "My wheat needs it.")
+    tab.click("Save")
+    expect on_paper(tab) == ["Objects on paper"] and tab.count(css("dialog")) == 0
+    expect remarks_read_by("b") == ["My wheat needs it."]
+  })
+}
+
+test "a form that was opened before an application was heard afresh is always refused"
+    with scenarios, test_tabs {
+  play(() => {
+    chet_is_hurt()
+    serve_as("a", [3])
+    record_as("a", 3, :agrees)
+    banos = apply_for_area(signed_in("bano"), 1, 7)
+    is_answer = each(true, false)
+    if is_answer { serve_as("a", [3], banos) }
+    tab = signed_in("a").open_tab("/applications/2")
+    if is_answer {
+      tab.click("Record answer for Chet")
+      tab.click("They agree")
+      tab.type("Signed by", "Chet Singh")
+      tab.type("Witness", "Fateh")
+    } else {
+      tab.click("Record service for Chet")
+      enter_service(tab)
+    }
+
+    approve_now(signed_in("b"), 1)
+    if is_answer { serve_as("b", [3], banos) }
+    wait(5s)
+    for _ in 0..2 {
+      tab.click("Save")
+      expect tab.has_text(css("body"), heard_afresh)
+    }
+
+    expect standings(banos)[2] == if is_answer { "Served" } else { "Not served" }
+  })
+}
+
+test "a farmer has no paperwork, and an officer who may not rule records none"
+    with scenarios, test_tabs {
+  play(() => {
+    chet_is_hurt()
+    expect on_paper(signed_in("amar").open_tab("/applications/1")).is_empty()
+    officer().send(Server.people.set_role(link_named(officer(), "Amar").user_id else "", :officer))
+    link(officer(), "Amar", none)
+    tab = signed_in("amar").open_tab("/applications/1")
+    expect on_paper(tab) == ["Not served", "Not served"]
+    expect tab.count(css(".paperwork tbody :is(button, input)")) == 0
+  })
 }

@@ -39,6 +39,8 @@ pub type Status = open | approved | refused | withdrawn | overtaken
 // own deadline may be later than `answer_by`.
 pub data Hearing { schedule: Int, farms: Farms, answer_by: Moment }
 
+pub fn Hearing.began(self) -> Moment { @answer_by - time_to_answer }
+
 pub data Application {
   applicant_id: Text,
   reason: Reason,

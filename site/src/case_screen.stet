@@ -11,6 +11,7 @@ import ./badges { StatusBadge, Tally, standing_of }
 import ./comparison { Comparison, NotYetInForce }
 import ./history { History }
 import ./layout { Shell }
+import ./paperwork { Paperwork }
 import ./ruling { Outcome, RulingForm }
 import ./waits { Deadlines, Waits }
 
@@ -44,6 +45,7 @@ view CaseScreen(number: Int) at "/applications/{number}" in Shell {
   if @case.status is :open { <NotYetInForce/> }
   for effect in @own_effects key effect.farm.id { <OwnFarm case={@case} effect={effect}/> }
   if @case.docket is some(docket) { <RulingForm case={@case} docket={docket}/> }
+  if @case.status is :open and @overview.is_officer { <Paperwork case={@case}/> }
   <Comparison before={@case.before} after={@case.after} mine={@mine} standings={@standings}/>
   <History case={@case}/>
 }

@@ -14,7 +14,7 @@ pub fn is_held_up(case: Case) -> Bool {
   case.asked.any(it => it.needs_service or it.is_shut_out or it.held_until is not none or it.my_wait_until is not none)
 }
 
-fn name_of(case: Case, asked: Asked) -> Text {
+pub fn name_of(case: Case, asked: Asked) -> Text {
   Text(farms.with_id(case.before, asked.farm_id)?.name else panic("only an old turn can be hurt"))
 }
 

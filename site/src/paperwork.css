@@ -1,0 +1,1 @@
+form > p { margin: 0; overflow-wrap: anywhere }
