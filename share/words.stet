@@ -91,3 +91,9 @@ pub fn dated_time(week: Int, minute: Int) -> Text {
 }
 
 pub fn instant(zone: Zone, at: Moment) -> Text { dated_time(0, zone.minute_at(at)) }
+
+// As in "Tue 9 Mar 2027, 2:30 am", for a paper that's kept.
+pub fn instant_in_full(zone: Zone, at: Moment) -> Text {
+  (date, since_midnight) = weeks.wall_clock(zone.minute_at(at))
+  "{day(date)} {date.year}, {clock(since_midnight)}"
+}

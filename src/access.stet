@@ -133,6 +133,11 @@ fn impartial_application(db: State, user: User, number: Int, deed: Str) -> Appli
   found
 }
 
+// Printing records nothing, so any officer may do it.
+pub fn check_may_print(db: State, user: User) {
+  if not is_officer(db, user) { fail calls.forbidden("Only a canal officer can print these.") }
+}
+
 pub fn answers_for(db: State, user: User, farm_id: Int) -> Bool { db.farmer_of(farm_id) == user.id }
 
 // Neighbors see that someone objected, but not why. Nor does an officer who has a stake in it.

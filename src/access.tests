@@ -226,7 +226,7 @@ fn set_up_users(name: Str) -> Customer {
     staff: [copy admin, copy clerk],  // They may see every user's data.
     staff_only: [
       "/_calls/people/*", "/_calls/setup/*", "/_calls/links/*", "/_calls/rulings/*",
-      "/_calls/paper/*",
+      "/_calls/paper/*", "/_calls/printing/*",
     ],
     refused: [
       (signed_out, "/_calls/canal/overview"),

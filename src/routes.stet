@@ -11,6 +11,7 @@ import ./links
 import ./outbox
 import ./paper
 import ./people
+import ./printing
 import ./register
 import ./reset
 import ./rulings
@@ -39,6 +40,7 @@ pub fn add(edit router: backend.Router) {
   links.add_routes(edit router)
   paper.add_routes(edit router)
   people.add_routes(edit router)
+  printing.add_routes(edit router)
   reset.add_routes(edit router)
   backend.add_sign_out(edit router, database)
   router.background(() => account_mail.send_codes(database))

@@ -10,6 +10,7 @@ import ./apply_screen
 import ./case_screen
 import ./links_screen
 import ./people_screen
+import ./print_screens
 import ./register_screen
 import ./reset_screens
 import ./setup_screen

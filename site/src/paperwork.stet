@@ -1,6 +1,7 @@
 // Where an officer hears the hurt farms that have no account.
 import calls { Seen }
 import fields
+import icons { Icon }
 import locale
 import extra/data_table
 import widgets/dialog
@@ -54,6 +55,7 @@ pub view Paperwork(case: Case) {
           <p>"Each has to be served with a notice, and then has seven days to answer on paper."</p>
         </hgroup>
         <div class="row">
+          <a class="button" href="/applications/{case.number}/notices"><Icon name={icons.printer}/>"Print all notices"</a>
           if not @ticked.is_empty() {
             <button on.click={begin_serving(@ticked)}>"Record service for {@ticked.size.with_noun("farm", "farms")}"</button>
           }
@@ -66,6 +68,7 @@ pub view Paperwork(case: Case) {
             "name" => <strong>{row.name}</strong>
             "answer" => <AnswerBadge standing={standing_of(asked)}/>
             else => {
+              <a class="button small ghost" aria-label="Print notice for {row.name}" href="/applications/{case.number}/notices?farm={row.farm_id}">"Print notice"</a>
               if @may_record and asked.needs_service {
                 <button class="small" aria-label="Record service for {row.name}" on.click={begin_serving([row])}>"Record service"</button>
               } else if @may_record and asked.has_time {

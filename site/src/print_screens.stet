@@ -1,0 +1,79 @@
+// The papers for the farms that have no account, with a page for each farm.
+import icons { Icon }
+import ../../share/harm { Effect }
+import ../../share/words
+import ../../src/printing { Notices }
+import ./comparison { OwnEffect }
+import ./layout { Shell }
+
+view NoticesScreen(number: Int, edit farm: Int? = none) at "/applications/{number}/notices" in Shell {
+  live notices = await Server.printing.notices(number)
+
+  <Toolbar title="Notices" number={number} effects={@notices.effects} farm={edit @farm}/>
+  <div>
+    for effect in chosen(@notices.effects, @farm) key effect.farm.id {
+      <Notice number={number} notices={@notices} effect={effect}/>
+    }
+  </div>
+}
+
+fn chosen(effects: [Effect], farm_id: Int?) -> List<Effect> {
+  effects.filter(it => farm_id is none or it.farm.id == farm_id)
+}
+
+view Toolbar(title: Str, number: Int, effects: [Effect], edit farm: Int?) {
+  live count = chosen(effects, @farm).size
+
+  <title>"{title} for application {number}"</title>
+  <header class="screen-only">
+    <hgroup>
+      <h1>{title}</h1>
+      <p>"For " <a href="/applications/{number}">"application {number}"</a> ". Printing records nothing."</p>
+    </hgroup>
+    <div class="row">
+      <select aria-label="Which farms" value={edit @farm}>
+        <option value="">"All farms with no account"</option>
+        for effect in effects key effect.farm.id {
+          <option value="{effect.farm.id}">{effect.farm.name}</option>
+        }
+      </select>
+      <button class="primary" disabled={@count == 0} on.click={Window.print()}>
+        <Icon name={icons.printer}/>
+        "Print"
+      </button>
+    </div>
+  </header>
+  if @count == 0 { <p class="empty">"There's nothing to print."</p> }
+}
+
+view Notice(number: Int, notices: Notices, effect: Effect) {
+  live began = words.instant_in_full(notices.zone, notices.began)
+
+  <article class="sheet">
+    <hgroup>
+      <h2>"Notice to {effect.farm.name}"</h2>
+      <p>"{notices.canal_name}, application {number}. This hearing began on {@began}."</p>
+    </hgroup>
+    <h3>"{notices.applicant} has applied for this change"</h3>
+    <p class="asked written" class.long={notices.changes.size > 10}>{notices.changes.join("\n")}</p>
+    <p class="reason">"Their reason: “{notices.reason}”"</p>
+    <h3>"This would hurt your farm. {words.how_hurt(effect) else ""}"</h3>
+    <OwnEffect effect={effect}/>
+    if notices.old_turns_from is some(week) {
+      <p>"The old turn here includes a change that's already approved, and starts on {words.week_start(week)}."</p>
+    }
+    <p><strong>"You have seven days from being served with this notice to agree or object."</strong> " Get your answer to the canal office within that time. After it, the officer may rule without hearing you."</p>
+    <div class="reply">
+      <h3>"Answer for {effect.farm.name}"</h3>
+      <p>"To application {number}, in the hearing that began on {@began}."</p>
+      <p class="choices"><span>"I agree"</span><span>"I object"</span></p>
+      <p class="blank tall">"Reason, which an objection needs"</p>
+      <div class="signatures">
+        <p class="blank">"Farmer's name"</p>
+        <p class="blank">"Signature or thumbprint, before the witness"</p>
+        <p class="blank">"Witness's name"</p>
+        <p class="blank">"Witness's signature, and the date"</p>
+      </div>
+    </div>
+  </article>
+}
