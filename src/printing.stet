@@ -1,4 +1,5 @@
 // What an officer prints for the farms that have no account.
+import calls
 import server/backend { Now, User }
 import ../share/changes
 import ../share/harm { Effect }
@@ -35,5 +36,24 @@ export query notices(user: User, db: State, now: Now, number: Int) -> Notices {
     old_turns_from: if has_started { none } else { old_schedule.first_week },
     effects: hearings.effects(db, found.hearing)
       .filter(it => it.is_hurt and not db.links.has(it.farm.id)),
+  }
+}
+
+// There's a page for each of `effects`. `is_replaced` is whether another change has been approved
+// since.
+pub data NewTurns { canal_name: Text, first_week: Int, is_replaced: Bool, effects: List<Effect> }
+
+// Every farm with no account is told, since even a turn that isn't hurt may have moved.
+export query new_turns(user: User, db: State, number: Int) -> NewTurns {
+  access.check_may_print(db, user)
+  found = access.application(db, user, number)
+  if found.status is not :approved { fail calls.invalid("This application hasn't been approved.") }
+  added = found.hearing.schedule + 1
+  NewTurns {
+    canal_name: db.canal.name,
+    first_week: db.schedules.get(added)?.first_week
+      else panic("an approval adds the next schedule"),
+    is_replaced: db.schedules.size() > added,
+    effects: hearings.effects(db, found.hearing).filter(it => not db.links.has(it.farm.id)),
   }
 }

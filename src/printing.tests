@@ -1,5 +1,6 @@
 import test_tabs { BrowserTab, css }
 import server/scenarios
+import ../share/farms { Farm }
 import ./account { signed_in }
 import ./applications { apply_for, apply_for_area }
 import ./cases
@@ -92,9 +93,61 @@ test "any officer with no farm can print, and nobody else" with scenarios {
     officer().send(Server.people.set_role(link_named(officer(), "Amar").user_id else "", :officer))
     for name in ["bano", "amar"] {
       expect signed_in(name).send(Server.printing.notices(1)) fails e and e.kind is :forbidden
+      expect signed_in(name).send(Server.printing.new_turns(1)) fails e and e.kind is :forbidden
     }
 
     link(officer(), "Amar", none)
     expect signed_in("amar").send(Server.printing.notices(1)).effects.size == 2
+  })
+}
+
+test "after an approval, an officer prints a farm's new turn and the Monday that it starts"
+    with scenarios, test_tabs {
+  play(() => {
+    chet_is_hurt()
+    wait_for_noon(3)
+    serve_as("a", [3])
+    expect officer().send(Server.printing.new_turns(1)) fails e and e.kind is :invalid
+    wait_for_noon(10, late: 30s)
+    approve_now(signed_in("a"), 1)
+
+    button = "New turns for farms with no account"
+    expect not signed_in("bano").open_tab("/applications/1").is_visible(button)
+    tab = signed_in("a").open_tab("/applications/1")
+    tab.click(button)
+    expect pages(tab) == ["New turn for Chet"]
+    expect tab.texts(css(".sheet h3"))
+      == ["From 6 am on Mon 22 Mar 2027, your turn is Sat 6:09 am to Mon 6:00 am."]
+    expect not tab.has_text(css(".sheet"), "approved since")
+  })
+}
+
+test "new turns are printed for a farm that isn't hurt, is added or is removed, and say if they're old"
+    with scenarios, test_tabs {
+  play(() => {
+    equal_canal(linked: ["Amar"])
+    _ = apply_for(officer(), farms => {
+      farms[2] = Farm { id: -1, name: "Dev", acres: 6, travel: 10 }
+    })
+
+    serve_as("admin", [3])
+    wait_for_noon(8)
+    approve_now(officer(), 1)
+    approve_now(
+      officer(),
+      apply_for(officer(), farms => {
+        for edit it in farms { it.acres = 7 }
+      }),
+    )
+
+    tab = officer().open_tab("/applications/1/new-turns")
+    expect pages(tab) == ["New turn for Bano", "New turn for Dev", "New turn for Chet"]
+    expect tab.texts(css(".sheet h3")) == [
+      "From 6 am on Mon 22 Mar 2027, your turn is Wed 2:10 pm to Fri 10:00 pm.",
+      "From 6 am on Mon 22 Mar 2027, your turn is Fri 10:10 pm to Mon 6:00 am.",
+      "From 6 am on Mon 22 Mar 2027, your farm is off the canal, and has no turn.",
+    ]
+    tab.type("Which farms", "Dev")
+    expect pages(tab) == ["New turn for Dev"] and tab.has_text(css(".sheet"), "approved since")
   })
 }

@@ -23,7 +23,7 @@ view CaseScreen(number: Int) at "/applications/{number}" in Shell {
   live standings = Map.of(@case.asked, asked => (asked.farm_id, standing_of(asked)))
 
   <title>"Application {number}"</title>
-  <Heading case={@case}/>
+  <Heading case={@case} is_officer={@overview.is_officer}/>
   <Outcome case={@case}/>
   <div class="columns">
     <div class="card stack">
@@ -50,7 +50,7 @@ view CaseScreen(number: Int) at "/applications/{number}" in Shell {
   <History case={@case}/>
 }
 
-view Heading(case: Case) {
+view Heading(case: Case, is_officer: Bool) {
   action withdraw() {
     skip if running
 
@@ -68,6 +68,9 @@ view Heading(case: Case) {
     <div class="row screen-only">
       if case.may_withdraw {
         <button class="ghost" on.click={withdraw()}>"Withdraw"</button>
+      }
+      if is_officer and case.status is :approved {
+        <a class="button" href="/applications/{case.number}/new-turns">"New turns for farms with no account"</a>
       }
       <button on.click={Window.print()}><Icon name={icons.printer}/>"Print"</button>
     </div>

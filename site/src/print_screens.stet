@@ -2,7 +2,7 @@
 import icons { Icon }
 import ../../share/harm { Effect }
 import ../../share/words
-import ../../src/printing { Notices }
+import ../../src/printing { NewTurns, Notices }
 import ./comparison { OwnEffect }
 import ./layout { Shell }
 
@@ -13,6 +13,17 @@ view NoticesScreen(number: Int, edit farm: Int? = none) at "/applications/{numbe
   <div>
     for effect in chosen(@notices.effects, @farm) key effect.farm.id {
       <Notice number={number} notices={@notices} effect={effect}/>
+    }
+  </div>
+}
+
+view NewTurnsScreen(number: Int, edit farm: Int? = none) at "/applications/{number}/new-turns" in Shell {
+  live turns = await Server.printing.new_turns(number)
+
+  <Toolbar title="New turns" number={number} effects={@turns.effects} farm={edit @farm}/>
+  <div>
+    for effect in chosen(@turns.effects, @farm) key effect.farm.id {
+      <NewTurn number={number} turns={@turns} effect={effect}/>
     }
   </div>
 }
@@ -75,5 +86,25 @@ view Notice(number: Int, notices: Notices, effect: Effect) {
         <p class="blank">"Witness's signature, and the date"</p>
       </div>
     </div>
+  </article>
+}
+
+view NewTurn(number: Int, turns: NewTurns, effect: Effect) {
+  live start = "From 6 am on {words.week_start(turns.first_week)}"
+
+  <article class="sheet">
+    <hgroup>
+      <h2>"New turn for {effect.farm.name}"</h2>
+      <p>"{turns.canal_name}. Application {number} has been approved."</p>
+    </hgroup>
+    if effect.after is some(turn) {
+      <h3>"{@start}, your turn is {words.span(turn)}."</h3>
+    } else {
+      <h3>"{@start}, your farm is off the canal, and has no turn."</h3>
+    }
+    <OwnEffect effect={effect}/>
+    if turns.is_replaced {
+      <p><strong>"Another change has been approved since, so check your turn at the canal office."</strong></p>
+    }
   </article>
 }
