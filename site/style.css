@@ -36,5 +36,5 @@ nav .to-do { border-radius: 1rem; background: #c81e2b; color: #fff }
 
 @media print {
   :root { --font-size: 11px }
-  .screen-only, .who { display: none !important }
+  .screen-only, .who, .shell:has(.sheet) > header { display: none !important }
 }

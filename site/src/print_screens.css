@@ -2,11 +2,12 @@ select { width: auto; max-width: 16rem }
 
 .sheet { overflow-wrap: anywhere }
 .sheet + .sheet { break-before: page }
-.sheet p { margin: .25rem 0 .75rem }
+.sheet p { max-width: none; margin: .25rem 0 .75rem }
 .sheet h3 { margin: 1rem 0 .25rem }
 
-/* A survey of the whole canal has a line for each farm. */
-.long { columns: 14em; font-size: .75em; line-height: 1.3 }
+/* Long text is set smaller, to keep a notice to one page. */
+.asked.long { columns: 21em; font-size: .68em; line-height: 1.3 }
+.reason.long { font-size: .8em; line-height: 1.3 }
 
 .reply { margin-top: 1rem; border-top: 2px dashed; break-inside: avoid }
 .choices { display: flex; gap: 3rem; font-weight: 600 }

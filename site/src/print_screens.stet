@@ -67,7 +67,7 @@ view Notice(number: Int, notices: Notices, effect: Effect) {
     </hgroup>
     <h3>"{notices.applicant} has applied for this change"</h3>
     <p class="asked written" class.long={notices.changes.size > 10}>{notices.changes.join("\n")}</p>
-    <p class="reason">"Their reason: “{notices.reason}”"</p>
+    <p class="reason" class.long={notices.reason.char_count() > 300}>"Their reason: “{notices.reason}”"</p>
     <h3>"This would hurt your farm. {words.how_hurt(effect) else ""}"</h3>
     <OwnEffect effect={effect}/>
     if notices.old_turns_from is some(week) {
