@@ -1,6 +1,6 @@
 #!/usr/bin/env python3
 """Runs the built server with the most farms that a canal may have, each with a farmer and an
-open application that changes every farm."""
+open application that changes every farm. Then it unlinks them all, and hears them on paper."""
 import json
 import os
 import subprocess
@@ -69,6 +69,33 @@ def shut_out_farmers():
         call("people/set_disabled", id=link["user_id"], is_disabled=False)
 
 
+def hear_on_paper():
+    """Serves every farm that each application hurts, and answers ten times for each on the first."""
+    links = call("links/list")
+    for link in links:
+        call("links/set", seen=link, user_id=None)
+    assert all(case["to_serve"] == len(case["asked"]) for case in call("register/open"))
+    hurt = [effect["farm"]["id"] for effect in call("printing/notices", number=1)["effects"]]
+    assert len(hurt) > 150 and len(call("printing/new_turns", number=201)["effects"]) == 200
+
+    name = "ਸ" * 100
+    service = {"delivery": "posted", "served_by": name, "witness": name}
+    for number in range(1, 201):
+        call("paper/serve", seen={"number": number, "schedule": 2}, farm_ids=hurt, service=service)
+    signing = {"signed_by": name, "witness": name}
+    for stance in [None] + ["objects"] * 9:
+        for farm_id in hurt:
+            seen = {"number": 1, "schedule": 2, "farm_id": farm_id, "stance": stance}
+            call("paper/record_answer", seen=seen, stance="objects", remark=name * 10, signing=signing)
+    assert all(it["is_on_paper"] for it in call("cases/one", number=1)["asked"])
+
+    # A link sets aside that farm's service in every hearing.
+    link = next(it for it in call("links/list") if it["farm_id"] == hurt[0])
+    call("links/set", seen=link, user_id=links[-1]["user_id"])
+    call("links/set", seen=next(it for it in call("links/list") if it["farm_id"] == hurt[0]), user_id=None)
+    assert all(case["to_serve"] == 1 for case in call("register/open"))
+
+
 def main():
     wait_until_serving()
     call("account/sign_in", email=EMAIL, password=PASSWORD)
@@ -86,6 +113,8 @@ def main():
     assert len(still_open) == 200 and all(len(case["asked"]) > 150 for case in still_open)
     assert call("cases/one", number=1)["schedule"] == 2
     assert len(call("register/closed")) == 1 and len(call("links/list")) == 200
+
+    hear_on_paper()
     for export, seconds in slowest.items():
         print(f"{export}: {seconds * 1000:.0f} ms")
 
