@@ -135,7 +135,9 @@ fn impartial_application(db: State, user: User, number: Int, deed: Str) -> Appli
 
 // Printing records nothing, so any officer may do it.
 pub fn check_may_print(db: State, user: User) {
-  if not is_officer(db, user) { fail calls.forbidden("Only a canal officer can print these.") }
+  if not is_officer(db, user) {
+    fail calls.forbidden("Only a canal officer can print these.")
+  }
 }
 
 pub fn answers_for(db: State, user: User, farm_id: Int) -> Bool { db.farmer_of(farm_id) == user.id }
@@ -150,7 +152,9 @@ pub fn remark(
   event: Event,
   stored: Private<Remark>,
 ) -> Text? {
-  claim if result is not none { (stored.owner == user.id and event is :answered(_, _)) or may_rule(db, user, number, found) }
+  claim if result is not none {
+    (stored.owner == user.id and event is :answered(_, _)) or may_rule(db, user, number, found)
+  }
 
   is_writer = stored.owner == user.id and event is :answered(_, _)
   if not is_writer and not may_rule(db, user, number, found) { return none }

@@ -11,7 +11,9 @@ import ./applications { Village, apply_for, apply_for_area, village }
 import ./hearings { equal_canal }
 import ./links { farmer_of, link, link_named }
 import ./main { play }
+import ./paper { Round, chet_is_hurt, record_as, serve_as }
 import ./people { invited }
+import ./rows { Service, Signing }
 import ./rulings { Docket, approve_now, seen_docket }
 import ./setup { published }
 import ./cases
@@ -66,6 +68,26 @@ test "neighbors can't tell why a farmer objected" with scenarios {
   })
 }
 
+test "farmers can't tell why someone objected on paper" with scenarios {
+  set_time_limit(5m)
+  two_worlds.run(play, worlds => {
+    chet_is_hurt()
+    serve_as("a", [3])
+    (admin, recorder) = (signed_in("admin"), signed_in("a"))
+    (asked, signed) = (question(admin, 1, 3), Signing { signed_by: "Chet", witness: "Fateh" })
+    _ = worlds.secretly_either(
+      owner: recorder,
+      outsiders: [signed_in("amar"), signed_in("bano"), anonymous()],
+      () => recorder.post_call(
+        Server.paper.record_answer(asked, :objects, "My wheat needs it.", signed)
+      ),
+      () => recorder.post_call(
+        Server.paper.record_answer(asked, :objects, "Amar never bought that land.", signed)
+      ),
+    )
+  })
+}
+
 test "someone with no farm can't tell that a change was applied for or approved" with scenarios {
   set_time_limit(5m)
   two_worlds.run(play, worlds => {
@@ -81,6 +103,12 @@ test "someone with no farm can't tell that a change was applied for or approved"
     docket = Docket { number: 2, history_length: 1, first_week: 0 }
     _ = stranger.post_call(Server.answers.give(Seen.of(asked), :agrees, ""))
     _ = stranger.post_call(Server.rulings.refuse(Seen.of(docket), "No."))
+    service = Service { delivery: :posted, served_by: "Dev", witness: "Eshar" }
+    _ = stranger.post_call(
+      Server.paper.serve(Seen.of(Round { number: 2, schedule: 2 }), [1], service)
+    )
+    signed = Signing { signed_by: "Amar", witness: "Eshar" }
+    _ = stranger.post_call(Server.paper.record_answer(Seen.of(asked), :agrees, "", signed))
   })
 }
 
@@ -197,13 +225,15 @@ fn play_on_canal(scene: fn()) {
       Farm { id: 2, name: "South", acres: 6, travel: 0 },
       Farm { id: 3, name: "Far North", acres: 2, travel: 5 },
       Farm { id: 4, name: "Far South", acres: 2, travel: 5 },
+      Farm { id: 5, name: "Tail", acres: 2, travel: 5 },
     ])
     scene()
   })
 }
 
 // This is called for each of two users, on one server. Each gets a farm, and there's an application
-// that's approved, one that's refused and one that's open.
+// that's approved, one that's refused and two that are open. Tail, which has no account, answers
+// one on paper.
 fn set_up_users(name: Str) -> Customer {
   (signed_out, stranger, admin) = (joined("old-{name}"), joined("new-{name}"), signed_in("admin"))
   expect signed_out.post("/_calls/sign_out", "").status() == 204
@@ -221,6 +251,9 @@ fn set_up_users(name: Str) -> Customer {
   admin.send(Server.rulings.refuse(seen_docket(admin, apply_for_area(clerk, position, 1)), "No."))
   number = apply_for_area(user, position, 2)
   answer(user, number, position + 1, :agrees, "Signed, {name}")
+  on_paper = apply_for_area(clerk, position, 99)
+  serve_as("admin", [5], on_paper)
+  record_as("admin", 5, :objects, "Signed, Tail", on_paper)
   Customer {
     people: [user],
     staff: [copy admin, copy clerk],  // They may see every user's data.

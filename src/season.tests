@@ -9,7 +9,8 @@ import ./applications { apply_for, village }
 import ./links { link, link_named }
 import ./main { play }
 import ./notices { letters }
-import ./people
+import ./paper { record_as, serve_as }
+import ./people { invited }
 import ./rulings { approve_now }
 import ./schedule
 import ./cases
@@ -32,7 +33,13 @@ type Step =
   | pass(Days)
 
 // What the model remembers of a farmer's latest application.
-data Hearing { number: Int, days_open: Int = 0, answered: Set<Int> }
+data Hearing {
+  number: Int,
+  days_open: Int = 0,
+  answered: Set<Int>,
+  served_on: Map<Int, Int> = Map(),
+  recorded_by: Map<Int, Text> = Map(),
+}
 
 // Gives a farm's minutes and night minutes, by going through the week on the clock.
 fn count_minutes(farms: Farms, farm_id: Int) -> (Int, Int) {
@@ -64,24 +71,30 @@ type Season {
   taken_on: Map<Int, Int> = Map(),
   enabled_on: Map<Int, Int> = Map(),
   disabled: Set<Int> = Set(),
+  linked_on: Map<Int, Int> = Map(),
+  unlinked: Map<Int, Text> = Map(),  // with the account that it had
 }
 
 fn Season.is_recent(self, day: Int?) -> Bool { day is some(then) and @day < then + 7 }
 
 fn Season.has_time(self, hearing: Hearing, farm_id: Int) -> Bool {
+  if @unlinked.has(farm_id) { return @is_recent(hearing.served_on.get(farm_id)) }
   hearing.days_open < 7
+    or @is_recent(@linked_on.get(farm_id))
     or @is_recent(@taken_on.get(farm_id))
     or @is_recent(@enabled_on.get(farm_id))
     or @disabled.has(farm_id)
 }
 
-fn Season.has_been_heard(self, hearing: Hearing, farm_id: Int) -> Bool {
+fn Season.has_been_heard(self, hearing: Hearing, farm_id: Int, approver: Str) -> Bool {
   if @is_recent(@taken_on.get(farm_id)) { return false }
+  if @unlinked.has(farm_id) and not hearing.served_on.has(farm_id) { return false }
+  if hearing.recorded_by.get(farm_id) is some(recorder) and recorder != approver { return true }
   hearing.answered.has(farm_id) or not @has_time(hearing, farm_id)
 }
 
 fn Season.ask(edit self, who: Int, change: fn(edit List<farms.Farm>)) {
-  if @disabled.has(who + 1) { return }
+  if @disabled.has(who + 1) or @unlinked.has(who + 1) { return }
   number = apply_for(@farmers[who], change) catch e {
     expect e.kind is :invalid
     return
@@ -93,7 +106,7 @@ fn Season.ask(edit self, who: Int, change: fn(edit List<farms.Farm>)) {
 fn Season.answer_on(edit self, applicant: Int, farmer: Int) {
   var hearing = copy (@hearings.get(applicant) else return)
   farm_id = farmer + 1
-  if @disabled.has(farm_id) { return }
+  if @disabled.has(farm_id) or @unlinked.has(farm_id) { return }
   case = @officer.send(Server.cases.one(hearing.number))
   is_asked = case.status is :open and is_hurt(farm_id, case.before, case.after)
   may_answer = is_asked and @has_time(hearing, farm_id)
@@ -107,16 +120,16 @@ fn Season.answer_on(edit self, applicant: Int, farmer: Int) {
   @hearings[applicant] = hearing
 }
 
-fn Season.approve(edit self, applicant: Int) {
+fn Season.approve(edit self, applicant: Int, approver: Str = "admin") {
   hearing = copy (@hearings.get(applicant) else return)
   case = @officer.send(Server.cases.one(hearing.number))
   if case.status is not :open { return }
 
   latest = @officer.send(Server.applications.basis()).farms
   this_week = @officer.send(Server.schedule.week(none))
-  is_approved = not (approve_now(@officer, hearing.number) fails _)
+  is_approved = not (approve_now(signed_in(approver), hearing.number) fails _)
   hurt = latest.filter(farm => is_hurt(farm.id, latest, case.after))
-  expect is_approved == hurt.all(farm => @has_been_heard(hearing, farm.id))
+  expect is_approved == hurt.all(farm => @has_been_heard(hearing, farm.id, approver))
   expect @officer.send(Server.schedule.week(none)) == this_week
   if not is_approved { return }
 
@@ -192,17 +205,116 @@ fn Season.pass(edit self, days: Int) {
   expect @officer.send(Server.schedule.week(none))?.farms == in_force
 }
 
+fn new_season() -> Season {
+  people = village()
+  Season {
+    officer: people.officer,
+    farmers: [people.amar, people.bano, people.chet],
+    calendar: [(0, people.officer.send(Server.applications.basis()).farms)],
+  }
+}
+
 test "a change is approved just when all it hurts have been heard" (steps: [Step; 24])
     with scenarios {
   set_time_limit(5m)
   play(() => {
-    people = village()
-    var season = Season {
-      officer: people.officer,
-      farmers: [people.amar, people.bano, people.chet],
-      calendar: [(0, people.officer.send(Server.applications.basis()).farms)],
-    }
-
+    var season = new_season()
     for step in steps { season.take_step(step) }
+  })
+}
+
+// ## On paper
+
+// Amar and Bano apply, and Bano and Chet come and go, so that steps often meet.
+type Applicant = Int where 0 <= it < 2
+type Neighbor = Int where 1 <= it < 3
+type Officer = admin | clerk
+
+type PaperStep =
+  | ask_area(Applicant, Figure)
+  | switch_link(Neighbor)
+  | serve(Applicant, Neighbor)
+  | answer_on(Applicant, Neighbor, Officer)
+  | approve(Applicant, Officer)
+  | pass(Days)
+
+// Unlinks a farm, or gives it back.
+fn Season.switch_link(edit self, who: Int) {
+  (farm_name, farm_id) = (farm_names[who], who + 1)
+  farmer = link_named(@officer, farm_name).user_id
+  link(@officer, farm_name, @unlinked.swap_remove(farm_id))
+  if farmer is some(user_id) {
+    @unlinked[farm_id] = user_id
+    @taken_on[farm_id] = @day
+  } else {
+    @linked_on[farm_id] = @day
+  }
+
+  for _, edit hearing in @hearings {
+    hearing.answered.swap_remove(farm_id)
+    _ = hearing.served_on.swap_remove(farm_id)
+    _ = hearing.recorded_by.swap_remove(farm_id)
+  }
+}
+
+fn Season.is_on_paper(self, hearing: Hearing, farm_id: Int) -> Bool {
+  case = @officer.send(Server.cases.one(hearing.number))
+  case.status is :open and is_hurt(farm_id, case.before, case.after) and @unlinked.has(farm_id)
+}
+
+fn Season.serve(edit self, applicant: Int, farm_id: Int) {
+  var hearing = copy (@hearings.get(applicant) else return)
+  may_serve = @is_on_paper(hearing, farm_id) and not hearing.served_on.has(farm_id)
+  serve_as("admin", [farm_id], hearing.number) catch e {
+    expect e.kind is :invalid and not may_serve
+    return
+  }
+
+  expect may_serve
+  hearing.served_on[farm_id] = @day
+  @hearings[applicant] = hearing
+}
+
+fn Season.record(edit self, applicant: Int, farm_id: Int, recorder: Str) {
+  var hearing = copy (@hearings.get(applicant) else return)
+  may_answer = @is_on_paper(hearing, farm_id) and @has_time(hearing, farm_id)
+  record_as(recorder, farm_id, :agrees, number: hearing.number) catch e {
+    expect e.kind is :invalid and (not may_answer or e.message.contains("10 times"))
+    return
+  }
+
+  expect may_answer
+  hearing.recorded_by[farm_id] = recorder
+  @hearings[applicant] = hearing
+}
+
+fn Season.take_paper_step(edit self, step: PaperStep) {
+  match step {
+    :ask_area(who, acres) => @take_step(:ask_area(who, acres))
+    :switch_link(who) => @switch_link(who)
+    :serve(applicant, who) => @serve(applicant, who + 1)
+    :answer_on(applicant, who, recorder) => {
+      @record(applicant, who + 1, recorder.name)
+      @answer_on(applicant, who)
+    }
+    :approve(applicant, approver) => @approve(applicant, approver.name)
+    :pass(days) => @pass(days)
+  }
+}
+
+test "a change is approved just when those with no account have been heard too" (
+  steps: [PaperStep; 24],
+) with scenarios {
+  set_time_limit(5m)
+  play(() => {
+    _ = invited("clerk", :officer)
+    var season = new_season()
+
+    // Chet has long had no account, and has just been served with Amar's application.
+    opening: List<PaperStep> = [
+      :switch_link(2), :pass(7), :ask_area(0, 12), :ask_area(1, 9), :answer_on(0, 1, :admin),
+      :serve(0, 2),
+    ]
+    for step in opening + steps { season.take_paper_step(step) }
   })
 }
