@@ -75,7 +75,12 @@ fn check_may_apply(db: State, user: User, now: Moment) {
 
 // The applicant has just seen these turns, and asked for them.
 fn agree_for_own_farms(edit db: State, tx: Tx, user: User, number: Int, hearing: Hearing) {
+  spec earlier = db.answers
   for farm in hearings.hurt_farms(db, hearing) {
+    invariant every key: (Int, Int, Int) {
+      db.answers.row(key) == earlier.row(key) or db.answers.row(key)?.is_on_paper == false
+    }
+
     if access.answers_for(db, user, farm.id) {
       _ = hearings.add_answer(edit db, tx, number, hearing.schedule, farm, :agrees)
     }

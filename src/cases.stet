@@ -18,9 +18,9 @@ pub data Asked {
   is_mine: Bool,
   answer_by: Moment?,
   has_time: Bool,
-  needs_service: Bool,  // It has no account and hasn't been served, so it has no deadline.
-  is_shut_out: Bool,    // It has yet to answer, and its account is disabled.
-  held_until: Moment?,  // if it has lately been taken from an account
+  needs_service: Bool,     // It has no account and hasn't been served, so it has no deadline.
+  is_shut_out: Bool,       // It has yet to answer, and its account is disabled.
+  held_until: Moment?,     // if it has lately been taken from an account
   my_wait_until: Moment?,  // if the reader may rule, and recorded its answer
 }
 
@@ -92,7 +92,11 @@ fn asked(db: State, user: User, number: Int, found: Application, now: Moment) ->
       needs_service: is_open and hearings.needs_service(db, number, hearing, farm_id),
       is_shut_out: is_open and stance is none and hearings.is_disabled(db, farm_id),
       held_until: if is_open { hearings.held_until(db, farm_id, now) } else { none },
-      my_wait_until: if may_rule { hearings.recorder_waits_until(db, number, hearing, farm_id, user.id, now) } else { none },
+      my_wait_until: if may_rule {
+        hearings.recorder_waits_until(db, number, hearing, farm_id, user.id, now)
+      } else {
+        none
+      },
     }
   })
 }

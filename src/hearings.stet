@@ -70,7 +70,7 @@ pub fn set_aside(edit db: State, tx: Tx, farm_id: Int, farm_name: Str) {
   }
 }
 
-spec fn has_nothing_at(db: State, key: (Int, Int, Int)) -> Bool {
+pub spec fn has_nothing_at(db: State, key: (Int, Int, Int)) -> Bool {
   db.answers.row(key) is none and db.served_at.row(key) is none
 }
 

@@ -102,11 +102,14 @@ pub fn tell_all_taken(db: State, edit tx: Tx, user_id: Str) {
 // For an account that's being deleted.
 pub fn unlink_all(edit db: State, tx: Tx, user_id: Str) {
   claim hearings.only_adds_lines((old db).history, db.history, tx.user_id, tx.now)
+  claim only_sets_aside(old db, db)
 
+  spec at_first = db
   spec (original, history) = (db.links, db.history)
   spec (taken_at, restarted_at) = (db.taken_at, db.restarted_at)
   for link in linkable(db, tx.now) {
     invariant hearings.only_adds_lines(history, db.history, tx.user_id, tx.now)
+    invariant only_sets_aside(at_first, db)
     invariant every id: Int {
       db.links.row(id) == original.row(id) or hearings.is_unheard(db, id)
     }
@@ -123,6 +126,21 @@ pub fn unlink_all(edit db: State, tx: Tx, user_id: Str) {
     }
 
     if db.farmer_of(link.farm_id) == user_id { unlink(edit db, tx, link) }
+  }
+}
+
+// No answer or service is added or altered, and one only goes from an open hearing, when its farm
+// is unlinked.
+spec fn only_sets_aside(before: State, after: State) -> Bool {
+  every key: (Int, Int, Int) {
+    (after.answers.row(key) == before.answers.row(key)
+        and after.served_at.row(key) == before.served_at.row(key))
+      or (hearings.has_nothing_at(after, key)
+        and before.links.row(key.2) is not none
+        and after.links.row(key.2) is none
+        and before.applications.row(key.0) is some(found)
+        and found.status is :open
+        and found.hearing.schedule == key.1)
   }
 }
 

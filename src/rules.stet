@@ -53,15 +53,20 @@ pub fn answers_are_the_farmers_own(before: State, after: State, tx: Tx) -> Bool 
 
     // An answer is only set aside when its farm changes hands.
     answer = new_row else return after.links.get(farm_id)?.user_id != farmer
-    may_answer = if answer.is_on_paper {
-      farmer is none
-        and before.served_at.has((number, schedule, farm_id))
-        and is_impartial_officer(before, tx, number, application)
-    } else {
-      farmer == tx.user_id
-    }
+    if answer.is_on_paper { return farmer is none }
+    farmer == tx.user_id
+      and answer.user_id == tx.user_id
+      and not has_had_seven_days(before, number, application.hearing, farm_id, tx.now)
+  })
+}
 
-    may_answer
+pub fn paper_answers_are_in_order(before: State, after: State, tx: Tx) -> Bool {
+  after.answers.all_changes(before.answers, ((number, schedule, farm_id), _, new_row) => {
+    answer = new_row else return true
+    if not answer.is_on_paper { return true }
+    application = before.applications.get(number) else return false
+    before.served_at.has((number, schedule, farm_id))
+      and is_impartial_officer(before, tx, number, application)
       and answer.user_id == tx.user_id
       and not has_had_seven_days(before, number, application.hearing, farm_id, tx.now)
   })
@@ -83,7 +88,13 @@ pub fn services_are_in_order(before: State, after: State, tx: Tx) -> Bool {
   })
 }
 
-fn has_had_seven_days(state: State, number: Int, hearing: Hearing, farm_id: Int, now: Moment) -> Bool {
+fn has_had_seven_days(
+  state: State,
+  number: Int,
+  hearing: Hearing,
+  farm_id: Int,
+  now: Moment,
+) -> Bool {
   served = state.served_at.get((number, hearing.schedule, farm_id))
   if served is some(at) and now < at + 168h { return false }
   if state.restarted_at.get(farm_id) is some(at) and now < at + 168h { return false }
@@ -278,7 +289,8 @@ pub fn history_is_signed(before: State, after: State, tx: Tx) -> Bool {
 // A history is read whole, and is never erased.
 pub fn answers_are_few(before: State, after: State) -> Bool {
   after.history.all_changes(before.history, ((number, _), _, entry) => {
-    some(:answered(farm_name, _) | :answered_on_paper(farm_name, _, _)) = entry?.event else return true
+    some(:answered(farm_name, _) | :answered_on_paper(farm_name, _, _)) =
+      entry?.event else return true
     after.times_answered(number, farm_name) <= max_answers
   })
 }

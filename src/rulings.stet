@@ -93,7 +93,9 @@ fn check_recorder_has_waited(db: State, number: Int, hearing: Hearing, tx: Tx) {
   waits = hearings.hurt_ids(db, hearing)
     .filter_map(id => hearings.recorder_waits_until(db, number, hearing, id, tx.user_id, tx.now))
   ends = words.instant(db.canal.zone, waits.max() else return)
-  fail calls.invalid("You recorded a paper answer yourself, so you can't approve this until {ends}.")
+  fail calls.invalid(
+    "You recorded a paper answer yourself, so you can't approve this until {ends}."
+  )
 }
 
 fn farms_have(count: Int) -> Text {

@@ -245,10 +245,16 @@ pub State is saved_state.Stored {
     proved require kept_terms
 
     kept_answers = tx.keeps_rule(
-      "only a farm's own farmer answers for it, or the office if it was served, and only in time",
+      "only its own farmer answers for a farm that has an account, and only while there's time",
       rules.answers_are_the_farmers_own(before, after, tx),
     )
     proved require kept_answers
+
+    kept_paper = tx.keeps_rule(
+      "a paper answer is recorded for a served farm, in its time, by an officer who may rule",
+      rules.paper_answers_are_in_order(before, after, tx),
+    )
+    proved require kept_paper
 
     kept_services = tx.keeps_rule(
       "a hurt farm with no account is served once in a hearing, by an officer who may rule",

@@ -17,7 +17,7 @@ pub view StatusBadge(status: Status) {
 pub table Standing | label: Str         | tone: Literal {
   agrees           | "Agrees"           | "success"
   objects          | "Objects"          | "danger"
-  agrees_on_paper | "Agrees on paper" | "success"
+  agrees_on_paper  | "Agrees on paper"  | "success"
   objects_on_paper | "Objects on paper" | "danger"
   waiting          | "Waiting"          | "warning"
   not_served       | "Not served"       | "warning"

@@ -70,7 +70,9 @@ view Heading(case: Case, is_officer: Bool) {
         <button class="ghost" on.click={withdraw()}>"Withdraw"</button>
       }
       if is_officer and case.status is :approved {
-        <a class="button" href="/applications/{case.number}/new-turns">"New turns for farms with no account"</a>
+        <a class="button" href="/applications/{case.number}/new-turns">
+          "New turns for farms with no account"
+        </a>
       }
       <button on.click={Window.print()}><Icon name={icons.printer}/>"Print"</button>
     </div>

@@ -11,7 +11,8 @@ pub fn sentence(line: HistoryLine) -> Text {
     :answered_on_paper(farm, stance, signing) => "{line.who} recorded that {farm} {stance.name} on paper, signed by {signing.signed_by}, witnessed by {signing.witness}."
     :set_aside(farm) => "{line.who} changed who answers for {farm}, so its answer was set aside."
     :served(farm, service) => "{line.who} recorded that {farm} was served by {service.served_by} ({service.delivery.label}), witnessed by {service.witness}."
-    :service_set_aside(farm) => "{line.who} linked {farm} to an account, so its service was set aside."
+    :service_set_aside(farm) =>
+      "{line.who} linked {farm} to an account, so its service was set aside."
     :withdrew => "{line.who} withdrew the application."
     :approved(_) => "{line.who} approved it."
     :refused(_) => "{line.who} refused it."
@@ -35,7 +36,16 @@ pub view History(case: Case) {
           <small>{words.instant(case.zone, line.at)}</small>
           if line.remark is some(remark) {
             <blockquote class="screen-only">
-              <Icon name={icons.lock} aria-label={if line.event is :answered(_, _) { "Only for its writer and the officer" } else { "Only for the officers who may rule" }}/>
+              <Icon
+                name={icons.lock}
+                aria-label={
+                  if line.event is :answered(_, _) {
+                    "Only for its writer and the officer"
+                  } else {
+                    "Only for the officers who may rule"
+                  }
+                }
+              />
               <span class="written">{remark}</span>
             </blockquote>
           }

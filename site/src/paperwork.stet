@@ -19,8 +19,8 @@ data Row { farm_id: Int, name: Text }
 
 Row is fields.Fields
 
-// A dialog stays with the hearing that it was opened on, so the server refuses it if the application
-// is heard afresh meanwhile.
+// A dialog stays with the hearing that it was opened on, so the server refuses it if the
+// application is heard afresh meanwhile.
 data Serving { round: Round, began: Moment, farms: List<Row> }
 data Answering { round: Round, farm: Row }
 
@@ -40,12 +40,23 @@ pub view Paperwork(case: Case) {
     data_table.column("answer", "Answer", has_data: false),
     data_table.actions_column("Paperwork", width: 260),
   ]
-  live table = data_table.table(@rows, row => "{row.farm_id}", @columns, @query, selectable: @may_record, on.query: @query = value)
-  live ticked = @rows.filter(row => @table.selected.has("{row.farm_id}") and asked_of(case, row)?.needs_service == true)
+  live table = data_table.table(
+    @rows,
+    row => "{row.farm_id}",
+    @columns,
+    @query,
+    selectable: @may_record,
+    on.query: @query = value,
+  )
+  live ticked = @rows.filter(
+    row => @table.selected.has("{row.farm_id}") and asked_of(case, row)?.needs_service == true
+  )
   var serving: Serving? = none
   var answering: Answering? = none
 
-  fn begin_serving(farms: List<Row>) { @serving = Serving { round: @round, began: case.began, farms } }
+  fn begin_serving(farms: List<Row>) {
+    @serving = Serving { round: @round, began: case.began, farms }
+  }
 
   if not @rows.is_empty() {
     <section class="paperwork screen-only">
@@ -55,9 +66,13 @@ pub view Paperwork(case: Case) {
           <p>"Each has to be served with a notice, and then has seven days to answer on paper."</p>
         </hgroup>
         <div class="row">
-          <a class="button" href="/applications/{case.number}/notices"><Icon name={icons.printer}/>"Print all notices"</a>
+          <a class="button" href="/applications/{case.number}/notices">
+            <Icon name={icons.printer}/>"Print all notices"
+          </a>
           if not @ticked.is_empty() {
-            <button on.click={begin_serving(@ticked)}>"Record service for {@ticked.size.with_noun("farm", "farms")}"</button>
+            <button on.click={begin_serving(@ticked)}>
+              "Record service for {@ticked.size.with_noun("farm", "farms")}"
+            </button>
           }
         </div>
       </header>
@@ -68,11 +83,29 @@ pub view Paperwork(case: Case) {
             "name" => <strong>{row.name}</strong>
             "answer" => <AnswerBadge standing={standing_of(asked)}/>
             else => {
-              <a class="button small ghost" aria-label="Print notice for {row.name}" href="/applications/{case.number}/notices?farm={row.farm_id}">"Print notice"</a>
+              <a
+                class="button small ghost"
+                aria-label="Print notice for {row.name}"
+                href="/applications/{case.number}/notices?farm={row.farm_id}"
+              >
+                "Print notice"
+              </a>
               if @may_record and asked.needs_service {
-                <button class="small" aria-label="Record service for {row.name}" on.click={begin_serving([row])}>"Record service"</button>
+                <button
+                  class="small"
+                  aria-label="Record service for {row.name}"
+                  on.click={begin_serving([row])}
+                >
+                  "Record service"
+                </button>
               } else if @may_record and asked.has_time {
-                <button class="small" aria-label="Record answer for {row.name}" on.click={@answering = Answering { round: @round, farm: row }}>"Record answer"</button>
+                <button
+                  class="small"
+                  aria-label="Record answer for {row.name}"
+                  on.click={@answering = Answering { round: @round, farm: row }}
+                >
+                  "Record answer"
+                </button>
               }
             }
           }
@@ -81,7 +114,12 @@ pub view Paperwork(case: Case) {
     </section>
   }
   if @serving is some(serving) {
-    <ServiceDialog case={case} serving={serving} on.save={@table.clear_selection()} on.close={@serving = none}/>
+    <ServiceDialog
+      case={case}
+      serving={serving}
+      on.save={@table.clear_selection()}
+      on.close={@serving = none}
+    />
   }
   if @answering is some(answering) {
     <AnswerDialog case={case} answering={answering} on.close={@answering = none}/>
@@ -92,6 +130,7 @@ view ServiceDialog(case: Case, serving: Serving, on.save, on.close) {
   action save(service: Service) {
     skip if running
 
+    // allow(unchecked-edit): this is the round that the dialog was opened on, which no refresh changes.
     await Server.paper.serve(Seen.of(serving.round), serving.farms.map(it => it.farm_id), service)
     await on.save()
     await on.close()
@@ -107,7 +146,9 @@ view ServiceDialog(case: Case, serving: Serving, on.save, on.close) {
       <fieldset name="delivery">
         <legend>"How it was served"</legend>
         <label><input type="radio" name="delivery" value="by_hand" required/> "By hand"</label>
-        <label><input type="radio" name="delivery" value="posted" required/> "Posted at the farm"</label>
+        <label>
+          <input type="radio" name="delivery" value="posted" required/> "Posted at the farm"
+        </label>
       </fieldset>
       <Field label="Served by" name="served_by"/>
       <Field label="Witness" name="witness"/>
@@ -137,7 +178,9 @@ view AnswerDialog(case: Case, answering: Answering, on.close) {
       }
     >
       <h2>"What did {answering.farm.name} answer?"</h2>
-      <p class="muted">"Once you've recorded this, you can't approve until the farm's seven days are up. Another officer can."</p>
+      <p class="muted">
+        "Once you've recorded this, you can't approve until the farm's seven days are up. Another officer can."
+      </p>
       <fieldset name="stance">
         <legend>"Their answer"</legend>
         <label><input type="radio" name="stance" value="agrees" required/> "They agree"</label>
@@ -145,7 +188,9 @@ view AnswerDialog(case: Case, answering: Answering, on.close) {
       </fieldset>
       <div>
         <label>"Their reason" <textarea name="remark" rows="2"></textarea></label>
-        <small class="muted">"An objection needs one. Only the officers who may rule can read it."</small>
+        <small class="muted">
+          "An objection needs one. Only the officers who may rule can read it."
+        </small>
       </div>
       <Field label="Signed by" name="signed_by"/>
       <Field label="Witness" name="witness"/>

@@ -6,7 +6,10 @@ import ../../src/printing { NewTurns, Notices }
 import ./comparison { OwnEffect }
 import ./layout { Shell }
 
-view NoticesScreen(number: Int, edit farm: Int? = none) at "/applications/{number}/notices" in Shell {
+view NoticesScreen(
+  number: Int,
+  edit farm: Int? = none,
+) at "/applications/{number}/notices" in Shell {
   live notices = await Server.printing.notices(number)
 
   <Toolbar title="Notices" number={number} effects={@notices.effects} farm={edit @farm}/>
@@ -17,7 +20,10 @@ view NoticesScreen(number: Int, edit farm: Int? = none) at "/applications/{numbe
   </div>
 }
 
-view NewTurnsScreen(number: Int, edit farm: Int? = none) at "/applications/{number}/new-turns" in Shell {
+view NewTurnsScreen(
+  number: Int,
+  edit farm: Int? = none,
+) at "/applications/{number}/new-turns" in Shell {
   live turns = await Server.printing.new_turns(number)
 
   <Toolbar title="New turns" number={number} effects={@turns.effects} farm={edit @farm}/>
@@ -39,7 +45,11 @@ view Toolbar(title: Str, number: Int, effects: [Effect], edit farm: Int?) {
   <header class="screen-only">
     <hgroup>
       <h1>{title}</h1>
-      <p>"For " <a href="/applications/{number}">"application {number}"</a> ". Printing records nothing."</p>
+      <p>
+        "For "
+        <a href="/applications/{number}">"application {number}"</a>
+        ". Printing records nothing."
+      </p>
     </hgroup>
     <div class="row">
       <select aria-label="Which farms" value={edit @farm}>
@@ -67,13 +77,20 @@ view Notice(number: Int, notices: Notices, effect: Effect) {
     </hgroup>
     <h3>"{notices.applicant} has applied for this change"</h3>
     <p class="asked written" class.long={notices.changes.size > 10}>{notices.changes.join("\n")}</p>
-    <p class="reason" class.long={notices.reason.char_count() > 300}>"Their reason: “{notices.reason}”"</p>
+    <p class="reason" class.long={notices.reason.char_count() > 300}>
+      "Their reason: “{notices.reason}”"
+    </p>
     <h3>"This would hurt your farm. {words.how_hurt(effect) else ""}"</h3>
     <OwnEffect effect={effect}/>
     if notices.old_turns_from is some(week) {
-      <p>"The old turn here includes a change that's already approved, and starts on {words.week_start(week)}."</p>
+      <p>
+        "The old turn here includes a change that's already approved, and starts on {words.week_start(week)}."
+      </p>
     }
-    <p><strong>"You have seven days from being served with this notice to agree or object."</strong> " Get your answer to the canal office within that time. After it, the officer may rule without hearing you."</p>
+    <p>
+      <strong>"You have seven days from being served with this notice to agree or object."</strong>
+      " Get your answer to the canal office within that time. After it, the officer may rule without hearing you."
+    </p>
     <div class="reply">
       <h3>"Answer for {effect.farm.name}"</h3>
       <p>"To application {number}, in the hearing that began on {@began}."</p>
@@ -104,7 +121,11 @@ view NewTurn(number: Int, turns: NewTurns, effect: Effect) {
     }
     <OwnEffect effect={effect}/>
     if turns.is_replaced {
-      <p><strong>"Another change has been approved since, so check your turn at the canal office."</strong></p>
+      <p>
+        <strong>
+          "Another change has been approved since, so check your turn at the canal office."
+        </strong>
+      </p>
     }
   </article>
 }

@@ -42,7 +42,11 @@ view OpenCard(case: OpenCase) {
           "{if case.needs_me { "Answer within" } else { "Answers due in" }} {words.time_to_go(minutes)}"
         </span>
         :awaiting_service => <span class="badge" class.warning={case.needs_me}>
-          if case.to_serve is some(count) { "{count.with_noun("farm", "farms")} to serve" } else { "Waiting for notices to be served" }
+          if case.to_serve is some(count) {
+            "{count.with_noun("farm", "farms")} to serve"
+          } else {
+            "Waiting for notices to be served"
+          }
         </span>
         :awaiting_disabled_account => <span class="badge">"Waiting for a disabled account"</span>
         :held(minutes) => <span class="badge">"On hold for {words.time_to_go(minutes)}"</span>

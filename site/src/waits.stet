@@ -6,12 +6,19 @@ import ../../src/cases { Asked, Case }
 
 // These are the farms that can answer, and haven't yet.
 pub fn count_silent(case: Case) -> Int {
-  case.asked.count(it => it.stance is none and it.has_time and not it.is_shut_out and not it.needs_service)
+  case.asked.count(
+    it => it.stance is none and it.has_time and not it.is_shut_out and not it.needs_service
+  )
 }
 
 // Whether an approval waits for more than those farms.
 pub fn is_held_up(case: Case) -> Bool {
-  case.asked.any(it => it.needs_service or it.is_shut_out or it.held_until is not none or it.my_wait_until is not none)
+  case.asked.any(
+    it => it.needs_service
+      or it.is_shut_out
+      or it.held_until is not none
+      or it.my_wait_until is not none
+  )
 }
 
 pub fn name_of(case: Case, asked: Asked) -> Text {
@@ -21,7 +28,10 @@ pub fn name_of(case: Case, asked: Asked) -> Text {
 // Farms that were served together have one deadline, which is said once.
 fn by_deadline(timed: [Asked]) -> Map<Moment, List<Asked>> {
   var groups = Map<Moment, List<Asked>>()
-  for asked in timed { groups.get_or_insert(asked.answer_by else continue, []).push(asked) }
+  for asked in timed {
+    groups.get_or_insert(asked.answer_by else continue, []).push(asked)
+  }
+
   groups
 }
 
@@ -55,14 +65,18 @@ pub view Waits(case: Case) {
   <h3>"An approval still waits"</h3>
   <ul class="waits">
     if @unserved > 0 {
-      <li>"For {@unserved.with_noun("farm", "farms")} with no account to be served with a notice"</li>
+      <li>
+        "For {@unserved.with_noun("farm", "farms")} with no account to be served with a notice"
+      </li>
     }
     if @silent > 0 {
       <li>"For {@silent.with_noun("farm", "farms")} to answer, or for their time to end"</li>
     }
     if @recorded.filter_map(it => it.my_wait_until).max() is some(until) {
       names = locale.list(@recorded.map(it => name_of(case, it)))
-      <li>"For you, until {words.instant(case.zone, until)}, since you recorded the paper answer for {names}. Another officer needn't wait for that"</li>
+      <li>
+        "For you, until {words.instant(case.zone, until)}, since you recorded the paper answer for {names}. Another officer needn't wait for that"
+      </li>
     }
     for asked in case.asked {
       if asked.is_shut_out {

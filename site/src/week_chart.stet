@@ -36,7 +36,9 @@ pub view WeekChart(lanes: [Lane], mine: [Int] = [], now: Int? = none) {
       </div>
       for day in 0..7 {
         <div class="day">
-          <div class="night-band"><span class="next-day">{words.weekdays[(day + 1) % 7]}</span></div>
+          <div class="night-band">
+            <span class="next-day">{words.weekdays[(day + 1) % 7]}</span>
+          </div>
           <b>{words.weekdays[day]}</b>
           for i, lane in lanes key i {
             <small>{lane.label}</small>
