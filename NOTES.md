@@ -1,7 +1,7 @@
 # Notes
 
 ## Open questions
-- **May a notice run over one sheet?** Yes, if what's asked is too long for one, as when a hundred farms are surveyed afresh. Each notice starts a new page, and nothing is left out of what the farmer signs. The alternative is to cut the list of changes short.
+- **May a notice run over one sheet?** Yes, if what's asked is too long for one, as when the whole canal is surveyed afresh. Forty changed figures fit on a sheet of A4, and 400 take three. Each notice starts a new page, and nothing is left out of what the farmer signs. The alternative is to cut the list of changes short.
 
 ## Rules that must always hold
 

@@ -1,6 +1,6 @@
 # Canal turns
 
-A weekly irrigation schedule (*warabandi*) for the farms along one Punjab canal. The canal officer lists the farms, and the week is shared among them by their land. Each farmer sees when their water comes. Anyone with a farm can try out a change, see everyone's old and new turns, and apply for it. Those who would lose time or gain night hours are mailed, and have seven days to agree or object. The officer then rules, and the new turns start on a Monday morning. NOTES.md has the rules in full.
+A weekly irrigation schedule (*warabandi*) for the farms along one Punjab canal. The canal officer lists the farms, and the week is shared among them by their land. Each farmer sees when their water comes. Anyone with a farm can try out a change, see everyone's old and new turns, and apply for it. Those who would lose time or gain night hours are mailed, and have seven days to agree or object. A farm with no account is served with a printed notice instead, and answers on paper. The officer then rules, and the new turns start on a Monday morning. NOTES.md has the rules in full.
 
 ## Starting it
 
@@ -23,18 +23,22 @@ For the calendar:
 
 For every change that the server can save:
 - No application is approved until each farm that it hurts has answered, or has had its own seven days and isn't listed as disabled. It has to have been heard against the very schedule that it replaces.
+- Nor is one approved until each hurt farm with no account has been served for that very hearing, and has answered or had seven days since.
 - Nor is one approved within seven days of such a farm's being taken from an account, whatever was answered.
-- A farm's seven days start again when it's linked or unlinked, or its account comes off the list of disabled ones. Within a hearing nothing else moves them, and nothing shortens them. That the list agrees with the accounts is checked as it runs.
+- No officer approves within a hurt farm's seven days if they recorded its latest answer.
+- A farm's seven days start again when it's linked or unlinked, or its account comes off the list of disabled ones. Within a hearing nothing else moves them but its being served, and nothing shortens them, unless the server's clock is put back between a service and a link. That the list agrees with the accounts is checked as it runs.
 - The first schedule applies from the week in which it's published. After that, each approval adds one schedule, and nothing else adds any. It has exactly the farms that were heard, and starts with the first week that's more than 24 hours away. So a week that has begun is never altered.
 - A schedule, a closed application and a line of history are never changed. Each line is in the name of whoever caused it.
 - An open application's figures and usual deadline change only when it's heard afresh against a newer schedule, for seven days. It then asks for the same changes as before, from the same old figures, and for no others.
-- An answer is saved only from the account that's linked to its farm, and only within that farm's time. When a farm changes hands, its answers on open applications go, and nothing else removes an answer.
+- An answer for a farm that has an account is saved only from that account. One for any other farm is marked as on paper, and is saved only once the farm has been served, from an officer who may rule on the application. Either has to come within that farm's time.
+- Only such an officer records a service, for a hurt farm with no account in an open hearing. It's dated when it's recorded, and isn't recorded again while it stands.
+- When a farm is linked, unlinked or changes hands, its answers and services on open applications go, and nothing else removes either.
 - A new farm gets an id that no farm or link has had, and a farm that keeps its id keeps its name.
 - Only an officer who has no farm links or unlinks one. No farm is linked to someone who is an officer at the time.
 - Only a farmer or an officer applies, and only the applicant withdraws. Only an officer with no farm rules. One who has had a farm never approves or refuses their own application, or one that was made before they gave the farm up.
 
 For the queries that a farmer can call, which src/privacy.stet lists by hand:
-- No reply or refusal depends on what a neighbor wrote with an answer. That holds for an officer too, if they have a farm or are barred from ruling on that application. In the whole server, only one function can open a remark.
+- No reply or refusal depends on what a neighbor wrote with an answer. That holds for an officer too, if they have a farm or are barred from ruling on that application. What came with a paper answer is hidden from all of those, even whoever recorded it or has the farm now. In the whole server, only one function can open a remark.
 - Someone who has a farm gets the same replies whatever their role, but for the notice that says why. For the two lists of applications, and where the water is now, that's only tested.
 - Someone with no farm learns nothing of the canal but its name.
 
@@ -49,8 +53,8 @@ Those proofs rely on Stet's store and sign-in working as documented. They're abo
 ## What's checked as it runs
 
 A change that breaks one of these isn't saved:
-- Each application, answer, withdrawal and ruling adds a line of the right kind to the history.
-- A farm is answered for at most ten times in a hearing, unless it changes hands.
+- Each application, answer, service, withdrawal and ruling adds a line of the right kind to the history.
+- A farm is answered for at most ten times in a hearing, in the app or on paper, unless it changes hands.
 - Only an admin with no farm makes someone an officer, and only an officer with no farm sets someone else's name.
 - Whoever loses a farm has a letter waiting about a lost farm.
 - A farmer is listed as disabled just when their account is.
@@ -62,21 +66,23 @@ A new release also refuses to start if a saved farm has an id that hasn't been g
 - That valid requests are accepted, such as an approval once an application has been heard, and that what's saved is what was asked for. Random seasons are played against a plain model.
 - That every other open application is heard again after an approval, and is overtaken only if the two clash.
 - That no mutation's reply gives away a remark or the canal, that email addresses stay hidden, and which roles may call each route, including an officer who has a farm.
+- That nothing is recorded from a screen that shows an earlier hearing, that a batch of services is saved whole or not at all, that an objection has a reason, and that the history has the names that were entered.
+- Who may print, which farms get a page, and what it says. The page breaks and the chart's colors were only checked by hand, in Chromium.
 - Who is mailed and what it says, that mail outlasts an outage, the limits on applying, and all that the pages show, including dates and times.
 - That removing a farm on the form passes its travel minutes on, and which farms the form asks to be checked. The server takes whatever minutes are applied for.
 - Old screens, lost replies, two people acting at once, restarts, and a canal of 200 farms and farmers with 200 open applications.
 
 ## What it takes on trust
 
-The officer decides whose account speaks for a farm. So a dishonest one can still give a farm to a friend, but its farmer is mailed and has seven days to protest outside the app. A farm's first link has no such wait, so the friend could answer at once for a farm that has never had an account. An outage of the mail or the server adds no time to any deadline or wait. The app knows of an officer's land only if it has been linked to the account that they rule from, so it can't tell if they farm under a second account or a relative's. An officer who has never had a farm may rule on an application in their own name, since they apply for those who come to the office. Any admin can demote or disable another. Deadlines and weeks go by the server's clock. The app is in English only.
+The officer decides whose account speaks for a farm. So a dishonest one can still give a farm to a friend, but its farmer is mailed and has seven days to protest outside the app. A farm's first link has no such wait, so the friend could answer at once for a farm that has never had an account. The app can't tell whether a notice was really served, or a paper really signed. It shows every farmer who said so and who witnessed it. So one officer can still run out a farm's seven days with a false service, and two, or one with a second account, can hurry an approval with a false answer. An outage of the mail or the server adds no time to any deadline or wait. The app knows of an officer's land only if it has been linked to the account that they rule from, so it can't tell if they farm under a second account or a relative's. An officer who has never had a farm may rule on an application in their own name, since they apply for those who come to the office. Any admin can demote or disable another. Deadlines and weeks go by the server's clock. The app is in English only.
 
 ## Finding your way
 
 - share/ is the arithmetic, which the page and the server both use. Start at turns.stet and harm.stet.
-- src/ is the server. state.stet has the data and lists its rules, whose longer tests are in rules.stet, farm_ids.stet and carried.stet. access.stet says who may do what, and privacy.stet proves what stays hidden. notices.stet says who is mailed, and letters.stet what they read.
+- src/ is the server. state.stet has the data and lists its rules, whose longer tests are in rules.stet, farm_ids.stet and carried.stet. access.stet says who may do what, and privacy.stet proves what stays hidden. notices.stet says who is mailed, and letters.stet what they read. paper.stet records services and paper answers, and printing.stet gives what's printed.
 - site/src/ is the page. Its tests are in src/, since they run it against the server.
 
-The page uses Stet's look, data table, sortable list, dialogs, combobox, tooltips and icons. The list of farms is edited in a sortable list and not the data table's grid, since its rows have to be dragged into order. There are no toasts, since the result of each action shows where it was taken. Stet has no chart, so the week is drawn by hand.
+The page uses Stet's look, data table, sortable list, dialogs, combobox, tooltips and icons. The list of farms is edited in a sortable list and not the data table's grid, since its rows have to be dragged into order. The farms to serve are ticked in the data table and not the combobox's MultiSelect, since half the canal may be served at once. There are no toasts, since the result of each action shows where it was taken. Stet has no chart, so the week is drawn by hand.
 
 ## Putting it online
 Stet's pages are experimental, and `stet doc KNOWN.pages` lists their known bugs.
@@ -88,4 +94,4 @@ For a hosting service, run `stet release --verify --target x86_64-linux-gnu` and
 - ADMIN_EMAIL and ADMIN_PASSWORD add an admin, who is the first canal officer. Use an address that's yours, since its mail can reset the password. If no admin can sign in, a new address adds another.
 - SMTP is the mail relay's HOST:PORT, and SMTP_LOGIN is user:password@HOST if it needs a login. MAIL_FROM is the sender's address, and SITE_URL is where a mail's links lead.
 
-Back up before you upgrade. Once a farm has been linked or unlinked, or an account is disabled, a release from before farms had their own deadlines won't start on the data unless it's told to drop those records (`stet doc STORE-MIGRATIONS.back`).
+Back up before you upgrade. Once a farm has been linked or unlinked, or an account is disabled, a release from before farms had their own deadlines won't start on the data unless it's told to drop those records (`stet doc STORE-MIGRATIONS.back`). Once a service has been recorded, going back to a release from before paper hearings takes a backup. After the upgrade, an application that's already open can't be approved until its hurt farms with no account have been served.
