@@ -1,7 +1,7 @@
 # Notes
 
 ## Open questions
-- **May a notice run over one sheet?** Yes, if what's asked is too long for one, as when the whole canal is surveyed afresh. Forty changed figures fit on a sheet of A4, and 400 take three. Each notice starts a new page, and nothing is left out of what the farmer signs. The alternative is to cut the list of changes short.
+- **May a change start before one that was approved earlier?** No, though it may start on the same Monday. It was heard on top of the earlier one, so starting it sooner would either bring that one in before its own Monday, or give turns that nobody was asked about. The cost is that one approval for 26 weeks ahead holds back every later change until then, even an urgent one, and can't be taken back. The form for ruling warns of that. The alternative is to hear the later change against both sets of turns.
 
 ## Rules that must always hold
 
@@ -24,6 +24,9 @@
 - Each farm's turn is its share of the week by area, after travel is taken out, to within a minute. No farm is left with no water.
 - Once the first schedule is published, the turns change only by an approved application. That goes for the officer too.
 - A change takes effect only at the start of a week, and never alters a week that has begun.
+- An approved change starts at 6 am on the Monday that its ruling names. No later ruling moves it, forward or back.
+- That Monday is always more than 24 hours after the ruling, and at most 26 weeks after the start of the ruling's week. It's never before the Monday of a change that was approved earlier.
+- Any other day is refused with the reason, and the application stays open. The officer's choice is never moved silently.
 - A published schedule is never edited or removed.
 - A new farm never inherits another's farmer or answers.
 
@@ -37,7 +40,8 @@
 - Whoever has a farm taken from their account is mailed its name, the officer's and the time, and nothing else of the canal. That letter goes even if their account is disabled or deleted, or they've been given the farm back.
 - Only its own farmer answers for a farm that has an account, even a disabled one. Every answer comes within its farm's time.
 - An objection doesn't block a change. The officer has to give reasons, but may approve in spite of it.
-- Refusing and withdrawing never have to wait, and need no service.
+- Choosing a later Monday shortens no wait.
+- Refusing and withdrawing never have to wait, and need no service and no Monday.
 - A farm's time to answer is never shortened, and what is applied for can't be altered under those who are answering.
 - An answer counts only for the old and new turns that it was given on.
 - Only an officer rules, and a closed application stays closed.
@@ -56,7 +60,10 @@
 ## Other rules that a user would notice
 - Minutes that are left over after sharing go to the farms that lost most by rounding, and in a tie to the one nearer the outlet.
 - The first schedule applies from the start of the week in which it's published. The canal's name and clock are fixed from then on.
-- An approved change starts with the first week that begins more than 24 hours after the ruling, so that nobody's turn moves without a day's notice.
+- The form for ruling lists the Mondays that can be chosen, and begins with the earliest. If the chosen one comes too near while the form is open, it stays chosen until the officer picks another or is refused. After that refusal the form has the new earliest, beside the reason, and has to be sent again.
+- The confirmation, the application's page and history, the letters and the printed new turns give the chosen Monday. The first screen has a notice for each coming Monday on which new turns start.
+- The weeks can be paged through as far as the last in which an approved change starts, or two weeks ahead if that's further.
+- A farmer is shown each of their farms' next turn, however far off. A farm can be linked as soon as it has a turn to come.
 - An application is compared with the latest approved schedule, even if that hasn't started yet.
 - An application can change areas, travel minutes and the order, and can add or remove farms. It can't rename a farm: to pass one to someone else, remove it and add theirs, so that the old farmer is heard.
 - Removing a farm on the application form adds its travel minutes to the next farm's, which is listed as a change and can be altered. Removing the last farm adds nothing, and nor does a removal from the officer's first list.
@@ -71,6 +78,7 @@
 - A service is by hand or posted at the farm, and names who served it and a witness. A paper answer names who signed and a witness. Each name is required, and has up to 100 characters. A service can't be corrected or taken back.
 - The list of applications shows officers how many farms each has yet to serve. For those who may rule on it, that counts among their things to do.
 - Any officer with no farm can print, even one who may not rule on the application, and printing records nothing. While it's open, that's a notice for each hurt farm with no account, served or not. Once it's approved, it's the new turn of each farm with no account, including one that it adds or removes, with a warning if another change has been approved since.
+- Each notice starts a new page, and is never cut short, so a long one runs over one sheet.
 - On a closed application, a farm that was never served shows "No answer".
 - Each row of the week's chart runs from 6 am to 6 am. A band above it marks the night, and names the day that begins at midnight. A farm has one color by day and by night.
 - A farmer whose farm is removed keeps their access until the officer unlinks them.
