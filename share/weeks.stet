@@ -44,7 +44,7 @@ pub fn Zone.week_at(self, at: Moment) -> Int {
   @minute_at(at).floor_div(minutes_in_week)
 }
 
-// The week in which a change starts if it's approved at this time.
+// The first week that gives the farmers a day's notice of a change that's approved at this time.
 pub fn Zone.week_after_notice(self, at: Moment) -> Int {
   // It's the first week that's more than a day away, so never one that has begun.
   claim @start_of(result - 1) <= at.seconds() + 24 * 60 * 60 < @start_of(result)

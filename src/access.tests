@@ -100,7 +100,7 @@ test "someone with no farm can't tell that a change was applied for or approved"
 
     // Nor does a refusal say whether there's an application 2.
     asked = Question { number: 2, schedule: 2, farm_id: 1, stance: none }
-    docket = Docket { number: 2, history_length: 1, first_week: 0 }
+    docket = Docket { number: 2, history_length: 1 }
     _ = stranger.post_call(Server.answers.give(Seen.of(asked), :agrees, ""))
     _ = stranger.post_call(Server.rulings.refuse(Seen.of(docket), "No."))
     service = Service { delivery: :posted, served_by: "Dev", witness: "Eshar" }

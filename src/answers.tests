@@ -4,7 +4,7 @@ import ./applications { Village, apply_for, apply_for_area, village }
 import ./cases
 import ./links { farmer_of, link_named }
 import ./main { play }
-import ./rulings { approve_now, seen_docket }
+import ./rulings { approve_now, earliest_monday, seen_docket }
 
 // The question for this farm, as the farmer's screen would now have it.
 pub fn question(farmer: TestClient, number: Int, farm_id: Int) -> Seen<Question> {
@@ -54,7 +54,8 @@ test "a farmer can't bury an application, or hold off its ruling, by answering w
     answer(bano, number, 2, :agrees)
     for _ in 0..10 { answer(amar, number, 1, :objects, "No.") }
 
-    approval = Server.rulings.approve(seen_docket(officer, number), "Overruled.")
+    approval =
+      Server.rulings.approve(seen_docket(officer, number), "Overruled.", earliest_monday(officer))
     expect answer(amar, number, 1, :objects, "No.") fails e
       and e.message.starts_with("Amar has been answered for 10 times")
     officer.send(approval)

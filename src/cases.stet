@@ -6,7 +6,7 @@ import ./access
 import ./account
 import ./hearings
 import ./rows { Application, Event, Stance, Status }
-import ./rulings { Docket }
+import ./rulings { Docket, Starts }
 import ./state { State }
 
 // A farm that the change would hurt.
@@ -43,6 +43,7 @@ pub data Case {
   may_withdraw: Bool,
   first_week: Int?,  // once it's approved
   docket: Docket?,   // for someone who may rule on it
+  starts: Starts,
 }
 
 export query one(user: User, db: State, now: Now, number: Int) -> Case {
@@ -64,10 +65,11 @@ export query one(user: User, db: State, now: Now, number: Int) -> Case {
     may_withdraw: access.may_withdraw(user, found),
     first_week: first_week(db, found),
     docket: if found.status is :open and access.may_rule(db, user, number, found) {
-      rulings.docket(db, number, now)
+      rulings.docket(db, number)
     } else {
       none
     },
+    starts: rulings.starts(db, now),
   }
 }
 

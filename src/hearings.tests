@@ -13,7 +13,7 @@ import ./main { play }
 import ./notices { last_letter, letters }
 import ./people
 import ./register
-import ./rulings { approve_now, seen_docket }
+import ./rulings { approve_now, earliest_monday, seen_docket }
 import ./setup { published }
 
 // Each has 3,350 minutes. If Amar's grows to 9 acres, both of the others lose time.
@@ -182,7 +182,9 @@ test "an approval that races a farmer's being shut out comes first or is refused
     }
 
     racing = [
-      admin.new_call(Server.rulings.approve(seen_docket(admin, number), "Yes.")),
+      admin.new_call(
+        Server.rulings.approve(seen_docket(admin, number), "Yes.", earliest_monday(admin))
+      ),
       shutting_out,
     ]
     statuses = tasks.map_index(2, i => racing[i].send().status())

@@ -263,10 +263,12 @@ pub fn schedules_follow_approvals(before: State, after: State, tx: Tx) -> Bool {
 
     source = schedule.application else return false
     heard = before.applications.get(source) else return false
+    replaced = before.schedules.get(number - 1) else return false
     heard.status is :open
       and after.applications.get(source)?.status == :approved
       and schedule.farms == heard.hearing.farms
-      and minutes_in_day < minutes_to_start <= minutes_in_day + minutes_in_week
+      and minutes_in_day < minutes_to_start <= 26 * minutes_in_week
+      and schedule.first_week >= replaced.first_week
   })
 }
 

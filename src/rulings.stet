@@ -1,6 +1,8 @@
 // The officer approves or refuses an application.
 import calls { Seen }
+import time
 import server/backend { Tx, User }
+import ../share/weeks
 import ../share/words
 import ./access
 import ./hearings
@@ -12,15 +14,24 @@ import ./state { State }
 pub type Reason = rows.Reason
 
 // What a ruling rests on. Every answer lengthens the history, so one that comes in while the
-// officer is writing stops the ruling until they've seen it. `first_week` is when the change would
-// start.
-pub data Docket { number: Int, history_length: Int, first_week: Int }
+// officer is writing stops the ruling until they've seen it.
+pub data Docket { number: Int, history_length: Int }
 
-pub fn docket(db: State, number: Int, now: Moment) -> Docket {
-  Docket {
-    number,
-    history_length: db.history.count_under(number),
-    first_week: db.canal.zone.week_after_notice(now),
+pub fn docket(db: State, number: Int) -> Docket {
+  Docket { number, history_length: db.history.count_under(number) }
+}
+
+const max_weeks_ahead = 26
+
+// The weeks in which a change can start, if it's approved now.
+pub data Starts { earliest: Int, latest: Int }
+
+// A change is heard on top of the latest schedule, so starting before that one would bring it in
+// before its own Monday.
+pub fn starts(db: State, now: Moment) -> Starts {
+  Starts {
+    earliest: max(db.canal.zone.week_after_notice(now), db.last_start()),
+    latest: db.canal.zone.week_at(now) + max_weeks_ahead,
   }
 }
 
@@ -30,16 +41,16 @@ export mutation approve(
   edit tx: Tx,
   seen: Seen<Docket>,
   reasons: Reason,
+  monday: time.Date,
 ) {
   number = seen.value.number
   found = access.application_to_rule_on(db, user, number)
-  current = docket(db, number, tx.now)
-  seen.check_unchanged(current)
+  seen.check_unchanged(docket(db, number))
   check_heard(db, number, found, tx.now)
   check_recorder_has_waited(db, number, found.hearing, tx)
 
   schedule = Schedule {
-    first_week: current.first_week,
+    first_week: week_to_start(db, monday, tx.now),
     farms: found.hearing.farms,
     application: number,
   }
@@ -52,6 +63,25 @@ export mutation approve(
   others = db.open_applications()
   rehearing.update_others(edit db, tx, approved: number)
   for (other, _) in others { tell_of_rehearing(db, edit tx, other) }
+}
+
+// Gives the week that begins on the day that the officer chose, or refuses that day.
+fn week_to_start(db: State, chosen: time.Date, now: Moment) -> Int {
+  week = weeks.week_of(chosen)
+  Starts { earliest, latest } = starts(db, now)
+  why = if chosen.weekday() != 1 {
+    "isn't a Monday, and turns change only at the start of a week."
+  } else if week > latest {
+    "is more than {max_weeks_ahead} weeks ahead. The latest Monday is {words.week_start(latest)}."
+  } else if week >= earliest {
+    return week
+  } else if earliest > db.canal.zone.week_after_notice(now) {
+    "is too soon, since this builds on a change that's approved from {words.week_start(earliest)}. That's the earliest Monday."
+  } else {
+    "is too soon, since a change starts more than 24 hours after its ruling. The earliest Monday is {words.week_start(earliest)}."
+  }
+
+  fail calls.invalid("{words.day(chosen)} {chosen.year} {why}", field: "monday")
 }
 
 fn tell_of_rehearing(db: State, edit tx: Tx, number: Int) {
@@ -112,7 +142,7 @@ export mutation refuse(
 ) {
   number = seen.value.number
   found = access.application_to_rule_on(db, user, number)
-  seen.check_unchanged(docket(db, number, tx.now))
+  seen.check_unchanged(docket(db, number))
   db.applications.put(number, Application { ..found, status: :refused })
   db.record(tx, number, :refused(reasons))
   notices.tell_dropped(db, edit tx, number, found)

@@ -17,8 +17,19 @@ pub fn seen_docket(officer: TestClient, number: Int) -> Seen<Docket> {
   Seen.of(officer.send(Server.cases.one(number)).docket else panic("they can't rule on it"))
 }
 
+// It's the same for every application.
+pub fn earliest_monday(officer: TestClient) -> time.Date {
+  weeks.monday_of(officer.send(Server.cases.one(1)).starts.earliest)
+}
+
 pub fn approve_now(officer: TestClient, number: Int) {
-  officer.send(Server.rulings.approve(seen_docket(officer, number), "The deed is in order."))
+  officer.send(
+    Server.rulings.approve(
+      seen_docket(officer, number),
+      "The deed is in order.",
+      earliest_monday(officer),
+    )
+  )
 }
 
 // The acres of each farm in the week that's under way.
@@ -62,20 +73,23 @@ test "silence holds up an approval for seven days, and no longer" with scenarios
   })
 }
 
-test "a ruling is stopped by an answer or a starting week that the officer hasn't seen"
+test "a ruling is stopped by an answer that the officer hasn't seen, or a Monday that has come too near"
     with scenarios {
   play(() => {
     Village { officer, amar, bano, chet } = village()
     number = apply_for_area(chet, 2, 9)
     answer(amar, number, 1, :agrees)
     answer(bano, number, 2, :agrees)
-    unanimous = Server.rulings.approve(seen_docket(officer, number), "All agree.")
+    unanimous =
+      Server.rulings.approve(seen_docket(officer, number), "All agree.", earliest_monday(officer))
     answer(bano, number, 2, :objects, "I've thought again.")
     expect officer.send(unanimous) fails e and e.message.contains("changed since")
 
-    for_next_week = Server.rulings.approve(seen_docket(officer, number), "Overruled.")
+    for_next_week =
+      Server.rulings.approve(seen_docket(officer, number), "Overruled.", earliest_monday(officer))
     wait(6 * 24h)
-    expect officer.send(for_next_week) fails e and e.message.contains("changed since")
+    expect officer.send(for_next_week) fails e
+      and e.message.starts_with("Mon 8 Mar 2027 is too soon")
   })
 }
 
@@ -87,8 +101,9 @@ test "a refusal needn't wait, changes no turn, and is final" with scenarios {
     officer.send(Server.rulings.refuse(seen, "There's no deed."))
     expect answer(amar, number, 1, :agrees) fails e and e.message.contains("already been refused")
     wait(2 * 168h)
-    expect officer.send(Server.rulings.approve(seen, "On second thoughts.")) fails e
-      and e.message.contains("already been refused")
+    expect officer.send(
+      Server.rulings.approve(seen, "On second thoughts.", earliest_monday(officer))
+    ) fails e and e.message.contains("already been refused")
     expect acres_now(amar) == ["10", "6", "4"]
   })
 }
@@ -102,7 +117,7 @@ test "a farmer can't rule, even after being made an officer" with scenarios {
 
     promote(officer, "Chet")
     expect chet.send(Server.cases.one(number)).docket is none
-    expect chet.send(Server.rulings.approve(seen, "Yes.")) fails e
+    expect chet.send(Server.rulings.approve(seen, "Yes.", earliest_monday(officer))) fails e
       and e.message.contains("another officer has to rule")
   })
 }
@@ -127,15 +142,17 @@ test "a farmer who's made an officer can't unlink their farm to approve their ow
 
     // Nor does it help if another officer unlinks it, or if they then apply afresh.
     link(officer, "Chet", none)
-    expect chet.send(Server.rulings.approve(seen_docket(officer, number), "Yes.")) fails e
-      and e.message.starts_with("You applied for this")
+    expect chet.send(
+      Server.rulings.approve(seen_docket(officer, number), "Yes.", earliest_monday(officer))
+    ) fails e and e.message.starts_with("You applied for this")
     chet.send(Server.applications.withdraw(number))
     again = apply_for_area(chet, 2, 9)
     serve_as("admin", [3], again)
     wait(168h)
     expect chet.send(Server.cases.one(again)).docket is none
-    expect chet.send(Server.rulings.approve(seen_docket(officer, again), "Yes.")) fails e
-      and e.message.starts_with("You applied for this")
+    expect chet.send(
+      Server.rulings.approve(seen_docket(officer, again), "Yes.", earliest_monday(officer))
+    ) fails e and e.message.starts_with("You applied for this")
     approve_now(officer, again)
   })
 }
@@ -175,8 +192,9 @@ test "an approval has the other open applications heard again, on top of it" wit
       and case.after.map(it => it.acres) == [10, 7, 9]
     expect stances(amar, second).all(it => it is none) and not case.is_time_up
     expect amar.send(old_screen) fails e and e.message.contains("changed since")
-    expect officer.send(Server.rulings.approve(old_docket, "Yes.")) fails e
-      and e.message.contains("changed since")
+    expect officer.send(
+      Server.rulings.approve(old_docket, "Yes.", earliest_monday(officer))
+    ) fails e and e.message.contains("changed since")
     expect approve_now(officer, second) fails e and e.message.contains("yet to answer")
 
     wait(168h)
@@ -218,7 +236,13 @@ test "of two approvals at once, one stands and the other application is heard ag
     Village { officer, bano, chet, .. } = village()
     numbers = [apply_for_area(chet, 2, 9), apply_for_area(bano, 1, 7)]
     wait(168h)
-    approvals = numbers.map(number => Server.rulings.approve(seen_docket(officer, number), "Yes."))
+    approvals = numbers.map(
+      number => Server.rulings.approve(
+        seen_docket(officer, number),
+        "Yes.",
+        earliest_monday(officer),
+      )
+    )
     replies = tasks.map_index(2, i => officer.post_call(approvals[i]))
     expect replies.count(reply => reply.status() == 200) == 1
 
@@ -235,7 +259,9 @@ test "an objection that races an approval is either refused or stops it" with sc
     answer(amar, number, 1, :agrees)
     answer(bano, number, 2, :agrees)
     racing = [
-      officer.new_call(Server.rulings.approve(seen_docket(officer, number), "All agree.")),
+      officer.new_call(
+        Server.rulings.approve(seen_docket(officer, number), "All agree.", earliest_monday(officer))
+      ),
       bano.new_call(Server.answers.give(question(bano, number, 2), :objects, "Wait!")),
     ]
 

@@ -88,6 +88,11 @@ spec fn State.has_begun(self, number: Int, week: Int) -> Bool {
   @schedules.row(number) is some(schedule) and schedule.first_week <= week
 }
 
+// Gives the week in which the latest schedule starts, which may be still to come.
+pub fn State.last_start(self) -> Int {
+  @schedules.get(@schedules.size())?.first_week else panic("the turns have been published")
+}
+
 pub fn State.farmer_of(self, farm_id: Int) -> Text? { @links.get(farm_id)?.user_id }
 
 pub fn State.farm_ids_of(self, user_id: Str) -> List<Int> {
@@ -293,7 +298,7 @@ pub State is saved_state.Stored {
     proved require kept_wait
 
     kept_schedules = tx.keeps_rule(
-      "the turns change only as approved, and from the first week that's over a day away",
+      "the turns change only as approved, in order, and from over a day to 26 weeks ahead",
       rules.schedules_follow_approvals(before, after, tx),
     )
     proved require kept_schedules

@@ -467,9 +467,13 @@ test "no officer approves early on an answer that they recorded themselves" {
 
 // Does all that approving Ann's application should, at that time.
 fn State.approve(edit self, at: Moment = deadline) {
+  @approve_from(@canal.zone.week_after_notice(at))
+}
+
+fn State.approve_from(edit self, first_week: Int) {
   @edit_application(1, it => { it.status = :approved })
   @schedules.put(@schedules.size() + 1, Schedule {
-    first_week: @canal.zone.week_after_notice(at),
+    first_week,
     farms: anns_application().hearing.farms,
     application: 1,
   })
@@ -647,14 +651,30 @@ fn State.publish(edit self, week: Int) {
   @last_farm_id = 2
 }
 
-test "a change starts with the first week that's more than a day away" {
+test "a change starts more than a day away, and within 26 weeks of the ruling's week" {
   sunday_at_dawn = moment("2027-03-07T06:00:00+05:30")
   expect is_allowed("officer", at: sunday_at_dawn - 1s, db => db.approve(sunday_at_dawn - 1s))
   expect is_allowed("officer", at: sunday_at_dawn, db => db.approve(sunday_at_dawn))
 
-  // These are a week too soon, and a week too late.
   expect not is_allowed("officer", at: sunday_at_dawn, db => db.approve(sunday_at_dawn - 1s))
-  expect not is_allowed("officer", at: sunday_at_dawn - 1s, db => db.approve(sunday_at_dawn))
+
+  // The week of 8 March begins a day later.
+  week = weeks.Zone.india.week_at(sunday_at_dawn)
+  for (at, last) in [(sunday_at_dawn + 24h - 1s, week + 26), (sunday_at_dawn + 24h, week + 27)] {
+    expect is_allowed("officer", at: at, db => db.approve_from(last))
+    expect not is_allowed("officer", at: at, db => db.approve_from(last + 1))
+  }
+}
+
+test "a change doesn't start before the one that it builds on" {
+  week = weeks.Zone.india.week_at(deadline) + 5
+  var state = canal_with_applications()
+  state.schedules.insert(2, schedule_from(week))
+  state.edit_application(1, it => { it.hearing.schedule = 2 })
+  for start in week - 1..=week + 1 {
+    expect is_allowed("officer", at: deadline, before: state, db => db.approve_from(start))
+      == (start >= week)
+  }
 }
 
 test "an approval and the next schedule come together, one for one" {

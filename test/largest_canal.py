@@ -1,6 +1,7 @@
 #!/usr/bin/env python3
 """Runs the built server with the most farms that a canal may have, each with a farmer and an
 open application that changes every farm. Then it unlinks them all, and hears them on paper."""
+import datetime
 import json
 import os
 import subprocess
@@ -52,6 +53,16 @@ def link_farmers():
 
 def apply(farms):
     return call("applications/apply", seen_schedule=1, farms=farms, reason="A new survey.")
+
+
+def monday_of(week):
+    return str(datetime.date(1970, 1, 5) + datetime.timedelta(weeks=week))
+
+
+def approve(number, which_week):
+    case = call("cases/one", number=number)
+    monday = monday_of(case["starts"][which_week])
+    call("rulings/approve", seen=case["docket"], reasons="It hurts nobody.", monday=monday)
 
 
 def shut_out_farmers():
@@ -106,7 +117,7 @@ def main():
 
     # Doubling every area moves no turn, so it's approved at once, and the rest are heard again.
     doubling = apply([{**farm, "acres": farm["acres"] * 2} for farm in farms])
-    call("rulings/approve", seen=call("cases/one", number=doubling)["docket"], reasons="It hurts nobody.")
+    approve(doubling, "earliest")
 
     shut_out_farmers()
     still_open = call("register/open")

@@ -15,16 +15,17 @@ pub view RulingForm(case: Case, docket: Docket) {
   live silent = waits.count_silent(case)
   live objections = case.asked.count(it => it.stance == :objects)
   live must_wait = @silent > 0 or waits.is_held_up(case)
-  live start = "6 am on {words.week_start(docket.first_week)}"
+  live start = "6 am on {words.week_start(case.starts.earliest)}"
 
   action rule(verdict: Verdict, reasons: rulings.Reason) {
     skip if running
 
     match verdict {
       :approve => {
+        monday = weeks.monday_of(case.starts.earliest)
         detail = "The new turns start at {@start}.{objections_note(@objections)}"
         if await dialog.confirm("Approve this change?", detail, accept: "Yes, approve") {
-          await Server.rulings.approve(@decision.seen, reasons)
+          await Server.rulings.approve(@decision.seen, reasons, monday)
         }
       }
       :refuse => {

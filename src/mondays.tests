@@ -1,0 +1,134 @@
+// The officer chooses the Monday on which a change starts.
+import tasks
+import time
+import server/scenarios { checkpoint, wait }
+import ../share/weeks { moment }
+import ../share/words
+import ./account { signed_in }
+import ./applications { apply_for }
+import ./cases
+import ./hearings { officer, wait_for_noon }
+import ./main { play }
+import ./notices { letters }
+import ./paper { chet_is_hurt, record_as, serve_as }
+import ./rulings { acres_now, seen_docket }
+
+// At noon on Wed 10 Mar, Amar's application for 9 acres is ready for any officer but "a".
+fn all_agree() {
+  chet_is_hurt()
+  serve_as("a", [3])
+  record_as("a", 3, :agrees)
+}
+
+fn date(text: Str) -> time.Date { time.Date.parse(text) else panic("that isn't a date") }
+
+fn approve_from(day: Str, number: Int = 1, name: Str = "b") {
+  ruler = signed_in(name)
+  ruler.send(Server.rulings.approve(seen_docket(ruler, number), "It's in order.", date(day)))
+}
+
+fn start_of(number: Int) -> Text? {
+  officer().send(Server.cases.one(number)).first_week.map(words.week_start)
+}
+
+// This takes a time on the canal's clock, as in "2027-03-14T05:59".
+fn wait_until(local: Str) { wait(moment("{local}:00+05:30") - Clock.now(), jumps: 1) }
+
+// Applies to multiply every area, which moves no turn, and so needs no answers.
+fn apply_to_scale(factor: Int) -> Int {
+  apply_for(officer(), farms => {
+    for edit it in farms { it.acres = it.acres * factor }
+  })
+}
+
+test "a change starts at 6 am on the Monday that was chosen" with scenarios {
+  play(() => {
+    all_agree()
+    approve_from("2027-04-12")
+    wait_until("2027-04-12T05:59")
+    expect acres_now(officer()) == ["6", "6", "6"]
+    wait_until("2027-04-12T06:00")
+    expect acres_now(officer()) == ["9", "6", "6"]
+  })
+}
+
+test "any day but a Monday that's offered is refused with the reason, and nothing happens"
+    with scenarios {
+  play(() => {
+    all_agree()
+    wait(1m)
+    (before, since) = (officer().send(Server.cases.one(1)), checkpoint())
+    too_soon = "is too soon, since a change starts more than 24 hours after its ruling. The earliest Monday is Mon 15 Mar 2027."
+    too_late = "is more than 26 weeks ahead. The latest Monday is Mon 6 Sep 2027."
+    no_monday = "isn't a Monday, and turns change only at the start of a week."
+    refusals: List<(Text, Text)> = [
+      ("2027-03-08", "Mon 8 Mar 2027 {too_soon}"),
+      ("2027-04-13", "Tue 13 Apr 2027 {no_monday}"),
+      ("2027-04-11", "Sun 11 Apr 2027 {no_monday}"),
+      ("2027-09-13", "Mon 13 Sep 2027 {too_late}"),
+      ("0001-01-01", "Mon 1 Jan 1 {too_soon}"),
+      ("9999-12-27", "Mon 27 Dec 9999 {too_late}"),
+    ]
+    for (day, reason) in refusals { expect approve_from(day) fails e and e.message == reason }
+
+    expect officer().send(Server.cases.one(1)) == before and letters(since) == [0, 0, 0]
+    approve_from("2027-09-06")
+    expect start_of(1) == "Mon 6 Sep 2027"
+  })
+}
+
+test "a later Monday shortens no wait" with scenarios {
+  play(() => {
+    chet_is_hurt()
+    serve_as("a", [3])
+    wait_for_noon(7, late: -1m)
+    expect approve_from("2027-04-12") fails e
+      and e.message.starts_with("One farm has yet to answer")
+    wait_for_noon(7, late: 30s)
+    approve_from("2027-04-12")
+    expect start_of(1) == "Mon 12 Apr 2027"
+  })
+}
+
+test "a refusal needs no Monday, so the passing of one doesn't stop it" with scenarios {
+  play(() => {
+    chet_is_hurt()
+    serve_as("a", [3])
+    refusal = Server.rulings.refuse(seen_docket(officer(), 1), "There's no deed.")
+    wait(each(0h, 120h))
+    officer().send(refusal)
+    expect officer().send(Server.cases.one(1)).status is :refused
+  })
+}
+
+test "a later ruling doesn't bring in an approved change before its Monday" with scenarios {
+  play(() => {
+    all_agree()
+    approve_from("2027-04-12")
+    second = apply_to_scale(2)
+    expect approve_from(each("2027-03-08", "2027-03-15", "2027-04-05"), second) fails e
+      and e.message.ends_with(
+        "is too soon, since this builds on a change that's approved from Mon 12 Apr 2027. That's the earliest Monday."
+      )
+    approve_from("2027-04-12", second)
+    wait_until("2027-04-12T05:59")
+    expect acres_now(officer()) == ["6", "6", "6"]
+    wait_until("2027-04-12T06:00")
+    expect acres_now(officer()) == ["18", "12", "12"]
+  })
+}
+
+test "of two officers who choose Mondays at once, the one who succeeds gets theirs" with scenarios {
+  simulate(only: [], () => play(() => {
+    all_agree()
+    seen = seen_docket(officer(), 1)
+    racing = [
+      officer().new_call(Server.rulings.approve(seen, "Soon.", date("2027-03-15"))),
+      signed_in("b").new_call(Server.rulings.approve(seen, "Later.", date("2027-04-12"))),
+    ]
+
+    succeeded = tasks.map_index(2, i => racing[i].send().status() == 200)
+    expect succeeded[0] != succeeded[1]
+    expect start_of(1) == if succeeded[0] { "Mon 15 Mar 2027" } else { "Mon 12 Apr 2027" }
+  }))
+}
