@@ -1,7 +1,8 @@
 // The officer chooses the Monday on which a change starts.
 import tasks
+import test_tabs { BrowserTab, css }
 import time
-import server/scenarios { checkpoint, wait }
+import server/scenarios { becomes_true, checkpoint, wait }
 import ../share/weeks { moment }
 import ../share/words
 import ./account { signed_in }
@@ -131,4 +132,137 @@ test "of two officers who choose Mondays at once, the one who succeeds gets thei
     expect succeeded[0] != succeeded[1]
     expect start_of(1) == if succeeded[0] { "Mon 15 Mar 2027" } else { "Mon 12 Apr 2027" }
   }))
+}
+
+// ## The form
+
+const reasons_field = "Your reasons, for all the farmers to read"
+const monday_field = "Monday on which the new turns start"
+
+fn open_form(number: Int = 1) -> BrowserTab {
+  tab = signed_in("b").open_tab("/applications/{number}")
+  tab.type(reasons_field, "It's in order.")
+  tab
+}
+
+fn offered(tab: BrowserTab) -> List<Text> { tab.texts(css("select[name=monday] option")) }
+
+fn chosen(tab: BrowserTab) -> Text {
+  words.week_start(tab.value(monday_field).to_int() else panic("a week is chosen"))
+}
+
+fn press_approve(tab: BrowserTab, confirming: Str) {
+  tab.click("Approve")
+  expect tab.is_visible("The new turns start at 6 am on {confirming}.")
+  tab.click("Yes, approve")
+}
+
+test "the form offers the earliest Monday, and each later one for 26 weeks"
+    with scenarios, test_tabs {
+  play(() => {
+    all_agree()
+    tab = open_form()
+    expect offered(tab) is ["Mon 15 Mar 2027", "Mon 22 Mar 2027", .., "Mon 6 Sep 2027"]
+    expect offered(tab).size == 26 and chosen(tab) == "Mon 15 Mar 2027"
+    press_approve(tab, confirming: "Mon 15 Mar 2027")
+    expect start_of(1) == "Mon 15 Mar 2027"
+  })
+}
+
+test "the officer chooses a later Monday, which the next form then begins with"
+    with scenarios, test_tabs {
+  play(() => {
+    all_agree()
+    tab = open_form()
+    tab.type(monday_field, "Mon 12 Apr 2027")
+    expect tab.is_visible("If you approve, the new turns start at 6 am on Mon 12 Apr 2027.")
+    press_approve(tab, confirming: "Mon 12 Apr 2027")
+    expect start_of(1) == "Mon 12 Apr 2027"
+
+    next = open_form(apply_to_scale(2))
+    expect offered(next) is ["Mon 12 Apr 2027", .., "Mon 6 Sep 2027"]
+    expect chosen(next) == "Mon 12 Apr 2027"
+  })
+}
+
+test "a form that was opened on Saturday can be sent until 6 am on Sunday"
+    with scenarios, test_tabs {
+  play(() => {
+    all_agree()
+    wait_until("2027-03-13T23:50")
+    tab = open_form()
+    wait_until("2027-03-14T05:59")
+    press_approve(tab, confirming: "Mon 15 Mar 2027")
+    expect start_of(1) == "Mon 15 Mar 2027"
+  })
+}
+
+test "a Monday that has come too near is refused, and only then does the form offer the next"
+    with scenarios, test_tabs {
+  play(() => {
+    all_agree()
+    wait_until("2027-03-13T23:50")
+    tab = open_form()
+    wait_until("2027-03-14T06:00")
+
+    // Any save refreshes the page.
+    if each(false, true) {
+      _ = apply_to_scale(2)
+      expect becomes_true(5s, () => offered(tab)[0] == "Mon 15 Mar 2027 (too soon)")
+      expect tab.has_text(css("form"), "too late for the new turns to start on Mon 15 Mar 2027.")
+    }
+
+    expect chosen(tab) == "Mon 15 Mar 2027"
+    press_approve(tab, confirming: "Mon 15 Mar 2027")
+    expect tab.is_visible(
+      "Mon 15 Mar 2027 is too soon, since a change starts more than 24 hours after its ruling. The earliest Monday is Mon 22 Mar 2027."
+    )
+    expect start_of(1) is none
+    expect chosen(tab) == "Mon 22 Mar 2027" and offered(tab)[0] == "Mon 22 Mar 2027"
+    press_approve(tab, confirming: "Mon 22 Mar 2027")
+    expect start_of(1) == "Mon 22 Mar 2027"
+  })
+}
+
+test "a later Monday stays chosen when the earliest moves on" with scenarios, test_tabs {
+  play(() => {
+    all_agree()
+    wait_until("2027-03-13T23:50")
+    tab = open_form()
+    tab.type(monday_field, "Mon 12 Apr 2027")
+    wait_until("2027-03-14T06:00")
+    _ = apply_to_scale(2)
+    expect becomes_true(5s, () => offered(tab)[0] == "Mon 22 Mar 2027")
+    expect chosen(tab) == "Mon 12 Apr 2027"
+  })
+}
+
+test "a reload brings back the Monday with the reasons, or says that the form is new"
+    with scenarios, test_tabs {
+  play(() => {
+    all_agree()
+    wait_until("2027-03-13T23:50")
+    tab = open_form()
+    tab.type(monday_field, "Mon 12 Apr 2027")
+    tab.reload()
+    expect chosen(tab) == "Mon 12 Apr 2027" and tab.value(reasons_field) == "It's in order."
+
+    wait_until("2027-03-14T06:00")
+    tab.reload()
+    expect chosen(tab) == "Mon 22 Mar 2027" and tab.value(reasons_field) == ""
+    expect tab.has_text(css("body"), "This page has changed")
+  })
+}
+
+test "a Monday that has come too near doesn't stop the form from refusing"
+    with scenarios, test_tabs {
+  play(() => {
+    all_agree()
+    wait_until("2027-03-13T23:50")
+    tab = open_form()
+    wait_until("2027-03-14T06:00")
+    tab.click("Refuse")
+    tab.click("Yes, refuse")
+    expect tab.is_visible("Refused by b.")
+  })
 }

@@ -15,17 +15,29 @@ pub view RulingForm(case: Case, docket: Docket) {
   live silent = waits.count_silent(case)
   live objections = case.asked.count(it => it.stance == :objects)
   live must_wait = @silent > 0 or waits.is_held_up(case)
-  live start = "6 am on {words.week_start(case.starts.earliest)}"
+
+  // This doesn't follow the earliest week, so a refresh can't move what the officer has seen.
+  var first_week = case.starts.earliest
+  var why_moved: Text? = none
+  live is_too_soon = @first_week < case.starts.earliest
+  live start = "6 am on {words.week_start(@first_week)}"
 
   action rule(verdict: Verdict, reasons: rulings.Reason) {
     skip if running
 
     match verdict {
       :approve => {
-        monday = weeks.monday_of(case.starts.earliest)
+        monday = weeks.monday_of(@first_week)
         detail = "The new turns start at {@start}.{objections_note(@objections)}"
         if await dialog.confirm("Approve this change?", detail, accept: "Yes, approve") {
-          await Server.rulings.approve(@decision.seen, reasons, monday)
+          await Server.rulings.approve(@decision.seen, reasons, monday) catch refusal {
+            if refusal.field != "monday" { fail refusal }
+
+            // A field's own message goes when its value changes, so this one is kept apart.
+            @why_moved = refusal.message
+            current = await Server.cases.one(case.number)
+            @first_week = max(@first_week, current.starts.earliest)
+          }
         }
       }
       :refuse => {
@@ -49,6 +61,8 @@ pub view RulingForm(case: Case, docket: Docket) {
         "You can't approve this yet. What it waits for is listed under Answers."
       } else if @must_wait {
         "You can approve this once {@silent.with_noun("more farm has", "more farms have")} answered, or the time is up."
+      } else if @is_too_soon {
+        "It's too late for the new turns to start on {words.week_start(@first_week)}. Choose a later Monday."
       } else {
         "If you approve, the new turns start at {@start}."
       }
@@ -64,6 +78,23 @@ pub view RulingForm(case: Case, docket: Docket) {
       <label>
         "Your reasons, for all the farmers to read" <textarea name="reasons" rows="2"></textarea>
       </label>
+    </div>
+    <div>
+      <label>
+        "Monday on which the new turns start"
+        <select name="monday" value={edit @first_week} on.change={@why_moved = none}>
+          if @is_too_soon {
+            <option value="{@first_week}">"{words.week_start(@first_week)} (too soon)"</option>
+          }
+          for week in case.starts.earliest..=case.starts.latest {
+            <option value="{week}">{words.week_start(week)}</option>
+          }
+        </select>
+      </label>
+      if @why_moved is some(reason) { <p class="alert danger" role="alert">{reason}</p> }
+      <small class="muted">
+        "No change can start before one that was approved earlier, so a late Monday holds back any that follow."
+      </small>
     </div>
     <div class="row">
       <button class="primary" name="verdict" value="approve" disabled={@must_wait}>
