@@ -2,7 +2,7 @@
 import tasks
 import test_tabs { BrowserTab, css }
 import time
-import server/scenarios { becomes_true, checkpoint, wait }
+import server/scenarios { becomes_true, checkpoint, kill, start, wait }
 import ../share/weeks { moment }
 import ../share/words
 import ./account { signed_in }
@@ -10,7 +10,7 @@ import ./applications { apply_for }
 import ./cases
 import ./hearings { officer, wait_for_noon }
 import ./main { play }
-import ./notices { letters }
+import ./notices { last_letter, letters }
 import ./paper { chet_is_hurt, record_as, serve_as }
 import ./rulings { acres_now, seen_docket }
 
@@ -264,5 +264,58 @@ test "a Monday that has come too near doesn't stop the form from refusing"
     tab.click("Refuse")
     tab.click("Yes, refuse")
     expect tab.is_visible("Refused by b.")
+  })
+}
+
+// ## What everyone is told
+
+// The tab is closed, since one that's left open makes a month's wait slow.
+fn on_first_screen(name: Str, selector: Str) -> List<Text> {
+  tab = signed_in(name).open_tab("/")
+  texts = tab.texts(css(selector))
+  tab.close()
+  texts
+}
+
+fn notices_of(name: Str) -> List<Text> { on_first_screen(name, ".reminder.primary span") }
+
+test "the page, the history, the letter, the print and the notice give the chosen Monday"
+    with scenarios, test_tabs {
+  play(() => {
+    all_agree()
+    since = checkpoint()
+    approve_from("2027-04-12")
+    wait(30s)
+    expect last_letter(since, "bano").has("From 6 am on Mon 12 Apr 2027, for your farm, Bano:")
+    if each(false, true) {
+      kill()
+      start([])
+    }
+
+    tab = signed_in("bano").open_tab("/applications/1")
+    expect tab.texts(css(".outcome strong"))
+      == ["Approved by b. The new turns apply from 6 am on Mon 12 Apr 2027."]
+    expect tab.texts(css(".history p")).last() == "b approved it, from 6 am on Mon 12 Apr 2027."
+    expect officer().open_tab("/applications/1/new-turns").texts(css(".sheet h3"))
+      == ["From 6 am on Mon 12 Apr 2027, your turn is Sat 6:09 am to Mon 6:00 am."]
+    expect notices_of("bano") == ["New turns start at 6 am on Mon 12 Apr 2027."]
+  })
+}
+
+test "there's one notice for each Monday on which new turns have yet to start"
+    with scenarios, test_tabs {
+  play(() => {
+    all_agree()
+    approve_from("2027-04-12")
+    approve_from("2027-04-12", apply_to_scale(2))
+    approve_from("2027-05-10", apply_to_scale(2))
+    expect notices_of("bano") == [
+      "New turns start at 6 am on Mon 12 Apr 2027.",
+      "New turns start at 6 am on Mon 10 May 2027.",
+    ]
+    wait_until("2027-04-12T06:00")
+    expect notices_of("bano") == ["New turns start at 6 am on Mon 10 May 2027."]
+    wait_until("2027-05-10T06:00")
+    expect notices_of("bano").is_empty()
   })
 }

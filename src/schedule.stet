@@ -42,7 +42,7 @@ pub data Today {
   minute: Int,
   flowing: Turn,
   mine: List<DatedTurn>,
-  new_turns_from: Int?,
+  new_turns_from: List<Int>,
 }
 
 export query today(user: User, db: State, now: Now) -> Today? {
@@ -69,20 +69,20 @@ export query today(user: User, db: State, now: Now) -> Today? {
     minute,
     flowing,
     mine: mine.sorted_by(it => (it.week, it.turn.start)),
-    new_turns_from: next_change(db, this_week),
+    new_turns_from: coming_starts(db, this_week),
   }
 }
 
-// Gives the first coming week in which an approved change starts.
-fn next_change(db: State, this_week: Int) -> Int? {
-  var soonest: Int? = none
+// Gives each coming week in which an approved change starts, soonest first.
+fn coming_starts(db: State, this_week: Int) -> List<Int> {
+  var starts = List<Int>()
   for row in db.schedules.all().reversed() {
     first_week = row.value().first_week
     if first_week <= this_week { break }
-    soonest = first_week
+    if starts.last() != first_week { starts.push(first_week) }
   }
 
-  soonest
+  starts.reversed()
 }
 
 fn dated_turns(db: State, week: Int) -> List<DatedTurn> {

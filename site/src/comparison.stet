@@ -99,7 +99,7 @@ pub view OwnEffect(effect: Effect) {
 pub view NotYetInForce() {
   live today = Server.schedule.today()
 
-  if @today is some(some(today)) and today.new_turns_from is not none {
+  if @today is some(some(today)) and not today.new_turns_from.is_empty() {
     <p class="muted">
       "The old turns here include a change that's approved but hasn't started, so they may differ from this week's."
     </p>

@@ -3,7 +3,7 @@ import icons { Icon }
 import ../../share/words
 import ../../src/cases { Case, HistoryLine }
 
-pub fn sentence(line: HistoryLine) -> Text {
+pub fn sentence(case: Case, line: HistoryLine) -> Text {
   match line.event {
     :applied => "{line.who} applied."
     :answered(farm, :agrees) => "{line.who} agreed{on_behalf(line.who, farm)}."
@@ -14,7 +14,10 @@ pub fn sentence(line: HistoryLine) -> Text {
     :service_set_aside(farm) =>
       "{line.who} linked {farm} to an account, so its service was set aside."
     :withdrew => "{line.who} withdrew the application."
-    :approved(_) => "{line.who} approved it."
+    :approved(_) => {
+      week = case.first_week else panic("an approval adds the next schedule")
+      "{line.who} approved it, from 6 am on {words.week_start(week)}."
+    }
     :refused(_) => "{line.who} refused it."
     :heard_again(other) => "Application {other} was approved, so this one was worked out again. Earlier answers no longer count."
     :overtaken(other) => "Application {other} was approved, and this one doesn't fit with it."
@@ -32,7 +35,7 @@ pub view History(case: Case) {
     <ol class="history">
       for line in case.history {
         <li>
-          <p>{sentence(line)}</p>
+          <p>{sentence(case, line)}</p>
           <small>{words.instant(case.zone, line.at)}</small>
           if line.remark is some(remark) {
             <blockquote class="screen-only">

@@ -3,8 +3,8 @@ import ../../share/weeks
 import ../../share/words
 import ../../src/register { OpenCase }
 
-// `new_turns_from` is a week that hasn't begun, for which a change has been approved.
-pub view Reminders(open: [OpenCase], new_turns_from: Int?) {
+// `new_turns_from` has the coming weeks in which an approved change starts.
+pub view Reminders(open: [OpenCase], new_turns_from: [Int]) {
   for case in open if case.needs_me {
     <p class="alert warning reminder screen-only">
       match case.stage {
@@ -26,7 +26,7 @@ pub view Reminders(open: [OpenCase], new_turns_from: Int?) {
       }
     </p>
   }
-  if new_turns_from is some(week) {
+  for week in new_turns_from {
     <p class="alert primary reminder">
       <span>"New turns start at 6 am on {words.week_start(week)}."</span>
       <a class="button small screen-only" href="/?week={weeks.monday_of(week)}">"See that week"</a>

@@ -21,7 +21,7 @@ view TurnsScreen(week: time.Date? = none) at "/" in Shell {
 
   <title>"Turns on {@overview.canal_name}"</title>
   if @shown is some(shown) {
-    <Reminders open={@open} new_turns_from={@today?.new_turns_from}/>
+    <Reminders open={@open} new_turns_from={@today?.new_turns_from else []}/>
     if @today is some(today) { <TodayCards today={today}/> }
     <WeekTurns
       week={shown}
