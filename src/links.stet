@@ -21,22 +21,21 @@ fn link_of(db: State, farm: Farm) -> FarmLink {
   FarmLink { farm_id: farm.id, farm_name: farm.name, user_id, farmer }
 }
 
-// Gives the farms of the latest schedule, and then any that have been removed but still have a turn
-// this week or a link.
+// Gives the farms of the latest schedule, and then any that have been removed but still have a
+// link, or a turn this week or later.
 fn linkable(db: State, now: Moment) -> List<FarmLink> {
   claim are_counted(db, result)
 
-  watered = db.farms_in(db.canal.zone.week_at(now))
+  this_week = db.canal.zone.week_at(now)
   var found = List<FarmLink>(), listed = Set<Int>()
   for row in db.schedules.all().reversed() {
     invariant are_counted(db, found)
 
+    is_watered = db.schedule_in(max(this_week, row.value().first_week)) == row.key()
     for farm in row.value().farms {
       invariant are_counted(db, found)
 
-      is_wanted = row.key() == db.schedules.size()
-        or db.links.has(farm.id)
-        or (watered is some(farms) and farms.any(it => it.id == farm.id))
+      is_wanted = row.key() == db.schedules.size() or db.links.has(farm.id) or is_watered
       if not is_wanted or listed.has(farm.id) { continue }
       listed.add(farm.id)
       found.push(link_of(db, farm))

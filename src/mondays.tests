@@ -3,16 +3,21 @@ import tasks
 import test_tabs { BrowserTab, css }
 import time
 import server/scenarios { becomes_true, checkpoint, kill, start, wait }
+import ../share/farms { Farm }
 import ../share/weeks { moment }
 import ../share/words
 import ./account { signed_in }
+import ./answers { answer }
 import ./applications { apply_for }
 import ./cases
-import ./hearings { officer, wait_for_noon }
+import ./hearings { equal_canal, officer, wait_for_noon }
+import ./links { farmer_of }
 import ./main { play }
 import ./notices { last_letter, letters }
+import ./people { invited }
 import ./paper { chet_is_hurt, record_as, serve_as }
 import ./rulings { acres_now, seen_docket }
+import ./schedule { table_rows }
 
 // At noon on Wed 10 Mar, Amar's application for 9 acres is ready for any officer but "a".
 fn all_agree() {
@@ -317,5 +322,119 @@ test "there's one notice for each Monday on which new turns have yet to start"
     expect notices_of("bano") == ["New turns start at 6 am on Mon 10 May 2027."]
     wait_until("2027-05-10T06:00")
     expect notices_of("bano").is_empty()
+  })
+}
+
+// ## The weeks ahead
+
+test "farmers page as far as the week in which a change starts, or two weeks if that's further"
+    with scenarios, test_tabs {
+  play(() => {
+    all_agree()
+    (monday, pages, last) = each(("2027-03-15", 2, "22 Mar"), ("2027-04-12", 5, "12 Apr"))
+    approve_from(monday)
+    tab = signed_in("bano").open_tab("/")
+    for _ in 0..pages { tab.click("Later") }
+    expect tab.is_visible("Week of Mon {last} 2027") and not tab.is_visible("Later")
+    tab.visit("/?week=2027-04-19")
+    expect tab.is_visible("Week of Mon {last} 2027")
+  })
+}
+
+test "the week before the chosen one has the old turns, even after a restart"
+    with scenarios, test_tabs {
+  play(() => {
+    all_agree()
+    approve_from("2027-04-12")
+    if each(false, true) {
+      kill()
+      start([])
+    }
+
+    tab = signed_in("bano").open_tab("/")
+    tab.click("See that week")
+    expect tab.is_visible("Week of Mon 12 Apr 2027") and not tab.is_visible("Later")
+    expect table_rows(tab)[1].contains("| Thu 6:07 am | Sat 5:59 am |")
+    tab.click("Earlier")
+    expect tab.is_visible("Week of Mon 5 Apr 2027")
+    expect table_rows(tab)[1].contains("| Wed 2:10 pm | Fri 10:00 pm |")
+  })
+}
+
+fn next_turn_of(name: Str) -> List<Text> { on_first_screen(name, ".my-turn p") }
+
+test "a farmer's next turn is an old one until the chosen week" with scenarios, test_tabs {
+  play(() => {
+    all_agree()
+    approve_from("2027-04-12")
+    wait_until("2027-04-06T12:00")
+    expect next_turn_of("bano")[0] == "Wed 7 Apr, 2:10 pm"
+    wait_until("2027-04-10T12:00")
+    expect next_turn_of("bano")[0] == "Thu 15 Apr, 6:07 am"
+  })
+}
+
+// Application 1 adds Dev after Chet, and is approved from Mon 12 Apr.
+fn dev_is_added() {
+  for name in ["a", "b"] { _ = invited(name, :officer) }
+  equal_canal(linked: ["Amar", "Bano"])
+  dev = Farm { id: -1, name: "Dev", acres: 6, travel: 10 }
+  answer(signed_in("bano"), apply_for(signed_in("amar"), farms => farms.push(dev)), 2, :agrees)
+  serve_as("a", [3])
+  record_as("a", 3, :agrees)
+  approve_from("2027-04-12")
+}
+
+test "a farmer whose farm is added is shown its first turn, and none before it"
+    with scenarios, test_tabs {
+  play(() => {
+    dev_is_added()
+    wait_for_noon(1)
+    dev = farmer_of(officer(), "Dev", "dev")
+    expect next_turn_of("dev")
+      == ["Sat 17 Apr, 12:10 pm", "Starts in 37 days, and lasts 41 h 50 min, until Mon 6:00 am."]
+
+    tab = dev.open_tab("/")
+    for _ in 0..5 {
+      expect table_rows(tab).size == 3 and tab.count(css(".bar.mine")) == 0
+      tab.click("Later")
+    }
+
+    expect tab.is_visible("Week of Mon 12 Apr 2027")
+    expect table_rows(tab)[3].starts_with("Dev Yours | 6 | 10 min | Sat 12:10 pm | Mon 6:00 am |")
+  })
+}
+
+test "a farm that's added and then removed is linked and shown its turn, if it ever has one"
+    with scenarios, test_tabs {
+  play(() => {
+    dev_is_added()
+    removal = apply_for(officer(), farms => farms.truncate(3))
+    serve_as("a", [3, 4], removal)  // Chet would have more of the night.
+    wait_for_noon(8)
+    is_ever_watered = each(true, false)
+    approve_from(if is_ever_watered { "2027-04-19" } else { "2027-04-12" }, removal)
+    expect officer().send(Server.links.list()).any(it => it.farm_name == "Dev") == is_ever_watered
+    if not is_ever_watered { return }
+
+    _ = farmer_of(officer(), "Dev", "dev")
+    expect next_turn_of("dev")[0] == "Sat 17 Apr, 12:10 pm"
+    wait_until("2027-04-19T06:00")
+    expect next_turn_of("dev").is_empty()
+  })
+}
+
+test "a farm's first turn is from the change that adds it, and not from one before"
+    with scenarios, test_tabs {
+  play(() => {
+    all_agree()
+    approve_from("2027-04-12")
+    dev = Farm { id: -1, name: "Dev", acres: 7, travel: 10 }
+    addition = apply_for(officer(), farms => farms.insert(0, dev))
+    serve_as("a", [3], addition)
+    wait_for_noon(8)
+    approve_from("2027-09-13", addition)
+    _ = farmer_of(officer(), "Dev", "dev")
+    expect next_turn_of("dev")[0] == "Mon 13 Sep, 6:10 am"
   })
 }

@@ -7,7 +7,7 @@ import ../share/weeks
 import ./access
 import ./state { State }
 
-// Nothing is ever approved for further ahead than this.
+// The weeks are shown this far ahead, or as far as an approved change's start.
 const weeks_ahead = 2
 
 pub data Week { number: Int, farms: Farms, has_earlier: Bool, has_later: Bool }
@@ -27,7 +27,7 @@ export query week(user: User, db: State, now: Now, date: time.Date?) -> Week? {
   if not access.may_view(db, user) { return none }
   first = (try db.schedules.get(1)).first_week
   this_week = db.canal.zone.week_at(now)
-  last = this_week + weeks_ahead
+  last = max(this_week + weeks_ahead, db.last_start())
   number = max(first, min(last, date.map(it => weeks.week_of(it)) else this_week))
   farms = db.farms_in(number) else panic("the first schedule had begun")
   Week { number, farms, has_earlier: number > first, has_later: number < last }
@@ -63,13 +63,17 @@ export query today(user: User, db: State, now: Now) -> Today? {
     dated_turns(db, this_week).filter(it => it.turn.end > minute) + dated_turns(db, this_week + 1)
 
   flowing = (try coming.first()).turn
-  mine = db.farm_ids_of(user.id).filter_map(id => coming.first_where(it => it.turn.farm.id == id))
+  new_turns_from = coming_starts(db, this_week)
+  mine = db.farm_ids_of(user.id).filter_map(id => {
+    coming.first_where(it => it.turn.farm.id == id) else first_turn(db, new_turns_from, id)
+  })
+
   Today {
     week: this_week,
     minute,
     flowing,
     mine: mine.sorted_by(it => (it.week, it.turn.start)),
-    new_turns_from: coming_starts(db, this_week),
+    new_turns_from,
   }
 }
 
@@ -83,6 +87,16 @@ fn coming_starts(db: State, this_week: Int) -> List<Int> {
   }
 
   starts.reversed()
+}
+
+// For a farm that's added in one of these weeks.
+fn first_turn(db: State, starts: [Int], farm_id: Int) -> DatedTurn? {
+  week = try starts.first_where(it => has_turn(db, it, farm_id))
+  dated_turns(db, week).first_where(it => it.turn.farm.id == farm_id)
+}
+
+fn has_turn(db: State, week: Int, farm_id: Int) -> Bool {
+  db.farms_in(week) is some(farms) and farms.any(it => it.id == farm_id)
 }
 
 fn dated_turns(db: State, week: Int) -> List<DatedTurn> {
