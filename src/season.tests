@@ -1,5 +1,6 @@
 // Plays random seasons on a real server, and checks the brief's rules against a model that knows
 // nothing of the server's bookkeeping.
+import time
 import server/scenarios { TestClient, checkpoint, wait }
 import ../share/farms { Acres, Farms }
 import ../share/turns { turns_of }
@@ -11,7 +12,7 @@ import ./main { play }
 import ./notices { letters }
 import ./paper { record_as, serve_as }
 import ./people { invited }
-import ./rulings { approve_now }
+import ./rulings { earliest_monday, seen_docket }
 import ./schedule
 import ./cases
 
@@ -21,6 +22,11 @@ type Who = Int where 0 <= it < 3
 type Figure = Int where 1 <= it <= 12
 type Days = Int where 1 <= it <= 8
 
+// A day to start on. The numbers count weeks from the Monday of the ruling's week.
+type Near = Int where 0 <= it <= 4
+type Far = Int where 25 <= it <= 27
+type Choice = near(Near) | far(Far) | tuesday
+
 // A step that names an application means the latest one from that farmer.
 type Step =
   | ask_area(Who, Figure)
@@ -28,6 +34,7 @@ type Step =
   | ask_swap(Who)
   | answer_on(applicant: Who, farmer: Who)
   | approve(Who)
+  | approve_from(Who, Choice)
   | hand_over(Who)
   | switch_account(Who)
   | pass(Days)
@@ -120,23 +127,57 @@ fn Season.answer_on(edit self, applicant: Int, farmer: Int) {
   @hearings[applicant] = hearing
 }
 
-fn Season.approve(edit self, applicant: Int, approver: Str = "admin") {
+fn Season.may_start_on(self, day: Int) -> Bool {
+  day % 7 == 0 and @day + 2 <= day <= @day - @day % 7 + 26 * 7 and @calendar.all(it => it.0 <= day)
+}
+
+// With no choice, it's the first day that can be.
+fn Season.day_for(self, choice: Choice?) -> Int {
+  monday = @day - @day % 7
+  match choice {
+    some(:near(weeks)) => monday + 7 * weeks
+    some(:far(weeks)) => monday + 7 * weeks
+    some(:tuesday) => monday + 15
+    none => {
+      var day = @day
+      while not @may_start_on(day) { day += 1 }
+      day
+    }
+  }
+}
+
+fn date_of(day: Int) -> time.Date {
+  time.Date.of(2027, 3, 1)?.plus_days(day) else panic("a season is short")
+}
+
+fn Season.approve(edit self, applicant: Int, approver: Str = "admin", choice: Choice? = none) {
   hearing = copy (@hearings.get(applicant) else return)
   case = @officer.send(Server.cases.one(hearing.number))
   if case.status is not :open { return }
 
   latest = @officer.send(Server.applications.basis()).farms
   this_week = @officer.send(Server.schedule.week(none))
-  is_approved = not (approve_now(signed_in(approver), hearing.number) fails _)
+  expect earliest_monday(@officer) == date_of(@day_for(none))
+  first_day = @day_for(choice)
+  ruler = signed_in(approver)
+  approval = Server.rulings.approve(seen_docket(ruler, hearing.number), "Yes.", date_of(first_day))
+  is_approved = not (ruler.send(approval) fails _)
   hurt = latest.filter(farm => is_hurt(farm.id, latest, case.after))
-  expect is_approved == hurt.all(farm => @has_been_heard(hearing, farm.id, approver))
+  is_heard = hurt.all(farm => @has_been_heard(hearing, farm.id, approver))
+  expect is_approved == (is_heard and @may_start_on(first_day))
   expect @officer.send(Server.schedule.week(none)) == this_week
   if not is_approved { return }
 
   expect @officer.send(Server.applications.basis()).farms == case.after
-  var first_day = @day + 2
-  while first_day % 7 != 0 { first_day += 1 }
   @calendar.push((first_day, case.after))
+
+  // Every change so far starts on its own Monday, and not in the week before.
+  for (start, _) in @calendar[1..] {
+    for day in [start - 7, start] {
+      expect @officer.send(Server.schedule.week(date_of(day)))?.farms == @farms_on(day)
+    }
+  }
+
   for _, edit other in @hearings { other = Hearing { number: other.number, answered: Set() } }
 }
 
@@ -188,6 +229,7 @@ fn Season.take_step(edit self, step: Step) {
     :ask_swap(who) => @ask(who, list => list.swap(who, (who + 1) % 3))
     :answer_on(applicant, farmer) => @answer_on(applicant, farmer)
     :approve(applicant) => @approve(applicant)
+    :approve_from(applicant, choice) => @approve(applicant, choice: choice)
     :hand_over(who) => @hand_over(who)
     :switch_account(who) => @switch_account(who)
     :pass(days) => @pass(days)
@@ -201,9 +243,10 @@ fn Season.pass(edit self, days: Int) {
   @sign_in()
 
   @day += days
-  in_force = @calendar.last_where(it => it.0 <= @day)?.1
-  expect @officer.send(Server.schedule.week(none))?.farms == in_force
+  expect @officer.send(Server.schedule.week(none))?.farms == @farms_on(@day)
 }
+
+fn Season.farms_on(self, day: Int) -> Farms? { @calendar.last_where(it => it.0 <= day)?.1 }
 
 fn new_season() -> Season {
   people = village()
@@ -220,6 +263,20 @@ test "a change is approved just when all it hurts have been heard" (steps: [Step
   play(() => {
     var season = new_season()
     for step in steps { season.take_step(step) }
+  })
+}
+
+// Each application has had its seven days, so that most rulings turn on the day that's chosen.
+test "each change starts on its own Monday, whichever are chosen later" (choices: [Choice; 6])
+    with scenarios {
+  set_time_limit(5m)
+  play(() => {
+    var season = new_season()
+    for i, choice in choices {
+      season.ask(0, list => { list[0].travel += 1 })
+      season.pass(7 + i % 2)
+      season.approve(0, choice: choice)
+    }
   })
 }
 
