@@ -358,3 +358,28 @@ pub proof fn begun_weeks_are_never_altered(before: State, after: State, now: Mom
 
   prove after.schedule_in(week) == before.schedule_in(week)
 }
+
+// The schedules are numbered from 1, and none starts before an earlier one. That's so of a new
+// canal.
+pub spec fn are_in_order(state: State) -> Bool {
+  every number: Int {
+    (state.schedules.row(number) is not none) == (1 <= number <= state.schedules.size())
+  }
+    and every earlier: Int {
+      every later: Int {
+        if state.schedules.row(earlier) is some(one) and state.schedules.row(later) is some(other) {
+          earlier > later or one.first_week <= other.first_week
+        }
+      }
+    }
+}
+
+// Each schedule has the changes of those before it. So a change is in force in the week that its
+// ruling names, and no later schedule brings it in any sooner.
+pub proof fn a_change_starts_with_its_own_week(state: State, number: Int, week: Int) {
+  require are_in_order(state)
+  claim if state.schedules.row(number) is some(schedule) {
+    (state.schedule_in(week) is some(in_force) and in_force >= number)
+      == (week >= schedule.first_week)
+  }
+}

@@ -43,6 +43,13 @@ export mutation approve(
   reasons: Reason,
   monday: time.Date,
 ) {
+  // The change starts on the very day that the officer named. Week 0 began on day 4.
+  claim if succeeds {
+    db.schedules.row((old db).schedules.size() + 1) is some(added)
+      and added.application == seen.value.number
+      and 4 + 7 * added.first_week == monday.day_number()
+  }
+
   number = seen.value.number
   found = access.application_to_rule_on(db, user, number)
   seen.check_unchanged(docket(db, number))
@@ -67,6 +74,17 @@ export mutation approve(
 
 // Gives the week that begins on the day that the officer chose, or refuses that day.
 fn week_to_start(db: State, chosen: time.Date, now: Moment) -> Int {
+  // A day is refused only if it isn't a Monday, is within 24 hours or over 26 weeks off, or is
+  // before the last approved change.
+  spec asked = weeks.week_of(chosen)
+  claim succeeds
+    == (chosen.weekday() == 1
+      and db.canal.zone.start_of(asked) > now.seconds() + 24 * 60 * 60
+      and db.canal.zone.start_of(asked - 26) <= now.seconds()
+      and db.schedules.row(db.schedules.size()) is some(last)
+      and asked >= last.first_week)
+  claim if succeeds { 4 + 7 * result == chosen.day_number() }
+
   week = weeks.week_of(chosen)
   Starts { earliest, latest } = starts(db, now)
   why = if chosen.weekday() != 1 {

@@ -20,8 +20,14 @@ export query week(user: User, db: State, now: Now, date: time.Date?) -> Week? {
   // It's the week that was asked for, if that can be shown.
   spec under_way = db.canal.zone.week_at(now)
   spec asked = if date is some(day) { weeks.week_of(day) } else { under_way }
+  spec furthest = max(under_way + 2, db.schedules.row(db.schedules.size())?.first_week else 0)
   claim if access.may_view(db, user) and db.schedules.row(1) is some(oldest) {
-    if oldest.first_week <= asked <= under_way + 2 { succeeds and result?.number == asked }
+    if oldest.first_week <= asked <= furthest { succeeds and result?.number == asked }
+  }
+
+  // Nothing further is shown.
+  claim if succeeds and result is some(shown) and db.schedules.row(1) is some(oldest) {
+    shown.number <= max(oldest.first_week, furthest)
   }
 
   if not access.may_view(db, user) { return none }

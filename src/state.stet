@@ -316,6 +316,11 @@ pub State is saved_state.Stored {
       }
     }
 
+    // And that each change starts with its own week, whatever is approved after it.
+    if not tx.skips_proof {
+      proved require if rules.are_in_order(before) { rules.are_in_order(after) }
+    }
+
     kept_ids = tx.keeps_rule(
       "a new farm gets an id that no farm has had",
       farm_ids.new_farms_get_new_ids(before, after),

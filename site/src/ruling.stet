@@ -70,7 +70,9 @@ pub view RulingForm(case: Case, docket: Docket) {
     for line in case.history {
       remark = line.remark else continue
       <blockquote>
-        <small class="muted">"{history.sentence(case, line)} {words.instant(case.zone, line.at)}"</small>
+        <small class="muted">
+          "{history.sentence(case, line)} {words.instant(case.zone, line.at)}"
+        </small>
         <p class="written">{remark}</p>
       </blockquote>
     }
