@@ -1,6 +1,7 @@
 #!/usr/bin/env python3
 """Runs the built server with the most farms that a canal may have, each with a farmer and an
-open application that changes every farm. Then it unlinks them all, and hears them on paper."""
+open application that changes every farm. Then it unlinks them all, and hears them on paper. Last,
+it approves a change for every Monday that can be chosen."""
 import datetime
 import json
 import os
@@ -51,17 +52,17 @@ def link_farmers():
         call("links/set", seen=link, user_id=account["id"])
 
 
-def apply(farms):
-    return call("applications/apply", seen_schedule=1, farms=farms, reason="A new survey.")
+def apply(farms, schedule=1):
+    return call("applications/apply", seen_schedule=schedule, farms=farms, reason="A new survey.")
 
 
 def monday_of(week):
     return str(datetime.date(1970, 1, 5) + datetime.timedelta(weeks=week))
 
 
-def approve(number, which_week):
+def approve(number, weeks_later=0):
     case = call("cases/one", number=number)
-    monday = monday_of(case["starts"][which_week])
+    monday = monday_of(min(case["starts"]["earliest"] + weeks_later, case["starts"]["latest"]))
     call("rulings/approve", seen=case["docket"], reasons="It hurts nobody.", monday=monday)
 
 
@@ -107,6 +108,21 @@ def hear_on_paper():
     assert all(case["to_serve"] == 1 for case in call("register/open"))
 
 
+def approve_far_ahead():
+    """Approves 100 changes that move no turn, so each Monday has one, and the last has the rest."""
+    for case in call("register/open"):
+        call("applications/withdraw", number=case["number"])
+    for i in range(100):
+        basis = call("applications/basis")
+        farms = [{**farm, "acres": farm["acres"] * (0.5 if i % 2 else 2)} for farm in basis["farms"]]
+        approve(apply(farms, basis["schedule"]), weeks_later=1)
+
+    today = call("schedule/today")
+    last = call("schedule/week", date="9999-12-31")
+    assert len(today["new_turns_from"]) >= 25 and last["number"] == today["new_turns_from"][-1]
+    assert len(call("links/list")) == 200
+
+
 def main():
     wait_until_serving()
     call("account/sign_in", email=EMAIL, password=PASSWORD)
@@ -117,7 +133,7 @@ def main():
 
     # Doubling every area moves no turn, so it's approved at once, and the rest are heard again.
     doubling = apply([{**farm, "acres": farm["acres"] * 2} for farm in farms])
-    approve(doubling, "earliest")
+    approve(doubling)
 
     shut_out_farmers()
     still_open = call("register/open")
@@ -126,6 +142,7 @@ def main():
     assert len(call("register/closed")) == 1 and len(call("links/list")) == 200
 
     hear_on_paper()
+    approve_far_ahead()
     for export, seconds in slowest.items():
         print(f"{export}: {seconds * 1000:.0f} ms")
 
