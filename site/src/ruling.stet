@@ -93,11 +93,11 @@ pub view RulingForm(case: Case, docket: Docket) {
           }
         </select>
       </label>
-      if @why_moved is some(reason) { <p class="alert danger" role="alert">{reason}</p> }
       <small class="muted">
         "No change can start before one that was approved earlier, so a late Monday holds back any that follow."
       </small>
     </div>
+    if @why_moved is some(reason) { <p class="alert danger" role="alert">{reason}</p> }
     <div class="row">
       <button class="primary" name="verdict" value="approve" disabled={@must_wait}>
         "Approve"
