@@ -1,6 +1,6 @@
 # Canal turns
 
-A weekly irrigation schedule (*warabandi*) for the farms along one Punjab canal. The canal officer lists the farms, and the week is shared among them by their land. Each farmer sees when their water comes. Anyone with a farm can try out a change, see everyone's old and new turns, and apply for it. Those who would lose time or gain night hours are mailed, and have seven days to agree or object. A farm with no account is served with a printed notice instead, and answers on paper. The officer then rules, and the new turns start on a Monday morning. NOTES.md has the rules in full.
+A weekly irrigation schedule (*warabandi*) for the farms along one Punjab canal. The canal officer lists the farms, and the week is shared among them by their land. Each farmer sees when their water comes. Anyone with a farm can try out a change, see everyone's old and new turns, and apply for it. Those who would lose time or gain night hours are mailed, and have seven days to agree or object. A farm with no account is served with a printed notice instead, and answers on paper. The officer then rules, and chooses the Monday morning, up to 26 weeks ahead, on which the new turns start. NOTES.md has the rules in full.
 
 ## Starting it
 
@@ -18,8 +18,8 @@ For every list of farms that can be published or applied for:
 - The farms that a change hurts are exactly those left with fewer minutes, more minutes from 6 pm to 6 am, or no turn.
 
 For the calendar:
-- A week runs from 6 am on Monday by the canal's clock, and the server knows which one it is. The week that's asked for gets the farms of the latest schedule that has begun by then.
-- Each turn that a farmer is told is coming is a real turn of the week that it's given for. Choosing which is next, and saying where the water is now, are only tested.
+- A week runs from 6 am on Monday by the canal's clock, and the server knows which one it is. The week that's asked for gets the farms of the latest schedule that has begun by then. Weeks are given as far as the last approved change's, or two weeks ahead if that's further, and no further.
+- Each turn that a farmer is told is coming is a real turn of the week that it's given for. Choosing which is next, finding a new farm's first, and saying where the water is now, are only tested.
 
 For every change that the server can save:
 - No application is approved until each farm that it hurts has answered, or has had its own seven days and isn't listed as disabled. It has to have been heard against the very schedule that it replaces.
@@ -27,7 +27,8 @@ For every change that the server can save:
 - Nor is one approved within seven days of such a farm's being taken from an account, whatever was answered.
 - No officer approves within a hurt farm's seven days if they recorded its latest answer.
 - A farm's seven days start again when it's linked or unlinked, or its account comes off the list of disabled ones. Within a hearing nothing else moves them but its being served, and nothing shortens them, unless the server's clock is put back between a service and a link. That the list agrees with the accounts is checked as it runs.
-- The first schedule applies from the week in which it's published. After that, each approval adds one schedule, and nothing else adds any. It has exactly the farms that were heard, and starts with the first week that's more than 24 hours away. So a week that has begun is never altered.
+- The first schedule applies from the week in which it's published. After that, each approval adds one schedule, and nothing else adds any. It has exactly the farms that were heard. It starts more than 24 hours after the ruling, at most 26 weeks after the start of the ruling's week, and no earlier than the schedule that it replaces. So a week that has begun is never altered.
+- An approved change starts at 6 am on the very Monday that was sent with its ruling, and no later approval brings it in sooner. That last part takes the saved schedules to be in order, which every change keeps them. A day is refused just if it isn't a Monday within those limits. That the form sends the Monday that it shows is only tested.
 - A schedule, a closed application and a line of history are never changed. Each line is in the name of whoever caused it.
 - An open application's figures and usual deadline change only when it's heard afresh against a newer schedule, for seven days. It then asks for the same changes as before, from the same old figures, and for no others.
 - An answer for a farm that has an account is saved only from that account. One for any other farm is marked as on paper, and is saved only once the farm has been served, from an officer who may rule on the application. Either has to come within that farm's time.
@@ -69,8 +70,9 @@ A new release also refuses to start if a saved farm has an id that hasn't been g
 - That nothing is recorded from a screen that shows an earlier hearing, that a batch of services is saved whole or not at all, that an objection has a reason, and that the history has the names that were entered.
 - Who may print, which farms get a page, and what it says. The page breaks and the chart's colors were only checked by hand, in Chromium.
 - Who is mailed and what it says, that mail outlasts an outage, the limits on applying, and all that the pages show, including dates and times.
+- Which Mondays the form offers, that it never moves the officer's choice without saying why, and that the history, letters, prints and notices give the chosen one.
 - That removing a farm on the form passes its travel minutes on, and which farms the form asks to be checked. The server takes whatever minutes are applied for.
-- Old screens, lost replies, two people acting at once, restarts, and a canal of 200 farms and farmers with 200 open applications.
+- Old screens, lost replies, two people acting at once, restarts, and a canal of 200 farms and farmers with 200 open applications, or 100 approved changes still to start.
 
 ## What it takes on trust
 
@@ -82,7 +84,7 @@ The officer decides whose account speaks for a farm. So a dishonest one can stil
 - src/ is the server. state.stet has the data and lists its rules, whose longer tests are in rules.stet, farm_ids.stet and carried.stet. access.stet says who may do what, and privacy.stet proves what stays hidden. notices.stet says who is mailed, and letters.stet what they read. paper.stet records services and paper answers, and printing.stet gives what's printed.
 - site/src/ is the page. Its tests are in src/, since they run it against the server.
 
-The page uses Stet's look, data table, sortable list, dialogs, combobox, tooltips and icons. The list of farms is edited in a sortable list and not the data table's grid, since its rows have to be dragged into order. The farms to serve are ticked in the data table and not the combobox's MultiSelect, since half the canal may be served at once. There are no toasts, since the result of each action shows where it was taken. Stet has no chart, so the week is drawn by hand.
+The page uses Stet's look, data table, sortable list, dialogs, combobox, tooltips and icons. The list of farms is edited in a sortable list and not the data table's grid, since its rows have to be dragged into order. The farms to serve are ticked in the data table and not the combobox's MultiSelect, since half the canal may be served at once. The Monday is picked from a plain select and not a combobox, since there are at most 26, in order. There are no toasts, since the result of each action shows where it was taken. Stet has no chart, so the week is drawn by hand.
 
 ## Putting it online
 Stet's pages are experimental, and `stet doc KNOWN.pages` lists their known bugs.
@@ -94,4 +96,4 @@ For a hosting service, run `stet release --verify --target x86_64-linux-gnu` and
 - ADMIN_EMAIL and ADMIN_PASSWORD add an admin, who is the first canal officer. Use an address that's yours, since its mail can reset the password. If no admin can sign in, a new address adds another.
 - SMTP is the mail relay's HOST:PORT, and SMTP_LOGIN is user:password@HOST if it needs a login. MAIL_FROM is the sender's address, and SITE_URL is where a mail's links lead.
 
-Back up before you upgrade. Once a farm has been linked or unlinked, or an account is disabled, a release from before farms had their own deadlines won't start on the data unless it's told to drop those records (`stet doc STORE-MIGRATIONS.back`). Once a service has been recorded, going back to a release from before paper hearings takes a backup. After the upgrade, an application that's already open can't be approved until its hurt farms with no account have been served.
+Back up before you upgrade. Once a farm has been linked or unlinked, or an account is disabled, a release from before farms had their own deadlines won't start on the data unless it's told to drop those records (`stet doc STORE-MIGRATIONS.back`). Once a service has been recorded, going back to a release from before paper hearings takes a backup. A release from before officers chose the Monday will start on the data, but don't approve anything with it while a change is still to start, or that change may come in early. After the upgrade, an application that's already open can't be approved until its hurt farms with no account have been served.
