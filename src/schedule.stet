@@ -52,6 +52,7 @@ pub data Today {
 }
 
 export query today(user: User, db: State, now: Now) -> Today? {
+  claim if not access.may_view(db, user) { succeeds and result is none }
   claim if succeeds and result is some(shown) {
     shown.week == db.canal.zone.week_at(now)
       and shown.minute == (now.seconds() - db.canal.zone.start_of(shown.week)) / 60
@@ -97,6 +98,8 @@ fn coming_starts(db: State, this_week: Int) -> List<Int> {
 
 // For a farm that's added in one of these weeks.
 fn first_turn(db: State, starts: [Int], farm_id: Int) -> DatedTurn? {
+  claim if result is some(dated) { is_real(db, dated) and dated.turn.farm.id == farm_id }
+
   week = try starts.first_where(it => has_turn(db, it, farm_id))
   dated_turns(db, week).first_where(it => it.turn.farm.id == farm_id)
 }
