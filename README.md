@@ -12,42 +12,51 @@ Open http://127.0.0.1:8081 and sign in with those. List the farms and publish th
 
 ## What's proved
 
+The proofs are about what the server works out, saves and replies. That it saves just what was entered, and that the pages, prints and letters show it rightly, is only tested.
+
 For every list of farms that can be published or applied for:
 - Each farm has one turn, in the canal's order, and turns and travel fill the week exactly, in whole minutes, with no gap or overlap.
 - Each turn is at least a minute long, and less than a minute from the farm's exact share by area.
 - The farms that a change hurts are exactly those left with fewer minutes, more minutes from 6 pm to 6 am, or no turn.
 
 For the calendar:
-- A week runs from 6 am on Monday by the canal's clock, and the server knows which one it is. The week that's asked for gets the farms of the latest schedule that has begun by then. Weeks are given as far as the last approved change's, or two weeks ahead if that's further, and no further.
-- Each turn that a farmer is told is coming is a real turn of the week that it's given for. Choosing which is next, finding a new farm's first, and saying where the water is now, are only tested.
+- A week runs from 6 am on Monday by the canal's clock, and has the farms of the latest schedule that has begun by then.
+- The weeks can be seen as far as the one in which the last approved change starts, or two weeks ahead if that's further, and no further.
+- Each turn that a farmer is told is coming is a real turn of the week that it's given for. That it's their own farm's next turn, or a new farm's first, is only tested. So is where the water is now.
 
-For every change that the server can save:
-- No application is approved until each farm that it hurts has answered, or has had its own seven days and isn't listed as disabled. It has to have been heard against the very schedule that it replaces.
-- Nor is one approved until each hurt farm with no account has been served for that very hearing, and has answered or had seven days since.
-- Nor is one approved within seven days of such a farm's being taken from an account, whatever was answered.
+For each hearing, the rules below hold. In them, a farm "has an account" once it's linked, even to an invitation that was never accepted. Its seven days run whether or not its farmer got the letter, or could sign in.
+- No application is approved until each farm that it hurts has answered, or has had its own seven days. Silence doesn't count while a farm's account is disabled. That the server's list of disabled accounts is right is checked as it runs.
+- The farms are heard against the latest approved schedule, even if that hasn't started.
+- A hurt farm with no account must also have been served for that very hearing, and have answered or had seven days since.
+- No application is approved within seven days of a hurt farm's being taken from an account, whatever was answered. A farm's first link starts no such wait.
 - No officer approves within a hurt farm's seven days if they recorded its latest answer.
-- A farm's seven days start again when it's linked or unlinked, or its account comes off the list of disabled ones. Within a hearing nothing else moves them but its being served, and nothing shortens them, unless the server's clock is put back between a service and a link. That the list agrees with the accounts is checked as it runs.
-- The first schedule applies from the week in which it's published. After that, each approval adds one schedule, and nothing else adds any. It has exactly the farms that were heard. It starts more than 24 hours after the ruling, at most 26 weeks after the start of the ruling's week, and no earlier than the schedule that it replaces. So a week that has begun is never altered.
-- An approved change starts at 6 am on the very Monday that was sent with its ruling, and no later approval brings it in sooner. That last part takes the saved schedules to be in order, which every change keeps them. A day is refused just if it isn't a Monday within those limits. That the form sends the Monday that it shows is only tested.
-- A schedule, a closed application and a line of history are never changed. Each line is in the name of whoever caused it.
+- A farm's seven days start again when it's linked, unlinked or served, or its account is enabled again. Nothing else moves them within a hearing, and nothing shortens them unless the server's clock is put back.
 - An open application's figures and usual deadline change only when it's heard afresh against a newer schedule, for seven days. It then asks for the same changes as before, from the same old figures, and for no others.
-- An answer for a farm that has an account is saved only from that account. One for any other farm is marked as on paper, and is saved only once the farm has been served, from an officer who may rule on the application. Either has to come within that farm's time.
-- Only such an officer records a service, for a hurt farm with no account in an open hearing. It's dated when it's recorded, and isn't recorded again while it stands.
-- When a farm is linked, unlinked or changes hands, its answers and services on open applications go, and nothing else removes either.
-- A new farm gets an id that no farm or link has had, and a farm that keeps its id keeps its name.
+- Only its own account answers for a farm that has one. For any other farm, an officer who may rule records the answer, once the farm has been served, and it's marked as on paper. Either has to come within that farm's time.
+- Only an officer who may rule records a service, and only for a hurt farm with no account in an open hearing. It's dated when it's recorded, and isn't recorded again while it stands.
+- When a farm is linked, unlinked or changes hands, its answers and services on open applications are set aside, even an objection on paper. Nothing else removes either.
+
+For the schedules and the record:
+- The first schedule applies from the week in which it's published. After that, only an approval changes the turns, and to exactly the figures that were heard.
+- An approved change starts at 6 am on the Monday that was sent with its ruling, and no later approval brings it in sooner.
+- That Monday is more than 24 hours after the ruling, so a week that has begun is never altered. It's at most 26 weeks after the start of the ruling's week, and not before a change that was approved earlier. The check on the day passes every such Monday, and no other day.
+- A schedule, a closed application and a line of history are never changed. Each line is in the name of whoever caused it.
+- A new farm gets an id that no farm has had, so it inherits no farmer or answer. No farm is renamed.
+
+For who may act:
 - Only an officer who has no farm links or unlinks one. No farm is linked to someone who is an officer at the time.
-- Only a farmer or an officer applies, and only the applicant withdraws. Only an officer with no farm rules. One who has had a farm never approves or refuses their own application, or one that was made before they gave the farm up.
+- Only a farmer or an officer applies, and only the applicant withdraws.
+- Only an officer with no farm rules. One who has had a farm never rules on their own application, or on one that was made before they gave the farm up.
+- An officer who has a farm is never given the permission to invite, disable, enable or delete someone, or to change a role. Nor are they given the list of people and their addresses.
 
-For the queries that a farmer can call, which src/privacy.stet lists by hand:
-- No reply or refusal depends on what a neighbor wrote with an answer. That holds for an officer too, if they have a farm or are barred from ruling on that application. What came with a paper answer is hidden from all of those, even whoever recorded it or has the farm now. In the whole server, only one function can open a remark.
+For what a farmer's screens can ask the server, which src/privacy.stet lists by hand (that a farmer is refused the prints and the officers' screens is only tested):
+- No reply or refusal depends on what a neighbor wrote with an answer. That holds for an officer too, if they have a farm or are barred from ruling on that application. What came with a paper answer is hidden from all of those, even whoever recorded it or has the farm now. In the whole server, only one function can open what was written.
 - Someone who has a farm gets the same replies whatever their role, but for the notice that says why. For the two lists of applications, and where the water is now, that's only tested.
-- Someone with no farm learns nothing of the canal but its name.
+- Someone who has no farm and isn't an officer learns nothing of the canal but its name.
 
-For the accounts:
-- The permission to invite, disable, enable or delete someone, or to change a role, is never given to an officer who has a farm. Nor is the list of people and their addresses.
-
-For each notice about an application that's waiting to be mailed:
-- A letter is written only for someone who may see the canal at that moment. One about a farm is written just if they still have it, and one that asks for an answer just if the same hearing is open and the farm hasn't answered. Which notices are queued, looking up the reader's role, and the words are only tested.
+For mail about an application:
+- A letter is written only for someone who has a farm or is an officer at that moment. One about a farm is written only if they still have it, and one that asks for an answer only if the same hearing is open and the farm hasn't answered. No waiting letter that passes those tests is left unwritten.
+- Who is due a letter, looking up their role and address, and holding it back from a disabled account are only tested.
 
 Those proofs rely on Stet's store and sign-in working as documented. They're about the changes that this release saves, and not about rows that an earlier one did. In particular, a farm that was given up under the first release isn't remembered, and one that an earlier release linked, unlinked or enabled moves no deadline and holds nothing up.
 
@@ -76,7 +85,7 @@ A new release also refuses to start if a saved farm has an id that hasn't been g
 
 ## What it takes on trust
 
-The officer decides whose account speaks for a farm. So a dishonest one can still give a farm to a friend, but its farmer is mailed and has seven days to protest outside the app. A farm's first link has no such wait, so the friend could answer at once for a farm that has never had an account. The app can't tell whether a notice was really served, or a paper really signed. It shows every farmer who said so and who witnessed it. So one officer can still run out a farm's seven days with a false service, and two, or one with a second account, can hurry an approval with a false answer. An outage of the mail or the server adds no time to any deadline or wait. The app knows of an officer's land only if it has been linked to the account that they rule from, so it can't tell if they farm under a second account or a relative's. An officer who has never had a farm may rule on an application in their own name, since they apply for those who come to the office. Any admin can demote or disable another. Deadlines and weeks go by the server's clock. The app is in English only.
+The officer decides whose account speaks for a farm. So a dishonest one can still give a farm to a friend, but its farmer is mailed and has seven days to protest outside the app. A farm's first link has no such wait, so the friend could answer at once for a farm that has never had an account, even one that has objected on paper. The app can't tell whether a notice was really served, or a paper really signed. It shows every farmer who said so and who witnessed it. So one officer can still run out a farm's seven days with a false service, and two, or one with a second account, can hurry an approval with a false answer. An outage of the mail or the server adds no time to any deadline or wait. The app knows of an officer's land only if it has been linked to the account that they rule from, so it can't tell if they farm under a second account or a relative's. An officer who has never had a farm may rule on an application in their own name, since they apply for those who come to the office. Any admin can demote or disable another. Deadlines and weeks go by the server's clock. The app is in English only.
 
 ## Finding your way
 
