@@ -158,7 +158,7 @@ pub fn former_farmers_are_remembered(before: State, after: State) -> Bool {
     )
 }
 
-// The time is never put back, and nothing else sets it, so a first link holds nothing up.
+// The time is never put back, and nothing else sets it, so a first link takes nothing.
 pub fn takings_are_remembered(before: State, after: State, tx: Tx) -> Bool {
   are_noted = after.links.all_changes(before.links, (farm_id, old_link, _) => {
     old_link is none or (after.taken_at.get(farm_id) is some(at) and at >= tx.now)
@@ -168,6 +168,36 @@ pub fn takings_are_remembered(before: State, after: State, tx: Tx) -> Bool {
     farmer = before.farmer_of(farm_id) else return false
     after.farmer_of(farm_id) != farmer and latest == max(earlier else tx.now, tx.now)
   })
+
+  are_noted and are_real
+}
+
+pub fn served_farms_are_remembered(before: State, after: State) -> Bool {
+  after.ever_served.all_old_rows(before.ever_served, _ => false)
+    and after.served_at.all_changes(before.served_at, ((_, _, farm_id), _, served) => {
+      served is none or after.ever_served.has(farm_id)
+    })
+}
+
+// The time is never put back. It's set only by linking a farm that has been served, or on finding
+// that an earlier release served it, so a farm that was never served holds nothing up.
+pub fn links_of_served_farms_are_remembered(before: State, after: State, tx: Tx) -> Bool {
+  are_noted = after.links.all_changes(before.links, (farm_id, _, new_link) => {
+    if new_link is none or not before.ever_served.has(farm_id) { return true }
+    after.served_farm_linked_at.get(farm_id) is some(at) and at >= tx.now
+  })
+
+  are_real = after.served_farm_linked_at.all_changes(
+    before.served_farm_linked_at,
+    (farm_id, earlier, latest) => {
+      if not (after.ever_served.has(farm_id) and after.links.has(farm_id)) { return false }
+      if after.farmer_of(farm_id) != before.farmer_of(farm_id) {
+        return latest == max(earlier else tx.now, tx.now)
+      }
+
+      earlier is none and not before.ever_served.has(farm_id)
+    },
+  )
 
   are_noted and are_real
 }
@@ -240,14 +270,15 @@ pub fn recorders_wait(before: State, after: State, tx: Tx) -> Bool {
   })
 }
 
-pub fn approvals_wait_after_a_taking(before: State, after: State, tx: Tx) -> Bool {
+pub fn approvals_wait_after_a_handover(before: State, after: State, tx: Tx) -> Bool {
   after.applications.all_changes(before.applications, (_, old_row, new_row) => {
     if new_row?.status != :approved { return true }
     hearing = old_row?.hearing else return false
     replaced = before.schedules.get(hearing.schedule) else return false
     harm.hurt_farms(replaced.farms, hearing.farms).all(id => {
-      taken = after.taken_at.get(id) else return true
-      tx.now >= taken + 168h
+      if after.taken_at.get(id) is some(taken) and tx.now < taken + 168h { return false }
+      linked = after.served_farm_linked_at.get(id) else return true
+      tx.now >= linked + 168h
     })
   })
 }

@@ -79,6 +79,7 @@ type Season {
   enabled_on: Map<Int, Int> = Map(),
   disabled: Set<Int> = Set(),
   linked_on: Map<Int, Int> = Map(),
+  ever_served: Set<Int> = Set(),
   unlinked: Map<Int, Text> = Map(),  // with the account that it had
 }
 
@@ -95,6 +96,7 @@ fn Season.has_time(self, hearing: Hearing, farm_id: Int) -> Bool {
 
 fn Season.has_been_heard(self, hearing: Hearing, farm_id: Int, approver: Str) -> Bool {
   if @is_recent(@taken_on.get(farm_id)) { return false }
+  if @ever_served.has(farm_id) and @is_recent(@linked_on.get(farm_id)) { return false }
   if @unlinked.has(farm_id) and not hearing.served_on.has(farm_id) { return false }
   if hearing.recorded_by.get(farm_id) is some(recorder) and recorder != approver { return true }
   hearing.answered.has(farm_id) or not @has_time(hearing, farm_id)
@@ -329,6 +331,7 @@ fn Season.serve(edit self, applicant: Int, farm_id: Int) {
 
   expect may_serve
   hearing.served_on[farm_id] = @day
+  @ever_served.add(farm_id)
   @hearings[applicant] = hearing
 }
 
@@ -359,19 +362,38 @@ fn Season.take_paper_step(edit self, step: PaperStep) {
   }
 }
 
+// Chet has long had no account, and has just been served with Amar's application.
+fn season_on_paper(steps: [PaperStep]) -> Season {
+  _ = invited("clerk", :officer)
+  var season = new_season()
+  opening: List<PaperStep> = [
+    :switch_link(2), :pass(7), :ask_area(0, 12), :ask_area(1, 9), :answer_on(0, 1, :admin),
+    :serve(0, 2),
+  ]
+  for step in opening + steps { season.take_paper_step(step) }
+  season
+}
+
 test "a change is approved just when those with no account have been heard too" (
   steps: [PaperStep; 24],
 ) with scenarios {
   set_time_limit(5m)
-  play(() => {
-    _ = invited("clerk", :officer)
-    var season = new_season()
+  play(() => { _ = season_on_paper(steps) })
+}
 
-    // Chet has long had no account, and has just been served with Amar's application.
-    opening: List<PaperStep> = [
-      :switch_link(2), :pass(7), :ask_area(0, 12), :ask_area(1, 9), :answer_on(0, 1, :admin),
-      :serve(0, 2),
-    ]
-    for step in opening + steps { season.take_paper_step(step) }
+// Chet was served for Amar's application, and perhaps not for Bano's.
+test "however a served farm comes to be linked, its new answer hurries nothing" (
+  steps: [PaperStep; 5],
+  applicant: Applicant,
+  days: Days,
+) with scenarios {
+  set_time_limit(5m)
+  play(() => {
+    var season = season_on_paper(steps)
+    if season.unlinked.has(3) { season.switch_link(2) }
+    for who in 0..3 { season.answer_on(applicant, who) }
+    season.approve(applicant)
+    season.pass(days)
+    season.approve(applicant)
   })
 }

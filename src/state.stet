@@ -31,6 +31,12 @@ pub type State {
   // By farm id: when it was last taken from an account.
   pub taken_at: store.Table<Int, Moment> = store.Table(),
 
+  // The ids of the farms that have ever been served, even if that has been set aside.
+  pub ever_served: store.Table<Int, ()> = store.Table(),
+
+  // By farm id: when it was last linked, if it had ever been served by then.
+  pub served_farm_linked_at: store.Table<Int, Moment> = store.Table(),
+
   // By farm id: when it was last linked or unlinked, or its account was enabled again. Its time to
   // answer runs from then, in any hearing that began earlier.
   pub restarted_at: store.Table<Int, Moment> = store.Table(),
@@ -175,6 +181,8 @@ pub State is saved_state.Stored {
       links,
       former_farmers: _,
       taken_at: _,
+      ever_served: _,
+      served_farm_linked_at: _,
       restarted_at: _,
       disabled: _,
       applications: _,
@@ -218,6 +226,18 @@ pub State is saved_state.Stored {
       rules.takings_are_remembered(before, after, tx),
     )
     proved require kept_takings
+
+    kept_served = tx.keeps_rule(
+      "a farm that has been served is remembered for good",
+      rules.served_farms_are_remembered(before, after),
+    )
+    proved require kept_served
+
+    kept_linkings = tx.keeps_rule(
+      "it's remembered when each farm that has been served was last linked",
+      rules.links_of_served_farms_are_remembered(before, after, tx),
+    )
+    proved require kept_linkings
 
     kept_restarts = tx.keeps_rule(
       "a farm's time to answer starts again when it's linked, unlinked or enabled",
@@ -292,8 +312,8 @@ pub State is saved_state.Stored {
     proved require kept_second_look
 
     kept_wait = tx.keeps_rule(
-      "nothing is approved within seven days of a hurt farm's being taken from anyone",
-      rules.approvals_wait_after_a_taking(before, after, tx),
+      "nothing is approved within seven days of a hurt farm's being taken, or linked once served",
+      rules.approvals_wait_after_a_handover(before, after, tx),
     )
     proved require kept_wait
 

@@ -113,7 +113,13 @@ fn State.unlink(edit self, farm_id: Int) {
 fn State.link(edit self, farm_id: Int, user_id: Text) {
   @unlink(farm_id)
   @restarted_at.put(farm_id, filed)
+  if @ever_served.has(farm_id) { @served_farm_linked_at.put(farm_id, filed) }
   @links.put(farm_id, Link { user_id })
+}
+
+fn State.serve(edit self, key: (Int, Int, Int), at: Moment = filed) {
+  @served_at.put(key, at)
+  @ever_served.put(key.2, ())
 }
 
 fn State.edit_application(edit self, number: Int, change: fn(edit Application)) {
@@ -198,6 +204,38 @@ test "it's remembered when a farm was taken from an account, and a first link ta
   expect not is_allowed_with_account("officer", before: unlinked, (db, id) => {
     db.link(2, id)
     db.taken_at.put(2, filed)
+  })
+}
+
+test "a farm that has been served is remembered for good" {
+  expect not is_allowed("officer", before: canal_without_bo(), db => {
+    db.served_at.put((1, 1, 2), filed)
+  })
+
+  expect not is_allowed("officer", before: canal_without_bo(filed), db => db.ever_served.remove(2))
+}
+
+test "it's remembered when a farm was linked, just if it had ever been served" {
+  var state = canal_without_bo()
+  was_served = each(true, false)
+  if was_served { state.ever_served.put(2, ()) }
+  noted: Moment? = each(none, some(filed - 1s), some(filed), some(filed + 1s))
+  is_kept = is_allowed_with_account("officer", before: state, (db, id) => {
+    db.link(2, id)
+    db.served_farm_linked_at.remove(2)
+    if noted is some(at) { db.served_farm_linked_at.put(2, at) }
+  })
+
+  expect is_kept == if was_served { noted == filed } else { noted is none }
+}
+
+test "when a served farm was linked is never forgotten or moved" {
+  var state = canal_with_applications()
+  state.ever_served.put(2, ())
+  state.served_farm_linked_at.put(2, filed - 1h)
+  expect not is_allowed("officer", before: state, db => db.served_farm_linked_at.remove(2))
+  expect not is_allowed("officer", before: state, db => {
+    db.served_farm_linked_at.put(2, each(filed - 2h, filed))
   })
 }
 
@@ -386,27 +424,27 @@ test "a farm's answers on open applications go when it changes hands" {
 fn canal_without_bo(served_at: Moment? = none) -> State {
   var state = canal_with_applications()
   state.links.remove(2)
-  if served_at is some(at) { state.served_at.put((1, 1, 2), at) }
+  if served_at is some(at) { state.serve((1, 1, 2), at) }
   state
 }
 
 test "a hurt farm with no account is served once in an open hearing, as of that moment" {
   var state = canal_without_bo()
-  serve = (1, 1, 2)
-  expect is_allowed("officer", before: state, db => db.served_at.put(serve, filed))
-  expect lines_that_tell_of("officer", before: state, db => db.served_at.put(serve, filed))
+  served = (1, 1, 2)
+  expect is_allowed("officer", before: state, db => db.serve(served))
+  expect lines_that_tell_of("officer", before: state, db => db.serve(served))
     == [:served("B", by_hand)]
-  expect not is_allowed("officer", db => db.served_at.put(serve, filed))
-  expect not is_allowed("officer", before: state, db => db.served_at.put(serve, filed - 1s))
+  expect not is_allowed("officer", db => db.serve(served))
+  expect not is_allowed("officer", before: state, db => db.serve(served, filed - 1s))
 
   // These are for a farm that isn't hurt, a closed application, and another hearing.
   state.links.remove(1)
   for key in [(1, 1, 1), (2, 1, 2), (1, 2, 2)] {
-    expect not is_allowed("officer", before: state, db => db.served_at.put(key, filed))
+    expect not is_allowed("officer", before: state, db => db.serve(key))
   }
 
-  state.served_at.put(serve, filed - 1s)
-  expect not is_allowed("officer", before: state, db => db.served_at.put(serve, filed))
+  state.serve(served, filed - 1s)
+  expect not is_allowed("officer", before: state, db => db.serve(served))
 }
 
 test "only an officer who may rule on an application serves a farm" {
@@ -414,7 +452,7 @@ test "only an officer who may rule on an application serves a farm" {
   state.links.put(1, Link { user_id: "admin" })
   state.former_farmers.put("officer", 1)
   expect not is_allowed(each("ann", "admin", "officer"), before: state, db => {
-    db.served_at.put((1, 1, 2), filed)
+    db.serve((1, 1, 2))
   })
 }
 
@@ -515,6 +553,17 @@ test "nothing is approved within seven days of a hurt farm's being taken, whatev
   expect is_allowed("officer", before: state, db => db.approve(filed))
 
   state.taken_at.put(2, filed)
+  expect not is_allowed("officer", at: deadline - 1s, before: state, db => db.approve())
+  expect is_allowed("officer", at: deadline, before: state, db => db.approve())
+}
+
+test "nothing is approved within seven days of a served farm's being linked, if it's hurt" {
+  var state = canal_with_applications()
+  state.agree("bo")
+  state.served_farm_linked_at.put(1, filed)
+  expect is_allowed("officer", before: state, db => db.approve(filed))
+
+  state.served_farm_linked_at.put(2, filed)
   expect not is_allowed("officer", at: deadline - 1s, before: state, db => db.approve())
   expect is_allowed("officer", at: deadline, before: state, db => db.approve())
 }
