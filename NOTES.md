@@ -14,7 +14,7 @@
 - An officer sees all of that, lists the farms, links accounts to farms, and rules. They can also apply, as for a farmer who came to the office.
 - An officer can't be linked to a farm. A farmer who is later made an officer or an admin has only a farmer's powers and limits, and sees only what a farmer sees, until another officer unlinks their last farm. Their screen says why.
 - Someone who has had a farm never rules on their own application, or on one that was made before they gave the farm up.
-- Such an officer may still link and unlink farms, even one that objects to their application. That sets the objection aside, but its farmer is mailed, the application waits seven days, and another officer has to rule.
+- Such an officer may still link and unlink farms, even one that objects to their application. That sets the objection aside, but its farmer is mailed if they had an account, the application waits seven days, and another officer has to rule.
 - An officer who has never had a farm here may rule on an application in their own name.
 - An admin is an officer who also gives out roles.
 
@@ -36,7 +36,8 @@
 - No change is approved until every farm that it hurts has answered, or has had its own seven days, to the minute.
 - A farm's seven days run from the latest of these, even if its time had run out: the hearing's start, its last being linked or unlinked, its account's last being enabled again, and its being served. No other farm's time moves. Links from before this rule move no deadline, and an outage adds no time.
 - A farm's time doesn't count as passed while its account is disabled, however long that is. An answer that was given earlier stands.
-- No change is approved within seven days of a farm that it hurts being taken from an account, whatever is answered for it and whenever it was applied for. That goes for correcting a mistaken link, and for deleting an invitation. A farm's first link starts no such wait.
+- No change is approved within seven days of a farm that it hurts being taken from an account, whatever is answered for it and whenever it was applied for. That goes for correcting a mistaken link, and for deleting an invitation.
+- Nor is one approved within seven days of linking a farm that it hurts, if that farm had ever been served, for any application and under any release. A never-served farm's first link starts no wait.
 - Whoever has a farm taken from their account is mailed its name, the officer's and the time, and nothing else of the canal. That letter goes even if their account is disabled or deleted, or they've been given the farm back.
 - Only its own farmer answers for a farm that has an account, even a disabled one. Every answer comes within its farm's time.
 - An objection doesn't block a change. The officer has to give reasons, but may approve in spite of it.
@@ -74,7 +75,7 @@
 - Every ruling needs reasons, which all the farmers can read.
 - When one application is approved, each other open one is worked out again on top of it, and is heard afresh for seven days. If the two changed the same thing, or don't fit together, the other one is closed as overtaken.
 - If the officer unlinks a farm, or gives it to a different account, its answers on open applications are set aside.
-- Everyone who can see an open application sees each hurt farm's own deadline, and whether it waits for a farm to be served, a disabled account or a farm that was taken from one. An officer who has to wait on an answer that they recorded is told so.
+- Everyone who can see an open application sees each hurt farm's own deadline, and whether it waits for a farm to be served, a disabled account, or a farm that was taken from an account or linked after being served. An officer who has to wait on an answer that they recorded is told so.
 - A service is by hand or posted at the farm, and names who served it and a witness. A paper answer names who signed and a witness. Each name is required, and has up to 100 characters. A service can't be corrected or taken back.
 - The list of applications shows officers how many farms each has yet to serve. For those who may rule on it, that counts among their things to do.
 - Any officer with no farm can print, even one who may not rule on the application, and printing records nothing. While it's open, that's a notice for each hurt farm with no account, served or not. Once it's approved, it's the new turn of each farm with no account, including one that it adds or removes, with a warning if another change has been approved since.

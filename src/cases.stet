@@ -4,7 +4,7 @@ import ../share/farms { Farms }
 import ../share/weeks { Zone }
 import ./access
 import ./account
-import ./hearings
+import ./hearings { Hold }
 import ./rows { Application, Event, Stance, Status }
 import ./rulings { Docket, Starts }
 import ./state { State }
@@ -20,7 +20,7 @@ pub data Asked {
   has_time: Bool,
   needs_service: Bool,     // It has no account and hasn't been served, so it has no deadline.
   is_shut_out: Bool,       // It has yet to answer, and its account is disabled.
-  held_until: Moment?,     // if it has lately been taken from an account
+  hold: Hold?,             // if it has lately changed hands
   my_wait_until: Moment?,  // if the reader may rule, and recorded its answer
 }
 
@@ -93,7 +93,7 @@ fn asked(db: State, user: User, number: Int, found: Application, now: Moment) ->
       has_time: is_open and not hearings.is_time_up(db, number, hearing, farm_id, now),
       needs_service: is_open and hearings.needs_service(db, number, hearing, farm_id),
       is_shut_out: is_open and stance is none and hearings.is_disabled(db, farm_id),
-      held_until: if is_open { hearings.held_until(db, farm_id, now) } else { none },
+      hold: if is_open { hearings.hold_on(db, farm_id, now) } else { none },
       my_wait_until: if may_rule {
         hearings.recorder_waits_until(db, number, hearing, farm_id, user.id, now)
       } else {

@@ -3,7 +3,7 @@ import server/backend { Tx }
 import server/store
 import ../share/farms { Farm }
 import ../share/harm { Effect }
-import ./rows { Answer, Entry, Hearing, Stance, hold_after_taking, time_to_answer }
+import ./rows { Answer, Entry, Hearing, Stance, hold_after_handover, time_to_answer }
 import ./state { State }
 
 pub fn hurt_ids(db: State, hearing: Hearing) -> List<Int> {
@@ -159,9 +159,18 @@ pub fn recorder_waits_until(
   if now < until { until } else { none }
 }
 
-// If a farm has lately been taken from an account, gives when a change that hurts it can next be
-// approved. That leaves its last farmer time to protest, whoever is answering for it now.
-pub fn held_until(db: State, farm_id: Int, now: Moment) -> Moment? {
-  until = (try db.taken_at.get(farm_id)) + hold_after_taking
-  if now < until { until } else { none }
+pub type Handover = taken | linked_after_service
+pub data Hold { until: Moment, after: Handover }
+
+// If a farm has lately changed hands, gives when a change that hurts it can next be approved. That
+// leaves whoever spoke for it before time to protest, whoever is answering for it now.
+pub fn hold_on(db: State, farm_id: Int, now: Moment) -> Hold? {
+  (taken, linked) = (db.taken_at.get(farm_id), db.served_farm_linked_at.get(farm_id))
+  hold = if linked is some(at) and not (taken is some(later) and later >= at) {
+    Hold { until: at + hold_after_handover, after: :linked_after_service }
+  } else {
+    Hold { until: (try taken) + hold_after_handover, after: :taken }
+  }
+
+  if now < hold.until { hold } else { none }
 }

@@ -86,6 +86,11 @@ export mutation set(_: Staff, edit db: State, edit tx: Tx, seen: Seen<FarmLink>,
   notices.tell_taken(db, edit tx, farm_id, current.farm_name)
   unlink(edit db, tx, current)
   db.links.put(farm_id, Link { user_id: user_id else return })
+  if db.ever_served.has(farm_id) {
+    earlier = db.served_farm_linked_at.get(farm_id)
+    db.served_farm_linked_at.put(farm_id, max(earlier else tx.now, tx.now))
+  }
+
   notices.catch_up(db, edit tx, farm_id)
 }
 

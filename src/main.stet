@@ -14,6 +14,7 @@ import server/members
 import server/private_rows
 import server/saved_state
 import ./access
+import ./paper
 import ./people
 import ./privacy
 import ./routes
@@ -36,6 +37,7 @@ fn main() {
     // After a deploy, a returning visitor then downloads only what has changed in the scripts.
     earlier_pages.remember(edit page, database.upload_folder().path)
     people.list_disabled_accounts()
+    paper.list_served_farms()
     people.add_first_admin()
 
     // Up to four cores serve requests. They share what's provided above, and each has its own

@@ -81,7 +81,7 @@ fn stage_of(
     return :awaiting_answers((due - now) / 1m)
   }
 
-  var holds = hurt.filter_map(id => hearings.held_until(db, id, now))
+  var holds = hurt.filter_map(id => hearings.hold_on(db, id, now)?.until)
   if ruler_id is some(me) {
     holds += hurt.filter_map(id => hearings.recorder_waits_until(db, number, hearing, id, me, now))
   }

@@ -24,8 +24,9 @@ pub LinkIndexes is store.Indexes<Int, Link> {
 
 pub const time_to_answer = 7 * 24h
 
-// How long no change that hurts a farm can be approved, once it's been taken from an account.
-pub const hold_after_taking = 7 * 24h
+// How long no change that hurts a farm can be approved, once it's been taken from an account,
+// or linked after being served.
+pub const hold_after_handover = 7 * 24h
 
 // How often a farm's farmer may answer in one hearing. Each answer stays in the history for good.
 pub const max_answers = 10

@@ -117,12 +117,15 @@ fn check_heard(db: State, number: Int, found: Application, now: Moment) {
     fail calls.invalid("{farms_have(unserved.size)} yet to be served.")
   }
 
-  holds = hurt.filter_map(id => hearings.held_until(db, id, now))
-  if holds.max() is some(until) {
-    ends = words.instant(db.canal.zone, until)
-    fail calls.invalid(
-      "A farm that this hurts was taken from an account, so it waits until {ends}."
-    )
+  holds = hurt.filter_map(id => hearings.hold_on(db, id, now))
+  if holds.max_by(it => it.until) is some(hold) {
+    what = match hold.after {
+      :taken => "taken from an account"
+      :linked_after_service => "served and then linked to an account"
+    }
+
+    ends = words.instant(db.canal.zone, hold.until)
+    fail calls.invalid("A farm that this hurts was {what}, so it waits until {ends}.")
   }
 
   awaited = hearings.awaited(db, number, found.hearing, now)

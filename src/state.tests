@@ -3,6 +3,7 @@
 import ../share/farms { Farm, FarmName, farms_with }
 import ../share/weeks { moment }
 import ./outbox { Loss }
+import ./paper
 import ./people
 import ./rows { Hearing, Service, Signing, Status }
 
@@ -655,6 +656,28 @@ test "a start lists the accounts that an earlier release disabled, and moves no 
   var after = copy before
   people.add_disabled(edit after, tx)
   expect after.disabled.has(user_id) and after.restarted_at.size() == 0
+  expect passes_as_it_is(before, after, tx)
+}
+
+test "a start finds the farms that an earlier release served, and when they were linked" {
+  // Farm 2 was served and then linked. Since then, farm 3 has replaced it under the same name.
+  var before = canal_with_applications()
+  (tx, first) = (tx_of("", deadline), before.farms_of(1))
+  farms = Farms.of([first[0], Farm { ..first[1], id: 3 }]) else panic("those can share a week")
+  before.schedules.insert(2, Schedule { first_week: 1, farms })
+  before.edit_application(1, it => { it.hearing.schedule = 2 })
+  before.restarted_at.put(2, filed)
+  for event in [Event.served("B", by_hand), :service_set_aside("B"), :heard_again(2)] {
+    before.record(tx, 1, event)
+  }
+
+  is_served_again = each(true, false)
+  if is_served_again { before.record(tx, 1, :served("B", by_hand)) }
+
+  var after = copy before
+  paper.add_served(edit after)
+  expect [1, 2, 3].map(id => after.ever_served.has(id)) == [false, true, is_served_again]
+  expect after.served_farm_linked_at.all().to_list() == [(2, filed)]
   expect passes_as_it_is(before, after, tx)
 }
 

@@ -16,7 +16,7 @@ pub fn is_held_up(case: Case) -> Bool {
   case.asked.any(
     it => it.needs_service
       or it.is_shut_out
-      or it.held_until is not none
+      or it.hold is not none
       or it.my_wait_until is not none
   )
 }
@@ -84,9 +84,13 @@ pub view Waits(case: Case) {
           "For {name_of(case, asked)}, whose account is disabled. It has seven days to answer once that's enabled"
         </li>
       }
-      if asked.held_until is some(until) {
+      if asked.hold is some(hold) {
+        what = match hold.after {
+          :taken => "taken from an account"
+          :linked_after_service => "linked to an account, since it had been served with a notice"
+        }
         <li>
-          "Until {words.instant(case.zone, until)}, seven days after {name_of(case, asked)} was taken from an account"
+          "Until {words.instant(case.zone, hold.until)}, seven days after {name_of(case, asked)} was {what}"
         </li>
       }
     }
