@@ -39,7 +39,7 @@ pub fn wait_for_noon(day: Int, late: Duration = 0s) {
 pub fn officer() -> TestClient { signed_in("admin") }
 pub fn amar_applies() -> Int { apply_for_area(signed_in("amar"), 0, 9) }
 
-fn expect_refused_until_noon(day: Int, number: Int) {
+pub fn expect_refused_until_noon(day: Int, number: Int) {
   wait_for_noon(day, late: -1m)
   expect approve_now(officer(), number) fails e and e.kind is :invalid
   wait_for_noon(day, late: 30s)
