@@ -102,15 +102,22 @@ fn has_had_seven_days(
 }
 
 fn is_shut_out(state: State, farm_id: Int) -> Bool {
-  state.links.get(farm_id) is some(link) and state.disabled.has(link.user_id)
+  link = state.links.get(farm_id) else return false
+  state.disabled.has(link.user_id) or state.invited.has(link.user_id)
 }
 
 pub fn time_restarts_when_due(before: State, after: State, tx: Tx) -> Bool {
   after.links.all_changes(before.links, (farm_id, _, _) => has_restarted(after, farm_id, tx.now))
     and after.disabled.all_changes(before.disabled, (user_id, _, still_disabled) => {
-      still_disabled is not none
-        or after.farm_ids_of(user_id).all(farm_id => has_restarted(after, farm_id, tx.now))
+      still_disabled is not none or have_all_restarted(after, user_id, tx.now)
     })
+    and after.invited.all_changes(before.invited, (user_id, _, still_invited) => {
+      still_invited is not none or have_all_restarted(after, user_id, tx.now)
+    })
+}
+
+fn have_all_restarted(state: State, user_id: Str, now: Moment) -> Bool {
+  state.farm_ids_of(user_id).all(farm_id => has_restarted(state, farm_id, now))
 }
 
 fn has_restarted(state: State, farm_id: Int, now: Moment) -> Bool {
@@ -120,15 +127,22 @@ fn has_restarted(state: State, farm_id: Int, now: Moment) -> Bool {
 pub fn time_moves_only_when_due(before: State, after: State, tx: Tx) -> Bool {
   after.restarted_at.all_changes(before.restarted_at, (farm_id, earlier, latest) => {
     is_due = after.farmer_of(farm_id) != before.farmer_of(farm_id)
-      or (is_shut_out(before, farm_id) and not is_shut_out(after, farm_id))
+      or (after.farmer_of(farm_id) is some(user_id) and is_let_in(before, after, user_id))
     is_due and latest == max(earlier else tx.now, tx.now)
   })
 }
 
+fn is_let_in(before: State, after: State, user_id: Str) -> Bool {
+  (before.disabled.has(user_id) and not after.disabled.has(user_id))
+    or (before.invited.has(user_id) and not after.invited.has(user_id))
+}
+
 // A rule isn't told which accounts have changed, so this looks at every farmer's.
-pub fn disabled_farmers_are_listed(after: State, tx: Tx) -> Bool {
+pub fn shut_out_farmers_are_listed(after: State, tx: Tx) -> Bool {
   after.links.all().values().all(link => {
-    after.disabled.has(link.user_id) == (tx.members.get(link.user_id)?.disabled == true)
+    member = tx.members.get(link.user_id)
+    after.disabled.has(link.user_id) == (member?.disabled == true)
+      and after.invited.has(link.user_id) == (member?.invited == true)
   })
 }
 

@@ -37,12 +37,16 @@ pub type State {
   // By farm id: when it was last linked, if it had ever been served by then.
   pub served_farm_linked_at: store.Table<Int, Moment> = store.Table(),
 
-  // By farm id: when it was last linked or unlinked, or its account was enabled again. Its time to
-  // answer runs from then, in any hearing that began earlier.
+  // By farm id: when it was last linked or unlinked, its account was enabled again, or its farmer
+  // accepted their invitation. Its time to answer runs from then, in any hearing that began
+  // earlier.
   pub restarted_at: store.Table<Int, Moment> = store.Table(),
 
   // The ids of the accounts that are disabled, since a query that takes the State can't read those.
   pub disabled: store.Table<Text, ()> = store.Table(),
+
+  // Likewise, the ids of those who have been invited and haven't accepted.
+  pub invited: store.Table<Text, ()> = store.Table(),
 
   // These are numbered from 1.
   pub applications: store.Table<Int, Application, store.InMemory, ApplicationIndexes> =
@@ -185,6 +189,7 @@ pub State is saved_state.Stored {
       served_farm_linked_at: _,
       restarted_at: _,
       disabled: _,
+      invited: _,
       applications: _,
       answers: _,
       served_at: _,
@@ -240,7 +245,7 @@ pub State is saved_state.Stored {
     proved require kept_linkings
 
     kept_restarts = tx.keeps_rule(
-      "a farm's time to answer starts again when it's linked, unlinked or enabled",
+      "a farm's time to answer starts again when it's linked or unlinked, or its farmer is let in",
       rules.time_restarts_when_due(before, after, tx),
     )
     proved require kept_restarts
@@ -378,8 +383,8 @@ pub State is saved_state.Stored {
     tx.guard_rule("whoever loses a farm is mailed", rules.losers_are_mailed(before, after, tx))
 
     tx.guard_rule(
-      "a farmer is listed as disabled just when their account is",
-      rules.disabled_farmers_are_listed(after, tx),
+      "a farmer is listed as disabled, or as invited, just when their account is",
+      rules.shut_out_farmers_are_listed(after, tx),
     )
 
     roles_by_admin = tx.members.new_roles()

@@ -1,5 +1,7 @@
 // These tests break each rule in `State.rules` on purpose. The mutations never do, so nothing else
 // would notice if a rule were weakened or removed.
+import sim
+import system
 import ../share/farms { Farm, FarmName, farms_with }
 import ../share/weeks { moment }
 import ./outbox { Loss }
@@ -98,10 +100,21 @@ fn is_allowed_with_account(
   keeps_rules(before, after, tx)
 }
 
-fn add_account(edit tx: saved_state.Tx, role: Role) -> Text {
-  id = members.add_account(edit tx, "cy@example.com", members.no_password(), database).id
+fn add_account(edit tx: saved_state.Tx, role: Role, is_invited: Bool = false) -> Text {
+  password = if is_invited { members.no_password() } else { a_password() }
+  id = members.add_account(edit tx, "cy@example.com", password, database).id
   members.set_role(edit tx, id, role.rank(), members.allowed_by_app(), database)
   id
+}
+
+// Hashing reads its settings from an open store.
+fn a_password() -> members.PasswordHash {
+  sim.fast_hashes()
+  with Fs, Disk, FileInfo, FileControl = system.FakeDisk.new() {
+    with saved_state.Store = database.open_in("data", store_options) {
+      members.hash_password("a-password", database)
+    }
+  }
 }
 
 fn State.unlink(edit self, farm_id: Int) {
@@ -645,6 +658,33 @@ test "a farmer is listed as disabled just when their account is, and then has th
   })
 
   expect is_kept == (is_enabled == is_unlisted and is_unlisted == is_restarted)
+}
+
+// Whether an officer may make this edit at the deadline, when farm 2's farmer has been invited.
+fn is_allowed_after_inviting(has_accepted: Bool = false, make_edit: fn(edit State, Text)) -> Bool {
+  var before = canal_with_applications(), tx = tx_of("officer", deadline)
+  user_id = add_account(edit tx, :farmer, is_invited: not has_accepted)
+  before.links.put(2, Link { user_id })
+  before.invited.put(user_id, ())
+
+  var after = copy before
+  make_edit(edit after, user_id)
+  keeps_rules(before, after, tx)
+}
+
+test "the silence of a farmer who hasn't accepted their invitation doesn't count" {
+  expect not is_allowed_after_inviting((db, _) => db.approve())
+}
+
+test "a farmer is listed as invited until they accept, and then has their time again" {
+  (has_accepted, is_unlisted, is_restarted) =
+    (each(true, false), each(true, false), each(true, false))
+  is_kept = is_allowed_after_inviting(has_accepted: has_accepted, (db, user_id) => {
+    if is_unlisted { db.invited.remove(user_id) }
+    if is_restarted { db.restarted_at.put(2, deadline) }
+  })
+
+  expect is_kept == (has_accepted == is_unlisted and is_unlisted == is_restarted)
 }
 
 test "a start lists the accounts that an earlier release disabled, and moves no deadline" {
