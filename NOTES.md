@@ -34,8 +34,9 @@
 - A change hurts a farm if it would have fewer minutes, more night minutes, or no turn at all. One minute is enough.
 - Night is from 6 pm to 6 am. Only a farm's own turn counts as its night hours, and not the water's travel to it.
 - No change is approved until every farm that it hurts has answered, or has had its own seven days, to the minute.
-- A farm's seven days run from the latest of these, even if its time had run out: the hearing's start, its last being linked or unlinked, its account's last being enabled again, and its being served. No other farm's time moves. Links from before this rule move no deadline, and an outage adds no time.
+- A farm's seven days run from the latest of these, even if its time had run out: the hearing's start, its last being linked or unlinked, its account's last being enabled again, its farmer's accepting their invitation, and its being served. No other farm's time moves. Links and acceptances from before their rules move no deadline, and an outage adds no time.
 - A farm's time doesn't count as passed while its account is disabled, however long that is. An answer that was given earlier stands.
+- Nor does it count as passed while the farm is linked to an invitation that hasn't been accepted, expired or not, and whenever that was sent.
 - No change is approved within seven days of a farm that it hurts being taken from an account, whatever is answered for it and whenever it was applied for. That goes for correcting a mistaken link, and for deleting an invitation.
 - Nor is one approved within seven days of linking a farm that it hurts, if that farm had ever been served, for any application and under any release. A never-served farm's first link starts no wait.
 - Whoever has a farm taken from their account is mailed its name, the officer's and the time, and nothing else of the canal. That letter goes even if their account is disabled or deleted, or they've been given the farm back.
@@ -75,7 +76,7 @@
 - Every ruling needs reasons, which all the farmers can read.
 - When one application is approved, each other open one is worked out again on top of it, and is heard afresh for seven days. If the two changed the same thing, or don't fit together, the other one is closed as overtaken.
 - If the officer unlinks a farm, or gives it to a different account, its answers on open applications are set aside.
-- Everyone who can see an open application sees each hurt farm's own deadline, and whether it waits for a farm to be served, a disabled account, or a farm that was taken from an account or linked after being served. An officer who has to wait on an answer that they recorded is told so.
+- Everyone who can see an open application sees each hurt farm's own deadline, and whether it waits for a farm to be served, a disabled account, an invitation, or a farm that was taken from an account or linked after being served. For an invitation, officers are told that they can send another, or unlink the farm and serve it. An officer who has to wait on an answer that they recorded is told so.
 - A service is by hand or posted at the farm, and names who served it and a witness. A paper answer names who signed and a witness. Each name is required, and has up to 100 characters. A service can't be corrected or taken back.
 - The list of applications shows officers how many farms each has yet to serve. For those who may rule on it, that counts among their things to do.
 - Any officer with no farm can print, even one who may not rule on the application, and printing records nothing. While it's open, that's a notice for each hurt farm with no account, served or not. Once it's approved, it's the new turn of each farm with no account, including one that it adds or removes, with a warning if another change has been approved since.
@@ -84,7 +85,7 @@
 - Each row of the week's chart runs from 6 am to 6 am. A band above it marks the night, and names the day that begins at midnight. A farm has one color by day and by night.
 - A farmer whose farm is removed keeps their access until the officer unlinks them.
 - Farmers are mailed when a change would hurt them, and when it's refused, withdrawn or overtaken. Everyone is mailed their new turn when one is approved.
-- A farmer who is linked to a hurt farm while the application is open, or whose disabled account is enabled again, is mailed then, unless the farm has an answer. A letter gives the farm's own deadline, or says that it has passed.
+- A farmer who is linked to a hurt farm while the application is open, whose disabled account is enabled again, or who accepts their invitation, is mailed then, unless the farm has an answer. A letter gives the farm's own deadline, or says that it has passed. Until an invitation is accepted, it says instead that the seven days start then.
 - A letter that can't be sent, even to a full mailbox, is tried again for two weeks. The time to answer runs meanwhile.
 - A letter about an application that's held up isn't sent to someone who has lost the farm, or their access, meanwhile. Nor does it ask for an answer that has been given, or about a hearing that's over.
 - A canal has up to 200 farms, each with a different name, and of 0.01 to 10,000 acres.

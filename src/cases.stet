@@ -19,7 +19,8 @@ pub data Asked {
   answer_by: Moment?,
   has_time: Bool,
   needs_service: Bool,     // It has no account and hasn't been served, so it has no deadline.
-  is_shut_out: Bool,       // It has yet to answer, and its account is disabled.
+  is_disabled: Bool,       // It has yet to answer, and its account is disabled.
+  is_invited: Bool,        // It has yet to answer, and its farmer hasn't accepted their invitation.
   hold: Hold?,             // if it has lately changed hands
   my_wait_until: Moment?,  // if the reader may rule, and recorded its answer
 }
@@ -92,7 +93,8 @@ fn asked(db: State, user: User, number: Int, found: Application, now: Moment) ->
       answer_by: hearings.answer_by(db, number, hearing, farm_id),
       has_time: is_open and not hearings.is_time_up(db, number, hearing, farm_id, now),
       needs_service: is_open and hearings.needs_service(db, number, hearing, farm_id),
-      is_shut_out: is_open and stance is none and hearings.is_disabled(db, farm_id),
+      is_disabled: is_open and stance is none and hearings.is_disabled(db, farm_id),
+      is_invited: is_open and stance is none and hearings.is_invited(db, farm_id),
       hold: if is_open { hearings.hold_on(db, farm_id, now) } else { none },
       my_wait_until: if may_rule {
         hearings.recorder_waits_until(db, number, hearing, farm_id, user.id, now)

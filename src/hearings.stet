@@ -121,6 +121,10 @@ pub fn is_disabled(db: State, farm_id: Int) -> Bool {
   db.farmer_of(farm_id) is some(user_id) and db.disabled.has(user_id)
 }
 
+pub fn is_invited(db: State, farm_id: Int) -> Bool {
+  db.farmer_of(farm_id) is some(user_id) and db.invited.has(user_id)
+}
+
 pub fn needs_service(db: State, number: Int, hearing: Hearing, farm_id: Int) -> Bool {
   not db.links.has(farm_id) and not db.served_at.has((number, hearing.schedule, farm_id))
 }
@@ -129,6 +133,7 @@ pub fn is_time_up(db: State, number: Int, hearing: Hearing, farm_id: Int, now: M
   answer_by(db, number, hearing, farm_id) is some(due)
     and now >= due
     and not is_disabled(db, farm_id)
+    and not is_invited(db, farm_id)
 }
 
 // Gives the ids of the farms whose answers an approval still has to wait for.

@@ -165,7 +165,7 @@ test "refusing and withdrawing never wait" with scenarios {
     }
 
     asked = officer().send(Server.cases.one(number)).asked
-    expect asked.all(it => not it.has_time and not it.is_shut_out and it.hold is none)
+    expect asked.all(it => not it.has_time and not it.is_disabled and it.hold is none)
   })
 }
 

@@ -31,18 +31,20 @@ pub fn add_first_admin() {
   )
 }
 
-// Earlier releases kept no list of disabled accounts. The rules refuse every change until it's
-// right, so this comes first at a start.
-pub fn list_disabled_accounts() {
-  database.change(rules.no_caller(), (db, tx) => add_disabled(edit db, tx))
+// Earlier releases kept no lists of the accounts that are disabled or invited. The rules refuse
+// every change until those are right, so this comes first at a start.
+pub fn list_shut_out_accounts() {
+  database.change(rules.no_caller(), (db, tx) => add_shut_out(edit db, tx))
 }
 
-pub fn add_disabled(edit db: State, tx: Tx) {
-  spec listed = db.disabled
+pub fn add_shut_out(edit db: State, tx: Tx) {
+  spec (disabled, invited) = (db.disabled, db.invited)
   for member in tx.members.list().items {
-    invariant every id: Text { listed.row(id) is none or db.disabled.row(id) is not none }
+    invariant every id: Text { disabled.row(id) is none or db.disabled.row(id) is not none }
+    invariant every id: Text { invited.row(id) is none or db.invited.row(id) is not none }
 
     if member.disabled and not db.disabled.has(member.id) { db.disabled.put(member.id, ()) }
+    if member.invited and not db.invited.has(member.id) { db.invited.put(member.id, ()) }
   }
 }
 
@@ -87,7 +89,15 @@ Invitation is backend.Change {
     member = password_reset.invite(edit tx, @email, permission, database)
     members.set_role(edit tx, member.id, @role.rank(), permission, database)
     db.names.put(member.id, @name)
+    db.invited.put(member.id, ())
   }
+}
+
+// For someone who has just chosen a password, which is how an invitation is accepted.
+pub fn note_password(edit db: State, edit tx: Tx, id: Str) {
+  if not db.invited.has(id) { return }
+  db.invited.remove(id)
+  let_in(edit db, edit tx, id)
 }
 
 // Removes someone who hasn't accepted, which ends their link and frees their address.
@@ -119,13 +129,14 @@ export mutation set_disabled(
     db.disabled.put(id, ())
   } else {
     members.enable(edit tx, id, permission, database)
-    if db.disabled.has(id) { welcome_back(edit db, edit tx, id) }
+    if not db.disabled.has(id) { return }
+    db.disabled.remove(id)
+    let_in(edit db, edit tx, id)
   }
 }
 
-// They couldn't answer, and weren't mailed.
-fn welcome_back(edit db: State, edit tx: Tx, id: Str) {
-  db.disabled.remove(id)
+// They couldn't answer until now, so their time starts again, and they're asked.
+fn let_in(edit db: State, edit tx: Tx, id: Str) {
   farm_ids = db.farm_ids_of(id)
   for done, farm_id in farm_ids {
     invariant every i in 0..done {

@@ -19,7 +19,9 @@ pub fn send_invitation(name: Str, role: Role = :farmer) -> Text {
   mailed_code(name, since)
 }
 
-pub fn accept(code: Str) { anonymous().send(Server.reset.set_password(code, "a-password")) }
+pub fn accept(code: Str) {
+  anonymous().send(Server.reset.set_password(code, "a-password"))
+}
 
 pub fn id_of(staff: TestClient, name: Str) -> Text {
   everyone = staff.send(Server.people.list())

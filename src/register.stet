@@ -14,6 +14,7 @@ pub type Stage =
   | awaiting_service
   | awaiting_answers(minutes_left: Int)
   | awaiting_disabled_account
+  | awaiting_invitation
   | held(minutes_left: Int)
   | awaiting_ruling
 
@@ -77,6 +78,7 @@ fn stage_of(
   now: Moment,
 ) -> Stage {
   if awaited.any(id => hearings.is_disabled(db, id)) { return :awaiting_disabled_account }
+  if awaited.any(id => hearings.is_invited(db, id)) { return :awaiting_invitation }
   if hearings.deadlines(db, number, hearing, awaited).max() is some(due) {
     return :awaiting_answers((due - now) / 1m)
   }

@@ -135,6 +135,12 @@ fn check_heard(db: State, number: Int, found: Application, now: Moment) {
     fail calls.invalid("{farms} yet to answer, and no time runs out while an account is disabled.")
   }
 
+  if awaited.any(id => hearings.is_invited(db, id)) {
+    fail calls.invalid(
+      "{farms} yet to answer, and no time runs out until an invitation is accepted."
+    )
+  }
+
   latest = hearings.deadlines(db, number, found.hearing, awaited).max() else panic("one is awaited")
   ends = words.instant(db.canal.zone, latest)
   fail calls.invalid("{farms} yet to answer. Their time ends on {ends}.")

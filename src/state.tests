@@ -687,15 +687,20 @@ test "a farmer is listed as invited until they accept, and then has their time a
   expect is_kept == (has_accepted == is_unlisted and is_unlisted == is_restarted)
 }
 
-test "a start lists the accounts that an earlier release disabled, and moves no deadline" {
+test "a start lists the accounts that an earlier release disabled or invited, and moves no deadline" {
   var before = canal_with_applications(), tx = tx_of("", filed)
-  user_id = add_account(edit tx, :farmer)
-  members.disable(edit tx, user_id, members.allowed_by_app(), database)
+  (is_disabled, is_invited) = (each(true, false), each(true, false))
+  user_id = add_account(edit tx, :farmer, is_invited)
+  if is_disabled {
+    members.disable(edit tx, user_id, members.allowed_by_app(), database)
+  }
+
   before.links.put(2, Link { user_id })
 
   var after = copy before
-  people.add_disabled(edit after, tx)
-  expect after.disabled.has(user_id) and after.restarted_at.size() == 0
+  people.add_shut_out(edit after, tx)
+  expect after.disabled.has(user_id) == is_disabled and after.invited.has(user_id) == is_invited
+  expect after.restarted_at.size() == 0
   expect passes_as_it_is(before, after, tx)
 }
 

@@ -76,7 +76,7 @@ def shut_out_farmers():
     for link in links[40:60]:
         call("people/set_disabled", id=link["user_id"], is_disabled=True)
     asked = call("cases/one", number=1)["asked"]
-    assert any(it["is_shut_out"] for it in asked) and any(it.get("hold") for it in asked)
+    assert any(it["is_disabled"] for it in asked) and any(it.get("hold") for it in asked)
     for link in links[40:60]:
         call("people/set_disabled", id=link["user_id"], is_disabled=False)
 

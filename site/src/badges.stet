@@ -23,6 +23,7 @@ pub table Standing | label: Str         | tone: Literal {
   not_served       | "Not served"       | "warning"
   served           | "Served"           | "warning"
   disabled         | "Account disabled" | "warning"
+  invited          | "Invited"          | "warning"
   no_answer        | "No answer"        | "muted"
   would_be_asked   | "Would be asked"   | "warning"
   would_agree      | "You'd agree"      | "success"
@@ -35,7 +36,8 @@ pub fn standing_of(asked: Asked) -> Standing {
     some(:agrees) => :agrees
     some(:objects) => :objects
     none if asked.needs_service => :not_served
-    none if asked.is_shut_out => :disabled
+    none if asked.is_disabled => :disabled
+    none if asked.is_invited => :invited
     none if not asked.has_time => :no_answer
     none if asked.has_account => :waiting
     none => :served

@@ -38,7 +38,7 @@ view CaseScreen(number: Int) at "/applications/{number}" in Shell {
       <Tally asked={@case.asked.map(it => it.stance)}/>
       if @case.status is :open {
         <Deadlines case={@case}/>
-        <Waits case={@case}/>
+        <Waits case={@case} is_officer={@overview.is_officer}/>
       }
     </div>
   </div>

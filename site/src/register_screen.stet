@@ -49,6 +49,7 @@ view OpenCard(case: OpenCase) {
           }
         </span>
         :awaiting_disabled_account => <span class="badge">"Waiting for a disabled account"</span>
+        :awaiting_invitation => <span class="badge">"Waiting for an invitation"</span>
         :held(minutes) => <span class="badge">"On hold for {words.time_to_go(minutes)}"</span>
       }
     </div>

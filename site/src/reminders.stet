@@ -22,7 +22,7 @@ pub view Reminders(open: [OpenCase], new_turns_from: [Int]) {
           <span>"Application {case.number}, from {case.applicant}, is ready for your ruling."</span>
           <a class="button small" href="/applications/{case.number}">"See it and rule"</a>
         }
-        :awaiting_disabled_account | :held(_) => {}
+        :awaiting_disabled_account | :awaiting_invitation | :held(_) => {}
       }
     </p>
   }

@@ -4,10 +4,12 @@ import ../../share/farms
 import ../../share/words
 import ../../src/cases { Asked, Case }
 
+fn is_shut_out(asked: Asked) -> Bool { asked.is_disabled or asked.is_invited }
+
 // These are the farms that can answer, and haven't yet.
 pub fn count_silent(case: Case) -> Int {
   case.asked.count(
-    it => it.stance is none and it.has_time and not it.is_shut_out and not it.needs_service
+    it => it.stance is none and it.has_time and not is_shut_out(it) and not it.needs_service
   )
 }
 
@@ -15,7 +17,7 @@ pub fn count_silent(case: Case) -> Int {
 pub fn is_held_up(case: Case) -> Bool {
   case.asked.any(
     it => it.needs_service
-      or it.is_shut_out
+      or is_shut_out(it)
       or it.hold is not none
       or it.my_wait_until is not none
   )
@@ -35,9 +37,9 @@ fn by_deadline(timed: [Asked]) -> Map<Moment, List<Asked>> {
   groups
 }
 
-// A farm that's shut out has no deadline until its account is enabled.
+// A farm that's shut out has no deadline until its farmer can sign in.
 pub view Deadlines(case: Case) {
-  live timed = case.asked.filter(it => not it.is_shut_out)
+  live timed = case.asked.filter(it => not is_shut_out(it))
   live usual = @timed.count(it => it.answer_by == case.answer_by)
 
   if @usual > 0 {
@@ -56,7 +58,7 @@ pub view Deadlines(case: Case) {
   }
 }
 
-pub view Waits(case: Case) {
+pub view Waits(case: Case, is_officer: Bool) {
   live silent = count_silent(case)
   live unserved = case.asked.count(it => it.needs_service)
   live recorded = case.asked.filter(it => it.my_wait_until is not none)
@@ -79,9 +81,14 @@ pub view Waits(case: Case) {
       </li>
     }
     for asked in case.asked {
-      if asked.is_shut_out {
+      if asked.is_disabled {
         <li>
           "For {name_of(case, asked)}, whose account is disabled. It has seven days to answer once that's enabled"
+        </li>
+      }
+      if asked.is_invited {
+        <li>
+          "For {name_of(case, asked)}'s invitation to be accepted. The farm then has seven days to answer"
         </li>
       }
       if asked.hold is some(hold) {
@@ -95,4 +102,13 @@ pub view Waits(case: Case) {
       }
     }
   </ul>
+  if is_officer and case.asked.any(it => it.is_invited) {
+    <p class="advice muted screen-only">
+      "You can invite the farmer again at "
+      <a href="/people">"People"</a>
+      ", or unlink the farm at "
+      <a href="/farms">"Farms"</a>
+      " and serve it."
+    </p>
+  }
 }
