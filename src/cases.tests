@@ -1,11 +1,14 @@
 import calls { Seen }
 import test_tabs { BrowserTab, css }
 import server/scenarios { becomes_true, wait }
+import ../share/farms { Farm, FarmName }
 import ./answers { answer, stances }
-import ./applications { Village, apply_for_area, village }
-import ./links { link_named }
+import ./applications { Village, apply_for, apply_for_area, village }
+import ./links { farmer_of, link_named }
 import ./main { play }
 import ./paper { serve_as }
+import ./schedule { table_rows }
+import ./setup { enter_farm, published }
 
 pub fn answer_column(tab: BrowserTab) -> List<Text> { tab.texts(css("tbody td:last-child")) }
 
@@ -83,5 +86,55 @@ test "an answer that arrives after the application is withdrawn is refused"
     expect becomes_true(20s, () => slow.has_text(css("body"), "has already been withdrawn."))
     wait(10s)
     expect stances(amar, 1)[0] is none
+  })
+}
+
+// ## On a full canal
+
+// Gives "Farm 1", "Farm 2" and so on, which aren't on the canal yet.
+fn numbered(prefix: Str, count: Int) -> List<Farm> {
+  List.filled_by(count, i => Farm {
+    id: -1 - i,
+    name: FarmName.of("{prefix} {i + 1}") else panic("that's a name"),
+    acres: 5,
+    travel: 2,
+  })
+}
+
+test "a farm that's passed on has its row, even if the canal is full" with scenarios, test_tabs {
+  set_time_limit(2m)
+  play(() => {
+    officer = published(numbered("Farm", 200))
+    seller = farmer_of(officer, "Farm 50", "seller")
+    number = apply_for(officer, farms => {
+      farms[49] = Farm { id: -1, name: "Buyer", acres: 5, travel: 2 }
+    })
+
+    answer(seller, number, 50, :objects, "I never sold it.")
+    rows = table_rows(officer.open_tab("/applications/1"))
+    expect rows.size == 201
+    expect rows[200]
+      == "Farm 50 | Tue 11:41 pm to Wed 12:30 am 49 min, all at night | No turn | −49 min | −49 min | Objects"
+  })
+}
+
+test "the form has a row for a farm that's passed on, even if the canal is full"
+    with scenarios, test_tabs {
+  set_time_limit(2m)
+  play(() => {
+    tab = published(numbered("Farm", 200)).open_tab("/applications/new")
+    tab.click("Remove Farm 200")
+    enter_farm(tab, 200, "Buyer", "5", "2")
+    expect tab.texts(css("tbody td:first-child"))[198..] == ["Farm 199", "Buyer", "Farm 200"]
+  })
+}
+
+test "replacing all of a full canal's farms gives 400 rows" with scenarios, test_tabs {
+  set_time_limit(2m)
+  play(() => {
+    officer = published(numbered("Farm", 200))
+    _ = apply_for(officer, farms => { farms = numbered("Buyer", 200) })
+    tab = officer.open_tab("/applications/1")
+    expect tab.count(css(`table[aria-label="Old and new turns"] tbody tr`)) == 400
   })
 }
