@@ -48,9 +48,14 @@ pub fn Effect.night_gained(self) -> Int { (@after?.night() else 0) - (@before?.n
 
 // Gives the farms in their new order, and then those that would be removed.
 pub fn effects(before: Farms, after: Farms) -> List<Effect> {
+  // No farm is left out, whether it stays, is added or is removed.
+  claim every farm in before { result.any(it => it.farm.id == farm.id) }
+  claim every farm in after { result.any(it => it.farm.id == farm.id) }
+
   (old_turns, new_turns, hurt) = (turns_of(before), turns_of(after), hurt_farms(before, after))
   removed = before.filter(farm => farms.with_id(after, farm.id) is none)
   concerned = after + removed
+  prove every farm in before { concerned.any(it => it.id == farm.id) }
   concerned.map(farm => Effect {
     farm,
     before: old_turns.first_where(turn => turn.farm.id == farm.id),

@@ -138,3 +138,25 @@ test "replacing all of a full canal's farms gives 400 rows" with scenarios, test
     expect tab.count(css(`table[aria-label="Old and new turns"] tbody tr`)) == 400
   })
 }
+
+type Gap = Int where 0 <= it <= 20
+type Count = Int where 1 <= it <= 180
+
+test "the old and new turns have each old and added farm once, however they're sorted" (
+  spare: Gap,
+  replaced: Count,
+) with scenarios, test_tabs {
+  set_time_limit(2m)
+  play(() => {
+    (old_farms, added) = (numbered("Farm", 200 - spare), numbered("Buyer", replaced + spare))
+    officer = published(old_farms)
+    _ = apply_for(officer, farms => { farms = added + farms[replaced..] })
+
+    tab = officer.open_tab("/applications/1")
+    everyone = (old_farms + added).map(it => Text(it.name)).sorted()
+    names = css(`table[aria-label="Old and new turns"] tbody td:first-child`)
+    expect tab.texts(names).sorted() == everyone
+    tab.click("Time")
+    expect tab.texts(names).sorted() == everyone
+  })
+}
