@@ -33,6 +33,7 @@
 ### Being heard
 - A change hurts a farm if it would have fewer minutes, more night minutes, or no turn at all. One minute is enough.
 - Night is from 6 pm to 6 am. Only a farm's own turn counts as its night hours, and not the water's travel to it.
+- The old and new turns leave out no farm: every old farm and every added one has a row, on the application's page, on the form and in print.
 - No change is approved until every farm that it hurts has answered, or has had its own seven days, to the minute.
 - A farm's seven days run from the latest of these, even if its time had run out: the hearing's start, its last being linked or unlinked, its account's last being enabled again, its farmer's accepting their invitation, and its being served. No other farm's time moves. Links and acceptances from before their rules move no deadline, and an outage adds no time.
 - A farm's time doesn't count as passed while its account is disabled, however long that is. An answer that was given earlier stands.

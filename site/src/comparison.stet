@@ -2,13 +2,13 @@
 import fields
 import icons { Icon }
 import extra/data_table
-import ../../share/farms { Farms, max_farms }
+import ../../share/farms { Farms }
 import ../../share/harm { Effect }
 import ../../share/turns { Turn, turns_of }
 import ../../share/words
 import ../../src/schedule
 import ./badges { AnswerBadge, Standing }
-import ./turns_table { FarmName }
+import ./turns_table { FarmName, all_rows }
 import ./week_chart { Lane, WeekChart }
 
 // `position` is where the farm's Effect is, and the other fields are for sorting.
@@ -29,7 +29,7 @@ fn row_of(position: Int, effect: Effect) -> Row {
 pub view Comparison(before: Farms, after: Farms, mine: [Int], standings: Map<Int, Standing>) {
   live effects = harm.effects(before, after)
   live rows = List.filled_by(@effects.size, i => row_of(i, @effects[i]))
-  var query = data_table.Query { page_size: max_farms }
+  var query = all_rows
   live columns = [
     data_table.column("name", "Farm"),
     data_table.column("before", "Old turn", has_data: false),

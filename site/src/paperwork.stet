@@ -5,7 +5,6 @@ import icons { Icon }
 import locale
 import extra/data_table
 import widgets/dialog
-import ../../share/farms { max_farms }
 import ../../share/words
 import ../../src/answers { Question }
 import ../../src/cases { Asked, Case }
@@ -13,6 +12,7 @@ import ../../src/paper { Round }
 import ../../src/rows { Service, Signing }
 import ./badges { AnswerBadge, standing_of }
 import ./layout { Field }
+import ./turns_table { all_rows }
 import ./waits { name_of }
 
 data Row { farm_id: Int, name: Text }
@@ -34,7 +34,7 @@ pub view Paperwork(case: Case) {
   live rows = case.asked
     .filter(it => not it.has_account)
     .map(it => Row { farm_id: it.farm_id, name: name_of(case, it) })
-  var query = data_table.Query { page_size: max_farms }
+  var query = all_rows
   live columns = [
     data_table.column("name", "Farm"),
     data_table.column("answer", "Answer", has_data: false),

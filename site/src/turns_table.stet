@@ -6,6 +6,9 @@ import ../../share/turns { Turn }
 import ../../share/weeks
 import ../../share/words
 
+// A table with no pager drops the rows beyond its first page, so this is the largest there can be.
+pub const all_rows = data_table.Query { page_size: 0xffff_ffff }
+
 data Row {
   id: Int,
   name: Text,
@@ -33,7 +36,7 @@ fn row_of(turn: Turn) -> Row {
 }
 
 pub view TurnsTable(turns: [Turn], mine: [Int] = []) {
-  var query = data_table.Query { page_size: farms.max_farms }
+  var query = all_rows
   live columns = [
     data_table.column("name", "Farm"),
     data_table.column("acres", "Acres"),

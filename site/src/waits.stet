@@ -16,10 +16,7 @@ pub fn count_silent(case: Case) -> Int {
 // Whether an approval waits for more than those farms.
 pub fn is_held_up(case: Case) -> Bool {
   case.asked.any(
-    it => it.needs_service
-      or is_shut_out(it)
-      or it.hold is not none
-      or it.my_wait_until is not none
+    it => it.needs_service or is_shut_out(it) or it.hold is not none or it.my_wait_until is not none
   )
 }
 
