@@ -4,6 +4,7 @@ import test_tabs { css }
 import server/scenarios { TestClient, wait }
 import ../share/farms { Farm }
 import ../share/weeks
+import ../share/words
 import ./account { joined, signed_in }
 import ./applications { apply_for }
 import ./cases
@@ -13,6 +14,7 @@ import ./main { play }
 import ./paper { record_as, serve_as }
 import ./people { id_of, invited }
 import ./rulings { seen_docket }
+import ./schedule
 
 // The week of Mon 12 Apr 2027.
 const mid_april = 2_988
@@ -92,5 +94,52 @@ test "the seller's farm is shown as gone from 6 am that Monday" with scenarios, 
     expect farms_listed()[2..] == ["Chet", gone]
     expect shown_at("/applications/1/new-turns", ".sheet h2")
       == ["New turn for Chet", "New turn for {gone}"]
+  })
+}
+
+fn has_turn(farm_id: Int, week: Int) -> Bool {
+  shown = officer().send(Server.schedule.week(weeks.monday_of(week))) else panic("it's published")
+  shown.farms.any(it => it.id == farm_id)
+}
+
+type Weeks = Int where 0 <= it <= 1
+type Day = Int where 30 <= it <= 55
+
+test "however often a farm is passed on, no two look alike, and each has its own Mondays" (
+  gaps: [Weeks; 3],
+  day: Day,
+  are_linked: Bool,
+) with scenarios, test_tabs {
+  set_time_limit(2m)
+  play(() => {
+    canal_with_officers()
+    starts = List.filled_by(4, i => mid_april + gaps[..i].sum())
+    for week in starts { pass_on(week) }
+
+    // A farm that has gone is listed only if it's linked, and has a sheet only if it isn't.
+    if are_linked {
+      for link in officer().send(Server.links.list())[2..] {
+        officer().send(Server.links.set(Seen.of(link), id_of(officer(), "amar")))
+      }
+    }
+
+    wait_for_noon(day)
+    for number in 1..=4 {
+      headings = shown_at("/applications/{number}/new-turns", ".sheet h2")
+      expect Set.of(headings).size == headings.size
+    }
+
+    this_week = officer().send(Server.schedule.today())?.week else panic("it's published")
+    rows = farms_listed()
+    expect Set.of(rows).size == rows.size
+    for i, link in officer().send(Server.links.list()) {
+      for week in Set.of(starts) {
+        (had, has) = (has_turn(link.farm_id, week - 1), has_turn(link.farm_id, week))
+        (monday, is_ahead) = (words.week_start(week), week > this_week)
+        expect rows[i].contains("coming on {monday}") == (is_ahead and has and not had)
+        expect rows[i].contains("going on {monday}") == (is_ahead and had and not has)
+        expect rows[i].contains("gone since {monday}") == (not is_ahead and had and not has)
+      }
+    }
   })
 }
