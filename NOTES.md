@@ -84,6 +84,7 @@
 - Each notice starts a new page, and is never cut short, so a long one runs over one sheet.
 - On a closed application, a farm that was never served shows "No answer".
 - Each row of the week's chart runs from 6 am to 6 am. A band above it marks the night, and names the day that begins at midnight. A farm has one color by day and by night.
+- The list at Farms, the dialog for linking and each printed sheet's heading say if a farm is coming, going or gone, and from what Monday, whether or not another has its name. One that's removed before its first turn says so instead, with the application that added it.
 - A farmer whose farm is removed keeps their access until the officer unlinks them.
 - Farmers are mailed when a change would hurt them, and when it's refused, withdrawn or overtaken. Everyone is mailed their new turn when one is approved.
 - A farmer who is linked to a hurt farm while the application is open, whose disabled account is enabled again, or who accepts their invitation, is mailed then, unless the farm has an answer. A letter gives the farm's own deadline, or says that it has passed. Until an invitation is accepted, it says instead that the seven days start then.

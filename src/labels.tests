@@ -7,7 +7,6 @@ import ../share/weeks
 import ../share/words
 import ./account { joined, signed_in }
 import ./applications { apply_for }
-import ./cases
 import ./hearings { amar_applies, equal_canal, officer, wait_for_noon }
 import ./links
 import ./main { play }
@@ -92,8 +91,21 @@ test "the seller's farm is shown as gone from 6 am that Monday" with scenarios, 
     wait_for_noon(33, late: -360m)
     gone = "Chet (gone since Mon 12 Apr 2027)"
     expect farms_listed()[2..] == ["Chet", gone]
+    officer().send(Server.links.set(Seen.of(officer().send(Server.links.list())[3]), none))
     expect shown_at("/applications/1/new-turns", ".sheet h2")
       == ["New turn for Chet", "New turn for {gone}"]
+  })
+}
+
+test "a farm that's passed on again says when it comes and goes, or that it never will"
+    with scenarios, test_tabs {
+  play(() => {
+    canal_with_officers()
+    for week in [mid_april, mid_april + 1, mid_april + 1] { pass_on(week) }
+    expect shown_at("/applications/2/new-turns", ".sheet h2") == [
+      "New turn for Chet (added for Mon 19 Apr 2027 by application 2, but removed again)",
+      "New turn for Chet (coming on Mon 12 Apr 2027, and going on Mon 19 Apr 2027)",
+    ]
   })
 }
 

@@ -7,18 +7,19 @@ import ./access
 import ./account
 import ./farm_ids
 import ./hearings
+import ./labels { Labels }
 import ./notices
 import ./roles { Role }
 import ./rows { Link }
 import ./state { database, State }
 
-pub data FarmLink { key farm_id: Int, farm_name: Text, user_id: Text?, farmer: Text }
+pub data FarmLink { key farm_id: Int, farm_name: Text, label: Text, user_id: Text?, farmer: Text }
 pub data Account { key id: Text, name: Text, email: Text, has_farm: Bool }
 
-fn link_of(db: State, farm: Farm) -> FarmLink {
+fn link_of(db: State, labels: Labels, farm: Farm) -> FarmLink {
   user_id = db.farmer_of(farm.id)
   farmer = account.name_of(db, user_id else "")
-  FarmLink { farm_id: farm.id, farm_name: farm.name, user_id, farmer }
+  FarmLink { farm_id: farm.id, farm_name: farm.name, label: labels.of(farm), user_id, farmer }
 }
 
 // Gives the farms of the latest schedule, and then any that have been removed but still have a
@@ -26,7 +27,7 @@ fn link_of(db: State, farm: Farm) -> FarmLink {
 fn linkable(db: State, now: Moment) -> List<FarmLink> {
   claim are_counted(db, result)
 
-  this_week = db.canal.zone.week_at(now)
+  (this_week, labels) = (db.canal.zone.week_at(now), Labels(db, now))
   var found = List<FarmLink>(), listed = Set<Int>()
   for row in db.schedules.all().reversed() {
     invariant are_counted(db, found)
@@ -38,7 +39,7 @@ fn linkable(db: State, now: Moment) -> List<FarmLink> {
       is_wanted = row.key() == db.schedules.size() or db.links.has(farm.id) or is_watered
       if not is_wanted or listed.has(farm.id) { continue }
       listed.add(farm.id)
-      found.push(link_of(db, farm))
+      found.push(link_of(db, labels, farm))
     }
   }
 

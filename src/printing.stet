@@ -7,9 +7,19 @@ import ../share/weeks { Zone }
 import ./access
 import ./account
 import ./hearings
+import ./labels { Labels }
 import ./state { State }
 
-// There's a page for each of `effects`.
+// One farm's page. `label` is what its heading calls the farm.
+pub data Sheet { label: Text, effect: Effect }
+
+fn sheets_for(db: State, now: Moment, effects: [Effect]) -> List<Sheet> {
+  labels = Labels(db, now)
+  effects
+    .filter(it => not db.links.has(it.farm.id))
+    .map(effect => Sheet { label: labels.of(effect.farm), effect })
+}
+
 pub data Notices {
   canal_name: Text,
   zone: Zone,
@@ -18,7 +28,7 @@ pub data Notices {
   changes: List<Text>,
   reason: Text,
   old_turns_from: Int?,  // if they're approved, but haven't started
-  effects: List<Effect>,
+  sheets: List<Sheet>,
 }
 
 export query notices(user: User, db: State, now: Now, number: Int) -> Notices {
@@ -34,17 +44,15 @@ export query notices(user: User, db: State, now: Now, number: Int) -> Notices {
     changes: changes.describe(old_schedule.farms, found.hearing.farms),
     reason: found.reason,
     old_turns_from: if has_started { none } else { old_schedule.first_week },
-    effects: hearings.effects(db, found.hearing)
-      .filter(it => it.is_hurt and not db.links.has(it.farm.id)),
+    sheets: sheets_for(db, now, hearings.effects(db, found.hearing).filter(it => it.is_hurt)),
   }
 }
 
-// There's a page for each of `effects`. `is_replaced` is whether another change has been approved
-// since.
-pub data NewTurns { canal_name: Text, first_week: Int, is_replaced: Bool, effects: List<Effect> }
+// `is_replaced` is whether another change has been approved since.
+pub data NewTurns { canal_name: Text, first_week: Int, is_replaced: Bool, sheets: List<Sheet> }
 
 // Every farm with no account is told, since even a turn that isn't hurt may have moved.
-export query new_turns(user: User, db: State, number: Int) -> NewTurns {
+export query new_turns(user: User, db: State, now: Now, number: Int) -> NewTurns {
   access.check_may_print(db, user)
   found = access.application(db, user, number)
   if found.status is not :approved { fail calls.invalid("This application hasn't been approved.") }
@@ -54,6 +62,6 @@ export query new_turns(user: User, db: State, number: Int) -> NewTurns {
     first_week: db.schedules.get(added)?.first_week
       else panic("an approval adds the next schedule"),
     is_replaced: db.schedules.size() > added,
-    effects: hearings.effects(db, found.hearing).filter(it => not db.links.has(it.farm.id)),
+    sheets: sheets_for(db, now, hearings.effects(db, found.hearing)),
   }
 }

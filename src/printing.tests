@@ -65,8 +65,7 @@ test "notices are printed for one hurt farm with no account, or for all" with sc
 
     // This hurts only Bano, since the travel moves from before Chet to before her.
     other = apply_for(officer(), farms => { (farms[1].travel, farms[2].travel) = (20, 0) })
-    expect officer().send(Server.printing.notices(other)).effects.map(it => it.farm.name)
-      == ["Bano"]
+    expect officer().send(Server.printing.notices(other)).sheets.map(it => it.label) == ["Bano"]
   })
 }
 
@@ -97,7 +96,7 @@ test "any officer with no farm can print, and nobody else" with scenarios {
     }
 
     link(officer(), "Amar", none)
-    expect signed_in("amar").send(Server.printing.notices(1)).effects.size == 2
+    expect signed_in("amar").send(Server.printing.notices(1)).sheets.size == 2
   })
 }
 
@@ -141,13 +140,14 @@ test "new turns are printed for a farm that isn't hurt, is added or is removed, 
     )
 
     tab = officer().open_tab("/applications/1/new-turns")
-    expect pages(tab) == ["New turn for Bano", "New turn for Dev", "New turn for Chet"]
+    (dev, chet) = ("Dev (coming on Mon 22 Mar 2027)", "Chet (going on Mon 22 Mar 2027)")
+    expect pages(tab) == ["New turn for Bano", "New turn for {dev}", "New turn for {chet}"]
     expect tab.texts(css(".sheet h3")) == [
       "From 6 am on Mon 22 Mar 2027, your turn is Wed 2:10 pm to Fri 10:00 pm.",
       "From 6 am on Mon 22 Mar 2027, your turn is Fri 10:10 pm to Mon 6:00 am.",
       "From 6 am on Mon 22 Mar 2027, your farm is off the canal, and has no turn.",
     ]
-    tab.type("Which farms", "Dev")
-    expect pages(tab) == ["New turn for Dev"] and tab.has_text(css(".sheet"), "approved since")
+    tab.type("Which farms", dev)
+    expect pages(tab) == ["New turn for {dev}"] and tab.has_text(css(".sheet"), "approved since")
   })
 }

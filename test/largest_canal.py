@@ -87,8 +87,8 @@ def hear_on_paper():
     for link in links:
         call("links/set", seen=link, user_id=None)
     assert all(case["to_serve"] == len(case["asked"]) for case in call("register/open"))
-    hurt = [effect["farm"]["id"] for effect in call("printing/notices", number=1)["effects"]]
-    assert len(hurt) > 150 and len(call("printing/new_turns", number=201)["effects"]) == 200
+    hurt = [sheet["effect"]["farm"]["id"] for sheet in call("printing/notices", number=1)["sheets"]]
+    assert len(hurt) > 150 and len(call("printing/new_turns", number=201)["sheets"]) == 200
 
     name = "ਸ" * 100
     service = {"delivery": "posted", "served_by": name, "witness": name}

@@ -18,7 +18,7 @@ view LinksScreen() at "/farms" in Shell {
   live accounts = await Server.links.accounts()
   live waiting = @accounts.filter(it => not it.has_farm).map(it => it.name)
   live columns = [
-    data_table.column("link.farm_name", "Farm"),
+    data_table.column("link.label", "Farm", cell_class: "wrap"),
     data_table.column("link.farmer", "Who answers for it"),
     data_table.actions_column("Change", width: 110),
   ]
@@ -42,12 +42,12 @@ view LinksScreen() at "/farms" in Shell {
     view cell(row, field) {
       link = row.link
       match field {
-        "link.farm_name" => <strong>{link.farm_name}</strong>
+        "link.label" => <strong>{link.label}</strong>
         "link.farmer" if link.user_id is none => <span class="badge warning">"No account"</span>
         "link.farmer" => "{link.farmer}"
         else => <button
           class="small"
-          aria-label="Link {link.farm_name}"
+          aria-label="Link {link.label}"
           on.click={@chosen_id = link.farm_id}
         >
           if link.user_id is none { "Link" } else { "Change" }
@@ -74,9 +74,9 @@ view LinkDialog(link: FarmLink, accounts: [Account], on.close) {
     await on.close()
   }
 
-  <dialog.Dialog aria-label="Link {link.farm_name}" on.close={on.close()}>
+  <dialog.Dialog aria-label="Link {link.label}" on.close={on.close()}>
     <form on.submit={save(form)}>
-      <h2>"Who answers for {link.farm_name}?"</h2>
+      <h2>"Who answers for {link.label}?"</h2>
       <p class="muted">
         "Anyone can join under any name, so check the email address with the farmer."
       </p>

@@ -2,7 +2,7 @@
 import icons { Icon }
 import ../../share/harm { Effect }
 import ../../share/words
-import ../../src/printing { NewTurns, Notices }
+import ../../src/printing { NewTurns, Notices, Sheet }
 import ./comparison { OwnEffect }
 import ./layout { Shell }
 
@@ -12,10 +12,10 @@ view NoticesScreen(
 ) at "/applications/{number}/notices" in Shell {
   live notices = await Server.printing.notices(number)
 
-  <Toolbar title="Notices" number={number} effects={@notices.effects} farm={edit @farm}/>
+  <Toolbar title="Notices" number={number} sheets={@notices.sheets} farm={edit @farm}/>
   <div>
-    for effect in chosen(@notices.effects, @farm) key effect.farm.id {
-      <Notice number={number} notices={@notices} effect={effect}/>
+    for sheet in chosen(@notices.sheets, @farm) key sheet.effect.farm.id {
+      <Notice number={number} notices={@notices} label={sheet.label} effect={sheet.effect}/>
     }
   </div>
 }
@@ -26,20 +26,20 @@ view NewTurnsScreen(
 ) at "/applications/{number}/new-turns" in Shell {
   live turns = await Server.printing.new_turns(number)
 
-  <Toolbar title="New turns" number={number} effects={@turns.effects} farm={edit @farm}/>
+  <Toolbar title="New turns" number={number} sheets={@turns.sheets} farm={edit @farm}/>
   <div>
-    for effect in chosen(@turns.effects, @farm) key effect.farm.id {
-      <NewTurn number={number} turns={@turns} effect={effect}/>
+    for sheet in chosen(@turns.sheets, @farm) key sheet.effect.farm.id {
+      <NewTurn number={number} turns={@turns} label={sheet.label} effect={sheet.effect}/>
     }
   </div>
 }
 
-fn chosen(effects: [Effect], farm_id: Int?) -> List<Effect> {
-  effects.filter(it => farm_id is none or it.farm.id == farm_id)
+fn chosen(sheets: [Sheet], farm_id: Int?) -> List<Sheet> {
+  sheets.filter(it => farm_id is none or it.effect.farm.id == farm_id)
 }
 
-view Toolbar(title: Str, number: Int, effects: [Effect], edit farm: Int?) {
-  live count = chosen(effects, @farm).size
+view Toolbar(title: Str, number: Int, sheets: [Sheet], edit farm: Int?) {
+  live count = chosen(sheets, @farm).size
 
   <title>"{title} for application {number}"</title>
   <header class="screen-only">
@@ -54,8 +54,8 @@ view Toolbar(title: Str, number: Int, effects: [Effect], edit farm: Int?) {
     <div class="row">
       <select aria-label="Which farms" value={edit @farm}>
         <option value="">"All farms with no account"</option>
-        for effect in effects key effect.farm.id {
-          <option value="{effect.farm.id}">{effect.farm.name}</option>
+        for sheet in sheets key sheet.effect.farm.id {
+          <option value="{sheet.effect.farm.id}">{sheet.label}</option>
         }
       </select>
       <button class="primary" disabled={@count == 0} on.click={Window.print()}>
@@ -67,12 +67,12 @@ view Toolbar(title: Str, number: Int, effects: [Effect], edit farm: Int?) {
   if @count == 0 { <p class="empty">"There's nothing to print."</p> }
 }
 
-view Notice(number: Int, notices: Notices, effect: Effect) {
+view Notice(number: Int, notices: Notices, label: Str, effect: Effect) {
   live began = words.instant_in_full(notices.zone, notices.began)
 
   <article class="sheet">
     <hgroup>
-      <h2>"Notice to {effect.farm.name}"</h2>
+      <h2>"Notice to {label}"</h2>
       <p>"{notices.canal_name}, application {number}. This hearing began on {@began}."</p>
     </hgroup>
     <h3>"{notices.applicant} has applied for this change"</h3>
@@ -92,7 +92,7 @@ view Notice(number: Int, notices: Notices, effect: Effect) {
       " Get your answer to the canal office within that time. After it, the officer may rule without hearing you."
     </p>
     <div class="reply">
-      <h3>"Answer for {effect.farm.name}"</h3>
+      <h3>"Answer for {label}"</h3>
       <p>"To application {number}, in the hearing that began on {@began}."</p>
       <p class="choices"><span>"I agree"</span><span>"I object"</span></p>
       <p class="blank tall">"Reason, which an objection needs"</p>
@@ -106,12 +106,12 @@ view Notice(number: Int, notices: Notices, effect: Effect) {
   </article>
 }
 
-view NewTurn(number: Int, turns: NewTurns, effect: Effect) {
+view NewTurn(number: Int, turns: NewTurns, label: Str, effect: Effect) {
   live start = "From 6 am on {words.week_start(turns.first_week)}"
 
   <article class="sheet">
     <hgroup>
-      <h2>"New turn for {effect.farm.name}"</h2>
+      <h2>"New turn for {label}"</h2>
       <p>"{turns.canal_name}. Application {number} has been approved."</p>
     </hgroup>
     if effect.after is some(turn) {
