@@ -10,7 +10,7 @@ pub const three_farms: List<Farm> = [
   Farm { id: 3, name: "Chet", acres: 4, travel: 60 },
 ]
 
-fn save_list(officer: TestClient, farms: List<Farm>) -> Setup {
+pub fn save_list(officer: TestClient, farms: List<Farm>) -> Setup {
   setup = Setup { name: "Rampur Minor", zone: :india, farms }
   officer.send(Server.setup.save(Edit.of(officer.send(Server.setup.draft()), setup)))
 }
