@@ -1,10 +1,12 @@
 import calls { Seen }
 import test_tabs { css }
+import unicode
 import server/scenarios
 import ../share/farms { FarmName }
 import ./account { signed_in }
 import ./applications { apply_for }
 import ./main { play }
+import ./merge
 import ./setup { enter_farm, published, save_list, three_farms }
 
 fn new_farm(name: FarmName) -> Farm { Farm { id: -1, name, acres: 6, travel: 10 } }
@@ -57,4 +59,75 @@ test "the form says what's wrong with a name before it's sent" with scenarios, t
     enter_farm(tab, 4, "Chet\u{200b}", "6", "10")
     expect tab.texts(css("aside .alert")) == [two_chets]
   })
+}
+
+// ## Whole kinds of character, as Unicode lists them
+
+fn chars_with(property: Str) -> List<Char> {
+  ranges = unicode.property_ranges(property) else panic("there's no such property")
+  var found = List<Char>()
+  for range in ranges.chunks(2) {
+    for code in range[0]..=range[1] { found.push(Char.of(u32(code)) else continue) }
+  }
+
+  found
+}
+
+fn name_with(name: Str, at: Int, added: Char) -> FarmName {
+  var text = ""
+  for i, c in name.chars.list() {
+    if i == at { text.push_char(added) }
+    text.push_char(c)
+  }
+
+  if at >= name.char_count() { text.push_char(added) }
+  FarmName.of(text) else panic("that's a name")
+}
+
+fn is_accepted(entered: [Farm], known: [Farm]) -> Bool {
+  var db = State { last_farm_id: 9 }
+  not (accept(edit db, entered, known) fails _)
+}
+
+const samples: List<FarmName> = ["Chet", "ਚੇਤ ਸਿੰਘ", "علی پور", "Rene\u{301}e"]
+
+type Place = Int where 0 <= it <= 8
+
+test "no character that doesn't show makes a name new, wherever it's put" (at: Place) {
+  set_time_limit(2m)
+  name = samples[each(0..4)]
+  old_farm = Farm { ..new_farm(name), id: 1 }
+  for hidden in chars_with("Default_Ignorable_Code_Point") {
+    twin = new_farm(name_with(name, at, hidden))
+    expect not is_accepted([twin, old_farm], [old_farm]) and not is_accepted([old_farm, twin], [])
+  }
+}
+
+test "no kind or number of spaces makes a name new" {
+  old_farm = Farm { ..new_farm("Dev Singh"), id: 1 }
+  for space in chars_with("White_Space") {
+    for name in [name_with("DevSingh", 3, space), name_with("Dev Singh", 3, space)] {
+      expect not is_accepted([old_farm, new_farm(name)], [old_farm])
+    }
+  }
+}
+
+test "a new name has no control, line break or override, but may have joiners and marks" (
+  at: Place,
+) {
+  name = samples[each(0..4)]
+  harmless: [Char] = ['\u{200c}', '\u{200d}', '\u{200e}', '\u{200f}', '\u{61c}']
+  for c in ["Cc", "Zl", "Zp", "Bidi_Control", "Join_Control"].flat_map(chars_with) {
+    expect is_accepted([new_farm(name_with(name, at, c))], []) == harmless.has(c)
+  }
+}
+
+test "published names stop no application, and overtake none" (name: FarmName, added: Char) {
+  twin = FarmName.of("{name}{each(added, '\u{200b}', '\u{202e}', '\n')}") else return
+  base = [Farm { ..new_farm(name), id: 1 }, Farm { ..new_farm(twin), id: 2 }]
+  var wanted: List<Farm> = copy base, latest: List<Farm> = copy base
+  wanted.push(new_farm("A buyer from elsewhere"))
+  latest[0].acres = 9
+  expect is_accepted(wanted, base) and is_accepted(latest, base)
+  expect merge.carry_over(base, wanted, latest) is not none
 }
