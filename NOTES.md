@@ -91,3 +91,6 @@
 - A letter that can't be sent, even to a full mailbox, is tried again for two weeks. The time to answer runs meanwhile.
 - A letter about an application that's held up isn't sent to someone who has lost the farm, or their access, meanwhile. Nor does it ask for an answer that has been given, or about a hearing that's over.
 - A canal has up to 200 farms, each with a different name, and of 0.01 to 10,000 acres.
+- Names are the same if they differ only in case, or by characters that don't show. That includes joiners, and the kind or number of spaces.
+- A new farm's name is refused, with the reason, if it has a line break, a control character, or a character that overrides, embeds or isolates the direction of text, or if nothing in it shows. Joiners and the plain left-to-right and right-to-left marks are accepted.
+- Names are checked when a first list is published, or a farm is applied for. One that's published, or in an application that's already open, stays as it is and stops nothing.

@@ -1,5 +1,5 @@
 // The figures that a schedule is worked out from.
-import unicode
+import ./names
 
 pub const minutes_in_week = 10_080
 pub const max_farms = 200
@@ -41,28 +41,32 @@ fn first_dry(farms: [Farm]) -> Int? {
   farms.find_where(farm => minutes * area(farm) < whole)
 }
 
-// Says what's wrong with a list that someone has entered, if anything is.
-pub fn problem(farms: [Farm]) -> Text? {
+// Says what's wrong with a list that someone has entered, if anything is. The names of the farms
+// in `published` can't be changed, so they're never at fault.
+pub fn problem(farms: [Farm], published: [Farm]) -> Text? {
   claim if result is none { can_share_week(farms) }
 
   if farms.is_empty() { return "List at least one farm." }
   if farms.size > max_farms { return "A canal can have up to {max_farms} farms." }
   if not has_distinct_ids(farms) { return "A farm is listed twice." }
-  if repeated_name(farms) is some(name) {
-    return "Two farms are called {name}. Add something that tells them apart."
-  }
-
+  if problem_with_names(farms, published) is some(found) { return found }
   if watering_minutes(farms) <= 0 { return "Travel time would take up the whole week." }
   dry = try first_dry(farms)
   "{farms[dry].name} would get less than a minute of water."
 }
 
-fn repeated_name(farms: [Farm]) -> Text? {
-  var seen = Set<Text>()
+fn problem_with_names(farms: [Farm], published: [Farm]) -> Text? {
+  var taken = Set<Text>()
   for farm in farms {
-    name = unicode.name_key(farm.name)
-    if seen.has(name) { return Text(farm.name) }
-    seen.add(name)
+    if with_id(published, farm.id) is not none { taken.add(names.key(farm.name)) }
+  }
+
+  for farm in farms {
+    if with_id(published, farm.id) is not none { continue }
+    if names.problem(farm.name) is some(found) { return found }
+    if not taken.add(names.key(farm.name)) {
+      return "Two farms are called {names.as_seen(farm.name)}. Add something that tells them apart."
+    }
   }
 
   none

@@ -25,12 +25,12 @@ test "a farm can't be listed twice" {
 }
 
 test "a list that can't be used is explained" {
-  expect problem([]) == "List at least one farm."
-  expect problem(listed([(1, 10_000), (1, 80)])) == "Travel time would take up the whole week."
-  expect problem(listed([(10_000, 100), (1, 0)])) == "B would get less than a minute of water."
+  expect problem([], []) == "List at least one farm."
+  expect problem(listed([(1, 10_000), (1, 80)]), []) == "Travel time would take up the whole week."
+  expect problem(listed([(10_000, 100), (1, 0)]), []) == "B would get less than a minute of water."
 
   var farms = listed([(1, 0), (2, 0)])
-  expect problem(farms) is none
+  expect problem(farms, []) is none
   farms[1].name = "a"
-  expect problem(farms) == "Two farms are called a. Add something that tells them apart."
+  expect problem(farms, []) == "Two farms are called a. Add something that tells them apart."
 }

@@ -12,7 +12,7 @@ pub fn accept(edit db: State, entered: [Farm], known: [Farm]) -> Farms {
   claim if succeeds { are_known_or_new(result, known, old db.last_farm_id) }
   claim if succeeds and are_up_to(known, old db.last_farm_id) { are_up_to(result, db.last_farm_id) }
 
-  if farms.problem(entered) is some(problem) { fail calls.invalid(problem) }
+  if farms.problem(entered, known) is some(problem) { fail calls.invalid(problem) }
 
   var numbered = List<Farm>()
   for farm in entered {

@@ -3,6 +3,7 @@ import test_tabs { css }
 import unicode
 import server/scenarios
 import ../share/farms { FarmName }
+import ../share/names
 import ./account { signed_in }
 import ./applications { apply_for }
 import ./main { play }
@@ -48,8 +49,8 @@ test "a new farm's name is refused if it looks like another's, or disturbs the t
 
 test "Gurmukhi and Urdu names are accepted, with their joiners" with scenarios {
   play(() => {
-    names: List<FarmName> = ["ਚੇਤ ਸਿੰਘ", "علی\u{200c}پور"]
-    expect refusal_of(names[each(0, 1)], is_first_list: each(true, false)) is none
+    written: List<FarmName> = ["ਚੇਤ ਸਿੰਘ", "علی\u{200c}پور"]
+    expect refusal_of(written[each(0, 1)], is_first_list: each(true, false)) is none
   })
 }
 
@@ -126,7 +127,11 @@ test "published names stop no application, and overtake none" (name: FarmName, a
   twin = FarmName.of("{name}{each(added, '\u{200b}', '\u{202e}', '\n')}") else return
   base = [Farm { ..new_farm(name), id: 1 }, Farm { ..new_farm(twin), id: 2 }]
   var wanted: List<Farm> = copy base, latest: List<Farm> = copy base
-  wanted.push(new_farm("A buyer from elsewhere"))
+  buyers: List<FarmName> = ["Dev", "Eshar", "Fateh"]
+  taken = base.map(farm => names.key(farm.name))
+  wanted.push(
+    new_farm(buyers.first_where(it => not taken.has(names.key(it))) else panic("one is free"))
+  )
   latest[0].acres = 9
   expect is_accepted(wanted, base) and is_accepted(latest, base)
   expect merge.carry_over(base, wanted, latest) is not none

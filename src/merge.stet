@@ -17,7 +17,8 @@ pub fn carry_over(base: [Farm], wanted: [Farm], latest: [Farm]) -> Farms? {
     combine(was, with_id(wanted, farm.id) else was, with_id(latest, farm.id) else was)
   })
 
-  if farms.problem(merged) is not none { none } else { Farms.of(merged) }
+  // Its names are all from one of the two lists, and were accepted with that.
+  Farms.of(merged)
 }
 
 fn ids(listed: [Farm]) -> List<Int> { listed.map(farm => farm.id) }

@@ -3,11 +3,12 @@ import server/scenarios {
   stored_rows, wait,
 }
 import ../share/farms { Acres, Farm }
+import ./account { UserName, mailed_code, signed_in }
 import ./answers { answer }
 import ./applications { Village, apply_for, apply_for_area, apply_to_add, village }
 import ./links { link, link_named }
 import ./main { play }
-import ./people
+import ./people { accept }
 import ./rulings { approve_now, seen_docket }
 
 // How many letters Amar, Bano and Chet have each been sent.
@@ -187,10 +188,13 @@ test "a refusal is mailed to the applicant and those who were asked" with scenar
 
 test "an applicant can't stop the mail by putting odd characters in a name" with scenarios {
   play(() => {
-    (chet, since) = (village().chet, checkpoint())
-    odd = Farm { id: -1, name: "ਦੇਵ\u{0}\r.\r\n.\r\n\u{7f}", acres: 20, travel: 0 }
-    _ = apply_for(chet, farms => farms.push(odd))
-    expect letters(since) == [1, 1, 0]
+    (officer, invitation) = (village().officer, checkpoint())
+    odd: UserName = "ਦੇਵ\u{0}\r.\r\n.\r\n\u{7f}"
+    officer.send(Server.people.invite(odd, "dev@example.com", :officer))
+    accept(mailed_code("dev", invitation))
+    since = checkpoint()
+    _ = apply_for_area(signed_in("dev"), 2, 9)
+    expect letters(since) == [1, 1, 1] and last_letter(since, "amar")[0].starts_with("ਦੇਵ")
   })
 }
 

@@ -22,7 +22,7 @@ type Trial = unchanged | unusable(Text) | usable(Farms)
 fn try_out(current: Farms, entered: List<Farm>?) -> Trial {
   listed =
     entered else return :unusable("Each farm needs a name, its acres and whole minutes of travel.")
-  if farms.problem(listed) is some(problem) { return :unusable(problem) }
+  if farms.problem(listed, current) is some(problem) { return :unusable(problem) }
   if changes.describe(current, listed).is_empty() { return :unchanged }
   :usable(Farms.of(listed) else panic("a list with no problem can share the week"))
 }

@@ -53,7 +53,7 @@ view SetupScreen() at "/setup" in Shell {
 view ReviewScreen() at "/setup/review" in Shell {
   live saved = await Server.setup.draft()
   live decision = calls.deciding_on(@saved)
-  live problem = farms.problem(@saved.farms)
+  live problem = farms.problem(@saved.farms, [])
 
   action publish() {
     skip if running
