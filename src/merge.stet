@@ -17,6 +17,8 @@ pub fn carry_over(base: [Farm], wanted: [Farm], latest: [Farm]) -> Farms? {
     combine(was, with_id(wanted, farm.id) else was, with_id(latest, farm.id) else was)
   })
 
+  prove ids(merged) == ids(listed)
+
   // Its names are all from one of the two lists, and were accepted with that.
   Farms.of(merged)
 }
