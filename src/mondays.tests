@@ -20,7 +20,7 @@ import ./rulings { acres_now, seen_docket }
 import ./schedule { table_rows }
 
 // At noon on Wed 10 Mar, Amar's application for 9 acres is ready for any officer but "a".
-fn all_agree() {
+pub fn all_agree() {
   chet_is_hurt()
   serve_as("a", [3])
   record_as("a", 3, :agrees)
@@ -28,7 +28,7 @@ fn all_agree() {
 
 fn date(text: Str) -> time.Date { time.Date.parse(text) else panic("that isn't a date") }
 
-fn approve_from(day: Str, number: Int = 1, name: Str = "b") {
+pub fn approve_from(day: Str, number: Int = 1, name: Str = "b") {
   ruler = signed_in(name)
   ruler.send(Server.rulings.approve(seen_docket(ruler, number), "It's in order.", date(day)))
 }
