@@ -1,5 +1,8 @@
 import test_tabs { css }
 import server/scenarios { checkpoint, wait }
+import ../share/farms { Farms, farms_with }
+import ../share/turns { turns_of }
+import ../share/weeks { moment }
 import ./account { signed_in }
 import ./answers { answer }
 import ./applications { apply_for_area }
@@ -7,7 +10,9 @@ import ./hearings { officer, wait_for_noon }
 import ./main { play }
 import ./mondays { all_agree, approve_from }
 import ./notices { last_letter }
+import ./outbox { Topic }
 import ./paper { record_as, serve_as }
+import ./rows { Entry, Link, Schedule }
 
 // Amar's 9 acres are approved from Mon 6 Sep, and on this day he applies for 10.
 fn amar_applies_again(day: Int) {
@@ -57,4 +62,50 @@ test "so do an approval's letter, its sheet and its page" with scenarios, test_t
     tab.visit("/applications/1/new-turns")
     expect not tab.has_text(css(".sheet"), "doesn't start")
   })
+}
+
+// An approved change: Amar's acres, and the weeks since the change before it. Few areas are drawn,
+// so that a turn often stays or comes back.
+type Area = Int where 1 <= it <= 3
+type Weeks = Int where 0 <= it <= 3
+type Days = Int where 0 <= it <= 70
+
+fn banos_span(farms: Farms?) -> Text { words.span(turns_of(farms else panic("it has begun"))[1]) }
+
+test "a letter's old turn is this week's, or the letter gives the first Monday that it's due" (
+  changes: [(Area, Weeks); 3],
+  days: Days,
+  is_approved: Bool,
+) {
+  var db = State {}
+  began = moment("2027-03-08T06:00:00+05:30")
+  var week = db.canal.zone.week_at(began)
+  db.schedules.insert(1, Schedule { first_week: week, farms: farms_with([(1, 0), (1, 0)]) })
+  for i, (acres, gap) in changes {
+    week += gap
+    db.schedules.insert(i + 2, Schedule {
+      first_week: week,
+      farms: farms_with([(acres, 0), (1, 0)]),
+    })
+  }
+
+  now = began + 24h * days
+  hearing = Hearing { schedule: 4, farms: farms_with([(9, 0), (1, 0)]), answer_by: now + 168h }
+  db.links.insert(2, Link { user_id: "bano" })
+  db.applications.insert(1, Application { applicant_id: "amar", reason: "Land", hearing })
+  this_week = db.canal.zone.week_at(now)
+  had = List.filled_by(10, i => banos_span(db.farms_in(this_week + i)))
+  if is_approved {
+    db.schedules.insert(5, Schedule { first_week: max(week, this_week + 1), farms: hearing.farms })
+    db.history.insert((1, 0), Entry { at: now, user_id: "b", event: :approved("Yes.") })
+  }
+
+  topic = if is_approved { Topic.approved(2) } else { :asked(4, 2) }
+  text = for_notice(db, Notice { user_id: "bano", number: 1, topic }, 0, now)?.text else ""
+  weeks_to_go = had.find_where(span => text.contains("Old turn: {span}")) else panic("it's due")
+  if weeks_to_go == 0 {
+    expect not text.contains("doesn't start")
+  } else {
+    expect text.contains("doesn't start until {words.week_start(this_week + weeks_to_go)}")
+  }
 }
