@@ -67,7 +67,8 @@
 - The confirmation, the application's page and history, the letters and the printed new turns give the chosen Monday. The first screen has a notice for each coming Monday on which new turns start.
 - The weeks can be paged through as far as the last in which an approved change starts, or two weeks ahead if that's further.
 - A farmer is shown each of their farms' next turn, however far off. A farm can be linked as soon as it has a turn to come.
-- An application is compared with the latest approved schedule, even if that hasn't started yet.
+- An application is compared with the latest approved schedule, even if that hasn't started yet. Its page then says so, even once it's closed.
+- If a farm doesn't have its old turn yet when a letter is written, or its new turn is printed, that says so, and gives the first Monday on which it's due. There's no such note if the approved changes leave its turn as it is this week.
 - An application can change areas, travel minutes and the order, and can add or remove farms. It can't rename a farm: to pass one to someone else, remove it and add theirs, so that the old farmer is heard.
 - Removing a farm on the application form adds its travel minutes to the next farm's, which is listed as a change and can be altered. Removing the last farm adds nothing, and nor does a removal from the officer's first list.
 - After an addition or a move, the form names each existing farm that now follows a different farm, or the outlet, and asks the applicant to check its minutes. It does so too if a removed farm's minutes weren't passed on, as when they were blank. That doesn't stop anyone applying.

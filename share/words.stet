@@ -84,6 +84,13 @@ pub fn how_hurt(effect: Effect) -> Text? {
   "It loses {length(lost)} a week, and has {length(night)} more at night."
 }
 
+// For an old turn that starts in `week`. `new_week` is when the new one does, if it's approved.
+pub fn old_turn_to_come(week: Int, new_week: Int?) -> Text {
+  note =
+    "That old turn doesn't start until {week_start(week)}, since it's from an earlier approval."
+  if new_week == week { "{note} The new turn takes its place from that same day." } else { note }
+}
+
 // As in "Tue 9 Mar, 2:30 am".
 pub fn dated_time(week: Int, minute: Int) -> Text {
   (date, since_midnight) = weeks.wall_clock(week * minutes_in_week + minute)

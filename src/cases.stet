@@ -36,6 +36,7 @@ pub data Case {
   schedule: Int,
   before: Farms,
   after: Farms,
+  is_before_to_come: Bool,  // It's approved, but hasn't started.
   began: Moment,
   answer_by: Moment,  // These two are the hearing's, and a farm may have longer.
   is_time_up: Bool,
@@ -58,6 +59,8 @@ export query one(user: User, db: State, now: Now, number: Int) -> Case {
     schedule: found.hearing.schedule,
     before: db.farms_of(found.hearing.schedule),
     after: found.hearing.farms,
+    is_before_to_come: db.schedules.get(found.hearing.schedule) is some(base)
+      and base.first_week > db.canal.zone.week_at(now),
     began: found.hearing.began(),
     answer_by: found.hearing.answer_by,
     is_time_up: now >= found.hearing.answer_by,

@@ -47,7 +47,7 @@ pub fn for_notice(db: State, notice: Notice, role: Int, now: Moment) -> Letter? 
 
   (subject, news) = match topic {
     :asked(_, farm_id) => asking(db, number, found.hearing, farm_id, now)
-    :approved(farm_id) => ("approved", approval(db, number, found.hearing, farm_id))
+    :approved(farm_id) => ("approved", approval(db, number, found.hearing, farm_id, now))
     :dropped => ("not going ahead", outcome(db.last_entry(number).event))
   }
 
@@ -90,21 +90,21 @@ fn asking(db: State, number: Int, hearing: Hearing, farm_id: Int, now: Moment) -
 
   news = """
     This would hurt your farm, {effect.farm.name}. {harm_done}
-    {old_and_new(effect)}
+    {old_and_new(db, hearing, effect, none, now)}
 
     {what_to_do}
     """
   (subject, news)
 }
 
-fn approval(db: State, number: Int, hearing: Hearing, farm_id: Int) -> Text {
+fn approval(db: State, number: Int, hearing: Hearing, farm_id: Int, now: Moment) -> Text {
   effect = effect_on(db, hearing, farm_id)
   added = db.schedules.get(hearing.schedule + 1) else panic("an approval adds the next schedule")
   news = """
     {outcome(db.last_entry(number).event)}
 
     From 6 am on {words.week_start(added.first_week)}, for your farm, {effect.farm.name}:
-    {old_and_new(effect)}
+    {old_and_new(db, hearing, effect, added.first_week, now)}
     """
 
   // Letters that were held up arrive in any order.
@@ -134,8 +134,10 @@ fn what_is_asked(db: State, found: Application) -> Text {
   "{applicant} applied for this change on {db.canal.name}:\n- {lines.join("\n- ")}"
 }
 
-fn old_and_new(effect: Effect) -> Text {
-  "Old turn: {in_full(effect.before)}\nNew turn: {in_full(effect.after)}"
+fn old_and_new(db: State, hearing: Hearing, effect: Effect, new_week: Int?, now: Moment) -> Text {
+  both = "Old turn: {in_full(effect.before)}\nNew turn: {in_full(effect.after)}"
+  week = hearings.old_turns_to_come(db, hearing, now).get(effect.farm.id) else return both
+  "{both}\n{words.old_turn_to_come(week, new_week)}"
 }
 
 fn in_full(turn: Turn?) -> Text {

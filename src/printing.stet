@@ -48,8 +48,15 @@ export query notices(user: User, db: State, now: Now, number: Int) -> Notices {
   }
 }
 
-// `is_replaced` is whether another change has been approved since.
-pub data NewTurns { canal_name: Text, first_week: Int, is_replaced: Bool, sheets: List<Sheet> }
+// `is_replaced` is whether another change has been approved since. `old_turns_to_come` has the week
+// in which each starts, by farm id.
+pub data NewTurns {
+  canal_name: Text,
+  first_week: Int,
+  is_replaced: Bool,
+  old_turns_to_come: Map<Int, Int>,
+  sheets: List<Sheet>,
+}
 
 // Every farm with no account is told, since even a turn that isn't hurt may have moved.
 export query new_turns(user: User, db: State, now: Now, number: Int) -> NewTurns {
@@ -62,6 +69,7 @@ export query new_turns(user: User, db: State, now: Now, number: Int) -> NewTurns
     first_week: db.schedules.get(added)?.first_week
       else panic("an approval adds the next schedule"),
     is_replaced: db.schedules.size() > added,
+    old_turns_to_come: hearings.old_turns_to_come(db, found.hearing, now),
     sheets: sheets_for(db, now, hearings.effects(db, found.hearing)),
   }
 }

@@ -8,6 +8,7 @@ import ../../share/farms { Farm, Farms }
 import ../../share/harm
 import ../../src/applications { Basis, Reason }
 import ../../src/canal
+import ../../src/schedule
 import ./badges { Standing }
 import ./comparison { Comparison, NotYetInForce, OwnEffect }
 import ./farms_editor { FarmsEditor }
@@ -30,6 +31,7 @@ fn try_out(current: Farms, entered: List<Farm>?) -> Trial {
 view ApplyScreen() at "/applications/new" in Shell {
   live basis = await Server.applications.basis()
   live overview = await Server.canal.overview()
+  live today = Server.schedule.today()
 
   <title>"Apply for a change"</title>
   <hgroup>
@@ -45,7 +47,7 @@ view ApplyScreen() at "/applications/new" in Shell {
       </span>
     </p>
   }
-  <NotYetInForce/>
+  if @today is some(some(today)) and not today.new_turns_from.is_empty() { <NotYetInForce/> }
   <ApplyForm basis={@basis} mine={@overview.my_farm_ids}/>
 }
 

@@ -6,7 +6,6 @@ import ../../share/farms { Farms }
 import ../../share/harm { Effect }
 import ../../share/turns { Turn, turns_of }
 import ../../share/words
-import ../../src/schedule
 import ./badges { AnswerBadge, Standing }
 import ./turns_table { FarmName, all_rows }
 import ./week_chart { Lane, WeekChart }
@@ -97,11 +96,7 @@ pub view OwnEffect(effect: Effect) {
 
 // An application is compared with the latest approved turns, which may not be this week's.
 pub view NotYetInForce() {
-  live today = Server.schedule.today()
-
-  if @today is some(some(today)) and not today.new_turns_from.is_empty() {
-    <p class="muted">
-      "The old turns here include a change that's approved but hasn't started, so they may differ from this week's."
-    </p>
-  }
+  <p class="muted">
+    "The old turns here include a change that's approved but hasn't started, so they may differ from this week's."
+  </p>
 }

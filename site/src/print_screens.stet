@@ -120,6 +120,9 @@ view NewTurn(number: Int, turns: NewTurns, label: Str, effect: Effect) {
       <h3>"{@start}, your farm is off the canal, and has no turn."</h3>
     }
     <OwnEffect effect={effect}/>
+    if turns.old_turns_to_come.get(effect.farm.id) is some(week) {
+      <p>{words.old_turn_to_come(week, turns.first_week)}</p>
+    }
     if turns.is_replaced {
       <p>
         <strong>
