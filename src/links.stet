@@ -92,7 +92,7 @@ export mutation set(_: Staff, edit db: State, edit tx: Tx, seen: Seen<FarmLink>,
     db.served_farm_linked_at.put(farm_id, max(earlier else tx.now, tx.now))
   }
 
-  notices.catch_up(db, edit tx, farm_id)
+  notices.catch_up(db, edit tx, [farm_id])
 }
 
 // For an account that's about to be deleted, while it still has an address.

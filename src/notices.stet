@@ -12,11 +12,13 @@ pub fn ask(db: State, edit tx: Tx, number: Int, hearing: Hearing) {
   for farm in hearings.hurt_farms(db, hearing) { ask_farm(db, edit tx, number, hearing, farm.id) }
 }
 
-// For a farm whose farmer couldn't be reached when the open applications were sent out.
-pub fn catch_up(db: State, edit tx: Tx, farm_id: Int) {
+// For farms whose farmer couldn't be reached when the open applications were sent out.
+pub fn catch_up(db: State, edit tx: Tx, farm_ids: [Int]) {
+  if farm_ids.is_empty() { return }
   for (number, found) in db.open_applications() {
-    is_hurt = hearings.hurt_farms(db, found.hearing).any(farm => farm.id == farm_id)
-    if is_hurt { ask_farm(db, edit tx, number, found.hearing, farm_id) }
+    for id in hearings.hurt_ids(db, found.hearing) {
+      if farm_ids.has(id) { ask_farm(db, edit tx, number, found.hearing, id) }
+    }
   }
 }
 

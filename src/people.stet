@@ -146,5 +146,5 @@ fn let_in(edit db: State, edit tx: Tx, id: Str) {
     hearings.restart_time(edit db, farm_id, tx.now)
   }
 
-  for farm_id in farm_ids { notices.catch_up(db, edit tx, farm_id) }
+  notices.catch_up(db, edit tx, farm_ids)
 }
