@@ -1,7 +1,7 @@
 # Notes
 
 ## Open questions
-- **May a change start before one that was approved earlier?** No, though it may start on the same Monday. It was heard on top of the earlier one, so starting it sooner would either bring that one in before its own Monday, or give turns that nobody was asked about. The cost is that one approval for 26 weeks ahead holds back every later change until then, even an urgent one, and can't be taken back. The form for ruling warns of that. The alternative is to hear the later change against both sets of turns.
+None.
 
 ## Rules that must always hold
 
@@ -25,7 +25,7 @@
 - Once the first schedule is published, the turns change only by an approved application. That goes for the officer too.
 - A change takes effect only at the start of a week, and never alters a week that has begun.
 - An approved change starts at 6 am on the Monday that its ruling names. No later ruling moves it, forward or back.
-- That Monday is always more than 24 hours after the ruling, and at most 26 weeks after the start of the ruling's week. It's never before the Monday of a change that was approved earlier.
+- That Monday is always more than 24 hours after the ruling, and at most 26 weeks after the start of the ruling's week. It's never before the Monday of a change that was approved earlier, though it may be the same one.
 - Any other day is refused with the reason, and the application stays open. The officer's choice is never moved silently.
 - A published schedule is never edited or removed.
 - A new farm never inherits another's farmer or answers.
@@ -63,7 +63,7 @@
 ## Other rules that a user would notice
 - Minutes that are left over after sharing go to the farms that lost most by rounding, and in a tie to the one nearer the outlet.
 - The first schedule applies from the start of the week in which it's published. The canal's name and clock are fixed from then on.
-- The form for ruling lists the Mondays that can be chosen, and begins with the earliest. If the chosen one comes too near while the form is open, it stays chosen until the officer picks another or is refused. After that refusal the form has the new earliest, beside the reason, and has to be sent again.
+- The form for ruling lists the Mondays that can be chosen, begins with the earliest, and warns that a late one holds back any change that follows. If the chosen one comes too near while the form is open, it stays chosen until the officer picks another or is refused. After that refusal the form has the new earliest, beside the reason, and has to be sent again.
 - The confirmation, the application's page and history, the letters and the printed new turns give the chosen Monday. The first screen has a notice for each coming Monday on which new turns start.
 - The weeks can be paged through as far as the last in which an approved change starts, or two weeks ahead if that's further.
 - A farmer is shown each of their farms' next turn, however far off. A farm can be linked as soon as it has a turn to come.

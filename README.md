@@ -18,19 +18,21 @@ For every list of farms that can be published or applied for:
 - Each farm has one turn, in the canal's order, and turns and travel fill the week exactly, in whole minutes, with no gap or overlap.
 - Each turn is at least a minute long, and less than a minute from the farm's exact share by area.
 - The farms that a change hurts are exactly those left with fewer minutes, more minutes from 6 pm to 6 am, or no turn.
+- The old and new turns that are worked out have every old farm and every added one. That the table shows them all is only tested.
 
 For the calendar:
 - A week runs from 6 am on Monday by the canal's clock, and has the farms of the latest schedule that has begun by then.
 - The weeks can be seen as far as the one in which the last approved change starts, or two weeks ahead if that's further, and no further.
 - Each turn that a farmer is told is coming is a real turn of the week that it's given for. That it's their own farm's next turn, or a new farm's first, is only tested. So is where the water is now.
 
-For each hearing, the rules below hold. In them, a farm "has an account" once it's linked, even to an invitation that was never accepted. Its seven days run whether or not its farmer got the letter, or could sign in.
-- No application is approved until each farm that it hurts has answered, or has had its own seven days. Silence doesn't count while a farm's account is disabled. That the server's list of disabled accounts is right is checked as it runs.
+For each hearing, the rules below hold. In them, a farm "has an account" once it's linked, even to an invitation that was never accepted. Its seven days run whether or not its farmer got the letter.
+- No application is approved until each farm that it hurts has answered, or has had its own seven days. Silence doesn't count while a farm's account is disabled, or is an invitation that hasn't been accepted. That the server's lists of those accounts are right is checked as it runs.
 - The farms are heard against the latest approved schedule, even if that hasn't started.
 - A hurt farm with no account must also have been served for that very hearing, and have answered or had seven days since.
-- No application is approved within seven days of a hurt farm's being taken from an account, whatever was answered. A farm's first link starts no such wait.
+- No application is approved within seven days of a hurt farm's being taken from an account, whatever was answered.
+- Nor is one approved within seven days of linking a hurt farm that had ever been served, for any application. Finding the farms that an earlier release served is only tested, and so is that a never-served farm's first link starts no wait.
 - No officer approves within a hurt farm's seven days if they recorded its latest answer.
-- A farm's seven days start again when it's linked, unlinked or served, or its account is enabled again. Nothing else moves them within a hearing, and nothing shortens them unless the server's clock is put back.
+- A farm's seven days start again when it's linked, unlinked or served, its account is enabled again, or its invitation is accepted. Nothing else moves them within a hearing, and nothing shortens them unless the server's clock is put back.
 - An open application's figures and usual deadline change only when it's heard afresh against a newer schedule, for seven days. It then asks for the same changes as before, from the same old figures, and for no others.
 - Only its own account answers for a farm that has one. For any other farm, an officer who may rule records the answer, once the farm has been served, and it's marked as on paper. Either has to come within that farm's time.
 - Only an officer who may rule records a service, and only for a hurt farm with no account in an open hearing. It's dated when it's recorded, and isn't recorded again while it stands.
@@ -58,7 +60,7 @@ For mail about an application:
 - A letter is written only for someone who has a farm or is an officer at that moment. One about a farm is written only if they still have it, and one that asks for an answer only if the same hearing is open and the farm hasn't answered. No waiting letter that passes those tests is left unwritten.
 - Who is due a letter, looking up their role and address, and holding it back from a disabled account are only tested.
 
-Those proofs rely on Stet's store and sign-in working as documented. They're about the changes that this release saves, and not about rows that an earlier one did. In particular, a farm that was given up under the first release isn't remembered, and one that an earlier release linked, unlinked or enabled moves no deadline and holds nothing up.
+Those proofs rely on Stet's store and sign-in working as documented. They're about the changes that this release saves, and not about rows that an earlier one did. In particular, a farm that was given up under the first release isn't remembered, and one that was linked, unlinked or enabled before farms had their own deadlines moves no deadline and holds nothing up. Nor does an invitation that was accepted under an earlier release.
 
 ## What's checked as it runs
 
@@ -67,7 +69,7 @@ A change that breaks one of these isn't saved:
 - A farm is answered for at most ten times in a hearing, in the app or on paper, unless it changes hands.
 - Only an admin with no farm makes someone an officer, and only an officer with no farm sets someone else's name.
 - Whoever loses a farm has a letter waiting about a lost farm.
-- A farmer is listed as disabled just when their account is.
+- A farmer is listed as disabled, or as having yet to accept an invitation, just when their account is.
 
 A new release also refuses to start if a saved farm has an id that hasn't been given out.
 
@@ -79,18 +81,32 @@ A new release also refuses to start if a saved farm has an id that hasn't been g
 - That nothing is recorded from a screen that shows an earlier hearing, that a batch of services is saved whole or not at all, that an objection has a reason, and that the history has the names that were entered.
 - Who may print, which farms get a page, and what it says. The page breaks and the chart's colors were only checked by hand, in Chromium.
 - Who is mailed and what it says, that mail outlasts an outage, the limits on applying, and all that the pages show, including dates and times.
+- Which names are refused, that published ones stop no application, and which farms are shown as coming, going or gone.
+- That a letter or a printed new turn says if its old turn hasn't started, and gives the right Monday.
 - Which Mondays the form offers, that it never moves the officer's choice without saying why, and that the history, letters, prints and notices give the chosen one.
 - That removing a farm on the form passes its travel minutes on, and which farms the form asks to be checked. The server takes whatever minutes are applied for.
 - Old screens, lost replies, two people acting at once, restarts, and a canal of 200 farms and farmers with 200 open applications, or 100 approved changes still to start.
 
 ## What it takes on trust
 
-The officer decides whose account speaks for a farm. So a dishonest one can still give a farm to a friend, but its farmer is mailed and has seven days to protest outside the app. A farm's first link has no such wait, so the friend could answer at once for a farm that has never had an account, even one that has objected on paper. The app can't tell whether a notice was really served, or a paper really signed. It shows every farmer who said so and who witnessed it. So one officer can still run out a farm's seven days with a false service, and two, or one with a second account, can hurry an approval with a false answer. An outage of the mail or the server adds no time to any deadline or wait. The app knows of an officer's land only if it has been linked to the account that they rule from, so it can't tell if they farm under a second account or a relative's. An officer who has never had a farm may rule on an application in their own name, since they apply for those who come to the office. Any admin can demote or disable another. Deadlines and weeks go by the server's clock. The app is in English only.
+The officer decides whose account speaks for a farm. So a dishonest one can still give a farm to a friend, but its farmer is mailed and has seven days to protest outside the app. A farm that has been served has that wait too, but no letter, so its farmer has to hear of the link some other way. For a farm that has never had an account or been served there's no wait, so the friend could answer at once. The app can't tell whether a notice was really served, or a paper really signed. It shows every farmer who said so and who witnessed it. So one officer can still run out a farm's seven days with a false service, and two, or one with a second account, can hurry an approval with a false answer. An outage of the mail or the server adds no time to any deadline or wait. The app knows of an officer's land only if it has been linked to the account that they rule from, so it can't tell if they farm under a second account or a relative's. An officer who has never had a farm may rule on an application in their own name, since they apply for those who come to the office. Any admin can demote or disable another. Deadlines and weeks go by the server's clock. The app is in English only.
+
+## Limits
+
+- One approval for a late Monday holds back every later change until then, for up to 26 weeks, and can't be taken back. If it hurts nobody, one officer can apply for it and approve it with no hearing.
+- A change can be approved with nobody having been told, if mail is down for the seven days or a service was recorded falsely.
+- A farmer whose account is disabled at an approval is never sent the new turn, even once it's enabled, and no sheet can be printed for them.
+- An officer who is barred from ruling on an application can still close it as overtaken, by approving another that clashes with it. If it's made again, they may no longer be barred.
+- A paper answer can't be entered once the farm's time is up, even if it was handed in on time. The farm then shows "No answer".
+- Two applications that each add, remove or move a farm always clash, however far apart the farms are. Approving one overtakes the other.
+- On the form, removing a farm that was only just added still passes its travel minutes to the next. That's listed as a change, and can be undone by hand.
+- The history's dates have no year.
+- Only new farms' names are checked for characters that don't show or that turn text around, and not people's names or reasons. Letters of different scripts that look alike count as different.
 
 ## Finding your way
 
-- share/ is the arithmetic, which the page and the server both use. Start at turns.stet and harm.stet.
-- src/ is the server. state.stet has the data and lists its rules, whose longer tests are in rules.stet, farm_ids.stet and carried.stet. access.stet says who may do what, and privacy.stet proves what stays hidden. notices.stet says who is mailed, and letters.stet what they read. paper.stet records services and paper answers, and printing.stet gives what's printed.
+- share/ is the arithmetic, which the page and the server both use. Start at turns.stet and harm.stet. names.stet says what a farm may be called.
+- src/ is the server. state.stet has the data and lists its rules, whose longer tests are in rules.stet, farm_ids.stet and carried.stet. access.stet says who may do what, and privacy.stet proves what stays hidden. notices.stet says who is mailed, and letters.stet what they read. paper.stet records services and paper answers, and printing.stet gives what's printed. labels.stet says which farms are coming or going.
 - site/src/ is the page. Its tests are in src/, since they run it against the server.
 
 The page uses Stet's look, data table, sortable list, dialogs, combobox, tooltips and icons. The list of farms is edited in a sortable list and not the data table's grid, since its rows have to be dragged into order. The farms to serve are ticked in the data table and not the combobox's MultiSelect, since half the canal may be served at once. The Monday is picked from a plain select and not a combobox, since there are at most 26, in order. There are no toasts, since the result of each action shows where it was taken. Stet has no chart, so the week is drawn by hand.
@@ -105,4 +121,4 @@ For a hosting service, run `stet release --verify --target x86_64-linux-gnu` and
 - ADMIN_EMAIL and ADMIN_PASSWORD add an admin, who is the first canal officer. Use an address that's yours, since its mail can reset the password. If no admin can sign in, a new address adds another.
 - SMTP is the mail relay's HOST:PORT, and SMTP_LOGIN is user:password@HOST if it needs a login. MAIL_FROM is the sender's address, and SITE_URL is where a mail's links lead.
 
-Back up before you upgrade. Once a farm has been linked or unlinked, or an account is disabled, a release from before farms had their own deadlines won't start on the data unless it's told to drop those records (`stet doc STORE-MIGRATIONS.back`). Once a service has been recorded, going back to a release from before paper hearings takes a backup. A release from before officers chose the Monday will start on the data, but don't approve anything with it while a change is still to start, or that change may come in early. After the upgrade, an application that's already open can't be approved until its hurt farms with no account have been served.
+Back up before you upgrade. Once a farm has been linked or unlinked, or an account is disabled, a release from before farms had their own deadlines won't start on the data unless it's told to drop those records (`stet doc STORE-MIGRATIONS.back`). Once a service has been recorded, going back to a release from before paper hearings takes a backup. A release from before officers chose the Monday will start on the data, but don't approve anything with it while a change is still to start, or that change may come in early. Once anyone has an unaccepted invitation or a farm has been served, a release from before those held up approvals won't start either, unless it's told to drop the lists of them. Each start fills those lists from the accounts and the history. If an earlier release linked a served farm, its wait runs from that link, or from its account's being enabled again if that was later. After an upgrade from before paper hearings, an application that's already open can't be approved until its hurt farms with no account have been served.
