@@ -45,8 +45,8 @@ pub type State {
   // The ids of the accounts that are disabled, since a query that takes the State can't read those.
   pub disabled: store.Table<Text, ()> = store.Table(),
 
-  // Likewise, the ids of those who have been invited and haven't accepted. An account that's deleted
-  // stays in both, since it has no farm, and its id is never used again.
+  // Likewise, the ids of those who have been invited and haven't accepted. An account that's
+  // deleted stays in both, since it has no farm, and its id is never used again.
   pub invited: store.Table<Text, ()> = store.Table(),
 
   // These are numbered from 1.
