@@ -1,4 +1,5 @@
-import ./farms { FarmName, listed }
+import ./farms { FarmName }
+import ./helpers { listed }
 
 test "each figure that differs is described" {
   before = listed([(10, 20), (6, 0), (4, 60)])

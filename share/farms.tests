@@ -1,16 +1,4 @@
-// Makes farms from their acres and travel minutes. They're named A, B, C and numbered 1, 2, 3.
-pub fn listed(figures: [(Int, Int)]) -> List<Farm> {
-  List.filled_by(figures.size, i => Farm {
-    id: i + 1,
-    name: FarmName.of("{Char(u8('A' + i))}") else panic("that's a name"),
-    acres: Acres.units(figures[i].0 * 100),
-    travel: figures[i].1,
-  })
-}
-
-pub fn farms_with(figures: [(Int, Int)]) -> Farms {
-  Farms.of(listed(figures)) else panic("those farms can't share a week")
-}
+import ./helpers { listed }
 
 test "a week can't be shared by no farms, or if travel leaves a farm less than a minute" {
   expect not can_share_week([])

@@ -1,4 +1,4 @@
-import ./farms { farms_with, listed }
+import ./helpers { farms_with, listed }
 
 test "more land for one farm takes time from the rest, and gives it more of the night" {
   (before, after) =

@@ -1,4 +1,4 @@
-import ./farms { farms_with, listed }
+import ./helpers { farms_with }
 
 fn spans(figures: [(Int, Int)]) -> List<(Int, Int)> {
   turns_of(farms_with(figures)).map(turn => (turn.start, turn.end))

@@ -1,4 +1,4 @@
-pub fn moment(text: Str) -> Moment { time.parse(text) else panic("that isn't a time") }
+import ./helpers { moment }
 
 test "a week starts at 6 am on Monday, by the canal's clock" {
   expect "{monday_of(Zone.india.week_at(moment("2027-03-08T05:59:59+05:30")))}" == "2027-03-01"

@@ -1,5 +1,4 @@
-import ./farms { farms_with }
-import ./weeks { moment }
+import ./helpers { farms_with, moment }
 
 expect [0, 59, 60, 1565].map(length) == ["0 min", "59 min", "1 h", "26 h 5 min"]
 expect [1439, 1440, 3030].map(time_to_go) == ["23 h 59 min", "1 day", "2 days 2 h"]

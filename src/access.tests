@@ -5,20 +5,21 @@ import server/request_search
 import server/scenarios { TestClient, anonymous, wait }
 import server/two_worlds
 import ../share/farms { Farm, FarmName }
-import ./account { joined, signed_in }
+import ./account
 import ./answers { Question, answer, question }
 import ./applications { Village, apply_for, apply_for_area, village }
+import ./cases
 import ./hearings { equal_canal }
+import ./helpers/accounts { invited, joined, signed_in }
 import ./links { farmer_of, link, link_named }
 import ./main { play }
 import ./paper { Round, chet_is_hurt, record_as, serve_as }
-import ./people { invited }
+import ./people
+import ./register
 import ./rows { Service, Signing }
 import ./rulings { Docket, approve_now, seen_docket }
-import ./setup { published }
-import ./cases
-import ./register
 import ./schedule
+import ./setup { published }
 
 // The farmers share one canal, so this tests the roles: it finds each export by itself, and fails
 // if one lets in a visitor, someone with no farm, or a role that's too low. That a farmer acts only

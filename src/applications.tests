@@ -1,8 +1,9 @@
 import test_tabs { css }
 import server/scenarios { TestClient, kill, start, wait }
-import ../share/farms { Acres, FarmName, listed }
-import ./account { joined, signed_in }
+import ../share/farms { Acres, FarmName }
+import ../share/helpers { listed }
 import ./hearings { equal_canal }
+import ./helpers/accounts { joined, signed_in }
 import ./links { farmer_of, link_named }
 import ./main { play }
 import ./people

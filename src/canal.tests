@@ -1,6 +1,6 @@
 import test_tabs
 import server/scenarios
-import ./account { joined, signed_in }
+import ./helpers/accounts { joined, signed_in }
 import ./main { play }
 
 test "a new server has no turns" with scenarios, test_tabs {

@@ -1,6 +1,4 @@
-import ../share/farms { listed }
-
-fn three() -> List<Farm> { listed([(10, 20), (6, 0), (4, 60)]) }
+import ../share/helpers { listed, three }
 
 test "a new order is carried only as it was asked for" {
   (base, wanted) = (three(), three().reversed())

@@ -3,11 +3,11 @@ import calls { Seen }
 import tasks
 import test_tabs { css }
 import server/scenarios { TestClient, checkpoint, wait }
-import ../share/weeks { moment }
-import ./account { signed_in }
+import ../share/helpers { moment }
 import ./answers { answer }
 import ./applications { apply_for_area }
 import ./cases { answer_column }
+import ./helpers/accounts { officer, signed_in }
 import ./links { farmer_of, link, link_named }
 import ./main { play }
 import ./notices { last_letter, letters }
@@ -36,7 +36,6 @@ pub fn wait_for_noon(day: Int, late: Duration = 0s) {
   wait(moment("2027-03-10T12:00:00+05:30") + 24h * day + late - Clock.now())
 }
 
-pub fn officer() -> TestClient { signed_in("admin") }
 pub fn amar_applies() -> Int { apply_for_area(signed_in("amar"), 0, 9) }
 
 pub fn expect_refused_until_noon(day: Int, number: Int) {

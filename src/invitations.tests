@@ -2,18 +2,17 @@
 import tasks
 import test_tabs { css }
 import server/scenarios { anonymous, checkpoint, wait }
-import ./account { mailed_code, signed_in }
 import ./answers { answer }
 import ./cases { answer_column }
 import ./hearings {
-  amar_applies, can_press_approve, equal_canal, expect_refused_until_noon, officer, set_disabled,
-  shown_to, wait_for_noon,
+  amar_applies, can_press_approve, equal_canal, expect_refused_until_noon, set_disabled, shown_to,
+  wait_for_noon,
 }
+import ./helpers/accounts { accept, id_of, mailed_code, officer, send_invitation, signed_in }
 import ./links { link }
 import ./main { play }
 import ./notices { last_letter, letters }
 import ./paper { serve_as }
-import ./people { accept, id_of, send_invitation }
 import ./reset
 import ./rulings { approve_now, earliest_monday, seen_docket }
 

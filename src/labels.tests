@@ -5,13 +5,12 @@ import server/scenarios { TestClient, wait }
 import ../share/farms { Farm }
 import ../share/weeks
 import ../share/words
-import ./account { joined, signed_in }
 import ./applications { apply_for }
-import ./hearings { amar_applies, equal_canal, officer, wait_for_noon }
+import ./hearings { amar_applies, equal_canal, wait_for_noon }
+import ./helpers/accounts { id_of, invited, joined, officer, signed_in }
 import ./links
 import ./main { play }
 import ./paper { record_as, serve_as }
-import ./people { id_of, invited }
 import ./rulings { seen_docket }
 import ./schedule
 

@@ -1,12 +1,12 @@
 import test_tabs { css }
 import server/scenarios { checkpoint, wait }
-import ../share/farms { Farms, farms_with }
+import ../share/farms { Farms }
+import ../share/helpers { farms_with, moment }
 import ../share/turns { turns_of }
-import ../share/weeks { moment }
-import ./account { signed_in }
 import ./answers { answer }
 import ./applications { apply_for_area }
-import ./hearings { officer, wait_for_noon }
+import ./hearings { wait_for_noon }
+import ./helpers/accounts { officer, signed_in }
 import ./main { play }
 import ./mondays { all_agree, approve_from }
 import ./notices { last_letter }

@@ -1,9 +1,9 @@
 import test_tabs
 import server/scenarios { TestClient, checkpoint, wait }
-import ./account { joined }
+import ./helpers/accounts { invited, joined }
 import ./main { play }
 import ./notices { last_letter, letters }
-import ./people { invited }
+import ./people
 import ./schedule { table_rows }
 import ./setup { published }
 

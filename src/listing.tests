@@ -4,8 +4,8 @@ import unicode
 import server/scenarios
 import ../share/farms { FarmName }
 import ../share/names
-import ./account { signed_in }
 import ./applications { apply_for }
+import ./helpers/accounts { signed_in }
 import ./main { play }
 import ./merge
 import ./setup { enter_farm, published, save_list, three_farms }

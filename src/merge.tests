@@ -1,7 +1,6 @@
 import ../share/changes
-import ../share/farms { Acres, listed }
-
-fn three() -> List<Farm> { listed([(10, 20), (6, 0), (4, 60)]) }
+import ../share/farms { Acres }
+import ../share/helpers { listed, three }
 
 test "changes to different figures are both kept" {
   merged =

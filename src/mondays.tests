@@ -4,17 +4,16 @@ import test_tabs { BrowserTab, css }
 import time
 import server/scenarios { becomes_true, checkpoint, kill, start, wait }
 import ../share/farms { Farm }
-import ../share/weeks { moment }
+import ../share/helpers { moment }
 import ../share/words
-import ./account { signed_in }
 import ./answers { answer }
 import ./applications { apply_for }
 import ./cases
-import ./hearings { equal_canal, officer, wait_for_noon }
+import ./hearings { equal_canal, wait_for_noon }
+import ./helpers/accounts { invited, officer, signed_in }
 import ./links { farmer_of }
 import ./main { play }
 import ./notices { last_letter, letters }
-import ./people { invited }
 import ./paper { chet_is_hurt, record_as, serve_as }
 import ./rulings { acres_now, seen_docket }
 import ./schedule { table_rows }

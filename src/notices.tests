@@ -3,12 +3,13 @@ import server/scenarios {
   stored_rows, wait,
 }
 import ../share/farms { Acres, Farm }
-import ./account { UserName, mailed_code, signed_in }
+import ./account { UserName }
 import ./answers { answer }
 import ./applications { Village, apply_for, apply_for_area, apply_to_add, village }
+import ./helpers/accounts { accept, mailed_code, signed_in }
 import ./links { link, link_named }
 import ./main { play }
-import ./people { accept }
+import ./people
 import ./rulings { approve_now, seen_docket }
 
 // How many letters Amar, Bano and Chet have each been sent.

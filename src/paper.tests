@@ -1,17 +1,17 @@
 import tasks
 import test_tabs { BrowserTab, css }
 import server/scenarios { becomes_true, checkpoint, wait }
-import ./account { signed_in }
 import ./answers { answer, question }
 import ./applications { apply_for, apply_for_area }
 import ./cases { answer_column }
 import ./hearings {
-  amar_applies, can_press_approve, shown_to, equal_canal, officer, set_disabled, wait_for_noon,
+  amar_applies, can_press_approve, shown_to, equal_canal, set_disabled, wait_for_noon,
 }
+import ./helpers/accounts { invited, officer, signed_in }
 import ./links { farmer_of, link, link_named }
 import ./main { play }
 import ./notices { last_letter }
-import ./people { invited }
+import ./people
 import ./register
 import ./rows { Event }
 import ./rulings { approve_now, seen_docket }

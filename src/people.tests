@@ -1,32 +1,9 @@
 import test_tabs { open_tab }
 import server/scenarios { TestClient, anonymous, checkpoint }
-import ./account { mailed_code, signed_in }
+import ./helpers/accounts { id_of, invited, mailed_code, signed_in }
 import ./main { play }
 import ./people
 import ./reset
-import ./roles { Role }
-
-// Returns someone whom the admin has invited, and their account's id.
-pub fn invited(name: Str, role: Role = :farmer) -> (TestClient, Text) {
-  accept(send_invitation(name, role))
-  (signed_in(name), id_of(signed_in("admin"), name))
-}
-
-// Returns the code that's mailed to them.
-pub fn send_invitation(name: Str, role: Role = :farmer) -> Text {
-  (admin, since) = (signed_in("admin"), checkpoint())
-  admin.send(Server.people.invite(name, "{name}@example.com", role))
-  mailed_code(name, since)
-}
-
-pub fn accept(code: Str) {
-  anonymous().send(Server.reset.set_password(code, "a-password"))
-}
-
-pub fn id_of(staff: TestClient, name: Str) -> Text {
-  everyone = staff.send(Server.people.list())
-  copy (everyone.first_where(it => it.email == "{name}@example.com") else panic("not listed")).id
-}
 
 test "an admin invites someone as staff, demotes them, and disables them"
     with scenarios, test_tabs {

@@ -1,10 +1,10 @@
 import test_tabs { BrowserTab, css }
 import server/scenarios
 import ../share/farms { Farm }
-import ./account { signed_in }
 import ./applications { apply_for, apply_for_area }
 import ./cases
-import ./hearings { amar_applies, equal_canal, officer, set_disabled, wait_for_noon }
+import ./hearings { amar_applies, equal_canal, set_disabled, wait_for_noon }
+import ./helpers/accounts { officer, signed_in }
 import ./links { link, link_named }
 import ./main { play }
 import ./paper { chet_is_hurt, serve_as }

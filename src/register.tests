@@ -1,8 +1,8 @@
 import test_tabs { css }
 import server/scenarios { TestClient, wait }
-import ./account { joined }
 import ./answers { answer }
 import ./applications { Village, apply_for, apply_for_area, apply_to_add, long_named, village }
+import ./helpers/accounts { joined }
 import ./main { play }
 import ./rulings { approve_now }
 import ./schedule { table_rows }

@@ -5,13 +5,13 @@ import server/scenarios { TestClient, becomes_true, kill, start, wait }
 import ../share/farms { Farm }
 import ./answers { answer, question, stances }
 import ./applications { Village, apply_for, apply_for_area, village }
+import ./cases
 import ./links { link, link_named }
 import ./main { play }
-import ./cases
-import ./schedule { table_rows }
 import ./paper { serve_as }
 import ./people
 import ./register
+import ./schedule { table_rows }
 
 pub fn seen_docket(officer: TestClient, number: Int) -> Seen<Docket> {
   Seen.of(officer.send(Server.cases.one(number)).docket else panic("they can't rule on it"))

@@ -4,17 +4,17 @@ import time
 import server/scenarios { TestClient, checkpoint, wait }
 import ../share/farms { Acres, Farms }
 import ../share/turns { turns_of }
-import ./account { signed_in }
 import ./answers { answer }
 import ./applications { apply_for, village }
+import ./cases
+import ./helpers/accounts { invited, signed_in }
 import ./links { link, link_named }
 import ./main { play }
 import ./notices { letters }
 import ./paper { record_as, serve_as }
-import ./people { invited }
+import ./people
 import ./rulings { earliest_monday, seen_docket }
 import ./schedule
-import ./cases
 
 const farm_names: [Str; 3] = ["Amar", "Bano", "Chet"]
 

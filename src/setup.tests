@@ -1,6 +1,6 @@
 import test_tabs { BrowserTab, css }
 import server/scenarios { TestClient, wait }
-import ./account { joined, signed_in }
+import ./helpers/accounts { joined, signed_in }
 import ./main { play }
 
 // Amar, Bano and Chet have 5,000, 3,000 and 2,000 minutes, and travel takes the other 80.

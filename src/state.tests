@@ -2,8 +2,9 @@
 // would notice if a rule were weakened or removed.
 import sim
 import system
-import ../share/farms { Farm, FarmName, farms_with }
-import ../share/weeks { moment }
+import ../share/farms { Farm, FarmName }
+import ../share/helpers { farms_with, moment }
+import ../share/weeks
 import ./outbox { Loss }
 import ./paper
 import ./people
