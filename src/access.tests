@@ -7,11 +7,11 @@ import server/two_worlds
 import ../share/farms { Farm, FarmName }
 import ./account
 import ./answers { Question, answer, question }
-import ./applications { Village, apply_for, apply_for_area, village }
+import ./applications { apply_for, apply_for_area }
 import ./cases
-import ./hearings { equal_canal }
 import ./helpers/accounts { invited, joined, signed_in }
-import ./links { farmer_of, link, link_named }
+import ./helpers/canals { Village, equal_canal, farmer_of, link, link_named, published, village }
+import ./links
 import ./main { play }
 import ./paper { Round, chet_is_hurt, record_as, serve_as }
 import ./people
@@ -19,7 +19,6 @@ import ./register
 import ./rows { Service, Signing }
 import ./rulings { Docket, approve_now, seen_docket }
 import ./schedule
-import ./setup { published }
 
 // The farmers share one canal, so this tests the roles: it finds each export by itself, and fails
 // if one lets in a visitor, someone with no farm, or a role that's too low. That a farmer acts only

@@ -1,8 +1,9 @@
 import tasks
 import server/scenarios { TestClient, wait }
-import ./applications { Village, apply_for, apply_for_area, village }
+import ./applications { apply_for, apply_for_area }
 import ./cases
-import ./links { farmer_of, link_named }
+import ./helpers/canals { Village, farmer_of, link_named, village }
+import ./links
 import ./main { play }
 import ./rulings { approve_now, earliest_monday, seen_docket }
 

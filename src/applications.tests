@@ -2,27 +2,13 @@ import test_tabs { css }
 import server/scenarios { TestClient, kill, start, wait }
 import ../share/farms { Acres, FarmName }
 import ../share/helpers { listed }
-import ./hearings { equal_canal }
 import ./helpers/accounts { joined, signed_in }
-import ./links { farmer_of, link_named }
+import ./helpers/canals { Village, equal_canal, link_named, published, three_farms, village }
 import ./main { play }
 import ./people
 import ./roles { Role }
 import ./schedule { bars_on, table_rows }
-import ./setup { enter_farm, published, three_farms }
-
-pub data Village { officer: TestClient, amar: TestClient, bano: TestClient, chet: TestClient }
-
-// The canal of `three_farms`, with a farmer for each.
-pub fn village() -> Village {
-  officer = published()
-  Village {
-    amar: farmer_of(officer, "Amar", "amar"),
-    bano: farmer_of(officer, "Bano", "bano"),
-    chet: farmer_of(officer, "Chet", "chet"),
-    officer,
-  }
-}
+import ./setup { enter_farm }
 
 // Applies for whatever `change` does to the latest list, and returns the application's number.
 pub fn apply_for(applicant: TestClient, change: fn(edit List<Farm>)) -> Int {

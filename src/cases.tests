@@ -3,12 +3,13 @@ import test_tabs { BrowserTab, css }
 import server/scenarios { becomes_true, wait }
 import ../share/farms { Farm, FarmName }
 import ./answers { answer, stances }
-import ./applications { Village, apply_for, apply_for_area, village }
-import ./links { farmer_of, link_named }
+import ./applications { apply_for, apply_for_area }
+import ./helpers/canals { Village, farmer_of, link_named, published, village }
+import ./links
 import ./main { play }
 import ./paper { serve_as }
 import ./schedule { table_rows }
-import ./setup { enter_farm, published }
+import ./setup { enter_farm }
 
 pub fn answer_column(tab: BrowserTab) -> List<Text> { tab.texts(css("tbody td:last-child")) }
 

@@ -3,38 +3,17 @@ import calls { Seen }
 import tasks
 import test_tabs { css }
 import server/scenarios { TestClient, checkpoint, wait }
-import ../share/helpers { moment }
 import ./answers { answer }
 import ./applications { apply_for_area }
 import ./cases { answer_column }
 import ./helpers/accounts { officer, signed_in }
-import ./links { farmer_of, link, link_named }
+import ./helpers/canals { equal_canal, farmer_of, link, link_named, set_disabled, wait_for_noon }
+import ./links
 import ./main { play }
 import ./notices { last_letter, letters }
 import ./people
 import ./register
 import ./rulings { approve_now, earliest_monday, seen_docket }
-import ./setup { published }
-
-// Each has 3,350 minutes. If Amar's grows to 9 acres, both of the others lose time.
-const equal_farms: List<Farm> = [
-  Farm { id: 1, name: "Amar", acres: 6, travel: 10 },
-  Farm { id: 2, name: "Bano", acres: 6, travel: 10 },
-  Farm { id: 3, name: "Chet", acres: 6, travel: 10 },
-]
-
-// Publishes `equal_farms`, links these to farmers of the same name, and waits for noon on day 0.
-pub fn equal_canal(linked: [Str] = ["Amar", "Bano", "Chet"]) {
-  admin = published(equal_farms)
-  for name in linked { _ = farmer_of(admin, name, name.lower_ascii()) }
-  wait_for_noon(0)
-}
-
-// Day 0 is Wed 10 Mar. Requests take time, so a step that's meant to be seven days after another
-// passes `late: 30s`. state.tests has the boundaries to the second.
-pub fn wait_for_noon(day: Int, late: Duration = 0s) {
-  wait(moment("2027-03-10T12:00:00+05:30") + 24h * day + late - Clock.now())
-}
 
 pub fn amar_applies() -> Int { apply_for_area(signed_in("amar"), 0, 9) }
 
@@ -106,11 +85,6 @@ test "a farmer who's linked late has seven days, and nobody else's time moves" w
     answer(chet, number, 3, :objects, "My wheat needs it.")
     approve_now(officer(), number)
   })
-}
-
-pub fn set_disabled(farm_name: Str, is_disabled: Bool) {
-  user_id = link_named(officer(), farm_name).user_id else panic("it has no account")
-  officer().send(Server.people.set_disabled(user_id, is_disabled))
 }
 
 test "a disabled farmer's silence never counts, and they have seven days once they're enabled"

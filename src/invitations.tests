@@ -4,12 +4,9 @@ import test_tabs { css }
 import server/scenarios { anonymous, checkpoint, wait }
 import ./answers { answer }
 import ./cases { answer_column }
-import ./hearings {
-  amar_applies, can_press_approve, equal_canal, expect_refused_until_noon, set_disabled, shown_to,
-  wait_for_noon,
-}
+import ./hearings { amar_applies, can_press_approve, expect_refused_until_noon, shown_to }
 import ./helpers/accounts { accept, id_of, mailed_code, officer, send_invitation, signed_in }
-import ./links { link }
+import ./helpers/canals { equal_canal, link, set_disabled, wait_for_noon }
 import ./main { play }
 import ./notices { last_letter, letters }
 import ./paper { serve_as }

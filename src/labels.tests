@@ -6,8 +6,9 @@ import ../share/farms { Farm }
 import ../share/weeks
 import ../share/words
 import ./applications { apply_for }
-import ./hearings { amar_applies, equal_canal, wait_for_noon }
-import ./helpers/accounts { id_of, invited, joined, officer, signed_in }
+import ./hearings { amar_applies }
+import ./helpers/accounts { id_of, joined, officer, signed_in }
+import ./helpers/canals { canal_with_officers, wait_for_noon }
 import ./links
 import ./main { play }
 import ./paper { record_as, serve_as }
@@ -16,11 +17,6 @@ import ./schedule
 
 // The week of Mon 12 Apr 2027.
 const mid_april = 2_988
-
-fn canal_with_officers() {
-  for name in ["a", "b"] { _ = invited(name, :officer) }
-  equal_canal(linked: ["Amar", "Bano"])
-}
 
 // Removes the last farm, which has no account, and adds a new Chet from this week.
 fn pass_on(week: Int) {

@@ -5,8 +5,8 @@ import ../share/helpers { farms_with, moment }
 import ../share/turns { turns_of }
 import ./answers { answer }
 import ./applications { apply_for_area }
-import ./hearings { wait_for_noon }
 import ./helpers/accounts { officer, signed_in }
+import ./helpers/canals { wait_for_noon }
 import ./main { play }
 import ./mondays { all_agree, approve_from }
 import ./notices { last_letter }

@@ -1,28 +1,11 @@
 import test_tabs
 import server/scenarios { TestClient, checkpoint, wait }
 import ./helpers/accounts { invited, joined }
+import ./helpers/canals { farmer_of, link_named, published }
 import ./main { play }
 import ./notices { last_letter, letters }
 import ./people
 import ./schedule { table_rows }
-import ./setup { published }
-
-pub fn link_named(officer: TestClient, farm_name: Str) -> FarmLink {
-  farms = officer.send(Server.links.list())
-  copy (farms.first_where(it => it.farm_name == farm_name) else panic("there's no such farm"))
-}
-
-pub fn link(officer: TestClient, farm_name: Str, user_id: Text?) {
-  officer.send(Server.links.set(Seen.of(link_named(officer, farm_name)), user_id))
-}
-
-// Has someone join, and links them to the farm.
-pub fn farmer_of(officer: TestClient, farm_name: Str, name: Str) -> TestClient {
-  farmer = joined(name)
-  id = officer.send(Server.links.accounts()).first_where(it => it.name == name)?.id
-  link(officer, farm_name, id)
-  farmer
-}
 
 test "a farmer sees the turns only while they're linked to a farm" with scenarios, test_tabs {
   play(() => {

@@ -6,9 +6,10 @@ import ../share/farms { FarmName }
 import ../share/names
 import ./applications { apply_for }
 import ./helpers/accounts { signed_in }
+import ./helpers/canals { published, save_list, three_farms }
 import ./main { play }
 import ./merge
-import ./setup { enter_farm, published, save_list, three_farms }
+import ./setup { enter_farm }
 
 fn new_farm(name: FarmName) -> Farm { Farm { id: -1, name, acres: 6, travel: 10 } }
 

@@ -9,9 +9,9 @@ import ../share/words
 import ./answers { answer }
 import ./applications { apply_for }
 import ./cases
-import ./hearings { equal_canal, wait_for_noon }
-import ./helpers/accounts { invited, officer, signed_in }
-import ./links { farmer_of }
+import ./helpers/accounts { officer, signed_in }
+import ./helpers/canals { canal_with_officers, farmer_of, wait_for_noon }
+import ./links
 import ./main { play }
 import ./notices { last_letter, letters }
 import ./paper { chet_is_hurt, record_as, serve_as }
@@ -375,8 +375,7 @@ test "a farmer's next turn is an old one until the chosen week" with scenarios, 
 
 // Application 1 adds Dev after Chet, and is approved from Mon 12 Apr.
 fn dev_is_added() {
-  for name in ["a", "b"] { _ = invited(name, :officer) }
-  equal_canal(linked: ["Amar", "Bano"])
+  canal_with_officers()
   dev = Farm { id: -1, name: "Dev", acres: 6, travel: 10 }
   answer(signed_in("bano"), apply_for(signed_in("amar"), farms => farms.push(dev)), 2, :agrees)
   serve_as("a", [3])

@@ -5,9 +5,9 @@ import server/scenarios {
 import ../share/farms { Acres, Farm }
 import ./account { UserName }
 import ./answers { answer }
-import ./applications { Village, apply_for, apply_for_area, apply_to_add, village }
+import ./applications { apply_for, apply_for_area, apply_to_add }
 import ./helpers/accounts { accept, mailed_code, signed_in }
-import ./links { link, link_named }
+import ./helpers/canals { Village, link, link_named, village }
 import ./main { play }
 import ./people
 import ./rulings { approve_now, seen_docket }

@@ -4,11 +4,12 @@ import server/scenarios { becomes_true, checkpoint, wait }
 import ./answers { answer, question }
 import ./applications { apply_for, apply_for_area }
 import ./cases { answer_column }
-import ./hearings {
-  amar_applies, can_press_approve, shown_to, equal_canal, set_disabled, wait_for_noon,
+import ./hearings { amar_applies, can_press_approve, shown_to }
+import ./helpers/accounts { officer, signed_in }
+import ./helpers/canals {
+  canal_with_officers, equal_canal, farmer_of, link, link_named, set_disabled, wait_for_noon,
 }
-import ./helpers/accounts { invited, officer, signed_in }
-import ./links { farmer_of, link, link_named }
+import ./links
 import ./main { play }
 import ./notices { last_letter }
 import ./people
@@ -19,8 +20,7 @@ import ./rulings { approve_now, seen_docket }
 // Chet's farm has never had an account, and "a" and "b" are officers. At noon on day 0, Amar makes
 // application 1, and Bano agrees.
 pub fn chet_is_hurt() {
-  for name in ["a", "b"] { _ = invited(name, :officer) }
-  equal_canal(linked: ["Amar", "Bano"])
+  canal_with_officers()
   answer(signed_in("bano"), amar_applies(), 2, :agrees)
 }
 

@@ -3,9 +3,9 @@ import server/scenarios
 import ../share/farms { Farm }
 import ./applications { apply_for, apply_for_area }
 import ./cases
-import ./hearings { amar_applies, equal_canal, set_disabled, wait_for_noon }
+import ./hearings { amar_applies }
 import ./helpers/accounts { officer, signed_in }
-import ./links { link, link_named }
+import ./helpers/canals { equal_canal, link, link_named, set_disabled, wait_for_noon }
 import ./main { play }
 import ./paper { chet_is_hurt, serve_as }
 import ./people

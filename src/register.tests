@@ -1,12 +1,12 @@
 import test_tabs { css }
 import server/scenarios { TestClient, wait }
 import ./answers { answer }
-import ./applications { Village, apply_for, apply_for_area, apply_to_add, long_named, village }
+import ./applications { apply_for, apply_for_area, apply_to_add, long_named }
 import ./helpers/accounts { joined }
+import ./helpers/canals { Village, published, village }
 import ./main { play }
 import ./rulings { approve_now }
 import ./schedule { table_rows }
-import ./setup { published }
 
 fn to_do(person: TestClient) -> List<Int> {
   person.send(Server.register.open()).filter(it => it.needs_me).map(it => it.number)

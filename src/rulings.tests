@@ -4,9 +4,10 @@ import time
 import server/scenarios { TestClient, becomes_true, kill, start, wait }
 import ../share/farms { Farm }
 import ./answers { answer, question, stances }
-import ./applications { Village, apply_for, apply_for_area, village }
+import ./applications { apply_for, apply_for_area }
 import ./cases
-import ./links { link, link_named }
+import ./helpers/canals { Village, link, link_named, village }
+import ./links
 import ./main { play }
 import ./paper { serve_as }
 import ./people

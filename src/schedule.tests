@@ -1,8 +1,7 @@
 import test_tabs { BrowserTab, css }
 import server/scenarios { wait }
-import ./links { farmer_of }
+import ./helpers/canals { farmer_of, published }
 import ./main { play }
-import ./setup { published }
 
 // Each row of the screen's table, with " | " between its cells.
 pub fn table_rows(tab: BrowserTab) -> List<Text> {

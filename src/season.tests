@@ -5,10 +5,10 @@ import server/scenarios { TestClient, checkpoint, wait }
 import ../share/farms { Acres, Farms }
 import ../share/turns { turns_of }
 import ./answers { answer }
-import ./applications { apply_for, village }
+import ./applications { apply_for }
 import ./cases
 import ./helpers/accounts { invited, signed_in }
-import ./links { link, link_named }
+import ./helpers/canals { link, link_named, village }
 import ./main { play }
 import ./notices { letters }
 import ./paper { record_as, serve_as }

@@ -1,26 +1,8 @@
 import test_tabs { BrowserTab, css }
 import server/scenarios { TestClient, wait }
 import ./helpers/accounts { joined, signed_in }
+import ./helpers/canals { save_list, three_farms }
 import ./main { play }
-
-// Amar, Bano and Chet have 5,000, 3,000 and 2,000 minutes, and travel takes the other 80.
-pub const three_farms: List<Farm> = [
-  Farm { id: 1, name: "Amar", acres: 10, travel: 20 },
-  Farm { id: 2, name: "Bano", acres: 6, travel: 0 },
-  Farm { id: 3, name: "Chet", acres: 4, travel: 60 },
-]
-
-pub fn save_list(officer: TestClient, farms: List<Farm>) -> Setup {
-  setup = Setup { name: "Rampur Minor", zone: :india, farms }
-  officer.send(Server.setup.save(Edit.of(officer.send(Server.setup.draft()), setup)))
-}
-
-// Publishes the first schedule, and returns the officer who did.
-pub fn published(farms: List<Farm> = three_farms) -> TestClient {
-  officer = signed_in("admin")
-  officer.send(Server.setup.publish(Seen.of(save_list(officer, farms))))
-  officer
-}
 
 pub fn enter_farm(tab: BrowserTab, number: Int, name: Str, acres: Str, travel: Str) {
   tab.click("Add a farm")
