@@ -6,18 +6,22 @@ import server/scenarios { TestClient, anonymous, wait }
 import server/two_worlds
 import ../share/farms { Farm, FarmName }
 import ./account
-import ./answers { Question, answer, question }
-import ./applications { apply_for, apply_for_area }
+import ./answers { Question }
+import ./applications
 import ./cases
 import ./helpers/accounts { invited, joined, signed_in }
 import ./helpers/canals { Village, equal_canal, farmer_of, link, link_named, published, village }
+import ./helpers/steps {
+  answer, apply_for, apply_for_area, approve_now, chet_is_hurt, question, record_as, seen_docket,
+  serve_as, signed,
+}
 import ./links
 import ./main { play }
-import ./paper { Round, chet_is_hurt, record_as, serve_as }
+import ./paper { Round }
 import ./people
 import ./register
 import ./rows { Service, Signing }
-import ./rulings { Docket, approve_now, seen_docket }
+import ./rulings { Docket }
 import ./schedule
 
 // The farmers share one canal, so this tests the roles: it finds each export by itself, and fails
@@ -74,7 +78,7 @@ test "farmers can't tell why someone objected on paper" with scenarios {
     chet_is_hurt()
     serve_as("a", [3])
     (admin, recorder) = (signed_in("admin"), signed_in("a"))
-    (asked, signed) = (question(admin, 1, 3), Signing { signed_by: "Chet", witness: "Fateh" })
+    asked = question(admin, 1, 3)
     _ = worlds.secretly_either(
       owner: recorder,
       outsiders: [signed_in("amar"), signed_in("bano"), anonymous()],
@@ -107,7 +111,6 @@ test "someone with no farm can't tell that a change was applied for or approved"
     _ = stranger.post_call(
       Server.paper.serve(Seen.of(Round { number: 2, schedule: 2 }), [1], service)
     )
-    signed = Signing { signed_by: "Amar", witness: "Eshar" }
     _ = stranger.post_call(Server.paper.record_answer(Seen.of(asked), :agrees, "", signed))
   })
 }

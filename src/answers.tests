@@ -1,28 +1,13 @@
 import tasks
 import server/scenarios { TestClient, wait }
-import ./applications { apply_for, apply_for_area }
 import ./cases
 import ./helpers/canals { Village, farmer_of, link_named, village }
+import ./helpers/steps {
+  answer, apply_for, apply_for_area, approve_now, earliest_monday, question, seen_docket,
+}
 import ./links
 import ./main { play }
-import ./rulings { approve_now, earliest_monday, seen_docket }
-
-// The question for this farm, as the farmer's screen would now have it.
-pub fn question(farmer: TestClient, number: Int, farm_id: Int) -> Seen<Question> {
-  case = farmer.send(Server.cases.one(number))
-  stance = case.asked.first_where(it => it.farm_id == farm_id)?.stance
-  Seen.of(Question { number, schedule: case.schedule, farm_id, stance })
-}
-
-pub fn answer(
-  farmer: TestClient,
-  number: Int,
-  farm_id: Int,
-  stance: Stance,
-  remark: RemarkText = "",
-) {
-  farmer.send(Server.answers.give(question(farmer, number, farm_id), stance, remark))
-}
+import ./rulings
 
 pub fn stances(viewer: TestClient, number: Int) -> List<Stance?> {
   viewer.send(Server.cases.one(number)).asked.map(it => it.stance)

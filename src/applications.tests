@@ -4,37 +4,12 @@ import ../share/farms { Acres, FarmName }
 import ../share/helpers { listed }
 import ./helpers/accounts { joined, signed_in }
 import ./helpers/canals { Village, equal_canal, link_named, published, three_farms, village }
+import ./helpers/steps { apply_for, apply_for_area }
 import ./main { play }
 import ./people
 import ./roles { Role }
 import ./schedule { bars_on, table_rows }
 import ./setup { enter_farm }
-
-// Applies for whatever `change` does to the latest list, and returns the application's number.
-pub fn apply_for(applicant: TestClient, change: fn(edit List<Farm>)) -> Int {
-  latest = applicant.send(Server.applications.basis())
-  var wanted: List<Farm> = copy latest.farms
-  change(edit wanted)
-  applicant.send(Server.applications.apply(Seen.of(latest.schedule), wanted, "I bought land."))
-}
-
-pub fn apply_for_area(applicant: TestClient, position: Int, acres: Acres) -> Int {
-  apply_for(applicant, wanted => { wanted[position].acres = acres })
-}
-
-// That many farms that aren't on the canal yet, with names that are nearly as long as can be.
-pub fn long_named(count: Int) -> List<Farm> {
-  List.filled_by(count, i => Farm {
-    id: -1 - i,
-    name: FarmName.of("{i} {"ਸ".repeat(50)}") else panic("that's a name"),
-    acres: 1,
-    travel: 0,
-  })
-}
-
-pub fn apply_to_add(applicant: TestClient, count: Int) -> Int {
-  apply_for(applicant, farms => farms.extend(long_named(count)))
-}
 
 test "an application has to change something, and leave a week that works" with scenarios {
   play(() => {

@@ -2,12 +2,11 @@ import calls { Seen }
 import test_tabs { BrowserTab, css }
 import server/scenarios { becomes_true, wait }
 import ../share/farms { Farm, FarmName }
-import ./answers { answer, stances }
-import ./applications { apply_for, apply_for_area }
+import ./answers { stances }
 import ./helpers/canals { Village, farmer_of, link_named, published, village }
+import ./helpers/steps { answer, apply_for, apply_for_area, serve_as }
 import ./links
 import ./main { play }
-import ./paper { serve_as }
 import ./schedule { table_rows }
 import ./setup { enter_farm }
 

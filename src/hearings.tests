@@ -3,19 +3,17 @@ import calls { Seen }
 import tasks
 import test_tabs { css }
 import server/scenarios { TestClient, checkpoint, wait }
-import ./answers { answer }
-import ./applications { apply_for_area }
+import ./applications
 import ./cases { answer_column }
 import ./helpers/accounts { officer, signed_in }
 import ./helpers/canals { equal_canal, farmer_of, link, link_named, set_disabled, wait_for_noon }
+import ./helpers/steps { amar_applies, answer, approve_now, earliest_monday, seen_docket }
 import ./links
 import ./main { play }
 import ./notices { last_letter, letters }
 import ./people
 import ./register
-import ./rulings { approve_now, earliest_monday, seen_docket }
-
-pub fn amar_applies() -> Int { apply_for_area(signed_in("amar"), 0, 9) }
+import ./rulings
 
 pub fn expect_refused_until_noon(day: Int, number: Int) {
   wait_for_noon(day, late: -1m)

@@ -2,16 +2,15 @@
 import tasks
 import test_tabs { css }
 import server/scenarios { anonymous, checkpoint, wait }
-import ./answers { answer }
 import ./cases { answer_column }
-import ./hearings { amar_applies, can_press_approve, expect_refused_until_noon, shown_to }
+import ./hearings { can_press_approve, expect_refused_until_noon, shown_to }
 import ./helpers/accounts { accept, id_of, mailed_code, officer, send_invitation, signed_in }
 import ./helpers/canals { equal_canal, link, set_disabled, wait_for_noon }
+import ./helpers/steps { amar_applies, answer, approve_now, earliest_monday, seen_docket, serve_as }
 import ./main { play }
 import ./notices { last_letter, letters }
-import ./paper { serve_as }
 import ./reset
-import ./rulings { approve_now, earliest_monday, seen_docket }
+import ./rulings
 
 // Chet is invited and linked on day 0. At noon on this day, Amar applies, and Bano agrees. Returns
 // the code in Chet's invitation.

@@ -5,14 +5,12 @@ import server/scenarios { TestClient, wait }
 import ../share/farms { Farm }
 import ../share/weeks
 import ../share/words
-import ./applications { apply_for }
-import ./hearings { amar_applies }
 import ./helpers/accounts { id_of, joined, officer, signed_in }
 import ./helpers/canals { canal_with_officers, wait_for_noon }
+import ./helpers/steps { amar_applies, apply_for, record_as, seen_docket, serve_as }
 import ./links
 import ./main { play }
-import ./paper { record_as, serve_as }
-import ./rulings { seen_docket }
+import ./rulings
 import ./schedule
 
 // The week of Mon 12 Apr 2027.

@@ -3,15 +3,12 @@ import server/scenarios { checkpoint, wait }
 import ../share/farms { Farms }
 import ../share/helpers { farms_with, moment }
 import ../share/turns { turns_of }
-import ./answers { answer }
-import ./applications { apply_for_area }
 import ./helpers/accounts { officer, signed_in }
 import ./helpers/canals { wait_for_noon }
+import ./helpers/steps { all_agree, answer, apply_for_area, approve_from, record_as, serve_as }
 import ./main { play }
-import ./mondays { all_agree, approve_from }
 import ./notices { last_letter }
 import ./outbox { Topic }
-import ./paper { record_as, serve_as }
 import ./rows { Entry, Link, Schedule }
 
 // Amar's 9 acres are approved from Mon 6 Sep, and on this day he applies for 10.

@@ -4,9 +4,9 @@ import unicode
 import server/scenarios
 import ../share/farms { FarmName }
 import ../share/names
-import ./applications { apply_for }
 import ./helpers/accounts { signed_in }
 import ./helpers/canals { published, save_list, three_farms }
+import ./helpers/steps { apply_for }
 import ./main { play }
 import ./merge
 import ./setup { enter_farm }

@@ -6,31 +6,17 @@ import server/scenarios { becomes_true, checkpoint, kill, start, wait }
 import ../share/farms { Farm }
 import ../share/helpers { moment }
 import ../share/words
-import ./answers { answer }
-import ./applications { apply_for }
 import ./cases
 import ./helpers/accounts { officer, signed_in }
 import ./helpers/canals { canal_with_officers, farmer_of, wait_for_noon }
+import ./helpers/steps {
+  all_agree, answer, apply_for, approve_from, chet_is_hurt, date, record_as, seen_docket, serve_as,
+}
 import ./links
 import ./main { play }
 import ./notices { last_letter, letters }
-import ./paper { chet_is_hurt, record_as, serve_as }
-import ./rulings { acres_now, seen_docket }
+import ./rulings { acres_now }
 import ./schedule { table_rows }
-
-// At noon on Wed 10 Mar, Amar's application for 9 acres is ready for any officer but "a".
-pub fn all_agree() {
-  chet_is_hurt()
-  serve_as("a", [3])
-  record_as("a", 3, :agrees)
-}
-
-fn date(text: Str) -> time.Date { time.Date.parse(text) else panic("that isn't a date") }
-
-pub fn approve_from(day: Str, number: Int = 1, name: Str = "b") {
-  ruler = signed_in(name)
-  ruler.send(Server.rulings.approve(seen_docket(ruler, number), "It's in order.", date(day)))
-}
 
 fn start_of(number: Int) -> Text? {
   officer().send(Server.cases.one(number)).first_week.map(words.week_start)

@@ -4,13 +4,13 @@ import server/scenarios {
 }
 import ../share/farms { Acres, Farm }
 import ./account { UserName }
-import ./answers { answer }
-import ./applications { apply_for, apply_for_area, apply_to_add }
+import ./applications
 import ./helpers/accounts { accept, mailed_code, signed_in }
 import ./helpers/canals { Village, link, link_named, village }
+import ./helpers/steps { answer, apply_for, apply_for_area, apply_to_add, approve_now, seen_docket }
 import ./main { play }
 import ./people
-import ./rulings { approve_now, seen_docket }
+import ./rulings
 
 // How many letters Amar, Bano and Chet have each been sent.
 pub fn letters(since: Checkpoint) -> List<Int> {

@@ -1,13 +1,14 @@
 import tasks
 import test_tabs { BrowserTab, css }
 import server/scenarios { becomes_true, checkpoint, wait }
-import ./answers { answer, question }
-import ./applications { apply_for, apply_for_area }
+import ./applications
 import ./cases { answer_column }
-import ./hearings { amar_applies, can_press_approve, shown_to }
+import ./hearings { can_press_approve, shown_to }
 import ./helpers/accounts { officer, signed_in }
-import ./helpers/canals {
-  canal_with_officers, equal_canal, farmer_of, link, link_named, set_disabled, wait_for_noon,
+import ./helpers/canals { equal_canal, farmer_of, link, link_named, set_disabled, wait_for_noon }
+import ./helpers/steps {
+  amar_applies, answer, apply_for, apply_for_area, approve_now, by_hand, chet_is_hurt, question,
+  record_as, seen_docket, seen_round, serve_as, signed,
 }
 import ./links
 import ./main { play }
@@ -15,38 +16,7 @@ import ./notices { last_letter }
 import ./people
 import ./register
 import ./rows { Event }
-import ./rulings { approve_now, seen_docket }
-
-// Chet's farm has never had an account, and "a" and "b" are officers. At noon on day 0, Amar makes
-// application 1, and Bano agrees.
-pub fn chet_is_hurt() {
-  canal_with_officers()
-  answer(signed_in("bano"), amar_applies(), 2, :agrees)
-}
-
-const by_hand = Service { delivery: :by_hand, served_by: "Dev", witness: "Eshar" }
-
-fn seen_round(number: Int) -> Seen<Round> {
-  Seen.of(Round { number, schedule: officer().send(Server.cases.one(number)).schedule })
-}
-
-// Has the person with this name record the service.
-pub fn serve_as(name: Str, farm_ids: List<Int>, number: Int = 1) {
-  signed_in(name).send(Server.paper.serve(seen_round(number), farm_ids, by_hand))
-}
-
-const signed = Signing { signed_by: "Chet Singh", witness: "Fateh" }
-
-pub fn record_as(
-  name: Str,
-  farm_id: Int,
-  stance: Stance,
-  remark: RemarkText = "",
-  number: Int = 1,
-) {
-  asked = question(officer(), number, farm_id)
-  signed_in(name).send(Server.paper.record_answer(asked, stance, remark, signed))
-}
+import ./rulings
 
 // What has happened to application 1 since Bano agreed.
 fn later_events() -> List<Event> {
@@ -251,7 +221,7 @@ fn expect_refused_until_noon(day: Int, name: Str, number: Int = 1) {
 }
 
 // Chet is served on day 1, and A records his objection on day 2.
-pub fn chet_objects() {
+fn chet_objects() {
   chet_is_hurt()
   wait_for_noon(1)
   serve_as("a", [3])

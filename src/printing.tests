@@ -1,15 +1,14 @@
 import test_tabs { BrowserTab, css }
 import server/scenarios
 import ../share/farms { Farm }
-import ./applications { apply_for, apply_for_area }
 import ./cases
-import ./hearings { amar_applies }
 import ./helpers/accounts { officer, signed_in }
 import ./helpers/canals { equal_canal, link, link_named, set_disabled, wait_for_noon }
+import ./helpers/steps {
+  amar_applies, apply_for, apply_for_area, approve_now, chet_is_hurt, serve_as,
+}
 import ./main { play }
-import ./paper { chet_is_hurt, serve_as }
 import ./people
-import ./rulings { approve_now }
 
 fn pages(tab: BrowserTab) -> List<Text> { tab.texts(css(".sheet h2")) }
 

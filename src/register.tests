@@ -1,11 +1,10 @@
 import test_tabs { css }
 import server/scenarios { TestClient, wait }
-import ./answers { answer }
-import ./applications { apply_for, apply_for_area, apply_to_add, long_named }
+import ./applications
 import ./helpers/accounts { joined }
 import ./helpers/canals { Village, published, village }
+import ./helpers/steps { answer, apply_for, apply_for_area, apply_to_add, approve_now, long_named }
 import ./main { play }
-import ./rulings { approve_now }
 import ./schedule { table_rows }
 
 fn to_do(person: TestClient) -> List<Int> {

@@ -3,35 +3,18 @@ import test_tabs { css }
 import time
 import server/scenarios { TestClient, becomes_true, kill, start, wait }
 import ../share/farms { Farm }
-import ./answers { answer, question, stances }
-import ./applications { apply_for, apply_for_area }
+import ./answers { stances }
+import ./applications
 import ./cases
 import ./helpers/canals { Village, link, link_named, village }
+import ./helpers/steps {
+  answer, apply_for, apply_for_area, approve_now, earliest_monday, question, seen_docket, serve_as,
+}
 import ./links
 import ./main { play }
-import ./paper { serve_as }
 import ./people
 import ./register
 import ./schedule { table_rows }
-
-pub fn seen_docket(officer: TestClient, number: Int) -> Seen<Docket> {
-  Seen.of(officer.send(Server.cases.one(number)).docket else panic("they can't rule on it"))
-}
-
-// It's the same for every application.
-pub fn earliest_monday(officer: TestClient) -> time.Date {
-  weeks.monday_of(officer.send(Server.cases.one(1)).starts.earliest)
-}
-
-pub fn approve_now(officer: TestClient, number: Int) {
-  officer.send(
-    Server.rulings.approve(
-      seen_docket(officer, number),
-      "The deed is in order.",
-      earliest_monday(officer),
-    )
-  )
-}
 
 // The acres of each farm in the week that's under way.
 pub fn acres_now(viewer: TestClient) -> List<Text> {

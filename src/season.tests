@@ -4,16 +4,17 @@ import time
 import server/scenarios { TestClient, checkpoint, wait }
 import ../share/farms { Acres, Farms }
 import ../share/turns { turns_of }
-import ./answers { answer }
-import ./applications { apply_for }
+import ./applications
 import ./cases
 import ./helpers/accounts { invited, signed_in }
 import ./helpers/canals { link, link_named, village }
+import ./helpers/steps {
+  answer, apply_for, approve_from, earliest_monday, record_as, seen_docket, serve_as,
+}
 import ./main { play }
 import ./notices { letters }
-import ./paper { record_as, serve_as }
 import ./people
-import ./rulings { earliest_monday, seen_docket }
+import ./rulings
 import ./schedule
 
 const farm_names: [Str; 3] = ["Amar", "Bano", "Chet"]

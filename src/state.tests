@@ -5,6 +5,7 @@ import system
 import ../share/farms { Farm, FarmName }
 import ../share/helpers { farms_with, moment }
 import ../share/weeks
+import ./helpers/steps { by_hand }
 import ./outbox { Loss }
 import ./paper
 import ./people
@@ -81,8 +82,6 @@ const every_event: List<Event> = [
 
 const agreed_on_paper =
   Event.answered_on_paper("B", :agrees, Signing { signed_by: "Bo", witness: "Eshar" })
-
-const by_hand = Service { delivery: :by_hand, served_by: "Dev", witness: "Eshar" }
 
 fn passes_as_it_is(before: State, after: State, take tx: saved_state.Tx) -> Bool {
   saved_state.run_rules(before, after, edit tx)
