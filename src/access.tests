@@ -11,6 +11,7 @@ import ./applications
 import ./cases
 import ./helpers/accounts { invited, joined, signed_in }
 import ./helpers/canals { Village, equal_canal, farmer_of, link, link_named, published, village }
+import ./helpers/replies { remarks_read_by }
 import ./helpers/steps {
   answer, apply_for, apply_for_area, approve_now, chet_is_hurt, question, record_as, seen_docket,
   serve_as, signed,
@@ -113,10 +114,6 @@ test "someone with no farm can't tell that a change was applied for or approved"
     )
     _ = stranger.post_call(Server.paper.record_answer(Seen.of(asked), :agrees, "", signed))
   })
-}
-
-fn remarks_read_by(reader: TestClient, number: Int) -> List<Text> {
-  reader.send(Server.cases.one(number)).history.filter_map(line => line.remark)
 }
 
 test "an admin who has a farm is only a farmer, and never reads an objection from that time"

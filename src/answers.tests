@@ -2,16 +2,13 @@ import tasks
 import server/scenarios { TestClient, wait }
 import ./cases
 import ./helpers/canals { Village, farmer_of, link_named, village }
+import ./helpers/replies { stances }
 import ./helpers/steps {
   answer, apply_for, apply_for_area, approve_now, earliest_monday, question, seen_docket,
 }
 import ./links
 import ./main { play }
 import ./rulings
-
-pub fn stances(viewer: TestClient, number: Int) -> List<Stance?> {
-  viewer.send(Server.cases.one(number)).asked.map(it => it.stance)
-}
 
 test "those who are hurt answer for their own farms, and may change their minds" with scenarios {
   play(() => {

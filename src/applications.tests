@@ -4,12 +4,11 @@ import ../share/farms { Acres, FarmName }
 import ../share/helpers { listed }
 import ./helpers/accounts { joined, signed_in }
 import ./helpers/canals { Village, equal_canal, link_named, published, three_farms, village }
+import ./helpers/screens { bars_on, enter_farm, table_rows }
 import ./helpers/steps { apply_for, apply_for_area }
 import ./main { play }
 import ./people
 import ./roles { Role }
-import ./schedule { bars_on, table_rows }
-import ./setup { enter_farm }
 
 test "an application has to change something, and leave a week that works" with scenarios {
   play(() => {

@@ -2,15 +2,12 @@ import calls { Seen }
 import test_tabs { BrowserTab, css }
 import server/scenarios { becomes_true, wait }
 import ../share/farms { Farm, FarmName }
-import ./answers { stances }
 import ./helpers/canals { Village, farmer_of, link_named, published, village }
+import ./helpers/replies { stances }
+import ./helpers/screens { answer_column, enter_farm, table_rows }
 import ./helpers/steps { answer, apply_for, apply_for_area, serve_as }
 import ./links
 import ./main { play }
-import ./schedule { table_rows }
-import ./setup { enter_farm }
-
-pub fn answer_column(tab: BrowserTab) -> List<Text> { tab.texts(css("tbody td:last-child")) }
 
 test "a farmer reads what they'd lose, objects, and then agrees" with scenarios, test_tabs {
   play(() => {

@@ -4,13 +4,14 @@ import tasks
 import test_tabs { css }
 import server/scenarios { TestClient, checkpoint, wait }
 import ./applications
-import ./cases { answer_column }
+import ./cases
 import ./helpers/accounts { officer, signed_in }
 import ./helpers/canals { equal_canal, farmer_of, link, link_named, set_disabled, wait_for_noon }
+import ./helpers/replies { last_letter, letters }
+import ./helpers/screens { answer_column, can_press_approve, shown_to }
 import ./helpers/steps { amar_applies, answer, approve_now, earliest_monday, seen_docket }
 import ./links
 import ./main { play }
-import ./notices { last_letter, letters }
 import ./people
 import ./register
 import ./rulings
@@ -166,24 +167,6 @@ test "an approval that races a farmer's being shut out comes first or is refused
 }
 
 // ## Through the page
-
-// Gives the deadlines and the waits that application 1 shows, and then its badge in the list.
-pub fn shown_to(reader: TestClient) -> List<Text> {
-  tab = reader.open_tab("/applications/1")
-  var lines = tab.texts(css(".deadline, .waits li"))
-  tab.visit("/applications")
-  lines.append(tab.texts(css(".open-cases .badge")))
-  tab.close()
-  lines
-}
-
-pub fn can_press_approve(name: Str = "admin") -> Bool {
-  tab = signed_in(name).open_tab("/applications/1")
-  is_enabled = tab.is_enabled("Approve")
-  expect tab.is_enabled("Refuse")
-  tab.close()
-  is_enabled
-}
 
 test "an application shows a farm's own deadline, and how long its being taken holds things up"
     with scenarios, test_tabs {

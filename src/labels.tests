@@ -7,6 +7,7 @@ import ../share/weeks
 import ../share/words
 import ./helpers/accounts { id_of, joined, officer, signed_in }
 import ./helpers/canals { canal_with_officers, wait_for_noon }
+import ./helpers/screens { texts_at }
 import ./helpers/steps { amar_applies, apply_for, record_as, seen_docket, serve_as }
 import ./links
 import ./main { play }
@@ -30,14 +31,7 @@ fn pass_on(week: Int) {
   ruler.send(Server.rulings.approve(seen_docket(ruler, number), "Sold.", weeks.monday_of(week)))
 }
 
-fn shown_at(path: Str, selector: Str) -> List<Text> {
-  tab = officer().open_tab(path)
-  texts = tab.texts(css(selector))
-  tab.close()
-  texts
-}
-
-fn farms_listed() -> List<Text> { shown_at("/farms", "tbody td:first-child") }
+fn farms_listed() -> List<Text> { texts_at(officer(), "/farms", "tbody td:first-child") }
 
 const coming = "Chet (coming on Mon 12 Apr 2027)"
 const going = "Chet (going on Mon 12 Apr 2027)"
@@ -48,9 +42,9 @@ test "an officer can tell the buyer's farm from the seller's, and links him to h
     canal_with_officers()
     pass_on(mid_april)
     expect farms_listed() == ["Amar", "Bano", coming, going]
-    expect shown_at("/applications/1/new-turns", ".sheet h2")
+    expect texts_at(officer(), "/applications/1/new-turns", ".sheet h2")
       == ["New turn for {coming}", "New turn for {going}"]
-    expect shown_at("/applications/1/new-turns", "option")[1..] == [coming, going]
+    expect texts_at(officer(), "/applications/1/new-turns", "option")[1..] == [coming, going]
 
     buyer = joined("buyer")
     office = officer().open_tab("/farms")
@@ -68,7 +62,7 @@ test "a notice says if it's for a farm that's still to come" with scenarios, tes
     canal_with_officers()
     pass_on(mid_april)
     _ = amar_applies()
-    expect shown_at("/applications/2/notices", ".sheet h2") == ["Notice to {coming}"]
+    expect texts_at(officer(), "/applications/2/notices", ".sheet h2") == ["Notice to {coming}"]
   })
 }
 
@@ -85,7 +79,7 @@ test "the seller's farm is shown as gone from 6 am that Monday" with scenarios, 
     gone = "Chet (gone since Mon 12 Apr 2027)"
     expect farms_listed()[2..] == ["Chet", gone]
     officer().send(Server.links.set(Seen.of(officer().send(Server.links.list())[3]), none))
-    expect shown_at("/applications/1/new-turns", ".sheet h2")
+    expect texts_at(officer(), "/applications/1/new-turns", ".sheet h2")
       == ["New turn for Chet", "New turn for {gone}"]
   })
 }
@@ -95,7 +89,7 @@ test "a farm that's passed on again says when it comes and goes, or that it neve
   play(() => {
     canal_with_officers()
     for week in [mid_april, mid_april + 1, mid_april + 1] { pass_on(week) }
-    expect shown_at("/applications/2/new-turns", ".sheet h2") == [
+    expect texts_at(officer(), "/applications/2/new-turns", ".sheet h2") == [
       "New turn for Chet (added for Mon 19 Apr 2027 by application 2, but removed again)",
       "New turn for Chet (coming on Mon 12 Apr 2027, and going on Mon 19 Apr 2027)",
     ]
@@ -130,7 +124,7 @@ test "however often a farm is passed on, no two look alike, and each has its own
 
     wait_for_noon(day)
     for number in 1..=4 {
-      headings = shown_at("/applications/{number}/new-turns", ".sheet h2")
+      headings = texts_at(officer(), "/applications/{number}/new-turns", ".sheet h2")
       expect Set.of(headings).size == headings.size
     }
 

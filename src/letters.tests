@@ -5,9 +5,9 @@ import ../share/helpers { farms_with, moment }
 import ../share/turns { turns_of }
 import ./helpers/accounts { officer, signed_in }
 import ./helpers/canals { wait_for_noon }
+import ./helpers/replies { last_letter }
 import ./helpers/steps { all_agree, answer, apply_for_area, approve_from, record_as, serve_as }
 import ./main { play }
-import ./notices { last_letter }
 import ./outbox { Topic }
 import ./rows { Entry, Link, Schedule }
 

@@ -2,10 +2,11 @@ import test_tabs
 import server/scenarios { TestClient, checkpoint, wait }
 import ./helpers/accounts { invited, joined }
 import ./helpers/canals { farmer_of, link_named, published }
+import ./helpers/replies { last_letter, letters }
+import ./helpers/screens { table_rows }
 import ./main { play }
-import ./notices { last_letter, letters }
 import ./people
-import ./schedule { table_rows }
+import ./schedule
 
 test "a farmer sees the turns only while they're linked to a farm" with scenarios, test_tabs {
   play(() => {

@@ -6,10 +6,11 @@ import ../share/farms { FarmName }
 import ../share/names
 import ./helpers/accounts { signed_in }
 import ./helpers/canals { published, save_list, three_farms }
+import ./helpers/screens { enter_farm }
 import ./helpers/steps { apply_for }
 import ./main { play }
 import ./merge
-import ./setup { enter_farm }
+import ./setup
 
 fn new_farm(name: FarmName) -> Farm { Farm { id: -1, name, acres: 6, travel: 10 } }
 

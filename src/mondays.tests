@@ -9,14 +9,14 @@ import ../share/words
 import ./cases
 import ./helpers/accounts { officer, signed_in }
 import ./helpers/canals { canal_with_officers, farmer_of, wait_for_noon }
+import ./helpers/replies { acres_now, last_letter, letters }
+import ./helpers/screens { table_rows, texts_at }
 import ./helpers/steps {
   all_agree, answer, apply_for, approve_from, chet_is_hurt, date, record_as, seen_docket, serve_as,
 }
 import ./links
 import ./main { play }
-import ./notices { last_letter, letters }
-import ./rulings { acres_now }
-import ./schedule { table_rows }
+import ./rulings
 
 fn start_of(number: Int) -> Text? {
   officer().send(Server.cases.one(number)).first_week.map(words.week_start)
@@ -259,15 +259,7 @@ test "a Monday that has come too near doesn't stop the form from refusing"
 
 // ## What everyone is told
 
-// The tab is closed, since one that's left open makes a month's wait slow.
-fn on_first_screen(name: Str, selector: Str) -> List<Text> {
-  tab = signed_in(name).open_tab("/")
-  texts = tab.texts(css(selector))
-  tab.close()
-  texts
-}
-
-fn notices_of(name: Str) -> List<Text> { on_first_screen(name, ".reminder.primary span") }
+fn notices_of(name: Str) -> List<Text> { texts_at(signed_in(name), "/", ".reminder.primary span") }
 
 test "the page, the history, the letter, the print and the notice give the chosen Monday"
     with scenarios, test_tabs {
@@ -346,7 +338,7 @@ test "the week before the chosen one has the old turns, even after a restart"
   })
 }
 
-fn next_turn_of(name: Str) -> List<Text> { on_first_screen(name, ".my-turn p") }
+fn next_turn_of(name: Str) -> List<Text> { texts_at(signed_in(name), "/", ".my-turn p") }
 
 test "a farmer's next turn is an old one until the chosen week" with scenarios, test_tabs {
   play(() => {

@@ -7,22 +7,11 @@ import ./account { UserName }
 import ./applications
 import ./helpers/accounts { accept, mailed_code, signed_in }
 import ./helpers/canals { Village, link, link_named, village }
+import ./helpers/replies { last_letter, letters }
 import ./helpers/steps { answer, apply_for, apply_for_area, apply_to_add, approve_now, seen_docket }
 import ./main { play }
 import ./people
 import ./rulings
-
-// How many letters Amar, Bano and Chet have each been sent.
-pub fn letters(since: Checkpoint) -> List<Int> {
-  wait(30s)
-  ["amar", "bano", "chet"].map(name => since.outgoing_calls("MAIL {name}@example.com").size)
-}
-
-pub fn last_letter(since: Checkpoint, name: Str) -> List<Text> {
-  last_as_reply(since.outgoing_calls("MAIL {name}@example.com")).body
-    .lines()
-    .map(line => Text(line))
-}
 
 test "those who have to answer are mailed what they'd lose" with scenarios {
   play(() => {

@@ -2,17 +2,17 @@ import tasks
 import test_tabs { BrowserTab, css }
 import server/scenarios { becomes_true, checkpoint, wait }
 import ./applications
-import ./cases { answer_column }
-import ./hearings { can_press_approve, shown_to }
+import ./cases
 import ./helpers/accounts { officer, signed_in }
 import ./helpers/canals { equal_canal, farmer_of, link, link_named, set_disabled, wait_for_noon }
+import ./helpers/replies { last_letter, remarks_read_by }
+import ./helpers/screens { answer_cells, answer_column, can_press_approve, shown_to, texts_at }
 import ./helpers/steps {
   amar_applies, answer, apply_for, apply_for_area, approve_now, by_hand, chet_is_hurt, question,
   record_as, seen_docket, seen_round, serve_as, signed,
 }
 import ./links
 import ./main { play }
-import ./notices { last_letter }
 import ./people
 import ./register
 import ./rows { Event }
@@ -120,10 +120,7 @@ fn is_refused_to(name: Str, number: Int = 1) -> Bool {
 
 // How Amar, Bano and Chet stand, as Amar sees it.
 fn standings(number: Int = 1) -> List<Text> {
-  tab = signed_in("amar").open_tab("/applications/{number}")
-  column = answer_column(tab)
-  tab.close()
-  column
+  texts_at(signed_in("amar"), "/applications/{number}", answer_cells)
 }
 
 test "a farm that hasn't been served has no deadline, and holds up an approval for good"
@@ -208,10 +205,6 @@ test "a service counts for one hearing of one application" with scenarios, test_
 }
 
 // ## Answering on paper
-
-fn remarks_read_by(name: Str) -> List<Text> {
-  signed_in(name).send(Server.cases.one(1)).history.filter_map(line => line.remark)
-}
 
 fn expect_refused_until_noon(day: Int, name: Str, number: Int = 1) {
   wait_for_noon(day, late: -1m)
@@ -328,14 +321,14 @@ test "a farm that's unlinked has to be served, and the wait after its being take
 test "a paper answer's remark is only for those who may rule when they read it" with scenarios {
   play(() => {
     chet_objects()
-    expect remarks_read_by(each("a", "b")) == ["My wheat needs it."]
-    expect remarks_read_by("bano").is_empty()
+    expect remarks_read_by(signed_in(each("a", "b"))) == ["My wheat needs it."]
+    expect remarks_read_by(signed_in("bano")).is_empty()
 
     id = officer().send(Server.people.list()).first_where(it => it.name == "a")?.id
     officer().send(Server.people.set_role(id else "", :farmer))
     link(officer(), "Bano", id)
     expect signed_in("a").send(Server.cases.one(1)).asked[2].stance == :objects
-    expect remarks_read_by("a").is_empty()
+    expect remarks_read_by(signed_in("a")).is_empty()
   })
 }
 
@@ -355,7 +348,7 @@ test "a farmer who's linked after answering on paper is asked afresh, and can't 
       :service_set_aside("Chet"),
       :set_aside("Chet"),
     ]
-    expect remarks_read_by("chet").is_empty()
+    expect remarks_read_by(signed_in("chet")).is_empty()
     expect record_as("b", 3, :agrees) fails e and e.message.starts_with("Chet has an account")
 
     wait_for_noon(4)
@@ -490,7 +483,7 @@ test "an officer records an objection, once it has a reason and a witness"
     tab.type("Their reason", "My wheat needs it.")
     tab.click("Save")
     expect on_paper(tab) == ["Objects on paper"] and tab.count(css("dialog")) == 0
-    expect remarks_read_by("b") == ["My wheat needs it."]
+    expect remarks_read_by(signed_in("b")) == ["My wheat needs it."]
   })
 }
 

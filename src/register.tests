@@ -3,9 +3,10 @@ import server/scenarios { TestClient, wait }
 import ./applications
 import ./helpers/accounts { joined }
 import ./helpers/canals { Village, published, village }
+import ./helpers/screens { table_rows }
 import ./helpers/steps { answer, apply_for, apply_for_area, apply_to_add, approve_now, long_named }
 import ./main { play }
-import ./schedule { table_rows }
+import ./schedule
 
 fn to_do(person: TestClient) -> List<Int> {
   person.send(Server.register.open()).filter(it => it.needs_me).map(it => it.number)

@@ -3,10 +3,12 @@ import test_tabs { css }
 import time
 import server/scenarios { TestClient, becomes_true, kill, start, wait }
 import ../share/farms { Farm }
-import ./answers { stances }
+import ./answers
 import ./applications
 import ./cases
 import ./helpers/canals { Village, link, link_named, village }
+import ./helpers/replies { acres_now, stances }
+import ./helpers/screens { table_rows }
 import ./helpers/steps {
   answer, apply_for, apply_for_area, approve_now, earliest_monday, question, seen_docket, serve_as,
 }
@@ -14,13 +16,7 @@ import ./links
 import ./main { play }
 import ./people
 import ./register
-import ./schedule { table_rows }
-
-// The acres of each farm in the week that's under way.
-pub fn acres_now(viewer: TestClient) -> List<Text> {
-  week = viewer.send(Server.schedule.week(none)) else panic("they can't see it")
-  week.farms.map(farm => words.acres(farm.acres.units))
-}
+import ./schedule
 
 test "an approval waits for every answer, and starts with the next week" with scenarios {
   play(() => {

@@ -1,16 +1,8 @@
 import test_tabs { BrowserTab, css }
 import server/scenarios { wait }
 import ./helpers/canals { farmer_of, published }
+import ./helpers/screens { bars_on, table_rows }
 import ./main { play }
-
-// Each row of the screen's table, with " | " between its cells.
-pub fn table_rows(tab: BrowserTab) -> List<Text> {
-  cells = tab.texts(css("tbody td"))
-  cells.chunks(tab.count(css("thead th"))).map(row => row.join(" | "))
-}
-
-// The bars of one day of the chart, counting Monday as 1.
-pub fn bars_on(day: Int) -> Text { ".day:nth-child({day + 1}) .bar" }
 
 test "the table has each farm's turn, and they add up to the week" with scenarios, test_tabs {
   play(() => {

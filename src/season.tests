@@ -8,11 +8,11 @@ import ./applications
 import ./cases
 import ./helpers/accounts { invited, signed_in }
 import ./helpers/canals { link, link_named, village }
+import ./helpers/replies { letters }
 import ./helpers/steps {
   answer, apply_for, approve_from, earliest_monday, record_as, seen_docket, serve_as,
 }
 import ./main { play }
-import ./notices { letters }
 import ./people
 import ./rulings
 import ./schedule

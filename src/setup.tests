@@ -2,14 +2,8 @@ import test_tabs { BrowserTab, css }
 import server/scenarios { TestClient, wait }
 import ./helpers/accounts { joined, signed_in }
 import ./helpers/canals { save_list, three_farms }
+import ./helpers/screens { enter_farm }
 import ./main { play }
-
-pub fn enter_farm(tab: BrowserTab, number: Int, name: Str, acres: Str, travel: Str) {
-  tab.click("Add a farm")
-  tab.type("Name of farm {number}", name)
-  tab.type("Acres of farm {number}", acres)
-  tab.type("Travel minutes to farm {number}", travel)
-}
 
 test "the officer lists, reorders and removes farms" with scenarios, test_tabs {
   play(() => {
