@@ -10,11 +10,13 @@ import ./answers { Question }
 import ./applications
 import ./cases
 import ./helpers/accounts { invited, joined, signed_in }
-import ./helpers/canals { Village, equal_canal, farmer_of, link, link_named, published, village }
+import ./helpers/canals {
+  Village, equal_canal, farmer_of, link, link_named, promote, published, village,
+}
 import ./helpers/replies { remarks_read_by }
 import ./helpers/steps {
-  answer, apply_for, apply_for_area, approve_now, chet_is_hurt, question, record_as, seen_docket,
-  serve_as, signed,
+  answer, apply_for_area, apply_to_double, approve_now, chet_is_hurt, question, record_as,
+  seen_docket, serve_as, signed,
 }
 import ./links
 import ./main { play }
@@ -98,7 +100,7 @@ test "someone with no farm can't tell that a change was applied for or approved"
   two_worlds.run(play, worlds => {
     (admin, stranger) = (published(), joined("stranger"))
     _ = worlds.secretly(owner: admin, outsiders: [stranger, anonymous()], () => {
-      approve_now(admin, apply_for(admin, double_every_area))
+      approve_now(admin, apply_to_double(admin))
       farms = admin.send(Server.applications.basis()).farms
       admin.post_call(Server.applications.apply(Seen.of(2), farms[1..], "Amar has sold up."))
     })
@@ -124,9 +126,9 @@ test "an admin who has a farm is only a farmer, and never reads an objection fro
     number = apply_for_area(amar, 0, 9)
     answer(amar, number, 1, :agrees, "It's my own.")
     answer(signed_in("bano"), number, 2, :objects, "My wheat needs it.")
-    (amars, banos) = (link_named(officer, "Amar"), link_named(officer, "Bano"))
+    banos = link_named(officer, "Bano")
     chet_id = link_named(officer, "Chet").user_id else ""
-    officer.send(Server.people.set_role(amars.user_id else "", :admin))
+    promote(officer, "Amar", :admin)
 
     expect remarks_read_by(amar, number) == ["It's my own."]
     refusals = [
@@ -164,7 +166,7 @@ test "a role adds nothing to a farmer's lists, even when a ruling is due" with s
     wait(168h + 20s)
     before = lists_of(amar)
     role = each(Role.officer, :admin)
-    officer.send(Server.people.set_role(link_named(officer, "Amar").user_id else "", role))
+    promote(officer, "Amar", role)
     expect lists_of(amar) == before and not amar.send(Server.account.is_admin())
   })
 }
@@ -182,7 +184,7 @@ test "an officer who has a farm has a farmer's screen, which says why" with scen
     Village { officer, amar, .. } = village()
     why = "While you have a farm, you have only a farmer's powers."
     expect not amar.open_tab("/").has_text(css("main"), why)
-    officer.send(Server.people.set_role(link_named(officer, "Amar").user_id else "", :officer))
+    promote(officer, "Amar")
 
     tab = amar.open_tab("/")
     expect tab.has_text(css("main"), why) and tab.texts(css("nav a")) == ["Turns", "Applications"]
@@ -194,11 +196,6 @@ test "an officer who has a farm has a farmer's screen, which says why" with scen
     expect not tab.has_text(css("main"), why)
     expect tab.texts(css("nav a")) == ["Turns", "Applications", "Farms", "People"]
   })
-}
-
-// This moves no turn, so it can be approved at once.
-fn double_every_area(edit farms: List<Farm>) {
-  for edit it in farms { it.acres = it.acres * 2 }
 }
 
 // Each lists what a role may use after `except`, so that a route that's added later is refused too.
@@ -245,9 +242,9 @@ fn set_up_users(name: Str) -> Customer {
   (position, farm) = if name == access_test.names[0] { (0, "North") } else { (1, "South") }
   user = farmer_of(admin, farm, name)
   promoted = farmer_of(admin, "Far {farm}", "far-{name}")
-  admin.send(Server.people.set_role(link_named(admin, "Far {farm}").user_id else "", :admin))
+  promote(admin, "Far {farm}", :admin)
 
-  approve_now(admin, apply_for(user, double_every_area))
+  approve_now(admin, apply_to_double(user))
   admin.send(Server.rulings.refuse(seen_docket(admin, apply_for_area(clerk, position, 1)), "No."))
   number = apply_for_area(user, position, 2)
   answer(user, number, position + 1, :agrees, "Signed, {name}")

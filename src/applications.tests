@@ -3,7 +3,7 @@ import server/scenarios { TestClient, kill, start, wait }
 import ../share/farms { Acres, FarmName }
 import ../share/helpers { listed }
 import ./helpers/accounts { joined, signed_in }
-import ./helpers/canals { Village, equal_canal, link_named, published, three_farms, village }
+import ./helpers/canals { Village, equal_canal, promote, published, three_farms, village }
 import ./helpers/screens { bars_on, enter_farm, table_rows }
 import ./helpers/steps { apply_for, apply_for_area }
 import ./main { play }
@@ -44,7 +44,7 @@ test "a farmer can apply three times in a day, whatever their role" with scenari
   play(() => {
     Village { officer, bano, chet, .. } = village()
     role = each(Role.farmer, :officer)
-    officer.send(Server.people.set_role(link_named(officer, "Chet").user_id else "", role))
+    promote(officer, "Chet", role)
     for _ in 0..3 {
       chet.send(Server.applications.withdraw(apply_for_area(chet, 2, 9)))
     }

@@ -9,19 +9,14 @@ import ./helpers/accounts { officer, signed_in }
 import ./helpers/canals { equal_canal, farmer_of, link, link_named, set_disabled, wait_for_noon }
 import ./helpers/replies { last_letter, letters }
 import ./helpers/screens { answer_column, can_press_approve, shown_to }
-import ./helpers/steps { amar_applies, answer, approve_now, earliest_monday, seen_docket }
+import ./helpers/steps {
+  amar_applies, answer, approve_now, earliest_monday, expect_refused_until_noon, seen_docket,
+}
 import ./links
 import ./main { play }
 import ./people
 import ./register
 import ./rulings
-
-pub fn expect_refused_until_noon(day: Int, number: Int) {
-  wait_for_noon(day, late: -1m)
-  expect approve_now(officer(), number) fails e and e.kind is :invalid
-  wait_for_noon(day, late: 30s)
-  approve_now(officer(), number)
-}
 
 test "a farm that's given to a friend holds up an approval for seven days, whatever they answer"
     with scenarios {

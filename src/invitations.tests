@@ -2,12 +2,14 @@
 import tasks
 import test_tabs { css }
 import server/scenarios { anonymous, checkpoint, wait }
-import ./hearings { expect_refused_until_noon }
 import ./helpers/accounts { accept, id_of, mailed_code, officer, send_invitation, signed_in }
 import ./helpers/canals { equal_canal, link, set_disabled, wait_for_noon }
 import ./helpers/replies { last_letter, letters }
 import ./helpers/screens { answer_column, can_press_approve, shown_to }
-import ./helpers/steps { amar_applies, answer, approve_now, earliest_monday, seen_docket, serve_as }
+import ./helpers/steps {
+  amar_applies, answer, approve_now, earliest_monday, expect_refused_until_noon, seen_docket,
+  serve_as,
+}
 import ./main { play }
 import ./reset
 import ./rulings

@@ -12,7 +12,8 @@ import ./helpers/canals { canal_with_officers, farmer_of, wait_for_noon }
 import ./helpers/replies { acres_now, last_letter, letters }
 import ./helpers/screens { table_rows, texts_at }
 import ./helpers/steps {
-  all_agree, answer, apply_for, approve_from, chet_is_hurt, date, record_as, seen_docket, serve_as,
+  all_agree, answer, apply_for, apply_to_double, approve_from, chet_is_hurt, date, record_as,
+  seen_docket, serve_as,
 }
 import ./links
 import ./main { play }
@@ -24,13 +25,6 @@ fn start_of(number: Int) -> Text? {
 
 // This takes a time on the canal's clock, as in "2027-03-14T05:59".
 fn wait_until(local: Str) { wait(moment("{local}:00+05:30") - Clock.now(), jumps: 1) }
-
-// Applies to multiply every area, which moves no turn, and so needs no answers.
-fn apply_to_scale(factor: Int) -> Int {
-  apply_for(officer(), farms => {
-    for edit it in farms { it.acres = it.acres * factor }
-  })
-}
 
 test "a change starts at 6 am on the Monday that was chosen" with scenarios {
   play(() => {
@@ -96,7 +90,7 @@ test "a later ruling doesn't bring in an approved change before its Monday" with
   play(() => {
     all_agree()
     approve_from("2027-04-12")
-    second = apply_to_scale(2)
+    second = apply_to_double(officer())
     expect approve_from(each("2027-03-08", "2027-03-15", "2027-04-05"), second) fails e
       and e.message.ends_with(
         "is too soon, since this builds on a change that's approved from Mon 12 Apr 2027. That's the earliest Monday."
@@ -169,7 +163,7 @@ test "the officer chooses a later Monday, which the next form then begins with"
     press_approve(tab, confirming: "Mon 12 Apr 2027")
     expect start_of(1) == "Mon 12 Apr 2027"
 
-    next = open_form(apply_to_scale(2))
+    next = open_form(apply_to_double(officer()))
     expect offered(next) is ["Mon 12 Apr 2027", .., "Mon 6 Sep 2027"]
     expect chosen(next) == "Mon 12 Apr 2027"
   })
@@ -197,7 +191,7 @@ test "a Monday that has come too near is refused, and only then does the form of
 
     // Any save refreshes the page.
     if each(false, true) {
-      _ = apply_to_scale(2)
+      _ = apply_to_double(officer())
       expect becomes_true(5s, () => offered(tab)[0] == "Mon 15 Mar 2027 (too soon)")
       expect tab.has_text(css("form"), "too late for the new turns to start on Mon 15 Mar 2027.")
     }
@@ -221,7 +215,7 @@ test "a later Monday stays chosen when the earliest moves on" with scenarios, te
     tab = open_form()
     tab.type(monday_field, "Mon 12 Apr 2027")
     wait_until("2027-03-14T06:00")
-    _ = apply_to_scale(2)
+    _ = apply_to_double(officer())
     expect becomes_true(5s, () => offered(tab)[0] == "Mon 22 Mar 2027")
     expect chosen(tab) == "Mon 12 Apr 2027"
   })
@@ -289,8 +283,8 @@ test "there's one notice for each Monday on which new turns have yet to start"
   play(() => {
     all_agree()
     approve_from("2027-04-12")
-    approve_from("2027-04-12", apply_to_scale(2))
-    approve_from("2027-05-10", apply_to_scale(2))
+    approve_from("2027-04-12", apply_to_double(officer()))
+    approve_from("2027-05-10", apply_to_double(officer()))
     expect notices_of("bano") == [
       "New turns start at 6 am on Mon 12 Apr 2027.",
       "New turns start at 6 am on Mon 10 May 2027.",

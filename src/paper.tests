@@ -4,12 +4,15 @@ import server/scenarios { becomes_true, checkpoint, wait }
 import ./applications
 import ./cases
 import ./helpers/accounts { officer, signed_in }
-import ./helpers/canals { equal_canal, farmer_of, link, link_named, set_disabled, wait_for_noon }
+import ./helpers/canals {
+  equal_canal, farmer_of, link, link_named, promote, set_disabled, wait_for_noon,
+}
 import ./helpers/replies { last_letter, remarks_read_by }
 import ./helpers/screens { answer_cells, answer_column, can_press_approve, shown_to, texts_at }
 import ./helpers/steps {
-  amar_applies, answer, apply_for, apply_for_area, approve_now, by_hand, chet_is_hurt, question,
-  record_as, seen_docket, seen_round, serve_as, signed,
+  amar_applies, answer, apply_for, apply_for_area, approve_now, by_hand, chet_is_hurt,
+  expect_refused_until_noon, is_refused_to, question, record_as, seen_docket, seen_round, serve_as,
+  signed,
 }
 import ./links
 import ./main { play }
@@ -63,7 +66,7 @@ test "only an officer who may rule on an application records anything" with scen
     chet_is_hurt()
     if each(true, false) { serve_as("a", [3]) }
     expect may_record_nothing("bano")
-    officer().send(Server.people.set_role(link_named(officer(), "Amar").user_id else "", :officer))
+    promote(officer(), "Amar")
     expect may_record_nothing("amar")
     link(officer(), "Amar", none)
     expect may_record_nothing("amar")
@@ -113,10 +116,6 @@ test "of two officers who record a service at once, one is refused" with scenari
 }
 
 // ## What an approval waits for
-
-fn is_refused_to(name: Str, number: Int = 1) -> Bool {
-  approve_now(signed_in(name), number) fails e and e.kind is :invalid
-}
 
 // How Amar, Bano and Chet stand, as Amar sees it.
 fn standings(number: Int = 1) -> List<Text> {
@@ -206,13 +205,6 @@ test "a service counts for one hearing of one application" with scenarios, test_
 
 // ## Answering on paper
 
-fn expect_refused_until_noon(day: Int, name: Str, number: Int = 1) {
-  wait_for_noon(day, late: -1m)
-  expect is_refused_to(name, number)
-  wait_for_noon(day, late: 30s)
-  approve_now(signed_in(name), number)
-}
-
 // Chet is served on day 1, and A records his objection on day 2.
 fn chet_objects() {
   chet_is_hurt()
@@ -266,7 +258,7 @@ test "a paper answer ends the wait, but not for the officer who recorded the lat
     }
 
     if each(true, false) { return approve_now(signed_in(other), 1) }
-    expect_refused_until_noon(8, recorder)
+    expect_refused_until_noon(8, name: recorder)
   })
 }
 
@@ -314,7 +306,7 @@ test "a farm that's unlinked has to be served, and the wait after its being take
     wait_for_noon(5)
     record_as("a", 2, :agrees)
     (day, name) = each((9, "b"), (11, "a"))
-    expect_refused_until_noon(day, name)
+    expect_refused_until_noon(day, name: name)
   })
 }
 
@@ -401,7 +393,7 @@ test "linking a farm that has been served holds up an approval for seven days, b
       "On hold for 5 days 23 h",
     ]
 
-    if each(true, false) { return expect_refused_until_noon(8, each("a", "b")) }
+    if each(true, false) { return expect_refused_until_noon(8, name: each("a", "b")) }
     officer().send(Server.rulings.refuse(seen_docket(officer(), 1), "There's no deed."))
   })
 }
@@ -416,7 +408,7 @@ test "withdrawing before the link and applying again after it saves no time" wit
 
     // By applying, Amar agrees for both of his farms.
     answer(signed_in("bano"), amar_applies(), 2, :agrees)
-    expect_refused_until_noon(8, "b", number: 2)
+    expect_refused_until_noon(8, number: 2, name: "b")
   })
 }
 
@@ -524,7 +516,7 @@ test "a farmer has no paperwork, and an officer who may not rule records none"
   play(() => {
     chet_is_hurt()
     expect on_paper(signed_in("amar").open_tab("/applications/1")).is_empty()
-    officer().send(Server.people.set_role(link_named(officer(), "Amar").user_id else "", :officer))
+    promote(officer(), "Amar")
     link(officer(), "Amar", none)
     tab = signed_in("amar").open_tab("/applications/1")
     expect on_paper(tab) == ["Not served", "Not served"]

@@ -3,7 +3,7 @@ import server/scenarios
 import ../share/farms { Farm }
 import ./cases
 import ./helpers/accounts { officer, signed_in }
-import ./helpers/canals { equal_canal, link, link_named, set_disabled, wait_for_noon }
+import ./helpers/canals { equal_canal, link, promote, set_disabled, wait_for_noon }
 import ./helpers/steps {
   amar_applies, apply_for, apply_for_area, approve_now, chet_is_hurt, serve_as,
 }
@@ -88,7 +88,7 @@ test "a notice is for the latest hearing, and there's none once it's closed"
 test "any officer with no farm can print, and nobody else" with scenarios {
   play(() => {
     chet_is_hurt()
-    officer().send(Server.people.set_role(link_named(officer(), "Amar").user_id else "", :officer))
+    promote(officer(), "Amar")
     for name in ["bano", "amar"] {
       expect signed_in(name).send(Server.printing.notices(1)) fails e and e.kind is :forbidden
       expect signed_in(name).send(Server.printing.new_turns(1)) fails e and e.kind is :forbidden

@@ -6,7 +6,7 @@ import ../share/farms { Farm }
 import ./answers
 import ./applications
 import ./cases
-import ./helpers/canals { Village, link, link_named, village }
+import ./helpers/canals { Village, link, link_named, promote, village }
 import ./helpers/replies { acres_now, stances }
 import ./helpers/screens { table_rows }
 import ./helpers/steps {
@@ -100,11 +100,6 @@ test "a farmer can't rule, even after being made an officer" with scenarios {
     expect chet.send(Server.rulings.approve(seen, "Yes.", earliest_monday(officer))) fails e
       and e.message.contains("another officer has to rule")
   })
-}
-
-// Makes a farm's farmer an officer.
-fn promote(admin: TestClient, farm_name: Str) {
-  admin.send(Server.people.set_role(link_named(admin, farm_name).user_id else "", :officer))
 }
 
 test "a farmer who's made an officer can't unlink their farm to approve their own application"

@@ -10,6 +10,7 @@ import ../../share/farms { Farm }
 import ../../share/helpers { moment }
 import ../links { FarmLink }
 import ../people
+import ../roles { Role }
 import ../setup { Setup }
 import ./accounts { invited, joined, officer, signed_in }
 
@@ -90,6 +91,12 @@ pub fn farmer_of(officer: TestClient, farm_name: Str, name: Str) -> TestClient {
   id = officer.send(Server.links.accounts()).first_where(it => it.name == name)?.id
   link(officer, farm_name, id)
   farmer
+}
+
+// Gives a farm's farmer another role.
+pub fn promote(admin: TestClient, farm_name: Str, role: Role = :officer) {
+  user_id = link_named(admin, farm_name).user_id else panic("it has no account")
+  admin.send(Server.people.set_role(user_id, role))
 }
 
 pub fn set_disabled(farm_name: Str, is_disabled: Bool) {

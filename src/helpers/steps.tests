@@ -11,7 +11,7 @@ import ../paper { Round }
 import ../rows { Service, Signing, Stance }
 import ../rulings { Docket }
 import ./accounts { officer, signed_in }
-import ./canals { canal_with_officers }
+import ./canals { canal_with_officers, wait_for_noon }
 
 // ## Applying
 
@@ -27,6 +27,14 @@ pub fn apply_for_area(applicant: TestClient, position: Int, acres: Acres) -> Int
   apply_for(applicant, wanted => { wanted[position].acres = acres })
 }
 
+// Doubling every area moves no turn, so it needs no answers and can be approved at once.
+pub fn apply_to_double(applicant: TestClient) -> Int {
+  apply_for(applicant, farms => {
+    for edit it in farms { it.acres = it.acres * 2 }
+  })
+}
+
+// On `equal_canal`, this hurts both of the others.
 pub fn amar_applies() -> Int { apply_for_area(signed_in("amar"), 0, 9) }
 
 // That many farms that aren't on the canal yet, with names that are nearly as long as can be.
@@ -114,6 +122,18 @@ pub fn date(text: Str) -> time.Date { time.Date.parse(text) else panic("that isn
 pub fn approve_from(day: Str, number: Int = 1, name: Str = "b") {
   ruler = signed_in(name)
   ruler.send(Server.rulings.approve(seen_docket(ruler, number), "It's in order.", date(day)))
+}
+
+pub fn is_refused_to(name: Str, number: Int = 1) -> Bool {
+  approve_now(signed_in(name), number) fails e and e.kind is :invalid
+}
+
+// Expects an approval to be refused a minute before noon on this day, and then makes it.
+pub fn expect_refused_until_noon(day: Int, number: Int = 1, name: Str = "admin") {
+  wait_for_noon(day, late: -1m)
+  expect is_refused_to(name, number)
+  wait_for_noon(day, late: 30s)
+  approve_now(signed_in(name), number)
 }
 
 // ## Openings, on `equal_canal`
