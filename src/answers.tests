@@ -1,13 +1,18 @@
 import tasks
 import server/scenarios { TestClient, wait }
 import ./cases
-import ./helpers/canals { Village, farmer_of, link_named, village }
+import ./helpers/accounts { officer, signed_in }
+import ./helpers/canals {
+  Village, canal_with_officers, farmer_of, link_named, village, wait_for_noon,
+}
 import ./helpers/replies { stances }
 import ./helpers/steps {
-  answer, apply_for, apply_for_area, approve_now, earliest_monday, question, seen_docket,
+  amar_applies, answer, apply_for, apply_for_area, apply_to_double, approve_now, chet_is_hurt,
+  earliest_monday, question, record_as, seen_docket, serve_as, signed,
 }
 import ./links
 import ./main { play }
+import ./paper
 import ./rulings
 
 test "those who are hurt answer for their own farms, and may change their minds" with scenarios {
@@ -130,4 +135,71 @@ test "an answer that races its farm's changing hands never counts" with scenario
       expect statuses == [403, 200] and events.size == 2
     }
   }))
+}
+
+// ## In the app and on paper, where an answer is wrong in several ways
+
+// Gives what Bano and then A are told when each objects with no reason, for Bano's farm and Chet's.
+fn refusals(banos: Seen<Question>, chets: Seen<Question>) -> List<Text> {
+  var messages = List<Text>()
+  signed_in("bano").send(Server.answers.give(banos, :objects, "")) catch e {
+    messages.push(e.message)
+  }
+
+  signed_in("a").send(Server.paper.record_answer(chets, :objects, "", signed)) catch e {
+    messages.push(e.message)
+  }
+
+  messages
+}
+
+test "an answer is refused first for its time, then an old screen, the limit and the reason"
+    with scenarios {
+  play(() => {
+    canal_with_officers()
+    _ = amar_applies()
+    serve_as("a", [3])
+    (banos, chets) = (question(officer(), 1, 2), question(officer(), 1, 3))
+    expect refusals(banos, chets)
+      == ["Tell the officer why you object.", "Give the reason why they object."]
+
+    for _ in 0..10 {
+      answer(signed_in("bano"), 1, 2, :agrees)
+      record_as("a", 3, :agrees)
+    }
+
+    expect refusals(question(officer(), 1, 2), question(officer(), 1, 3)) == [
+      "Bano has been answered for 10 times, so the last answer stands. Speak to the canal officer.",
+      "Chet has been answered for 10 times, so the last answer stands.",
+    ]
+    expect refusals(banos, chets).map(it => it.contains("changed since")) == [true, true]
+
+    wait_for_noon(7, late: 1m)
+    expect refusals(banos, chets) == too_late
+  })
+}
+
+const too_late: List<Text> = [
+  "The time to answer ended on Wed 17 Mar, 12:00 pm. Speak to the canal officer.",
+  "The time to answer ended on Wed 17 Mar, 12:00 pm.",
+]
+
+test "only a farmer who's too late is sent to the canal officer" with scenarios {
+  play(() => {
+    chet_is_hurt()
+    serve_as("a", [3])
+    wait_for_noon(7, late: 1m)
+    expect refusals(question(officer(), 1, 2), question(officer(), 1, 3)) == too_late
+  })
+}
+
+test "that a farm isn't hurt is said before its time is up on paper, but after that in the app"
+    with scenarios {
+  play(() => {
+    canal_with_officers()
+    _ = apply_to_double(officer())
+    wait_for_noon(7, late: 1m)
+    expect refusals(question(officer(), 1, 2), question(officer(), 1, 3))
+      == [copy too_late[0], "This change doesn't hurt that farm."]
+  })
 }

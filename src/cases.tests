@@ -115,6 +115,22 @@ test "a farm that's passed on has its row, even if the canal is full" with scena
   })
 }
 
+test "a full canal's old and new turns are printed whole" with scenarios, test_tabs {
+  set_time_limit(2m)
+  play(() => {
+    officer = published(numbered("Farm", 200))
+    _ = apply_for(officer, farms => {
+      farms[49] = Farm { id: -1, name: "Buyer", acres: 5, travel: 2 }
+    })
+
+    tab = officer.open_tab("/applications/1")
+    tab.set_printing(true)
+    names = tab.texts(css(`table[aria-label="Old and new turns"] tbody td:first-child`))
+    expect names.size == 201 and names.last() == "Farm 50"
+    expect not tab.is_visible("Print")
+  })
+}
+
 test "the form has a row for a farm that's passed on, even if the canal is full"
     with scenarios, test_tabs {
   set_time_limit(2m)

@@ -4,9 +4,12 @@ import ../share/farms { Farms }
 import ../share/helpers { farms_with, moment }
 import ../share/turns { turns_of }
 import ./helpers/accounts { officer, signed_in }
-import ./helpers/canals { wait_for_noon }
+import ./helpers/canals { canal_with_officers, wait_for_noon }
 import ./helpers/replies { last_letter }
-import ./helpers/steps { all_agree, answer, apply_for_area, approve_from, record_as, serve_as }
+import ./helpers/screens { texts_at }
+import ./helpers/steps {
+  all_agree, answer, apply_for_area, apply_to_double, approve_from, record_as, serve_as,
+}
 import ./main { play }
 import ./outbox { Topic }
 import ./rows { Entry, Link, Schedule }
@@ -58,6 +61,28 @@ test "so do an approval's letter, its sheet and its page" with scenarios, test_t
     expect not tab.has_text(css("main"), "hasn't started")
     tab.visit("/applications/1/new-turns")
     expect not tab.has_text(css(".sheet"), "doesn't start")
+  })
+}
+
+test "a letter goes by its farm's turn, but a notice and the page go by the schedule"
+    with scenarios, test_tabs {
+  play(() => {
+    canal_with_officers()
+    approve_from("2027-04-12", apply_to_double(officer()))
+    wait(30s)
+    since = checkpoint()
+    _ = apply_for_area(signed_in("amar"), 0, 18)
+    wait(30s)
+    letter = last_letter(since, "bano")
+    expect letter[4].starts_with("Old turn: Wed 2:10 pm to Fri 10:00 pm")
+    expect not letter.any(line => line.contains("start"))
+
+    expect texts_at(officer(), "/applications/2/notices", ".sheet p").has(
+      "The old turn here includes a change that's already approved, and starts on Mon 12 Apr 2027."
+    )
+    expect texts_at(signed_in("bano"), "/applications/2", "main p").has(
+      "The old turns here include a change that's approved but hasn't started, so they may differ from this week's."
+    )
   })
 }
 

@@ -124,6 +124,12 @@ pub fn approve_from(day: Str, number: Int = 1, name: Str = "b") {
   ruler.send(Server.rulings.approve(seen_docket(ruler, number), "It's in order.", date(day)))
 }
 
+// Tries to approve application 1, and gives the reason why not.
+pub fn refusal_to(name: Str) -> Text {
+  approve_now(signed_in(name), 1) catch e { return e.message }
+  "It was approved."
+}
+
 pub fn is_refused_to(name: Str, number: Int = 1) -> Bool {
   approve_now(signed_in(name), number) fails e and e.kind is :invalid
 }
