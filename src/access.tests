@@ -8,7 +8,6 @@ import ../share/farms { Farm, FarmName }
 import ./account
 import ./answers { Question }
 import ./applications
-import ./cases
 import ./helpers/accounts { invited, joined, signed_in }
 import ./helpers/canals {
   Village, equal_canal, farmer_of, link, link_named, promote, published, village,

@@ -1,13 +1,11 @@
 import test_tabs { css }
 import server/scenarios { TestClient, kill, start, wait }
-import ../share/farms { Acres, FarmName }
 import ../share/helpers { listed }
 import ./helpers/accounts { joined, signed_in }
 import ./helpers/canals { Village, equal_canal, promote, published, three_farms, village }
 import ./helpers/screens { bars_on, enter_farm, table_rows }
 import ./helpers/steps { apply_for, apply_for_area }
 import ./main { play }
-import ./people
 import ./roles { Role }
 
 test "an application has to change something, and leave a week that works" with scenarios {

@@ -137,53 +137,6 @@ pub fn answer_by(db: State, number: Int, hearing: Hearing, farm_id: Int) -> Mome
   if db.links.has(farm_id) { usual } else { none }
 }
 
-pub fn is_disabled(db: State, farm_id: Int) -> Bool {
-  db.farmer_of(farm_id) is some(user_id) and db.disabled.has(user_id)
-}
-
-pub fn is_invited(db: State, farm_id: Int) -> Bool {
-  db.farmer_of(farm_id) is some(user_id) and db.invited.has(user_id)
-}
-
-pub fn needs_service(db: State, number: Int, hearing: Hearing, farm_id: Int) -> Bool {
-  not db.links.has(farm_id) and not db.served_at.has((number, hearing.schedule, farm_id))
-}
-
-pub fn is_time_up(db: State, number: Int, hearing: Hearing, farm_id: Int, now: Moment) -> Bool {
-  answer_by(db, number, hearing, farm_id) is some(due)
-    and now >= due
-    and not is_disabled(db, farm_id)
-    and not is_invited(db, farm_id)
-}
-
-// Gives the ids of the farms whose answers an approval still has to wait for.
-pub fn awaited(db: State, number: Int, hearing: Hearing, now: Moment) -> List<Int> {
-  hurt_ids(db, hearing).filter(id => {
-    not db.answers.has((number, hearing.schedule, id))
-      and not is_time_up(db, number, hearing, id, now)
-  })
-}
-
-// Gives the deadlines of those of these farms that have one.
-pub fn deadlines(db: State, number: Int, hearing: Hearing, farm_ids: [Int]) -> List<Moment> {
-  farm_ids.filter_map(id => answer_by(db, number, hearing, id))
-}
-
-// If this officer recorded a farm's latest answer, and its time isn't up, gives when it will be.
-// They can't approve until then, so that nobody is hurried on one officer's word.
-pub fn recorder_waits_until(
-  db: State,
-  number: Int,
-  hearing: Hearing,
-  farm_id: Int,
-  officer_id: Str,
-  now: Moment,
-) -> Moment? {
-  if db.answers.get((number, hearing.schedule, farm_id))?.user_id != officer_id { return none }
-  until = try answer_by(db, number, hearing, farm_id)
-  if now < until { until } else { none }
-}
-
 pub type Handover = taken | linked_after_service
 pub data Hold { until: Moment, after: Handover }
 

@@ -132,7 +132,7 @@ test "refusing and withdrawing never wait" with scenarios {
     }
 
     asked = officer().send(Server.cases.one(number)).asked
-    expect asked.all(it => not it.has_time and not it.is_disabled and it.hold is none)
+    expect asked.all(it => it.deadline is none and it.waits.is_empty())
   })
 }
 
@@ -157,7 +157,7 @@ test "an approval that races a farmer's being shut out comes first or is refused
     statuses = tasks.map_index(2, i => racing[i].send().status())
     case = admin.send(Server.cases.one(number))
     expect statuses == [if case.status is :approved { 200 } else { 400 }, 200]
-    expect case.asked[1].has_time == (case.status is :open)
+    expect case.asked[1].waits.is_empty() == (case.status is not :open)
   }))
 }
 

@@ -74,7 +74,8 @@ fn asking(db: State, number: Int, hearing: Hearing, farm_id: Int, now: Moment) -
   harm_done = words.how_hurt(effect) else panic("only a farm that's hurt is asked")
   answer_by = hearings.answer_by(db, number, hearing, farm_id) else panic("it has an account")
   deadline = words.instant(db.canal.zone, answer_by)
-  (subject, what_to_do) = if hearings.is_invited(db, farm_id) {
+  is_invited = db.farmer_of(farm_id) is some(user_id) and db.invited.has(user_id)
+  (subject, what_to_do) = if is_invited {
     (
       "your answer is needed",
       "You have seven days to agree or object from when you accept your invitation. If it has expired, ask the canal officer for another.",

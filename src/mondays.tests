@@ -1,7 +1,6 @@
 // The officer chooses the Monday on which a change starts.
 import tasks
 import test_tabs { BrowserTab, css }
-import time
 import server/scenarios { becomes_true, checkpoint, kill, start, wait }
 import ../share/farms { Farm }
 import ../share/helpers { moment }

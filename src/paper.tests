@@ -128,7 +128,7 @@ test "a farm that hasn't been served has no deadline, and holds up an approval f
     chet_is_hurt()
     wait_for_noon(20)
     expect standings() == ["Agrees", "Agrees", "Not served"]
-    expect officer().send(Server.cases.one(1)).asked[2].answer_by is none
+    expect officer().send(Server.cases.one(1)).asked[2].deadline is none
     expect approve_now(signed_in("a"), 1) fails e and e.message == "One farm has yet to be served."
     expect not can_press_approve("a")
     expect record_as("a", 3, :agrees) fails e and e.message == "Chet hasn't been served."

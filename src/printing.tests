@@ -8,7 +8,6 @@ import ./helpers/steps {
   amar_applies, apply_for, apply_for_area, approve_now, chet_is_hurt, serve_as,
 }
 import ./main { play }
-import ./people
 
 fn pages(tab: BrowserTab) -> List<Text> { tab.texts(css(".sheet h2")) }
 

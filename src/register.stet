@@ -6,8 +6,8 @@ import ../share/changes
 import ../share/weeks
 import ./access
 import ./account
-import ./hearings
-import ./rows { Application, Hearing, Stance, Status }
+import ./rows { Application, Stance, Status }
+import ./standings { Wait }
 import ./state { State }
 
 pub type Stage =
@@ -40,56 +40,53 @@ pub data ClosedCase {
 export query open(user: User, db: State, now: Now) -> List<OpenCase> {
   if not access.may_view(db, user) { return [] }
   db.open_applications().map(((number, found)) => {
-    hurt = hearings.hurt_ids(db, found.hearing)
-    awaited = hearings.awaited(db, number, found.hearing, now)
-    mine = awaited.filter(id => access.answers_for(db, user, id))
-    to_serve = hurt.count(id => hearings.needs_service(db, number, found.hearing, id))
     may_rule = access.may_rule(db, user, number, found)
+    hurt = standings.of_hurt_farms(db, number, found, if may_rule { user.id } else { none }, now)
+    mine = hurt.filter(it => it.has_yet_to_answer() and access.answers_for(db, user, it.farm_id))
 
     // Someone who has to answer is told their own nearest deadline, and not a neighbor's.
-    stage = if hearings.deadlines(db, number, found.hearing, mine).min() is some(due) {
+    stage = if mine.filter_map(it => it.deadline?.at).min() is some(due) {
       Stage.awaiting_answers((due - now) / 1m)
-    } else if to_serve > 0 {
-      :awaiting_service
     } else {
-      stage_of(db, number, found.hearing, hurt, awaited, if may_rule { user.id } else { none }, now)
+      stage_of(standings.foremost(hurt, rank_in_list), now)
     }
 
     OpenCase {
       number,
       applicant: account.name_of(db, found.applicant_id),
       headline: headline(db, found),
-      asked: hurt.map(id => hearings.stance_of(db, number, found.hearing, id)),
+      asked: hurt.map(it => it.stance),
       needs_me: not mine.is_empty() or (stage is :awaiting_service | :awaiting_ruling and may_rule),
       stage,
-      to_serve: if access.is_officer(db, user) { to_serve } else { none },
+      to_serve: if access.is_officer(db, user) {
+        hurt.count(it => it.needs_service())
+      } else {
+        none
+      },
     }
   })
 }
 
-// `ruler_id` is the reader's, if they may rule on it.
-fn stage_of(
-  db: State,
-  number: Int,
-  hearing: Hearing,
-  hurt: [Int],
-  awaited: [Int],
-  ruler_id: Text?,
-  now: Moment,
-) -> Stage {
-  if awaited.any(id => hearings.is_disabled(db, id)) { return :awaiting_disabled_account }
-  if awaited.any(id => hearings.is_invited(db, id)) { return :awaiting_invitation }
-  if hearings.deadlines(db, number, hearing, awaited).max() is some(due) {
-    return :awaiting_answers((due - now) / 1m)
-  }
+// The list says who has to act next, so a wait that only has to run out comes last. A refusal, in
+// rulings.stet, ranks them differently.
+table rank_in_list(wait: Wait) -> Int {
+  :service                 => 1
+  :disabled_account        => 2
+  :invitation              => 3
+  :answer(_)               => 4
+  :hold(_) or :recorder(_) => 5
+}
 
-  var holds = hurt.filter_map(id => hearings.hold_on(db, id, now)?.until)
-  if ruler_id is some(me) {
-    holds += hurt.filter_map(id => hearings.recorder_waits_until(db, number, hearing, id, me, now))
+fn stage_of(foremost: Wait?, now: Moment) -> Stage {
+  wait = foremost else return :awaiting_ruling
+  match wait {
+    :service => :awaiting_service
+    :disabled_account => :awaiting_disabled_account
+    :invitation => :awaiting_invitation
+    :answer(until) => :awaiting_answers((until - now) / 1m)
+    :hold(hold) => :held((hold.until - now) / 1m)
+    :recorder(until) => :held((until - now) / 1m)
   }
-
-  until = holds.max() else return :awaiting_ruling
-  :held((until - now) / 1m)
 }
 
 // Gives the newest first.

@@ -2,13 +2,13 @@
 import calls { Seen }
 import time
 import server/backend { Tx, User }
-import ../share/weeks
+import ../share/weeks { Zone }
 import ../share/words
 import ./access
-import ./hearings
 import ./notices
 import ./rehearing
-import ./rows { Application, Hearing, Schedule }
+import ./rows { Application, Schedule }
+import ./standings { Standing, Wait }
 import ./state { State }
 
 pub type Reason = rows.Reason
@@ -53,8 +53,7 @@ export mutation approve(
   number = seen.value.number
   found = access.application_to_rule_on(db, user, number)
   seen.check_unchanged(docket(db, number))
-  check_heard(db, number, found, tx.now)
-  check_recorder_has_waited(db, number, found.hearing, tx)
+  check_heard(db, tx, number, found)
 
   schedule = Schedule {
     first_week: week_to_start(db, monday, tx.now),
@@ -108,51 +107,41 @@ fn tell_of_rehearing(db: State, edit tx: Tx, number: Int) {
   notices.tell_dropped(db, edit tx, number, updated)
 }
 
-fn check_heard(db: State, number: Int, found: Application, now: Moment) {
+fn check_heard(db: State, tx: Tx, number: Int, found: Application) {
   if found.hearing.schedule != db.schedules.size() { panic("each approval updates the others") }
 
-  hurt = hearings.hurt_ids(db, found.hearing)
-  unserved = hurt.filter(id => hearings.needs_service(db, number, found.hearing, id))
-  if not unserved.is_empty() {
-    fail calls.invalid("{farms_have(unserved.size)} yet to be served.")
-  }
-
-  holds = hurt.filter_map(id => hearings.hold_on(db, id, now))
-  if holds.max_by(it => it.until) is some(hold) {
-    what = match hold.after {
-      :taken => "taken from an account"
-      :linked_after_service => "served and then linked to an account"
-    }
-
-    ends = words.instant(db.canal.zone, hold.until)
-    fail calls.invalid("A farm that this hurts was {what}, so it waits until {ends}.")
-  }
-
-  awaited = hearings.awaited(db, number, found.hearing, now)
-  if awaited.is_empty() { return }
-  farms = farms_have(awaited.size)
-  if awaited.any(id => hearings.is_disabled(db, id)) {
-    fail calls.invalid("{farms} yet to answer, and no time runs out while an account is disabled.")
-  }
-
-  if awaited.any(id => hearings.is_invited(db, id)) {
-    fail calls.invalid(
-      "{farms} yet to answer, and no time runs out until an invitation is accepted."
-    )
-  }
-
-  latest = hearings.deadlines(db, number, found.hearing, awaited).max() else panic("one is awaited")
-  ends = words.instant(db.canal.zone, latest)
-  fail calls.invalid("{farms} yet to answer. Their time ends on {ends}.")
+  hurt = standings.of_hurt_farms(db, number, found, tx.user_id, tx.now)
+  wait = standings.foremost(hurt, rank_in_refusal) else return
+  fail calls.invalid(why_refused(wait, hurt, db.canal.zone))
 }
 
-fn check_recorder_has_waited(db: State, number: Int, hearing: Hearing, tx: Tx) {
-  waits = hearings.hurt_ids(db, hearing)
-    .filter_map(id => hearings.recorder_waits_until(db, number, hearing, id, tx.user_id, tx.now))
-  ends = words.instant(db.canal.zone, waits.max() else return)
-  fail calls.invalid(
-    "You recorded a paper answer yourself, so you can't approve this until {ends}."
-  )
+// A refusal names a hold before any silence. The list, in register.stet, does the opposite.
+table rank_in_refusal(wait: Wait) -> Int {
+  :service          => 1
+  :hold(_)          => 2
+  :disabled_account => 3
+  :invitation       => 4
+  :answer(_)        => 5
+  :recorder(_)      => 6
+}
+
+fn why_refused(wait: Wait, hurt: [Standing], zone: Zone) -> Text {
+  silent = "{farms_have(hurt.count(it => it.has_yet_to_answer()))} yet to answer"
+  match wait {
+    :service => "{farms_have(hurt.count(it => it.needs_service()))} yet to be served."
+    :hold(hold) => {
+      what = match hold.after {
+        :taken => "taken from an account"
+        :linked_after_service => "served and then linked to an account"
+      }
+
+      "A farm that this hurts was {what}, so it waits until {words.instant(zone, hold.until)}."
+    }
+    :disabled_account => "{silent}, and no time runs out while an account is disabled."
+    :invitation => "{silent}, and no time runs out until an invitation is accepted."
+    :answer(until) => "{silent}. Their time ends on {words.instant(zone, until)}."
+    :recorder(until) => "You recorded a paper answer yourself, so you can't approve this until {words.instant(zone, until)}."
+  }
 }
 
 fn farms_have(count: Int) -> Text {

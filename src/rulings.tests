@@ -14,7 +14,6 @@ import ./helpers/steps {
 }
 import ./links
 import ./main { play }
-import ./people
 import ./register
 import ./schedule
 

@@ -66,6 +66,10 @@ def approve(number, weeks_later=0):
     call("rulings/approve", seen=case["docket"], reasons="It hurts nobody.", monday=monday)
 
 
+def hold_on(standing):
+    return next((wait["hold"] for wait in standing["waits"] if isinstance(wait, dict) and "hold" in wait), None)
+
+
 def shut_out_farmers():
     """Hands 20 farms over, deletes 20 farmers, and disables and enables 20 more."""
     links = call("links/list")
@@ -76,8 +80,8 @@ def shut_out_farmers():
     for link in links[40:60]:
         call("people/set_disabled", id=link["user_id"], is_disabled=True)
     asked = call("cases/one", number=1)["asked"]
-    assert any(it["is_disabled"] for it in asked) and any(it.get("hold") for it in asked)
-    assert all(it["is_invited"] == it["has_account"] for it in asked)
+    assert any("disabled_account" in it["waits"] for it in asked) and any(hold_on(it) for it in asked)
+    assert all(("invitation" in it["waits"]) == it["has_account"] for it in asked)
     for link in links[40:60]:
         call("people/set_disabled", id=link["user_id"], is_disabled=False)
 
@@ -105,7 +109,7 @@ def hear_on_paper():
     # A link sets aside that farm's service in every hearing.
     link = next(it for it in call("links/list") if it["farm_id"] == hurt[0])
     call("links/set", seen=link, user_id=links[-1]["user_id"])
-    assert call("cases/one", number=1)["asked"][0]["hold"]["after"] == "linked_after_service"
+    assert hold_on(call("cases/one", number=1)["asked"][0])["after"] == "linked_after_service"
     call("links/set", seen=next(it for it in call("links/list") if it["farm_id"] == hurt[0]), user_id=None)
     assert all(case["to_serve"] == 1 for case in call("register/open"))
 

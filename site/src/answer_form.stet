@@ -3,8 +3,9 @@ import calls
 import ../../share/harm { Effect }
 import ../../share/words
 import ../../src/answers { Question }
-import ../../src/cases { Asked, Case }
-import ./badges { AnswerBadge, standing_of }
+import ../../src/cases { Case }
+import ../../src/standings { Standing }
+import ./badges { AnswerBadge, mark_of }
 import ./comparison { OwnEffect }
 
 pub view OwnFarm(case: Case, effect: Effect) {
@@ -14,20 +15,20 @@ pub view OwnFarm(case: Case, effect: Effect) {
     <div class="row">
       <h2>"For your farm, {effect.farm.name}"</h2>
       if @asked is some(asked) {
-        <AnswerBadge standing={standing_of(asked)}/>
+        <AnswerBadge mark={mark_of(asked)}/>
       }
     </div>
     <p class="verdict">
       {words.how_hurt(effect) else "It loses no time, and gains no night hours."}
     </p>
     <OwnEffect effect={effect}/>
-    if @asked is some(asked) and asked.has_time {
+    if @asked is some(asked) and asked.deadline?.has_passed == false {
       <AnswerForm case={case} asked={asked}/>
     }
   </div>
 }
 
-view AnswerForm(case: Case, asked: Asked) {
+view AnswerForm(case: Case, asked: Standing) {
   live decision = calls.deciding_on(Question {
     number: case.number,
     schedule: case.schedule,

@@ -9,7 +9,7 @@ import ../../share/harm
 import ../../src/applications { Basis, Reason }
 import ../../src/canal
 import ../../src/schedule
-import ./badges { Standing }
+import ./badges { Mark }
 import ./comparison { Comparison, NotYetInForce, OwnEffect }
 import ./farms_editor { FarmsEditor }
 import ./layout { Shell }
@@ -104,11 +104,11 @@ view ApplyForm(basis: Basis, mine: [Int]) {
     </aside>
   </form>
   if @trial is :usable(proposed) {
-    standings = Map.of(
+    marks = Map.of(
       harm.hurt_farms(basis.farms, proposed),
-      id => (id, if mine.has(id) { Standing.would_agree } else { Standing.would_be_asked }),
+      id => (id, if mine.has(id) { Mark.would_agree } else { Mark.would_be_asked }),
     )
-    <Comparison before={basis.farms} after={proposed} mine={mine} standings={standings}/>
+    <Comparison before={basis.farms} after={proposed} mine={mine} marks={marks}/>
   }
 }
 

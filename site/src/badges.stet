@@ -1,6 +1,6 @@
 // The small labels that say how an application or an answer stands.
-import ../../src/cases { Asked }
 import ../../src/rows { Stance, Status }
+import ../../src/standings { Standing }
 
 pub view StatusBadge(status: Status) {
   match status {
@@ -12,9 +12,9 @@ pub view StatusBadge(status: Status) {
   }
 }
 
-// Where a farm that would be hurt stands. The last two are for a change that's only being tried
+// What's shown for a farm that would be hurt. The last two are for a change that's only being tried
 // out.
-pub table Standing | label: Str         | tone: Literal {
+pub table Mark     | label: Str         | tone: Literal {
   agrees           | "Agrees"           | "success"
   objects          | "Objects"          | "danger"
   agrees_on_paper  | "Agrees on paper"  | "success"
@@ -29,23 +29,22 @@ pub table Standing | label: Str         | tone: Literal {
   would_agree      | "You'd agree"      | "success"
 }
 
-pub fn standing_of(asked: Asked) -> Standing {
-  match asked.stance {
-    some(:agrees) if asked.is_on_paper => :agrees_on_paper
-    some(:objects) if asked.is_on_paper => :objects_on_paper
-    some(:agrees) => :agrees
-    some(:objects) => :objects
-    none if asked.needs_service => :not_served
-    none if asked.is_disabled => :disabled
-    none if asked.is_invited => :invited
-    none if not asked.has_time => :no_answer
-    none if asked.has_account => :waiting
-    none => :served
+pub fn mark_of(standing: Standing) -> Mark {
+  match standing.stance {
+    some(:agrees) => if standing.is_on_paper { :agrees_on_paper } else { :agrees }
+    some(:objects) => if standing.is_on_paper { :objects_on_paper } else { :objects }
+    none => match standing.waits.first() {
+      some(:service) => :not_served
+      some(:disabled_account) => :disabled
+      some(:invitation) => :invited
+      some(:answer(_)) => if standing.has_account { :waiting } else { :served }
+      some(:hold(_) | :recorder(_)) | none => :no_answer
+    }
   }
 }
 
-pub view AnswerBadge(standing: Standing) {
-  <span class="badge {standing.tone}">{standing.label}</span>
+pub view AnswerBadge(mark: Mark) {
+  <span class="badge {mark.tone}">{mark.label}</span>
 }
 
 // A bar with a notch for each farm that's asked, and the same counts in words.

@@ -7,7 +7,7 @@ import ../../src/applications
 import ../../src/canal
 import ../../src/cases { Case }
 import ./answer_form { OwnFarm }
-import ./badges { StatusBadge, Tally, standing_of }
+import ./badges { StatusBadge, Tally, mark_of }
 import ./comparison { Comparison, NotYetInForce }
 import ./history { History }
 import ./layout { Shell }
@@ -20,7 +20,7 @@ view CaseScreen(number: Int) at "/applications/{number}" in Shell {
   live overview = await Server.canal.overview()
   live mine = @overview.my_farm_ids
   live own_effects = harm.effects(@case.before, @case.after).filter(it => @mine.has(it.farm.id))
-  live standings = Map.of(@case.asked, asked => (asked.farm_id, standing_of(asked)))
+  live marks = Map.of(@case.asked, asked => (asked.farm_id, mark_of(asked)))
 
   <title>"Application {number}"</title>
   <Heading case={@case} is_officer={@overview.is_officer}/>
@@ -46,7 +46,7 @@ view CaseScreen(number: Int) at "/applications/{number}" in Shell {
   for effect in @own_effects key effect.farm.id { <OwnFarm case={@case} effect={effect}/> }
   if @case.docket is some(docket) { <RulingForm case={@case} docket={docket}/> }
   if @case.status is :open and @overview.is_officer { <Paperwork case={@case}/> }
-  <Comparison before={@case.before} after={@case.after} mine={@mine} standings={@standings}/>
+  <Comparison before={@case.before} after={@case.after} mine={@mine} marks={@marks}/>
   <History case={@case}/>
 }
 

@@ -6,7 +6,7 @@ import ../../share/farms { Farms }
 import ../../share/harm { Effect }
 import ../../share/turns { Turn, turns_of }
 import ../../share/words
-import ./badges { AnswerBadge, Standing }
+import ./badges { AnswerBadge, Mark }
 import ./turns_table { FarmName, all_rows }
 import ./week_chart { Lane, WeekChart }
 
@@ -24,8 +24,8 @@ fn row_of(position: Int, effect: Effect) -> Row {
   }
 }
 
-// `standings` has the farms that would be hurt, by id.
-pub view Comparison(before: Farms, after: Farms, mine: [Int], standings: Map<Int, Standing>) {
+// `marks` has the farms that would be hurt, by id.
+pub view Comparison(before: Farms, after: Farms, mine: [Int], marks: Map<Int, Mark>) {
   live effects = harm.effects(before, after)
   live rows = List.filled_by(@effects.size, i => row_of(i, @effects[i]))
   var query = all_rows
@@ -58,8 +58,8 @@ pub view Comparison(before: Farms, after: Farms, mine: [Int], standings: Map<Int
           "after" => <TurnTimes turn={effect.after}/>
           "time" => <Difference minutes={row.time} is_worse={effect.is_hurt and row.time < 0}/>
           "night" => <Difference minutes={row.night} is_worse={effect.is_hurt and row.night > 0}/>
-          else => if standings.get(effect.farm.id) is some(standing) {
-            <AnswerBadge standing={standing}/>
+          else => if marks.get(effect.farm.id) is some(mark) {
+            <AnswerBadge mark={mark}/>
           } else {
             <span class="muted">"Not hurt"</span>
           }

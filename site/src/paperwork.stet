@@ -7,10 +7,11 @@ import extra/data_table
 import widgets/dialog
 import ../../share/words
 import ../../src/answers { Question }
-import ../../src/cases { Asked, Case }
+import ../../src/cases { Case }
 import ../../src/paper { Round }
 import ../../src/rows { Service, Signing }
-import ./badges { AnswerBadge, standing_of }
+import ../../src/standings { Standing }
+import ./badges { AnswerBadge, mark_of }
 import ./layout { Field }
 import ./turns_table { all_rows }
 import ./waits { name_of }
@@ -24,7 +25,7 @@ Row is fields.Fields
 data Serving { round: Round, began: Moment, farms: List<Row> }
 data Answering { round: Round, farm: Row }
 
-fn asked_of(case: Case, farm: Row) -> read Asked? {
+fn asked_of(case: Case, farm: Row) -> read Standing? {
   case.asked.first_where(it => it.farm_id == farm.farm_id)
 }
 
@@ -49,7 +50,7 @@ pub view Paperwork(case: Case) {
     on.query: @query = value,
   )
   live ticked = @rows.filter(
-    row => @table.selected.has("{row.farm_id}") and asked_of(case, row)?.needs_service == true
+    row => @table.selected.has("{row.farm_id}") and asked_of(case, row)?.waits.has(:service) == true
   )
   var serving: Serving? = none
   var answering: Answering? = none
@@ -81,7 +82,7 @@ pub view Paperwork(case: Case) {
           asked = asked_of(case, row) else return
           match field {
             "name" => <strong>{row.name}</strong>
-            "answer" => <AnswerBadge standing={standing_of(asked)}/>
+            "answer" => <AnswerBadge mark={mark_of(asked)}/>
             else => {
               <a
                 class="button small ghost"
@@ -90,7 +91,7 @@ pub view Paperwork(case: Case) {
               >
                 "Print notice"
               </a>
-              if @may_record and asked.needs_service {
+              if @may_record and asked.waits.has(:service) {
                 <button
                   class="small"
                   aria-label="Record service for {row.name}"
@@ -98,7 +99,7 @@ pub view Paperwork(case: Case) {
                 >
                   "Record service"
                 </button>
-              } else if @may_record and asked.has_time {
+              } else if @may_record and asked.deadline?.has_passed == false {
                 <button
                   class="small"
                   aria-label="Record answer for {row.name}"

@@ -1,43 +1,34 @@
-// When each farm's time to answer ends, and what an approval still waits for.
+// Puts into words when each farm's time to answer ends, and what an approval still waits for.
 import locale
 import ../../share/farms
 import ../../share/words
-import ../../src/cases { Asked, Case }
+import ../../src/cases { Case }
+import ../../src/standings { Standing, Wait }
 
-fn is_shut_out(asked: Asked) -> Bool { asked.is_disabled or asked.is_invited }
+fn all_waits(case: Case) -> List<Wait> { case.asked.flat_map(it => it.waits) }
 
 // These are the farms that can answer, and haven't yet.
-pub fn count_silent(case: Case) -> Int {
-  case.asked.count(
-    it => it.stance is none and it.has_time and not is_shut_out(it) and not it.needs_service
-  )
-}
+pub fn count_silent(case: Case) -> Int { all_waits(case).count(it => it is :answer(_)) }
 
 // Whether an approval waits for more than those farms.
-pub fn is_held_up(case: Case) -> Bool {
-  case.asked.any(
-    it => it.needs_service or is_shut_out(it) or it.hold is not none or it.my_wait_until is not none
-  )
-}
+pub fn is_held_up(case: Case) -> Bool { all_waits(case).any(it => it is not :answer(_)) }
 
-pub fn name_of(case: Case, asked: Asked) -> Text {
+pub fn name_of(case: Case, asked: Standing) -> Text {
   Text(farms.with_id(case.before, asked.farm_id)?.name else panic("only an old turn can be hurt"))
 }
 
 // Farms that were served together have one deadline, which is said once.
-fn by_deadline(timed: [Asked]) -> Map<Moment, List<Asked>> {
-  var groups = Map<Moment, List<Asked>>()
-  for asked in timed {
-    groups.get_or_insert(asked.answer_by else continue, []).push(asked)
+fn by_deadline(case: Case) -> Map<Moment, List<Standing>> {
+  var groups = Map<Moment, List<Standing>>()
+  for asked in case.asked {
+    groups.get_or_insert(asked.deadline?.at else continue, []).push(asked)
   }
 
   groups
 }
 
-// A farm that's shut out has no deadline until its farmer can sign in.
 pub view Deadlines(case: Case) {
-  live timed = case.asked.filter(it => not is_shut_out(it))
-  live usual = @timed.count(it => it.answer_by == case.answer_by)
+  live usual = case.asked.count(it => it.deadline?.at == case.answer_by)
 
   if @usual > 0 {
     start = if @usual == case.asked.size { "The time" } else { "The usual time" }
@@ -46,60 +37,73 @@ pub view Deadlines(case: Case) {
       "{start} to answer {verb} on {words.instant(case.zone, case.answer_by)}."
     </p>
   }
-  for due, group in by_deadline(@timed) if due != case.answer_by {
+  for due, group in by_deadline(case) if due != case.answer_by {
     names = locale.list(group.map(it => name_of(case, it)))
-    verb = if group.any(it => it.has_time) { "ends" } else { "ended" }
+    verb = if group.all(it => it.deadline?.has_passed == true) { "ended" } else { "ends" }
     <p class="deadline">
       "For {names}, the time to answer {verb} on {words.instant(case.zone, due)}."
     </p>
   }
 }
 
-pub view Waits(case: Case, is_officer: Bool) {
-  live silent = count_silent(case)
-  live unserved = case.asked.count(it => it.needs_service)
-  live recorded = case.asked.filter(it => it.my_wait_until is not none)
+// The first three kinds of wait are each said once, for all their farms.
+fn lines_of(case: Case) -> List<Text> {
+  var unserved = 0, silent = 0, recorded = List<(Text, Moment)>(), by_farm = List<Text>()
+  for asked in case.asked {
+    for wait in asked.waits {
+      match wait {
+        :service => unserved += 1
+        :answer(_) => silent += 1
+        :recorder(until) => recorded.push((name_of(case, asked), until))
+        :disabled_account => by_farm.push(
+          "For {name_of(case, asked)}, whose account is disabled. It has seven days to answer once that's enabled"
+        )
+        :invitation => by_farm.push(
+          "For {name_of(case, asked)}'s invitation to be accepted. The farm then has seven days to answer"
+        )
+        :hold(hold) => {
+          what = match hold.after {
+            :taken => "taken from an account"
+            :linked_after_service => "linked to an account, since it had been served with a notice"
+          }
 
-  if @silent == 0 and not is_held_up(case) { return }
+          ends = words.instant(case.zone, hold.until)
+          by_farm.push("Until {ends}, seven days after {name_of(case, asked)} was {what}")
+        }
+      }
+    }
+  }
+
+  var lines = List<Text>()
+  if unserved > 0 {
+    lines.push(
+      "For {unserved.with_noun("farm", "farms")} with no account to be served with a notice"
+    )
+  }
+
+  if silent > 0 {
+    lines.push("For {silent.with_noun("farm", "farms")} to answer, or for their time to end")
+  }
+
+  if recorded.map(it => it.1).max() is some(until) {
+    names = locale.list(recorded.map(it => it.0))
+    lines.push(
+      "For you, until {words.instant(case.zone, until)}, since you recorded the paper answer for {names}. Another officer needn't wait for that"
+    )
+  }
+
+  lines + by_farm
+}
+
+pub view Waits(case: Case, is_officer: Bool) {
+  live lines = lines_of(case)
+
+  if @lines.is_empty() { return }
   <h3>"An approval still waits"</h3>
   <ul class="waits">
-    if @unserved > 0 {
-      <li>
-        "For {@unserved.with_noun("farm", "farms")} with no account to be served with a notice"
-      </li>
-    }
-    if @silent > 0 {
-      <li>"For {@silent.with_noun("farm", "farms")} to answer, or for their time to end"</li>
-    }
-    if @recorded.filter_map(it => it.my_wait_until).max() is some(until) {
-      names = locale.list(@recorded.map(it => name_of(case, it)))
-      <li>
-        "For you, until {words.instant(case.zone, until)}, since you recorded the paper answer for {names}. Another officer needn't wait for that"
-      </li>
-    }
-    for asked in case.asked {
-      if asked.is_disabled {
-        <li>
-          "For {name_of(case, asked)}, whose account is disabled. It has seven days to answer once that's enabled"
-        </li>
-      }
-      if asked.is_invited {
-        <li>
-          "For {name_of(case, asked)}'s invitation to be accepted. The farm then has seven days to answer"
-        </li>
-      }
-      if asked.hold is some(hold) {
-        what = match hold.after {
-          :taken => "taken from an account"
-          :linked_after_service => "linked to an account, since it had been served with a notice"
-        }
-        <li>
-          "Until {words.instant(case.zone, hold.until)}, seven days after {name_of(case, asked)} was {what}"
-        </li>
-      }
-    }
+    for i, line in @lines key i { <li>{line}</li> }
   </ul>
-  if is_officer and case.asked.any(it => it.is_invited) {
+  if is_officer and all_waits(case).has(:invitation) {
     <p class="advice muted screen-only">
       "You can invite the farmer again at "
       <a href="/people">"People"</a>

@@ -3,8 +3,8 @@ import test_tabs { BrowserTab, css }
 import server/scenarios { TestClient }
 import ./accounts { signed_in }
 
-// Opens a screen just to read it. The tab is closed, since one that's left open makes a month's wait
-// slow.
+// Opens a screen just to read it. The tab is closed, since one that's left open makes a month's
+// wait slow.
 pub fn texts_at(reader: TestClient, path: Str, selector: Str) -> List<Text> {
   tab = reader.open_tab(path)
   texts = tab.texts(css(selector))
