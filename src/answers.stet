@@ -5,6 +5,7 @@ import server/private_rows { Private }
 import ../share/farms
 import ../share/words
 import ./access
+import ./deadlines
 import ./hearings
 import ./rows { Remark, Stance, max_answers }
 import ./state { State }
@@ -29,7 +30,7 @@ export mutation give(
     fail calls.forbidden("You can only answer for your own farm.")
   }
 
-  answer_by = hearings.answer_by(db, number, hearing, farm_id) else panic("it has an account")
+  answer_by = deadlines.answer_by(db, number, hearing, farm_id) else panic("it has an account")
   if tx.now >= answer_by {
     ended = words.instant(db.canal.zone, answer_by)
     fail calls.invalid("The time to answer ended on {ended}. Speak to the canal officer.")

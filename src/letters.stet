@@ -5,6 +5,7 @@ import ../share/turns { Turn }
 import ../share/words
 import ./access
 import ./account
+import ./deadlines
 import ./hearings
 import ./outbox { Letter, Loss, Notice }
 import ./roles { Role }
@@ -72,7 +73,7 @@ pub fn for_loss(loss: Loss) -> Text {
 fn asking(db: State, number: Int, hearing: Hearing, farm_id: Int, now: Moment) -> (Text, Text) {
   effect = effect_on(db, hearing, farm_id)
   harm_done = words.how_hurt(effect) else panic("only a farm that's hurt is asked")
-  answer_by = hearings.answer_by(db, number, hearing, farm_id) else panic("it has an account")
+  answer_by = deadlines.answer_by(db, number, hearing, farm_id) else panic("it has an account")
   deadline = words.instant(db.canal.zone, answer_by)
   is_invited = db.farmer_of(farm_id) is some(user_id) and db.invited.has(user_id)
   (subject, what_to_do) = if is_invited {

@@ -48,9 +48,8 @@ pub fn tell_dropped(db: State, edit tx: Tx, number: Int, found: Application) {
   }
 }
 
-// For a farm that's about to be taken from its account, if it has one.
-pub fn tell_taken(db: State, edit tx: Tx, farm_id: Int, farm_name: Text) {
-  user_id = db.farmer_of(farm_id) else return
+// Tells someone that a farm has been taken from their account.
+pub fn tell_taken(db: State, edit tx: Tx, user_id: Str, farm_name: Text) {
   email = tx.members.get(user_id)?.name else panic("a farm is unlinked before its account goes")
   officer = account.name_of(db, tx.user_id)
   outbox.add_loss(edit tx, user_id, Loss {

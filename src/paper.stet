@@ -7,6 +7,7 @@ import ../share/farms { Farm }
 import ../share/words
 import ./access
 import ./answers { Question, RemarkText }
+import ./deadlines
 import ./hearings
 import ./rows { Answer, Remark, Service, Signing, Stance, max_answers }
 import ./state { database, State }
@@ -53,7 +54,7 @@ export mutation record_answer(
   hearing = access.application_to_record_on(db, user, number).hearing
   if schedule != hearing.schedule { fail calls.invalid(heard_afresh) }
   farm = farm_with_no_account(db, hearings.hurt_farms(db, hearing), farm_id)
-  answer_by = hearings.answer_by(db, number, hearing, farm_id)
+  answer_by = deadlines.answer_by(db, number, hearing, farm_id)
     else fail calls.invalid("{farm.name} hasn't been served.")
   if tx.now >= answer_by {
     fail calls.invalid("The time to answer ended on {words.instant(db.canal.zone, answer_by)}.")

@@ -12,7 +12,8 @@ import ./access
 import ./account
 import ./account { UserName }
 import ./account_mail
-import ./hearings
+import ./deadlines
+import ./handovers
 import ./links
 import ./notices
 import ./roles
@@ -103,10 +104,9 @@ pub fn note_password(edit db: State, edit tx: Tx, id: Str) {
 // Removes someone who hasn't accepted, which ends their link and frees their address.
 export mutation withdraw(staff: Staff, edit db: State, edit tx: Tx, id: Text) {
   permission = access.over_accounts(db, tx, staff)
-  links.tell_all_taken(db, edit tx, id)
+  handovers.take_all(edit db, edit tx, links.linkable(db, tx.now), id)
   members.withdraw_invitation(edit tx, id, permission, database)
   db.names.remove(id)
-  links.unlink_all(edit db, tx, id)
 }
 
 export mutation set_role(staff: Staff, edit db: State, edit tx: Tx, id: Text, role: Role) {
@@ -143,7 +143,7 @@ fn let_in(edit db: State, edit tx: Tx, id: Str) {
       db.restarted_at.row(farm_ids[i]) is some(at) and at >= tx.now
     }
 
-    hearings.restart_time(edit db, farm_id, tx.now)
+    deadlines.restart_time(edit db, farm_id, tx.now)
   }
 
   notices.catch_up(db, edit tx, farm_ids)

@@ -1,6 +1,8 @@
 // How each farm that a change would hurt stands, and so all that an approval waits for. The refusal
 // of an approval, the list of applications and an application's page only put this into words.
-import ./hearings { Hold }
+import ./deadlines
+import ./handovers { Hold }
+import ./hearings
 import ./rows { Application, Stance }
 import ./state { State }
 
@@ -61,7 +63,7 @@ fn of_farm(
   is_disabled = farmer is some(user_id) and db.disabled.has(user_id)
   is_invited = farmer is some(user_id) and db.invited.has(user_id)
   is_shut_out = is_disabled or is_invited
-  match hearings.answer_by(db, number, found.hearing, farm_id) {
+  match deadlines.answer_by(db, number, found.hearing, farm_id) {
     none => standing.waits.push(:service)
     some(_) if answer is none and is_shut_out => {
       if is_disabled { standing.waits.push(:disabled_account) }
@@ -75,7 +77,7 @@ fn of_farm(
     }
   }
 
-  if hearings.hold_on(db, farm_id, now) is some(hold) { standing.waits.push(:hold(hold)) }
+  if handovers.hold_on(db, farm_id, now) is some(hold) { standing.waits.push(:hold(hold)) }
   standing
 }
 

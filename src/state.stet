@@ -156,6 +156,12 @@ pub fn State.times_answered(self, number: Int, farm_name: Str) -> Int {
   count
 }
 
+// Notes that something has just happened to a farm, from which seven days are counted. If the clock
+// has been put back since the last time, that later time stays, so that no wait is shortened.
+pub fn stamp(edit times: store.Table<Int, Moment>, farm_id: Int, now: Moment) {
+  times.put(farm_id, max(times.get(farm_id) else now, now))
+}
+
 pub const database = saved_state.Database<State>.new()
 
 // Users sign in with an email address that they've shown is theirs. Their session is in a cookie.
