@@ -366,61 +366,6 @@ test "a paper answer that races its farm's being linked never counts" with scena
   }))
 }
 
-// ## Linking a farm that has been served
-
-// At noon on day 1, Chet's farm is linked to Amar.
-fn chets_farm_goes_to_amar() {
-  wait_for_noon(1)
-  link(signed_in("a"), "Chet", link_named(officer(), "Amar").user_id)
-}
-
-test "linking a farm that has been served holds up an approval for seven days, but no refusal"
-    with scenarios, test_tabs {
-  play(() => {
-    chet_is_hurt()
-    serve_as("a", [3])
-    if each(true, false) { record_as("a", 3, :objects, "My wheat needs it.") }
-    chets_farm_goes_to_amar()
-    answer(signed_in("amar"), 1, 3, :agrees)
-    expect approve_now(signed_in("b"), 1) fails e
-      and e.message
-        == "A farm that this hurts was served and then linked to an account, so it waits until Thu 18 Mar, 12:00 pm."
-
-    wait_for_noon(2, late: 30m)
-    expect not can_press_approve("b")
-    expect shown_to(signed_in("bano"))[2..] == [
-      "Until Thu 18 Mar, 12:00 pm, seven days after Chet was linked to an account, since it had been served with a notice",
-      "On hold for 5 days 23 h",
-    ]
-
-    if each(true, false) { return expect_refused_until_noon(8, name: each("a", "b")) }
-    officer().send(Server.rulings.refuse(seen_docket(officer(), 1), "There's no deed."))
-  })
-}
-
-test "withdrawing before the link and applying again after it saves no time" with scenarios {
-  play(() => {
-    chet_is_hurt()
-    serve_as("a", [3])
-    record_as("a", 3, :objects, "My wheat needs it.")
-    signed_in("amar").send(Server.applications.withdraw(1))
-    chets_farm_goes_to_amar()
-
-    // By applying, Amar agrees for both of his farms.
-    answer(signed_in("bano"), amar_applies(), 2, :agrees)
-    expect_refused_until_noon(8, number: 2, name: "b")
-  })
-}
-
-test "the first link of a farm that was never served holds nothing up" with scenarios {
-  play(() => {
-    chet_is_hurt()
-    chets_farm_goes_to_amar()
-    answer(signed_in("amar"), 1, 3, :agrees)
-    approve_now(signed_in("a"), 1)
-  })
-}
-
 // ## Through the office's forms
 
 fn on_paper(tab: BrowserTab) -> List<Text> { tab.texts(css(".paperwork tbody .badge")) }

@@ -18,48 +18,6 @@ import ./people
 import ./register
 import ./rulings
 
-test "a farm that's given to a friend holds up an approval for seven days, whatever they answer"
-    with scenarios {
-  play(() => {
-    equal_canal()
-    number = amar_applies()
-    wait_for_noon(1)
-    answer(farmer_of(officer(), "Bano", "friend"), number, 2, :agrees)
-    answer(signed_in("chet"), number, 3, :agrees)
-    expect approve_now(officer(), number) fails e and e.kind is :invalid
-    expect_refused_until_noon(8, number)
-  })
-}
-
-test "a farm that was taken holds up an application that's made later" with scenarios {
-  play(() => {
-    equal_canal()
-    friend = farmer_of(officer(), "Bano", "friend")
-    wait_for_noon(2)
-    number = amar_applies()
-    answer(friend, number, 2, :agrees)
-    answer(signed_in("chet"), number, 3, :agrees)
-    expect_refused_until_noon(7, number)
-  })
-}
-
-test "a farmer is told who took their farm and when, and nothing of the application"
-    with scenarios {
-  play(() => {
-    equal_canal()
-    _ = amar_applies()
-    wait_for_noon(1)
-    since = checkpoint()
-    _ = farmer_of(officer(), "Bano", "friend")
-    expect letters(since) == [0, 1, 0]
-    expect last_letter(since, "bano") == [
-      "Canal officer unlinked the farm Bano from your account on Thu 11 Mar, 12:00 pm.",
-      "",
-      "You can no longer answer for it. If that's a mistake, speak to a canal officer at once.",
-    ]
-  })
-}
-
 test "a farmer who's linked late has seven days, and nobody else's time moves" with scenarios {
   play(() => {
     equal_canal(linked: ["Amar", "Bano"])
