@@ -82,7 +82,7 @@ fn agree_for_own_farms(edit db: State, tx: Tx, user: User, number: Int, hearing:
     }
 
     if access.answers_for(db, user, farm.id) {
-      _ = hearings.add_answer(edit db, tx, number, hearing.schedule, farm, :agrees)
+      _ = hearings.add_answer(edit db, tx, number, hearing.schedule, farm, :agrees, :in_app)
     }
   }
 }

@@ -3,7 +3,7 @@ import server/backend { Tx }
 import ../share/farms { Farm }
 import ../share/harm { Effect }
 import ../share/turns { turns_of }
-import ./rows { Answer, Hearing, Stance }
+import ./rows { Answer, Hearing, Signing, Stance }
 import ./state { State }
 
 pub fn hurt_ids(db: State, hearing: Hearing) -> List<Int> {
@@ -42,6 +42,9 @@ pub fn stance_of(db: State, number: Int, hearing: Hearing, farm_id: Int) -> Stan
   db.answers.get((number, hearing.schedule, farm_id))?.stance
 }
 
+// How an answer reaches the office.
+pub type Channel = in_app | on_paper(Signing)
+
 // Returns the answer's position in the application's history.
 pub fn add_answer(
   edit db: State,
@@ -50,7 +53,12 @@ pub fn add_answer(
   schedule: Int,
   farm: Farm,
   stance: Stance,
+  channel: Channel,
 ) -> Int {
-  db.answers.put((number, schedule, farm.id), Answer { user_id: tx.user_id, stance })
-  db.record(tx, number, :answered(farm.name, stance))
+  answer = Answer { user_id: tx.user_id, stance, is_on_paper: channel is :on_paper(_) }
+  db.answers.put((number, schedule, farm.id), answer)
+  db.record(tx, number, match channel {
+    :in_app => :answered(farm.name, stance)
+    :on_paper(signing) => :answered_on_paper(farm.name, stance, signing)
+  })
 }

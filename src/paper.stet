@@ -1,15 +1,13 @@
 // The office hears on paper the farms that have no account.
 import calls { Seen }
 import server/backend { Tx, User }
-import server/private_rows { Private }
 import server/rules
 import ../share/farms { Farm }
-import ../share/words
 import ./access
 import ./answers { Question, RemarkText }
 import ./deadlines
-import ./hearings
-import ./rows { Answer, Remark, Service, Signing, Stance, max_answers }
+import ./hearings { Channel }
+import ./rows { Service, Signing, Stance }
 import ./state { database, State }
 
 // One hearing of an application, as the officer's screen has it.
@@ -56,32 +54,9 @@ export mutation record_answer(
   farm = farm_with_no_account(db, hearings.hurt_farms(db, hearing), farm_id)
   answer_by = deadlines.answer_by(db, number, hearing, farm_id)
     else fail calls.invalid("{farm.name} hasn't been served.")
-  if tx.now >= answer_by {
-    fail calls.invalid("The time to answer ended on {words.instant(db.canal.zone, answer_by)}.")
-  }
-
-  so_far = hearings.stance_of(db, number, hearing, farm_id)
-  seen.check_unchanged(Question { number, schedule, farm_id, stance: so_far })
-  if db.times_answered(number, farm.name) >= max_answers {
-    fail calls.invalid(
-      "{farm.name} has been answered for {max_answers} times, so the last answer stands."
-    )
-  }
-
-  if stance is :objects and remark.is_blank() {
-    fail calls.invalid("Give the reason why they object.", field: "remark")
-  }
-
-  db.answers.put((number, schedule, farm_id), Answer {
-    user_id: tx.user_id,
-    stance,
-    is_on_paper: true,
-  })
-
-  position = db.record(tx, number, :answered_on_paper(farm.name, stance, signing))
-  if not remark.is_blank() {
-    db.remarks.insert((number, position), Private(user.id, Remark { text: remark }))
-  }
+  channel = Channel.on_paper(signing)
+  answers.check_is_current(db, seen, hearing, answer_by, channel, tx.now)
+  answers.accept(edit db, tx, number, hearing, farm, stance, remark, channel)
 }
 
 const heard_afresh = "This application is being heard afresh, so it needs new notices."
