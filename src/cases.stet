@@ -8,6 +8,7 @@ import ./rows { Application, Event, Status }
 import ./rulings { Docket, Starts }
 import ./standings { Standing }
 import ./state { State }
+import ./timing
 
 pub data HistoryLine { key position: Int, at: Moment, who: Text, event: Event, remark: Text? }
 
@@ -20,7 +21,7 @@ pub data Case {
   schedule: Int,
   before: Farms,
   after: Farms,
-  is_before_to_come: Bool,  // It's approved, but hasn't started.
+  old_schedule_starts: Int?,  // the week, if `before` hasn't started
   began: Moment,
   answer_by: Moment,  // These two are the hearing's, and a farm may have longer.
   is_time_up: Bool,
@@ -44,8 +45,7 @@ export query one(user: User, db: State, now: Now, number: Int) -> Case {
     schedule: found.hearing.schedule,
     before: db.farms_of(found.hearing.schedule),
     after: found.hearing.farms,
-    is_before_to_come: db.schedules.get(found.hearing.schedule) is some(base)
-      and base.first_week > db.canal.zone.week_at(now),
+    old_schedule_starts: timing.old_schedule_starts(db, found.hearing, now),
     began: found.hearing.began(),
     answer_by: found.hearing.answer_by,
     is_time_up: now >= found.hearing.answer_by,
@@ -60,7 +60,7 @@ export query one(user: User, db: State, now: Now, number: Int) -> Case {
 
 fn first_week(db: State, found: Application) -> Int? {
   if found.status is not :approved { return none }
-  db.schedules.get(found.hearing.schedule + 1)?.first_week
+  timing.new_schedule(db, found.hearing).first_week
 }
 
 pub fn history(db: State, user: User, number: Int, found: Application) -> List<HistoryLine> {

@@ -11,6 +11,7 @@ import ./outbox { Letter, Loss, Notice }
 import ./roles { Role }
 import ./rows { Application, Event, Hearing }
 import ./state { State }
+import ./timing
 
 // A notice may have waited for days, so there's none if it no longer applies. `role` is its
 // reader's.
@@ -101,7 +102,7 @@ fn asking(db: State, number: Int, hearing: Hearing, farm_id: Int, now: Moment) -
 
 fn approval(db: State, number: Int, hearing: Hearing, farm_id: Int, now: Moment) -> Text {
   effect = effect_on(db, hearing, farm_id)
-  added = db.schedules.get(hearing.schedule + 1) else panic("an approval adds the next schedule")
+  added = timing.new_schedule(db, hearing)
   news = """
     {outcome(db.last_entry(number).event)}
 
@@ -110,7 +111,7 @@ fn approval(db: State, number: Int, hearing: Hearing, farm_id: Int, now: Moment)
     """
 
   // Letters that were held up arrive in any order.
-  if db.schedules.size() == hearing.schedule + 1 { return news }
+  if not added.is_replaced { return news }
   "{news}\n\nAnother change has been approved since, so check your turn in the app."
 }
 
@@ -138,7 +139,7 @@ fn what_is_asked(db: State, found: Application) -> Text {
 
 fn old_and_new(db: State, hearing: Hearing, effect: Effect, new_week: Int?, now: Moment) -> Text {
   both = "Old turn: {in_full(effect.before)}\nNew turn: {in_full(effect.after)}"
-  week = hearings.old_turns_to_come(db, hearing, now).get(effect.farm.id) else return both
+  week = timing.old_turn_starts(db, hearing, now).get(effect.farm.id) else return both
   "{both}\n{words.old_turn_to_come(week, new_week)}"
 }
 

@@ -9,6 +9,7 @@ import ./account
 import ./hearings
 import ./labels { Labels }
 import ./state { State }
+import ./timing { NewSchedule }
 
 // One farm's page. `label` is what its heading calls the farm.
 pub data Sheet { label: Text, effect: Effect }
@@ -27,34 +28,30 @@ pub data Notices {
   applicant: Text,
   changes: List<Text>,
   reason: Text,
-  old_turns_from: Int?,  // if they're approved, but haven't started
+  old_schedule_starts: Int?,  // the week, if it hasn't started
   sheets: List<Sheet>,
 }
 
 export query notices(user: User, db: State, now: Now, number: Int) -> Notices {
   access.check_may_print(db, user)
   found = access.open_application(db, user, number)
-  old_schedule = db.schedules.get(found.hearing.schedule) else panic("schedules are never removed")
-  has_started = old_schedule.first_week <= db.canal.zone.week_at(now)
   Notices {
     canal_name: db.canal.name,
     zone: db.canal.zone,
     began: found.hearing.began(),
     applicant: account.name_of(db, found.applicant_id),
-    changes: changes.describe(old_schedule.farms, found.hearing.farms),
+    changes: changes.describe(db.farms_of(found.hearing.schedule), found.hearing.farms),
     reason: found.reason,
-    old_turns_from: if has_started { none } else { old_schedule.first_week },
+    old_schedule_starts: timing.old_schedule_starts(db, found.hearing, now),
     sheets: sheets_for(db, now, hearings.effects(db, found.hearing).filter(it => it.is_hurt)),
   }
 }
 
-// `is_replaced` is whether another change has been approved since. `old_turns_to_come` has the week
-// in which each starts, by farm id.
 pub data NewTurns {
   canal_name: Text,
   first_week: Int,
-  is_replaced: Bool,
-  old_turns_to_come: Map<Int, Int>,
+  is_replaced: Bool,               // by a later approval
+  old_turn_starts: Map<Int, Int>,  // the week, by farm id, for those that haven't started
   sheets: List<Sheet>,
 }
 
@@ -63,13 +60,12 @@ export query new_turns(user: User, db: State, now: Now, number: Int) -> NewTurns
   access.check_may_print(db, user)
   found = access.application(db, user, number)
   if found.status is not :approved { fail calls.invalid("This application hasn't been approved.") }
-  added = found.hearing.schedule + 1
+  NewSchedule { first_week, is_replaced } = timing.new_schedule(db, found.hearing)
   NewTurns {
     canal_name: db.canal.name,
-    first_week: db.schedules.get(added)?.first_week
-      else panic("an approval adds the next schedule"),
-    is_replaced: db.schedules.size() > added,
-    old_turns_to_come: hearings.old_turns_to_come(db, found.hearing, now),
+    first_week,
+    is_replaced,
+    old_turn_starts: timing.old_turn_starts(db, found.hearing, now),
     sheets: sheets_for(db, now, hearings.effects(db, found.hearing)),
   }
 }

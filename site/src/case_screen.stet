@@ -42,7 +42,7 @@ view CaseScreen(number: Int) at "/applications/{number}" in Shell {
       }
     </div>
   </div>
-  if @case.is_before_to_come { <NotYetInForce/> }
+  if @case.old_schedule_starts is not none { <NotYetInForce/> }
   for effect in @own_effects key effect.farm.id { <OwnFarm case={@case} effect={effect}/> }
   if @case.docket is some(docket) { <RulingForm case={@case} docket={docket}/> }
   if @case.status is :open and @overview.is_officer { <Paperwork case={@case}/> }

@@ -82,7 +82,7 @@ view Notice(number: Int, notices: Notices, label: Str, effect: Effect) {
     </p>
     <h3>"This would hurt your farm. {words.how_hurt(effect) else ""}"</h3>
     <OwnEffect effect={effect}/>
-    if notices.old_turns_from is some(week) {
+    if notices.old_schedule_starts is some(week) {
       <p>
         "The old turn here includes a change that's already approved, and starts on {words.week_start(week)}."
       </p>
@@ -120,7 +120,7 @@ view NewTurn(number: Int, turns: NewTurns, label: Str, effect: Effect) {
       <h3>"{@start}, your farm is off the canal, and has no turn."</h3>
     }
     <OwnEffect effect={effect}/>
-    if turns.old_turns_to_come.get(effect.farm.id) is some(week) {
+    if turns.old_turn_starts.get(effect.farm.id) is some(week) {
       <p>{words.old_turn_to_come(week, turns.first_week)}</p>
     }
     if turns.is_replaced {
