@@ -6,7 +6,7 @@ import ../share/farms { Farm, Farms }
 import ./access
 import ./hearings
 import ./listing
-import ./notices
+import ./mailing
 import ./rows { Application, Hearing, time_to_answer }
 import ./state { State }
 
@@ -57,7 +57,7 @@ export mutation apply(
   db.applications.insert(number, Application { applicant_id: user.id, reason, hearing })
   db.record(tx, number, :applied)
   agree_for_own_farms(edit db, tx, user, number, hearing)
-  notices.ask(db, edit tx, number, hearing)
+  mailing.ask(db, edit tx, number, hearing)
   number
 }
 
@@ -95,5 +95,5 @@ export mutation withdraw(user: User, edit db: State, edit tx: Tx, number: Int) {
 
   db.applications.put(number, Application { ..found, status: :withdrawn })
   db.record(tx, number, :withdrew)
-  notices.tell_dropped(db, edit tx, number, found)
+  mailing.tell_dropped(db, edit tx, number, found)
 }

@@ -4,7 +4,7 @@ import server/backend { Tx }
 import server/store
 import ../share/farms { Farm }
 import ./deadlines
-import ./notices
+import ./mailing
 import ./rows { Entry, Link, hold_after_handover }
 import ./state { State, stamp }
 
@@ -23,13 +23,13 @@ fn take_from(edit db: State, edit tx: Tx, farm: Farm, user_id: Text) {
   db.links.remove(farm.id)
   db.former_farmers.put(user_id, db.applications.size())
   stamp(edit db.taken_at, farm.id, tx.now)
-  notices.tell_taken(db, edit tx, user_id, farm.name)
+  mailing.tell_taken(db, edit tx, user_id, farm.name)
 }
 
 fn give_to(edit db: State, edit tx: Tx, farm: Farm, user_id: Text) {
   db.links.put(farm.id, Link { user_id })
   if db.ever_served.has(farm.id) { stamp(edit db.served_farm_linked_at, farm.id, tx.now) }
-  notices.catch_up(db, edit tx, [farm.id])
+  mailing.catch_up(db, edit tx, [farm.id])
 }
 
 pub type Handover = taken | linked_after_service

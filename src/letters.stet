@@ -1,4 +1,4 @@
-// Writes the letter for a notice, just before it's sent.
+// Writes each letter, just before it's sent.
 import ../share/changes
 import ../share/harm { Effect }
 import ../share/turns { Turn }
@@ -7,36 +7,36 @@ import ./access
 import ./account
 import ./deadlines
 import ./hearings
-import ./outbox { Letter, Loss, Notice }
+import ./outbox { Letter, Loss, DueLetter }
 import ./roles { Role }
 import ./rows { Application, Event, Hearing }
 import ./state { State }
 import ./timing
 
-// A notice may have waited for days, so there's none if it no longer applies. `role` is its
+// It may have been due for days, so there's none if it no longer applies. `role` is its
 // reader's.
-pub fn for_notice(db: State, notice: Notice, role: Int, now: Moment) -> Letter? {
+pub fn write(db: State, due: DueLetter, role: Int, now: Moment) -> Letter? {
   // Mail tells nothing of the canal to someone who may not see it.
   claim if result is some(letter) {
-    letter.user_id == notice.user_id and is_insider(db, notice.user_id, role)
+    letter.user_id == due.user_id and is_insider(db, due.user_id, role)
   }
 
   // A letter about a farm goes just to whoever has it now, and asks just for an answer that's owed.
-  claim match notice.topic {
+  claim match due.topic {
     :asked(schedule, farm_id) => (result is not none)
-      == (db.links.row(farm_id)?.user_id == notice.user_id
-        and db.applications.row(notice.number) is some(it)
+      == (db.links.row(farm_id)?.user_id == due.user_id
+        and db.applications.row(due.number) is some(it)
         and it.status is :open
         and it.hearing.schedule == schedule
-        and db.answers.row((notice.number, schedule, farm_id)) is none)
-    :approved(farm_id) => (result is not none) == (db.links.row(farm_id)?.user_id == notice.user_id)
-    :dropped => (result is not none) == is_insider(db, notice.user_id, role)
+        and db.answers.row((due.number, schedule, farm_id)) is none)
+    :approved(farm_id) => (result is not none) == (db.links.row(farm_id)?.user_id == due.user_id)
+    :dropped => (result is not none) == is_insider(db, due.user_id, role)
   }
 
-  Notice { user_id, number, topic } = notice
+  DueLetter { user_id, number, topic } = due
   found = db.applications.get(number) else panic("applications are never removed")
   still_applies = match topic {
-    // If it has been closed or heard again since, that sent its own notices.
+    // If it has been closed or heard again since, that sent its own letters.
     :asked(schedule, farm_id) => db.farmer_of(farm_id) == user_id
       and found.status is :open
       and found.hearing.schedule == schedule
@@ -128,7 +128,7 @@ fn outcome(closing: Event) -> Text {
 
 fn effect_on(db: State, hearing: Hearing, farm_id: Int) -> Effect {
   hearings.effects(db, hearing).first_where(it => it.farm.id == farm_id)
-    else panic("a notice is about a farm in its hearing")
+    else panic("a letter is about a farm in its hearing")
 }
 
 fn what_is_asked(db: State, found: Application) -> Text {

@@ -123,7 +123,7 @@ test "a letter's old turn is this week's, or the letter gives the first Monday t
   }
 
   topic = if is_approved { Topic.approved(2) } else { :asked(4, 2) }
-  text = for_notice(db, Notice { user_id: "bano", number: 1, topic }, 0, now)?.text else ""
+  text = write(db, DueLetter { user_id: "bano", number: 1, topic }, 0, now)?.text else ""
   weeks_to_go = had.find_where(span => text.contains("Old turn: {span}")) else panic("it's due")
   if weeks_to_go == 0 {
     expect not text.contains("doesn't start")

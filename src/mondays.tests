@@ -252,9 +252,11 @@ test "a Monday that has come too near doesn't stop the form from refusing"
 
 // ## What everyone is told
 
-fn notices_of(name: Str) -> List<Text> { texts_at(signed_in(name), "/", ".reminder.primary span") }
+fn reminders_of(name: Str) -> List<Text> {
+  texts_at(signed_in(name), "/", ".reminder.primary span")
+}
 
-test "the page, the history, the letter, the print and the notice give the chosen Monday"
+test "the page, the history, the letter, the print and the reminder give the chosen Monday"
     with scenarios, test_tabs {
   play(() => {
     all_agree()
@@ -273,25 +275,25 @@ test "the page, the history, the letter, the print and the notice give the chose
     expect tab.texts(css(".history p")).last() == "b approved it, from 6 am on Mon 12 Apr 2027."
     expect officer().open_tab("/applications/1/new-turns").texts(css(".sheet h3"))
       == ["From 6 am on Mon 12 Apr 2027, your turn is Sat 6:09 am to Mon 6:00 am."]
-    expect notices_of("bano") == ["New turns start at 6 am on Mon 12 Apr 2027."]
+    expect reminders_of("bano") == ["New turns start at 6 am on Mon 12 Apr 2027."]
   })
 }
 
-test "there's one notice for each Monday on which new turns have yet to start"
+test "there's one reminder for each Monday on which new turns have yet to start"
     with scenarios, test_tabs {
   play(() => {
     all_agree()
     approve_from("2027-04-12")
     approve_from("2027-04-12", apply_to_double(officer()))
     approve_from("2027-05-10", apply_to_double(officer()))
-    expect notices_of("bano") == [
+    expect reminders_of("bano") == [
       "New turns start at 6 am on Mon 12 Apr 2027.",
       "New turns start at 6 am on Mon 10 May 2027.",
     ]
     wait_until("2027-04-12T06:00")
-    expect notices_of("bano") == ["New turns start at 6 am on Mon 10 May 2027."]
+    expect reminders_of("bano") == ["New turns start at 6 am on Mon 10 May 2027."]
     wait_until("2027-05-10T06:00")
-    expect notices_of("bano").is_empty()
+    expect reminders_of("bano").is_empty()
   })
 }
 

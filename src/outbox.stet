@@ -11,19 +11,19 @@ import ./mail_settings { Mailer }
 import ./rows { time_to_answer }
 import ./state { database }
 
-// What someone is to be told about application `number`. It holds only ids, since one approval can
-// queue a notice for every farm and every open application.
-pub data Notice { user_id: Text, number: Int, topic: Topic }
+// A letter that someone is due about application `number`, which is written just before it's sent.
+// This holds only ids, since one approval can queue one for every farm and every open application.
+pub data DueLetter { user_id: Text, number: Int, topic: Topic }
 pub type Topic = asked(schedule: Int, farm_id: Int) | approved(farm_id: Int) | dropped
 
-pub Notice is Json { is_saved = true }
+pub DueLetter is Json { is_saved = true }
 pub Topic is Json
 
-data Notices {}
+data DueLetters {}
 
-Notices is jobs.Queue {
-  name = "notices"
-  Value = Notice
+DueLetters is jobs.Queue {
+  name = "notices"  // Waiting mail is saved under this name, so it can't change.
+  Value = DueLetter
 }
 
 // That a farm was taken from someone. It has their address, since deleting an invitation removes
@@ -52,19 +52,19 @@ Letters is jobs.Queue {
   Value = Letter
 }
 
-pub fn add(edit tx: Tx, notice: Notice) { Notices {}.add(edit tx, notice.user_id, notice) }
+pub fn add(edit tx: Tx, due: DueLetter) { DueLetters {}.add(edit tx, due.user_id, due) }
 
 pub fn add_loss(edit tx: Tx, user_id: Str, loss: Loss) { Losses {}.add(edit tx, user_id, loss) }
 
 pub fn has_loss_for(tx: Tx, user_id: Str) -> Bool { Losses {}.count_for(tx, user_id) > 0 }
 
 // These three run until the server stops. account_mail.stet logs what's wrong with the settings.
-pub fn send_notices() {
+pub fn send_letters() {
   (mailer, site_url) = (mail_settings.mailer(), mail_settings.site_url()) catch _ { return }
-  Notices {}.run_calls(
+  DueLetters {}.run_calls(
     database,
     :one_peer,
-    job => send_notice(mailer, site_url, job),
+    job => write_and_send(mailer, site_url, job),
     options: retries,
   )
 }
@@ -95,9 +95,9 @@ fn keep_trying(since: Moment, attempt: fn() fails error.Error) {
   }
 }
 
-fn send_notice(mailer: Mailer, site_url: Href, job: jobs.Job<Notice>) {
+fn write_and_send(mailer: Mailer, site_url: Href, job: jobs.Job<DueLetter>) {
   role = database.members().get(job.value.user_id)?.role else return
-  letter = letters.for_notice(database.state(), job.value, role, Clock.now()) else return
+  letter = letters.write(database.state(), job.value, role, Clock.now()) else return
   keep_trying(job.added_at, () => send(mailer, site_url, letter, job.idempotency_key))
 }
 

@@ -15,7 +15,7 @@ import ./account_mail
 import ./deadlines
 import ./handovers
 import ./links
-import ./notices
+import ./mailing
 import ./roles
 import ./roles { Role }
 import ./state { database, State }
@@ -146,5 +146,5 @@ fn let_in(edit db: State, edit tx: Tx, id: Str) {
     deadlines.restart_time(edit db, farm_id, tx.now)
   }
 
-  notices.catch_up(db, edit tx, farm_ids)
+  mailing.catch_up(db, edit tx, farm_ids)
 }

@@ -45,7 +45,7 @@ pub fn add(edit router: backend.Router) {
   backend.add_sign_out(edit router, database)
   router.background(() => account_mail.send_codes(database))
   router.background(() => account_mail.send_links(database))
-  router.background(() => outbox.send_notices())
+  router.background(() => outbox.send_letters())
   router.background(() => outbox.send_losses())
   router.background(() => outbox.send_old_letters())
 }

@@ -5,7 +5,7 @@ import server/backend { Tx, User }
 import ../share/weeks { Zone }
 import ../share/words
 import ./access
-import ./notices
+import ./mailing
 import ./rehearing
 import ./rows { Application, Schedule }
 import ./standings { Standing, Wait }
@@ -64,7 +64,7 @@ export mutation approve(
   db.schedules.insert(db.schedules.size() + 1, schedule)
   db.applications.put(number, Application { ..found, status: :approved })
   db.record(tx, number, :approved(reasons))
-  notices.tell_approved(db, edit tx, number, found.hearing)
+  mailing.tell_approved(db, edit tx, number, found.hearing)
 
   others = db.open_applications()
   rehearing.update_others(edit db, tx, approved: number)
@@ -103,8 +103,8 @@ fn week_to_start(db: State, chosen: time.Date, now: Moment) -> Int {
 
 fn tell_of_rehearing(db: State, edit tx: Tx, number: Int) {
   updated = db.applications.get(number) else panic("applications are never removed")
-  if updated.status is :open { return notices.ask(db, edit tx, number, updated.hearing) }
-  notices.tell_dropped(db, edit tx, number, updated)
+  if updated.status is :open { return mailing.ask(db, edit tx, number, updated.hearing) }
+  mailing.tell_dropped(db, edit tx, number, updated)
 }
 
 fn check_heard(db: State, tx: Tx, number: Int, found: Application) {
@@ -161,5 +161,5 @@ export mutation refuse(
   seen.check_unchanged(docket(db, number))
   db.applications.put(number, Application { ..found, status: :refused })
   db.record(tx, number, :refused(reasons))
-  notices.tell_dropped(db, edit tx, number, found)
+  mailing.tell_dropped(db, edit tx, number, found)
 }

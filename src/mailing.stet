@@ -1,9 +1,9 @@
-// Decides who is mailed what they shouldn't have to open the app to find out. Each notice is queued
+// Decides who is mailed what they shouldn't have to open the app to find out. Each letter is queued
 // in the change that it's about, so a crash can't lose it. letters.stet has the words.
 import server/backend { Tx }
 import ./account
 import ./hearings
-import ./outbox { Loss, Notice }
+import ./outbox { Loss, DueLetter }
 import ./rows { Application, Hearing }
 import ./state { State }
 
@@ -25,14 +25,14 @@ pub fn catch_up(db: State, edit tx: Tx, farm_ids: [Int]) {
 fn ask_farm(db: State, edit tx: Tx, number: Int, hearing: Hearing, farm_id: Int) {
   user_id = db.farmer_of(farm_id) else return
   if hearings.stance_of(db, number, hearing, farm_id) is not none { return }
-  outbox.add(edit tx, Notice { user_id, number, topic: :asked(hearing.schedule, farm_id) })
+  outbox.add(edit tx, DueLetter { user_id, number, topic: :asked(hearing.schedule, farm_id) })
 }
 
 // Every farmer is told, since even a turn that isn't hurt may have moved.
 pub fn tell_approved(db: State, edit tx: Tx, number: Int, hearing: Hearing) {
   for effect in hearings.effects(db, hearing) {
     user_id = db.farmer_of(effect.farm.id) else continue
-    outbox.add(edit tx, Notice { user_id, number, topic: :approved(effect.farm.id) })
+    outbox.add(edit tx, DueLetter { user_id, number, topic: :approved(effect.farm.id) })
   }
 }
 
@@ -43,7 +43,7 @@ pub fn tell_dropped(db: State, edit tx: Tx, number: Int, found: Application) {
   told.add(found.applicant_id)
   for user_id in told {
     if user_id != tx.user_id {
-      outbox.add(edit tx, Notice { user_id, number, topic: :dropped })
+      outbox.add(edit tx, DueLetter { user_id, number, topic: :dropped })
     }
   }
 }
