@@ -14,18 +14,18 @@ import server/members
 import server/private_rows
 import server/saved_state
 import ./access
-import ./paper
 import ./people
 import ./privacy
 import ./routes
 import ./state { database }
+import ./upgrades
 
 // Only access.remark can look inside what a farmer wrote with an answer.
 claim never uses private_rows.read_as except [access.remark]
 
 // These two refuse an officer who has a farm, and no route can get at the accounts without them.
 claim never uses members.as_staff except [access.over_accounts]
-claim never uses members.Members.list except [access.accounts, people.list_shut_out_accounts]
+claim never uses members.Members.list except [access.accounts, upgrades.fill_in_shut_out_accounts]
 
 fn main() {
   system.private_file_modes()  // so that this machine's other users can't read what it saves
@@ -36,8 +36,8 @@ fn main() {
   with saved_state.Store = database.open(state.store_options) {
     // After a deploy, a returning visitor then downloads only what has changed in the scripts.
     earlier_pages.remember(edit page, database.upload_folder().path)
-    people.list_shut_out_accounts()
-    paper.list_served_farms()
+    upgrades.fill_in_shut_out_accounts()
+    upgrades.fill_in_served_farms()
     people.add_first_admin()
 
     // Up to four cores serve requests. They share what's provided above, and each has its own

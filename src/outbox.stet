@@ -42,15 +42,7 @@ Losses is jobs.Queue {
 // `number` is the application's. The subject begins with it, and the text ends with a link to it.
 pub data Letter { user_id: Text, number: Int, subject: Text, text: Text }
 
-pub Letter is Json { is_saved = true }
-
-// Nothing is added to this. It has what an earlier release left unsent.
-data Letters {}
-
-Letters is jobs.Queue {
-  name = "letters"
-  Value = Letter
-}
+pub Letter is Json { is_saved = true }  // only for the old letters in upgrades.stet
 
 pub fn add(edit tx: Tx, due: DueLetter) { DueLetters {}.add(edit tx, due.user_id, due) }
 
@@ -58,7 +50,7 @@ pub fn add_loss(edit tx: Tx, user_id: Str, loss: Loss) { Losses {}.add(edit tx, 
 
 pub fn has_loss_for(tx: Tx, user_id: Str) -> Bool { Losses {}.count_for(tx, user_id) > 0 }
 
-// These three run until the server stops. account_mail.stet logs what's wrong with the settings.
+// These two run until the server stops. account_mail.stet logs what's wrong with the settings.
 pub fn send_letters() {
   (mailer, site_url) = (mail_settings.mailer(), mail_settings.site_url()) catch _ { return }
   DueLetters {}.run_calls(
@@ -72,15 +64,6 @@ pub fn send_letters() {
 pub fn send_losses() {
   mailer = mail_settings.mailer() catch _ { return }
   Losses {}.run_calls(database, :one_peer, job => send_loss(mailer, job), options: retries)
-}
-
-pub fn send_old_letters() {
-  (mailer, site_url) = (mail_settings.mailer(), mail_settings.site_url()) catch _ { return }
-  Letters {}.run_calls(
-    database,
-    :one_peer,
-    job => send(mailer, site_url, job.value, job.idempotency_key),
-  )
 }
 
 // Silence lets a change through, so a letter is tried for well over the time to answer. The queue's
@@ -107,7 +90,7 @@ fn send_loss(mailer: Mailer, job: jobs.Job<Loss>) {
   keep_trying(job.added_at, () => post(mailer, job.value.email, subject, text, job.idempotency_key))
 }
 
-fn send(mailer: Mailer, site_url: Href, letter: Letter, key: Str) {
+pub fn send(mailer: Mailer, site_url: Href, letter: Letter, key: Str) {
   member = database.members().get(letter.user_id) else return
   if member.disabled { return }
 

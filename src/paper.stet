@@ -1,14 +1,13 @@
 // The office hears on paper the farms that have no account.
 import calls { Seen }
 import server/backend { Tx, User }
-import server/rules
 import ../share/farms { Farm }
 import ./access
 import ./answers { Question, RemarkText }
 import ./deadlines
 import ./hearings { Channel }
 import ./rows { Service, Signing, Stance }
-import ./state { database, State }
+import ./state { State }
 
 // One hearing of an application, as the officer's screen has it.
 pub data Round { number: Int, schedule: Int }
@@ -68,44 +67,4 @@ fn farm_with_no_account(db: State, hurt: [Farm], farm_id: Int) -> Farm {
   }
 
   farm
-}
-
-// Earlier releases forgot a service once it was set aside, but for its line of history.
-pub fn list_served_farms() {
-  database.change(rules.no_caller(), (db, _) => add_served(edit db))
-}
-
-pub fn add_served(edit db: State) {
-  for farm_id in served_in_history(db) {
-    if db.ever_served.has(farm_id) { continue }
-    db.ever_served.put(farm_id, ())
-
-    // Only a farm with no account is served, so a link came later, and restarted its time.
-    if db.links.has(farm_id) and not db.served_farm_linked_at.has(farm_id) {
-      db.served_farm_linked_at.put(farm_id, db.restarted_at.get(farm_id) else continue)
-    }
-  }
-}
-
-// A line of history has only a name, which may have been another farm's in an earlier hearing.
-fn served_in_history(db: State) -> Set<Int> {
-  var served = Set<Int>()
-  for row in db.applications.all() {
-    var schedule = row.value().hearing.schedule, names = Set<(Int, Text)>()
-    for line in db.history.all().under(row.key()).reversed() {
-      match line.value().event {
-        :heard_again(_) => schedule -= 1
-        :served(name, _) => names.add((schedule, name))
-        else => {}
-      }
-    }
-
-    for heard in Set.of(names.map(it => it.0)) {
-      for farm in db.farms_of(heard) {
-        if names.has((heard, farm.name)) { served.add(farm.id) }
-      }
-    }
-  }
-
-  served
 }

@@ -7,7 +7,6 @@
 import server/backend { After, Staff, Tx }
 import server/members
 import server/password_reset
-import server/rules
 import ./access
 import ./account
 import ./account { UserName }
@@ -30,23 +29,6 @@ pub fn add_first_admin() {
     Role.admin.rank(),
     (draft, admin) => { draft.state.names.insert(admin.id, "Canal officer") },
   )
-}
-
-// Earlier releases kept no lists of the accounts that are disabled or invited. The rules refuse
-// every change until those are right, so this comes first at a start.
-pub fn list_shut_out_accounts() {
-  database.change(rules.no_caller(), (db, tx) => add_shut_out(edit db, tx))
-}
-
-pub fn add_shut_out(edit db: State, tx: Tx) {
-  spec (disabled, invited) = (db.disabled, db.invited)
-  for member in tx.members.list().items {
-    invariant every id: Text { disabled.row(id) is none or db.disabled.row(id) is not none }
-    invariant every id: Text { invited.row(id) is none or db.invited.row(id) is not none }
-
-    if member.disabled and not db.disabled.has(member.id) { db.disabled.put(member.id, ()) }
-    if member.invited and not db.invited.has(member.id) { db.invited.put(member.id, ()) }
-  }
 }
 
 pub data Person {

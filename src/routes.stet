@@ -18,6 +18,7 @@ import ./rulings
 import ./schedule
 import ./setup
 import ./state { database }
+import ./upgrades
 
 // To keep one user from filling the server, add `calls_per_tenant` (`stet doc OVERLOAD`).
 pub fn config() -> http.Config {
@@ -47,7 +48,7 @@ pub fn add(edit router: backend.Router) {
   router.background(() => account_mail.send_links(database))
   router.background(() => outbox.send_letters())
   router.background(() => outbox.send_losses())
-  router.background(() => outbox.send_old_letters())
+  router.background(() => upgrades.send_old_letters())
 }
 
 // Says who sent each request.

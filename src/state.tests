@@ -7,9 +7,8 @@ import ../share/helpers { farms_with, moment }
 import ../share/weeks
 import ./helpers/steps { by_hand }
 import ./outbox { Loss }
-import ./paper
-import ./people
 import ./rows { Hearing, Service, Signing, Status }
+import ./upgrades
 
 const filed = Moment.from_seconds(1_800_000_000)
 const deadline = filed + 168h
@@ -698,7 +697,7 @@ test "a start lists the accounts that an earlier release disabled or invited, an
   before.links.put(2, Link { user_id })
 
   var after = copy before
-  people.add_shut_out(edit after, tx)
+  upgrades.add_shut_out(edit after, tx)
   expect after.disabled.has(user_id) == is_disabled and after.invited.has(user_id) == is_invited
   expect after.restarted_at.size() == 0
   expect passes_as_it_is(before, after, tx)
@@ -720,7 +719,7 @@ test "a start finds the farms that an earlier release served, and when they were
   if is_served_again { before.record(tx, 1, :served("B", by_hand)) }
 
   var after = copy before
-  paper.add_served(edit after)
+  upgrades.add_served(edit after)
   expect [1, 2, 3].map(id => after.ever_served.has(id)) == [false, true, is_served_again]
   expect after.served_farm_linked_at.all().to_list() == [(2, filed)]
   expect passes_as_it_is(before, after, tx)
