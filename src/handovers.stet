@@ -8,7 +8,7 @@ import ./mailing
 import ./rows { Entry, Link, hold_after_handover }
 import ./state { State, stamp }
 
-// With no `new_farmer`, the farm is left without an account.
+// `new_farmer` must differ from the one that it has. With none, it's left without an account.
 pub fn hand_over(edit db: State, edit tx: Tx, farm: Farm, new_farmer: Text?) {
   if db.farmer_of(farm.id) is some(user_id) { take_from(edit db, edit tx, farm, user_id) }
 
